@@ -1,0 +1,115 @@
+// Points and rectangles on the floor. x runs east and y runs south, as on the screen.
+import arrays
+import ./length
+
+// A position, or the step from one position to another.
+pub data Point { x: Int, y: Int }
+
+pub const origin = Point { x: 0, y: 0 }
+
+pub fn point(x: Int, y: Int) -> Point { Point { x, y } }
+
+pub fn Point.plus(self, other: Point) -> Point { point(@x + other.x, @y + other.y) }
+
+pub fn Point.minus(self, other: Point) -> Point { point(@x - other.x, @y - other.y) }
+
+pub fn Point.times(self, factor: Int) -> Point { point(@x * factor, @y * factor) }
+
+pub fn Point.dot(self, other: Point) -> Int { @x * other.x + @y * other.y }
+
+// This is positive if `other` points to the right of `self`.
+pub fn Point.cross(self, other: Point) -> Int { @x * other.y - @y * other.x }
+
+pub fn Point.distance_to(self, other: Point) -> Int {
+  step = other.minus(self)
+  F64(step.x).hypot(F64(step.y)).to_int() else panic("a distance is finite")
+}
+
+pub table Side | outward: Point {
+  east         | Point { x: 1, y: 0 }
+  south        | Point { x: 0, y: 1 }
+  west         | Point { x: -1, y: 0 }
+  north        | Point { x: 0, y: -1 }
+}
+
+// A rectangle includes its edges.
+pub data Rect { west: Int, north: Int, east: Int, south: Int }
+
+// The rectangle that has these two opposite corners.
+pub fn between(a: Point, b: Point) -> Rect {
+  Rect { west: min(a.x, b.x), north: min(a.y, b.y), east: max(a.x, b.x), south: max(a.y, b.y) }
+}
+
+pub fn Rect.corner(self) -> Point { point(@west, @north) }
+
+pub fn Rect.size(self) -> Point { point(@east - @west, @south - @north) }
+
+pub fn Rect.middle(self) -> Point { point((@west + @east) / 2, (@north + @south) / 2) }
+
+pub fn Rect.corners(self) -> [Point; 4] {
+  [point(@west, @north), point(@east, @north), point(@east, @south), point(@west, @south)]
+}
+
+pub fn Rect.has(self, at: Point) -> Bool { @west <= at.x <= @east and @north <= at.y <= @south }
+
+// Rectangles that only touch don't overlap.
+pub fn Rect.overlaps(self, other: Rect) -> Bool {
+  @west < other.east and other.west < @east and @north < other.south and other.north < @south
+}
+
+pub fn Rect.nearest_to(self, at: Point) -> Point {
+  point(at.x.clamp(@west, @east), at.y.clamp(@north, @south))
+}
+
+pub fn Rect.grown(self, extra: Int) -> Rect {
+  Rect { west: @west - extra, north: @north - extra, east: @east + extra, south: @south + extra }
+}
+
+// The smallest rectangle that holds both.
+pub fn Rect.joined(self, other: Rect) -> Rect {
+  Rect {
+    west: min(@west, other.west),
+    north: min(@north, other.north),
+    east: max(@east, other.east),
+    south: max(@south, other.south),
+  }
+}
+
+// Moves each edge outward to a whole millimetre.
+pub fn Rect.rounded_out(self) -> Rect {
+  claim every at: Point {
+    if @has(at) { result.has(at) }
+  }
+
+  Rect {
+    west: length.round_down(@west),
+    north: length.round_down(@north),
+    east: length.round_up(@east),
+    south: length.round_up(@south),
+  }
+}
+
+// What's left of this rectangle when `hole` is cut out of it.
+pub fn Rect.without(self, hole: Rect) -> List<Rect> {
+  if not @overlaps(hole) { return [self] }
+
+  var parts = List<Rect>()
+  if @north < hole.north { parts.push(Rect { ..self, south: hole.north }) }
+  if hole.south < @south { parts.push(Rect { ..self, north: hole.south }) }
+
+  band = Rect { ..self, north: max(@north, hole.north), south: min(@south, hole.south) }
+  if @west < hole.west { parts.push(Rect { ..band, east: hole.west }) }
+  if hole.east < @east { parts.push(Rect { ..band, west: hole.east }) }
+  parts
+}
+
+// Whether the straight line from `from` meets this rectangle before it gets to `to`. So a line may
+// end on an edge, but can't slip along one, as between two pieces of a wall.
+pub fn Rect.blocks(self, from: Point, to: Point) -> Bool {
+  if (from.x < @west and to.x <= @west) or (from.x > @east and to.x >= @east) { return false }
+  if (from.y < @north and to.y <= @north) or (from.y > @south and to.y >= @south) { return false }
+
+  line = to.minus(from)
+  sides = arrays.map(@corners(), corner => line.cross(corner.minus(from)))
+  not (sides.all(side => side > 0) or sides.all(side => side < 0))
+}
