@@ -1,0 +1,161 @@
+// The wheelchair: where it can stand, how it moves, and the floor that each move passes over.
+import ./hull { Hull }
+import ./length { cm, metre }
+import ./plane { Point, Rect, Side, origin, point }
+
+// The distance between neighbouring positions of the chair.
+pub const grid = 5 * cm
+
+pub const heading_count = 16
+
+// Headings go clockwise from east.
+pub type Heading = u8 where it < heading_count
+
+// Each heading points straight at a nearby grid position, so the chair rolls without sliding
+// sideways. That makes the pivots alternate between 26.6 and 18.4 degrees.
+const steps: [(Int, Int); heading_count] = [
+  (1, 0),
+  (2, 1),
+  (1, 1),
+  (1, 2),
+  (0, 1),
+  (-1, 2),
+  (-1, 1),
+  (-2, 1),
+  (-1, 0),
+  (-2, -1),
+  (-1, -1),
+  (-1, -2),
+  (0, -1),
+  (1, -2),
+  (1, -1),
+  (2, -1),
+]
+
+// One roll forward, in grid positions.
+pub fn step_of(heading: Heading) -> Point { point(steps[heading].0, steps[heading].1) }
+
+pub fn heading_toward(side: Side) -> Heading { u8(Int(side) * heading_count / 4) }
+
+fn right_of(heading: Heading) -> Heading { (heading + 1) % heading_count }
+
+fn left_of(heading: Heading) -> Heading { (heading + heading_count - 1) % heading_count }
+
+pub type Motion = forward | back | left | right
+
+// The grid position of the point between the drive wheels, which the chair pivots on.
+pub data Pose { column: i16, row: i16, heading: Heading }
+
+// The pose at the nearest grid position.
+pub fn pose_near(at: Point, heading: Heading) -> Pose {
+  Pose {
+    column: i16((at.x + grid / 2).floor_div(grid)),
+    row: i16((at.y + grid / 2).floor_div(grid)),
+    heading,
+  }
+}
+
+pub fn Pose.axle(self) -> Point { point(Int(@column) * grid, Int(@row) * grid) }
+
+pub fn Pose.after(self, motion: Motion) -> Pose {
+  step = step_of(@heading)
+  match motion {
+    :forward => Pose { ..self, column: i16(step.x + @column), row: i16(step.y + @row) }
+    :back => Pose { ..self, column: i16(Int(@column) - step.x), row: i16(Int(@row) - step.y) }
+    :left => Pose { ..self, heading: left_of(@heading) }
+    :right => Pose { ..self, heading: right_of(@heading) }
+  }
+}
+
+// The point that's `offset.x` ahead of the axle and `offset.y` to its right.
+pub fn Pose.locate(self, offset: Point) -> Point {
+  step = step_of(@heading)
+  size = origin.distance_to(step.times(metre))
+  turned = step.times(offset.x).plus(point(-step.y, step.x).times(offset.y))
+  @axle().plus(point(turned.x * metre / size, turned.y * metre / size))
+}
+
+// The largest chair, reach or door, which keeps the squares of their lengths within an Int.
+pub const largest_part = 5 * metre
+
+pub type Extent = Int where 0 <= it <= largest_part
+
+// The chair seen from above, as distances from the point that it pivots on.
+pub data Outline { ahead: Extent, behind: Extent, aside: Extent }
+
+// `axle` is how far the drive wheels' axle is from the back. Each distance is rounded up.
+pub fn Outline.measured(width: Extent, full_length: Extent, axle: Extent) -> Outline {
+  require axle <= full_length
+
+  claim 2 * result.aside >= width and result.behind >= axle and result.ahead >= full_length - axle
+
+  Outline {
+    ahead: length.round_up(full_length - axle),
+    behind: length.round_up(axle),
+    aside: length.round_up(width.ceil_div(2)),
+  }
+}
+
+pub fn Outline.corners(self) -> [Point; 4] {
+  [point(@ahead, @aside), point(@ahead, -@aside), point(-@behind, -@aside), point(-@behind, @aside)]
+}
+
+// The floor that a move passes over, from the axle's position at its start.
+pub type Sweep { pub readonly pieces: List<Hull>, pub readonly bounds: Rect }
+
+fn Sweep.of(take pieces: List<Hull>) -> Sweep {
+  var bounds = plane.between(origin, origin)
+  for piece in pieces { bounds = bounds.joined(piece.bounds()) }
+  Sweep { pieces, bounds }
+}
+
+// A pivoting chair covers a shape like a bow tie, but each quarter of it covers a convex one.
+fn Outline.pivoting(self, from: Heading, to: Heading) -> List<Hull> {
+  @corners().map(corner => hull.of_turn(corner, step_of(from), step_of(to)))
+}
+
+fn Outline.standing(self, heading: Heading) -> Hull {
+  quarters = @pivoting(heading, heading)
+  quarters[0].joined(quarters[1]).joined(quarters[2]).joined(quarters[3])
+}
+
+fn Outline.rolling(self, heading: Heading, distance: Int) -> Hull {
+  start = @standing(heading)
+  start.joined(start.moved(step_of(heading).times(distance)))
+}
+
+fn Outline.passes_over(self, heading: Heading, motion: Motion) -> List<Hull> {
+  match motion {
+    :forward => [@rolling(heading, grid)]
+    :back => [@rolling(heading, -grid)]
+    :left => @pivoting(left_of(heading), heading)
+    :right => @pivoting(heading, right_of(heading))
+  }
+}
+
+// An outline, with its sweeps worked out for every heading.
+pub type Chair { pub readonly outline: Outline, at_rest: List<Sweep>, in_motion: List<List<Sweep>> }
+
+pub fn Chair.new(outline: Outline) -> Chair {
+  Chair {
+    outline,
+    at_rest: List.filled_by(heading_count, heading => Sweep.of([outline.standing(u8(heading))])),
+    in_motion: List.filled_by(heading_count, heading => {
+      Motion.all.map(motion => Sweep.of(outline.passes_over(u8(heading), motion)))
+    }),
+  }
+}
+
+pub fn Chair.footprint(self, heading: Heading) -> read Sweep { @at_rest[heading] }
+
+pub fn Chair.sweep(self, heading: Heading, motion: Motion) -> read Sweep {
+  @in_motion[heading][Int(motion)]
+}
+
+// How near the sweep comes to an obstacle, if it starts with the axle at `axle`. That's 0 if they
+// may touch, and is never more than the true distance or than `enough`.
+pub fn Sweep.gap(self, axle: Point, obstacle: Hull, enough: Int) -> Int {
+  var narrowest = enough
+  for piece in @pieces { narrowest = piece.gap(axle, obstacle, narrowest) }
+  narrowest
+}
