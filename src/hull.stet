@@ -108,6 +108,14 @@ pub fn Hull.moved(self, step: Point) -> Hull {
   })
 }
 
+// Moves each side outward by at least `extra`.
+pub fn Hull.grown(self, extra: Int) -> Hull {
+  with_spans((index, direction) => {
+    added = extra * (direction.x.abs() + direction.y.abs())
+    Span { low: @spans[index].low - added, high: @spans[index].high + added }
+  })
+}
+
 pub fn Hull.bounds(self) -> Rect {
   Rect { west: @spans[0].low, north: @spans[1].low, east: @spans[0].high, south: @spans[1].high }
 }

@@ -32,6 +32,9 @@ pub table Side | outward: Point {
   north        | Point { x: 0, y: -1 }
 }
 
+// The direction of a wall on this side, from its north or west end.
+pub fn Side.along(self) -> Point { point(@outward.y.abs(), @outward.x.abs()) }
+
 // A rectangle includes its edges.
 pub data Rect { west: Int, north: Int, east: Int, south: Int }
 
@@ -48,6 +51,12 @@ pub fn Rect.middle(self) -> Point { point((@west + @east) / 2, (@north + @south)
 
 pub fn Rect.corners(self) -> [Point; 4] {
   [point(@west, @north), point(@east, @north), point(@east, @south), point(@west, @south)]
+}
+
+// The least and the greatest distance of its points from `start`, along a side's direction.
+pub fn Rect.extent(self, direction: Point, start: Point = origin) -> (Int, Int) {
+  (a, b) = (@corner().minus(start).dot(direction), point(@east, @south).minus(start).dot(direction))
+  (min(a, b), max(a, b))
 }
 
 pub fn Rect.has(self, at: Point) -> Bool { @west <= at.x <= @east and @north <= at.y <= @south }

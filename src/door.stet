@@ -1,0 +1,94 @@
+// A hinged door, which is either shut or open at a right angle.
+import ./hull { Hull }
+import ./length { cm, mm }
+import ./plane { Point, Rect, between, point }
+
+const thickness = 4 * cm
+const handle_from_edge = 6 * cm
+
+pub const max_doors = 32
+
+pub type DoorId = u8 where it < max_doors
+
+// When the door is shut, it runs `along` from its hinge, flush with the wall of the room that it
+// opens `into`. Both are the directions of sides.
+pub data Door {
+  name: Text,
+  hinge: Point,
+  along: Point,
+  into: Point,
+  width: Int,
+  handle_height: Int,
+}
+
+// Hangs a door across the doorway, with its hinge at the end that `toward_hinge` points to.
+pub fn Door.hung(
+  name: Str,
+  doorway: Rect,
+  toward_hinge: Point,
+  into: Point,
+  handle_height: Int,
+) -> Door {
+  (start, end) = doorway.extent(toward_hinge)
+  hinge = toward_hinge.times(end).plus(into.times(doorway.extent(into).1))
+  Door { name, hinge, along: toward_hinge.times(-1), into, width: end - start, handle_height }
+}
+
+pub fn Door.locate(self, along: Int, into: Int) -> Point {
+  @hinge.plus(@along.times(along)).plus(@into.times(into))
+}
+
+pub fn Door.shut_leaf(self) -> Rect { between(@hinge, @locate(@width, -thickness)) }
+
+// The open leaf takes its thickness from the clear width of the doorway.
+pub fn Door.open_leaf(self) -> Rect { between(@hinge, @locate(thickness, @width)) }
+
+// Where the handle is while the door is shut.
+pub fn Door.handle(self) -> Point { @locate(max(@width - handle_from_edge, 0), -thickness / 2) }
+
+// The places where a hand can take hold of the open door. Nearer the hinge there's no leverage.
+pub fn Door.grips(self) -> List<Point> {
+  [1, 2, 3, 4].map(quarters => @locate(thickness / 2, @width * quarters / 4))
+}
+
+// All the floor that the leaf passes over. It's a millimetre larger all round, as the leaf's
+// measurements are rounded outward too.
+pub fn Door.swing(self) -> Hull {
+  turn = if @along.cross(@into) > 0 {
+    hull.of_turn(point(@width, -thickness), @along, @into)
+  } else {
+    hull.of_turn(point(@width, thickness), @into, @along)
+  }
+
+  turn.moved(@hinge).grown(mm)
+}
+
+// Whether the leaf would hit something that's fixed. This is exact, and lets the two touch, since
+// a door is often hung hard against a corner or a cupboard.
+pub fn Door.hits(self, rect: Rect) -> Bool {
+  if rect.overlaps(@shut_leaf()) { return true }
+
+  (along, into) = (rect.extent(@along, @hinge), rect.extent(@into, @hinge))
+  nearest = point(max(along.0, 0), max(into.0, 0))
+  tip = point(@width, thickness)
+  along.1 > 0
+    and into.1 > 0
+    and max(nearest.x, nearest.y) < @width + thickness
+    and nearest.dot(nearest) < tip.dot(tip)
+}
+
+// Which doors are open and which are shut, a bit for each. A door that's neither is left out of
+// account, as if it had been taken off its hinges.
+pub data Doors { open: u32 = 0, shut: u32 = 0 }
+
+pub const all_shut = Doors { shut: u32.max_value() }
+
+pub fn bit_of(id: DoorId) -> u32 { u32(1) << id }
+
+pub fn Doors.is_open(self, id: DoorId) -> Bool { (@open & bit_of(id)) != 0 }
+
+pub fn Doors.is_shut(self, id: DoorId) -> Bool { (@shut & bit_of(id)) != 0 }
+
+pub fn Doors.swung(self, id: DoorId) -> Doors {
+  Doors { open: @open ^ bit_of(id), shut: @shut ^ bit_of(id) }
+}

@@ -1,0 +1,51 @@
+import ./plane { point }
+
+fn rect(x: Int, y: Int, width: Int, depth: Int) -> Rect {
+  between(point(x * cm, y * cm), point((x + width) * cm, (y + depth) * cm))
+}
+
+const rooms: List<Area> = [
+  Area { name: "hall", floor: rect(0, 0, 400, 100) },
+  Area { name: "cellar", floor: rect(0, 400, 200, 100) },
+  Area { name: "bath", floor: rect(0, 112, 200, 200) },
+  Area { name: "nook", floor: rect(400, 0, 100, 100) },
+]
+
+fn cut(room: Size, side: Side, offset: Int) -> Rect {
+  doorway(rooms, rooms[room].floor, side, offset * cm, 80 * cm)
+}
+
+test "a doorway goes through to the nearest room, from either side" {
+  expect cut(0, :south, 20) == rect(20, 100, 80, 12)
+  expect cut(2, :north, 20) == rect(20, 100, 80, 12)
+}
+
+test "a doorway needs a wall, with one room behind it" {
+  expect cut(0, :south, each(-1, 321)) fails DoorwayProblem.past_corner
+  expect cut(0, :north, 20) fails DoorwayProblem.no_room_beyond
+  expect cut(0, :south, 121) fails DoorwayProblem.no_room_beyond
+  expect cut(0, :east, 10) fails DoorwayProblem.no_wall
+}
+
+fn with_arch() -> Home {
+  Home.new(rooms, [Area { name: "arch", floor: cut(0, :south, 20) }], [], [])
+}
+
+test "everything that isn't a room or a doorway is wall" {
+  home = with_arch()
+  for x in -9..510 by 10 {
+    for y in -9..510 by 10 {
+      at = point(x * cm, y * cm)
+      is_floor = (rooms + home.doorways).any(area => area.floor.has(at))
+      expect home.obstacles.any(wall => wall.rect.has(at)) != is_floor
+    }
+  }
+}
+
+test "a wall is named for its room or its doorway" {
+  home = with_arch()
+  from = point(150 * cm, 50 * cm)
+  expect home.name_of_wall(point(150 * cm, 100 * cm), from) == "the south wall of the hall"
+  expect home.name_of_wall(point(0, 200 * cm), from) == "the west wall of the bath"
+  expect home.name_of_wall(point(100 * cm, 100 * cm), from) == "the frame of the arch"
+}
