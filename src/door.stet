@@ -64,17 +64,17 @@ pub fn Door.swing(self) -> Hull {
 }
 
 // Whether the leaf would hit something that's fixed. This is exact, and lets the two touch, since
-// a door is often hung hard against a corner or a cupboard.
+// a door is often hung hard against a corner or a cupboard. A leaf that clears its own frame can't
+// stick out further than the doorway is wide.
 pub fn Door.hits(self, rect: Rect) -> Bool {
   if rect.overlaps(@shut_leaf()) { return true }
 
   (along, into) = (rect.extent(@along, @hinge), rect.extent(@into, @hinge))
   nearest = point(max(along.0, 0), max(into.0, 0))
-  tip = point(@width, thickness)
   along.1 > 0
     and into.1 > 0
-    and max(nearest.x, nearest.y) < @width + thickness
-    and nearest.dot(nearest) < tip.dot(tip)
+    and max(nearest.x, nearest.y) < @width
+    and nearest.dot(nearest) < @width * @width
 }
 
 // Which doors are open and which are shut, a bit for each. A door that's neither is left out of

@@ -23,7 +23,8 @@ test "a door hangs flush with the room that it opens into" {
 test "a door hits what's in its arc or its doorway, and not what's beside them" {
   expect southward.hits(square_at(point(56 * cm, 56 * cm)))
   expect southward.hits(square_at(point(30 * cm, -12 * cm)))
-  expect southward.hits(square_at(point(0, 80 * cm)))
+  expect southward.hits(square_at(point(0, 80 * cm - 1)))
+  expect not southward.hits(square_at(point(80 * cm, 0)))
   expect not southward.hits(square_at(point(57 * cm, 57 * cm)))
   expect not southward.hits(square_at(point(-10 * cm, 0)))
   expect not southward.hits(square_at(point(80 * cm, -10 * cm)))
