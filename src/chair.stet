@@ -96,17 +96,21 @@ pub fn Outline.measured(width: Extent, full_length: Extent, axle: Extent) -> Out
   }
 }
 
+// The middle of the outline, from the axle. Reach is measured from there.
+pub fn Outline.middle(self) -> Point { point((@ahead - @behind) / 2, 0) }
+
 pub fn Outline.corners(self) -> [Point; 4] {
   [point(@ahead, @aside), point(@ahead, -@aside), point(-@behind, -@aside), point(-@behind, @aside)]
 }
 
 // The floor that a move passes over, from the axle's position at its start.
-pub type Sweep { pub readonly pieces: List<Hull>, pub readonly bounds: Rect }
+// `envelope` holds all the pieces, and quickly rules out whatever is far away.
+pub type Sweep { pieces: List<Hull>, envelope: Hull }
 
 fn Sweep.of(take pieces: List<Hull>) -> Sweep {
-  var bounds = plane.between(origin, origin)
-  for piece in pieces { bounds = bounds.joined(piece.bounds()) }
-  Sweep { pieces, bounds }
+  var envelope = pieces[0]
+  for piece in pieces { envelope = envelope.joined(piece) }
+  Sweep { pieces, envelope }
 }
 
 // A pivoting chair covers a shape like a bow tie, but each quarter of it covers a convex one.
@@ -155,6 +159,8 @@ pub fn Chair.sweep(self, heading: Heading, motion: Motion) -> read Sweep {
 // How near the sweep comes to an obstacle, if it starts with the axle at `axle`. That's 0 if they
 // may touch, and is never more than the true distance or than `enough`.
 pub fn Sweep.gap(self, axle: Point, obstacle: Hull, enough: Int) -> Int {
+  if @envelope.gap(axle, obstacle, enough) == enough { return enough }
+
   var narrowest = enough
   for piece in @pieces { narrowest = piece.gap(axle, obstacle, narrowest) }
   narrowest

@@ -1,0 +1,201 @@
+// The rules of driving: which moves and reaches work, and when an errand is done. The keys and the
+// search both go through these.
+import ./chair { Chair, Extent, Motion, Pose, Sweep }
+import ./door { DoorId, Doors }
+import ./home { Home, Obstacle }
+import ./hull { Hull }
+import ./length { cm, mm }
+import ./plane { Point }
+
+// How near to a spot the chair has to stop, both north to south and east to west.
+pub const arrival_tolerance = 10 * cm
+
+// How far a hand gets from the middle of the chair, and between which heights.
+pub data Reach { radius: Extent, lowest: Extent, highest: Extent }
+
+pub fn Reach.measured(radius: Extent, lowest: Extent, highest: Extent) -> Reach {
+  claim result.radius <= radius and result.lowest >= lowest and result.highest <= highest
+
+  Reach {
+    radius: length.round_down(radius),
+    lowest: length.round_up(lowest),
+    highest: length.round_down(highest),
+  }
+}
+
+// A home, and the person who drives through it. A gap that's less than `margin` is tight.
+pub type Course {
+  pub readonly home: Home,
+  pub readonly chair: Chair,
+  pub readonly reach: Reach,
+  pub readonly margin: Extent,
+  swings: List<Hull>,
+}
+
+pub fn Course.new(take home: Home, take chair: Chair, reach: Reach, margin: Extent) -> Course {
+  swings = home.doors.map(each_door => each_door.swing())
+  Course { home, chair, reach, margin, swings }
+}
+
+pub data State { pose: Pose, doors: Doors }
+
+pub type Move = go(Motion) | swing(DoorId)
+
+// An obstacle is named by its position in the home's list.
+pub type Hazard = obstacle(Size) | swing(DoorId)
+
+// A gap of 0 means that the chair may touch it.
+pub data Pinch { hazard: Hazard, gap: Int }
+
+pub type Miss = too_high(Int) | too_low(Int) | too_far(Int) | behind | blocked(Size)
+
+pub type Outcome =
+  | clear
+  | tight(Pinch)
+  | touches(Hazard)
+  | misses(Miss)  // The door is out of reach.
+  | jams(Size)    // The door would hit that obstacle.
+  | no_door
+
+pub fn Outcome.is_allowed(self) -> Bool { self is :clear | :tight(_) }
+
+pub fn State.after(self, move: Move) -> State {
+  match move {
+    :go(motion) => State { ..self, pose: @pose.after(motion) }
+    :swing(id) => State { ..self, doors: @doors.swung(id) }
+  }
+}
+
+pub fn Course.judge(self, state: State, move: Move) -> Outcome {
+  match move {
+    :go(motion) => @judge_sweep(state, @chair.sweep(state.pose.heading, motion))
+    :swing(id) => @judge_swing(state, id)
+  }
+}
+
+// Whether the chair fits where it stands.
+pub fn Course.judge_rest(self, state: State) -> Outcome {
+  @judge_sweep(state, @chair.footprint(state.pose.heading))
+}
+
+// Any gap this wide is clear, even if the margin is 0.
+fn Course.ample(self) -> Int { max(@margin, 1) }
+
+fn Course.outcome_of(self, pinch: Pinch) -> Outcome {
+  if pinch.gap <= 0 {
+    :touches(pinch.hazard)
+  } else if pinch.gap < @margin {
+    :tight(pinch)
+  } else {
+    :clear
+  }
+}
+
+fn Course.judge_sweep(self, state: State, sweep: Sweep) -> Outcome {
+  var nearest = Pinch { hazard: :obstacle(0), gap: @ample() }
+  for index, obstacle in @home.obstacles {
+    if not obstacle.is_present(state.doors) { continue }
+    gap = sweep.gap(state.pose.axle(), obstacle.hull, @ample())
+    if gap < nearest.gap { nearest = Pinch { hazard: :obstacle(index), gap } }
+  }
+
+  @outcome_of(nearest)
+}
+
+fn Course.judge_swing(self, state: State, id: DoorId) -> Outcome {
+  if id >= @home.doors.size or state.doors.is_open(id) == state.doors.is_shut(id) {
+    return :no_door
+  }
+
+  gap = @chair.footprint(state.pose.heading).gap(state.pose.axle(), @swings[id], @ample())
+  if gap > 0 {
+    if @miss_of_door(state, id) is some(miss) { return :misses(miss) }
+    if @jam(state.doors, id) is some(obstacle) { return :jams(obstacle) }
+  }
+
+  @outcome_of(Pinch { hazard: :swing(id), gap })
+}
+
+// The obstacle that keeps a door from swinging, if there is one.
+pub fn Course.jam(self, doors: Doors, id: DoorId) -> Size? {
+  @home.obstacles.find_where(obstacle => {
+    obstacle.is_present(doors)
+      and obstacle.door() != some(id)
+      and @home.doors[id].hits(obstacle.rect)
+  })
+}
+
+// An open door can be taken by any of its grips. If none will do, this says why the nearest won't.
+fn Course.miss_of_door(self, state: State, id: DoorId) -> Miss? {
+  worked = @home.doors[id]
+  if state.doors.is_shut(id) {
+    return @miss(state, worked.handle(), worked.handle_height, id)
+  }
+
+  grips = worked.grips()
+  if grips.any(grip => @miss(state, grip, worked.handle_height, id) is none) { return none }
+
+  seat = @seat(state.pose)
+  nearest = grips.min_by(grip => seat.distance_to(grip)) else panic("a door has grips")
+  @miss(state, nearest, worked.handle_height, id)
+}
+
+pub fn Course.seat(self, pose: Pose) -> Point { pose.locate(@chair.outline.middle()) }
+
+// Why a hand can't get to a point, or none if it can. `held` is the door that the point is on.
+fn Course.miss(self, state: State, target: Point, height: Int, held: DoorId?) -> Miss? {
+  if height > @reach.highest { return :too_high(height - @reach.highest) }
+  if height < @reach.lowest { return :too_low(@reach.lowest - height) }
+
+  // The seat's position comes from rounded measurements, so allow a millimetre for that.
+  seat = @seat(state.pose)
+  distance = length.round_up(seat.distance_to(target) + mm)
+  if distance > @reach.radius { return :too_far(distance - @reach.radius) }
+
+  // The backrest cuts off the quarter of the circle that's straight behind.
+  (facing, arm) = (chair.step_of(state.pose.heading), target.minus(seat))
+  if -facing.dot(arm) > facing.cross(arm).abs() { return :behind }
+
+  :blocked(try @home.obstacles.find_where(obstacle => {
+    obstacle.is_present(state.doors)
+      and (held is none or obstacle.door() != held)
+      and @stands_above(obstacle, height)
+      and obstacle.rect.blocks(seat, target)
+  }))
+}
+
+fn Course.stands_above(self, obstacle: Obstacle, height: Int) -> Bool {
+  :furniture(index) = obstacle.kind else return true
+  top = @home.furniture[index].height else return true
+  top > height
+}
+
+pub data Shelf { name: Text, at: Point, height: Int }
+
+pub data Spot { name: Text, pose: Pose }
+
+pub type Goal = shelf(Shelf) | spot(Spot)
+
+pub data Errand { name: Text, start: Spot, goal: Goal }
+
+pub fn Errand.first_state(self) -> State { State { pose: @start.pose, doors: door.all_shut } }
+
+pub fn Course.miss_of_shelf(self, state: State, shelf: Shelf) -> Miss? {
+  @miss(state, shelf.at, shelf.height, none)
+}
+
+pub fn Course.is_at(self, state: State, goal: Goal) -> Bool {
+  match goal {
+    :shelf(shelf) => @miss_of_shelf(state, shelf) is none
+    :spot(spot) => {
+      away = spot.pose.axle().minus(state.pose.axle())
+      state.pose.heading == spot.pose.heading
+        and max(away.x.abs(), away.y.abs()) <= arrival_tolerance
+    }
+  }
+}
+
+// A door that the chair came through has to be shut again, and so from the other side.
+pub fn Course.is_done(self, state: State, goal: Goal) -> Bool {
+  state.doors.open == 0 and @is_at(state, goal)
+}

@@ -1,0 +1,103 @@
+import ./chair { Outline }
+import ./door { Door }
+import ./home { Area, Furniture }
+import ./plane { Rect, Side, point }
+
+fn rect(x: Int, y: Int, width: Int, depth: Int) -> Rect {
+  plane.between(point(x * cm, y * cm), point((x + width) * cm, (y + depth) * cm))
+}
+
+// A door from x = 100 to 180 opens north into the den, with its hinge at the west. The chair is
+// 60 cm wide, and runs from 30 cm behind its axle to 70 cm ahead.
+fn den_with(furniture: [Furniture]) -> Course {
+  gap = rect(100, 300, 80, 10)
+  rooms = [
+    Area { name: "den", floor: rect(0, 0, 400, 300) },
+    Area { name: "hall", floor: rect(0, 310, 400, 200) },
+  ]
+
+  hung = Door.hung("door", gap, Side.west.outward, Side.north.outward, 100 * cm)
+  Course.new(
+    Home.new(rooms, [Area { name: "door", floor: gap }], [hung], furniture),
+    Chair.new(Outline.measured(60 * cm, 100 * cm, 30 * cm)),
+    Reach.measured(80 * cm, 40 * cm, 120 * cm),
+    5 * cm,
+  )
+}
+
+fn at(x: Int, y: Int, facing: Side) -> State {
+  pose = chair.pose_near(point(x * cm, y * cm), chair.heading_toward(facing))
+  State { pose, doors: door.all_shut }
+}
+
+fn opened(state: State) -> State { state.after(:swing(0)) }
+
+test "rolling at a wall is clear, then tight, and then refused short of touching" {
+  den = den_with([Furniture { name: "chest", rect: rect(302, 0, 98, 200) }])
+  expect den.judge(at(220, 100, :east), :go(:forward)) == :clear
+  expect den.judge(at(225, 100, :east), :go(:forward)) is :tight(pinch) and pinch.gap == 2 * cm
+  expect den.judge(at(230, 100, :east), :go(:forward)) is :touches(_)
+  expect den.judge(at(35, 100, :east), :go(:back)) is :touches(_)
+}
+
+test "a doorway can only be passed while its door is open, and the open leaf narrows it" {
+  den = den_with([])
+  expect den.judge(at(140, 225, :south), :go(:forward)) is :touches(_)
+  expect den.judge(opened(at(140, 225, :south)), :go(:forward)) == :clear
+  expect den.judge(opened(at(135, 225, :south)), :go(:forward)) is :tight(pinch) and pinch.gap == cm
+}
+
+test "a door won't swing through the chair" {
+  expect den_with([]).judge(at(140, 225, :south), :swing(0)) == :touches(:swing(0))
+  expect den_with([]).judge(opened(at(140, 300, :south)), :swing(0)) == :touches(:swing(0))
+}
+
+test "a door opens from beside its swing, if the handle is in reach" {
+  expect den_with([]).judge(at(220, 220, :south), :swing(0)) == :clear
+  expect den_with([]).judge(at(250, 220, :south), :swing(0)) is :misses(:too_far(_))
+  expect den_with([]).judge(at(220, 220, :south), :swing(1)) == :no_door
+}
+
+test "a door is pulled shut from the other side, but not through the wall" {
+  expect den_with([]).judge(opened(at(120, 345, :east)), :swing(0)) == :clear
+  expect den_with([]).judge(opened(at(60, 345, :east)), :swing(0)) is :misses(:blocked(_))
+}
+
+test "furniture in a door's swing jams it" {
+  den = den_with([Furniture { name: "bin", rect: rect(110, 230, 20, 20), height: 30 * cm }])
+  expect den.judge(at(220, 220, :south), :swing(0)) is :jams(index)
+    and den.home.obstacles[index].kind == :furniture(0)
+}
+
+fn shelf(x: Int, y: Int, height: Int) -> Shelf {
+  Shelf { name: "shelf", at: point(x * cm, y * cm), height: height * cm }
+}
+
+test "a reach is limited in height, in distance and by the backrest" {
+  (den, state) = (den_with([]), at(180, 100, :east))
+  expect den.miss_of_shelf(state, shelf(279, 100, each(40, 120))) is none
+  expect den.miss_of_shelf(state, shelf(200, 21, 100)) is none
+  expect den.miss_of_shelf(state, shelf(280, 100, 100)) == :too_far(mm)
+  expect den.miss_of_shelf(state, shelf(279, 100, 121)) == :too_high(cm)
+  expect den.miss_of_shelf(state, shelf(279, 100, 39)) == :too_low(cm)
+  expect den.miss_of_shelf(state, shelf(140, 110, 100)) == :behind
+}
+
+test "a hand passes over furniture that's no higher than the shelf" {
+  top = each(some(75 * cm), some(76 * cm), none)
+  den = den_with([Furniture { name: "desk", rect: rect(150, 0, 100, 30), height: top }])
+  expect (den.miss_of_shelf(at(180, 70, :east), shelf(200, 0, 75)) is none) == (top == 75 * cm)
+}
+
+test "an errand isn't done until the door is shut" {
+  goal: Goal = :spot(Spot { name: "hall", pose: at(300, 400, :east).pose })
+  expect den_with([]).is_done(at(290, 410, :east), goal)
+  expect not den_with([]).is_done(opened(at(300, 400, :east)), goal)
+  expect not den_with([]).is_done(at(285, 400, :east), goal)
+  expect not den_with([]).is_done(at(300, 400, :west), goal)
+}
+
+test "reach is rounded inward" {
+  expect Reach.measured(cm + 1, cm + 1, 2 * cm - 1)
+    == Reach { radius: cm, lowest: cm + mm, highest: 2 * cm - mm }
+}
