@@ -1,0 +1,72 @@
+import ./length { mm }
+import ./words { Mistake }
+
+fn problem_with(line: Str) -> Text {
+  _ = parse(line) catch e { return e.message }
+  "none"
+}
+
+test "blank lines and comments say nothing" {
+  expect parse(each("", " \t", "# room", "  #")) == :nothing
+}
+
+test "the chair is rounded up and the reach is rounded in" {
+  expect parse("chair width 25.25in length 1.05m axle 30# a comment")
+    == :chair(Outline { ahead: 75 * cm, behind: 30 * cm, aside: 321 * mm })
+  expect parse("reach 80.09 low 40.01 high 120.09")
+    == :reach(Reach { radius: 80 * cm, lowest: 401 * mm, highest: 120 * cm })
+}
+
+test "a name in quotes can hold spaces, keywords and #" {
+  expect parse(`errand "Go to bed #2" from "in" to bed`) == :errand("Go to bed #2", "in", "bed")
+  expect parse(`room café at -10 0 size 3m 250`)
+    == :room("café", point(-10 * cm, 0), point(300 * cm, 250 * cm))
+}
+
+test "a door has a hinge, a swing and a handle" {
+  hanging = Hanging { hinge: :east, swings_in: false, handle_height: 95 * cm }
+  expect parse("door d in hall south at 20 width 76 hinge east swings out handle 95")
+    == :doorway(Doorway {
+      name: "d",
+      room: "hall",
+      side: :south,
+      offset: 20 * cm,
+      width: 76 * cm,
+      hanging,
+    })
+}
+
+test "shelves and spots are measured from a room or a piece of furniture" {
+  at = point(cm, 2 * cm)
+  expect parse("shelf s on desk at 1 2 height 3") == :shelf("s", :furniture("desk"), at, 3 * cm)
+  expect parse("shelf s in den at 1 2 height 3") == :shelf("s", :room("den"), at, 3 * cm)
+  expect parse("spot s in den at 1 2 facing west") == :spot("s", "den", at, :west)
+}
+
+test problem_with {
+  "room den at 0 0"                          => "expected \"size\", but the line ends"
+  "room living room at 0 0 size 1 1"         => "expected \"at\", but found \"room\""
+  "room \"den at 0 0 size 1 1"               => "a name has no closing quote"
+  "room \"\" at 0 0 size 1 1"                => "a name can't be blank"
+  "room den at 0 0 size 1 0"                 => "the size has to be from 0.1 cm to 10000 cm"
+  "margin 5 cm"                              => "expected nothing more, but found \"cm\""
+  "chair width 60 length 100 axle 101"       => "the axle has to be from 0 cm to 100 cm"
+  "reach 80 low 90 high 80"                  => "the high has to be from 90 cm to 500 cm"
+  "door d in a east at 0 width 9 hinge west" => "a door in the east wall has no west end for its hinge"
+}
+
+test "any line is read or refused" (form: Form, rest: Str) {
+  _ = parse("{form.name} {rest}") catch Mistake(_) { return }
+}
+
+test "a new placement leaves the rest of the line as typed" (first: Placement, second: Placement) {
+  typed = `furniture  "turned leg" in den at 1in 2.125 size 3ft 40  # Gran's, shifted 1 1`
+  var line = Text(typed)
+  for placement in [first, second, Placement {}] {
+    :furniture(before) = parse(line) else panic("it's furniture")
+    line = before.line_with(line, placement)
+    expect parse(line) is :furniture(after) and after.placement == placement
+  }
+
+  expect line == typed
+}
