@@ -103,6 +103,11 @@ pub fn Home.new(
   Home { rooms, doorways, doors, furniture, bounds, obstacles }
 }
 
+pub fn Home.has_floor_under(self, rect: Rect) -> Bool {
+  rect.overlaps(@bounds)
+    and not @obstacles.any(wall => wall.kind is :wall and wall.rect.overlaps(rect))
+}
+
 // A wall is named for the part of it that's nearest to `seen_from`.
 pub fn Home.name_of(self, obstacle: Obstacle, seen_from: Point) -> Text {
   match obstacle.kind {

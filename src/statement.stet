@@ -1,5 +1,5 @@
 // What one line of a plan says, before its names are looked up.
-import ./chair { Outline, largest_part }
+import ./chair { Extent, Outline, largest_part }
 import ./course { Reach }
 import ./length { cm, longest }
 import ./plane { Point, Side, origin, point }
@@ -51,7 +51,7 @@ pub type Statement =
   | nothing
   | chair(Outline)
   | reach(Reach)
-  | margin(Int)
+  | margin(Extent)
   | room(name: Text, at: Point, size: Point)
   | doorway(Doorway)
   | furniture(Piece)
