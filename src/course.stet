@@ -41,6 +41,14 @@ pub data State { pose: Pose, doors: Doors }
 
 pub type Move = go(Motion) | swing(DoorId)
 
+pub table Move.opposite(self) -> Move {
+  :go(:forward) => :go(:back)
+  :go(:back)    => :go(:forward)
+  :go(:left)    => :go(:right)
+  :go(:right)   => :go(:left)
+  :swing(_)     => self
+}
+
 // An obstacle is named by its position in the home's list.
 pub type Hazard = obstacle(Size) | swing(DoorId)
 
@@ -175,6 +183,13 @@ pub data Shelf { name: Text, at: Point, height: Int }
 pub data Spot { name: Text, pose: Pose }
 
 pub type Goal = shelf(Shelf) | spot(Spot)
+
+pub fn Goal.position(self) -> Point {
+  match self {
+    :shelf(shelf) => shelf.at
+    :spot(spot) => spot.pose.axle()
+  }
+}
 
 pub data Errand { name: Text, start: Spot, goal: Goal }
 

@@ -1,0 +1,25 @@
+// Small plans that several modules' tests share.
+import ./course { Course, Errand }
+import ./plan { Plan }
+
+// The chair is small, so that a search of these homes is quick.
+pub const small_chair = "chair width 30 length 40 axle 10\nreach 45 low 40 high 120\n"
+
+// Two rooms side by side. The errand is to go from the first to a cup in the second.
+pub fn two_rooms(between: Str, second_width: Int = 110) -> Text {
+  small_chair + """
+    room den at 0 0 size 90 100
+    room pantry at 100 0 size {second_width} 100
+    spot desk in den at 30 50 facing east
+    shelf cup in pantry at {second_width} 50 height 100
+    errand "Fetch the cup" from desk to cup
+    {between}
+    """
+}
+
+pub const wide_door = `door "pantry door" in den east at 25 width 50 hinge north swings out`
+
+pub fn first_errand(text: Str) -> (Course, Errand) {
+  plan = Plan.from_text(text)
+  (plan.course else panic("the plan has mistakes: {plan.mistakes}"), plan.errands[0])
+}

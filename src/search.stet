@@ -1,0 +1,122 @@
+// A search of every grid position, heading and state of the doors that the chair can get to. It
+// runs a slice at a time, so that the screen stays alive.
+import ./chair { Motion, Pose }
+import ./course { Course, Goal, Move, Outcome, State, arrival_tolerance }
+import ./length { cm, metre, mm }
+import ./plane { origin }
+
+// The best route is the one that squeezes least, and of those the one that takes least effort.
+// Effort is counted as a distance.
+pub data Cost { squeeze: Int = 0, effort: Int = 0 }
+
+const pivot_effort = 15 * cm
+const door_effort = metre
+
+// With this, the search tries shutting each door behind it before it tries every mix of open ones.
+const second_door_effort = 1000 * metre
+
+// Any tight move adds this, and then one for each millimetre that it takes from the margin.
+const tight_move_squeeze = 10
+
+pub fn Cost.after(self, course: Course, state: State, move: Move, outcome: Outcome) -> Cost {
+  squeeze = if outcome is :tight(pinch) {
+    tight_move_squeeze + (course.margin - pinch.gap) / mm
+  } else {
+    0
+  }
+
+  Cost { squeeze: @squeeze + squeeze, effort: @effort + effort_of(state, move) }
+}
+
+fn effort_of(state: State, move: Move) -> Int {
+  stride = origin.distance_to(chair.step_of(state.pose.heading).times(chair.grid))
+  match move {
+    :go(:forward) => stride
+    :go(:back) => 2 * stride
+    :go(:left | :right) => pivot_effort
+    :swing(id) if state.doors.is_shut(id) and state.doors.open != 0 => second_door_effort
+    :swing(_) => door_effort
+  }
+}
+
+// Less than the effort that's left, which draws the search toward the goal.
+fn least_effort(course: Course, pose: Pose, goal: Goal) -> Int {
+  near_enough = match goal {
+    :shelf(_) => course.reach.radius + course.chair.outline.middle().x.abs()
+    :spot(_) => 2 * arrival_tolerance
+  }
+
+  max(pose.axle().distance_to(goal.position()) - near_enough, 0)
+}
+
+// A state that can be reached by the move `via`. `outlook` is the effort so far and the least
+// that's left.
+data Lead { state: State, via: Move?, cost: Cost, outlook: Int }
+
+fn is_better(a: Lead, b: Lead) -> Bool { (a.cost.squeeze, a.outlook) < (b.cost.squeeze, b.outlook) }
+
+pub type Progress = searching | found(List<Move>) | exhausted
+
+pub type Search {
+  pub readonly course: Course,
+  pub readonly start: State,
+  pub readonly goal: Goal,
+  // Each state that has been checked, and the last move of the best route to it.
+  pub readonly visited: Map<State, Move?>,
+  leads: Heap<Lead>,
+}
+
+pub fn Search.new(take course: Course, start: State, take goal: Goal) -> Search {
+  var leads = Heap<Lead>()
+  leads.push(Lead { state: start, via: none, cost: Cost {}, outlook: 0 }, is_better)
+  Search { course, start, goal, visited: Map(), leads }
+}
+
+// Follows up to `count` leads. Once the search has ended, this gives the same answer again.
+pub fn Search.advance(edit self, count: Size) -> Progress {
+  for _ in 0..count {
+    best = @leads.peek() else return :exhausted
+    if @course.is_done(best.state, @goal) { return :found(@route_to(best)) }
+    @follow_best_lead()
+  }
+
+  :searching
+}
+
+fn Search.follow_best_lead(edit self) {
+  lead = @leads.pop(is_better) else return
+  if @visited.has(lead.state) { return }
+
+  @visited[lead.state] = lead.via
+  for index in 0..Motion.all.size + @course.home.doors.size {
+    move = move_numbered(index)
+    next = lead.state.after(move)
+    if @visited.has(next) { continue }
+
+    outcome = @course.judge(lead.state, move)
+    if not outcome.is_allowed() { continue }
+
+    cost = lead.cost.after(@course, lead.state, move, outcome)
+    outlook = cost.effort + least_effort(@course, next.pose, @goal)
+    @leads.push(Lead { state: next, via: move, cost, outlook }, is_better)
+  }
+}
+
+table move_numbered(index: Size) -> Move {
+  0    => :go(:forward)
+  1    => :go(:back)
+  2    => :go(:left)
+  3    => :go(:right)
+  else => :swing(u8(index - 4))
+}
+
+fn Search.route_to(self, lead: Lead) -> List<Move> {
+  var route = List<Move>(), state = lead.state, via = lead.via
+  while via is some(move) {
+    route.push(move)
+    state = state.after(move.opposite())
+    via = @visited.get(state) else panic("a lead comes from a state that was visited")
+  }
+
+  route.reversed()
+}
