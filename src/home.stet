@@ -103,6 +103,11 @@ pub fn Home.new(
   Home { rooms, doorways, doors, furniture, bounds, obstacles }
 }
 
+pub fn Home.area_at(self, at: Point) -> Area? {
+  @rooms.first_where(room => room.floor.has(at))
+    else @doorways.first_where(gap => gap.floor.has(at))
+}
+
 pub fn Home.has_floor_under(self, rect: Rect) -> Bool {
   rect.overlaps(@bounds)
     and not @obstacles.any(wall => wall.kind is :wall and wall.rect.overlaps(rect))

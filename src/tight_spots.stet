@@ -1,0 +1,98 @@
+// The moves and reaches that were tight or didn't work, in words.
+import ./course { Course, Goal, Hazard, Miss, Move, Outcome, State }
+import ./length { show }
+import ./plane { Point }
+
+// `move` is none for a reach. `gap` is 0 if it didn't work. `topic` says what was tried and what
+// was in the way, and `at` is the place to mark on the map.
+pub data TightSpot { state: State, move: Move?, topic: Text, text: Text, gap: Int, at: Point }
+
+// What went wrong with a move, or with reaching for the goal if there's no move.
+pub fn observe(course: Course, goal: Goal, state: State, move: Move?) -> TightSpot? {
+  seat = course.seat(state.pose)
+  (doing, outcome, target) = match (move, goal) {
+    (some(:swing(id)), _) => (
+      "{if state.doors.is_open(id) { "Shutting" } else { "Opening" }} the {course.home.doors[id].name}",
+      course.judge(state, :swing(id)),
+      course.home.doors[id].handle(),
+    )
+    (some(:go(motion)), _) => (
+      if motion is :left | :right { "Pivoting" } else { "Rolling" },
+      course.judge(state, :go(motion)),
+      seat,
+    )
+    (none, :shelf(shelf)) => (
+      "Reaching for the {shelf.name}",
+      Outcome.misses(try course.miss_of_shelf(state, shelf)),
+      shelf.at,
+    )
+    (none, :spot(_)) => return none
+  }
+
+  (trouble, gap, hazard): (Text, Int, Hazard?) = match outcome {
+    :clear | :no_door => return none
+    :tight(pinch) =>
+      ("only {show(pinch.gap)} from {name_of(course, pinch.hazard, seat)}", pinch.gap, pinch.hazard)
+    :touches(:swing(_)) => ("the chair is in its swing", 0, none)
+    :touches(touched) => ("the chair would touch {name_of(course, touched, seat)}", 0, touched)
+    :jams(index) => ("it hits {name_of(course, :obstacle(index), target)}", 0, :obstacle(index))
+    :misses(miss) => (describe_miss(course, miss, seat), 0, none)
+  }
+
+  (topic, at) = if hazard is some(:obstacle(index)) {
+    (
+      "{doing}, {name_of(course, :obstacle(index), seat)}",
+      course.home.obstacles[index].rect.nearest_to(target),
+    )
+  } else {
+    (doing, target)
+  }
+
+  place = course.home.area_at(seat)?.name else "wall"
+  TightSpot { state, move, topic, text: "{doing} in the {place}: {trouble}.", gap, at }
+}
+
+pub fn name_of(course: Course, hazard: Hazard, seen_from: Point) -> Text {
+  match hazard {
+    :obstacle(index) => course.home.name_of(course.home.obstacles[index], seen_from)
+    :swing(_) => "its swing"
+  }
+}
+
+pub fn describe_miss(course: Course, miss: Miss, seat: Point) -> Text {
+  match miss {
+    :too_high(excess) => "it's {show(length.round_up(excess))} too high"
+    :too_low(excess) => "it's {show(length.round_up(excess))} too low"
+    :too_far(excess) => "it's {show(length.round_up(excess))} too far away"
+    :behind => "it's behind the backrest"
+    :blocked(index) => "{name_of(course, :obstacle(index), seat)} is in the way"
+  }
+}
+
+// Keeps one spot for each topic: the tightest, or the latest of those that are as tight.
+pub fn record(edit spots: List<TightSpot>, take spot: TightSpot) {
+  index = spots.find_where(known => known.topic == spot.topic) else return spots.push(spot)
+  if spot.gap <= spots[index].gap { spots[index] = spot }
+}
+
+pub fn along(course: Course, goal: Goal, start: State, route: [Move]) -> List<TightSpot> {
+  var spots = List<TightSpot>(), state = start
+  for move in route {
+    if observe(course, goal, state, move) is some(spot) { record(edit spots, spot) }
+    state = state.after(move)
+  }
+
+  spots
+}
+
+// Tries each again after the furniture has moved, and keeps those that are still a trouble. A spot
+// goes too if the chair no longer fits there.
+pub fn retried(course: Course, goal: Goal, spots: [TightSpot]) -> List<TightSpot> {
+  var kept = List<TightSpot>()
+  for before in spots {
+    if not course.judge_rest(before.state).is_allowed() { continue }
+    if observe(course, goal, before.state, before.move) is some(spot) { record(edit kept, spot) }
+  }
+
+  kept
+}
