@@ -92,3 +92,6 @@ pub fn Doors.is_shut(self, id: DoorId) -> Bool { (@shut & bit_of(id)) != 0 }
 pub fn Doors.swung(self, id: DoorId) -> Doors {
   Doors { open: @open ^ bit_of(id), shut: @shut ^ bit_of(id) }
 }
+
+// Takes a door into account, shut.
+pub fn Doors.hung(self, id: DoorId) -> Doors { Doors { ..self, shut: @shut | bit_of(id) } }

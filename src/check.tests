@@ -1,0 +1,117 @@
+import ./chair { Motion }
+import ./samples { first_errand, small_chair, two_rooms, wide_door }
+
+fn verdict_of(text: Str, max_states: Size = most_states) -> Verdict {
+  (driven, errand) = first_errand(text)
+  var check = Check.new(driven, errand)
+  loop {
+    if check.advance(100, max_states) is some(verdict) { return verdict }
+  }
+}
+
+fn why_not(text: Str) -> Text {
+  if verdict_of(text) is :unreachable(why) { why } else { "it isn't unreachable" }
+}
+
+test "a roomy errand is clear, by a route that works the door" {
+  expect verdict_of(two_rooms(wide_door)) is :clear(route)
+    and route.count(move => move is :swing(_)) == 2
+}
+
+test "a narrow doorway is tight, unless the margin is smaller" {
+  narrow = "opening arch in den east at 33 width 34"
+  expect verdict_of(two_rooms(narrow)) is :tight(_, spots)
+    and spots.map(spot => spot.text)
+      == ["Rolling in the pantry: only 2 cm from the frame of the arch."]
+  expect verdict_of(two_rooms("{narrow}\nmargin {each(0, 2)}")) is :clear(_)
+}
+
+test "a door that can't be shut from inside makes the errand unreachable, until it's rehung" {
+  cramped = two_rooms(wide_door, 60).replace("size 90 100", "size 90 140")
+  expect why_not(cramped) == "The chair gets through, but the pantry door can't be shut behind it."
+  expect verdict_of(cramped.replace("swings out", "swings in")) is :clear(_)
+}
+
+test "each reason for an unreachable errand is told" {
+  expect why_not(two_rooms("opening arch in den east at 35 width 30"))
+    == "The chair can't get into the pantry."
+  expect why_not(two_rooms(wide_door.replace("25 width 50", "34 width 32")))
+    == "The pantry door opens, but then it leaves the chair no way through."
+  expect why_not(two_rooms("{wide_door} handle 130"))
+    == "The pantry door can't be opened from anywhere that the chair can get to."
+  expect why_not(two_rooms("{wide_door}\nfurniture bin in pantry at 20 25 size 5 5"))
+    == "The pantry door can't open: it hits the bin."
+  expect why_not(two_rooms(wide_door).replace("height 100", "height 135"))
+    == "At the nearest that the chair gets to the cup, it's 15 cm too high."
+}
+
+test "a spot can be out of reach, or only its heading" {
+  passage = small_chair
+    + "room passage at 0 0 size 200 40\nerrand go from a to b\n"
+    + "spot a in passage at 50 20 facing east\n"
+  expect why_not(passage + "spot b in passage at 100 20 facing west")
+    == `The chair gets to the spot "b", but can't turn to face the right way.`
+  expect why_not(passage + "spot b in passage at 195 20 facing east")
+    == `The chair gets no nearer than 30 cm to the spot "b".`
+  expect verdict_of(passage + "spot b in passage at 50 20 facing east") == :clear([])
+}
+
+test "an errand that can't start isn't called unreachable" {
+  expect verdict_of(two_rooms("{wide_door}\nfurniture rug in den at 20 40 size 5 5"))
+    == :no_start(`At the spot "desk", the chair would touch the rug.`)
+}
+
+test "a search that's cut short isn't called unreachable" {
+  expect verdict_of(two_rooms(""), max_states: 50) == :undecided
+}
+
+// This tries every move from every state, with all the doors hung from the start.
+fn has_a_way(driven: Course, errand: Errand, may_be_tight: Bool) -> Bool {
+  moves = Motion.all.map(motion => Move.go(motion)) + [Move.swing(0), Move.swing(1)]
+  var seen = Set.of([errand.first_state()]), waiting: List<State> = [errand.first_state()]
+  while waiting.pop() is some(state) {
+    if driven.is_done(state, errand.goal) { return true }
+    for move in moves {
+      outcome = driven.judge(state, move)
+      if not (outcome is :clear or (may_be_tight and outcome is :tight(_))) { continue }
+      if not seen.has(state.after(move)) { waiting.push(state.after(move)) }
+      seen.add(state.after(move))
+    }
+  }
+
+  false
+}
+
+type Slack = Int where 0 <= it <= 25
+data Hanging { slack: Slack, is_hinge_north: Bool, swings_in: Bool }
+
+fn Hanging.words(self) -> Text {
+  hinge = if @is_hinge_north { "north" } else { "south" }
+  "at 5 width {55 - @slack} hinge {hinge} swings {if @swings_in { "in" } else { "out" }}"
+}
+
+test "the verdict on a lobby between two doors is a plain search's" (
+  first: Hanging,
+  second: Hanging,
+  lobby: Slack,
+  last: Slack,
+) {
+  text = small_chair + """
+    margin 2
+    room den at 0 0 size 110 65
+    room lobby at 115 0 size {110 - 3 * lobby} 65
+    room pantry at {230 - 3 * lobby} 0 size {110 - 2 * last} 65
+    door first in den east {first.words()}
+    door second in lobby east {second.words()}
+    spot desk in den at 20 30 facing east
+    shelf cup in pantry at {110 - 2 * last} 30 height 100
+    errand fetch from desk to cup
+    """
+  (driven, errand) = first_errand(text)
+  verdict = verdict_of(text)
+  expect (verdict is :clear(_)) == has_a_way(driven, errand, may_be_tight: false)
+  expect (verdict is :unreachable(_)) == not has_a_way(driven, errand, may_be_tight: true)
+  if verdict is :clear(route) | :tight(route, _) {
+    expect rehearse(driven, errand, door.all_shut, route) is not none
+  }
+}

@@ -1,0 +1,74 @@
+// Says why an errand can't be done.
+import ./chair { Pose }
+import ./course { Course, Errand, State }
+import ./door { DoorId }
+import ./length { show }
+import ./plane { Rect }
+import ./search { Search }
+import ./tight_spots { describe_miss, name_of }
+
+// Why the chair can't stand where the errand begins, or none if it can.
+pub fn bad_start(course: Course, errand: Errand) -> Text? {
+  :touches(hazard) = course.judge_rest(errand.first_state()) else return none
+  touched = name_of(course, hazard, course.seat(errand.start.pose))
+  "At the spot \"{errand.start.name}\", the chair would touch {touched}."
+}
+
+// The search has found no way. `last_hung` is the door without which there was one.
+pub fn explain(search: Search, last_hung: DoorId?) -> Text {
+  if last_hung is some(id) { blame_door(search, id) } else { blame_rooms(search) }
+}
+
+fn blame_door(search: Search, id: DoorId) -> Text {
+  course = search.course
+  name = course.home.doors[id].name
+  if not search.visited.any((state, _) => state.doors.is_open(id)) {
+    index = course.jam(search.start.doors, id)
+      else return "The {name} can't be opened from anywhere that the chair can get to."
+    hit = name_of(course, :obstacle(index), course.home.doors[id].handle())
+    return "The {name} can't open: it hits {hit}."
+  }
+
+  if search.visited.any(
+    (state, _) => state.doors.is_open(id) and course.is_at(state, search.goal)
+  ) {
+    "The chair gets through, but the {name} can't be shut behind it."
+  } else {
+    "The {name} opens, but then it leaves the chair no way through."
+  }
+}
+
+fn blame_rooms(search: Search) -> Text {
+  (course, target) = (search.course, search.goal.position())
+  room = course.home.area_at(target) else return "The goal is inside a wall."
+  state = nearest_within(search, room.floor) else return "The chair can't get into the {room.name}."
+
+  match search.goal {
+    :shelf(shelf) => {
+      miss = course.miss_of_shelf(state, shelf) else panic("no state that was visited is done")
+      trouble = describe_miss(course, miss, course.seat(state.pose))
+      "At the nearest that the chair gets to the {shelf.name}, {trouble}."
+    }
+    :spot(spot) => {
+      turned = State { ..state, pose: Pose { ..state.pose, heading: spot.pose.heading } }
+      if course.is_at(turned, search.goal) {
+        return "The chair gets to the spot \"{spot.name}\", but can't turn to face the right way."
+      }
+
+      distance = show(state.pose.axle().distance_to(target))
+      "The chair gets no nearer than {distance} to the spot \"{spot.name}\"."
+    }
+  }
+}
+
+// The state on that floor that's nearest to the goal.
+fn nearest_within(search: Search, floor: Rect) -> State? {
+  var nearest: State? = none, least = Int.max_value()
+  for state, _ in search.visited {
+    at = if search.goal is :shelf(_) { search.course.seat(state.pose) } else { state.pose.axle() }
+    distance = at.distance_to(search.goal.position())
+    if floor.has(at) and distance < least { (nearest, least) = (state, distance) }
+  }
+
+  nearest
+}
