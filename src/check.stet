@@ -68,7 +68,7 @@ fn Check.consider(edit self, route: [Move]) -> Verdict? {
   }
 
   // If it takes several doors together to spoil the route, any will do to go on with.
-  unhung = List.filled_by(course.home.doors.size, id => u8(id)).filter(id => not doors.is_shut(id))
+  unhung = course.home.door_ids().filter(id => not doors.is_shut(id))
   spoiler = unhung.first_where(id => rehearse(course, @errand, doors.hung(id), route) != hoped)
     else unhung.first()
     else panic("a route that was found with every door hung can be driven")

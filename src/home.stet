@@ -103,6 +103,8 @@ pub fn Home.new(
   Home { rooms, doorways, doors, furniture, bounds, obstacles }
 }
 
+pub fn Home.door_ids(self) -> List<DoorId> { List.filled_by(@doors.size, id => DoorId(id)) }
+
 pub fn Home.area_at(self, at: Point) -> Area? {
   @rooms.first_where(room => room.floor.has(at))
     else @doorways.first_where(gap => gap.floor.has(at))

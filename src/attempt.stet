@@ -1,0 +1,88 @@
+// One errand, as it's driven by hand.
+import ./course { Course, Errand, Move, State }
+import ./door { DoorId }
+import ./tight_spots { TightSpot }
+
+pub type Tone = plain | good | tight | bad
+
+// What the screen says about the last thing that was tried.
+pub data Remark { text: Text = "", tone: Tone = :plain }
+
+pub type Attempt {
+  pub readonly errand: Errand,
+  pub readonly state: State,
+  pub readonly moves: List<Move> = [],
+  pub readonly is_done: Bool = false,
+  // These outlast an undo or a fresh start.
+  pub spots: List<TightSpot> = [],
+}
+
+pub fn Attempt.new(take errand: Errand) -> Attempt {
+  state = errand.first_state()
+  Attempt { errand, state }
+}
+
+pub fn Attempt.restart(edit self) {
+  (@state, @moves, @is_done) = (@errand.first_state(), [], false)
+}
+
+pub fn Attempt.undo(edit self) {
+  last = @moves.pop() else return
+  (@state, @is_done) = (@state.after(last.opposite()), false)
+}
+
+// Makes the move if it's allowed, and records it if it's tight or it isn't allowed.
+pub fn Attempt.try_move(edit self, course: Course, move: Move) -> Remark {
+  claim @state
+    == if course.judge(old @state, move).is_allowed() {
+      (old @state).after(move)
+    } else {
+      old @state
+    }
+
+  trouble = @note_trouble(course, move)
+  if course.judge(@state, move).is_allowed() {
+    @moves.push(move)
+    (@state, @is_done) = (@state.after(move), false)
+  }
+
+  trouble else @prospect(course)
+}
+
+// Reaches for the shelf, or stops at the spot.
+pub fn Attempt.try_finish(edit self, course: Course) -> Remark {
+  claim @is_done == course.is_done(@state, @errand.goal)
+
+  @is_done = course.is_done(@state, @errand.goal)
+  if @is_done {
+    return Remark { text: "Done, in {@moves.size.with_noun("move", "moves")}.", tone: :good }
+  }
+
+  if @note_trouble(course, none) is some(remark) { return remark }
+  if course.is_at(@state, @errand.goal) { return Remark { ..@prospect(course), tone: :bad } }
+  Remark { text: "Stop on the spot first, facing the way that its arrow points.", tone: :bad }
+}
+
+fn Attempt.note_trouble(edit self, course: Course, move: Move?) -> Remark? {
+  spot = try tight_spots.observe(course, @errand.goal, @state, move)
+  tight_spots.record(edit @spots, spot)
+  Remark { text: spot.text, tone: if spot.gap > 0 { :tight } else { :bad } }
+}
+
+fn Attempt.prospect(self, course: Course) -> Remark {
+  if not course.is_at(@state, @errand.goal) { return Remark {} }
+
+  open = course.home.door_ids().first_where(id => @state.doors.is_open(id))
+    else return Remark { text: "You're there. Press Enter to finish.", tone: :good }
+  Remark { text: "You're there, but the {course.home.doors[open].name} has to be shut first." }
+}
+
+// The doors, with the nearest first.
+pub fn Attempt.doors_at_hand(self, course: Course) -> List<DoorId> {
+  seat = course.seat(@state.pose)
+  course.home.door_ids().sorted_by(id => {
+    near = course.home.doors[id]
+    leaf = if @state.doors.is_open(id) { near.open_leaf() } else { near.shut_leaf() }
+    leaf.nearest_to(seat).distance_to(seat)
+  })
+}

@@ -1,0 +1,59 @@
+import ./chair { Motion }
+import ./samples { first_errand, two_rooms, wide_door }
+
+fn Attempt.roll(edit self, course: Course, times: Int) -> Remark {
+  var last = Remark {}
+  for _ in 0..times { last = @try_move(course, :go(:forward)) }
+  last
+}
+
+test "the chair stops short of a shut door, and the spot is recorded" {
+  (driven, errand) = first_errand(two_rooms(wide_door))
+  var attempt = Attempt.new(errand)
+  expect attempt.roll(driven, 7).tone == :tight
+  expect attempt.roll(driven, 5).tone == :bad and attempt.moves.size == 7
+  attempt.restart()
+  expect attempt.state == errand.first_state() and attempt.spots.size == 1
+}
+
+test "an errand can't be finished with a door left open" {
+  text = two_rooms(wide_door).replace("pantry at 110 50", "den at 85 15")
+  (driven, errand) = first_errand(text.replace("reach 45", "reach 55"))
+  var attempt = Attempt.new(errand)
+  expect attempt.try_finish(driven).text.ends_with("too far away.")
+  _ = attempt.roll(driven, 5)
+  _ = attempt.try_move(driven, :swing(0))
+  expect attempt.try_finish(driven)
+    == Remark { text: "You're there, but the pantry door has to be shut first.", tone: :bad }
+  expect not attempt.is_done
+
+  expect attempt.try_move(driven, :swing(0)).text == "You're there. Press Enter to finish."
+  expect attempt.try_finish(driven).text == "Done, in 7 moves." and attempt.is_done
+  attempt.undo()
+  expect not attempt.is_done and attempt.state.doors.is_open(0)
+}
+
+test "the nearest door is the one at hand" {
+  far = "door far in den east at 0 width 20 hinge north swings out\n"
+  (driven, errand) = first_errand(two_rooms(far + wide_door))
+  expect Attempt.new(errand).doors_at_hand(driven) == [1, 0]
+}
+
+type Step = drive(Motion, times: u8) | work_door | undo
+
+test "whatever is tried, the chair fits where it stands, and undo leads home" (steps: List<Step>) {
+  (driven, errand) = first_errand(two_rooms(wide_door))
+  var attempt = Attempt.new(errand)
+  for step in steps {
+    match step {
+      :drive(motion, times) => for _ in 0..times % 12 { _ = attempt.try_move(driven, :go(motion)) }
+      :work_door => _ = attempt.try_move(driven, :swing(0))
+      :undo => attempt.undo()
+    }
+
+    expect driven.judge_rest(attempt.state).is_allowed()
+  }
+
+  while not attempt.moves.is_empty() { attempt.undo() }
+  expect attempt.state == errand.first_state()
+}
