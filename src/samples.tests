@@ -23,3 +23,11 @@ pub fn first_errand(text: Str) -> (Course, Errand) {
   plan = Plan.from_text(text)
   (plan.course else panic("the plan has mistakes: {plan.mistakes}"), plan.errands[0])
 }
+
+// A bin keeps the pantry door from opening, until it's moved 80 cm east. The note is always easy.
+pub const jammed_pantry = two_rooms("""
+  {wide_door}
+  furniture bin in pantry at 20 25 size 5 5
+  shelf note in den at 50 20 height 100
+  errand "Read the note" from desk to note
+  """)

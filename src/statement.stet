@@ -196,3 +196,18 @@ pub fn Piece.line_with(self, line: Str, placement: Placement) -> Text {
 
   line[..@measured_end] + words + line[@placed_end..]
 }
+
+// This is empty for a piece that's where it was measured.
+pub fn Placement.describe(self) -> Text {
+  var parts = List<Text>()
+  if @turns != 0 { parts.push("turned {@turns * 90} degrees clockwise") }
+  if @east != 0 {
+    parts.push("{@east.abs()} cm {if @east > 0 { "east" } else { "west" }}")
+  }
+
+  if @south != 0 {
+    parts.push("{@south.abs()} cm {if @south > 0 { "south" } else { "north" }}")
+  }
+
+  parts.join(", ")
+}

@@ -1,0 +1,65 @@
+import ./plan { Plan }
+import ./samples { jammed_pantry, two_rooms }
+import ./statement { Placement }
+
+fn checked(take survey: Survey) -> Text {
+  var checking = survey
+  while not checking.is_complete() { checking.advance(100, 0) }
+  text(checking) else "there's no list"
+}
+
+const footer = """
+  The chair is 30 cm wide and 40 cm long. Positions are 5 cm apart, with 16 headings.
+  This is a rough trial, and says nothing about any building code. Try it with the real chair.
+
+  """
+
+test "the list has the awkward errands, and what was met while driving them" {
+  var survey = Survey.new(Plan.from_text(jammed_pantry))
+  course = survey.plan.course else panic("the plan is right")
+  for _ in 0..5 { _ = survey.attempts[0].try_move(course, :go(:forward)) }
+  _ = survey.attempts[0].try_move(course, :swing(0))
+  expect checked(survey) == """
+    Errands that remain awkward: 1 of 2
+
+    Fetch the cup: unreachable
+      The pantry door can't open: it hits the bin.
+      Met while driving:
+      - Opening the pantry door in the den: it hits the bin. (chair at 65 50)
+
+    {footer}
+    """
+}
+
+test "a list with nothing awkward says what was moved, and still claims nothing" {
+  var survey = Survey.new(Plan.from_text(jammed_pantry))
+  survey.move_furniture(0, Placement { turns: 1, east: 80, south: -5 })
+  expect checked(survey) == """
+    Errands that remain awkward: 0 of 2
+
+    This is with the furniture moved:
+      - bin: turned 90 degrees clockwise, 80 cm east, 5 cm north
+
+    {footer}
+    """
+}
+
+test "a tight errand lists the spots on its best route" {
+  list = checked(Survey.new(Plan.from_text(two_rooms("opening arch in den east at 33 width 34"))))
+  expect list.contains(
+    "tight\n  There's a way, but none with 5 cm to spare.\n  On the best route:\n  - Rolling"
+  )
+}
+
+test "there's no list while an errand is unchecked, or the plan has a mistake" {
+  expect text(Survey.new(Plan.from_text(each(jammed_pantry[..], "room")))) is none
+}
+
+test "no verdict is worded as an approval" {
+  course = Plan.from_text(jammed_pantry).course else panic("the plan is right")
+  verdict = each(Verdict.clear([]), Verdict.tight([], []), Verdict.undecided)
+  words = "{label(verdict)} {summary(course, verdict)}".lower_ascii()
+  expect not words.contains(
+    each("compl", "code", "standard", "accessible", "approv", "pass", "meets")
+  )
+}
