@@ -1,0 +1,35 @@
+import ./samples { jammed_pantry }
+
+const pantry = Plan.from_text(jammed_pantry)
+
+fn drawn(columns: Int, rows: Int, overlay: Overlay, zoom: Zoom = :whole_home) -> Text {
+  var frame = Frame.new((columns, rows))
+  draw(edit frame, pantry, overlay, zoom)
+  frame.text()
+}
+
+fn at_start() -> Overlay {
+  Overlay { state: pantry.errands[0].first_state(), goal: pantry.errands[0].goal }
+}
+
+test "the map has the rooms, the chair, the door's swing and the goal" {
+  expect drawn(46, 12, at_start()).trim_end() == """
+    ⣿⣿⣿⣿⣿⣿⣿⣿⣿⣿⣿⣿⣿⣿⣿⣿⣿⣿⣿⣿⣿⣿⣿⣿⣿⣿⣿⣿⣿⣿⣿⣿⣿⣿⣿⣿⣿⣿⣿⣿⣿⣿⣿⣿⣿⣿
+    ⣿⣿                  ⣿⣿                      ⣿⣿
+    ⣿⣿                  ⣿⣿                      ⣿⣿
+    ⣿⣿                  ⠛⣿⠐⠐⠐⢰⣲⠐⠐⠐⠐⢰            ⣿⣿
+    ⣿⣿   ⢰⠒⠒⠶⣒⠒⠒⠒⢲       ⣿         ⢸            ⣿⣿
+    ⣿⣿   ⢸    ⠉⠒⠤⣸       ⣿        ⢀⠏pantry     *⣿⣿
+    ⣿⣿   ⢸   ⢀⡠⠔⠊⢹       ⣿       ⡠⠊             ⣿⣿
+    ⣿⣿   ⠘⠒⠒⠚⠓⠒⠒⠒⠚       ⣿    ⢀⡠⠊⠁              ⣿⣿
+    ⣿⣿                  ⣤⣿⠒⠒⠒⠋⠁                 ⣿⣿
+    ⣿⣿                  ⣿⣿                      ⣿⣿
+    ⣿⣿                  ⣿⣿                      ⣿⣿
+    ⣿⣿⣿⣿⣿⣿⣿⣿⣿⣿⣿⣿⣿⣿⣿⣿⣿⣿⣿⣿⣿⣿⣿⣿⣿⣿⣿⣿⣿⣿⣿⣿⣿⣿⣿⣿⣿⣿⣿⣿⣿⣿⣿⣿⣿⣿
+    """
+}
+
+test "a map of any size can be drawn" (columns: u8, rows: u8, zoom: Zoom, is_holding: Bool) {
+  overlay = if is_holding { Overlay { held: 0, troubles: [point(0, 0)] } } else { at_start() }
+  expect drawn(columns, rows, overlay, zoom).lines().size <= rows
+}
