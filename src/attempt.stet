@@ -49,6 +49,14 @@ pub fn Attempt.try_move(edit self, course: Course, move: Move) -> Remark {
   trouble else @prospect(course)
 }
 
+// Makes a move of a route whose tight spots are already known, and so doesn't record it.
+pub fn Attempt.replay(edit self, course: Course, move: Move) -> Remark {
+  spots = @spots
+  remark = @try_move(course, move)
+  @spots = spots
+  remark
+}
+
 // Reaches for the shelf, or stops at the spot.
 pub fn Attempt.try_finish(edit self, course: Course) -> Remark {
   claim @is_done == course.is_done(@state, @errand.goal)

@@ -191,6 +191,13 @@ pub fn Goal.position(self) -> Point {
   }
 }
 
+pub fn Goal.name(self) -> Str {
+  match self {
+    :shelf(shelf) => shelf.name
+    :spot(spot) => spot.name
+  }
+}
+
 pub data Errand { name: Text, start: Spot, goal: Goal }
 
 pub fn Errand.first_state(self) -> State { State { pose: @start.pose, doors: door.all_shut } }
