@@ -14,6 +14,7 @@ const states_per_slice = 8000
 pub type Mode =
   | driving
   | watching(List<Move>)  // The moves that are left, with the next one last.
+  | list
   | help
 
 pub type App {
@@ -22,6 +23,7 @@ pub type App {
   pub mode: Mode = :driving,
   pub zoom: Zoom = :whole_home,
   pub remark: Remark = Remark {},
+  pub wants_list_saved: Bool = false,
   // Which of the doors at hand is the one to work. It's the nearest again after each roll or pivot.
   door_choice: Size = 0,
 }
@@ -109,4 +111,9 @@ pub fn App.watch_next_move(edit self) {
     @mode = :driving
     @finish()
   }
+}
+
+pub fn App.ask_to_save_list(edit self) {
+  @wants_list_saved = true
+  @remark = Remark { text: "The list will be saved once every errand has been checked." }
 }

@@ -1,4 +1,5 @@
 // These tests run the real main on a fake terminal. Time is simulated, so waiting takes no time.
+import sim
 import sockets { FakeSignals }
 import system { FakeDisk, FakeEnv, FakeLog, FakeStdin, FakeStdout }
 import unix { FakeTerminal }
@@ -43,4 +44,31 @@ test "the terminal is put back after SIGTERM" {
 test "it says so if there's no terminal" {
   Terminal.attached = false
   expect main() == 1 and Log.lines.any(line => line.contains("can't use the terminal"))
+}
+
+fn saved(name: Str) -> Text { Fs.files.get(name)?.utf8_lossy() else "there's no such file" }
+
+test "s saves the list, after waiting for the checks" {
+  run_as_written()
+  Stdin.after(0s, "s")
+  Stdin.after(2s, "q")
+  expect main() == 0 and Stdout.out.contains("The list is saved in")
+  expect saved("awkward-errands.txt").contains("Fetch the cup: unreachable")
+}
+
+test "quitting before the checks end saves no list, and says so" {
+  run_as_written()
+  sim.set_max_delay(0ms)  // A slow terminal would give the checks time to end.
+  Stdin.after(0s, "sq")
+  expect main() == 1 and not Fs.files.has("awkward-errands.txt")
+  expect Log.lines.any(line => line.contains("the list wasn't saved"))
+}
+
+test "the list is never saved over the plan" {
+  run_as_written()
+  Env.arguments = ["home.plan", "--list", "./home.plan"]
+  Stdin.after(1s, "s")
+  Stdin.after(2s, "q")
+  expect main() == 0 and Stdout.out.contains("the plan's own file")
+  expect saved("home.plan") == jammed_pantry
 }

@@ -33,6 +33,7 @@ pub fn show(edit app: App) {
   match app.mode {
     :driving => driving_screen(edit app)
     :watching(_) => watching_screen(edit app)
+    :list => list_screen(edit app)
     :help => help_screen(edit app)
   }
 
@@ -47,6 +48,7 @@ fn driving_screen(edit app: App) {
     ("Enter", "reach"),
     ("Tab", "errand"),
     ("w", "watch"),
+    ("l", "list"),
     ("?", "more"),
   ])
 
@@ -63,6 +65,8 @@ fn driving_screen(edit app: App) {
   if ui.is_pressed(:tab) { app.step_errand(1) }
   if ui.is_pressed(:tab, mods: :shift) { app.step_errand(-1) }
   if ui.is_pressed(:char('w')) { app.watch() }
+  if ui.is_pressed(:char('l')) { app.mode = :list }
+  if ui.is_pressed(:char('s')) { app.ask_to_save_list() }
   if ui.is_pressed(:char('?')) { app.mode = :help }
   if ui.is_pressed(:char('q')) { ui.quit() }
   zoom_keys(edit app)
@@ -101,6 +105,10 @@ fn errand_layout(app: App) {
   })
 
   task_line(app)
+  remark_lines(app)
+}
+
+fn remark_lines(app: App) {
   ui.column(height: :fixed(2), () => ui.text(app.remark.text, style: style_of(app.remark.tone)))
 }
 
@@ -171,6 +179,22 @@ fn task_line(app: App) {
   })
 }
 
+fn list_screen(edit app: App) {
+  ui.panel("Awkward errands", height: :fill, padding: (1, 0), () => ui.scroll("list", () => {
+    ui.text(report.text(app.survey) else "The errands are still being checked.")
+  }))
+
+  remark_lines(app)
+  key_line([("↑↓", "scroll"), ("s", "save"), ("Esc", "back")])
+  if ui.is_pressed(:char('s')) { app.ask_to_save_list() }
+  if is_going_back('l') { app.mode = :driving }
+}
+
+// The key that opened a screen closes it too.
+fn is_going_back(opener: Char) -> Bool {
+  ui.is_pressed(:escape) or ui.is_pressed(:char('q')) or ui.is_pressed(:char(opener))
+}
+
 const all_keys = [
   ("↑ ↓", "Roll forward or back"),
   ("← →", "Pivot left or right, about the middle of the axle"),
@@ -179,6 +203,7 @@ const all_keys = [
   ("u  r  x", "Undo a move, restart the errand, or forget its tight spots"),
   ("Tab", "Go to the next errand, or back with Shift"),
   ("w", "Watch the best route"),
+  ("l  s", "Show the list of errands that remain awkward, or save it"),
   ("+  -", "Zoom in or out"),
   ("q", "Quit"),
 ]
@@ -199,7 +224,5 @@ fn help_screen(edit app: App) {
   }))
 
   key_line([("Esc", "back")])
-  if ui.is_pressed(:escape) or ui.is_pressed(:char('?')) or ui.is_pressed(:char('q')) {
-    app.mode = :driving
-  }
+  if is_going_back('?') { app.mode = :driving }
 }

@@ -88,6 +88,12 @@ test "an unreachable errand has no route to watch" {
   expect screen.press("w").contains("There's no route to watch.")
 }
 
+test "the list is shown once the errands are checked" {
+  var screen = Screen(jammed_pantry)
+  expect screen.press("l").contains("still being checked")
+  expect screen.settle().contains("Errands that remain awkward: 1 of 2")
+}
+
 test "the help says that this isn't about building codes" {
   var screen = Screen(jammed_pantry)
   expect screen.press("?").contains("says nothing about any building code")
