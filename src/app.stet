@@ -1,5 +1,6 @@
 // The state of the interface, and what the user can do to it. There are no ports here.
 import ./attempt { Attempt, Remark }
+import ./carry { Carry }
 import ./chair { Motion }
 import ./check { Verdict }
 import ./course { Course, Move }
@@ -14,6 +15,7 @@ const states_per_slice = 8000
 pub type Mode =
   | driving
   | watching(List<Move>)  // The moves that are left, with the next one last.
+  | carrying(Carry)
   | list
   | help
 
@@ -24,6 +26,8 @@ pub type App {
   pub zoom: Zoom = :whole_home,
   pub remark: Remark = Remark {},
   pub wants_list_saved: Bool = false,
+  // Why the plan couldn't be saved, for as long as that lasts.
+  pub save_failure: Text? = none,
   // Which of the doors at hand is the one to work. It's the nearest again after each roll or pivot.
   door_choice: Size = 0,
 }
@@ -116,4 +120,36 @@ pub fn App.watch_next_move(edit self) {
 pub fn App.ask_to_save_list(edit self) {
   @wants_list_saved = true
   @remark = Remark { text: "The list will be saved once every errand has been checked." }
+}
+
+// Picks up the piece of furniture that's nearest to the chair.
+pub fn App.pick_up(edit self) {
+  axle = (@attempt() else return).state.pose.axle()
+  nearest =
+    @survey.plan.home.furniture.find_min_by(piece => piece.rect.nearest_to(axle).distance_to(axle))
+  if nearest is some(piece) {
+    (@mode, @remark) = (:carrying(Carry.new(@survey.plan, piece)), Remark {})
+  } else {
+    @remark = Remark { text: "The plan has no furniture." }
+  }
+}
+
+// Does nothing if something is in the way.
+pub fn App.put_down(edit self) {
+  :carrying(carry) = @mode else return
+  if carry.obstruction() is not none { return }
+  if carry.preview.lines != @survey.plan.lines {
+    @survey.move_furniture(carry.piece, carry.placement())
+    @remark = Remark { text: "The {carry.name()} is moved, so every errand starts again." }
+  }
+
+  @mode = :driving
+}
+
+// Puts this piece down, and picks up another.
+pub fn App.step_piece(edit self, step: Int) {
+  :carrying(carry) = @mode else return
+  next = (carry.piece + step).floor_mod(@survey.plan.pieces.size)
+  @put_down()
+  if @mode is :driving { @mode = :carrying(Carry.new(@survey.plan, next)) }
 }

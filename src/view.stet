@@ -1,11 +1,14 @@
 // What the screen shows, and what each key does. This runs again after every key or timer, so the
 // state changes only inside a handler.
 import extra/term_ui as ui
-import extra/tui { Run, Style }
+import extra/tui { Key, Run, Style }
 import ./app { App }
 import ./attempt { Tone }
+import ./carry { Carry }
 import ./check { Verdict }
 import ./map { Overlay }
+import ./plan { Plan }
+import ./plane { Side }
 import ./report
 import ./tight_spots { TightSpot }
 
@@ -33,8 +36,13 @@ pub fn show(edit app: App) {
   match app.mode {
     :driving => driving_screen(edit app)
     :watching(_) => watching_screen(edit app)
+    :carrying(_) => carrying_screen(edit app)
     :list => list_screen(edit app)
     :help => help_screen(edit app)
+  }
+
+  if app.save_failure is some(why) {
+    ui.text("The plan isn't saved: {why}", style: style_of(:bad))
   }
 
   if not app.survey.is_complete() and ui.every("check", 1ms) { app.check_errands() }
@@ -47,7 +55,7 @@ fn driving_screen(edit app: App) {
     ("←→", "pivot"),
     ("Enter", "reach"),
     ("Tab", "errand"),
-    ("w", "watch"),
+    ("f", "furniture"),
     ("l", "list"),
     ("?", "more"),
   ])
@@ -65,6 +73,7 @@ fn driving_screen(edit app: App) {
   if ui.is_pressed(:tab) { app.step_errand(1) }
   if ui.is_pressed(:tab, mods: :shift) { app.step_errand(-1) }
   if ui.is_pressed(:char('w')) { app.watch() }
+  if ui.is_pressed(:char('f')) { app.pick_up() }
   if ui.is_pressed(:char('l')) { app.mode = :list }
   if ui.is_pressed(:char('s')) { app.ask_to_save_list() }
   if ui.is_pressed(:char('?')) { app.mode = :help }
@@ -95,17 +104,20 @@ fn key_line(keys: [(Str, Str)]) {
 }
 
 fn errand_layout(app: App) {
+  map_and_errands(app, app.survey.plan, errand_overlay(app))
+  task_line(app)
+  remark_lines(app)
+}
+
+fn map_and_errands(app: App, plan: Plan, overlay: Overlay) {
   ui.row(height: :fill, gap: 1, () => {
-    ui.canvas((edit frame) => map.draw(edit frame, app.survey.plan, errand_overlay(app), app.zoom))
+    ui.canvas((edit frame) => map.draw(edit frame, plan, overlay, app.zoom))
     ui.column(width: :fixed(sidebar_width), () => {
       errand_list(app)
       ui.separator()
       errand_details(app)
     })
   })
-
-  task_line(app)
-  remark_lines(app)
 }
 
 fn remark_lines(app: App) {
@@ -151,6 +163,7 @@ fn errand_details(app: App) {
       ui.text("Checked {app.survey.progress(app.errand).with_commas()} positions", style: faint)
   }
 
+  if app.verdict() is some(:clear(_) | :tight(_, _)) { key_line([("w", "watch the best route")]) }
   spot_list("Met while driving", attempt.spots.reversed())
   spot_list("On the best route", route_spots(app))
 }
@@ -179,6 +192,57 @@ fn task_line(app: App) {
   })
 }
 
+table arrow_toward(side: Side) -> Key {
+  :east  => :right
+  :south => :down
+  :west  => :left
+  :north => :up
+}
+
+fn carrying_screen(edit app: App) {
+  if app.mode is :carrying(carry) { carrying_layout(app, carry) }
+  if edit app.mode is :carrying(carry) {
+    for side in Side.all {
+      step = side.outward
+      if ui.is_pressed(arrow_toward(side)) { carry.shift(5 * step.x, 5 * step.y) }
+      if ui.is_pressed(arrow_toward(side), mods: :shift) { carry.shift(step.x, step.y) }
+    }
+
+    if ui.is_pressed(:char('t')) { carry.turn() }
+    if ui.is_pressed(:char('r')) { carry.return_to_measured() }
+  }
+
+  if ui.is_pressed(:tab) { app.step_piece(1) }
+  if ui.is_pressed(:tab, mods: :shift) { app.step_piece(-1) }
+  if ui.is_pressed(:enter) { app.put_down() }
+  if ui.is_pressed(:escape) { app.mode = :driving }
+  zoom_keys(edit app)
+}
+
+fn carrying_layout(app: App, carry: Carry) {
+  map_and_errands(app, carry.preview, Overlay {
+    held: carry.piece,
+    troubles: errand_overlay(app).troubles,
+  })
+
+  moved = carry.placement().describe()
+  ui.label(
+    "The {carry.name()}: {if moved.is_empty() { "where it was measured" } else { moved }}",
+    style: strong,
+  )
+  ui.label(
+    carry.obstruction().map(other => "It can't be put down on {other}.") else "",
+    style: style_of(:bad),
+  )
+  key_line([
+    ("Arrows", "move 5 cm"),
+    ("Shift-arrows", "1 cm"),
+    ("t", "turn"),
+    ("r", "back to where it was measured"),
+  ])
+  key_line([("Enter", "put it down"), ("Tab", "next piece"), ("Esc", "cancel")])
+}
+
 fn list_screen(edit app: App) {
   ui.panel("Awkward errands", height: :fill, padding: (1, 0), () => ui.scroll("list", () => {
     ui.text(report.text(app.survey) else "The errands are still being checked.")
@@ -203,6 +267,7 @@ const all_keys = [
   ("u  r  x", "Undo a move, restart the errand, or forget its tight spots"),
   ("Tab", "Go to the next errand, or back with Shift"),
   ("w", "Watch the best route"),
+  ("f", "Shift or turn the furniture"),
   ("l  s", "Show the list of errands that remain awkward, or save it"),
   ("+  -", "Zoom in or out"),
   ("q", "Quit"),

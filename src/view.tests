@@ -4,6 +4,8 @@ import ./samples { jammed_pantry, two_rooms, wide_door }
 
 const up = "\x1b[A"
 const down = "\x1b[B"
+const right = "\x1b[C"
+const shift_right = "\x1b[1;2C"
 const escape = "\x1b"
 
 type Screen { app: App, session: ui.Session }
@@ -86,6 +88,27 @@ test "an unreachable errand has no route to watch" {
   var screen = Screen(jammed_pantry)
   _ = screen.settle()
   expect screen.press("w").contains("There's no route to watch.")
+}
+
+test "shifting the furniture out of the way cures the errand" {
+  var screen = Screen(jammed_pantry)
+  _ = screen.settle()
+  expect screen.press("f{right.repeat(16)}{shift_right}").contains("The bin: 81 cm east")
+  expect screen.press("\r").contains("The bin is moved")
+  expect has_row(screen.settle(), ["> Fetch the cup", "clear"])
+}
+
+test "furniture isn't put down in a wall, and Esc leaves it where it was" {
+  var screen = Screen(jammed_pantry)
+  expect screen.press("f{up.repeat(6)}\r\t").contains("It can't be put down on a wall.")
+  _ = screen.press(escape)
+  expect screen.app.survey.plan.text() == jammed_pantry + "\n"
+}
+
+test "Tab puts one piece down and picks up the next" {
+  var screen = Screen("{jammed_pantry}\nfurniture box in pantry at 90 80 size 20 10")
+  expect screen.press("f{down}\tt").contains("The box: turned 90 degrees clockwise")
+  expect screen.app.survey.plan.text().contains("size 5 5 shifted 0 5")
 }
 
 test "the list is shown once the errands are checked" {
