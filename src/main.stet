@@ -24,7 +24,20 @@ Options is cli.Cli { plan as "PLAN", list as "--list FILE" }
 // How long the program has to finish after a signal such as SIGTERM.
 const time_to_stop = 5s
 
-const save_interval = 100ms
+const save_interval = 250ms
+
+type Failure { message: LogLine }
+
+// A save that fails is tried again, and the screen says so meanwhile.
+fn autosave(edit files: Storage, edit app: App) {
+  is_waiting =
+    files.is_behind(app.survey.plan) or app.save_failure is not none or app.wants_list_saved
+  if not is_waiting or not ui.every("save", save_interval) { return }
+
+  app.save_failure = none
+  files.save_plan(app.survey.plan) catch e { app.save_failure = "{e}" }
+  save_list(files, edit app)
+}
 
 // Saves the list if it's been asked for, once every errand has been checked.
 fn save_list(files: Storage, edit app: App) {
@@ -41,12 +54,12 @@ fn save_list(files: Storage, edit app: App) {
 
 // Takes over the terminal, runs the view until it ends, and then puts the terminal back. A search
 // can hold millions of states, so the app isn't copied for each event, as `ui.run` would do.
-fn run_on_screen(files: Storage, edit app: App) -> ui.Ending {
+fn run_on_screen(edit files: Storage, edit app: App) -> ui.Ending {
   options = ui.Options { uses_mouse: false, uses_alt: false }
   (ending, received) = terminal.full_screen(time_to_stop, screen => with ScreenIo = screen.io() {
     ui.run_without_undo(options, (edit provider) => with ui.View = edit provider {
       view.show(edit app)
-      if app.wants_list_saved and ui.every("save", save_interval) { save_list(files, edit app) }
+      autosave(edit files, edit app)
     })
   })
 
@@ -55,24 +68,37 @@ fn run_on_screen(files: Storage, edit app: App) -> ui.Ending {
   ending
 }
 
+fn save_last_changes(edit files: Storage, app: App) {
+  files.save_plan(app.survey.plan) catch e {
+    Console.print(app.survey.plan.lines.join("\n"))
+    fail Failure { message: "the plan wasn't saved, so it's printed above: {e}" }
+  }
+
+  if not app.wants_list_saved { return }
+  text = report.text(app.survey)
+    else fail Failure { message: "the list wasn't saved, as the checks hadn't ended" }
+  files.save_list(text) catch e { fail Failure { message: "the list wasn't saved: {e}" } }
+}
+
+fn run(options: Options) -> ui.Ending {
+  list_file: Path = options.list?.path() else "awkward-errands.txt"
+  (opened, plan) = storage.open(options.plan.path(), list_file) catch e {
+    fail Failure { message: "can't read the plan: {e}" }
+  }
+
+  var files = opened, app = App.new(plan)
+  ending = run_on_screen(edit files, edit app) catch e {
+    save_last_changes(edit files, app)
+    fail Failure { message: "can't use the terminal: {e}" }
+  }
+
+  save_last_changes(edit files, app)
+  ending
+}
+
 fn main() -> u8 {
   options = cli.read<Options>("wheels") catch e { return cli.report(e) }
-  list_file: Path = options.list?.path() else "awkward-errands.txt"
-  (files, plan) = storage.open(options.plan.path(), list_file) catch e {
-    return io.report(1, "wheels: can't read the plan: {e}")
-  }
-
-  var app = App.new(plan)
-  ending = run_on_screen(files, edit app) catch e {
-    return io.report(1, "wheels: can't use the terminal: {e}")
-  }
-
-  if app.wants_list_saved {
-    text = report.text(app.survey)
-      else return io.report(1, "wheels: the list wasn't saved, as the checks hadn't ended")
-    files.save_list(text) catch e { return io.report(1, "wheels: the list wasn't saved: {e}") }
-  }
-
+  ending = run(options) catch failure { return io.report(1, "wheels: {failure.message}") }
   match ending {
     :quit => 0
     :interrupted => 130  // as a shell reports Ctrl-C

@@ -72,3 +72,36 @@ test "the list is never saved over the plan" {
   expect main() == 0 and Stdout.out.contains("the plan's own file")
   expect saved("home.plan") == jammed_pantry
 }
+
+// These keys shift the bin 5 cm east.
+const shift_bin = "f\x1b[C\r"
+const shifted = jammed_pantry.replace("size 5 5", "size 5 5 shifted 5 0") + "\n"
+
+test "a change is saved, however soon the program is ended" {
+  run_as_written()
+  Stdin.after(1s, shift_bin + each("q", "\x03", ""))
+  Signals.after(1100ms, :hup)
+  _ = main()
+  expect saved("home.plan") == shifted
+}
+
+test "a plan that isn't changed isn't written" {
+  run_as_written()
+  Stdin.after(1s, "f\rq")
+  expect main() == 0 and saved("home.plan") == jammed_pantry
+}
+
+test "a plan that can't be saved is printed at the end" {
+  run_as_written()
+  Fs.free_bytes = 0
+  Stdin.after(1s, shift_bin)
+  Stdin.after(2s, "q")
+  expect main() == 1 and saved("home.plan") == jammed_pantry
+  expect Stdout.out.contains("The plan isn't saved") and Stdout.out.contains(shifted)
+}
+
+test "a file that isn't text is left alone" {
+  run_as_written()
+  Fs.files["home.plan"] = [0xff, 0xfe]
+  expect main() == 1 and Log.lines.any(line => line.contains("can't read the plan"))
+}
