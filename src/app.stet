@@ -5,6 +5,7 @@ import ./chair { Motion }
 import ./check { Verdict }
 import ./course { Course, Move }
 import ./door { DoorId }
+import ./editor { Editor }
 import ./map { Zoom }
 import ./plan { Plan }
 import ./survey { Survey }
@@ -16,6 +17,7 @@ pub type Mode =
   | driving
   | watching(List<Move>)  // The moves that are left, with the next one last.
   | carrying(Carry)
+  | editing
   | list
   | help
 
@@ -23,6 +25,7 @@ pub type App {
   pub readonly survey: Survey,
   pub readonly errand: Size = 0,
   pub mode: Mode = :driving,
+  pub editor: Editor,
   pub zoom: Zoom = :whole_home,
   pub remark: Remark = Remark {},
   pub wants_list_saved: Bool = false,
@@ -32,7 +35,10 @@ pub type App {
   door_choice: Size = 0,
 }
 
-pub fn App.new(take plan: Plan) -> App { App { survey: Survey.new(plan) } }
+pub fn App.new(take plan: Plan) -> App {
+  mode: Mode = if plan.lack() is none { :driving } else { :editing }
+  App { editor: Editor.new(plan), survey: Survey.new(plan), mode }
+}
 
 // This is none while there's nothing to drive.
 pub fn App.attempt(self) -> read Attempt? { @survey.attempts.get(@errand) }
@@ -152,4 +158,18 @@ pub fn App.step_piece(edit self, step: Int) {
   next = (carry.piece + step).floor_mod(@survey.plan.pieces.size)
   @put_down()
   if @mode is :driving { @mode = :carrying(Carry.new(@survey.plan, next)) }
+}
+
+// The editor starts afresh, so that its undo can't take back a shift of the furniture.
+pub fn App.edit_plan(edit self) { (@mode, @editor) = (:editing, Editor.new(@survey.plan)) }
+
+pub fn App.replace_plan(edit self, take lines: List<Text>) {
+  name = @attempt()?.errand.name
+  @survey = Survey.new(Plan.new(lines))
+  @errand = @survey.plan.errands.find_where(errand => some(errand.name) == name) else 0
+  (@door_choice, @remark) = (0, Remark {})
+}
+
+pub fn App.leave_plan(edit self) {
+  if @survey.plan.lack() is none { @mode = :driving }
 }

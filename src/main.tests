@@ -105,3 +105,10 @@ test "a file that isn't text is left alone" {
   Fs.files["home.plan"] = [0xff, 0xfe]
   expect main() == 1 and Log.lines.any(line => line.contains("can't read the plan"))
 }
+
+test "a new plan's file is made when its first line is typed" {
+  run_as_written()
+  Env.arguments = ["new.plan"]
+  Stdin.after(1s, "margin 3\r\rq")
+  expect main() == 0 and saved("new.plan") == "margin 3\n"
+}

@@ -70,6 +70,17 @@ pub fn Plan.new(take lines: List<Text>) -> Plan {
   }
 }
 
+// What has to be done before the plan can be driven.
+pub fn Plan.lack(self) -> Text? {
+  if @mistakes.keys().min() is some(index) { return "Line {index + 1}: {@mistakes[index]}." }
+  if @course is none { return "The plan needs a chair line and a reach line." }
+  if @errands.is_empty() {
+    "The plan needs a room, a spot to start from, and an errand."
+  } else {
+    none
+  }
+}
+
 // A statement names only those of earlier stages, so the lines can come in any order.
 table stage_of(said: Statement) -> Int {
   :nothing or :chair(_) or :reach(_) or :margin(_) or :room(_, _, _) => 0

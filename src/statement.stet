@@ -20,6 +20,19 @@ pub table Form | pattern: Str {
   errand       | "errand NAME from SPOT to SHELF|SPOT"
 }
 
+pub table Form.hint(self) -> Str {
+  :chair     => "Measure over hands, feet and bags. The axle is that of the drive wheels."
+  :reach     => "How far a hand gets from the middle of the chair, and between which heights."
+  :margin    => "Any gap that's narrower than this is tight. It's 5 cm if you don't say."
+  :room      => "X Y is its north-west corner, and W D its inside size, east and then south. Leave a gap between rooms for the wall."
+  :door      => "N is from the north or west end of that wall. The width is inside the frame, and \"in\" means into ROOM."
+  :opening   => "A doorway with no door. N is from the north or west end of that wall."
+  :furniture => "X Y is from the room's north-west corner. Give a height to reach over it."
+  :shelf     => "Anything to reach for. X Y is from the north-west corner of what it's in or on."
+  :spot      => "A place to start or stop. X Y is the middle of the axle, from the room's north-west corner."
+  :errand    => "Something to do each day, from a spot to a shelf or to another spot."
+}
+
 pub data Hanging { hinge: Side, swings_in: Bool, handle_height: Int }
 
 pub data Doorway { name: Text, room: Text, side: Side, offset: Int, width: Int, hanging: Hanging? }

@@ -1,15 +1,19 @@
 // What the screen shows, and what each key does. This runs again after every key or timer, so the
 // state changes only inside a handler.
+part plan_view
+
 import extra/term_ui as ui
 import extra/tui { Key, Run, Style }
 import ./app { App }
 import ./attempt { Tone }
 import ./carry { Carry }
 import ./check { Verdict }
+import ./editor { Editor }
 import ./map { Overlay }
 import ./plan { Plan }
 import ./plane { Side }
 import ./report
+import ./statement { Form }
 import ./tight_spots { TightSpot }
 
 const sidebar_width = 33
@@ -37,6 +41,7 @@ pub fn show(edit app: App) {
     :driving => driving_screen(edit app)
     :watching(_) => watching_screen(edit app)
     :carrying(_) => carrying_screen(edit app)
+    :editing => plan_screen(edit app)
     :list => list_screen(edit app)
     :help => help_screen(edit app)
   }
@@ -56,6 +61,7 @@ fn driving_screen(edit app: App) {
     ("Enter", "reach"),
     ("Tab", "errand"),
     ("f", "furniture"),
+    ("p", "plan"),
     ("l", "list"),
     ("?", "more"),
   ])
@@ -74,6 +80,7 @@ fn driving_screen(edit app: App) {
   if ui.is_pressed(:tab, mods: :shift) { app.step_errand(-1) }
   if ui.is_pressed(:char('w')) { app.watch() }
   if ui.is_pressed(:char('f')) { app.pick_up() }
+  if ui.is_pressed(:char('p')) { app.edit_plan() }
   if ui.is_pressed(:char('l')) { app.mode = :list }
   if ui.is_pressed(:char('s')) { app.ask_to_save_list() }
   if ui.is_pressed(:char('?')) { app.mode = :help }
@@ -268,6 +275,7 @@ const all_keys = [
   ("Tab", "Go to the next errand, or back with Shift"),
   ("w", "Watch the best route"),
   ("f", "Shift or turn the furniture"),
+  ("p", "Type in the plan, or change it"),
   ("l  s", "Show the list of errands that remain awkward, or save it"),
   ("+  -", "Zoom in or out"),
   ("q", "Quit"),

@@ -111,6 +111,43 @@ test "Tab puts one piece down and picks up the next" {
   expect screen.app.survey.plan.text().contains("size 5 5 shifted 0 5")
 }
 
+test "a plan is typed in from nothing, and then driven" {
+  var screen = Screen("")
+  expect screen.text().contains("The plan needs a chair line and a reach line.")
+  shown = screen.press("chair width 30")
+  expect shown.contains("chair width W length L") and shown.contains(`expected "length"`)
+
+  _ = screen.press(jammed_pantry.trim_prefix("chair width 30").replace("\n", "\r"))
+  expect screen.press("\r\r").contains("The plan is ready to drive.")
+  expect screen.app.survey.plan.text() == jammed_pantry + "\n"
+  expect screen.press(escape).contains("> Fetch the cup")
+}
+
+test "a plan with a mistake opens at it, and can't be driven until it's mended" {
+  var screen = Screen("margin wide\n{jammed_pantry}")
+  expect screen.press(escape).contains("This line: expected a length")
+  expect screen.press(down).contains("Line 1: expected a length")
+  expect screen.press("{up}\r{"\x7f".repeat(4)}3\r{escape}").contains("> Fetch the cup")
+  expect screen.app.survey.plan.lines[0] == "margin 3"
+}
+
+test "changing the plan drops its verdicts, and a change can be undone" {
+  var screen = Screen(jammed_pantry)
+  _ = screen.settle()
+  _ = screen.press("p{up}{up}x{escape}")
+  expect has_row(screen.settle(), ["> Fetch the cup", "clear"])
+  _ = screen.press("pxxuu")
+  expect screen.app.survey.plan.text()
+    == jammed_pantry.replace("furniture bin in pantry at 20 25 size 5 5\n", "") + "\n"
+}
+
+test "typing stays with its line, and Esc drops it" {
+  var screen = Screen(jammed_pantry)
+  _ = screen.press("p\r # one{up}{up}\ra# two{escape}")
+  expect screen.app.survey.plan.text() == jammed_pantry + " # one\n"
+  expect screen.app.mode == :editing
+}
+
 test "the list is shown once the errands are checked" {
   var screen = Screen(jammed_pantry)
   expect screen.press("l").contains("still being checked")
@@ -124,7 +161,7 @@ test "the help says that this isn't about building codes" {
 }
 
 test "no keys break a screen of any size" (choices: List<u8>, columns: u8, rows: u8) {
-  var screen = Screen(jammed_pantry, (Int(columns % 120), Int(rows % 50)))
+  var screen = Screen(jammed_pantry, (Int(columns % 160), Int(rows % 50)))
   _ = screen.text()
   for choice in choices.first_items(60) {
     events = screen.session.active_events()

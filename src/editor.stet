@@ -1,0 +1,67 @@
+// Typing a plan in, a line at a time. Each change returns the plan's new lines.
+import ./plan { Plan }
+
+// A line that's being typed, which replaces the selected one or goes in after it.
+pub data Typing { text: Text, is_new: Bool }
+
+pub type Editor { pub selected: Size, pub typing: Typing? = none, earlier: List<List<Text>> = [] }
+
+// Begins at the first mistake, or with a new line if the plan is empty.
+pub fn Editor.new(plan: Plan) -> Editor {
+  var editor = Editor { selected: plan.mistakes.keys().min() else max(plan.lines.size - 1, 0) }
+  if plan.lines.is_empty() { editor.add_line() }
+  editor
+}
+
+pub fn Editor.add_line(edit self) { @typing = Typing { text: "", is_new: true } }
+
+pub fn Editor.change_line(edit self, lines: [Text]) {
+  text = lines.get(@selected) else return @add_line()
+  @typing = Typing { text, is_new: false }
+}
+
+// The lines as they would be if what's typed were accepted, and the position of the typed one.
+pub fn Editor.proposal(self, lines: [Text]) -> (List<Text>, Size)? {
+  typing = try @typing
+  var changed = copy lines
+  if not typing.is_new {
+    changed[@selected] = typing.text
+    return (changed, @selected)
+  }
+
+  at = min(@selected + 1, lines.size)
+  changed.insert(at, typing.text)
+  (changed, at)
+}
+
+// After a new line it goes on to another, until one is left blank.
+pub fn Editor.accept(edit self, lines: [Text]) -> List<Text>? {
+  (changed, at) = try @proposal(lines)
+  typing = try @typing.take()
+  if typing.is_new and typing.text.is_blank() { return none }
+  if typing.is_new { @add_line() }
+  if changed == lines { return none }
+
+  @earlier.push(copy lines)
+  @selected = at
+  changed
+}
+
+pub fn Editor.delete_line(edit self, lines: [Text]) -> List<Text>? {
+  if @selected >= lines.size { return none }
+  @earlier.push(copy lines)
+  var changed = copy lines
+  changed.remove(@selected)
+  @select_within(changed)
+  changed
+}
+
+pub fn Editor.undo(edit self) -> List<Text>? {
+  restored = try @earlier.pop()
+  @select_within(restored)
+  restored
+}
+
+fn Editor.select_within(edit self, lines: [Text]) {
+  @selected = max(min(@selected, lines.size - 1), 0)
+}
