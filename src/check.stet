@@ -22,8 +22,15 @@ pub type Verdict =
 
 // The cost of a route, if each of its moves is allowed and it ends with the errand done.
 pub fn rehearse(course: Course, errand: Errand, doors: Doors, route: [Move]) -> Cost? {
+  claim if result is not none {
+    course.is_solved_by(State { pose: errand.start.pose, doors }, route, errand.goal)
+  }
+
   var state = State { pose: errand.start.pose, doors }, cost = Cost {}
-  for move in route {
+  for done, move in route {
+    invariant course.is_solved_by(State { pose: errand.start.pose, doors }, route, errand.goal)
+      == course.is_solved_by(state, route[done..], errand.goal)
+
     outcome = course.judge(state, move)
     if not outcome.is_allowed() { return none }
     cost = cost.after(course, state, move, outcome)
@@ -38,6 +45,9 @@ pub type Check {
   pub readonly search: Search,
   last_hung: DoorId? = none,
 }
+  // The search is for this errand, with each door either shut at the start or taken off.
+  claim @search.goal == @errand.goal
+  claim @search.start.pose == @errand.start.pose and @search.start.doors.open == 0
 
 pub fn Check.new(take course: Course, take errand: Errand) -> Check {
   search = search_with(course, errand, Doors {})
@@ -50,11 +60,38 @@ fn search_with(take course: Course, errand: Errand, doors: Doors) -> Search {
 
 // Does about `count` states' worth of work, and returns the verdict if that was enough.
 pub fn Check.advance(edit self, count: Size, max_states: Size = most_states) -> Verdict? {
+  claim identical(@search.course, old @search.course) and @errand == old @errand
+
+  // **Unreachable.** No sequence of moves, however long, does the errand.
+  claim if result is some(:unreachable(_)) {
+    every route: List<Move> {
+      not @search.course.is_solved_by(@errand.first_state(), route, @errand.goal)
+    }
+  }
+
+  // **Drivable.** A route that's offered does the errand, with every door hung.
+  claim if result is some(:clear(route) | :tight(route, _)) {
+    @search.course.is_solved_by(@errand.first_state(), route, @errand.goal)
+  }
+
   if diagnosis.bad_start(@search.course, @errand) is some(why) { return :no_start(why) }
 
   match @search.advance(count) {
     :searching => if @search.visited.size > max_states { :undecided } else { none }
-    :exhausted => :unreachable(diagnosis.explain(@search, @last_hung))
+    :exhausted => {
+      prove every route: List<Move> {
+        not @search.course.is_solved_by(@errand.first_state(), route, @errand.goal)
+      } by {
+        search.exhausted_means_no_way(
+          @search,
+          @errand.first_state(),
+          @search.start.doors.shut,
+          route,
+        )
+      }
+
+      :unreachable(diagnosis.explain(@search, @last_hung))
+    }
     :found(route) => @consider(route)
   }
 }

@@ -1,5 +1,7 @@
 // The rules of driving: which moves and reaches work, and when an errand is done. The keys and the
 // search both go through these.
+part proofs/course
+
 import ./chair { Chair, Extent, Motion, Pose, Sweep }
 import ./door { DoorId, Doors }
 import ./home { Home, Obstacle }
@@ -81,6 +83,11 @@ pub fn Course.judge(self, state: State, move: Move) -> Outcome {
   }
 }
 
+// The state that a move leads to, if it's allowed.
+pub fn Course.step(self, state: State, move: Move) -> State? {
+  if @judge(state, move).is_allowed() { state.after(move) } else { none }
+}
+
 // Whether the chair fits where it stands.
 pub fn Course.judge_rest(self, state: State) -> Outcome {
   @judge_sweep(state, @chair.footprint(state.pose.heading))
@@ -100,8 +107,20 @@ fn Course.outcome_of(self, pinch: Pinch) -> Outcome {
 }
 
 fn Course.judge_sweep(self, state: State, sweep: Sweep) -> Outcome {
+  claim result.is_allowed() == every obstacle in @home.obstacles {
+    if obstacle.is_present(state.doors) {
+      sweep.gap(state.pose.axle(), obstacle.hull, @ample()) > 0
+    }
+  }
+
   var nearest = Pinch { hazard: :obstacle(0), gap: @ample() }
   for index, obstacle in @home.obstacles {
+    invariant (nearest.gap > 0) == every earlier in @home.obstacles[..index] {
+      if earlier.is_present(state.doors) {
+        sweep.gap(state.pose.axle(), earlier.hull, @ample()) > 0
+      }
+    }
+
     if not obstacle.is_present(state.doors) { continue }
     gap = sweep.gap(state.pose.axle(), obstacle.hull, @ample())
     if gap < nearest.gap { nearest = Pinch { hazard: :obstacle(index), gap } }
@@ -221,3 +240,12 @@ pub fn Course.is_at(self, state: State, goal: Goal) -> Bool {
 pub fn Course.is_done(self, state: State, goal: Goal) -> Bool {
   state.doors.open == 0 and @is_at(state, goal)
 }
+
+// Whether each move of the route is allowed in turn, and it ends with the errand done.
+pub spec fn Course.is_solved_by(self, state: State, route: [Move], goal: Goal) -> Bool {
+  move = route.first() else return @is_done(state, goal) returns _ and @is_done(state, goal)
+  @step(state, move) is some(next) and @is_solved_by(next, route[1..], goal)
+}
+
+// The state with all doors taken off their hinges, apart from those in `hung`.
+pub fn State.only(self, hung: u32) -> State { State { ..self, doors: @doors.only(hung) } }

@@ -95,3 +95,6 @@ pub fn Doors.swung(self, id: DoorId) -> Doors {
 
 // Takes a door into account, shut.
 pub fn Doors.hung(self, id: DoorId) -> Doors { Doors { ..self, shut: @shut | bit_of(id) } }
+
+// Leaves out of account all but the doors whose bits are set in `hung`.
+pub fn Doors.only(self, hung: u32) -> Doors { Doors { open: @open & hung, shut: @shut & hung } }

@@ -1,5 +1,7 @@
 // A search of every grid position, heading and state of the doors that the chair can get to. It
 // runs a slice at a time, so that the screen stays alive.
+part proofs/search
+
 import ./chair { Motion, Pose }
 import ./course { Course, Goal, Move, Outcome, State, arrival_tolerance }
 import ./length { cm, metre, mm }
@@ -65,6 +67,13 @@ pub type Search {
   pub readonly visited: Map<State, Move?>,
   leads: Heap<Lead>,
 }
+  // Nothing is dropped: the start, and each state that's one move from a visited one, has been
+  // visited or is still a lead.
+  claim is_known(@visited, @leads.items(), @start)
+  claim every state, _ in @visited {
+    is_unfinished(@course, state, @goal)
+      and is_followed_below(@course, @visited, @leads.items(), state, 4 + @course.home.doors.size)
+  }
 
 pub fn Search.new(take course: Course, start: State, take goal: Goal) -> Search {
   var leads = Heap<Lead>()
@@ -72,23 +81,41 @@ pub fn Search.new(take course: Course, start: State, take goal: Goal) -> Search 
   Search { course, start, goal, visited: Map(), leads }
 }
 
+pub spec fn Search.is_exhausted(self) -> Bool { @leads.items().size == 0 }
+
 // Follows up to `count` leads. Once the search has ended, this gives the same answer again.
 pub fn Search.advance(edit self, count: Size) -> Progress {
+  claim identical(@course, old @course) and @start == old @start and @goal == old @goal
+  claim if result is :exhausted { @is_exhausted() }
+
   for _ in 0..count {
-    best = @leads.peek() else return :exhausted
-    if @course.is_done(best.state, @goal) { return :found(@route_to(best)) }
-    @follow_best_lead()
+    invariant identical(@course, old @course) and @start == old @start and @goal == old @goal
+
+    progress = @follow_best_lead()
+    if progress is not :searching { return progress }
   }
 
   :searching
 }
 
-fn Search.follow_best_lead(edit self) {
-  lead = @leads.pop(is_better) else return
-  if @visited.has(lead.state) { return }
+fn Search.follow_best_lead(edit self) -> Progress {
+  claim identical(@course, old @course) and @start == old @start and @goal == old @goal
+  claim if result is :exhausted { @is_exhausted() }
+
+  spec earlier = @leads.items()
+  lead = @leads.pop(is_better) else return :exhausted
+  prove every other in earlier { other == lead or @leads.items().has(other) }
+  if @visited.has(lead.state) { return :searching }
+  if @course.is_done(lead.state, @goal) {
+    @leads.push(lead, is_better)
+    return :found(route_to(@visited, lead))
+  }
 
   @visited[lead.state] = lead.via
   for index in 0..Motion.all.size + @course.home.doors.size {
+    invariant every other in earlier { is_known(@visited, @leads.items(), other.state) }
+    invariant is_followed_below(@course, @visited, @leads.items(), lead.state, index)
+
     move = move_numbered(index)
     next = lead.state.after(move)
     if @visited.has(next) { continue }
@@ -100,6 +127,8 @@ fn Search.follow_best_lead(edit self) {
     outlook = cost.effort + least_effort(@course, next.pose, @goal)
     @leads.push(Lead { state: next, via: move, cost, outlook }, is_better)
   }
+
+  :searching
 }
 
 table move_numbered(index: Size) -> Move {
@@ -110,12 +139,12 @@ table move_numbered(index: Size) -> Move {
   else => :swing(u8(index - 4))
 }
 
-fn Search.route_to(self, lead: Lead) -> List<Move> {
+fn route_to(visited: Map<State, Move?>, lead: Lead) -> List<Move> {
   var route = List<Move>(), state = lead.state, via = lead.via
   while via is some(move) {
     route.push(move)
     state = state.after(move.opposite())
-    via = @visited.get(state) else panic("a lead comes from a state that was visited")
+    via = visited.get(state) else panic("a lead comes from a state that was visited")
   }
 
   route.reversed()
