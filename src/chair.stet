@@ -1,5 +1,5 @@
 // The wheelchair: where it can stand, how it moves, and the floor that each move passes over.
-import ./hull { Hull }
+import ./hull { Facing, Hull, Place }
 import ./length { cm, metre }
 import ./plane { Point, Rect, Side, origin, point }
 
@@ -103,49 +103,137 @@ pub fn Outline.corners(self) -> [Point; 4] {
   [point(@ahead, @aside), point(@ahead, -@aside), point(-@behind, -@aside), point(-@behind, @aside)]
 }
 
+// Whether a point, measured from the axle, is within the outline when the chair faces this way.
+pub spec fn Outline.has(self, facing: Facing, x: Int, y: Int) -> Bool {
+  -@behind * facing.size <= x * facing.x + y * facing.y <= @ahead * facing.size
+    and -@aside * facing.size <= y * facing.x - x * facing.y <= @aside * facing.size
+}
+
+// An instant of a move: the way that the chair faces, and how far it has rolled, in parts of which
+// `grid` make a whole step.
+pub spec data Instant { facing: Facing, rolled: Int }
+
+pub spec fn Instant.is_during(self, heading: Heading, motion: Motion) -> Bool {
+  step = step_of(heading)
+  match motion {
+    :forward => @facing.is_between(step, step) and 0 <= @rolled <= grid
+    :back => @facing.is_between(step, step) and -grid <= @rolled <= 0
+    :left => @facing.is_between(step_of(left_of(heading)), step) and @rolled == 0
+    :right => @facing.is_between(step, step_of(right_of(heading))) and @rolled == 0
+  }
+}
+
+// Whether the chair is over a point at some instant of a move. The point is measured from the
+// axle's position at the start.
+pub spec fn Outline.is_ever_over(self, heading: Heading, motion: Motion, at: Place) -> Bool {
+  step = step_of(heading)
+  any instant: Instant {
+    instant.is_during(heading, motion)
+      and @has(instant.facing, at.x - instant.rolled * step.x, at.y - instant.rolled * step.y)
+  }
+}
+
 // The floor that a move passes over, from the axle's position at its start.
 // `envelope` holds all the pieces, and quickly rules out whatever is far away.
 pub type Sweep { pieces: List<Hull>, envelope: Hull }
 
+pub spec fn Sweep.holds(self, at: Place) -> Bool {
+  @envelope.holds(at.x, at.y) and any piece in @pieces { piece.holds(at.x, at.y) }
+}
+
+pub spec fn Sweep.covers(self, outline: Outline, heading: Heading, motion: Motion) -> Bool {
+  every at: Place {
+    if outline.is_ever_over(heading, motion, at) { @holds(at) }
+  }
+}
+
 fn Sweep.of(take pieces: List<Hull>) -> Sweep {
+  claim every at: Place {
+    if any piece in old pieces { piece.holds(at.x, at.y) } { result.holds(at) }
+  }
+
   var envelope = pieces[0]
-  for piece in pieces { envelope = envelope.joined(piece) }
+  for done, piece in pieces {
+    invariant every at: Place {
+      every earlier in pieces[..done] {
+        if earlier.holds(at.x, at.y) { envelope.holds(at.x, at.y) }
+      }
+    }
+
+    envelope = envelope.joined(piece)
+  }
+
   Sweep { pieces, envelope }
 }
 
 // A pivoting chair covers a shape like a bow tie, but each quarter of it covers a convex one.
 fn Outline.pivoting(self, from: Heading, to: Heading) -> List<Hull> {
+  claim result.size == 4
+  claim every facing: Facing {
+    every at: Place {
+      if facing.is_between(step_of(from), step_of(to)) and @has(facing, at.x, at.y) {
+        any piece in result { piece.holds(at.x, at.y) }
+      }
+    }
+  }
+
   @corners().map(corner => hull.of_turn(corner, step_of(from), step_of(to)))
 }
 
 fn Outline.standing(self, heading: Heading) -> Hull {
+  claim every facing: Facing {
+    every at: Place {
+      if facing.is_between(step_of(heading), step_of(heading)) and @has(facing, at.x, at.y) {
+        result.holds(at.x, at.y)
+      }
+    }
+  }
+
   quarters = @pivoting(heading, heading)
   quarters[0].joined(quarters[1]).joined(quarters[2]).joined(quarters[3])
 }
 
 fn Outline.rolling(self, heading: Heading, distance: Int) -> Hull {
-  start = @standing(heading)
-  start.joined(start.moved(step_of(heading).times(distance)))
+  claim every instant: Instant {
+    every at: Place {
+      step = step_of(heading)
+      if instant.facing.is_between(step, step)
+          and min(distance, 0) <= instant.rolled <= max(distance, 0)
+          and @has(instant.facing, at.x - instant.rolled * step.x, at.y - instant.rolled * step.y) {
+        result.holds(at.x, at.y)
+      }
+    }
+  }
+
+  @standing(heading).slid(step_of(heading), distance)
 }
 
-fn Outline.passes_over(self, heading: Heading, motion: Motion) -> List<Hull> {
-  match motion {
+fn Outline.sweep(self, heading: Heading, motion: Motion) -> Sweep {
+  claim result.covers(self, heading, motion)
+
+  Sweep.of(match motion {
     :forward => [@rolling(heading, grid)]
     :back => [@rolling(heading, -grid)]
     :left => @pivoting(left_of(heading), heading)
     :right => @pivoting(heading, right_of(heading))
-  }
+  })
 }
 
 // An outline, with its sweeps worked out for every heading.
 pub type Chair { pub readonly outline: Outline, at_rest: List<Sweep>, in_motion: List<List<Sweep>> }
+  claim @in_motion.size == heading_count
+  claim every heading: Heading {
+    @in_motion[heading].size == Motion.all.size and every motion: Motion {
+      @in_motion[heading][Int(motion)].covers(@outline, heading, motion)
+    }
+  }
 
 pub fn Chair.new(outline: Outline) -> Chair {
   Chair {
     outline,
     at_rest: List.filled_by(heading_count, heading => Sweep.of([outline.standing(u8(heading))])),
     in_motion: List.filled_by(heading_count, heading => {
-      Motion.all.map(motion => Sweep.of(outline.passes_over(u8(heading), motion)))
+      Motion.all.map(motion => outline.sweep(u8(heading), motion))
     }),
   }
 }
@@ -153,15 +241,35 @@ pub fn Chair.new(outline: Outline) -> Chair {
 pub fn Chair.footprint(self, heading: Heading) -> read Sweep { @at_rest[heading] }
 
 pub fn Chair.sweep(self, heading: Heading, motion: Motion) -> read Sweep {
+  claim result.covers(@outline, heading, motion)
+
   @in_motion[heading][Int(motion)]
+}
+
+pub spec fn Sweep.keeps_away(self, axle: Point, obstacle: Hull, gap: Int) -> Bool {
+  every own: Place {
+    every theirs: Place {
+      if @holds(own) and obstacle.holds(theirs.x, theirs.y) {
+        hull.is_as_long(theirs.x - own.x - axle.x, theirs.y - own.y - axle.y, gap)
+      }
+    }
+  }
 }
 
 // How near the sweep comes to an obstacle, if it starts with the axle at `axle`. That's 0 if they
 // may touch, and is never more than the true distance or than `enough`.
-pub fn Sweep.gap(self, axle: Point, obstacle: Hull, enough: Int) -> Int {
+pub fn Sweep.gap(self, axle: Point, obstacle: Hull, enough: Size) -> Size {
+  claim result <= enough and @keeps_away(axle, obstacle, result)
+
   if @envelope.gap(axle, obstacle, enough) == enough { return enough }
 
   var narrowest = enough
-  for piece in @pieces { narrowest = piece.gap(axle, obstacle, narrowest) }
+  for done, piece in @pieces {
+    invariant narrowest <= enough
+    invariant every earlier in @pieces[..done] { earlier.keeps_away(axle, obstacle, narrowest) }
+
+    narrowest = piece.gap(axle, obstacle, narrowest)
+  }
+
   narrowest
 }

@@ -64,7 +64,7 @@ test "a gap is never overstated, and is understated by little" (
   motion: Motion,
 ) {
   outline = Outline { ahead: sizes.0 * cm, behind: sizes.1 * cm, aside: sizes.2 * cm }
-  sweep = Sweep.of(outline.passes_over(heading, motion))
+  sweep = outline.sweep(heading, motion)
   for x in -130..=130 by 37 {
     for y in -130..=130 by 29 {
       at = point(x * cm, y * cm)

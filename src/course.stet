@@ -5,7 +5,7 @@ part proofs/course
 import ./chair { Chair, Extent, Motion, Pose, Sweep }
 import ./door { DoorId, Doors }
 import ./home { Home, Obstacle }
-import ./hull { Hull }
+import ./hull { Hull, Place }
 import ./length { cm, mm }
 import ./plane { Point }
 
@@ -76,7 +76,36 @@ pub fn State.after(self, move: Move) -> State {
   }
 }
 
+// Whether every point that the chair is ever over during a motion is at least `gap` from every
+// point of every obstacle that's there.
+pub spec fn Course.leaves_room(self, state: State, motion: Motion, gap: Int) -> Bool {
+  every obstacle in @home.obstacles {
+    every own: Place {
+      every theirs: Place {
+        if obstacle.is_present(state.doors)
+            and @chair.outline.is_ever_over(state.pose.heading, motion, own)
+            and obstacle.rect.west <= theirs.x <= obstacle.rect.east
+            and obstacle.rect.north <= theirs.y <= obstacle.rect.south {
+          hull.is_as_long(
+            theirs.x - own.x - state.pose.column * chair.grid,
+            theirs.y - own.y - state.pose.row * chair.grid,
+            gap,
+          )
+        }
+      }
+    }
+  }
+}
+
 pub fn Course.judge(self, state: State, move: Move) -> Outcome {
+  // **Clearance.** A roll or a pivot that's allowed touches nothing at any instant. One that's
+  // clear leaves the whole margin, and one that's tight leaves at least the gap that's reported.
+  claim if move is :go(motion) {
+    (if result.is_allowed() { @leaves_room(state, motion, 1) })
+      and (if result is :clear { @leaves_room(state, motion, @margin) })
+      and (if result is :tight(pinch) { @leaves_room(state, motion, pinch.gap) })
+  }
+
   match move {
     :go(motion) => @judge_sweep(state, @chair.sweep(state.pose.heading, motion))
     :swing(id) => @judge_swing(state, id)
@@ -107,6 +136,8 @@ fn Course.outcome_of(self, pinch: Pinch) -> Outcome {
 }
 
 fn Course.judge_sweep(self, state: State, sweep: Sweep) -> Outcome {
+  claim if result is :clear { @keeps_away(state, sweep, max(@margin, 1)) }
+  claim if result is :tight(pinch) { pinch.gap >= 1 and @keeps_away(state, sweep, pinch.gap) }
   claim result.is_allowed() == every obstacle in @home.obstacles {
     if obstacle.is_present(state.doors) {
       sweep.gap(state.pose.axle(), obstacle.hull, @ample()) > 0
@@ -115,6 +146,13 @@ fn Course.judge_sweep(self, state: State, sweep: Sweep) -> Outcome {
 
   var nearest = Pinch { hazard: :obstacle(0), gap: @ample() }
   for index, obstacle in @home.obstacles {
+    invariant 0 <= nearest.gap <= @ample()
+    invariant every earlier in @home.obstacles[..index] {
+      if earlier.is_present(state.doors) {
+        sweep.keeps_away(state.pose.axle(), earlier.hull, nearest.gap)
+      }
+    }
+
     invariant (nearest.gap > 0) == every earlier in @home.obstacles[..index] {
       if earlier.is_present(state.doors) {
         sweep.gap(state.pose.axle(), earlier.hull, @ample()) > 0

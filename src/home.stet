@@ -1,6 +1,6 @@
 // The home: its rooms, doorways, doors and furniture, and the obstacles that they make.
 import ./door { Door, DoorId, Doors, max_doors }
-import ./hull { Hull }
+import ./hull { Hull, Place }
 import ./length { cm }
 import ./plane { Point, Rect, Side, between }
 
@@ -47,6 +47,11 @@ pub type Kind = wall | furniture(Size) | shut_door(DoorId) | open_door(DoorId)
 
 // `rect` is as it was measured. The chair has to clear `hull`, which is that rounded outward.
 pub type Obstacle { pub readonly kind: Kind, pub readonly rect: Rect, pub readonly hull: Hull }
+  claim every at: Place {
+    if @rect.west <= at.x <= @rect.east and @rect.north <= at.y <= @rect.south {
+      @hull.holds(at.x, at.y)
+    }
+  }
 
 fn Obstacle.new(kind: Kind, rect: Rect) -> Obstacle {
   Obstacle { kind, rect, hull: hull.of_rect(rect.rounded_out()) }

@@ -2,6 +2,8 @@
 //
 // A hull is known by how far it extends along each of 16 axes. That describes a rectangle exactly
 // at any of the chair's headings, and an arc with less than 1% of its radius to spare.
+part proofs/hull
+
 import ./plane { Point, Rect, point }
 
 const axis_count = 16
@@ -41,13 +43,55 @@ data Span { low: Int, high: Int }
 
 pub type Hull { spans: [Span; axis_count] }
 
+// A point, for claims, whose coordinates have no limit.
+pub spec data Place { x: Int, y: Int }
+
+pub spec fn Hull.holds(self, x: Int, y: Int) -> Bool {
+  every index in 0..axis_count {
+    @spans[index].low <= axes[index].x * x + axes[index].y * y <= @spans[index].high
+  }
+}
+
+// A direction at any angle, for claims. `size` stands for its length, which may be irrational. It's
+// no more than that length, and comes as near to it as you like for a large enough x and y.
+pub spec data Facing { x: Int, y: Int, size: Int }
+
+// Whether it's on the way from `from` to `to`, turning right.
+pub spec fn Facing.is_between(self, from: Point, to: Point) -> Bool {
+  @size > 0
+    and @size * @size <= @x * @x + @y * @y
+    and from.x * @y - from.y * @x >= 0
+    and @x * to.y - @y * to.x >= 0
+    and from.x * @x + from.y * @y >= 0
+    and to.x * @x + to.y * @y >= 0
+}
+
+// Whether a point is in the rectangle that faces this way, from the origin to `ahead` and `aside`.
+pub spec fn Facing.spans(self, ahead: Int, aside: Int, x: Int, y: Int) -> Bool {
+  min(ahead, 0) * @size <= x * @x + y * @y <= max(ahead, 0) * @size
+    and min(aside, 0) * @size <= y * @x - x * @y <= max(aside, 0) * @size
+}
+
+// Whether a step is at least `gap` long.
+pub spec fn is_as_long(x: Int, y: Int, gap: Int) -> Bool { gap * gap <= x * x + y * y }
+
 fn with_spans(span_along: fn(Size, Point) -> Span) -> Hull {
+  claim every index in 0..axis_count {
+    result.spans[index] == span_along(index, axes[index].direction())
+  }
+
   var spans = [Span { low: 0, high: 0 }; axis_count]
   for index in 0..axis_count { spans[index] = span_along(index, axes[index].direction()) }
   Hull { spans }
 }
 
 pub fn of_rect(rect: Rect) -> Hull {
+  claim every at: Place {
+    if rect.west <= at.x <= rect.east and rect.north <= at.y <= rect.south {
+      result.holds(at.x, at.y)
+    }
+  }
+
   with_spans((_, direction) => {
     (west, east) = (direction.x * rect.west, direction.x * rect.east)
     (north, south) = (direction.y * rect.north, direction.y * rect.south)
@@ -59,6 +103,14 @@ pub fn of_rect(rect: Rect) -> Hull {
 // the origin, from facing `from` to facing `to`. The opposite corner is `corner.x` ahead and
 // `corner.y` to the right. The turn is at most a right angle.
 pub fn of_turn(corner: Point, from: Point, to: Point) -> Hull {
+  claim every facing: Facing {
+    every at: Place {
+      if facing.is_between(from, to) and facing.spans(corner.x, corner.y, at.x, at.y) {
+        result.holds(at.x, at.y)
+      }
+    }
+  }
+
   with_spans((_, direction) => Span {
     low: -furthest(corner, point(-direction.x, -direction.y), from, to),
     high: furthest(corner, direction, from, to),
@@ -67,34 +119,84 @@ pub fn of_turn(corner: Point, from: Point, to: Point) -> Hull {
 
 // How far the turning rectangle gets along a direction, which is as far as one of its corners does.
 fn furthest(corner: Point, direction: Point, from: Point, to: Point) -> Int {
+  claim result >= 0
+  claim every facing: Facing {
+    every at: Place {
+      if facing.is_between(from, to) and facing.spans(corner.x, corner.y, at.x, at.y) {
+        direction.x * at.x + direction.y * at.y <= result
+      }
+    }
+  } by {
+    reaches_no_further(corner, direction, facing, at, result)
+  }
+
   // With the rectangle facing along a unit vector u, its corners are at ahead·u, aside·u and both.
   ahead = direction.times(corner.x)
   aside = point(direction.y, -direction.x).times(corner.y)
-  max(
-    max(longest_shadow(ahead, from, to), longest_shadow(aside, from, to)),
-    longest_shadow(ahead.plus(aside), from, to),
-  )
+  arms = [ahead, aside, ahead.plus(aside)]
+  shadows = [
+    longest_shadow(arms[0], from, to),
+    longest_shadow(arms[1], from, to),
+    longest_shadow(arms[2], from, to),
+  ]
+  longest = max(max(shadows[0], shadows[1]), shadows[2])
+  prove every facing: Facing {
+    every at: Place {
+      if facing.is_between(from, to) and facing.spans(corner.x, corner.y, at.x, at.y) {
+        direction.x * at.x + direction.y * at.y <= longest
+      }
+    }
+  } by {
+    casts_within_more(arms[0], facing, shadows[0], longest)
+    casts_within_more(arms[1], facing, shadows[1], longest)
+    casts_within_more(arms[2], facing, shadows[2], longest)
+    reaches_no_further(corner, direction, facing, at, longest)
+  }
+
+  longest
 }
 
 // The longest shadow that `arm` casts on any direction between `from` and `to`, rounded up.
 fn longest_shadow(arm: Point, from: Point, to: Point) -> Int {
+  claim result >= 0
+  claim every facing: Facing {
+    if facing.is_between(from, to) { casts_at_most(arm.x, arm.y, facing.x, facing.y, result) }
+  } by {
+    if arm.x * from.y - arm.y * from.x >= 0 {
+      shadow_shrinks(arm.x, arm.y, from.x, from.y, facing.x, facing.y, result)
+    } else if to.x * arm.y - to.y * arm.x >= 0 {
+      shadow_shrinks(arm.x, arm.y, to.x, to.y, facing.x, facing.y, result)
+    } else {
+      shadow_within_arm(arm.x, arm.y, facing.x, facing.y, result)
+    }
+  }
+
   if arm.cross(from) >= 0 { return shadow(arm, from) }
   if to.cross(arm) >= 0 { return shadow(arm, to) }
   root_rounded_up(arm.dot(arm))
 }
 
 fn shadow(arm: Point, direction: Point) -> Int {
+  claim result >= 0 and direction.x * direction.x + direction.y * direction.y > 0
+  claim casts_at_most(arm.x, arm.y, direction.x, direction.y, result)
+
   along = max(arm.dot(direction), 0)
   root_rounded_up((along * along).ceil_div(direction.dot(direction)))
 }
 
 fn root_rounded_up(square: Int) -> Int {
+  claim result >= 0 and result * result >= square
+
   root = square.isqrt()
   if root * root == square { root } else { root + 1 }
 }
 
 // The smallest hull that holds both.
 pub fn Hull.joined(self, other: Hull) -> Hull {
+  claim every at: Place {
+    if @holds(at.x, at.y) or other.holds(at.x, at.y) { result.holds(at.x, at.y) }
+  }
+
   with_spans((index, _) => Span {
     low: min(@spans[index].low, other.spans[index].low),
     high: max(@spans[index].high, other.spans[index].high),
@@ -105,6 +207,21 @@ pub fn Hull.moved(self, step: Point) -> Hull {
   with_spans((index, direction) => Span {
     low: @spans[index].low + direction.dot(step),
     high: @spans[index].high + direction.dot(step),
+  })
+}
+
+// The floor that it passes over as it moves by `step`, `count` times over. That's backward if
+// `count` is negative.
+pub fn Hull.slid(self, step: Point, count: Int) -> Hull {
+  claim every at: Place {
+    every done in min(count, 0)..=max(count, 0) {
+      if @holds(at.x - done * step.x, at.y - done * step.y) { result.holds(at.x, at.y) }
+    }
+  }
+
+  with_spans((index, direction) => Span {
+    low: @spans[index].low + min(direction.dot(step) * count, 0),
+    high: @spans[index].high + max(direction.dot(step) * count, 0),
   })
 }
 
@@ -120,16 +237,34 @@ pub fn Hull.bounds(self) -> Rect {
   Rect { west: @spans[0].low, north: @spans[1].low, east: @spans[0].high, south: @spans[1].high }
 }
 
+// Whether each point of this hull, when it's moved by `offset`, is at least `gap` from each of the
+// other's.
+pub spec fn Hull.keeps_away(self, offset: Point, other: Hull, gap: Int) -> Bool {
+  every own: Place {
+    every theirs: Place {
+      if @holds(own.x, own.y) and other.holds(theirs.x, theirs.y) {
+        is_as_long(theirs.x - own.x - offset.x, theirs.y - own.y - offset.y, gap)
+      }
+    }
+  }
+}
+
 // How far this hull, when it's moved by `offset`, is from the other. That's 0 if they may touch,
 // and is never more than the true distance or than `enough`.
-pub fn Hull.gap(self, offset: Point, other: Hull, enough: Int) -> Int {
+pub fn Hull.gap(self, offset: Point, other: Hull, enough: Size) -> Size {
+  claim result <= enough and @keeps_away(offset, other, result)
+
   var widest = 0
   for index in 0..axis_count {
+    invariant widest <= enough and @keeps_away(offset, other, widest)
+
     shift = axes[index].direction().dot(offset)
     (own, theirs) = (@spans[index], other.spans[index])
     apart = max(theirs.low - (own.high + shift), own.low + shift - theirs.high)
-    widest = max(widest, apart * axes[index].scale / unit)
-    if widest >= enough { return enough }
+    gap = min(apart * axes[index].scale / unit, enough)
+    proof axis_keeps_away(self, offset, other, index, apart, gap)
+    widest = max(widest, gap)
+    if widest == enough { break }
   }
 
   widest

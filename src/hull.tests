@@ -37,8 +37,8 @@ test "a rectangle that doesn't turn is itself, at a slant too" {
   expect slanted.gap(origin, dot_at(500 * mm, 501 * mm), metre) > 0
 }
 
-test "a hull joined to a moved copy covers the floor between them" {
-  rolled = square.joined(square.moved(point(3 * metre, 3 * metre)))
+test "a hull that slides covers the floor that it passes over" {
+  rolled = square.slid(point(1, 1), 3 * metre)
   expect rolled.gap(origin, dot_at(150 * cm, 250 * cm), metre) == 0
   expect rolled.gap(origin, dot_at(150 * cm, 251 * cm), metre) > 0
 }

@@ -1,6 +1,14 @@
-// Taking doors off their hinges never hinders the chair. Each lemma compares two calls that
-// returned.
+// What the proofs about the rules of driving need.
 part of course
+
+spec fn Course.keeps_away(self, state: State, sweep: Sweep, gap: Int) -> Bool {
+  every obstacle in @home.obstacles {
+    if obstacle.is_present(state.doors) { sweep.keeps_away(state.pose.axle(), obstacle.hull, gap) }
+  }
+}
+
+// Taking doors off their hinges never hinders the chair. Each of these lemmas compares two calls
+// that returned.
 
 proof fn fewer_obstacles(course: Course, doors: Doors, hung: u32) {
   claim every obstacle in course.home.obstacles {
