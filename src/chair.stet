@@ -258,10 +258,18 @@ pub spec fn Sweep.keeps_away(self, axle: Point, obstacle: Hull, gap: Int) -> Boo
 
 // How near the sweep comes to an obstacle, if it starts with the axle at `axle`. That's 0 if they
 // may touch, and is never more than the true distance or than `enough`.
-pub fn Sweep.gap(self, axle: Point, obstacle: Hull, enough: Size) -> Size {
+pub inline fn Sweep.gap(self, axle: Point, obstacle: Hull, enough: Size) -> Size {
   claim result <= enough and @keeps_away(axle, obstacle, result)
 
-  if @envelope.gap(axle, obstacle, enough) == enough { return enough }
+  if @envelope.is_plainly_apart(axle, obstacle, enough) {
+    enough
+  } else {
+    @gap_of_pieces(axle, obstacle, enough)
+  }
+}
+
+fn Sweep.gap_of_pieces(self, axle: Point, obstacle: Hull, enough: Size) -> Size {
+  claim result <= enough and @keeps_away(axle, obstacle, result)
 
   var narrowest = enough
   for done, piece in @pieces {

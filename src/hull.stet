@@ -19,7 +19,7 @@ fn axis(x: Int, y: Int) -> Axis {
 
 fn Axis.direction(self) -> Point { point(@x, @y) }
 
-// The first two settle most questions, since walls and furniture are square to them.
+// The first two are those that walls and furniture are square to.
 const axes: [Axis; axis_count] = [
   axis(1, 0),
   axis(0, 1),
@@ -249,6 +249,27 @@ pub spec fn Hull.keeps_away(self, offset: Point, other: Hull, gap: Int) -> Bool 
   }
 }
 
+// A quick test that there's at least `gap` between the two, east to west or north to south.
+pub inline fn Hull.is_plainly_apart(self, offset: Point, other: Hull, gap: Size) -> Bool {
+  claim if result { @keeps_away(offset, other, gap) }
+
+  across = apart_by(@spans[0], offset.x, other.spans[0])
+  down = apart_by(@spans[1], offset.y, other.spans[1])
+  if across >= gap {
+    proof axis_keeps_away(self, offset, other, 0, across, gap)
+  }
+
+  if down >= gap {
+    proof axis_keeps_away(self, offset, other, 1, down, gap)
+  }
+
+  max(across, down) >= gap
+}
+
+fn apart_by(own: Span, shift: Int, theirs: Span) -> Int {
+  max(theirs.low - (own.high + shift), own.low + shift - theirs.high)
+}
+
 // How far this hull, when it's moved by `offset`, is from the other. That's 0 if they may touch,
 // and is never more than the true distance or than `enough`.
 pub fn Hull.gap(self, offset: Point, other: Hull, enough: Size) -> Size {
@@ -258,9 +279,7 @@ pub fn Hull.gap(self, offset: Point, other: Hull, enough: Size) -> Size {
   for index in 0..axis_count {
     invariant widest <= enough and @keeps_away(offset, other, widest)
 
-    shift = axes[index].direction().dot(offset)
-    (own, theirs) = (@spans[index], other.spans[index])
-    apart = max(theirs.low - (own.high + shift), own.low + shift - theirs.high)
+    apart = apart_by(@spans[index], axes[index].direction().dot(offset), other.spans[index])
     gap = min(apart * axes[index].scale / unit, enough)
     proof axis_keeps_away(self, offset, other, index, apart, gap)
     widest = max(widest, gap)

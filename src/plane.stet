@@ -21,8 +21,8 @@ pub fn Point.dot(self, other: Point) -> Int { @x * other.x + @y * other.y }
 pub fn Point.cross(self, other: Point) -> Int { @x * other.y - @y * other.x }
 
 pub fn Point.distance_to(self, other: Point) -> Int {
-  step = other.minus(self)
-  F64(step.x).hypot(F64(step.y)).to_int() else panic("a distance is finite")
+  (east, south) = (F64(other.x - @x), F64(other.y - @y))
+  (east * east + south * south).sqrt().to_int() else panic("a distance is finite")
 }
 
 pub table Side | outward: Point {

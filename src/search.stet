@@ -118,8 +118,9 @@ fn Search.follow_best_lead(edit self) -> Progress {
 
     move = move_numbered(index)
     next = lead.state.after(move)
-    if @visited.has(next) { continue }
 
+    // Looking a state up takes less time than judging a motion, and more than judging a far door.
+    if move is :go(_) and @visited.has(next) { continue }
     outcome = @course.judge(lead.state, move)
     if not outcome.is_allowed() { continue }
 
