@@ -3,14 +3,14 @@
 // Every door that's taken into account doubles the states to search, and most have nothing to do
 // with the errand. So the first search takes all the doors off their hinges. That can only help the
 // chair, so if there's no way even then, there's none at all. If the route that it finds is spoiled
-// by a door, that door is hung again and the search starts over.
+// by some doors, they're hung again: each alone, since one is usually to blame, and then together.
 import ./course { Course, Errand, Move, State }
 import ./diagnosis
 import ./door { DoorId, Doors }
-import ./search { Cost, Search }
+import ./search { Cost, Priority, Search }
 import ./tight_spots { TightSpot }
 
-// A search of this many states holds about a gigabyte.
+// A search of this many states holds about 600 MB.
 const most_states = 12_000_000
 
 pub type Verdict =
@@ -43,19 +43,23 @@ pub fn rehearse(course: Course, errand: Errand, doors: Doors, route: [Move]) -> 
 pub type Check {
   pub readonly errand: Errand,
   pub readonly search: Search,
-  last_hung: DoorId? = none,
+  // The doors that have spoiled a route, and those of them that haven't been tried alone yet.
+  spoilers: List<DoorId> = [],
+  untried: List<DoorId> = [],
 }
   // The search is for this errand, with each door either shut at the start or taken off.
   claim @search.goal == @errand.goal
   claim @search.start.pose == @errand.start.pose and @search.start.doors.open == 0
 
 pub fn Check.new(take course: Course, take errand: Errand) -> Check {
-  search = search_with(course, errand, Doors {})
+  search = search_with(course, errand, [], :least_squeeze)
   Check { errand, search }
 }
 
-fn search_with(take course: Course, errand: Errand, doors: Doors) -> Search {
-  Search.new(course, State { pose: errand.start.pose, doors }, errand.goal)
+fn search_with(take course: Course, errand: Errand, hung: [DoorId], priority: Priority) -> Search {
+  var doors = Doors {}
+  for id in hung { doors = doors.hung(id) }
+  Search.new(course, State { pose: errand.start.pose, doors }, errand.goal, priority)
 }
 
 // Does about `count` states' worth of work, and returns the verdict if that was enough.
@@ -90,7 +94,7 @@ pub fn Check.advance(edit self, count: Size, max_states: Size = most_states) -> 
         )
       }
 
-      :unreachable(diagnosis.explain(@search, @last_hung))
+      :unreachable(diagnosis.explain(@search))
     }
     :found(route) => @consider(route)
   }
@@ -104,11 +108,25 @@ fn Check.consider(edit self, route: [Move]) -> Verdict? {
     return :tight(route, tight_spots.along(course, @errand.goal, @errand.first_state(), route))
   }
 
-  // If it takes several doors together to spoil the route, any will do to go on with.
-  unhung = course.home.door_ids().filter(id => not doors.is_shut(id))
-  spoiler = unhung.first_where(id => rehearse(course, @errand, doors.hung(id), route) != hoped)
-    else unhung.first()
-    else panic("a route that was found with every door hung can be driven")
-  (@search, @last_hung) = (search_with(course, @errand, doors.hung(spoiler)), spoiler)
+  if @spoilers.all(id => doors.is_shut(id)) {
+    @untried = spoilers_of(course, @errand, doors, route)
+    @spoilers.extend(@untried)
+  }
+
+  // Hanging a door never makes more room, so once a route has to be tight, all the later ones do.
+  is_tight = hoped is some(cost) and cost.squeeze > 0
+  priority: Priority = if is_tight { :fewest_doors_open } else { @search.priority }
+  hung = if @untried.pop() is some(id) { [id] } else { @spoilers }
+  @search = search_with(course, @errand, hung, priority)
   none
+}
+
+// The doors that would spoil the route if they were hung. If it takes several together, any one
+// will do to go on with.
+fn spoilers_of(course: Course, errand: Errand, doors: Doors, route: [Move]) -> List<DoorId> {
+  hoped = rehearse(course, errand, doors, route)
+  unhung = course.home.door_ids().filter(id => not doors.is_shut(id))
+  found = unhung.filter(id => rehearse(course, errand, doors.hung(id), route) != hoped)
+  if not found.is_empty() { return found }
+  [unhung.first() else panic("a route that was found with every door hung can be driven")]
 }

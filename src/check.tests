@@ -65,6 +65,41 @@ test "a search that's cut short isn't called unreachable" {
   expect verdict_of(two_rooms(""), max_states: 50) == :undecided
 }
 
+// A row of rooms with a door from each to the next. The errand goes from the first to the last.
+fn row_of_rooms(doors: Int, last_width: Int) -> Text {
+  var text = small_chair + "spot desk in r0 at 30 35 facing east\nerrand go from desk to cup\n"
+  for i in 0..=doors { text.add("room r{i} at {i * 115} 0 size 110 65\n") }
+  for i in 0..doors {
+    width = if i == doors - 1 { last_width } else { 50 }
+    text.add("door d{i} in r{i} east at {33 - width / 2} width {width} hinge north swings out\n")
+  }
+
+  text + "shelf cup in r{doors} at 110 30 height 100\nmargin 2"
+}
+
+test "a tight or hopeless door at the end of a row doesn't take every mix of open doors to find" {
+  expect verdict_of(row_of_rooms(8, 50), max_states: 30_000) is :clear(_)
+  expect verdict_of(row_of_rooms(8, 37), max_states: 30_000) is :tight(_, _)
+  expect verdict_of(row_of_rooms(8, 35), max_states: 30_000)
+    == :unreachable("The d7 opens, but then it leaves the chair no way through.")
+}
+
+test "doors that only fail together are blamed together" {
+  // The lobby is so short that the first door would hit the second, unless that's already open.
+  text = small_chair + """
+    room den at 0 0 size 110 65
+    room lobby at 115 0 size 45 65
+    room pantry at 165 0 size 110 65
+    door first in den east at 5 width 55 hinge north swings out
+    door second in lobby east at 5 width 55 hinge north swings out
+    spot desk in den at 20 35 facing east
+    shelf cup in pantry at 110 35 height 100
+    errand fetch from desk to cup
+    """
+  expect why_not(text)
+    == "Each door can be managed alone, but not all of these together: the first, the second."
+}
+
 // This tries every move from every state, with all the doors hung from the start.
 fn has_a_way(driven: Course, errand: Errand, may_be_tight: Bool) -> Bool {
   moves = Motion.all.map(motion => Move.go(motion)) + [Move.swing(0), Move.swing(1)]

@@ -14,9 +14,17 @@ pub fn bad_start(course: Course, errand: Errand) -> Text? {
   "At the spot \"{errand.start.name}\", the chair would touch {touched}."
 }
 
-// The search has found no way. `last_hung` is the door without which there was one.
-pub fn explain(search: Search, last_hung: DoorId?) -> Text {
-  if last_hung is some(id) { blame_door(search, id) } else { blame_rooms(search) }
+// The search has found no way. If it had any doors hung, there was a way without them.
+pub fn explain(search: Search) -> Text {
+  home = search.course.home
+  match home.door_ids().filter(id => search.start.doors.is_shut(id)) {
+    [] => blame_rooms(search)
+    [id] => blame_door(search, id)
+    several => {
+      names = several.map(id => home.doors[id].name).join(", the ")
+      "Each door can be managed alone, but not all of these together: the {names}."
+    }
+  }
 }
 
 fn blame_door(search: Search, id: DoorId) -> Text {

@@ -7,15 +7,17 @@ import ./course { Course, Goal, Move, Outcome, State, arrival_tolerance }
 import ./length { cm, metre, mm }
 import ./plane { origin }
 
-// The best route is the one that squeezes least, and of those the one that takes least effort.
-// Effort is counted as a distance.
-pub data Cost { squeeze: Int = 0, effort: Int = 0 }
+// What a route costs. `extra_doors` counts the times that a door is opened while another is open,
+// and effort is counted as a distance.
+pub data Cost { squeeze: Int = 0, extra_doors: Int = 0, effort: Int = 0 }
+
+// What matters most in a route. Effort matters least. There are far fewer states with one door open
+// than with any mix of them, so putting the doors first is much quicker if the route has to be
+// tight.
+pub type Priority = least_squeeze | fewest_doors_open
 
 const pivot_effort = 15 * cm
 const door_effort = metre
-
-// With this, the search tries shutting each door behind it before it tries every mix of open ones.
-const second_door_effort = 1000 * metre
 
 // Any tight move adds this, and then one for each millimetre that it takes from the margin.
 const tight_move_squeeze = 10
@@ -27,7 +29,12 @@ pub fn Cost.after(self, course: Course, state: State, move: Move, outcome: Outco
     0
   }
 
-  Cost { squeeze: @squeeze + squeeze, effort: @effort + effort_of(state, move) }
+  is_extra_door = move is :swing(id) and state.doors.is_shut(id) and state.doors.open != 0
+  Cost {
+    squeeze: @squeeze + squeeze,
+    extra_doors: @extra_doors + Int(is_extra_door),
+    effort: @effort + effort_of(state, move),
+  }
 }
 
 fn effort_of(state: State, move: Move) -> Int {
@@ -36,7 +43,6 @@ fn effort_of(state: State, move: Move) -> Int {
     :go(:forward) => stride
     :go(:back) => 2 * stride
     :go(:left | :right) => pivot_effort
-    :swing(id) if state.doors.is_shut(id) and state.doors.open != 0 => second_door_effort
     :swing(_) => door_effort
   }
 }
@@ -51,11 +57,17 @@ fn least_effort(course: Course, pose: Pose, goal: Goal) -> Int {
   max(pose.axle().distance_to(goal.position()) - near_enough, 0)
 }
 
-// A state that can be reached by the move `via`. `outlook` is the effort so far and the least
-// that's left.
-data Lead { state: State, via: Move?, cost: Cost, outlook: Int }
+// A state that can be reached by the move `via`. The lead with the lowest rank is followed first.
+data Lead { state: State, via: Move?, cost: Cost, rank: (Int, Int, Int) }
 
-fn is_better(a: Lead, b: Lead) -> Bool { (a.cost.squeeze, a.outlook) < (b.cost.squeeze, b.outlook) }
+fn is_better(a: Lead, b: Lead) -> Bool { a.rank < b.rank }
+
+fn Cost.rank(self, priority: Priority, effort_left: Int) -> (Int, Int, Int) {
+  match priority {
+    :least_squeeze => (@squeeze, @extra_doors, @effort + effort_left)
+    :fewest_doors_open => (@extra_doors, @squeeze, @effort + effort_left)
+  }
+}
 
 pub type Progress = searching | found(List<Move>) | exhausted
 
@@ -63,6 +75,7 @@ pub type Search {
   pub readonly course: Course,
   pub readonly start: State,
   pub readonly goal: Goal,
+  pub readonly priority: Priority,
   // Each state that has been checked, and the last move of the best route to it.
   pub readonly visited: Map<State, Move?>,
   leads: Heap<Lead>,
@@ -75,10 +88,15 @@ pub type Search {
       and is_followed_below(@course, @visited, @leads.items(), state, 4 + @course.home.doors.size)
   }
 
-pub fn Search.new(take course: Course, start: State, take goal: Goal) -> Search {
+pub fn Search.new(
+  take course: Course,
+  start: State,
+  take goal: Goal,
+  priority: Priority = :least_squeeze,
+) -> Search {
   var leads = Heap<Lead>()
-  leads.push(Lead { state: start, via: none, cost: Cost {}, outlook: 0 }, is_better)
-  Search { course, start, goal, visited: Map(), leads }
+  leads.push(Lead { state: start, via: none, cost: Cost {}, rank: (0, 0, 0) }, is_better)
+  Search { course, start, goal, priority, visited: Map(), leads }
 }
 
 pub spec fn Search.is_exhausted(self) -> Bool { @leads.items().size == 0 }
@@ -125,8 +143,8 @@ fn Search.follow_best_lead(edit self) -> Progress {
     if not outcome.is_allowed() { continue }
 
     cost = lead.cost.after(@course, lead.state, move, outcome)
-    outlook = cost.effort + least_effort(@course, next.pose, @goal)
-    @leads.push(Lead { state: next, via: move, cost, outlook }, is_better)
+    rank = cost.rank(@priority, least_effort(@course, next.pose, @goal))
+    @leads.push(Lead { state: next, via: move, cost, rank }, is_better)
   }
 
   :searching
