@@ -1,5 +1,6 @@
 // One errand, as it's driven by hand.
 import ./course { Course, Errand, Move, State }
+import ./diagnosis
 import ./door { DoorId }
 import ./tight_spots { TightSpot }
 
@@ -59,9 +60,13 @@ pub fn Attempt.replay(edit self, course: Course, move: Move) -> Remark {
 
 // Reaches for the shelf, or stops at the spot.
 pub fn Attempt.try_finish(edit self, course: Course) -> Remark {
-  claim @is_done == course.is_done(@state, @errand.goal)
+  claim @is_done
+    == (diagnosis.bad_start(course, @errand) is none and course.is_done(@state, @errand.goal))
+  claim if @is_done { @state.doors.open == 0 }
 
-  @is_done = course.is_done(@state, @errand.goal)
+  bad_start = diagnosis.bad_start(course, @errand)
+  @is_done = bad_start is none and course.is_done(@state, @errand.goal)
+  if bad_start is some(why) { return Remark { text: why, tone: :bad } }
   if @is_done {
     return Remark { text: "Done, in {@moves.size.with_noun("move", "moves")}.", tone: :good }
   }

@@ -33,6 +33,14 @@ test "an errand can't be finished with a door left open" {
   expect not attempt.is_done and attempt.state.doors.is_open(0)
 }
 
+test "an errand that starts on top of the furniture can't be finished" {
+  text =
+    two_rooms("furniture rug in den at 20 40 size 5 5").replace("pantry at 110 50", "den at 60 50")
+  (driven, errand) = first_errand(text)
+  var attempt = Attempt.new(errand)
+  expect attempt.try_finish(driven).text.ends_with("would touch the rug.") and not attempt.is_done
+}
+
 test "the nearest door is the one at hand" {
   far = "door far in den east at 0 width 20 hinge north swings out\n"
   (driven, errand) = first_errand(two_rooms(far + wide_door))
