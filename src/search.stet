@@ -47,14 +47,15 @@ fn effort_of(state: State, move: Move) -> Int {
   }
 }
 
-// Less than the effort that's left, which draws the search toward the goal.
-fn least_effort(course: Course, pose: Pose, goal: Goal) -> Int {
+// A guess at the effort that's left, which draws the search toward the goal. It's a little more
+// than a straight line, or on open floor the search would try every route that's nearly as good.
+fn effort_left(course: Course, pose: Pose, goal: Goal) -> Int {
   near_enough = match goal {
     :shelf(_) => course.reach.radius + course.chair.outline.middle().x.abs()
     :spot(_) => 2 * arrival_tolerance
   }
 
-  max(pose.axle().distance_to(goal.position()) - near_enough, 0)
+  max(pose.axle().distance_to(goal.position()) - near_enough, 0) * 9 / 8
 }
 
 // A state that can be reached by the move `via`. The lead with the lowest rank is followed first.
@@ -62,10 +63,10 @@ data Lead { state: State, via: Move?, cost: Cost, rank: (Int, Int, Int) }
 
 fn is_better(a: Lead, b: Lead) -> Bool { a.rank < b.rank }
 
-fn Cost.rank(self, priority: Priority, effort_left: Int) -> (Int, Int, Int) {
+fn Cost.rank(self, priority: Priority, left: Int) -> (Int, Int, Int) {
   match priority {
-    :least_squeeze => (@squeeze, @extra_doors, @effort + effort_left)
-    :fewest_doors_open => (@extra_doors, @squeeze, @effort + effort_left)
+    :least_squeeze => (@squeeze, @extra_doors, @effort + left)
+    :fewest_doors_open => (@extra_doors, @squeeze, @effort + left)
   }
 }
 
@@ -143,7 +144,7 @@ fn Search.follow_best_lead(edit self) -> Progress {
     if not outcome.is_allowed() { continue }
 
     cost = lead.cost.after(@course, lead.state, move, outcome)
-    rank = cost.rank(@priority, least_effort(@course, next.pose, @goal))
+    rank = cost.rank(@priority, effort_left(@course, next.pose, @goal))
     @leads.push(Lead { state: next, via: move, cost, rank }, is_better)
   }
 

@@ -173,3 +173,26 @@ test "no keys break a screen of any size" (choices: List<u8>, columns: u8, rows:
     }
   }
 }
+
+test "the largest and the smallest measurements can be drawn, driven and checked" {
+  (part, far, size) = (each("1mm", "5m"), each("-100m", "0"), each("1mm", "100m"))
+  var screen = Screen("""
+    chair width {part} length {part} axle 0
+    reach 5m low 0 high 5m
+    margin {each("0", "5m")}
+    room a at {far} {far} size 100m 100m
+    room b at 100m {far} size {size} 100m
+    room c at {far} 100m size 100m {size}
+    furniture f in a at 0 0 size {size} 1mm
+    spot s in a at 90m 90m facing north
+    shelf t in b at {size} 100m height 100m
+    errand e from s to t
+    {if far == "0" { "" } else { "door d in a south at 90m width {part} hinge west swings in" }}
+    """)
+  for keys in ["", "{up}{right}{up}d\r", "++", "ft{right}", escape] {
+    _ = screen.press(keys)
+    screen.session.advance(1ms)
+  }
+
+  expect screen.text().contains("Reach the t")
+}

@@ -1,0 +1,27 @@
+#!/usr/bin/env python3
+"""The example in README.md, and the widest home with the most doors."""
+import pathlib
+
+from driver import CHAIR, saved_list
+
+flat = (pathlib.Path(__file__).parent.parent / "examples" / "flat.plan").read_text()
+before = saved_list(flat)
+assert before.startswith("Errands that remain awkward: 3 of 6"), before
+assert "Boil the kettle: tight" in before, before
+assert "the bathroom door can't be shut behind it" in before, before
+
+# Rehang the bathroom door, and shift the dresser 150 cm east.
+rehung = flat.replace("width 81 hinge west swings in", "width 81 hinge east swings out")
+after = saved_list(rehung, "f" + "\t" * 6 + "\x1b[C" * 30 + "\r")
+assert after.startswith("Errands that remain awkward: 1 of 6\n\nFetch a mug: unreachable"), after
+assert "dresser: 150 cm east" in after, after
+
+widest = CHAIR + "room hall at 0 0 size 100m 100m\nspot s in hall at 100 9900 facing north\n"
+for i in range(32):
+    widest += f"room r{i} at {i * 310} -310 size 300 300\n"
+    widest += f"door d{i} in r{i} south at 60 width 90 hinge west swings in\n"
+widest += "shelf t in hall at 100m 0 height 100\nerrand across from s to t\n"
+widest += "spot near in hall at 9700 150 facing north\nshelf u in r31 at 150 0 height 100\n"
+widest += "errand last from near to u\n"
+result = saved_list(widest)
+assert result.startswith("Errands that remain awkward: 0 of 2"), result
