@@ -6,6 +6,7 @@ The spec is a short brief, so these were decided here. The owner may want them o
 - **What makes an errand awkward?** It's awkward if it's unreachable, or if every way to do it passes closer to something than the plan's margin, which is 5 cm unless the plan says otherwise.
 - **What does "closable from the other side" ask?** Every door is shut when an errand starts, and has to be shut again before the errand counts as done.
 - **How is a door worked?** In one go, between shut and a right angle, while the chair stands still outside its swing. A person who nudges a door along while rolling may manage one that this program calls unreachable.
+- **What can a hand reach?** Anything within the reach's radius of the middle of the chair and between its heights, except the quarter of the circle behind the backrest. An open door can be taken anywhere from a quarter of its width outward, which on the side that it opens away from assumes a pull handle.
 - **How fine is the grid?** 5 cm, with 16 headings. A way that only exists between grid positions isn't found.
 
 ## Rules that must always hold
@@ -13,6 +14,24 @@ The spec is a short brief, so these were decided here. The owner may want them o
 2. Rounding never flatters the home: obstacles and the chair only grow, and reach and reported gaps only shrink.
 3. We're told that an errand is unreachable only if no sequence of moves on the grid does it.
 4. An errand only counts as done with every door shut behind us, and any route that we're shown can really be driven.
-5. The saved list is about the plan as it stands now, and leaves out no errand that's still awkward.
+5. The list is about the plan as it stands when we save it, and leaves out no errand that's still awkward.
 6. Nothing that the program shows or saves says that the home meets a building code.
 7. What we typed into the plan isn't lost or altered, even when we shift furniture.
+
+## Other rules
+- The chair is a rectangle that pivots about the middle of its axle. Touching counts as not clearing.
+- Measurements are rounded to whole millimetres, and may be typed with up to three decimal places.
+- A length is at most 100 m, and a chair, a reach, a margin or a door at most 5 m. A plan has at most 32 doors.
+- Rooms that touch or overlap have no wall between them. A doorway needs a room on both sides.
+- A door is 4 cm thick, which it takes from the doorway when it's open. Its handle is 100 cm high unless the plan says otherwise.
+- Passing within the margin of a door's swing, as it opens or shuts, is tight too.
+- Furniture blocks the chair whatever its height, so there's no rolling under a table.
+- A hand can't pass through a wall or a door, or over furniture that's higher than what it's reaching for. Furniture with no height is too tall to reach over.
+- A spot is moved to the nearest grid position. To stop at one, face its way within 10 cm of it in each direction.
+- A line with a mistake is kept and marked, and nothing can be driven until it's mended.
+- Moved furniture keeps its measurements, and its line gains `turned` and `shifted`. It turns clockwise so that its north-west corner stays put, and takes its shelves along.
+- Furniture can't be put down in a wall, or on other furniture unless that's where it was measured.
+- Moving furniture restarts every errand, and keeps the tight spots that it didn't cure. Changing a line of the plan forgets them all, as quitting does.
+- Only the tightest spot is kept for each kind of move against each thing.
+- Errands that can't start or are undecided are on the list too. Saving the list replaces its file, and waits for the checks to end.
+- The plan is saved with LF line ends. If another program has changed its file, it isn't saved, and is printed on quitting.
