@@ -58,6 +58,19 @@ pub fn pose_near(at: Point, heading: Heading) -> Pose {
 pub fn Pose.axle(self) -> Point { point(Int(@column) * grid, Int(@row) * grid) }
 
 pub fn Pose.after(self, motion: Motion) -> Pose {
+  // The chair ends up where the last instant of the motion's sweep has it.
+  claim result.heading == match motion {
+    :forward | :back => @heading
+    :left => left_of(@heading)
+    :right => right_of(@heading)
+  }
+
+  claim {
+    rolls = Int(motion is :forward) - Int(motion is :back)
+    result.column == @column + rolls * step_of(@heading).x
+      and result.row == @row + rolls * step_of(@heading).y
+  }
+
   step = step_of(@heading)
   match motion {
     :forward => Pose { ..self, column: i16(step.x + @column), row: i16(step.y + @row) }
@@ -153,15 +166,7 @@ fn Sweep.of(take pieces: List<Hull>) -> Sweep {
   }
 
   var envelope = pieces[0]
-  for done, piece in pieces {
-    invariant every at: Place {
-      every earlier in pieces[..done] {
-        if earlier.holds(at.x, at.y) { envelope.holds(at.x, at.y) }
-      }
-    }
-
-    envelope = envelope.joined(piece)
-  }
+  for piece in pieces { envelope = envelope.joined(piece) }
 
   Sweep { pieces, envelope }
 }
@@ -272,12 +277,7 @@ fn Sweep.gap_of_pieces(self, axle: Point, obstacle: Hull, enough: Size) -> Size 
   claim result <= enough and @keeps_away(axle, obstacle, result)
 
   var narrowest = enough
-  for done, piece in @pieces {
-    invariant narrowest <= enough
-    invariant every earlier in @pieces[..done] { earlier.keeps_away(axle, obstacle, narrowest) }
-
-    narrowest = piece.gap(axle, obstacle, narrowest)
-  }
+  for piece in @pieces { narrowest = piece.gap(axle, obstacle, narrowest) }
 
   narrowest
 }

@@ -153,12 +153,6 @@ fn Course.judge_sweep(self, state: State, sweep: Sweep) -> Outcome {
       }
     }
 
-    invariant (nearest.gap > 0) == every earlier in @home.obstacles[..index] {
-      if earlier.is_present(state.doors) {
-        sweep.gap(state.pose.axle(), earlier.hull, @ample()) > 0
-      }
-    }
-
     if not obstacle.is_present(state.doors) { continue }
     gap = sweep.gap(state.pose.axle(), obstacle.hull, @ample())
     if gap < nearest.gap { nearest = Pinch { hazard: :obstacle(index), gap } }

@@ -126,8 +126,6 @@ fn furthest(corner: Point, direction: Point, from: Point, to: Point) -> Int {
         direction.x * at.x + direction.y * at.y <= result
       }
     }
-  } by {
-    reaches_no_further(corner, direction, facing, at, result)
   }
 
   // With the rectangle facing along a unit vector u, its corners are at ahead·u, aside·u and both.

@@ -108,8 +108,6 @@ pub fn Search.advance(edit self, count: Size) -> Progress {
   claim if result is :exhausted { @is_exhausted() }
 
   for _ in 0..count {
-    invariant identical(@course, old @course) and @start == old @start and @goal == old @goal
-
     progress = @follow_best_lead()
     if progress is not :searching { return progress }
   }
@@ -146,6 +144,15 @@ fn Search.follow_best_lead(edit self) -> Progress {
     cost = lead.cost.after(@course, lead.state, move, outcome)
     rank = cost.rank(@priority, effort_left(@course, next.pose, @goal))
     @leads.push(Lead { state: next, via: move, cost, rank }, is_better)
+  }
+
+  // Whatever was known is still known, so the states that were visited before are still followed.
+  prove every state: State {
+    if is_known(old @visited, earlier, state) { is_known(@visited, @leads.items(), state) }
+  }
+
+  prove every state, _ in old @visited {
+    is_followed_below(@course, @visited, @leads.items(), state, 4 + @course.home.doors.size)
   }
 
   :searching

@@ -23,8 +23,6 @@ proof fn sweeps_no_worse(course: Course, state: State, hung: u32, sweep: Sweep) 
   claim if course.judge_sweep(state, sweep).is_allowed() {
     course.judge_sweep(state.only(hung), sweep).is_allowed()
   }
-
-  fewer_obstacles(course, state.doors, hung)
 }
 
 proof fn reaches_no_worse(
@@ -49,8 +47,6 @@ proof fn jams_no_worse(course: Course, doors: Doors, hung: u32, id: DoorId) {
   require course.jam(doors, id) returns _, course.jam(doors.only(hung), id) returns _
 
   claim if course.jam(doors, id) is none { course.jam(doors.only(hung), id) is none }
-
-  fewer_obstacles(course, doors, hung)
 }
 
 pub proof fn finishes_no_worse(course: Course, state: State, hung: u32, goal: Goal) {

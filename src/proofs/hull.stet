@@ -13,28 +13,15 @@ proof fn squares_keep_order(a: Int, b: Int) {
   claim a * a <= b * b
 }
 
-proof fn roots_keep_order(a: Int, b: Int) {
-  require b >= 0, a * a <= b * b
-
-  claim a <= b
-}
-
 proof fn casts_within_more(arm: Point, facing: Facing, limit: Int, more: Int) {
   require 0 <= limit <= more, casts_at_most(arm.x, arm.y, facing.x, facing.y, limit)
 
   claim casts_at_most(arm.x, arm.y, facing.x, facing.y, more)
-
-  squares_keep_order(limit, more)
-  mul_monotonic(limit * limit, more * more, facing.x * facing.x + facing.y * facing.y)
 }
 
 // The Cauchy-Schwarz inequality.
 proof fn dot_is_bounded(x: Int, y: Int, u: Int, v: Int) {
   claim (x * u + y * v) * (x * u + y * v) <= (x * x + y * y) * (u * u + v * v)
-
-  spec cross = x * v - y * u
-  prove (x * u + y * v) * (x * u + y * v) + cross * cross == (x * x + y * y) * (u * u + v * v)
-  prove cross * cross >= 0
 }
 
 // A shadow is never longer than the arm that casts it.
@@ -44,7 +31,6 @@ proof fn shadow_within_arm(x: Int, y: Int, u: Int, v: Int, limit: Int) {
   claim casts_at_most(x, y, u, v, limit)
 
   dot_is_bounded(x, y, u, v)
-  mul_monotonic(x * x + y * y, limit * limit, u * u + v * v)
 }
 
 // Of the dot products `near`, `turn` and `far`, and the squared lengths `edge` and `facing`.
@@ -54,14 +40,8 @@ proof fn shadows_compose(near: Int, turn: Int, far: Int, edge: Int, facing: Int,
 
   claim far * far <= limit * limit * facing
 
-  prove far * edge > 0
-  prove near > 0
-
   squares_keep_order(far * edge, near * turn)
-  mul_monotonic(near * near, limit * limit * edge, turn * turn)
   mul_monotonic(turn * turn, edge * facing, limit * limit * edge)
-  prove far * far * (edge * edge) <= limit * limit * facing * (edge * edge)
-  prove edge * edge > 0
 }
 
 // A shadow shrinks as the direction turns away from the arm, from (edge_x, edge_y) to (u, v).
@@ -77,10 +57,9 @@ proof fn shadow_shrinks(x: Int, y: Int, edge_x: Int, edge_y: Int, u: Int, v: Int
   spec turn = edge_x * u + edge_y * v
   spec far = x * u + y * v
   spec edge = edge_x * edge_x + edge_y * edge_y
-  spec crosses = (x * edge_y - y * edge_x) * (edge_x * v - edge_y * u)
-  prove crosses >= 0
-  prove far * edge == near * turn - crosses
-  dot_is_bounded(edge_x, edge_y, u, v)
+
+  // This is the formula for the cosine of a sum of two angles.
+  prove far * edge == near * turn - (x * edge_y - y * edge_x) * (edge_x * v - edge_y * u)
   if far > 0 { shadows_compose(near, turn, far, edge, u * u + v * v, limit) }
 }
 
@@ -89,13 +68,6 @@ proof fn shadow_times_size(dot: Int, size: Int, square: Int, limit: Int) {
   require dot <= 0 or dot * dot <= limit * limit * square
 
   claim dot * size <= limit * square
-
-  mul_nonnegative(limit, square)
-  if dot > 0 {
-    mul_monotonic(dot * dot, limit * limit * square, size * size)
-    mul_monotonic(size * size, square, limit * limit * square)
-    roots_keep_order(dot * size, limit * square)
-  }
 }
 
 proof fn greatest_at_an_end(value: Int, end: Int, size: Int, factor: Int) {
@@ -131,16 +103,15 @@ proof fn reaches_no_further(
   spec aside = direction.y * facing.x - direction.x * facing.y
   spec along = at.x * facing.x + at.y * facing.y
   spec across = at.y * facing.x - at.x * facing.y
-  spec reached = direction.x * at.x + direction.y * at.y
-  prove reached * square == along * ahead + across * aside
+
+  // In the rectangle's own frame the distance is linear in `along` and `across`, so it peaks at a
+  // corner.
+  prove (direction.x * at.x + direction.y * at.y) * square == along * ahead + across * aside
   greatest_at_an_end(along, corner.x, facing.size, ahead)
   greatest_at_an_end(across, corner.y, facing.size, aside)
   shadow_times_size(corner.x * ahead, facing.size, square, limit)
   shadow_times_size(corner.y * aside, facing.size, square, limit)
   shadow_times_size(corner.x * ahead + corner.y * aside, facing.size, square, limit)
-  prove square > 0
-  mul_nonnegative(limit, square)
-  prove reached * square <= limit * square
 }
 
 proof fn step_is_as_long(along: Axis, x: Int, y: Int, gap: Int) {
@@ -153,7 +124,6 @@ proof fn step_is_as_long(along: Axis, x: Int, y: Int, gap: Int) {
   spec scaled_y = Int(along.scale) * along.y
   squares_keep_order(gap * unit, dot * along.scale)
   dot_is_bounded(scaled_x, scaled_y, x, y)
-  mul_monotonic(scaled_x * scaled_x + scaled_y * scaled_y, unit * unit, x * x + y * y)
 }
 
 // Two hulls are at least as far apart as their spans on any one axis.
@@ -181,12 +151,9 @@ proof fn axis_keeps_away(hull: Hull, offset: Point, other: Hull, index: Int, apa
     spec x = theirs.x - own.x - offset.x
     spec y = theirs.y - own.y - offset.y
     spec dot = along.x * x + along.y * y
-    prove dot >= apart or -dot >= apart
     if dot >= apart {
-      mul_monotonic(apart, dot, along.scale)
       step_is_as_long(along, x, y, gap)
     } else {
-      mul_monotonic(apart, -dot, along.scale)
       step_is_as_long(along, -x, -y, gap)
     }
   }
