@@ -1,5 +1,4 @@
 // Points and rectangles on the floor. x runs east and y runs south, as on the screen.
-import arrays
 import ./length
 
 // A position, or the step from one position to another.
@@ -119,6 +118,8 @@ pub fn Rect.blocks(self, from: Point, to: Point) -> Bool {
   if (from.y < @north and to.y <= @north) or (from.y > @south and to.y >= @south) { return false }
 
   line = to.minus(from)
-  sides = arrays.map(@corners(), corner => line.cross(corner.minus(from)))
-  not (sides.all(side => side > 0) or sides.all(side => side < 0))
+  corners = @corners()
+  is_all_right = corners.all(corner => line.cross(corner.minus(from)) > 0)
+  is_all_left = corners.all(corner => line.cross(corner.minus(from)) < 0)
+  not (is_all_right or is_all_left)
 }
