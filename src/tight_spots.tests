@@ -30,6 +30,13 @@ test "each kind of trouble is put in words" {
     == "Reaching for the cup in the pantry: it's 5.1 cm too far away."
 }
 
+test "a reach can be behind the chair, or blocked" {
+  expect said(at(180, 50, :west), none)
+    == "Reaching for the cup in the pantry: it's behind the backrest."
+  expect said(at(160, 50, :east), none, "\nfurniture screen in pantry at 100 0 size 5 100")
+    == "Reaching for the cup in the pantry: the screen is in the way."
+}
+
 test "only the tightest spot against each thing is kept" {
   (driven, errand) = first_errand(two_rooms(wide_door))
   spots = along(driven, errand.goal, errand.first_state(), List.filled(8, Move.go(:forward)))

@@ -76,6 +76,14 @@ test "Enter finishes an errand that's in reach" {
   expect shown.contains("Done, in 0 moves.") and shown.contains("Read the note ✓")
 }
 
+test "an errand to a spot is finished by stopping on it" {
+  var screen =
+    Screen(two_rooms("spot rug in den at 50 50 facing east\nerrand Rest from desk to rug"))
+  shown = screen.press("\t\r")
+  expect shown.contains("Stop at the rug spot") and shown.contains("Stop on the spot first")
+  expect screen.press("{up}{up}\r").contains("Done, in 2 moves.")
+}
+
 test "the best route can be watched to its end, or taken over" {
   var screen = Screen(two_rooms(wide_door))
   expect screen.press("w").contains("still being checked")
