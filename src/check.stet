@@ -26,10 +26,17 @@ pub fn rehearse(course: Course, errand: Errand, doors: Doors, route: [Move]) -> 
     course.is_solved_by(State { pose: errand.start.pose, doors }, route, errand.goal)
   }
 
+  claim if result is some(cost) {
+    (cost.squeeze == 0) == course.is_clear_along(State { pose: errand.start.pose, doors }, route)
+  }
+
   var state = State { pose: errand.start.pose, doors }, cost = Cost {}
   for done, move in route {
     invariant course.is_solved_by(State { pose: errand.start.pose, doors }, route, errand.goal)
       == course.is_solved_by(state, route[done..], errand.goal)
+    invariant cost.squeeze >= 0
+    invariant course.is_clear_along(State { pose: errand.start.pose, doors }, route)
+      == (cost.squeeze == 0 and course.is_clear_along(state, route[done..]))
 
     outcome = course.judge(state, move)
     if not outcome.is_allowed() { return none }
@@ -76,6 +83,11 @@ pub fn Check.advance(edit self, count: Size, max_states: Size = most_states) -> 
   // **Drivable.** A route that's offered does the errand, with every door hung.
   claim if result is some(:clear(route) | :tight(route, _)) {
     @search.course.is_solved_by(@errand.first_state(), route, @errand.goal)
+  }
+
+  // **Clear.** Each move of a clear route keeps the margin, and some move of a tight one doesn't.
+  claim if result is some(:clear(route) | :tight(route, _)) {
+    (result is some(:clear(_))) == @search.course.is_clear_along(@errand.first_state(), route)
   }
 
   if diagnosis.bad_start(@search.course, @errand) is some(why) { return :no_start(why) }

@@ -106,6 +106,8 @@ pub fn Course.judge(self, state: State, move: Move) -> Outcome {
       and (if result is :tight(pinch) { @leaves_room(state, motion, pinch.gap) })
   }
 
+  claim if result is :tight(pinch) { 0 < pinch.gap < @margin }
+
   match move {
     :go(motion) => @judge_sweep(state, @chair.sweep(state.pose.heading, motion))
     :swing(id) => @judge_swing(state, id)
@@ -277,6 +279,15 @@ pub fn Course.is_done(self, state: State, goal: Goal) -> Bool {
 pub spec fn Course.is_solved_by(self, state: State, route: [Move], goal: Goal) -> Bool {
   move = route.first() else return @is_done(state, goal) returns _ and @is_done(state, goal)
   @step(state, move) is some(next) and @is_solved_by(next, route[1..], goal)
+}
+
+// Whether each move of the route is judged to be clear in turn, and so leaves the whole margin.
+pub spec fn Course.is_clear_along(self, state: State, route: [Move]) -> Bool {
+  move = route.first() else return true
+  @step(state, move) is some(next)
+    and @judge(state, move) returns _
+    and @judge(state, move) is :clear
+    and @is_clear_along(next, route[1..])
 }
 
 // The state with all doors taken off their hinges, apart from those in `hung`.

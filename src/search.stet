@@ -23,6 +23,12 @@ const door_effort = metre
 const tight_move_squeeze = 10
 
 pub fn Cost.after(self, course: Course, state: State, move: Move, outcome: Outcome) -> Cost {
+  claim if outcome is :tight(pinch) {
+    if pinch.gap < course.margin { result.squeeze > @squeeze }
+  } else {
+    result.squeeze == @squeeze
+  }
+
   squeeze = if outcome is :tight(pinch) {
     tight_move_squeeze + (course.margin - pinch.gap) / mm
   } else {
