@@ -1,7 +1,7 @@
 // The wheelchair: where it can stand, how it moves, and the floor that each move passes over.
-import ./hull { Facing, Hull, Place }
+import ./hull { Facing, Hull }
 import ./length { cm, metre }
-import ./plane { Point, Rect, Side, origin, point }
+import ./plane { Place, Point, Rect, Side, origin, point }
 
 // The distance between neighbouring positions of the chair.
 pub const grid = 5 * cm

@@ -5,9 +5,9 @@ part proofs/course
 import ./chair { Chair, Extent, Motion, Pose, Sweep }
 import ./door { DoorId, Doors }
 import ./home { Home, Obstacle }
-import ./hull { Hull, Place }
+import ./hull { Hull }
 import ./length { cm, mm }
-import ./plane { Point }
+import ./plane { Place, Point }
 
 // How near to a spot the chair has to stop, both north to south and east to west.
 pub const arrival_tolerance = 10 * cm
@@ -84,8 +84,7 @@ pub spec fn Course.leaves_room(self, state: State, motion: Motion, gap: Int) -> 
       every theirs: Place {
         if obstacle.is_present(state.doors)
             and @chair.outline.is_ever_over(state.pose.heading, motion, own)
-            and obstacle.rect.west <= theirs.x <= obstacle.rect.east
-            and obstacle.rect.north <= theirs.y <= obstacle.rect.south {
+            and obstacle.rect.holds(theirs) {
           hull.is_as_long(
             theirs.x - own.x - state.pose.column * chair.grid,
             theirs.y - own.y - state.pose.row * chair.grid,

@@ -1,7 +1,7 @@
 // A hinged door, which is either shut or open at a right angle.
 import ./hull { Hull }
 import ./length { cm, mm }
-import ./plane { Point, Rect, between, point }
+import ./plane { Place, Point, Rect, between, point }
 
 const thickness = 4 * cm
 const handle_from_edge = 6 * cm
@@ -19,6 +19,25 @@ pub data Door {
   into: Point,
   width: Int,
   handle_height: Int,
+} where is_square_corner(along, into) and width > 0
+
+fn is_square_corner(along: Point, into: Point) -> Bool {
+  (along.x is -1 | 1 and along.y == 0 and into.x == 0 and into.y is -1 | 1)
+    or (along.x == 0 and along.y is -1 | 1 and into.x is -1 | 1 and into.y == 0)
+}
+
+// How far a point is from the hinge: x is along the shut door, and y is into the room.
+pub spec fn Door.measure(self, at: Place) -> Place {
+  (east, south) = (at.x - @hinge.x, at.y - @hinge.y)
+  Place { x: east * @along.x + south * @along.y, y: east * @into.x + south * @into.y }
+}
+
+pub spec fn Door.is_shut_over(self, at: Place) -> Bool {
+  0 <= @measure(at).x <= @width and -thickness <= @measure(at).y <= 0
+}
+
+pub spec fn Door.is_open_over(self, at: Place) -> Bool {
+  0 <= @measure(at).x <= thickness and 0 <= @measure(at).y <= @width
 }
 
 // Hangs a door across the doorway, with its hinge at the end that `toward_hinge` points to.
@@ -38,10 +57,18 @@ pub fn Door.locate(self, along: Int, into: Int) -> Point {
   @hinge.plus(@along.times(along)).plus(@into.times(into))
 }
 
-pub fn Door.shut_leaf(self) -> Rect { between(@hinge, @locate(@width, -thickness)) }
+pub fn Door.shut_leaf(self) -> Rect {
+  claim every at: Place { result.holds(at) == @is_shut_over(at) }
+
+  between(@hinge, @locate(@width, -thickness))
+}
 
 // The open leaf takes its thickness from the clear width of the doorway.
-pub fn Door.open_leaf(self) -> Rect { between(@hinge, @locate(thickness, @width)) }
+pub fn Door.open_leaf(self) -> Rect {
+  claim every at: Place { result.holds(at) == @is_open_over(at) }
+
+  between(@hinge, @locate(thickness, @width))
+}
 
 // Where the handle is while the door is shut.
 pub fn Door.handle(self) -> Point { @locate(max(@width - handle_from_edge, 0), -thickness / 2) }

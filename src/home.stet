@@ -1,13 +1,14 @@
 // The home: its rooms, doorways, doors and furniture, and the obstacles that they make.
 import ./door { Door, DoorId, Doors, max_doors }
-import ./hull { Hull, Place }
+import ./hull { Hull }
 import ./length { cm }
-import ./plane { Point, Rect, Side, between }
+import ./plane { Place, Point, Rect, Side, between }
 
 const outer_wall = 10 * cm
 
 // A room or a doorway. Everywhere else is wall.
 pub data Area { name: Text, floor: Rect }
+  where floor.west < floor.east and floor.north < floor.south
 
 // A piece with no height is too tall to reach over.
 pub data Furniture { name: Text, rect: Rect, height: Int? = none }
@@ -48,9 +49,7 @@ pub type Kind = wall | furniture(Size) | shut_door(DoorId) | open_door(DoorId)
 // `rect` is as it was measured. The chair has to clear `hull`, which is that rounded outward.
 pub type Obstacle { pub readonly kind: Kind, pub readonly rect: Rect, pub readonly hull: Hull }
   claim every at: Place {
-    if @rect.west <= at.x <= @rect.east and @rect.north <= at.y <= @rect.south {
-      @hull.holds(at.x, at.y)
-    }
+    if @rect.holds(at) { @hull.holds(at.x, at.y) }
   }
 
 fn Obstacle.new(kind: Kind, rect: Rect) -> Obstacle {
@@ -84,6 +83,78 @@ pub type Home {
   pub readonly bounds: Rect,
   pub readonly obstacles: List<Obstacle>,
 }
+  // **Nothing is left out.** Every point of a wall, a piece or a door leaf is in an obstacle.
+  claim every room in @rooms { is_walled_in(room.floor, @bounds) }
+  claim has_every_wall(@obstacles, @bounds, @rooms + @doorways)
+  claim has_every_piece(@obstacles, @furniture)
+  claim has_every_leaf(@obstacles, @doors)
+
+  // **Nothing is made up.** No obstacle is any more than one of those.
+  claim every obstacle in @obstacles {
+    is_real(obstacle, @bounds, @rooms + @doorways, @furniture, @doors)
+  }
+
+spec fn is_walled_in(floor: Rect, bounds: Rect) -> Bool {
+  bounds.west + outer_wall <= floor.west
+    and floor.east <= bounds.east - outer_wall
+    and bounds.north + outer_wall <= floor.north
+    and floor.south <= bounds.south - outer_wall
+}
+
+spec fn is_wall(at: Place, bounds: Rect, areas: [Area]) -> Bool {
+  bounds.holds(at) and every area in areas { not area.floor.holds(at) }
+}
+
+spec fn is_off_the_floor(wall: Rect, bounds: Rect, areas: [Area]) -> Bool {
+  wall.has_area()
+    and wall.is_within(bounds)
+    and every area in areas { not wall.overlaps(area.floor) }
+}
+
+spec fn has_every_wall(obstacles: [Obstacle], bounds: Rect, areas: [Area]) -> Bool {
+  opaque
+  every at: Place {
+    if is_wall(at, bounds, areas) {
+      any obstacle in obstacles { obstacle.kind is :wall and obstacle.rect.holds(at) }
+    }
+  }
+}
+
+spec fn has_every_piece(obstacles: [Obstacle], furniture: [Furniture]) -> Bool {
+  opaque
+  every index, piece in furniture {
+    any obstacle in obstacles {
+      obstacle.kind is :furniture(listed) and listed == index and obstacle.rect == piece.rect
+    }
+  }
+}
+
+// `is_real` says where each of these is.
+spec fn has_every_leaf(obstacles: [Obstacle], doors: [Door]) -> Bool {
+  opaque
+  every id in 0..doors.size {
+    (any obstacle in obstacles { obstacle.kind is :shut_door(listed) and listed == id })
+      and any obstacle in obstacles { obstacle.kind is :open_door(listed) and listed == id }
+  }
+}
+
+spec fn is_real(
+  obstacle: Obstacle,
+  bounds: Rect,
+  areas: [Area],
+  furniture: [Furniture],
+  doors: [Door],
+) -> Bool {
+  opaque
+  match obstacle.kind {
+    :wall => is_off_the_floor(obstacle.rect, bounds, areas)
+    :furniture(index) => index < furniture.size and obstacle.rect == furniture[index].rect
+    :shut_door(id) => id < doors.size
+      and every at: Place { obstacle.rect.holds(at) == doors[id].is_shut_over(at) }
+    :open_door(id) => id < doors.size
+      and every at: Place { obstacle.rect.holds(at) == doors[id].is_open_over(at) }
+  }
+}
 
 pub fn Home.new(
   take rooms: List<Area>,
@@ -91,14 +162,14 @@ pub fn Home.new(
   take doors: DoorList,
   take furniture: List<Furniture>,
 ) -> Home {
+  claim result.rooms == old rooms and result.doorways == old doorways
+  claim result.doors == old doors and result.furniture == old furniture
+
   var inside = rooms.first()?.floor else between(plane.origin, plane.origin)
   for room in rooms { inside = inside.joined(room.floor) }
 
   bounds = inside.grown(outer_wall)
-  var walls: List<Rect> = [bounds]
-  for area in rooms + doorways { walls = walls.flat_map(wall => wall.without(area.floor)) }
-
-  var obstacles = walls.map(wall => Obstacle.new(:wall, wall))
+  var obstacles = walls_around(rooms + doorways, bounds).map(wall => Obstacle.new(:wall, wall))
   for index, piece in furniture { obstacles.push(Obstacle.new(:furniture(index), piece.rect)) }
   for id, each_door in doors {
     obstacles.push(Obstacle.new(:shut_door(u8(id)), each_door.shut_leaf()))
@@ -106,6 +177,36 @@ pub fn Home.new(
   }
 
   Home { rooms, doorways, doors, furniture, bounds, obstacles }
+}
+
+// What's left of `bounds` when each floor is cut out of it.
+fn walls_around(areas: [Area], bounds: Rect) -> List<Rect> {
+  claim every at: Place {
+    if is_wall(at, bounds, areas) {
+      any wall in result { wall.holds(at) }
+    }
+  }
+
+  claim if bounds.has_area() {
+    every wall in result { is_off_the_floor(wall, bounds, areas) }
+  }
+
+  var walls: List<Rect> = [bounds]
+  for done, area in areas {
+    invariant every at: Place {
+      if is_wall(at, bounds, areas[..done]) {
+        any wall in walls { wall.holds(at) }
+      }
+    }
+
+    invariant if bounds.has_area() {
+      every wall in walls { is_off_the_floor(wall, bounds, areas[..done]) }
+    }
+
+    walls = walls.flat_map(wall => wall.without(area.floor))
+  }
+
+  walls
 }
 
 pub fn Home.door_ids(self) -> List<DoorId> { List.filled_by(@doors.size, id => DoorId(id)) }

@@ -4,7 +4,7 @@
 // at any of the chair's headings, and an arc with less than 1% of its radius to spare.
 part proofs/hull
 
-import ./plane { Point, Rect, point }
+import ./plane { Place, Point, Rect, point }
 
 const axis_count = 16
 const unit = 1024
@@ -42,9 +42,6 @@ const axes: [Axis; axis_count] = [
 data Span { low: Int, high: Int }
 
 pub type Hull { spans: [Span; axis_count] }
-
-// A point, for claims, whose coordinates have no limit.
-pub spec data Place { x: Int, y: Int }
 
 pub spec fn Hull.holds(self, x: Int, y: Int) -> Bool {
   every index in 0..axis_count {
@@ -87,9 +84,7 @@ fn with_spans(span_along: fn(Size, Point) -> Span) -> Hull {
 
 pub fn of_rect(rect: Rect) -> Hull {
   claim every at: Place {
-    if rect.west <= at.x <= rect.east and rect.north <= at.y <= rect.south {
-      result.holds(at.x, at.y)
-    }
+    if rect.holds(at) { result.holds(at.x, at.y) }
   }
 
   with_spans((_, direction) => {

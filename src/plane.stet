@@ -4,6 +4,9 @@ import ./length
 // A position, or the step from one position to another.
 pub data Point { x: Int, y: Int }
 
+// A point, for claims, whose coordinates have no limit.
+pub spec data Place { x: Int, y: Int }
+
 pub const origin = Point { x: 0, y: 0 }
 
 pub fn point(x: Int, y: Int) -> Point { Point { x, y } }
@@ -60,6 +63,21 @@ pub fn Rect.extent(self, direction: Point, start: Point = origin) -> (Int, Int) 
 
 pub fn Rect.has(self, at: Point) -> Bool { @west <= at.x <= @east and @north <= at.y <= @south }
 
+pub spec fn Rect.holds(self, at: Place) -> Bool {
+  @west <= at.x <= @east and @north <= at.y <= @south
+}
+
+// Whether the point is inside it, and not on an edge.
+pub spec fn Rect.surrounds(self, at: Place) -> Bool {
+  @west < at.x < @east and @north < at.y < @south
+}
+
+pub spec fn Rect.has_area(self) -> Bool { @west < @east and @north < @south }
+
+pub spec fn Rect.is_within(self, other: Rect) -> Bool {
+  other.west <= @west and @east <= other.east and other.north <= @north and @south <= other.south
+}
+
 // Rectangles that only touch don't overlap.
 pub fn Rect.overlaps(self, other: Rect) -> Bool {
   @west < other.east and other.west < @east and @north < other.south and other.north < @south
@@ -85,9 +103,9 @@ pub fn Rect.joined(self, other: Rect) -> Rect {
 
 // Moves each edge outward to a whole millimetre.
 pub fn Rect.rounded_out(self) -> Rect {
-  claim every at: Point {
-    if @has(at) { result.has(at) }
-  }
+  claim @is_within(result)
+  claim max(@west - result.west, @north - result.north) < length.mm
+  claim max(result.east - @east, result.south - @south) < length.mm
 
   Rect {
     west: length.round_down(@west),
@@ -99,6 +117,18 @@ pub fn Rect.rounded_out(self) -> Rect {
 
 // What's left of this rectangle when `hole` is cut out of it.
 pub fn Rect.without(self, hole: Rect) -> List<Rect> {
+  claim every at: Place {
+    if @holds(at) and not hole.holds(at) {
+      any part in result { part.holds(at) }
+    }
+  }
+
+  claim every part in result {
+    part.is_within(self)
+      and not part.overlaps(hole)
+      and if @has_area() and hole.has_area() { part.has_area() }
+  }
+
   if not @overlaps(hole) { return [self] }
 
   var parts = List<Rect>()
