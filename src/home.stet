@@ -19,9 +19,34 @@ pub table DoorwayProblem | message: Str {
   no_wall                | "those rooms touch, so there's no wall between them"
 }
 
+// Whether a gap goes through the wall from `room` to `next`, and no further.
+pub spec fn is_gap_between(gap: Rect, room: Rect, side: Side, next: Rect) -> Bool {
+  match side {
+    :east => gap.west == room.east and gap.east == next.west
+    :west => gap.east == room.west and gap.west == next.east
+    :south => gap.north == room.south and gap.south == next.north
+    :north => gap.south == room.north and gap.north == next.south
+  }
+}
+
+// Whether a gap is `width` wide, and begins `offset` from the north or west end of the wall.
+pub spec fn is_gap_along(gap: Rect, room: Rect, side: Side, offset: Int, width: Int) -> Bool {
+  match side {
+    :east | :west => gap.north == room.north + offset and gap.south == gap.north + width
+    :north | :south => gap.west == room.west + offset and gap.east == gap.west + width
+  }
+}
+
 // The gap in a room's wall that begins `offset` from the wall's north or west end, and goes through
 // to the next room.
 pub fn doorway(rooms: [Area], room: Rect, side: Side, offset: Int, width: Int) -> Rect {
+  require room.west < room.east and room.north < room.south and width > 0
+
+  claim if succeeds {
+    is_gap_along(result, room, side, offset, width)
+      and any next in rooms { is_gap_between(result, room, side, next.floor) }
+  }
+
   (along, outward) = (side.along(), side.outward)
   (start, face) = (room.extent(along).0 + offset, room.extent(outward).1)
   end = start + width

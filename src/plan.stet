@@ -2,6 +2,8 @@
 //
 // A line with a mistake is kept, so that a plan can be mended in any order. Nothing can be driven
 // until every line is right, since the one that's wrong might be an obstacle.
+part proofs/plan
+
 import ./chair { Chair, Extent, Outline }
 import ./course { Course, Errand, Goal, Reach, Shelf, Spot }
 import ./door { Door, max_doors }
@@ -26,6 +28,13 @@ pub type Plan {
   // This is none while there's a mistake, or the chair or the reach is missing.
   pub readonly course: Course?,
 }
+  // **As typed.** What's driven has all that each line says, and no floor or obstacle besides.
+  claim if @course is some(course) {
+    driven = contents_of(course, @pieces, @shelves, @spots, @errands)
+    identical(course.home, @home)
+      and (every line in @lines { is_heeded(line, driven) })
+      and is_only_from(@lines, driven)
+  }
 
 pub fn Plan.from_text(text: Str) -> Plan {
   Plan.new(text.trim_prefix("\u{feff}").lines().map(line => Text(line)))
@@ -34,15 +43,12 @@ pub fn Plan.from_text(text: Str) -> Plan {
 pub fn Plan.text(self) -> Text { @lines.map(line => line + "\n").join("") }
 
 pub fn Plan.new(take lines: List<Text>) -> Plan {
-  var draft = Draft {}, mistakes = Map<Size, Text>(), statements = List<(Size, Statement)>()
-  for index, line in lines {
-    statements.push((index, statement.parse(line))) catch e { mistakes[index] = e.message }
-  }
+  claim result.lines == old lines
 
-  for (index, said) in statements.sorted_by(((_, said)) => stage_of(said)) {
-    draft.add(index, said) catch e { mistakes[index] = e.message }
-  }
-
+  var mistakes = Map<Size, Text>()
+  statements = read_statements(lines, edit mistakes)
+  draft = Draft.of(statements, edit mistakes)
+  spec drafted = draft.contents()
   home = Home.new(draft.rooms, draft.doorways, draft.doors, draft.furniture)
   for position, (index, _) in draft.pieces {
     if not home.has_floor_under(home.furniture[position].rect) {
@@ -58,6 +64,15 @@ pub fn Plan.new(take lines: List<Text>) -> Plan {
     none
   }
 
+  if course is some(made) {
+    spec driven = Contents { ..drafted, margin: made.margin }
+    prove every said: Statement {
+      if drafted.has(said) { driven.has(said) }
+    }
+
+    prove driven.is_within(statements)
+  }
+
   Plan {
     lines,
     mistakes,
@@ -68,6 +83,26 @@ pub fn Plan.new(take lines: List<Text>) -> Plan {
     errands: draft.errands,
     course,
   }
+}
+
+// What each line says, and its position.
+fn read_statements(lines: [Text], edit mistakes: Map<Size, Text>) -> List<(Size, Statement)> {
+  claim if mistakes.is_empty() {
+    every line in lines {
+      any entry in result { says(line, entry.1) }
+    }
+  }
+
+  claim every entry in result {
+    any line in lines { says(line, entry.1) }
+  }
+
+  var statements = List<(Size, Statement)>()
+  for index, line in lines {
+    statements.push((index, statement.parse(line))) catch e { mistakes[index] = e.message }
+  }
+
+  statements
 }
 
 // What has to be done before the plan can be driven.
@@ -103,7 +138,40 @@ type Draft {
   errands: List<Errand> = [],
 }
 
+fn Draft.of(statements: [(Size, Statement)], edit mistakes: Map<Size, Text>) -> Draft {
+  claim if mistakes.is_empty() {
+    (old mistakes).is_empty() and every entry in statements { result.contents().has(entry.1) }
+  }
+
+  claim result.contents().is_within(statements)
+
+  var draft = Draft {}
+  staged = statements.sorted_by(((_, said)) => stage_of(said))
+  for done, (index, said) in staged {
+    invariant if mistakes.is_empty() {
+      (old mistakes).is_empty() and every entry in staged[..done] { draft.contents().has(entry.1) }
+    }
+
+    invariant draft.contents().is_within(statements)
+
+    draft.add(index, said) catch e { mistakes[index] = e.message }
+  }
+
+  draft
+}
+
 fn Draft.add(edit self, index: Size, said: Statement) {
+  claim if succeeds { @contents().has(said) }
+  claim every earlier: Statement {
+    if (old self).contents().has(earlier) { @contents().has(earlier) }
+  }
+
+  claim every all: List<(Size, Statement)> {
+    if all.has((index, said)) and (old self).contents().is_within(all) {
+      @contents().is_within(all)
+    }
+  }
+
   match said {
     :nothing => {}
     :chair(outline) => set_once(edit @outline, outline, "chair")

@@ -37,6 +37,9 @@ pub data Hanging { hinge: Side, swings_in: Bool, handle_height: Int }
 
 pub data Doorway { name: Text, room: Text, side: Side, offset: Int, width: Int, hanging: Hanging? }
 
+// How far something runs east, and then south.
+pub type Dimensions = Point where it.x > 0 and it.y > 0
+
 pub type QuarterTurns = Int where 0 <= it < 4
 
 // A shift is in whole centimetres.
@@ -51,7 +54,7 @@ pub data Piece {
   name: Text,
   room: Text,
   at: Point,
-  size: Point,
+  size: Dimensions,
   height: Int?,
   placement: Placement,
   measured_end: Size,
@@ -65,7 +68,7 @@ pub type Statement =
   | chair(Outline)
   | reach(Reach)
   | margin(Extent)
-  | room(name: Text, at: Point, size: Point)
+  | room(name: Text, at: Point, size: Dimensions)
   | doorway(Doorway)
   | furniture(Piece)
   | shelf(name: Text, support: Support, at: Point, height: Int)
@@ -118,7 +121,7 @@ fn read_position(edit reader: Words) -> Point {
   reader.point()
 }
 
-fn read_size(edit reader: Words) -> Point {
+fn read_size(edit reader: Words) -> Dimensions {
   width = reader.measurement("size", length.mm, longest)
   point(width, reader.length_between("size", length.mm, longest))
 }
