@@ -1,4 +1,6 @@
 // The wheelchair: where it can stand, how it moves, and the floor that each move passes over.
+part proofs/chair
+
 import ./hull { Facing, Hull }
 import ./length { cm, metre }
 import ./plane { Place, Point, Rect, Side, origin, point }
@@ -122,6 +124,12 @@ pub spec fn Outline.has(self, facing: Facing, x: Int, y: Int) -> Bool {
     and -@aside * facing.size <= y * facing.x - x * facing.y <= @aside * facing.size
 }
 
+pub spec fn Outline.stands_over(self, heading: Heading, at: Place) -> Bool {
+  any facing: Facing {
+    facing.is_between(step_of(heading), step_of(heading)) and @has(facing, at.x, at.y)
+  }
+}
+
 // An instant of a move: the way that the chair faces, and how far it has rolled, in parts of which
 // `grid` make a whole step.
 pub spec data Instant { facing: Facing, rolled: Int }
@@ -157,6 +165,12 @@ pub spec fn Sweep.holds(self, at: Place) -> Bool {
 pub spec fn Sweep.covers(self, outline: Outline, heading: Heading, motion: Motion) -> Bool {
   every at: Place {
     if outline.is_ever_over(heading, motion, at) { @holds(at) }
+  }
+}
+
+pub spec fn Sweep.covers_rest(self, outline: Outline, heading: Heading) -> Bool {
+  every at: Place {
+    if outline.stands_over(heading, at) { @holds(at) }
   }
 }
 
@@ -213,6 +227,12 @@ fn Outline.rolling(self, heading: Heading, distance: Int) -> Hull {
   @standing(heading).slid(step_of(heading), distance)
 }
 
+fn Outline.footprint(self, heading: Heading) -> Sweep {
+  claim result.covers_rest(self, heading)
+
+  Sweep.of([@standing(heading)])
+}
+
 fn Outline.sweep(self, heading: Heading, motion: Motion) -> Sweep {
   claim result.covers(self, heading, motion)
 
@@ -226,7 +246,8 @@ fn Outline.sweep(self, heading: Heading, motion: Motion) -> Sweep {
 
 // An outline, with its sweeps worked out for every heading.
 pub type Chair { pub readonly outline: Outline, at_rest: List<Sweep>, in_motion: List<List<Sweep>> }
-  claim @in_motion.size == heading_count
+  claim @at_rest.size == heading_count and @in_motion.size == heading_count
+  claim every heading: Heading { @at_rest[heading].covers_rest(@outline, heading) }
   claim every heading: Heading {
     @in_motion[heading].size == Motion.all.size and every motion: Motion {
       @in_motion[heading][Int(motion)].covers(@outline, heading, motion)
@@ -236,14 +257,18 @@ pub type Chair { pub readonly outline: Outline, at_rest: List<Sweep>, in_motion:
 pub fn Chair.new(outline: Outline) -> Chair {
   Chair {
     outline,
-    at_rest: List.filled_by(heading_count, heading => Sweep.of([outline.standing(u8(heading))])),
+    at_rest: List.filled_by(heading_count, heading => outline.footprint(u8(heading))),
     in_motion: List.filled_by(heading_count, heading => {
       Motion.all.map(motion => outline.sweep(u8(heading), motion))
     }),
   }
 }
 
-pub fn Chair.footprint(self, heading: Heading) -> read Sweep { @at_rest[heading] }
+pub fn Chair.footprint(self, heading: Heading) -> read Sweep {
+  claim result.covers_rest(@outline, heading)
+
+  @at_rest[heading]
+}
 
 pub fn Chair.sweep(self, heading: Heading, motion: Motion) -> read Sweep {
   claim result.covers(@outline, heading, motion)

@@ -33,6 +33,8 @@ pub type Course {
   pub readonly margin: Extent,
   swings: List<Hull>,
 }
+  claim @swings.size == @home.doors.size
+  claim every id, swing in @swings { @home.doors[id].stays_within(swing) }
 
 pub fn Course.new(take home: Home, take chair: Chair, reach: Reach, margin: Extent) -> Course {
   swings = home.doors.map(each_door => each_door.swing())
@@ -85,11 +87,51 @@ pub spec fn Course.leaves_room(self, state: State, motion: Motion, gap: Int) -> 
         if obstacle.is_present(state.doors)
             and @chair.outline.is_ever_over(state.pose.heading, motion, own)
             and obstacle.rect.holds(theirs) {
-          hull.is_as_long(
-            theirs.x - own.x - state.pose.column * chair.grid,
-            theirs.y - own.y - state.pose.row * chair.grid,
-            gap,
-          )
+          is_apart(state.pose, own, theirs, gap)
+        }
+      }
+    }
+  }
+}
+
+// Whether a point of the chair, measured from its axle, is at least `gap` from a point of the home.
+spec fn is_apart(pose: Pose, own: Place, theirs: Place, gap: Int) -> Bool {
+  hull.is_as_long(
+    theirs.x - own.x - pose.column * chair.grid,
+    theirs.y - own.y - pose.row * chair.grid,
+    gap,
+  )
+}
+
+// Whether the door's leaf, at every angle, is at least `gap` from every point of the chair.
+pub spec fn Course.swings_past(self, pose: Pose, id: DoorId, gap: Int) -> Bool {
+  id < @home.doors.size and every own: Place {
+    every theirs: Place {
+      if @chair.outline.stands_over(pose.heading, own) and @home.doors[id].is_ever_over(theirs) {
+        is_apart(pose, own, theirs, gap)
+      }
+    }
+  }
+}
+
+// Whether the door swings into no wall, no furniture and no other door.
+pub spec fn Course.swings_freely(self, doors: Doors, id: DoorId) -> Bool {
+  id < @home.doors.size and every obstacle in @home.obstacles {
+    if obstacle.is_present(doors) and obstacle.door() != some(id) {
+      not @home.doors[id].swings_into(obstacle.rect)
+    }
+  }
+}
+
+// Whether the chair touches nothing where it stands.
+pub spec fn Course.fits(self, state: State) -> Bool {
+  every obstacle in @home.obstacles {
+    every own: Place {
+      every theirs: Place {
+        if obstacle.is_present(state.doors)
+            and @chair.outline.stands_over(state.pose.heading, own)
+            and obstacle.rect.holds(theirs) {
+          is_apart(state.pose, own, theirs, 1)
         }
       }
     }
@@ -105,6 +147,15 @@ pub fn Course.judge(self, state: State, move: Move) -> Outcome {
       and (if result is :tight(pinch) { @leaves_room(state, motion, pinch.gap) })
   }
 
+  // **Doors.** The same goes for a door and the chair, and the door swings into nothing else.
+  claim if move is :swing(id) {
+    (if result.is_allowed() {
+      @swings_past(state.pose, id, 1) and @swings_freely(state.doors, id)
+    })
+      and (if result is :clear { @swings_past(state.pose, id, @margin) })
+      and (if result is :tight(pinch) { @swings_past(state.pose, id, pinch.gap) })
+  }
+
   claim if result is :tight(pinch) { 0 < pinch.gap < @margin }
 
   match move {
@@ -115,11 +166,23 @@ pub fn Course.judge(self, state: State, move: Move) -> Outcome {
 
 // The state that a move leads to, if it's allowed.
 pub fn Course.step(self, state: State, move: Move) -> State? {
+  // **Still fits.** No move, of the chair or of a door, leaves the chair touching anything.
+  claim if result is some(next) and @fits(state) { @fits(next) } by {
+    if result is some(next) {
+      match move {
+        :go(motion) => fits_after_motion(self, state, motion, next)
+        :swing(id) => fits_after_swing(self, state, id, next)
+      }
+    }
+  }
+
   if @judge(state, move).is_allowed() { state.after(move) } else { none }
 }
 
 // Whether the chair fits where it stands.
 pub fn Course.judge_rest(self, state: State) -> Outcome {
+  claim if result.is_allowed() { @fits(state) }
+
   @judge_sweep(state, @chair.footprint(state.pose.heading))
 }
 
@@ -163,11 +226,19 @@ fn Course.judge_sweep(self, state: State, sweep: Sweep) -> Outcome {
 }
 
 fn Course.judge_swing(self, state: State, id: DoorId) -> Outcome {
+  claim if result.is_allowed() {
+    @swings_past(state.pose, id, 1) and @swings_freely(state.doors, id)
+  }
+
+  claim if result is :clear { @swings_past(state.pose, id, @margin) }
+  claim if result is :tight(pinch) { @swings_past(state.pose, id, pinch.gap) }
+
   if id >= @home.doors.size or state.doors.is_open(id) == state.doors.is_shut(id) {
     return :no_door
   }
 
   gap = @chair.footprint(state.pose.heading).gap(state.pose.axle(), @swings[id], @ample())
+  proof swing_keeps_away(self, state.pose, id, gap)
   if gap > 0 {
     if @miss_of_door(state, id) is some(miss) { return :misses(miss) }
     if @jam(state.doors, id) is some(obstacle) { return :jams(obstacle) }
@@ -178,6 +249,10 @@ fn Course.judge_swing(self, state: State, id: DoorId) -> Outcome {
 
 // The obstacle that keeps a door from swinging, if there is one.
 pub fn Course.jam(self, doors: Doors, id: DoorId) -> Size? {
+  require id < @home.doors.size
+
+  claim if result is none { @swings_freely(doors, id) }
+
   @home.obstacles.find_where(obstacle => {
     obstacle.is_present(doors)
       and obstacle.door() != some(id)

@@ -1,5 +1,7 @@
 // A hinged door, which is either shut or open at a right angle.
-import ./hull { Hull }
+part proofs/door
+
+import ./hull { Facing, Hull }
 import ./length { cm, mm }
 import ./plane { Place, Point, Rect, between, point }
 
@@ -38,6 +40,32 @@ pub spec fn Door.is_shut_over(self, at: Place) -> Bool {
 
 pub spec fn Door.is_open_over(self, at: Place) -> Bool {
   0 <= @measure(at).x <= thickness and 0 <= @measure(at).y <= @width
+}
+
+// Whether the leaf is over a point at any angle from shut to open.
+pub spec fn Door.is_ever_over(self, at: Place) -> Bool {
+  any angle: Facing { is_over_at(angle, @width, @measure(at)) }
+}
+
+spec fn is_over_at(angle: Facing, width: Int, measured: Place) -> Bool {
+  angle.is_between(point(1, 0), point(0, 1))
+    and angle.spans(width, -thickness, measured.x, measured.y)
+}
+
+pub spec fn Door.stays_within(self, swing: Hull) -> Bool {
+  opaque
+  every at: Place {
+    if @is_ever_over(at) { swing.holds(at.x, at.y) }
+  }
+}
+
+// Whether it swings into a rectangle, and doesn't just touch it. A real leaf's edge is bevelled to
+// clear its frame, so none of it is further from the hinge than the doorway is wide.
+pub spec fn Door.swings_into(self, rect: Rect) -> Bool {
+  opaque
+  any at: Place {
+    rect.surrounds(at) and @is_ever_over(at) and @measure(at).is_within(@width)
+  }
 }
 
 // Hangs a door across the doorway, with its hinge at the end that `toward_hinge` points to.
@@ -81,10 +109,20 @@ pub fn Door.grips(self) -> List<Point> {
 // All the floor that the leaf passes over. It's a millimetre larger all round, as the leaf's
 // measurements are rounded outward too.
 pub fn Door.swing(self) -> Hull {
+  claim @stays_within(result)
+
   turn = if @along.cross(@into) > 0 {
     hull.of_turn(point(@width, -thickness), @along, @into)
   } else {
     hull.of_turn(point(@width, thickness), @into, @along)
+  }
+
+  prove every at: Place {
+    every angle: Facing {
+      if is_over_at(angle, @width, @measure(at)) { turn.holds(at.x - @hinge.x, at.y - @hinge.y) }
+    }
+  } by {
+    turns_on_the_floor(self, angle, at)
   }
 
   turn.moved(@hinge).grown(mm)
@@ -94,10 +132,26 @@ pub fn Door.swing(self) -> Hull {
 // a door is often hung hard against a corner or a cupboard. A leaf that clears its own frame can't
 // stick out further than the doorway is wide.
 pub fn Door.hits(self, rect: Rect) -> Bool {
+  claim if @swings_into(rect) { result }
+
   if rect.overlaps(@shut_leaf()) { return true }
 
   (along, into) = (rect.extent(@along, @hinge), rect.extent(@into, @hinge))
   nearest = point(max(along.0, 0), max(into.0, 0))
+  prove every at: Place {
+    if rect.surrounds(at) and @is_ever_over(at) and @measure(at).is_within(@width) {
+      along.1 > 0
+        and into.1 > 0
+        and max(nearest.x, nearest.y) < @width
+        and nearest.x * nearest.x + nearest.y * nearest.y < @width * @width
+    }
+  } by {
+    prove along.0 < @measure(at).x < along.1 and into.0 < @measure(at).y < into.1
+    prove not @is_shut_over(at)
+    is_shut_or_in_its_quarter(self, at)
+    nearer_is_within(nearest, @measure(at), @width)
+  }
+
   along.1 > 0
     and into.1 > 0
     and max(nearest.x, nearest.y) < @width

@@ -197,6 +197,10 @@ pub fn Hull.joined(self, other: Hull) -> Hull {
 }
 
 pub fn Hull.moved(self, step: Point) -> Hull {
+  claim every at: Place {
+    result.holds(at.x, at.y) == @holds(at.x - step.x, at.y - step.y)
+  }
+
   with_spans((index, direction) => Span {
     low: @spans[index].low + direction.dot(step),
     high: @spans[index].high + direction.dot(step),
@@ -219,7 +223,11 @@ pub fn Hull.slid(self, step: Point, count: Int) -> Hull {
 }
 
 // Moves each side outward by at least `extra`.
-pub fn Hull.grown(self, extra: Int) -> Hull {
+pub fn Hull.grown(self, extra: Size) -> Hull {
+  claim every at: Place {
+    if @holds(at.x, at.y) { result.holds(at.x, at.y) }
+  }
+
   with_spans((index, direction) => {
     added = extra * (direction.x.abs() + direction.y.abs())
     Span { low: @spans[index].low - added, high: @spans[index].high + added }

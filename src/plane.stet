@@ -7,6 +7,11 @@ pub data Point { x: Int, y: Int }
 // A point, for claims, whose coordinates have no limit.
 pub spec data Place { x: Int, y: Int }
 
+// Whether it's no further than this from the origin.
+pub spec fn Place.is_within(self, distance: Int) -> Bool {
+  @x * @x + @y * @y <= distance * distance
+}
+
 pub const origin = Point { x: 0, y: 0 }
 
 pub fn point(x: Int, y: Int) -> Point { Point { x, y } }

@@ -125,3 +125,56 @@ pub proof fn moves_no_worse(course: Course, state: State, hung: u32, move: Move)
     }
   }
 }
+
+proof fn swing_keeps_away(course: Course, pose: Pose, id: DoorId, gap: Int) {
+  require id < course.home.doors.size, gap >= 0
+  require course.chair.footprint(pose.heading).keeps_away(pose.axle(), course.swings[id], gap)
+
+  claim course.swings_past(pose, id, gap)
+  claim if gap >= 1 { course.swings_past(pose, id, 1) }
+  claim if gap >= course.margin { course.swings_past(pose, id, course.margin) }
+}
+
+proof fn fits_after_motion(course: Course, state: State, motion: Motion, next: State) {
+  require course.leaves_room(state, motion, 1), next.doors == state.doors
+  require state.pose.after(motion) returns _ and next.pose == state.pose.after(motion)
+
+  claim course.fits(next)
+
+  prove every own: Place {
+    if course.chair.outline.stands_over(next.pose.heading, own) {
+      course.chair.outline.is_ever_over(state.pose.heading, motion, Place {
+        x: own.x + (next.pose.column - state.pose.column) * chair.grid,
+        y: own.y + (next.pose.row - state.pose.row) * chair.grid,
+      })
+    }
+  } by {
+    chair.ends_within_its_sweep(course.chair.outline, state.pose, motion, next.pose, own)
+  }
+}
+
+proof fn fits_after_swing(course: Course, state: State, id: DoorId, next: State) {
+  require course.fits(state), course.swings_past(state.pose, id, 1)
+  require next.pose == state.pose, next.doors == state.doors.swung(id)
+
+  claim course.fits(next)
+
+  prove every other: DoorId {
+    if other != id {
+      next.doors.is_open(other) == state.doors.is_open(other)
+        and next.doors.is_shut(other) == state.doors.is_shut(other)
+    }
+  } by {
+    door.swings_no_other(state.doors, id, other)
+  }
+
+  prove every obstacle in course.home.obstacles {
+    every at: Place {
+      if obstacle.door() == some(id) and obstacle.rect.holds(at) {
+        course.home.doors[id].is_ever_over(at)
+      }
+    }
+  } by {
+    door.swings_over_both_ends(course.home.doors[id], at)
+  }
+}

@@ -1,0 +1,81 @@
+// Where a swinging leaf goes.
+part of door
+
+spec fn Door.on_the_floor(self, angle: Facing) -> Facing {
+  Facing {
+    x: angle.x * @along.x + angle.y * @into.x,
+    y: angle.x * @along.y + angle.y * @into.y,
+    size: angle.size,
+  }
+}
+
+// The leaf is a rectangle that turns right, either as it opens or as it shuts.
+proof fn turns_on_the_floor(door: Door, angle: Facing, at: Place) {
+  require is_over_at(angle, door.width, door.measure(at))
+
+  claim {
+    (facing, x, y) = (door.on_the_floor(angle), at.x - door.hinge.x, at.y - door.hinge.y)
+    if door.along.x * door.into.y - door.along.y * door.into.x > 0 {
+      facing.is_between(door.along, door.into) and facing.spans(door.width, -thickness, x, y)
+    } else {
+      facing.is_between(door.into, door.along) and facing.spans(door.width, thickness, x, y)
+    }
+  }
+}
+
+// The leaf never goes behind its hinge, or further back than it is when it's shut.
+proof fn stays_in_its_quarter(angle: Facing, width: Int, at: Place) {
+  require width > 0, is_over_at(angle, width, at)
+
+  claim at.x >= 0 and at.y >= -thickness
+
+  spec square = angle.x * angle.x + angle.y * angle.y
+  spec out = at.x * angle.x + at.y * angle.y
+  spec back = at.x * angle.y - at.y * angle.x
+  prove at.x * square == out * angle.x + back * angle.y
+  prove at.y * square == out * angle.y - back * angle.x
+  prove angle.size * angle.x <= square
+  mul_monotonic(back, thickness * angle.size, angle.x)
+  mul_nonnegative(out, angle.y)
+}
+
+proof fn is_shut_or_in_its_quarter(door: Door, at: Place) {
+  require door.is_ever_over(at), door.measure(at).is_within(door.width)
+
+  claim door.is_shut_over(at) or (door.measure(at).x >= 0 and door.measure(at).y > 0)
+
+  spec measured = door.measure(at)
+  prove every angle: Facing {
+    if is_over_at(angle, door.width, measured) { measured.x >= 0 and measured.y >= -thickness }
+  } by {
+    stays_in_its_quarter(angle, door.width, measured)
+  }
+
+  prove measured.x <= door.width
+}
+
+proof fn nearer_is_within(nearest: Point, at: Place, width: Int) {
+  require 0 <= nearest.x <= at.x, 0 <= nearest.y < at.y, width > 0, at.is_within(width)
+
+  claim max(nearest.x, nearest.y) < width
+    and nearest.x * nearest.x + nearest.y * nearest.y < width * width
+}
+
+pub proof fn swings_over_both_ends(door: Door, at: Place) {
+  claim if door.is_shut_over(at) or door.is_open_over(at) { door.is_ever_over(at) }
+
+  prove if door.is_shut_over(at) {
+    is_over_at(Facing { x: 1, y: 0, size: 1 }, door.width, door.measure(at))
+  }
+
+  prove if door.is_open_over(at) {
+    is_over_at(Facing { x: 0, y: 1, size: 1 }, door.width, door.measure(at))
+  }
+}
+
+pub proof fn swings_no_other(doors: Doors, id: DoorId, other: DoorId) {
+  claim if other != id {
+    doors.swung(id).is_open(other) == doors.is_open(other)
+      and doors.swung(id).is_shut(other) == doors.is_shut(other)
+  } by bits
+}
