@@ -27,3 +27,14 @@ test "rounding goes the same way on both sides of zero" {
   expect round_down(mm + 1) == mm and round_up(mm + 1) == 2 * mm
   expect round_down(-1) == -mm and round_up(-1) == 0
 }
+
+type Whole = Int where 0 <= it < 100
+type Thousandths = Int where 0 <= it < 1000
+
+test "any measurement with three places is taken" (whole: Whole, places: Thousandths) {
+  (unit, size) =
+    each(("mm", mm), ("cm", cm), ("", cm), ("m", metre), ("in", 254_000), ("ft", 3_048_000))
+  (minus, sign) = each(("", 1), ("-", -1))
+  expect parse("{minus}{whole}.{places.zero_pad(3)}{unit}")
+    == sign * (whole * size + places * size / 1000)
+}

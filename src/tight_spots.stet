@@ -9,6 +9,13 @@ pub data TightSpot { state: State, move: Move?, topic: Text, text: Text, gap: In
 
 // What went wrong with a move, or with reaching for the goal if there's no move.
 pub fn observe(course: Course, goal: Goal, state: State, move: Move?) -> TightSpot? {
+  // A tight move is told with the gap that it was judged to leave.
+  claim if move is some(made) and course.judge(state, made) is :tight(pinch) {
+    result is some(spot)
+      and spot.gap == pinch.gap
+      and spot.text.contains("only " + show(pinch.gap) + " from ")
+  }
+
   seat = course.seat(state.pose)
   (doing, outcome, target) = match (move, goal) {
     (some(:swing(id)), _) => (
