@@ -1,4 +1,6 @@
 // Points and rectangles on the floor. x runs east and y runs south, as on the screen.
+part proofs/plane
+
 import ./length
 
 // A position, or the step from one position to another.
@@ -146,9 +148,27 @@ pub fn Rect.without(self, hole: Rect) -> List<Rect> {
   parts
 }
 
+// A share of the way along a line, for claims.
+pub spec data Share { part: Int, whole: Int }
+
+// Whether the line is in this rectangle when it's gone that share of the way, which isn't all.
+spec fn Rect.is_met_at(self, from: Point, to: Point, share: Share) -> Bool {
+  (part, whole) = (share.part, share.whole)
+  0 <= part < whole
+    and (@west - from.x) * whole <= (to.x - from.x) * part <= (@east - from.x) * whole
+    and (@north - from.y) * whole <= (to.y - from.y) * part <= (@south - from.y) * whole
+}
+
+pub spec fn Rect.is_met(self, from: Point, to: Point) -> Bool {
+  opaque
+  any share: Share { @is_met_at(from, to, share) }
+}
+
 // Whether the straight line from `from` meets this rectangle before it gets to `to`. So a line may
 // end on an edge, but can't slip along one, as between two pieces of a wall.
 pub fn Rect.blocks(self, from: Point, to: Point) -> Bool {
+  claim if @has_area() { result == @is_met(from, to) } by { is_met_unless_passed(self, from, to) }
+
   if (from.x < @west and to.x <= @west) or (from.x > @east and to.x >= @east) { return false }
   if (from.y < @north and to.y <= @north) or (from.y > @south and to.y >= @south) { return false }
 

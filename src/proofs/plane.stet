@@ -1,0 +1,90 @@
+// When a line meets a rectangle.
+part of plane
+
+// Whether a run from 0 to `end` stays clear of `low..=high`, except perhaps at its end.
+spec fn falls_short(low: Int, high: Int, end: Int) -> Bool {
+  (low > 0 and end <= low) or (high < 0 and end >= high)
+}
+
+// Whether a line from the origin to (x, y) has all four corners on its right.
+spec fn passes_left(west: Int, north: Int, east: Int, south: Int, x: Int, y: Int) -> Bool {
+  x * north > y * west and x * north > y * east and x * south > y * west and x * south > y * east
+}
+
+spec fn is_passed(west: Int, north: Int, east: Int, south: Int, x: Int, y: Int) -> Bool {
+  falls_short(west, east, x)
+    or falls_short(north, south, y)
+    or passes_left(west, north, east, south, x, y)
+    or passes_left(west, north, east, south, -x, -y)
+}
+
+spec fn is_inside_at(low: Int, high: Int, end: Int, share: Share) -> Bool {
+  0 <= share.part < share.whole and low * share.whole <= end * share.part <= high * share.whole
+}
+
+// Where a run from 0 to `end` comes into `low..=high`.
+spec fn entry(low: Int, high: Int, end: Int) -> Share {
+  if low > 0 { return Share { part: low, whole: end } }
+  if high < 0 { Share { part: -high, whole: -end } } else { Share { part: 0, whole: 1 } }
+}
+
+proof fn met_is_not_passed(
+  west: Int,
+  north: Int,
+  east: Int,
+  south: Int,
+  x: Int,
+  y: Int,
+  share: Share,
+) {
+  require is_inside_at(west, east, x, share), is_inside_at(north, south, y, share)
+
+  claim not is_passed(west, north, east, south, x, y)
+
+  prove not falls_short(west, east, x)
+  prove not falls_short(north, south, y)
+  prove min(x * north, x * south) * share.whole
+    <= x * y * share.part
+    <= max(x * north, x * south) * share.whole
+  prove min(y * west, y * east) * share.whole
+    <= x * y * share.part
+    <= max(y * west, y * east) * share.whole
+}
+
+// The line is in the rectangle once it has come in both across and down.
+proof fn is_met_at_later_entry(west: Int, north: Int, east: Int, south: Int, x: Int, y: Int) {
+  require west < east, north < south, not is_passed(west, north, east, south, x, y)
+
+  claim is_inside_at(west, east, x, entry(west, east, x))
+    and is_inside_at(north, south, y, entry(north, south, y))
+  claim is_inside_at(north, south, y, entry(west, east, x))
+    or is_inside_at(west, east, x, entry(north, south, y))
+}
+
+proof fn is_met_unless_passed(rect: Rect, from: Point, to: Point) {
+  claim if rect.has_area() {
+    rect.is_met(from, to) != is_passed(
+      rect.west - from.x,
+      rect.north - from.y,
+      rect.east - from.x,
+      rect.south - from.y,
+      to.x - from.x,
+      to.y - from.y,
+    )
+  }
+
+  (west, north) = (rect.west - from.x, rect.north - from.y)
+  (east, south) = (rect.east - from.x, rect.south - from.y)
+  (x, y) = (to.x - from.x, to.y - from.y)
+  prove every share: Share {
+    if rect.is_met_at(from, to, share) { not is_passed(west, north, east, south, x, y) }
+  } by {
+    met_is_not_passed(west, north, east, south, x, y, share)
+  }
+
+  if rect.has_area() and not is_passed(west, north, east, south, x, y) {
+    is_met_at_later_entry(west, north, east, south, x, y)
+    prove rect.is_met_at(from, to, entry(west, east, x))
+      or rect.is_met_at(from, to, entry(north, south, y))
+  }
+}
