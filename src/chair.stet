@@ -2,7 +2,7 @@
 part proofs/chair
 
 import ./hull { Facing, Hull }
-import ./length { cm, metre }
+import ./length { cm, metre, mm }
 import ./plane { Place, Point, Rect, Side, origin, point }
 
 // The distance between neighbouring positions of the chair.
@@ -82,12 +82,36 @@ pub fn Pose.after(self, motion: Motion) -> Pose {
   }
 }
 
+// Whether a point is that far straight ahead of the axle, to the ten-thousandth of a millimetre.
+pub spec fn Pose.has_ahead(self, distance: Int, at: Place) -> Bool {
+  step = step_of(@heading)
+  square = step.x * step.x + step.y * step.y
+  is_over_root(at.x - @column * grid, distance * step.x, square)
+    and is_over_root(at.y - @row * grid, distance * step.y, square)
+}
+
+// Whether `quotient` is `dividend` over the root of `square`, rounded toward 0.
+spec fn is_over_root(quotient: Int, dividend: Int, square: Int) -> Bool {
+  size = if dividend < 0 { -quotient } else { quotient }
+  size >= 0 and size * size * square <= dividend * dividend < (size + 1) * (size + 1) * square
+}
+
+fn over_root(dividend: Int, square: Int) -> Int {
+  require square > 0
+
+  claim is_over_root(result, dividend, square)
+
+  size = (dividend * dividend / square).isqrt()
+  if dividend < 0 { -size } else { size }
+}
+
 // The point that's `offset.x` ahead of the axle and `offset.y` to its right.
 pub fn Pose.locate(self, offset: Point) -> Point {
+  claim if offset.y == 0 { @has_ahead(offset.x, Place { x: result.x, y: result.y }) }
+
   step = step_of(@heading)
-  size = origin.distance_to(step.times(metre))
   turned = step.times(offset.x).plus(point(-step.y, step.x).times(offset.y))
-  @axle().plus(point(turned.x * metre / size, turned.y * metre / size))
+  @axle().plus(point(over_root(turned.x, step.dot(step)), over_root(turned.y, step.dot(step))))
 }
 
 // The largest chair, reach or door, which keeps the squares of their lengths within an Int.
@@ -103,6 +127,10 @@ pub fn Outline.measured(width: Extent, full_length: Extent, axle: Extent) -> Out
   require axle <= full_length
 
   claim 2 * result.aside >= width and result.behind >= axle and result.ahead >= full_length - axle
+  claim 2 * (result.aside - mm) < width
+    and result.behind - mm < axle
+    and result.ahead - mm < full_length - axle
+  claim result.may_have_middle(full_length / 2 - axle)
 
   Outline {
     ahead: length.round_up(full_length - axle),
@@ -113,6 +141,11 @@ pub fn Outline.measured(width: Extent, full_length: Extent, axle: Extent) -> Out
 
 // The middle of the outline, from the axle. Reach is measured from there.
 pub fn Outline.middle(self) -> Point { point((@ahead - @behind) / 2, 0) }
+
+// Whether a chair whose measurements were rounded to these may have its middle that far ahead.
+pub spec fn Outline.may_have_middle(self, distance: Int) -> Bool {
+  -mm <= 2 * distance - (@ahead - @behind) <= mm
+}
 
 pub fn Outline.corners(self) -> [Point; 4] {
   [point(@ahead, @aside), point(@ahead, -@aside), point(-@behind, -@aside), point(-@behind, @aside)]

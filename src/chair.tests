@@ -1,5 +1,4 @@
 import math { tau }
-import ./length { mm }
 
 const ordinary = Outline.measured(64 * cm, 105 * cm, 30 * cm)
 

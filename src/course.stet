@@ -17,6 +17,7 @@ pub data Reach { radius: Extent, lowest: Extent, highest: Extent }
 
 pub fn Reach.measured(radius: Extent, lowest: Extent, highest: Extent) -> Reach {
   claim result.radius <= radius and result.lowest >= lowest and result.highest <= highest
+  claim max(radius - result.radius, max(result.lowest - lowest, highest - result.highest)) < mm
 
   Reach {
     radius: length.round_down(radius),
@@ -156,6 +157,12 @@ pub fn Course.judge(self, state: State, move: Move) -> Outcome {
       and (if result is :tight(pinch) { @swings_past(state.pose, id, pinch.gap) })
   }
 
+  // A door is only worked by a hand that gets to it, and isn't called out of reach if one does.
+  claim if move is :swing(id) {
+    (if result.is_allowed() { @can_work(state, @seat(state.pose), id) })
+      and (if result is :misses(_) { not @can_work(state, @seat(state.pose), id) })
+  }
+
   claim if result is :tight(pinch) { 0 < pinch.gap < @margin }
 
   match move {
@@ -260,8 +267,21 @@ pub fn Course.jam(self, doors: Doors, id: DoorId) -> Size? {
   })
 }
 
+// Whether a hand gets to the shut door's handle, or to somewhere that it can take the open door.
+pub spec fn Course.can_work(self, state: State, seat: Point, id: DoorId) -> Bool {
+  id < @home.doors.size and any hold: Point {
+    @home.doors[id].is_held_at(state.doors.is_shut(id), hold)
+      and @can_reach(state, seat, hold, @home.doors[id].handle_height, id)
+      and @is_in_range(state.pose, hold, @home.doors[id].handle_height)
+  }
+}
+
 // An open door can be taken by any of its grips. If none will do, this says why the nearest won't.
 fn Course.miss_of_door(self, state: State, id: DoorId) -> Miss? {
+  require id < @home.doors.size
+
+  claim (result is none) == @can_work(state, @seat(state.pose), id)
+
   worked = @home.doors[id]
   if state.doors.is_shut(id) {
     return @miss(state, worked.handle(), worked.handle_height, id)
@@ -275,20 +295,77 @@ fn Course.miss_of_door(self, state: State, id: DoorId) -> Miss? {
   @miss(state, nearest, worked.handle_height, id)
 }
 
-pub fn Course.seat(self, pose: Pose) -> Point { pose.locate(@chair.outline.middle()) }
+pub fn Course.seat(self, pose: Pose) -> Point {
+  claim pose.has_ahead((@chair.outline.ahead - @chair.outline.behind) / 2, Place {
+    x: result.x,
+    y: result.y,
+  })
+
+  pose.locate(@chair.outline.middle())
+}
+
+// Whether a point is within the reach's heights and its radius, wherever the chair's middle was
+// before its measurements were rounded.
+pub spec fn Course.is_in_range(self, pose: Pose, target: Point, height: Int) -> Bool {
+  opaque
+  @reach.lowest <= height <= @reach.highest and every distance: Int {
+    every middle: Place {
+      if @chair.outline.may_have_middle(distance) and pose.has_ahead(distance, middle) {
+        Place { x: target.x - middle.x, y: target.y - middle.y }.is_within(@reach.radius)
+      }
+    }
+  }
+}
+
+// Whether a hand gets from the seat to a point: it's in range by a millimetre, it isn't behind the
+// backrest, and nothing that's higher is in the way, apart from the door that the point is on.
+pub spec fn Course.can_reach(
+  self,
+  state: State,
+  seat: Point,
+  target: Point,
+  height: Int,
+  held: DoorId?,
+) -> Bool {
+  arm = Place { x: target.x - seat.x, y: target.y - seat.y }
+  facing = chair.step_of(state.pose.heading)
+  (ahead, aside) = (facing.x * arm.x + facing.y * arm.y, facing.x * arm.y - facing.y * arm.x)
+  @reach.lowest <= height <= @reach.highest
+    and @reach.radius >= mm
+    and arm.is_within(@reach.radius - mm)
+    and (ahead + aside >= 0 or ahead - aside >= 0)
+    and every obstacle in @home.obstacles {
+      if obstacle.is_present(state.doors) and obstacle.rect.is_met(seat, target) {
+        match obstacle.kind {
+          :wall => false
+          :furniture(index) => @home.furniture.get(index) is some(piece)
+            and piece.height is some(top)
+            and top <= height
+          :shut_door(id) | :open_door(id) => held == some(id)
+        }
+      }
+    }
+}
 
 // Why a hand can't get to a point, or none if it can. `held` is the door that the point is on.
 fn Course.miss(self, state: State, target: Point, height: Int, held: DoorId?) -> Miss? {
+  claim (result is none) == @can_reach(state, @seat(state.pose), target, height, held)
+  claim if result is none { @is_in_range(state.pose, target, height) }
+
   if height > @reach.highest { return :too_high(height - @reach.highest) }
   if height < @reach.lowest { return :too_low(@reach.lowest - height) }
 
   // The seat's position comes from rounded measurements, so allow a millimetre for that.
   seat = @seat(state.pose)
-  distance = length.round_up(seat.distance_to(target) + mm)
-  if distance > @reach.radius { return :too_far(distance - @reach.radius) }
+  arm = target.minus(seat)
+  if not arm.is_within(@reach.radius - mm) {
+    return :too_far(max(length.round_up(seat.distance_to(target) + mm) - @reach.radius, mm))
+  }
+
+  proof allowance_is_enough(self, state.pose, seat, target, height)
 
   // The backrest cuts off the quarter of the circle that's straight behind.
-  (facing, arm) = (chair.step_of(state.pose.heading), target.minus(seat))
+  facing = chair.step_of(state.pose.heading)
   if -facing.dot(arm) > facing.cross(arm).abs() { return :behind }
 
   :blocked(try @home.obstacles.find_where(obstacle => {
@@ -330,6 +407,8 @@ pub data Errand { name: Text, start: Spot, goal: Goal }
 pub fn Errand.first_state(self) -> State { State { pose: @start.pose, doors: door.all_shut } }
 
 pub fn Course.miss_of_shelf(self, state: State, shelf: Shelf) -> Miss? {
+  claim (result is none) == @can_reach(state, @seat(state.pose), shelf.at, shelf.height, none)
+
   @miss(state, shelf.at, shelf.height, none)
 }
 
@@ -346,6 +425,18 @@ pub fn Course.is_at(self, state: State, goal: Goal) -> Bool {
 
 // A door that the chair came through has to be shut again, and so from the other side.
 pub fn Course.is_done(self, state: State, goal: Goal) -> Bool {
+  // **Reach.** A shelf is only reached if it's within the radius and the heights that were typed.
+  claim if result and goal is :shelf(shelf) { @is_in_range(state.pose, shelf.at, shelf.height) }
+
+  // An errand is done just when no door is open, and the chair is at its spot or its shelf.
+  claim result
+    == (state.doors.open == 0 and match goal {
+      :shelf(shelf) => @can_reach(state, @seat(state.pose), shelf.at, shelf.height, none)
+      :spot(spot) => state.pose.heading == spot.pose.heading
+        and (Int(state.pose.column) - spot.pose.column).abs() * chair.grid <= arrival_tolerance
+        and (Int(state.pose.row) - spot.pose.row).abs() * chair.grid <= arrival_tolerance
+    })
+
   state.doors.open == 0 and @is_at(state, goal)
 }
 

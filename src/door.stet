@@ -98,11 +98,32 @@ pub fn Door.open_leaf(self) -> Rect {
   between(@hinge, @locate(thickness, @width))
 }
 
+// Whether a hand can take the door there: by the handle if it's shut, and otherwise a whole number
+// of quarters of the way along.
+pub spec fn Door.is_held_at(self, is_shut: Bool, at: Point) -> Bool {
+  measured = @measure(Place { x: at.x, y: at.y })
+  if is_shut {
+    return measured.x == max(@width - handle_from_edge, 0) and 2 * measured.y == -thickness
+  }
+
+  2 * measured.x == thickness
+    and (measured.y == @width / 4
+      or measured.y == @width / 2
+      or measured.y == 3 * @width / 4
+      or measured.y == @width)
+}
+
 // Where the handle is while the door is shut.
-pub fn Door.handle(self) -> Point { @locate(max(@width - handle_from_edge, 0), -thickness / 2) }
+pub fn Door.handle(self) -> Point {
+  claim every at: Point { @is_held_at(true, at) == (at == result) }
+
+  @locate(max(@width - handle_from_edge, 0), -thickness / 2)
+}
 
 // The places where a hand can take hold of the open door. Nearer the hinge there's no leverage.
 pub fn Door.grips(self) -> List<Point> {
+  claim every at: Point { @is_held_at(false, at) == result.has(at) }
+
   [1, 2, 3, 4].map(quarters => @locate(thickness / 2, @width * quarters / 4))
 }
 

@@ -73,6 +73,7 @@ pub type Kind = wall | furniture(Size) | shut_door(DoorId) | open_door(DoorId)
 
 // `rect` is as it was measured. The chair has to clear `hull`, which is that rounded outward.
 pub type Obstacle { pub readonly kind: Kind, pub readonly rect: Rect, pub readonly hull: Hull }
+  where rect.west < rect.east and rect.north < rect.south
   claim every at: Place {
     if @rect.holds(at) { @hull.holds(at.x, at.y) }
   }

@@ -29,6 +29,13 @@ pub fn Point.dot(self, other: Point) -> Int { @x * other.x + @y * other.y }
 // This is positive if `other` points to the right of `self`.
 pub fn Point.cross(self, other: Point) -> Int { @x * other.y - @y * other.x }
 
+// Whether it's no further than this from the origin. Unlike `distance_to`, it's exact.
+pub fn Point.is_within(self, distance: Int) -> Bool {
+  claim result == (distance >= 0 and Place { x: @x, y: @y }.is_within(distance))
+
+  max(@x.abs(), @y.abs()) <= distance and @dot(self) <= distance * distance
+}
+
 pub fn Point.distance_to(self, other: Point) -> Int {
   (east, south) = (F64(other.x - @x), F64(other.y - @y))
   (east * east + south * south).sqrt().to_int() else panic("a distance is finite")

@@ -26,3 +26,102 @@ pub proof fn ends_within_its_sweep(
     cases pose.heading
   }
 }
+
+// Sums keep their order when they're compared by their squares.
+proof fn roots_add(a: Int, b: Int, c: Int, d: Int, left: Int, right: Int) {
+  require a >= 0, b >= 0, c >= 0, d >= 0, left > 0, right > 0
+  require a * a * left <= c * c * right, b * b * left <= d * d * right
+
+  claim (a + b) * (a + b) * left <= (c + d) * (c + d) * right
+
+  prove (a * b * left) * (a * b * left) <= (c * d * right) * (c * d * right) by {
+    mul_monotonic(a * a * left, c * c * right, b * b * left)
+    mul_monotonic(b * b * left, d * d * right, c * c * right)
+  }
+
+  mul_nonnegative(c * d, right)
+  plane.roots_keep_order(a * b * left, c * d * right)
+}
+
+proof fn sizes_differ_little(
+  size: Int,
+  dividend: Int,
+  other_size: Int,
+  other: Int,
+  square: Int,
+  by_up_to: Int,
+) {
+  require size >= 0, dividend >= 0, other_size >= 0, other >= 0, square > 0, by_up_to >= 0
+  require size * size * square <= dividend * dividend,
+    other * other < (other_size + 1) * (other_size + 1) * square
+  require (dividend - other) * (dividend - other) <= by_up_to * by_up_to * square
+
+  claim size <= other_size + 1 + by_up_to
+
+  roots_add(other, (dividend - other).abs(), other_size + 1, by_up_to, 1, square)
+  prove dividend * dividend <= (other_size + 1 + by_up_to) * (other_size + 1 + by_up_to) * square
+}
+
+proof fn quotients_differ_little(
+  first: Int,
+  dividend: Int,
+  second: Int,
+  other: Int,
+  square: Int,
+  by_up_to: Int,
+) {
+  require square > 0,
+    by_up_to >= 0,
+    is_over_root(first, dividend, square),
+    is_over_root(second, other, square)
+  require (dividend - other) * (dividend - other) <= by_up_to * by_up_to * square
+
+  claim (first - second).abs() <= by_up_to + 1
+
+  if (dividend < 0) == (other < 0) {
+    sizes_differ_little(first.abs(), dividend.abs(), second.abs(), other.abs(), square, by_up_to)
+    sizes_differ_little(second.abs(), other.abs(), first.abs(), dividend.abs(), square, by_up_to)
+  } else {
+    roots_add(first.abs(), second.abs(), dividend.abs(), other.abs(), square, 1)
+    prove (first - second) * (first - second) * square <= by_up_to * by_up_to * square
+  }
+}
+
+// Any two places where the chair's middle may be are within a millimetre of each other.
+pub proof fn middle_is_near(
+  outline: Outline,
+  pose: Pose,
+  seat: Place,
+  distance: Int,
+  middle: Place,
+) {
+  require pose.has_ahead((outline.ahead - outline.behind) / 2, seat)
+  require outline.may_have_middle(distance), pose.has_ahead(distance, middle)
+
+  claim Place { x: seat.x - middle.x, y: seat.y - middle.y }.is_within(mm)
+
+  spec step = step_of(pose.heading)
+  spec square = step.x * step.x + step.y * step.y
+  spec rounded = (outline.ahead - outline.behind) / 2
+  spec error = mm / 2 + 1
+  prove square > 0
+  prove (rounded - distance) * (rounded - distance) <= error * error
+  mul_monotonic((rounded - distance) * (rounded - distance), error * error, step.x * step.x)
+  mul_monotonic((rounded - distance) * (rounded - distance), error * error, step.y * step.y)
+  quotients_differ_little(
+    seat.x - pose.column * grid,
+    rounded * step.x,
+    middle.x - pose.column * grid,
+    distance * step.x,
+    square,
+    error,
+  )
+  quotients_differ_little(
+    seat.y - pose.row * grid,
+    rounded * step.y,
+    middle.y - pose.row * grid,
+    distance * step.y,
+    square,
+    error,
+  )
+}

@@ -178,3 +178,37 @@ proof fn fits_after_swing(course: Course, state: State, id: DoorId, next: State)
     door.swings_over_both_ends(course.home.doors[id], at)
   }
 }
+
+proof fn allowance_is_enough(course: Course, pose: Pose, seat: Point, target: Point, height: Int) {
+  require course.reach.lowest <= height <= course.reach.highest, course.reach.radius >= mm
+  require pose.has_ahead((course.chair.outline.ahead - course.chair.outline.behind) / 2, Place {
+    x: seat.x,
+    y: seat.y,
+  })
+
+  require Place { x: target.x - seat.x, y: target.y - seat.y }.is_within(course.reach.radius - mm)
+
+  claim course.is_in_range(pose, target, height)
+
+  prove every distance: Int {
+    every middle: Place {
+      if course.chair.outline.may_have_middle(distance) and pose.has_ahead(distance, middle) {
+        Place { x: target.x - middle.x, y: target.y - middle.y }.is_within(course.reach.radius)
+      }
+    }
+  } by {
+    chair.middle_is_near(
+      course.chair.outline,
+      pose,
+      Place { x: seat.x, y: seat.y },
+      distance,
+      middle,
+    )
+    plane.distances_add(
+      Place { x: seat.x - middle.x, y: seat.y - middle.y },
+      mm,
+      Place { x: target.x - seat.x, y: target.y - seat.y },
+      course.reach.radius - mm,
+    )
+  }
+}

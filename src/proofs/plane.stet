@@ -88,3 +88,28 @@ proof fn is_met_unless_passed(rect: Rect, from: Point, to: Point) {
       or rect.is_met_at(from, to, entry(north, south, y))
   }
 }
+
+pub proof fn roots_keep_order(a: Int, b: Int) {
+  require b >= 0, a * a <= b * b
+
+  claim a <= b
+}
+
+// The triangle inequality.
+pub proof fn distances_add(first: Place, near: Int, second: Place, far: Int) {
+  require near >= 0, far >= 0, first.is_within(near), second.is_within(far)
+
+  claim Place { x: first.x + second.x, y: first.y + second.y }.is_within(near + far)
+
+  spec dot = first.x * second.x + first.y * second.y
+  prove dot * dot
+    <= (first.x * first.x + first.y * first.y) * (second.x * second.x + second.y * second.y)
+  mul_monotonic(
+    first.x * first.x + first.y * first.y,
+    near * near,
+    second.x * second.x + second.y * second.y,
+  )
+  mul_monotonic(second.x * second.x + second.y * second.y, far * far, near * near)
+  prove dot * dot <= (near * far) * (near * far)
+  roots_keep_order(dot, near * far)
+}
