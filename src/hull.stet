@@ -4,6 +4,8 @@
 // at any of the chair's headings, and an arc with less than 1% of its radius to spare.
 part proofs/hull
 
+import ./fence { Fence, Lane }
+import ./length
 import ./plane { Place, Point, Rect, point }
 
 const axis_count = 16
@@ -69,6 +71,35 @@ pub spec fn Facing.spans(self, ahead: Int, aside: Int, x: Int, y: Int) -> Bool {
     and min(aside, 0) * @size <= y * @x - x * @y <= max(aside, 0) * @size
 }
 
+// Whether the hull is behind a fence. This says nothing if the fence isn't square to an axis.
+pub spec fn Hull.is_behind(self, fence: Fence) -> Bool {
+  every index in 0..axis_count {
+    (if axes[index].x == fence.x and axes[index].y == fence.y { @spans[index].high <= fence.limit })
+      and (if axes[index].x == -fence.x and axes[index].y == -fence.y {
+        -@spans[index].low <= fence.limit
+      })
+  }
+}
+
+// Whether all four corners of the rectangle that `of_turn` describes stay behind a fence.
+pub spec fn turns_behind(corner: Point, from: Point, to: Point, fence: Fence) -> Bool {
+  opaque
+  (ahead_x, ahead_y) = (fence.x * corner.x, fence.y * corner.x)
+  (aside_x, aside_y) = (fence.y * corner.y, -fence.x * corner.y)
+  fence.limit >= 0
+    and always_casts_at_most(ahead_x, ahead_y, from, to, fence.limit)
+    and always_casts_at_most(aside_x, aside_y, from, to, fence.limit)
+    and always_casts_at_most(ahead_x + aside_x, ahead_y + aside_y, from, to, fence.limit)
+}
+
+// Whether it's no more than a right angle from `from` to `to`, turning right.
+pub spec fn is_turn(from: Point, to: Point) -> Bool {
+  from.x * from.x + from.y * from.y > 0
+    and to.x * to.x + to.y * to.y > 0
+    and from.x * to.y - from.y * to.x >= 0
+    and from.x * to.x + from.y * to.y >= 0
+}
+
 // Whether a step is at least `gap` long.
 pub spec fn is_as_long(x: Int, y: Int, gap: Int) -> Bool { gap * gap <= x * x + y * y }
 
@@ -85,6 +116,10 @@ fn with_spans(span_along: fn(Size, Point) -> Span) -> Hull {
 pub fn of_rect(rect: Rect) -> Hull {
   claim every at: Place {
     if rect.holds(at) { result.holds(at.x, at.y) }
+  }
+
+  claim every fence: Fence {
+    if fence.has_behind(rect) { result.is_behind(fence) }
   }
 
   with_spans((_, direction) => {
@@ -106,6 +141,10 @@ pub fn of_turn(corner: Point, from: Point, to: Point) -> Hull {
     }
   }
 
+  claim every fence: Fence {
+    if is_turn(from, to) and turns_behind(corner, from, to, fence) { result.is_behind(fence) }
+  }
+
   with_spans((_, direction) => Span {
     low: -furthest(corner, point(-direction.x, -direction.y), from, to),
     high: furthest(corner, direction, from, to),
@@ -120,6 +159,15 @@ fn furthest(corner: Point, direction: Point, from: Point, to: Point) -> Int {
       if facing.is_between(from, to) and facing.spans(corner.x, corner.y, at.x, at.y) {
         direction.x * at.x + direction.y * at.y <= result
       }
+    }
+  }
+
+  claim every fence: Fence {
+    if fence.x == direction.x
+        and fence.y == direction.y
+        and is_turn(from, to)
+        and turns_behind(corner, from, to, fence) {
+      result <= fence.limit
     }
   }
 
@@ -164,6 +212,16 @@ fn longest_shadow(arm: Point, from: Point, to: Point) -> Int {
     }
   }
 
+  claim every fence: Fence {
+    if is_turn(from, to)
+        and fence.limit >= 0
+        and always_casts_at_most(arm.x, arm.y, from, to, fence.limit) {
+      result <= fence.limit
+    }
+  } by {
+    longest_shadow_is_cast(arm, from, to, fence.limit)
+  }
+
   if arm.cross(from) >= 0 { return shadow(arm, from) }
   if to.cross(arm) >= 0 { return shadow(arm, to) }
   root_rounded_up(arm.dot(arm))
@@ -172,6 +230,11 @@ fn longest_shadow(arm: Point, from: Point, to: Point) -> Int {
 fn shadow(arm: Point, direction: Point) -> Int {
   claim result >= 0 and direction.x * direction.x + direction.y * direction.y > 0
   claim casts_at_most(arm.x, arm.y, direction.x, direction.y, result)
+  claim every fence: Fence {
+    if fence.limit >= 0 and casts_at_most(arm.x, arm.y, direction.x, direction.y, fence.limit) {
+      result <= fence.limit
+    }
+  }
 
   along = max(arm.dot(direction), 0)
   root_rounded_up((along * along).ceil_div(direction.dot(direction)))
@@ -179,6 +242,9 @@ fn shadow(arm: Point, direction: Point) -> Int {
 
 fn root_rounded_up(square: Int) -> Int {
   claim result >= 0 and result * result >= square
+  claim every fence: Fence {
+    if fence.limit >= 0 and square <= fence.limit * fence.limit { result <= fence.limit }
+  }
 
   root = square.isqrt()
   if root * root == square { root } else { root + 1 }
@@ -190,6 +256,10 @@ pub fn Hull.joined(self, other: Hull) -> Hull {
     if @holds(at.x, at.y) or other.holds(at.x, at.y) { result.holds(at.x, at.y) }
   }
 
+  claim every fence: Fence {
+    if @is_behind(fence) and other.is_behind(fence) { result.is_behind(fence) }
+  }
+
   with_spans((index, _) => Span {
     low: min(@spans[index].low, other.spans[index].low),
     high: max(@spans[index].high, other.spans[index].high),
@@ -199,6 +269,10 @@ pub fn Hull.joined(self, other: Hull) -> Hull {
 pub fn Hull.moved(self, step: Point) -> Hull {
   claim every at: Place {
     result.holds(at.x, at.y) == @holds(at.x - step.x, at.y - step.y)
+  }
+
+  claim every fence: Fence {
+    if @is_behind(fence.seen_from(step.x, step.y)) { result.is_behind(fence) }
   }
 
   with_spans((index, direction) => Span {
@@ -216,6 +290,12 @@ pub fn Hull.slid(self, step: Point, count: Int) -> Hull {
     }
   }
 
+  claim every fence: Fence {
+    if @is_behind(fence) and @is_behind(fence.seen_from(count * step.x, count * step.y)) {
+      result.is_behind(fence)
+    }
+  }
+
   with_spans((index, direction) => Span {
     low: @spans[index].low + min(direction.dot(step) * count, 0),
     high: @spans[index].high + max(direction.dot(step) * count, 0),
@@ -226,6 +306,10 @@ pub fn Hull.slid(self, step: Point, count: Int) -> Hull {
 pub fn Hull.grown(self, extra: Size) -> Hull {
   claim every at: Place {
     if @holds(at.x, at.y) { result.holds(at.x, at.y) }
+  }
+
+  claim every fence: Fence {
+    if extra <= length.mm and @is_behind(fence) { result.is_behind(fence.loosened()) }
   }
 
   with_spans((index, direction) => {
@@ -248,6 +332,12 @@ pub spec fn Hull.keeps_away(self, offset: Point, other: Hull, gap: Int) -> Bool 
       }
     }
   }
+}
+
+// Whether one of the axes shows a gap this wide between the two.
+pub spec fn Hull.shows_gap(self, offset: Point, other: Hull, gap: Int) -> Bool {
+  opaque
+  any index in 0..axis_count { shows_gap_on(self, offset, other, index, gap) }
 }
 
 // A quick test that there's at least `gap` between the two, east to west or north to south.
@@ -275,9 +365,18 @@ fn apart_by(own: Span, shift: Int, theirs: Span) -> Int {
 // and is never more than the true distance or than `enough`.
 pub fn Hull.gap(self, offset: Point, other: Hull, enough: Size) -> Size {
   claim result <= enough and @keeps_away(offset, other, result)
+  claim every gap in 1..=enough {
+    if @shows_gap(offset, other, gap) { result >= gap }
+  }
 
   var widest = 0
   for index in 0..axis_count {
+    invariant every wanted in 1..=enough {
+      every earlier in 0..index {
+        if shows_gap_on(self, offset, other, earlier, wanted) { widest >= wanted }
+      }
+    }
+
     invariant widest <= enough and @keeps_away(offset, other, widest)
 
     apart = apart_by(@spans[index], axes[index].direction().dot(offset), other.spans[index])

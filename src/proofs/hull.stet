@@ -158,3 +158,107 @@ proof fn axis_keeps_away(hull: Hull, offset: Point, other: Hull, index: Int, apa
     }
   }
 }
+
+spec fn always_casts_at_most(x: Int, y: Int, from: Point, to: Point, limit: Int) -> Bool {
+  every facing: Facing {
+    if facing.is_between(from, to) { casts_at_most(x, y, facing.x, facing.y, limit) }
+  }
+}
+
+// The turn really does pass through each direction that `longest_shadow` may pick.
+proof fn longest_shadow_is_cast(arm: Point, from: Point, to: Point, limit: Int) {
+  require is_turn(from, to), always_casts_at_most(arm.x, arm.y, from, to, limit)
+
+  claim casts_at_most(arm.x, arm.y, from.x, from.y, limit)
+  claim casts_at_most(arm.x, arm.y, to.x, to.y, limit)
+  claim if arm.x * from.y - arm.y * from.x < 0 and to.x * arm.y - to.y * arm.x < 0 {
+    arm.x * arm.x + arm.y * arm.y <= limit * limit
+  }
+
+  prove Facing { x: from.x, y: from.y, size: 1 }.is_between(from, to)
+  prove Facing { x: to.x, y: to.y, size: 1 }.is_between(from, to)
+
+  if arm.x * from.y - arm.y * from.x < 0 and to.x * arm.y - to.y * arm.x < 0 {
+    is_near_both_ends(from.x, from.y, arm.x, arm.y, to.x, to.y)
+    prove Facing { x: arm.x, y: arm.y, size: 1 }.is_between(from, to)
+  }
+}
+
+// A direction inside a turn is within a right angle of each end.
+proof fn is_near_both_ends(from_x: Int, from_y: Int, x: Int, y: Int, to_x: Int, to_y: Int) {
+  require from_x * y - from_y * x > 0, x * to_y - y * to_x > 0
+  require from_x * to_y - from_y * to_x >= 0, from_x * to_x + from_y * to_y >= 0
+
+  claim from_x * x + from_y * y >= 0 and to_x * x + to_y * y >= 0 and x * x + y * y > 0
+
+  spec before = from_x * y - from_y * x
+  spec after = x * to_y - y * to_x
+  spec whole = from_x * to_y - from_y * to_x
+  spec both = from_x * to_x + from_y * to_y
+  prove from_x * from_x + from_y * from_y > 0 and to_x * to_x + to_y * to_y > 0
+  prove (from_x * x + from_y * y) * whole
+    == after * (from_x * from_x + from_y * from_y) + before * both
+  prove (to_x * x + to_y * y) * whole == after * both + before * (to_x * to_x + to_y * to_y)
+}
+
+spec fn shows_gap_on(hull: Hull, offset: Point, other: Hull, index: Int, gap: Int) -> Bool {
+  if not 0 <= index < axis_count { return false }
+  (own, theirs, along) = (hull.spans[index], other.spans[index], axes[index])
+  shift = along.x * offset.x + along.y * offset.y
+  gap * unit <= max(theirs.low - own.high - shift, own.low + shift - theirs.high) * along.scale
+}
+
+spec fn is_square_to(index: Int, x: Int, y: Int) -> Bool {
+  0 <= index < axis_count
+    and ((axes[index].x == x and axes[index].y == y)
+      or (axes[index].x == -x and axes[index].y == -y))
+}
+
+proof fn each_bearing_has_an_axis(x: Int, y: Int) {
+  require fence.is_bearing(x, y)
+
+  claim any index in 0..axis_count { is_square_to(index, x, y) }
+}
+
+// What's lost to rounding, and to an axis's scale, is within a lane's allowance.
+proof fn allowance_is_enough(index: Int, lane: Lane, gap: Int) {
+  require is_square_to(index, lane.x, lane.y), gap >= 1, lane.leaves(gap)
+
+  claim gap * unit
+      <= (lane.far - lane.near - length.mm * (lane.x.abs() + lane.y.abs())) * axes[index].scale by {
+    cases index
+  }
+
+  spec width = gap + gap / 200 + 3 * length.mm / 2
+  spec square = lane.x * lane.x + lane.y * lane.y
+  spec root = if square == 1 {
+    1000
+  } else if square == 2 {
+    1414
+  } else if square == 5 {
+    2236
+  } else if square == 13 {
+    3605
+  } else {
+    4123
+  }
+
+  prove root * root <= 1_000_000 * square by { cases index }
+  mul_monotonic(root * root, 1_000_000 * square, width * width)
+  plane.roots_keep_order(root * width, 1000 * (lane.far - lane.near))
+}
+
+pub proof fn lane_shows_gap(hull: Hull, offset: Point, other: Hull, lane: Lane, gap: Int) {
+  require gap >= 1, lane.leaves(gap)
+  require hull.is_behind(lane.near_fence().seen_from(offset.x, offset.y))
+  require other.is_behind(lane.far_fence().loosened())
+
+  claim hull.shows_gap(offset, other, gap)
+
+  each_bearing_has_an_axis(lane.x, lane.y)
+  prove every index in 0..axis_count {
+    if is_square_to(index, lane.x, lane.y) { shows_gap_on(hull, offset, other, index, gap) }
+  } by {
+    allowance_is_enough(index, lane, gap)
+  }
+}
