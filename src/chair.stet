@@ -1,6 +1,7 @@
 // The wheelchair: where it can stand, how it moves, and the floor that each move passes over.
 part proofs/chair
 
+import ./fence { Fence, Lane }
 import ./hull { Facing, Hull }
 import ./length { cm, metre, mm }
 import ./plane { Place, Point, Rect, Side, origin, point }
@@ -187,6 +188,68 @@ pub spec fn Outline.is_ever_over(self, heading: Heading, motion: Motion, at: Pla
   }
 }
 
+// Whether the quarter of the chair that has this corner stays behind a fence, which is measured
+// from the axle, as it pivots right.
+spec fn Outline.pivots_behind(self, corner: Int, from: Heading, to: Heading, fence: Fence) -> Bool {
+  0 <= corner < 4 and hull.turns_behind(@corners()[corner], step_of(from), step_of(to), fence)
+}
+
+pub spec fn Outline.stands_behind(self, heading: Heading, fence: Fence) -> Bool {
+  opaque
+  every corner in 0..4 { @pivots_behind(corner, heading, heading, fence) }
+}
+
+// A rolling chair is taken whole, and a pivoting one by quarters, as a door frame can fit between
+// the floor that two of them pass over.
+pub spec fn part_count(motion: Motion) -> Int {
+  if motion is :forward | :back { 1 } else { 4 }
+}
+
+pub spec fn Outline.moves_behind(
+  self,
+  heading: Heading,
+  motion: Motion,
+  part: Int,
+  fence: Fence,
+) -> Bool {
+  opaque
+  step = step_of(heading)
+  match motion {
+    :forward => @stands_behind(heading, fence)
+      and @stands_behind(heading, fence.seen_from(grid * step.x, grid * step.y))
+    :back => @stands_behind(heading, fence)
+      and @stands_behind(heading, fence.seen_from(-grid * step.x, -grid * step.y))
+    :left => @pivots_behind(part, left_of(heading), heading, fence)
+    :right => @pivots_behind(part, heading, right_of(heading), fence)
+  }
+}
+
+// The lane's fence on the chair's side, measured from the axle.
+pub spec fn Pose.fence_of(self, lane: Lane) -> Fence {
+  lane.near_fence().seen_from(@column * grid, @row * grid)
+}
+
+// Whether a lane that leaves `gap` lies between each part of the chair and the rectangle,
+// throughout the motion.
+pub spec fn Outline.moves_past(self, pose: Pose, motion: Motion, rect: Rect, gap: Int) -> Bool {
+  opaque
+  every part in 0..part_count(motion) {
+    any lane: Lane {
+      lane.leaves(gap)
+        and @moves_behind(pose.heading, motion, part, pose.fence_of(lane))
+        and lane.far_fence().has_behind(rect)
+    }
+  }
+}
+
+pub spec fn Outline.stands_apart(self, pose: Pose, rect: Rect, gap: Int) -> Bool {
+  any lane: Lane {
+    lane.leaves(gap)
+      and @stands_behind(pose.heading, pose.fence_of(lane))
+      and lane.far_fence().has_behind(rect)
+  }
+}
+
 // The floor that a move passes over, from the axle's position at its start.
 // `envelope` holds all the pieces, and quickly rules out whatever is far away.
 pub type Sweep { pieces: List<Hull>, envelope: Hull }
@@ -207,7 +270,28 @@ pub spec fn Sweep.covers_rest(self, outline: Outline, heading: Heading) -> Bool 
   }
 }
 
+// Whether the sweep is behind every fence that the chair stays behind, and so is no larger than it
+// has to be.
+pub spec fn Sweep.hugs(self, outline: Outline, heading: Heading, motion: Motion) -> Bool {
+  opaque
+  @pieces.size == part_count(motion) and every part, piece in @pieces {
+    every fence: Fence {
+      if outline.moves_behind(heading, motion, part, fence) { piece.is_behind(fence) }
+    }
+  }
+}
+
+pub spec fn Sweep.hugs_rest(self, outline: Outline, heading: Heading) -> Bool {
+  opaque
+  every piece in @pieces {
+    every fence: Fence {
+      if outline.stands_behind(heading, fence) { piece.is_behind(fence) }
+    }
+  }
+}
+
 fn Sweep.of(take pieces: List<Hull>) -> Sweep {
+  claim result.pieces == old pieces
   claim every at: Place {
     if any piece in old pieces { piece.holds(at.x, at.y) } { result.holds(at) }
   }
@@ -229,6 +313,14 @@ fn Outline.pivoting(self, from: Heading, to: Heading) -> List<Hull> {
     }
   }
 
+  claim every corner, piece in result {
+    every fence: Fence {
+      if hull.is_turn(step_of(from), step_of(to)) and @pivots_behind(corner, from, to, fence) {
+        piece.is_behind(fence)
+      }
+    }
+  }
+
   @corners().map(corner => hull.of_turn(corner, step_of(from), step_of(to)))
 }
 
@@ -241,6 +333,11 @@ fn Outline.standing(self, heading: Heading) -> Hull {
     }
   }
 
+  claim every fence: Fence {
+    if @stands_behind(heading, fence) { result.is_behind(fence) }
+  }
+
+  proof pivots_are_turns(heading)
   quarters = @pivoting(heading, heading)
   quarters[0].joined(quarters[1]).joined(quarters[2]).joined(quarters[3])
 }
@@ -257,18 +354,27 @@ fn Outline.rolling(self, heading: Heading, distance: Int) -> Hull {
     }
   }
 
+  claim every fence: Fence {
+    step = step_of(heading)
+    if @stands_behind(heading, fence)
+        and @stands_behind(heading, fence.seen_from(distance * step.x, distance * step.y)) {
+      result.is_behind(fence)
+    }
+  }
+
   @standing(heading).slid(step_of(heading), distance)
 }
 
 fn Outline.footprint(self, heading: Heading) -> Sweep {
-  claim result.covers_rest(self, heading)
+  claim result.covers_rest(self, heading) and result.hugs_rest(self, heading)
 
   Sweep.of([@standing(heading)])
 }
 
 fn Outline.sweep(self, heading: Heading, motion: Motion) -> Sweep {
-  claim result.covers(self, heading, motion)
+  claim result.covers(self, heading, motion) and result.hugs(self, heading, motion)
 
+  proof pivots_are_turns(heading)
   Sweep.of(match motion {
     :forward => [@rolling(heading, grid)]
     :back => [@rolling(heading, -grid)]
@@ -280,10 +386,14 @@ fn Outline.sweep(self, heading: Heading, motion: Motion) -> Sweep {
 // An outline, with its sweeps worked out for every heading.
 pub type Chair { pub readonly outline: Outline, at_rest: List<Sweep>, in_motion: List<List<Sweep>> }
   claim @at_rest.size == heading_count and @in_motion.size == heading_count
-  claim every heading: Heading { @at_rest[heading].covers_rest(@outline, heading) }
+  claim every heading: Heading {
+    @at_rest[heading].covers_rest(@outline, heading)
+      and @at_rest[heading].hugs_rest(@outline, heading)
+  }
   claim every heading: Heading {
     @in_motion[heading].size == Motion.all.size and every motion: Motion {
       @in_motion[heading][Int(motion)].covers(@outline, heading, motion)
+        and @in_motion[heading][Int(motion)].hugs(@outline, heading, motion)
     }
   }
 
@@ -298,13 +408,13 @@ pub fn Chair.new(outline: Outline) -> Chair {
 }
 
 pub fn Chair.footprint(self, heading: Heading) -> read Sweep {
-  claim result.covers_rest(@outline, heading)
+  claim result.covers_rest(@outline, heading) and result.hugs_rest(@outline, heading)
 
   @at_rest[heading]
 }
 
 pub fn Chair.sweep(self, heading: Heading, motion: Motion) -> read Sweep {
-  claim result.covers(@outline, heading, motion)
+  claim result.covers(@outline, heading, motion) and result.hugs(@outline, heading, motion)
 
   @in_motion[heading][Int(motion)]
 }
@@ -319,10 +429,17 @@ pub spec fn Sweep.keeps_away(self, axle: Point, obstacle: Hull, gap: Int) -> Boo
   }
 }
 
+pub spec fn Sweep.shows_gap(self, axle: Point, obstacle: Hull, gap: Int) -> Bool {
+  every piece in @pieces { piece.shows_gap(axle, obstacle, gap) }
+}
+
 // How near the sweep comes to an obstacle, if it starts with the axle at `axle`. That's 0 if they
 // may touch, and is never more than the true distance or than `enough`.
 pub inline fn Sweep.gap(self, axle: Point, obstacle: Hull, enough: Size) -> Size {
   claim result <= enough and @keeps_away(axle, obstacle, result)
+  claim every gap in 1..=enough {
+    if @shows_gap(axle, obstacle, gap) { result >= gap }
+  }
 
   if @envelope.is_plainly_apart(axle, obstacle, enough) {
     enough
@@ -333,6 +450,9 @@ pub inline fn Sweep.gap(self, axle: Point, obstacle: Hull, enough: Size) -> Size
 
 fn Sweep.gap_of_pieces(self, axle: Point, obstacle: Hull, enough: Size) -> Size {
   claim result <= enough and @keeps_away(axle, obstacle, result)
+  claim every gap in 1..=enough {
+    if @shows_gap(axle, obstacle, gap) { result >= gap }
+  }
 
   var narrowest = enough
   for piece in @pieces { narrowest = piece.gap(axle, obstacle, narrowest) }

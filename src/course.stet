@@ -4,6 +4,7 @@ part proofs/course
 
 import ./chair { Chair, Extent, Motion, Pose, Sweep }
 import ./door { DoorId, Doors }
+import ./fence { Lane }
 import ./home { Home, Obstacle }
 import ./hull { Hull }
 import ./length { cm, mm }
@@ -139,6 +140,15 @@ pub spec fn Course.fits(self, state: State) -> Bool {
   }
 }
 
+// Whether there's plainly room for a motion, with `gap` to spare.
+pub spec fn Course.has_room(self, state: State, motion: Motion, gap: Int) -> Bool {
+  every obstacle in @home.obstacles {
+    if obstacle.is_present(state.doors) {
+      @chair.outline.moves_past(state.pose, motion, obstacle.rect, gap)
+    }
+  }
+}
+
 pub fn Course.judge(self, state: State, move: Move) -> Outcome {
   // **Clearance.** A roll or a pivot that's allowed touches nothing at any instant. One that's
   // clear leaves the whole margin, and one that's tight leaves at least the gap that's reported.
@@ -161,6 +171,18 @@ pub fn Course.judge(self, state: State, move: Move) -> Outcome {
   claim if move is :swing(id) {
     (if result.is_allowed() { @can_work(state, @seat(state.pose), id) })
       and (if result is :misses(_) { not @can_work(state, @seat(state.pose), id) })
+  }
+
+  // **Not too cautious.** A motion is allowed if there's room for it, and is clear if there's room
+  // for the margin too.
+  claim if move is :go(motion) {
+    (if @has_room(state, motion, 1) { result.is_allowed() })
+      and (if @has_room(state, motion, max(@margin, 1)) { result is :clear })
+  } by {
+    if move is :go(motion) {
+      room_is_seen(self, state, motion, 1)
+      room_is_seen(self, state, motion, max(@margin, 1))
+    }
   }
 
   claim if result is :tight(pinch) { 0 < pinch.gap < @margin }
@@ -186,9 +208,20 @@ pub fn Course.step(self, state: State, move: Move) -> State? {
   if @judge(state, move).is_allowed() { state.after(move) } else { none }
 }
 
+pub spec fn Course.has_room_to_stand(self, state: State) -> Bool {
+  every obstacle in @home.obstacles {
+    if obstacle.is_present(state.doors) {
+      @chair.outline.stands_apart(state.pose, obstacle.rect, 1)
+    }
+  }
+}
+
 // Whether the chair fits where it stands.
 pub fn Course.judge_rest(self, state: State) -> Outcome {
   claim if result.is_allowed() { @fits(state) }
+  claim if @has_room_to_stand(state) { result.is_allowed() } by {
+    room_to_stand_is_seen(self, state)
+  }
 
   @judge_sweep(state, @chair.footprint(state.pose.heading))
 }
@@ -215,9 +248,14 @@ fn Course.judge_sweep(self, state: State, sweep: Sweep) -> Outcome {
     }
   }
 
+  claim if @shows_gap(state, sweep, 1) { result.is_allowed() }
+  claim if @shows_gap(state, sweep, max(@margin, 1)) { result is :clear }
+
   var nearest = Pinch { hazard: :obstacle(0), gap: @ample() }
   for index, obstacle in @home.obstacles {
     invariant 0 <= nearest.gap <= @ample()
+    invariant if @shows_gap(state, sweep, 1) { nearest.gap >= 1 }
+    invariant if @shows_gap(state, sweep, max(@margin, 1)) { nearest.gap >= @margin }
     invariant every earlier in @home.obstacles[..index] {
       if earlier.is_present(state.doors) {
         sweep.keeps_away(state.pose.axle(), earlier.hull, nearest.gap)

@@ -1,5 +1,6 @@
 // The home: its rooms, doorways, doors and furniture, and the obstacles that they make.
 import ./door { Door, DoorId, Doors, max_doors }
+import ./fence { Fence }
 import ./hull { Hull }
 import ./length { cm }
 import ./plane { Place, Point, Rect, Side, between }
@@ -77,9 +78,15 @@ pub type Obstacle { pub readonly kind: Kind, pub readonly rect: Rect, pub readon
   claim every at: Place {
     if @rect.holds(at) { @hull.holds(at.x, at.y) }
   }
+  claim @hull.hugs(@rect)
 
 fn Obstacle.new(kind: Kind, rect: Rect) -> Obstacle {
-  Obstacle { kind, rect, hull: hull.of_rect(rect.rounded_out()) }
+  rounded = rect.rounded_out()
+  prove every fence: Fence {
+    if fence.has_behind(rect) { fence.loosened().has_behind(rounded) }
+  }
+
+  Obstacle { kind, rect, hull: hull.of_rect(rounded) }
 }
 
 pub fn Obstacle.is_present(self, doors: Doors) -> Bool {

@@ -81,6 +81,14 @@ pub spec fn Hull.is_behind(self, fence: Fence) -> Bool {
   }
 }
 
+// Whether the hull is no larger than the rectangle, but for rounding.
+pub spec fn Hull.hugs(self, rect: Rect) -> Bool {
+  opaque
+  every fence: Fence {
+    if fence.has_behind(rect) { @is_behind(fence.loosened()) }
+  }
+}
+
 // Whether all four corners of the rectangle that `of_turn` describes stay behind a fence.
 pub spec fn turns_behind(corner: Point, from: Point, to: Point, fence: Fence) -> Bool {
   opaque

@@ -125,3 +125,108 @@ pub proof fn middle_is_near(
     error,
   )
 }
+
+proof fn pivots_are_turns(heading: Heading) {
+  claim hull.is_turn(step_of(heading), step_of(heading))
+      and hull.is_turn(step_of(left_of(heading)), step_of(heading))
+      and hull.is_turn(step_of(heading), step_of(right_of(heading))) by {
+    cases heading
+  }
+}
+
+pub proof fn passing_shows_gap(
+  sweep: Sweep,
+  outline: Outline,
+  pose: Pose,
+  motion: Motion,
+  rect: Rect,
+  obstacle: Hull,
+  gap: Int,
+) {
+  require gap >= 1, sweep.hugs(outline, pose.heading, motion), obstacle.hugs(rect)
+  require outline.moves_past(pose, motion, rect, gap)
+
+  claim sweep.shows_gap(pose.axle(), obstacle, gap)
+
+  prove every part, piece in sweep.pieces {
+    every lane: Lane {
+      if lane.leaves(gap)
+          and outline.moves_behind(pose.heading, motion, part, pose.fence_of(lane))
+          and lane.far_fence().has_behind(rect) {
+        piece.shows_gap(pose.axle(), obstacle, gap)
+      }
+    }
+  } by {
+    hull.lane_shows_gap(piece, pose.axle(), obstacle, lane, gap)
+  }
+}
+
+pub proof fn standing_shows_gap(
+  sweep: Sweep,
+  outline: Outline,
+  pose: Pose,
+  obstacle: Hull,
+  lane: Lane,
+  gap: Int,
+) {
+  require gap >= 1, sweep.hugs_rest(outline, pose.heading), lane.leaves(gap)
+  require outline.stands_behind(pose.heading, pose.fence_of(lane))
+  require obstacle.is_behind(lane.far_fence().loosened())
+
+  claim sweep.shows_gap(pose.axle(), obstacle, gap)
+
+  prove every piece in sweep.pieces { piece.shows_gap(pose.axle(), obstacle, gap) } by {
+    hull.lane_shows_gap(piece, pose.axle(), obstacle, lane, gap)
+  }
+}
+
+// The next two lemmas show that a chair does stay behind the fences that you'd expect, or the
+// claims that there's room for a move could hold by never applying.
+
+// At every heading, the chair rolls along a fence that's as near as its own side.
+pub proof fn rolls_beside_a_fence(outline: Outline, heading: Heading, side: Int, limit: Int) {
+  require side is -1 | 1, limit >= 0
+  require outline.aside * outline.aside
+      * (step_of(heading).x * step_of(heading).x + step_of(heading).y * step_of(heading).y)
+    <= limit * limit
+
+  spec beside = Fence { x: -side * step_of(heading).y, y: side * step_of(heading).x, limit }
+  claim fence.is_bearing(beside.x, beside.y) by { cases heading }
+  claim outline.moves_behind(heading, :forward, 0, beside)
+    and outline.moves_behind(heading, :back, 0, beside)
+
+  pivots_are_turns(heading)
+  prove every corner in 0..4 { outline.pivots_behind(corner, heading, heading, beside) } by {
+    hull.stands_beside(outline.corners()[corner], step_of(heading), beside)
+  }
+
+  prove beside.seen_from(grid * step_of(heading).x, grid * step_of(heading).y) == beside
+  prove beside.seen_from(-grid * step_of(heading).x, -grid * step_of(heading).y) == beside
+}
+
+// The chair pivots behind any fence that's outside its turning circle.
+pub proof fn pivots_within_its_circle(
+  outline: Outline,
+  heading: Heading,
+  part: Int,
+  beyond: Fence,
+) {
+  spec longest = max(outline.ahead, outline.behind)
+
+  require 0 <= part < 4, beyond.limit >= 0
+  require (longest * longest + outline.aside * outline.aside)
+      * (beyond.x * beyond.x + beyond.y * beyond.y)
+    <= beyond.limit * beyond.limit
+
+  claim outline.moves_behind(heading, :left, part, beyond)
+    and outline.moves_behind(heading, :right, part, beyond)
+
+  corner = outline.corners()[part]
+  mul_monotonic(
+    corner.x * corner.x + corner.y * corner.y,
+    longest * longest + outline.aside * outline.aside,
+    beyond.x * beyond.x + beyond.y * beyond.y,
+  )
+  hull.turns_within_its_circle(corner, step_of(left_of(heading)), step_of(heading), beyond)
+  hull.turns_within_its_circle(corner, step_of(heading), step_of(right_of(heading)), beyond)
+}

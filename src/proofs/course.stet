@@ -212,3 +212,47 @@ proof fn allowance_is_enough(course: Course, pose: Pose, seat: Point, target: Po
     )
   }
 }
+
+spec fn Course.shows_gap(self, state: State, sweep: Sweep, gap: Int) -> Bool {
+  every obstacle in @home.obstacles {
+    if obstacle.is_present(state.doors) { sweep.shows_gap(state.pose.axle(), obstacle.hull, gap) }
+  }
+}
+
+proof fn room_is_seen(course: Course, state: State, motion: Motion, gap: Int) {
+  require gap >= 1
+
+  claim if course.has_room(state, motion, gap) {
+    course.shows_gap(state, course.chair.sweep(state.pose.heading, motion), gap)
+  }
+
+  spec sweep = course.chair.sweep(state.pose.heading, motion)
+  prove every obstacle in course.home.obstacles {
+    if course.chair.outline.moves_past(state.pose, motion, obstacle.rect, gap) {
+      sweep.shows_gap(state.pose.axle(), obstacle.hull, gap)
+    }
+  } by {
+    chair.passing_shows_gap(
+      sweep, course.chair.outline, state.pose, motion, obstacle.rect, obstacle.hull, gap,
+    )
+  }
+}
+
+proof fn room_to_stand_is_seen(course: Course, state: State) {
+  claim if course.has_room_to_stand(state) {
+    course.shows_gap(state, course.chair.footprint(state.pose.heading), 1)
+  }
+
+  spec sweep = course.chair.footprint(state.pose.heading)
+  prove every obstacle in course.home.obstacles {
+    every lane: Lane {
+      if lane.leaves(1)
+          and course.chair.outline.stands_behind(state.pose.heading, state.pose.fence_of(lane))
+          and lane.far_fence().has_behind(obstacle.rect) {
+        sweep.shows_gap(state.pose.axle(), obstacle.hull, 1)
+      }
+    }
+  } by {
+    chair.standing_shows_gap(sweep, course.chair.outline, state.pose, obstacle.hull, lane, 1)
+  }
+}

@@ -262,3 +262,49 @@ pub proof fn lane_shows_gap(hull: Hull, offset: Point, other: Hull, lane: Lane, 
     allowance_is_enough(index, lane, gap)
   }
 }
+
+pub proof fn turns_within_its_circle(corner: Point, from: Point, to: Point, beyond: Fence) {
+  require beyond.limit >= 0
+  require (corner.x * corner.x + corner.y * corner.y) * (beyond.x * beyond.x + beyond.y * beyond.y)
+    <= beyond.limit * beyond.limit
+
+  claim turns_behind(corner, from, to, beyond)
+
+  always_within_arm(beyond.x * corner.x, beyond.y * corner.x, from, to, beyond.limit)
+  always_within_arm(beyond.y * corner.y, -beyond.x * corner.y, from, to, beyond.limit)
+  always_within_arm(
+    beyond.x * corner.x + beyond.y * corner.y,
+    beyond.y * corner.x - beyond.x * corner.y,
+    from,
+    to,
+    beyond.limit,
+  )
+}
+
+proof fn always_within_arm(x: Int, y: Int, from: Point, to: Point, limit: Int) {
+  require x * x + y * y <= limit * limit
+
+  claim always_casts_at_most(x, y, from, to, limit)
+
+  prove every facing: Facing { casts_at_most(x, y, facing.x, facing.y, limit) } by {
+    shadow_within_arm(x, y, facing.x, facing.y, limit)
+  }
+}
+
+// A rectangle that doesn't turn is behind a fence that runs along its side.
+pub proof fn stands_beside(corner: Point, way: Point, beside: Fence) {
+  require (beside.x == -way.y and beside.y == way.x) or (beside.x == way.y and beside.y == -way.x)
+  require beside.limit >= 0,
+    corner.y * corner.y * (way.x * way.x + way.y * way.y) <= beside.limit * beside.limit
+
+  claim turns_behind(corner, way, way, beside)
+
+  always_within_arm(beside.y * corner.y, -beside.x * corner.y, way, way, beside.limit)
+  prove every facing: Facing {
+    if facing.is_between(way, way) {
+      beside.x * corner.x * facing.x + beside.y * corner.x * facing.y == 0
+    }
+  } by {
+    prove beside.x * facing.x + beside.y * facing.y == 0
+  }
+}
