@@ -36,7 +36,9 @@ pub type Course {
   swings: List<Hull>,
 }
   claim @swings.size == @home.doors.size
-  claim every id, swing in @swings { @home.doors[id].stays_within(swing) }
+  claim every id, swing in @swings {
+    @home.doors[id].stays_within(swing) and @home.doors[id].fills(swing)
+  }
 
 pub fn Course.new(take home: Home, take chair: Chair, reach: Reach, margin: Extent) -> Course {
   swings = home.doors.map(each_door => each_door.swing())
@@ -149,6 +151,27 @@ pub spec fn Course.has_room(self, state: State, motion: Motion, gap: Int) -> Boo
   }
 }
 
+// Whether the door is hung, nothing else is in its way, and the chair stands plainly outside its
+// swing, with `gap` to spare.
+pub spec fn Course.has_room_to_swing(self, state: State, id: DoorId, gap: Int) -> Bool {
+  id < @home.doors.size
+    and state.doors.is_open(id) != state.doors.is_shut(id)
+    and not @is_crowded(state.doors, id)
+    and any lane: Lane {
+      lane.leaves(gap)
+        and @chair.outline.stands_behind(state.pose.heading, state.pose.fence_of(lane))
+        and @home.doors[id].swings_behind(lane.far_fence())
+    }
+}
+
+spec fn Course.is_crowded(self, doors: Doors, id: DoorId) -> Bool {
+  id < @home.doors.size and any obstacle in @home.obstacles {
+    obstacle.is_present(doors)
+      and obstacle.door() != some(id)
+      and @home.doors[id].is_crowded_by(obstacle.rect)
+  }
+}
+
 pub fn Course.judge(self, state: State, move: Move) -> Outcome {
   // **Clearance.** A roll or a pivot that's allowed touches nothing at any instant. One that's
   // clear leaves the whole margin, and one that's tight leaves at least the gap that's reported.
@@ -182,6 +205,16 @@ pub fn Course.judge(self, state: State, move: Move) -> Outcome {
     if move is :go(motion) {
       room_is_seen(self, state, motion, 1)
       room_is_seen(self, state, motion, max(@margin, 1))
+    }
+  }
+
+  claim if move is :swing(id) and @can_work(state, @seat(state.pose), id) {
+    (if @has_room_to_swing(state, id, 1) { result.is_allowed() })
+      and (if @has_room_to_swing(state, id, max(@margin, 1)) { result is :clear })
+  } by {
+    if move is :swing(id) {
+      room_to_swing_is_seen(self, state, id, 1)
+      room_to_swing_is_seen(self, state, id, max(@margin, 1))
     }
   }
 
@@ -296,7 +329,7 @@ fn Course.judge_swing(self, state: State, id: DoorId) -> Outcome {
 pub fn Course.jam(self, doors: Doors, id: DoorId) -> Size? {
   require id < @home.doors.size
 
-  claim if result is none { @swings_freely(doors, id) }
+  claim if result is none { @swings_freely(doors, id) } else { @is_crowded(doors, id) }
 
   @home.obstacles.find_where(obstacle => {
     obstacle.is_present(doors)

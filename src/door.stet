@@ -1,6 +1,7 @@
 // A hinged door, which is either shut or open at a right angle.
 part proofs/door
 
+import ./fence { Fence }
 import ./hull { Facing, Hull }
 import ./length { cm, mm }
 import ./plane { Place, Point, Rect, between, point }
@@ -68,6 +69,50 @@ pub spec fn Door.swings_into(self, rect: Rect) -> Bool {
   }
 }
 
+// Whether the leaf stays behind a fence at every angle.
+pub spec fn Door.swings_behind(self, fence: Fence) -> Bool {
+  opaque
+  hull.turns_behind(point(@width, -thickness), point(1, 0), point(0, 1), @measure_fence(fence))
+}
+
+spec fn Door.measure_fence(self, fence: Fence) -> Fence {
+  Fence {
+    x: fence.x * @along.x + fence.y * @along.y,
+    y: fence.x * @into.x + fence.y * @into.y,
+    limit: fence.seen_from(@hinge.x, @hinge.y).limit,
+  }
+}
+
+// Whether a hull is no larger than the swing, but for rounding.
+pub spec fn Door.fills(self, swing: Hull) -> Bool {
+  opaque
+  every fence: Fence {
+    if @swings_behind(fence) { swing.is_behind(fence.loosened()) }
+  }
+}
+
+// Whether some of a rectangle, and not just its edge, is under the shut leaf or inside its arc.
+pub spec fn Door.is_crowded_by(self, rect: Rect) -> Bool {
+  opaque
+  any at: Place { @is_crowded_at(rect, at) }
+}
+
+// `at` is measured from the hinge, and is the corner of the smallest square that there is.
+spec fn Door.is_crowded_at(self, rect: Rect, at: Place) -> Bool {
+  is_under_leaf = 0 <= at.x < @width and -thickness <= at.y < 0
+  is_in_arc = at.x >= 0 and at.y >= 0 and at.x * at.x + at.y * at.y < @width * @width
+  (is_under_leaf or is_in_arc)
+    and rect.holds(@place(at.x, at.y))
+    and rect.holds(@place(at.x + 1, at.y + 1))
+}
+
+spec fn Door.place(self, along: Int, into: Int) -> Place {
+  Place {
+    x: @hinge.x + along * @along.x + into * @into.x,
+    y: @hinge.y + along * @along.y + into * @into.y,
+  }
+}
+
 // Hangs a door across the doorway, with its hinge at the end that `toward_hinge` points to.
 pub fn Door.hung(
   name: Str,
@@ -130,7 +175,7 @@ pub fn Door.grips(self) -> List<Point> {
 // All the floor that the leaf passes over. It's a millimetre larger all round, as the leaf's
 // measurements are rounded outward too.
 pub fn Door.swing(self) -> Hull {
-  claim @stays_within(result)
+  claim @stays_within(result) and @fills(result)
 
   turn = if @along.cross(@into) > 0 {
     hull.of_turn(point(@width, -thickness), @along, @into)
@@ -146,6 +191,12 @@ pub fn Door.swing(self) -> Hull {
     turns_on_the_floor(self, angle, at)
   }
 
+  prove every fence: Fence {
+    if @swings_behind(fence) { turn.is_behind(fence.seen_from(@hinge.x, @hinge.y)) }
+  } by {
+    turns_behind_on_the_floor(self, fence)
+  }
+
   turn.moved(@hinge).grown(mm)
 }
 
@@ -154,8 +205,12 @@ pub fn Door.swing(self) -> Hull {
 // stick out further than the doorway is wide.
 pub fn Door.hits(self, rect: Rect) -> Bool {
   claim if @swings_into(rect) { result }
+  claim if result and rect.has_area() { @is_crowded_by(rect) }
 
-  if rect.overlaps(@shut_leaf()) { return true }
+  if rect.overlaps(@shut_leaf()) {
+    proof overlap_crowds(self, rect)
+    return true
+  }
 
   (along, into) = (rect.extent(@along, @hinge), rect.extent(@into, @hinge))
   nearest = point(max(along.0, 0), max(into.0, 0))
@@ -171,6 +226,13 @@ pub fn Door.hits(self, rect: Rect) -> Bool {
     prove not @is_shut_over(at)
     is_shut_or_in_its_quarter(self, at)
     nearer_is_within(nearest, @measure(at), @width)
+  }
+
+  prove if rect.has_area()
+      and along.1 > 0
+      and into.1 > 0
+      and nearest.x * nearest.x + nearest.y * nearest.y < @width * @width {
+    @is_crowded_at(rect, Place { x: nearest.x, y: nearest.y })
   }
 
   along.1 > 0

@@ -256,3 +256,23 @@ proof fn room_to_stand_is_seen(course: Course, state: State) {
     chair.standing_shows_gap(sweep, course.chair.outline, state.pose, obstacle.hull, lane, 1)
   }
 }
+
+proof fn room_to_swing_is_seen(course: Course, state: State, id: DoorId, gap: Int) {
+  require gap >= 1
+
+  claim if course.has_room_to_swing(state, id, gap) {
+    course.chair.footprint(state.pose.heading).shows_gap(state.pose.axle(), course.swings[id], gap)
+  }
+
+  spec sweep = course.chair.footprint(state.pose.heading)
+  prove every lane: Lane {
+    if id < course.home.doors.size
+        and lane.leaves(gap)
+        and course.chair.outline.stands_behind(state.pose.heading, state.pose.fence_of(lane))
+        and course.home.doors[id].swings_behind(lane.far_fence()) {
+      sweep.shows_gap(state.pose.axle(), course.swings[id], gap)
+    }
+  } by {
+    chair.standing_shows_gap(sweep, course.chair.outline, state.pose, course.swings[id], lane, gap)
+  }
+}

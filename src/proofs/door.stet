@@ -79,3 +79,57 @@ pub proof fn swings_no_other(doors: Doors, id: DoorId, other: DoorId) {
       and doors.swung(id).is_shut(other) == doors.is_shut(other)
   } by bits
 }
+
+proof fn overlap_crowds(door: Door, rect: Rect) {
+  require door.shut_leaf() returns _ and rect.overlaps(door.shut_leaf())
+
+  claim if rect.has_area() { door.is_crowded_by(rect) }
+
+  first = door.measure(Place { x: rect.west, y: rect.north })
+  last = door.measure(Place { x: rect.east, y: rect.south })
+  prove if rect.has_area() {
+    door.is_crowded_at(rect, Place {
+      x: max(min(first.x, last.x), 0),
+      y: max(min(first.y, last.y), -thickness),
+    })
+  }
+}
+
+proof fn turns_behind_on_the_floor(door: Door, fence: Fence) {
+  require door.swings_behind(fence)
+
+  spec moved = fence.seen_from(door.hinge.x, door.hinge.y)
+  claim if door.along.x * door.into.y - door.along.y * door.into.x > 0 {
+    hull.is_turn(door.along, door.into)
+      and hull.turns_behind(point(door.width, -thickness), door.along, door.into, moved)
+  } else {
+    hull.is_turn(door.into, door.along)
+      and hull.turns_behind(point(door.width, thickness), door.into, door.along, moved)
+  }
+
+  hull.turns_behind_in_any_frame(
+    door.width,
+    thickness,
+    door.along,
+    door.into,
+    moved,
+    door.measure_fence(fence),
+  )
+}
+
+// A door does stay behind the fences that you'd expect: any that's outside its circle.
+pub proof fn swings_within_its_circle(door: Door, beyond: Fence) {
+  spec limit = beyond.seen_from(door.hinge.x, door.hinge.y).limit
+
+  require limit >= 0
+  require (door.width * door.width + thickness * thickness)
+      * (beyond.x * beyond.x + beyond.y * beyond.y)
+    <= limit * limit
+
+  claim door.swings_behind(beyond)
+
+  measured = door.measure_fence(beyond)
+  prove measured.x * measured.x + measured.y * measured.y
+    == beyond.x * beyond.x + beyond.y * beyond.y
+  hull.turns_within_its_circle(point(door.width, -thickness), point(1, 0), point(0, 1), measured)
+}

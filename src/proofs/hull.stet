@@ -308,3 +308,76 @@ pub proof fn stands_beside(corner: Point, way: Point, beside: Fence) {
     prove beside.x * facing.x + beside.y * facing.y == 0
   }
 }
+
+spec fn is_square_frame(along: Point, into: Point) -> Bool {
+  along.x.abs() + along.y.abs() == 1
+    and into.x.abs() + into.y.abs() == 1
+    and along.x * into.x + along.y * into.y == 0
+}
+
+// (u, v) is (x, y), measured along the frame's sides.
+proof fn casts_alike_in_any_frame(
+  x: Int,
+  y: Int,
+  u: Int,
+  v: Int,
+  along: Point,
+  into: Point,
+  limit: Int,
+) {
+  require is_square_frame(along, into), u == x * along.x + y * along.y, v == x * into.x + y * into.y
+  require always_casts_at_most(u, v, point(1, 0), point(0, 1), limit)
+
+  claim always_casts_at_most(x, y, along, into, limit)
+    and always_casts_at_most(x, y, into, along, limit)
+
+  prove every facing: Facing {
+    if facing.is_between(along, into) or facing.is_between(into, along) {
+      casts_at_most(x, y, facing.x, facing.y, limit)
+    }
+  } by {
+    prove Facing {
+      x: facing.x * along.x + facing.y * along.y,
+      y: facing.x * into.x + facing.y * into.y,
+      size: facing.size,
+    }.is_between(point(1, 0), point(0, 1))
+  }
+}
+
+// A quarter turn is the same when it's measured along other sides, or in a mirror.
+pub proof fn turns_behind_in_any_frame(
+  width: Int,
+  depth: u32,
+  along: Point,
+  into: Point,
+  fence: Fence,
+  measured: Fence,
+) {
+  require is_square_frame(along, into), measured.limit == fence.limit
+  require measured.x == fence.x * along.x + fence.y * along.y,
+    measured.y == fence.x * into.x + fence.y * into.y
+  require turns_behind(point(width, -Int(depth)), point(1, 0), point(0, 1), measured)
+
+  claim if along.x * into.y - along.y * into.x > 0 {
+    turns_behind(point(width, -Int(depth)), along, into, fence)
+  } else {
+    turns_behind(point(width, depth), into, along, fence)
+  }
+
+  (aside, back) =
+    (if along.x * into.y - along.y * into.x > 0 { -Int(depth) } else { Int(depth) }, -Int(depth))
+  (x, y, u, v) = (fence.x * width, fence.y * width, measured.x * width, measured.y * width)
+  (aside_x, aside_y) = (fence.y * aside, -fence.x * aside)
+  (aside_u, aside_v) = (measured.y * back, -measured.x * back)
+  casts_alike_in_any_frame(x, y, u, v, along, into, fence.limit)
+  casts_alike_in_any_frame(aside_x, aside_y, aside_u, aside_v, along, into, fence.limit)
+  casts_alike_in_any_frame(
+    x + aside_x,
+    y + aside_y,
+    u + aside_u,
+    v + aside_v,
+    along,
+    into,
+    fence.limit,
+  )
+}
