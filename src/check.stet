@@ -20,6 +20,27 @@ pub type Verdict =
   | no_start(why: Text)  // The chair doesn't fit where the errand begins.
   | undecided            // There were too many states to check them all.
 
+// What each verdict promises.
+pub spec fn Verdict.is_true_of(self, course: Course, errand: Errand) -> Bool {
+  opaque
+  start = errand.first_state()
+  match self {
+    // The route does the errand with every door hung, and each of its moves keeps the margin.
+    :clear(route) => course.fits(start)
+      and course.is_solved_by(start, route, errand.goal)
+      and course.is_clear_along(start, route)
+    :tight(route, _) => course.fits(start)
+      and course.is_solved_by(start, route, errand.goal)
+      and not course.is_clear_along(start, route)
+    // No sequence of moves, however long, does the errand.
+    :unreachable(_) => every route: List<Move> {
+      not course.is_solved_by(start, route, errand.goal)
+    }
+    :no_start(_) => not course.has_room_to_stand(start)
+    :undecided => true
+  }
+}
+
 // The cost of a route, if each of its moves is allowed and it ends with the errand done.
 pub fn rehearse(course: Course, errand: Errand, doors: Doors, route: [Move]) -> Cost? {
   claim if result is not none {
@@ -59,6 +80,8 @@ pub type Check {
   claim @search.start.pose == @errand.start.pose and @search.start.doors.open == 0
 
 pub fn Check.new(take course: Course, take errand: Errand) -> Check {
+  claim identical(result.search.course, old course) and result.errand == old errand
+
   search = search_with(course, errand, [], :least_squeeze)
   Check { errand, search }
 }
@@ -72,23 +95,7 @@ fn search_with(take course: Course, errand: Errand, hung: [DoorId], priority: Pr
 // Does about `count` states' worth of work, and returns the verdict if that was enough.
 pub fn Check.advance(edit self, count: Size, max_states: Size = most_states) -> Verdict? {
   claim identical(@search.course, old @search.course) and @errand == old @errand
-
-  // **Unreachable.** No sequence of moves, however long, does the errand.
-  claim if result is some(:unreachable(_)) {
-    every route: List<Move> {
-      not @search.course.is_solved_by(@errand.first_state(), route, @errand.goal)
-    }
-  }
-
-  // **Drivable.** A route that's offered does the errand, with every door hung.
-  claim if result is some(:clear(route) | :tight(route, _)) {
-    @search.course.is_solved_by(@errand.first_state(), route, @errand.goal)
-  }
-
-  // **Clear.** Each move of a clear route keeps the margin, and some move of a tight one doesn't.
-  claim if result is some(:clear(route) | :tight(route, _)) {
-    (result is some(:clear(_))) == @search.course.is_clear_along(@errand.first_state(), route)
-  }
+  claim if result is some(verdict) { verdict.is_true_of(@search.course, @errand) }
 
   if diagnosis.bad_start(@search.course, @errand) is some(why) { return :no_start(why) }
 
@@ -113,6 +120,11 @@ pub fn Check.advance(edit self, count: Size, max_states: Size = most_states) -> 
 }
 
 fn Check.consider(edit self, route: [Move]) -> Verdict? {
+  claim identical(@search.course, old @search.course) and @errand == old @errand
+  claim if result is some(verdict) and @search.course.fits(@errand.first_state()) {
+    verdict.is_true_of(@search.course, @errand)
+  }
+
   (course, doors) = (@search.course, @search.start.doors)
   hoped = rehearse(course, @errand, doors, route)
   if rehearse(course, @errand, door.all_shut, route) is some(cost) and some(cost) == hoped {

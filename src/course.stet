@@ -129,6 +129,7 @@ pub spec fn Course.swings_freely(self, doors: Doors, id: DoorId) -> Bool {
 
 // Whether the chair touches nothing where it stands.
 pub spec fn Course.fits(self, state: State) -> Bool {
+  opaque
   every obstacle in @home.obstacles {
     every own: Place {
       every theirs: Place {
@@ -242,6 +243,7 @@ pub fn Course.step(self, state: State, move: Move) -> State? {
 }
 
 pub spec fn Course.has_room_to_stand(self, state: State) -> Bool {
+  opaque
   every obstacle in @home.obstacles {
     if obstacle.is_present(state.doors) {
       @chair.outline.stands_apart(state.pose, obstacle.rect, 1)
@@ -252,6 +254,7 @@ pub spec fn Course.has_room_to_stand(self, state: State) -> Bool {
 // Whether the chair fits where it stands.
 pub fn Course.judge_rest(self, state: State) -> Outcome {
   claim if result.is_allowed() { @fits(state) }
+  claim result.is_allowed() or result is :touches(_)
   claim if @has_room_to_stand(state) { result.is_allowed() } by {
     room_to_stand_is_seen(self, state)
   }

@@ -9,6 +9,12 @@ import ./tight_spots { describe_miss, name_of }
 
 // Why the chair can't stand where the errand begins, or none if it can.
 pub fn bad_start(course: Course, errand: Errand) -> Text? {
+  claim if result is none {
+    course.fits(errand.first_state())
+  } else {
+    not course.has_room_to_stand(errand.first_state())
+  }
+
   :touches(hazard) = course.judge_rest(errand.first_state()) else return none
   touched = name_of(course, hazard, course.seat(errand.start.pose))
   "At the spot \"{errand.start.name}\", the chair would touch {touched}."

@@ -21,6 +21,10 @@ data Options {
 
 Options is cli.Cli { plan as "PLAN", list as "--list FILE" }
 
+// A list is only saved by these two, which claim that it's the one for the plan as it stands.
+claim never uses Storage.save_list except [save_list, save_last_changes]
+claim never uses files except [storage.open, Storage.save_plan, Storage.save_list]
+
 // How long the program has to finish after a signal such as SIGTERM.
 const time_to_stop = 5s
 
@@ -41,6 +45,8 @@ fn autosave(edit files: Storage, edit app: App) {
 
 // Saves the list if it's been asked for, once every errand has been checked.
 fn save_list(files: Storage, edit app: App) {
+  claim before Storage.save_list(_, saved) { report.text(old app.survey) == some(saved) }
+
   if not app.wants_list_saved { return }
   text = report.text(app.survey) else return
   app.wants_list_saved = false
@@ -69,6 +75,8 @@ fn run_on_screen(edit files: Storage, edit app: App) -> ui.Ending {
 }
 
 fn save_last_changes(edit files: Storage, app: App) {
+  claim before Storage.save_list(_, saved) { report.text(app.survey) == some(saved) }
+
   files.save_plan(app.survey.plan) catch e {
     Console.print(app.survey.plan.lines.join("\n"))
     fail Failure { message: "the plan wasn't saved, so it's printed above: {e}" }

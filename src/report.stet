@@ -41,19 +41,55 @@ pub fn awkward(verdicts: [Verdict?]) -> List<Size> {
   found
 }
 
+spec fn is_listed(list: [u8], survey: Survey, index: Int) -> Bool {
+  some(some(verdict)) = survey.verdicts.get(index) else return false
+  errand = survey.plan.errands.get(index) else return false
+  list.contains("\n" + errand.name + ": " + label(verdict) + "\n")
+}
+
 // This is none until the plan can be driven and every errand has been checked.
 pub fn text(survey: Survey) -> Text? {
+  claim (result is not none)
+    == (survey.plan.course is not none and every verdict in survey.verdicts { verdict is not none })
+
+  // **None left out.** Each errand of the plan is clear, or is in the list with its verdict.
+  claim if result is some(list) {
+    every index in 0..survey.plan.errands.size {
+      survey.verdicts[index] is some(:clear(_)) or is_listed(list, survey, index)
+    }
+  }
+
+  claim if result is some(list) { list.ends_with(caution + "\n") }
+
   course = try survey.plan.course
   listed = awkward(survey.verdicts)
   var out = "Errands that remain awkward: {listed.size} of {survey.verdicts.size}\n"
-  for index in listed {
-    (verdict, attempt) = (try survey.verdicts[index], survey.attempts[index])
-    out.add("\n{attempt.errand.name}: {label(verdict)}\n  {summary(course, verdict)}\n")
-    if verdict is :tight(_, spots) { out.add(spot_list(course, "On the best route", spots)) }
-    out.add(spot_list(course, "Met while driving", attempt.spots))
+  for done, index in listed {
+    invariant every earlier in listed[..done] { is_listed(out, survey, earlier) }
+
+    verdict = try survey.verdicts[index]
+    spec before = out
+    heading = "\n{survey.plan.errands[index].name}: {label(verdict)}\n"
+    out.add(heading)
+    out.add(details(course, verdict, survey.attempts[index].spots))
+    prove appears_at(out, heading, before.size)
+    prove before.is_prefix_of(out)
   }
 
-  moved = survey.plan.pieces.filter_map(((_, piece)) => describe_move(piece))
+  out + footer(course, survey.plan.pieces)
+}
+
+fn details(course: Course, verdict: Verdict, met: [TightSpot]) -> Text {
+  var out = "  {summary(course, verdict)}\n"
+  if verdict is :tight(_, spots) { out.add(spot_list(course, "On the best route", spots)) }
+  out + spot_list(course, "Met while driving", met)
+}
+
+fn footer(course: Course, pieces: [(Size, Piece)]) -> Text {
+  claim result.ends_with(caution + "\n")
+
+  var out = ""
+  moved = pieces.filter_map(((_, piece)) => describe_move(piece))
   if not moved.is_empty() {
     out.add("\nThis is with the furniture moved:\n{moved.join("")}")
   }

@@ -8,7 +8,7 @@ fn checked(take survey: Survey) -> Text {
   text(checking) else "there's no list"
 }
 
-const footer = """
+const last_lines = """
   The chair is 30 cm wide and 40 cm long. Positions are 5 cm apart, with 16 headings.
   This is a rough trial, and says nothing about any building code. Try it with the real chair.
 
@@ -27,7 +27,7 @@ test "the list has the awkward errands, and what was met while driving them" {
       Met while driving:
       - Opening the pantry door in the den: it hits the bin. (chair at 65 50)
 
-    {footer}
+    {last_lines}
     """
 }
 
@@ -40,7 +40,7 @@ test "a list with nothing awkward says what was moved, and still claims nothing"
     This is with the furniture moved:
       - bin: turned 90 degrees clockwise, 80 cm east, 5 cm north
 
-    {footer}
+    {last_lines}
     """
 }
 

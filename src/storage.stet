@@ -47,6 +47,9 @@ pub fn Storage.save_plan(edit self, plan: Plan) {
 }
 
 pub fn Storage.save_list(self, text: Str) {
+  claim before io.save(_, saved) { saved == text }
+  claim if succeeds { io.save returned _ }
+
   if io.is_same_file(@list_file, @plan_file) { fail SaveError.list_is_plan }
   io.save(@list_file, text)
 }

@@ -13,6 +13,20 @@ pub type Survey {
   pub readonly verdicts: List<Verdict?>,
   running: (Size, Check)? = none,
 }
+  // **As it stands.** Each errand of a plan that can be driven has a place for its verdict. Every
+  // verdict, and the check that's under way, is about that errand in this plan.
+  claim @verdicts.size == if @plan.course is none { 0 } else { @plan.errands.size }
+  claim if @plan.course is some(course) {
+    every index, known in @verdicts {
+      if known is some(verdict) { verdict.is_true_of(course, @plan.errands[index]) }
+    }
+  }
+  claim if @running is some((index, check)) {
+    index < @verdicts.size
+      and check.errand == @plan.errands[index]
+      and @plan.course is some(course)
+      and identical(check.search.course, course)
+  }
 
 pub fn Survey.new(take plan: Plan) -> Survey {
   errands = if plan.course is none { [] } else { plan.errands }
@@ -39,6 +53,8 @@ pub fn Survey.is_complete(self) -> Bool { @verdicts.all(verdict => verdict is no
 // Does about `count` states' worth of checking. A new check is of the errand `first`, if it needs
 // one.
 pub fn Survey.advance(edit self, count: Size, first: Size) {
+  claim identical(@plan, old @plan)
+
   course = @plan.course else return
   if @running is none {
     is_first_waiting = first < @verdicts.size and @verdicts[first] is none
