@@ -9,6 +9,8 @@ pub type Storage {
   // was no file.
   contents: Text?,
   lines: List<Text>,
+  // A save can fail after it has replaced the file, so the file may hold one of these instead.
+  unconfirmed: List<Text> = [],
 }
 
 pub type SaveError = list_is_plan | changed_elsewhere
@@ -29,7 +31,9 @@ pub fn open(take plan_file: Path, take list_file: Path) -> (Storage, Plan) {
   (Storage { plan_file, list_file, contents, lines: plan.lines }, plan)
 }
 
-pub fn Storage.is_behind(self, plan: Plan) -> Bool { plan.lines != @lines }
+pub fn Storage.is_behind(self, plan: Plan) -> Bool {
+  plan.lines != @lines or not @unconfirmed.is_empty()
+}
 
 // Saves the plan if it has changed. What someone else has put in the file isn't overwritten.
 pub fn Storage.save_plan(edit self, plan: Plan) {
@@ -37,13 +41,18 @@ pub fn Storage.save_plan(edit self, plan: Plan) {
 
   text = plan.text()
   io.update(@plan_file, wait: 1s, had => {
-    // The file already has the new text if an earlier try failed at its last step.
-    is_ours = had is none or had == @contents?.bytes or had == text.bytes
+    is_ours = had is none
+      or had == @contents?.bytes
+      or had == text.bytes
+      or @unconfirmed.any(tried => had == tried.bytes)
     if not is_ours { fail SaveError.changed_elsewhere }
     copy text.bytes
-  })
+  }) catch io.Error(e) {
+    @unconfirmed.push_unique(text)
+    fail e
+  }
 
-  (@contents, @lines) = (text, plan.lines)
+  (@contents, @lines, @unconfirmed) = (text, plan.lines, [])
 }
 
 pub fn Storage.save_list(self, text: Str) {

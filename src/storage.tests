@@ -48,3 +48,28 @@ test "a crash or a power cut leaves the old plan or the new one" {
   Disk.restart(Sim.below(9))
   expect saved() == before or saved() == "margin 3\n"
 }
+
+fn try_to_save(edit files: Storage) {
+  files.save_plan(Plan.from_text("# No margin.")) catch _ {}
+}
+
+// The next plan undoes the change, or makes another.
+fn expect_next_save_to_work(edit files: Storage) {
+  next = each(before, "margin 3\n")
+  files.save_plan(Plan.from_text(next))
+  expect saved() == next and not files.is_behind(Plan.from_text(next))
+}
+
+test "however a save fails, the next puts the plan in its file" {
+  var files = opened()
+  simulate(() => try_to_save(edit files))
+  expect_next_save_to_work(edit files)
+}
+
+test "a save that failed after it replaced the file isn't taken for another program's" {
+  var files = opened()
+  faults = "lost_request(Disk.sync_yielding, 2), errors(Disk.sync, 1, failed(full))"
+  simulate(replay: faults, () => try_to_save(edit files))
+  expect saved() == "# No margin.\n"
+  expect_next_save_to_work(edit files)
+}
