@@ -17,6 +17,9 @@ pub type Attempt {
   // These outlast an undo or a fresh start.
   pub spots: List<TightSpot> = [],
 }
+  // Each door is either open or shut, and an errand only counts as done while they're all shut.
+  claim (@state.doors.open ^ @state.doors.shut) == u32.max_value()
+  claim if @is_done { @state.doors == door.all_shut }
 
 pub fn Attempt.new(take errand: Errand) -> Attempt {
   state = errand.first_state()

@@ -36,6 +36,14 @@ pub fn Editor.proposal(self, lines: [Text]) -> (List<Text>, Size)? {
 
 // After a new line it goes on to another, until one is left blank.
 pub fn Editor.accept(edit self, lines: [Text]) -> List<Text>? {
+  // The line goes in as it was typed, no other changes, and `undo` can take it back.
+  claim if result is some(changed) {
+    old @typing is some(typing)
+      and changed
+        == lines[..@selected] + [typing.text] + lines[@selected + Int(not typing.is_new)..]
+      and @earlier == old @earlier + [lines]
+  }
+
   (changed, at) = try @proposal(lines)
   typing = try @typing.take()
   if typing.is_new and typing.text.is_blank() { return none }
@@ -48,6 +56,10 @@ pub fn Editor.accept(edit self, lines: [Text]) -> List<Text>? {
 }
 
 pub fn Editor.delete_line(edit self, lines: [Text]) -> List<Text>? {
+  claim if result is some(changed) {
+    changed == lines.without(old @selected) and @earlier == old @earlier + [lines]
+  }
+
   if @selected >= lines.size { return none }
   @earlier.push(copy lines)
   var changed = copy lines
@@ -57,6 +69,12 @@ pub fn Editor.delete_line(edit self, lines: [Text]) -> List<Text>? {
 }
 
 pub fn Editor.undo(edit self) -> List<Text>? {
+  claim if result is some(restored) {
+    old @earlier == @earlier + [restored]
+  } else {
+    (old @earlier).is_empty()
+  }
+
   restored = try @earlier.pop()
   @select_within(restored)
   restored

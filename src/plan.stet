@@ -282,6 +282,14 @@ fn Draft.shelf_position(self, support: Support, at: Point, height: Int) -> Point
 
 // The plan with one piece of furniture somewhere else, which may be in a wall.
 pub fn Plan.with_placement(self, piece_index: Size, placement: Placement) -> Plan {
+  require piece_index < @pieces.size and @pieces[piece_index].0 < @lines.size
+
+  // Only the piece's own line changes, and `line_with` says how little.
+  claim {
+    (index, piece) = @pieces[piece_index]
+    result.lines == @lines.with_item_at(index, piece.line_with(@lines[index], placement))
+  }
+
   (index, piece) = @pieces[piece_index]
   var lines = @lines
   lines[index] = piece.line_with(@lines[index], placement)

@@ -204,6 +204,8 @@ fn read_shift(edit reader: Words) -> Shift {
 // The piece's line with another placement. Its measurements and its comment stay as they were
 // typed.
 pub fn Piece.line_with(self, line: Str, placement: Placement) -> Text {
+  claim result.starts_with(line[..@measured_end]) and result.ends_with(line[@placed_end..])
+
   var words = ""
   if placement.turns != 0 { words.add(" turned {placement.turns * 90}") }
   if (placement.east, placement.south) != (0, 0) {

@@ -204,3 +204,12 @@ test "the largest and the smallest measurements can be drawn, driven and checked
 
   expect screen.text().contains("Reach the t")
 }
+
+test "a paste of several lines reads back from the file as the same plan" {
+  var screen = Screen(jammed_pantry)
+  _ = screen.press(
+    "pa\x1b[200~# A note{each("\n", "\r", "\r\n")}furniture rug in den at 20 40 size 5 5\x1b[201~\r"
+  )
+  plan = screen.app.survey.plan
+  expect plan.text().contains("furniture rug") and Plan.from_text(plan.text()).lines == plan.lines
+}
