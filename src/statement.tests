@@ -70,3 +70,53 @@ test "a new placement leaves the rest of the line as typed" (first: Placement, s
 
   expect line == typed
 }
+
+type Tenths = Int where 10 <= it <= 15_000
+
+// A measurement in tenths of a millimetre, as it's typed and as a length.
+fn typed(tenths: Tenths) -> (Text, Int) {
+  ("{tenths / 100}.{(tenths % 100).zero_pad(2)}", tenths * mm / 10)
+}
+
+test "each measurement of a line goes to its own place" (sizes: [Tenths; 5], side: Side) {
+  [(a, first), (b, second), (c, third), (d, fourth), (e, fifth)] =
+    sizes.map(typed) else panic("there are five")
+  (at, size) = (point(first, -second), point(third, fourth))
+  expect parse("margin {a}") is :margin(margin) and first <= margin < first + mm
+  expect parse("room r at {a} -{b} size {c} {d}") == :room("r", at, size)
+  expect parse("furniture f in r at {a} -{b} size {c} {d} height {e}") is :furniture(piece)
+    and (piece.name, piece.room, piece.at, piece.size, piece.height)
+      == ("f", "r", at, size, some(fifth))
+  expect parse("shelf s in r at {a} -{b} height {c}") == :shelf("s", :room("r"), at, third)
+  expect parse("spot s in r at {a} -{b} facing {side.name}") == :spot("s", "r", at, side)
+
+  opening = Doorway { name: "o", room: "r", side, offset: first, width: second, hanging: none }
+  expect parse("opening o in r {side.name} at {a} width {b}") == :doorway(opening)
+
+  hinge = Side.all[(Int(side) + each(1, 3)) % 4]
+  (way, swings_in) = each(("in", true), ("out", false))
+  hanging = Hanging { hinge, swings_in, handle_height: third }
+  expect parse(
+    "door o in r {side.name} at {a} width {b} hinge {hinge.name} swings {way} handle {c}"
+  ) == :doorway(Doorway { ..opening, hanging })
+}
+
+test "the chair is never smaller than typed, nor the reach larger" (
+  one: Tenths,
+  two: Tenths,
+  three: Tenths,
+) {
+  ((a, first), (b, less), (c, more)) = (typed(one), typed(min(two, three)), typed(max(two, three)))
+  :chair(outline) = parse("chair width {a} length {c} axle {b}") else panic("it's a chair")
+  :reach(reach) = parse("reach {a} low {b} high {c}") else panic("it's a reach")
+  for caution in [
+    outline.aside - first / 2,
+    outline.behind - less,
+    outline.ahead - (more - less),
+    first - reach.radius,
+    reach.lowest - less,
+    more - reach.highest,
+  ] {
+    expect 0 <= caution < mm
+  }
+}

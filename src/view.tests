@@ -1,5 +1,7 @@
 // A Session runs the view with no terminal.
 import ./plan { Plan }
+import ./statement { Placement }
+import ./survey { Survey }
 import ./samples { jammed_pantry, two_rooms, wide_door }
 
 const up = "\x1b[A"
@@ -212,4 +214,72 @@ test "a paste of several lines reads back from the file as the same plan" {
   )
   plan = screen.app.survey.plan
   expect plan.text().contains("furniture rug") and Plan.from_text(plan.text()).lines == plan.lines
+}
+
+type Nudge = east | south | west | north | turn | next_piece
+type Deed = move_furniture(List<Nudge>) | next_errand | wait
+type Deeds = List<Deed> where it.size <= 8
+
+table keys_for(nudge: Nudge) -> Str {
+  :east       => "\x1b[C\x1b[C\x1b[C\x1b[C"
+  :south      => "\x1b[B\x1b[B\x1b[B\x1b[B"
+  :west       => "\x1b[D"
+  :north      => "\x1b[A"
+  :turn       => "t"
+  :next_piece => "\t"
+}
+
+fn checked(take plan: Plan) -> Survey {
+  var survey = Survey.new(plan)
+  while not survey.is_complete() { survey.advance(1000, 0) }
+  survey
+}
+
+test "after any shifts, the list is that of the saved plan, which keeps all that was typed" (
+  deeds: Deeds,
+) {
+  typed = "{jammed_pantry}\nfurniture  box in pantry at 20 80.05 size 8in 10\t# Gran's, turned 90\n"
+  var screen = Screen(typed)
+  for deed in deeds {
+    match deed {
+      :move_furniture(nudges) => {
+        _ = screen.press("f" + nudges.map(nudge => keys_for(nudge)).join("") + "\r")
+        _ = screen.press(escape)
+      }
+      :next_errand => _ = screen.press("\t")
+      :wait => {
+        screen.session.advance(1ms)
+        _ = screen.text()
+      }
+    }
+  }
+
+  _ = screen.settle()
+  var saved = Plan.from_text(screen.app.survey.plan.text())
+  expect report.text(screen.app.survey) is some(list) and report.text(checked(saved)) == list
+
+  for piece in 0..2 { saved = saved.with_placement(piece, Placement {}) }
+  expect saved.text() == typed
+}
+
+test "no screen words a result as an approval" {
+  plan = each(
+    jammed_pantry[..],
+    two_rooms(wide_door),
+    two_rooms("opening arch in den east at 33 width 34"),
+    two_rooms("furniture rug in den at 20 40 size 5 5"),
+  )
+  var screen = Screen(plan, (240, 50))
+  var shown = screen.settle() + screen.press("w") + screen.settle()
+  for keys in ["\r", "s", "l", escape, "?", escape, "f", escape, "p"] {
+    shown.add(screen.press(keys))
+  }
+
+  expect shown.count(report.caution) == 2
+  words = shown.replace(report.caution, "").lower_ascii()
+  for approval in [
+    "compl", "code", "standard", "regulation", "accessible", "approv", "certif", "pass", "meets",
+  ] {
+    expect not words.contains(approval)
+  }
 }
