@@ -82,6 +82,20 @@ pub fn State.after(self, move: Move) -> State {
   }
 }
 
+// A motion moves only the chair, and a swing only its own door, from one end to the other.
+pub proof fn moves_one_thing(state: State, move: Move, id: DoorId) {
+  // This leaves out a roll off the grid's edge, which is over a kilometre beyond any plan.
+  require state.after(move) returns _
+
+  spec next = state.after(move)
+  spec is_swung = move == :swing(id)
+  claim next.pose == if move is :go(motion) { state.pose.after(motion) } else { state.pose }
+  claim next.doors.is_open(id) == (state.doors.is_open(id) != is_swung)
+  claim next.doors.is_shut(id) == (state.doors.is_shut(id) != is_swung)
+
+  if move is :swing(swung) { door.swings_alone(state.doors, swung, id) }
+}
+
 // Whether every point that the chair is ever over during a motion is at least `gap` from every
 // point of every obstacle that's there.
 pub spec fn Course.leaves_room(self, state: State, motion: Motion, gap: Int) -> Bool {
@@ -143,7 +157,7 @@ pub spec fn Course.fits(self, state: State) -> Bool {
   }
 }
 
-// Whether there's plainly room for a motion, with `gap` to spare.
+// Whether there's room for a motion: a lane that leaves `gap` parts the chair from each obstacle.
 pub spec fn Course.has_room(self, state: State, motion: Motion, gap: Int) -> Bool {
   every obstacle in @home.obstacles {
     if obstacle.is_present(state.doors) {
@@ -209,6 +223,7 @@ pub fn Course.judge(self, state: State, move: Move) -> Outcome {
     }
   }
 
+  // The same goes for a door that's in reach.
   claim if move is :swing(id) and @can_work(state, @seat(state.pose), id) {
     (if @has_room_to_swing(state, id, 1) { result.is_allowed() })
       and (if @has_room_to_swing(state, id, max(@margin, 1)) { result is :clear })
@@ -478,7 +493,12 @@ pub fn Goal.name(self) -> Str {
 
 pub data Errand { name: Text, start: Spot, goal: Goal }
 
-pub fn Errand.first_state(self) -> State { State { pose: @start.pose, doors: door.all_shut } }
+pub fn Errand.first_state(self) -> State {
+  claim result.pose == @start.pose
+  claim every id: DoorId { result.doors.is_shut(id) and not result.doors.is_open(id) }
+
+  State { pose: @start.pose, doors: door.all_shut }
+}
 
 pub fn Course.miss_of_shelf(self, state: State, shelf: Shelf) -> Miss? {
   claim (result is none) == @can_reach(state, @seat(state.pose), shelf.at, shelf.height, none)

@@ -90,6 +90,11 @@ fn Obstacle.new(kind: Kind, rect: Rect) -> Obstacle {
 }
 
 pub fn Obstacle.is_present(self, doors: Doors) -> Bool {
+  // The claims about clearance and about room both rest on this.
+  claim if @kind is :wall | :furniture(_) { result }
+  claim if @kind is :shut_door(id) { result == doors.is_shut(id) }
+  claim if @kind is :open_door(id) { result == doors.is_open(id) }
+
   match @kind {
     :wall | :furniture(_) => true
     :shut_door(id) => doors.is_shut(id)
@@ -99,6 +104,10 @@ pub fn Obstacle.is_present(self, doors: Doors) -> Bool {
 
 // The door that it's a leaf of.
 pub fn Obstacle.door(self) -> DoorId? {
+  claim every id: DoorId {
+    (result == some(id)) == (@kind == :shut_door(id) or @kind == :open_door(id))
+  }
+
   match @kind {
     :wall | :furniture(_) => none
     :shut_door(id) | :open_door(id) => id

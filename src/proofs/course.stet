@@ -107,6 +107,22 @@ pub proof fn same_effect(state: State, hung: u32, move: Move) {
   if move is :swing(id) { swing_is_seen_if_hung(state.doors, hung, id) }
 }
 
+proof fn swings_no_worse(course: Course, state: State, hung: u32, id: DoorId) {
+  require course.judge_swing(state, id) returns _,
+    course.judge_swing(state.only(hung), id) returns _
+  require (hung & door.bit_of(id)) != 0
+
+  claim if course.judge_swing(state, id).is_allowed() {
+    course.judge_swing(state.only(hung), id).is_allowed()
+  }
+
+  if course.judge_swing(state, id).is_allowed() {
+    swing_is_seen_if_hung(state.doors, hung, id)
+    grips_no_worse(course, state, hung, id)
+    jams_no_worse(course, state.doors, hung, id)
+  }
+}
+
 pub proof fn moves_no_worse(course: Course, state: State, hung: u32, move: Move) {
   require course.judge(state, move) returns _, course.judge(state.only(hung), move) returns _
   require if move is :swing(id) { (hung & door.bit_of(id)) != 0 }
@@ -118,11 +134,7 @@ pub proof fn moves_no_worse(course: Course, state: State, hung: u32, move: Move)
   match move {
     :go(motion) =>
       sweeps_no_worse(course, state, hung, course.chair.sweep(state.pose.heading, motion))
-    :swing(id) => if course.judge(state, move).is_allowed() {
-      swing_is_seen_if_hung(state.doors, hung, id)
-      grips_no_worse(course, state, hung, id)
-      jams_no_worse(course, state.doors, hung, id)
-    }
+    :swing(id) => swings_no_worse(course, state, hung, id)
   }
 }
 
@@ -165,7 +177,7 @@ proof fn fits_after_swing(course: Course, state: State, id: DoorId, next: State)
         and next.doors.is_shut(other) == state.doors.is_shut(other)
     }
   } by {
-    door.swings_no_other(state.doors, id, other)
+    door.swings_alone(state.doors, id, other)
   }
 
   prove every obstacle in course.home.obstacles {

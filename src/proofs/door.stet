@@ -73,11 +73,9 @@ pub proof fn swings_over_both_ends(door: Door, at: Place) {
   }
 }
 
-pub proof fn swings_no_other(doors: Doors, id: DoorId, other: DoorId) {
-  claim if other != id {
-    doors.swung(id).is_open(other) == doors.is_open(other)
-      and doors.swung(id).is_shut(other) == doors.is_shut(other)
-  } by bits
+pub proof fn swings_alone(doors: Doors, id: DoorId, other: DoorId) {
+  claim doors.swung(id).is_open(other) == (doors.is_open(other) != (other == id))
+    and doors.swung(id).is_shut(other) == (doors.is_shut(other) != (other == id)) by bits
 }
 
 proof fn overlap_crowds(door: Door, rect: Rect) {

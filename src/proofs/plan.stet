@@ -42,6 +42,7 @@ spec fn says(line: Str, said: Statement) -> Bool {
   if statement.parse(line) returns read { read == said } else { false }
 }
 
+// Whether the line can be read, and the contents have what it says.
 spec fn is_heeded(line: Str, contents: Contents) -> Bool {
   any said: Statement { says(line, said) and contents.has(said) }
 }
@@ -98,6 +99,7 @@ spec fn Contents.has(self, said: Statement) -> Bool {
   }
 }
 
+// Whether each room, doorway, door, piece, shelf and spot comes from one of the statements.
 spec fn Contents.is_within(self, statements: [(Size, Statement)]) -> Bool {
   opaque
   (every room in @rooms {
