@@ -128,9 +128,14 @@ fn Search.follow_best_lead(edit self) -> Progress {
   spec earlier = @leads.items()
   lead = @leads.pop(is_better) else return :exhausted
   prove every other in earlier { other == lead or @leads.items().has(other) }
-  if @visited.has(lead.state) { return :searching }
+  if @visited.has(lead.state) {
+    proof all_stay_followed(@course, @visited, earlier, @leads.items())
+    return :searching
+  }
+
   if @course.is_done(lead.state, @goal) {
     @leads.push(lead, is_better)
+    proof all_stay_followed(@course, @visited, earlier, @leads.items())
     return :found(route_to(@visited, lead))
   }
 
@@ -159,6 +164,8 @@ fn Search.follow_best_lead(edit self) -> Progress {
 
   prove every state, _ in old @visited {
     is_followed_below(@course, @visited, @leads.items(), state, 4 + @course.home.doors.size)
+  } by {
+    stays_followed(@course, old @visited, earlier, @visited, @leads.items(), state)
   }
 
   :searching

@@ -39,6 +39,40 @@ spec fn is_followed_below(
   }
 }
 
+// A state's moves stay followed as long as no state is forgotten.
+proof fn stays_followed(
+  course: Course,
+  visited: Map<State, Move?>,
+  leads: [Lead],
+  later_visited: Map<State, Move?>,
+  later_leads: [Lead],
+  state: State,
+) {
+  require is_followed_below(course, visited, leads, state, 4 + course.home.doors.size)
+  require every other: State {
+    if is_known(visited, leads, other) { is_known(later_visited, later_leads, other) }
+  }
+
+  claim is_followed_below(course, later_visited, later_leads, state, 4 + course.home.doors.size)
+}
+
+proof fn all_stay_followed(
+  course: Course,
+  visited: Map<State, Move?>,
+  leads: [Lead],
+  later: [Lead],
+) {
+  require every state, _ in visited {
+    is_followed_below(course, visited, leads, state, 4 + course.home.doors.size)
+  }
+
+  require every lead in leads { is_known(visited, later, lead.state) }
+
+  claim every state, _ in visited {
+    is_followed_below(course, visited, later, state, 4 + course.home.doors.size)
+  }
+}
+
 proof fn step_stays_inside(search: Search, state: State, hung: u32, move: Move) {
   require search.is_exhausted(), search.visited.has(state.only(hung))
 
