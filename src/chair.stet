@@ -337,7 +337,6 @@ fn Outline.standing(self, heading: Heading) -> Hull {
     if @stands_behind(heading, fence) { result.is_behind(fence) }
   }
 
-  proof pivots_are_turns(heading)
   quarters = @pivoting(heading, heading)
   quarters[0].joined(quarters[1]).joined(quarters[2]).joined(quarters[3])
 }

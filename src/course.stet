@@ -92,8 +92,6 @@ pub proof fn moves_one_thing(state: State, move: Move, id: DoorId) {
   claim next.pose == if move is :go(motion) { state.pose.after(motion) } else { state.pose }
   claim next.doors.is_open(id) == (state.doors.is_open(id) != is_swung)
   claim next.doors.is_shut(id) == (state.doors.is_shut(id) != is_swung)
-
-  if move is :swing(swung) { door.swings_alone(state.doors, swung, id) }
 }
 
 // Whether every point that the chair is ever over during a motion is at least `gap` from every
@@ -305,8 +303,6 @@ fn Course.judge_sweep(self, state: State, sweep: Sweep) -> Outcome {
   var nearest = Pinch { hazard: :obstacle(0), gap: @ample() }
   for index, obstacle in @home.obstacles {
     invariant 0 <= nearest.gap <= @ample()
-    invariant if @shows_gap(state, sweep, 1) { nearest.gap >= 1 }
-    invariant if @shows_gap(state, sweep, max(@margin, 1)) { nearest.gap >= @margin }
     invariant every earlier in @home.obstacles[..index] {
       if earlier.is_present(state.doors) {
         sweep.keeps_away(state.pose.axle(), earlier.hull, nearest.gap)

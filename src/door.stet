@@ -222,8 +222,6 @@ pub fn Door.hits(self, rect: Rect) -> Bool {
         and nearest.x * nearest.x + nearest.y * nearest.y < @width * @width
     }
   } by {
-    prove along.0 < @measure(at).x < along.1 and into.0 < @measure(at).y < into.1
-    prove not @is_shut_over(at)
     is_shut_or_in_its_quarter(self, at)
     nearer_is_within(nearest, @measure(at), @width)
   }

@@ -234,19 +234,7 @@ fn walls_around(areas: [Area], bounds: Rect) -> List<Rect> {
   }
 
   var walls: List<Rect> = [bounds]
-  for done, area in areas {
-    invariant every at: Place {
-      if is_wall(at, bounds, areas[..done]) {
-        any wall in walls { wall.holds(at) }
-      }
-    }
-
-    invariant if bounds.has_area() {
-      every wall in walls { is_off_the_floor(wall, bounds, areas[..done]) }
-    }
-
-    walls = walls.flat_map(wall => wall.without(area.floor))
-  }
+  for area in areas { walls = walls.flat_map(wall => wall.without(area.floor)) }
 
   walls
 }

@@ -68,8 +68,6 @@ pub fn parse(word: Str) -> Int? {
   if not 0 <= size <= longest { return none }
   spec typed = written(word.starts_with("-"), unsigned[..end], unsigned[end..])
   prove word == typed.number() + typed.unit
-  prove size * 1000 == thousandths * size_of(typed.unit)
-  prove typed.equals(if typed.is_negative { -size } else { size })
   if word.starts_with("-") { -size } else { size }
 }
 

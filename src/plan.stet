@@ -152,8 +152,6 @@ fn Draft.of(statements: [(Size, Statement)], edit mistakes: Map<Size, Text>) -> 
       (old mistakes).is_empty() and every entry in staged[..done] { draft.contents().has(entry.1) }
     }
 
-    invariant draft.contents().is_within(statements)
-
     draft.add(index, said) catch e { mistakes[index] = e.message }
   }
 

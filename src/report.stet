@@ -68,12 +68,9 @@ pub fn text(survey: Survey) -> Text? {
     invariant every earlier in listed[..done] { is_listed(out, survey, earlier) }
 
     verdict = try survey.verdicts[index]
-    spec before = out
     heading = "\n{survey.plan.errands[index].name}: {label(verdict)}\n"
     out.add(heading)
     out.add(details(course, verdict, survey.attempts[index].spots))
-    prove appears_at(out, heading, before.size)
-    prove before.is_prefix_of(out)
   }
 
   out + footer(course, survey.plan.pieces)

@@ -127,8 +127,11 @@ fn Search.follow_best_lead(edit self) -> Progress {
 
   spec earlier = @leads.items()
   lead = @leads.pop(is_better) else return :exhausted
+
+  // Only this lead has left the heap.
   prove every other in earlier { other == lead or @leads.items().has(other) }
   if @visited.has(lead.state) {
+    // Its state is still known, so no move is left unfollowed.
     proof all_stay_followed(@course, @visited, earlier, @leads.items())
     return :searching
   }
@@ -162,6 +165,7 @@ fn Search.follow_best_lead(edit self) -> Progress {
     if is_known(old @visited, earlier, state) { is_known(@visited, @leads.items(), state) }
   }
 
+  // Without this step, the proof takes a long search.
   prove every state, _ in old @visited {
     is_followed_below(@course, @visited, @leads.items(), state, 4 + @course.home.doors.size)
   } by {

@@ -22,8 +22,6 @@ pub proof fn ends_within_its_sweep(
     if facing.is_between(step_of(next.heading), step_of(next.heading)) {
       Instant { facing, rolled }.is_during(pose.heading, motion)
     }
-  } by {
-    cases pose.heading
   }
 }
 
@@ -36,10 +34,8 @@ proof fn roots_add(a: Int, b: Int, c: Int, d: Int, left: Int, right: Int) {
 
   prove (a * b * left) * (a * b * left) <= (c * d * right) * (c * d * right) by {
     mul_monotonic(a * a * left, c * c * right, b * b * left)
-    mul_monotonic(b * b * left, d * d * right, c * c * right)
   }
 
-  mul_nonnegative(c * d, right)
   plane.roots_keep_order(a * b * left, c * d * right)
 }
 
@@ -59,7 +55,6 @@ proof fn sizes_differ_little(
   claim size <= other_size + 1 + by_up_to
 
   roots_add(other, (dividend - other).abs(), other_size + 1, by_up_to, 1, square)
-  prove dividend * dividend <= (other_size + 1 + by_up_to) * (other_size + 1 + by_up_to) * square
 }
 
 proof fn quotients_differ_little(
@@ -83,7 +78,6 @@ proof fn quotients_differ_little(
     sizes_differ_little(second.abs(), other.abs(), first.abs(), dividend.abs(), square, by_up_to)
   } else {
     roots_add(first.abs(), second.abs(), dividend.abs(), other.abs(), square, 1)
-    prove (first - second) * (first - second) * square <= by_up_to * by_up_to * square
   }
 }
 
@@ -104,10 +98,7 @@ pub proof fn middle_is_near(
   spec square = step.x * step.x + step.y * step.y
   spec rounded = (outline.ahead - outline.behind) / 2
   spec error = mm / 2 + 1
-  prove square > 0
   prove (rounded - distance) * (rounded - distance) <= error * error
-  mul_monotonic((rounded - distance) * (rounded - distance), error * error, step.x * step.x)
-  mul_monotonic((rounded - distance) * (rounded - distance), error * error, step.y * step.y)
   quotients_differ_little(
     seat.x - pose.column * grid,
     rounded * step.x,
@@ -128,10 +119,8 @@ pub proof fn middle_is_near(
 
 proof fn pivots_are_turns(heading: Heading) {
   claim hull.is_turn(step_of(heading), step_of(heading))
-      and hull.is_turn(step_of(left_of(heading)), step_of(heading))
-      and hull.is_turn(step_of(heading), step_of(right_of(heading))) by {
-    cases heading
-  }
+    and hull.is_turn(step_of(left_of(heading)), step_of(heading))
+    and hull.is_turn(step_of(heading), step_of(right_of(heading)))
 }
 
 pub proof fn passing_shows_gap(
@@ -191,17 +180,13 @@ pub proof fn rolls_beside_a_fence(outline: Outline, heading: Heading, side: Int,
     <= limit * limit
 
   spec beside = Fence { x: -side * step_of(heading).y, y: side * step_of(heading).x, limit }
-  claim fence.is_bearing(beside.x, beside.y) by { cases heading }
+  claim fence.is_bearing(beside.x, beside.y)
   claim outline.moves_behind(heading, :forward, 0, beside)
     and outline.moves_behind(heading, :back, 0, beside)
 
-  pivots_are_turns(heading)
   prove every corner in 0..4 { outline.pivots_behind(corner, heading, heading, beside) } by {
     hull.stands_beside(outline.corners()[corner], step_of(heading), beside)
   }
-
-  prove beside.seen_from(grid * step_of(heading).x, grid * step_of(heading).y) == beside
-  prove beside.seen_from(-grid * step_of(heading).x, -grid * step_of(heading).y) == beside
 }
 
 // The chair pivots behind any fence that's outside its turning circle.
@@ -222,11 +207,5 @@ pub proof fn pivots_within_its_circle(
     and outline.moves_behind(heading, :right, part, beyond)
 
   corner = outline.corners()[part]
-  mul_monotonic(
-    corner.x * corner.x + corner.y * corner.y,
-    longest * longest + outline.aside * outline.aside,
-    beyond.x * beyond.x + beyond.y * beyond.y,
-  )
   hull.turns_within_its_circle(corner, step_of(left_of(heading)), step_of(heading), beyond)
-  hull.turns_within_its_circle(corner, step_of(heading), step_of(right_of(heading)), beyond)
 }

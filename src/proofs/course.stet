@@ -176,8 +176,6 @@ proof fn fits_after_swing(course: Course, state: State, id: DoorId, next: State)
       next.doors.is_open(other) == state.doors.is_open(other)
         and next.doors.is_shut(other) == state.doors.is_shut(other)
     }
-  } by {
-    door.swings_alone(state.doors, id, other)
   }
 
   prove every obstacle in course.home.obstacles {

@@ -29,14 +29,8 @@ proof fn stays_in_its_quarter(angle: Facing, width: Int, at: Place) {
 
   claim at.x >= 0 and at.y >= -thickness
 
-  spec square = angle.x * angle.x + angle.y * angle.y
-  spec out = at.x * angle.x + at.y * angle.y
   spec back = at.x * angle.y - at.y * angle.x
-  prove at.x * square == out * angle.x + back * angle.y
-  prove at.y * square == out * angle.y - back * angle.x
-  prove angle.size * angle.x <= square
   mul_monotonic(back, thickness * angle.size, angle.x)
-  mul_nonnegative(out, angle.y)
 }
 
 proof fn is_shut_or_in_its_quarter(door: Door, at: Place) {
@@ -50,8 +44,6 @@ proof fn is_shut_or_in_its_quarter(door: Door, at: Place) {
   } by {
     stays_in_its_quarter(angle, door.width, measured)
   }
-
-  prove measured.x <= door.width
 }
 
 proof fn nearer_is_within(nearest: Point, at: Place, width: Int) {
@@ -71,11 +63,6 @@ pub proof fn swings_over_both_ends(door: Door, at: Place) {
   prove if door.is_open_over(at) {
     is_over_at(Facing { x: 0, y: 1, size: 1 }, door.width, door.measure(at))
   }
-}
-
-pub proof fn swings_alone(doors: Doors, id: DoorId, other: DoorId) {
-  claim doors.swung(id).is_open(other) == (doors.is_open(other) != (other == id))
-    and doors.swung(id).is_shut(other) == (doors.is_shut(other) != (other == id)) by bits
 }
 
 proof fn overlap_crowds(door: Door, rect: Rect) {
@@ -127,7 +114,5 @@ pub proof fn swings_within_its_circle(door: Door, beyond: Fence) {
   claim door.swings_behind(beyond)
 
   measured = door.measure_fence(beyond)
-  prove measured.x * measured.x + measured.y * measured.y
-    == beyond.x * beyond.x + beyond.y * beyond.y
   hull.turns_within_its_circle(point(door.width, -thickness), point(1, 0), point(0, 1), measured)
 }

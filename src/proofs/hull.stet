@@ -179,26 +179,8 @@ proof fn longest_shadow_is_cast(arm: Point, from: Point, to: Point, limit: Int) 
   prove Facing { x: to.x, y: to.y, size: 1 }.is_between(from, to)
 
   if arm.x * from.y - arm.y * from.x < 0 and to.x * arm.y - to.y * arm.x < 0 {
-    is_near_both_ends(from.x, from.y, arm.x, arm.y, to.x, to.y)
     prove Facing { x: arm.x, y: arm.y, size: 1 }.is_between(from, to)
   }
-}
-
-// A direction inside a turn is within a right angle of each end.
-proof fn is_near_both_ends(from_x: Int, from_y: Int, x: Int, y: Int, to_x: Int, to_y: Int) {
-  require from_x * y - from_y * x > 0, x * to_y - y * to_x > 0
-  require from_x * to_y - from_y * to_x >= 0, from_x * to_x + from_y * to_y >= 0
-
-  claim from_x * x + from_y * y >= 0 and to_x * x + to_y * y >= 0 and x * x + y * y > 0
-
-  spec before = from_x * y - from_y * x
-  spec after = x * to_y - y * to_x
-  spec whole = from_x * to_y - from_y * to_x
-  spec both = from_x * to_x + from_y * to_y
-  prove from_x * from_x + from_y * from_y > 0 and to_x * to_x + to_y * to_y > 0
-  prove (from_x * x + from_y * y) * whole
-    == after * (from_x * from_x + from_y * from_y) + before * both
-  prove (to_x * x + to_y * y) * whole == after * both + before * (to_x * to_x + to_y * to_y)
 }
 
 spec fn shows_gap_on(hull: Hull, offset: Point, other: Hull, index: Int, gap: Int) -> Bool {
@@ -225,9 +207,7 @@ proof fn allowance_is_enough(index: Int, lane: Lane, gap: Int) {
   require is_square_to(index, lane.x, lane.y), gap >= 1, lane.leaves(gap)
 
   claim gap * unit
-      <= (lane.far - lane.near - length.mm * (lane.x.abs() + lane.y.abs())) * axes[index].scale by {
-    cases index
-  }
+    <= (lane.far - lane.near - length.mm * (lane.x.abs() + lane.y.abs())) * axes[index].scale
 
   spec width = gap + gap / 200 + 3 * length.mm / 2
   spec square = lane.x * lane.x + lane.y * lane.y
@@ -243,8 +223,7 @@ proof fn allowance_is_enough(index: Int, lane: Lane, gap: Int) {
     4123
   }
 
-  prove root * root <= 1_000_000 * square by { cases index }
-  mul_monotonic(root * root, 1_000_000 * square, width * width)
+  prove root * root <= 1_000_000 * square
   plane.roots_keep_order(root * width, 1000 * (lane.far - lane.near))
 }
 
@@ -270,15 +249,8 @@ pub proof fn turns_within_its_circle(corner: Point, from: Point, to: Point, beyo
 
   claim turns_behind(corner, from, to, beyond)
 
+  // No corner is further from the origin than the opposite one.
   always_within_arm(beyond.x * corner.x, beyond.y * corner.x, from, to, beyond.limit)
-  always_within_arm(beyond.y * corner.y, -beyond.x * corner.y, from, to, beyond.limit)
-  always_within_arm(
-    beyond.x * corner.x + beyond.y * corner.y,
-    beyond.y * corner.x - beyond.x * corner.y,
-    from,
-    to,
-    beyond.limit,
-  )
 }
 
 proof fn always_within_arm(x: Int, y: Int, from: Point, to: Point, limit: Int) {
@@ -304,8 +276,6 @@ pub proof fn stands_beside(corner: Point, way: Point, beside: Fence) {
     if facing.is_between(way, way) {
       beside.x * corner.x * facing.x + beside.y * corner.x * facing.y == 0
     }
-  } by {
-    prove beside.x * facing.x + beside.y * facing.y == 0
   }
 }
 

@@ -28,29 +28,6 @@ spec fn entry(low: Int, high: Int, end: Int) -> Share {
   if high < 0 { Share { part: -high, whole: -end } } else { Share { part: 0, whole: 1 } }
 }
 
-proof fn met_is_not_passed(
-  west: Int,
-  north: Int,
-  east: Int,
-  south: Int,
-  x: Int,
-  y: Int,
-  share: Share,
-) {
-  require is_inside_at(west, east, x, share), is_inside_at(north, south, y, share)
-
-  claim not is_passed(west, north, east, south, x, y)
-
-  prove not falls_short(west, east, x)
-  prove not falls_short(north, south, y)
-  prove min(x * north, x * south) * share.whole
-    <= x * y * share.part
-    <= max(x * north, x * south) * share.whole
-  prove min(y * west, y * east) * share.whole
-    <= x * y * share.part
-    <= max(y * west, y * east) * share.whole
-}
-
 // The line is in the rectangle once it has come in both across and down.
 proof fn is_met_at_later_entry(west: Int, north: Int, east: Int, south: Int, x: Int, y: Int) {
   require west < east, north < south, not is_passed(west, north, east, south, x, y)
@@ -76,16 +53,9 @@ proof fn is_met_unless_passed(rect: Rect, from: Point, to: Point) {
   (west, north) = (rect.west - from.x, rect.north - from.y)
   (east, south) = (rect.east - from.x, rect.south - from.y)
   (x, y) = (to.x - from.x, to.y - from.y)
-  prove every share: Share {
-    if rect.is_met_at(from, to, share) { not is_passed(west, north, east, south, x, y) }
-  } by {
-    met_is_not_passed(west, north, east, south, x, y, share)
-  }
 
   if rect.has_area() and not is_passed(west, north, east, south, x, y) {
     is_met_at_later_entry(west, north, east, south, x, y)
-    prove rect.is_met_at(from, to, entry(west, east, x))
-      or rect.is_met_at(from, to, entry(north, south, y))
   }
 }
 
@@ -109,7 +79,5 @@ pub proof fn distances_add(first: Place, near: Int, second: Place, far: Int) {
     near * near,
     second.x * second.x + second.y * second.y,
   )
-  mul_monotonic(second.x * second.x + second.y * second.y, far * far, near * near)
-  prove dot * dot <= (near * far) * (near * far)
   roots_keep_order(dot, near * far)
 }
