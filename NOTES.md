@@ -6,6 +6,7 @@ The spec is a short brief, so these were decided here. The owner may want them o
 - **What makes an errand awkward?** It's awkward if it's unreachable, or if every way to do it passes closer to something than the plan's margin, which is 5 cm unless the plan says otherwise.
 - **What does "closable from the other side" ask?** Every door is shut when an errand starts, and has to be shut again before the errand counts as done.
 - **How is a door worked?** In one go, between shut and a right angle, while the chair stands still outside its swing. A person who nudges a door along while rolling may manage one that this program calls unreachable.
+- **How far does a door stick out?** No further from its hinge than the doorway is wide, since a real leaf is bevelled to clear its frame. So a door may be hung hard against a cupboard. A square-edged leaf would need about 1 mm more. The chair is kept clear of the square-edged one.
 - **What can a hand reach?** Anything within the reach's radius of the middle of the chair and between its heights, except the quarter of the circle behind the backrest. An open door can be taken anywhere from a quarter of its width outward, which on the side that it opens away from assumes a pull handle.
 - **How fine is the grid?** 5 cm, with 16 headings. A way that only exists between grid positions isn't found.
 
@@ -25,6 +26,7 @@ The spec is a short brief, so these were decided here. The owner may want them o
 - Rooms that touch or overlap have no wall between them. A doorway needs a room on both sides.
 - A door is 4 cm thick, which it takes from the doorway when it's open. Its handle is 100 cm high unless the plan says otherwise.
 - Passing within the margin of a door's swing, as it opens or shuts, is tight too.
+- The margin is only asked of moves, so an errand that needs no roll or pivot can be clear though the chair starts close to a wall.
 - Furniture blocks the chair whatever its height, so there's no rolling under a table.
 - A hand can't pass through a wall or a door, or over furniture that's higher than what it's reaching for. Furniture with no height is too tall to reach over.
 - A spot is moved to the nearest grid position. To stop at one, face its way within 10 cm of it in each direction.
