@@ -216,6 +216,14 @@ test "a paste of several lines reads back from the file as the same plan" {
   expect plan.text().contains("furniture rug") and Plan.from_text(plan.text()).lines == plan.lines
 }
 
+fn pasted(text: Str) -> Text { "\x1b[200~{text}\x1b[201~" }
+
+test "a pasted line isn't swallowed by the comment on the line before it" {
+  var screen = Screen(two_rooms(wide_door))
+  _ = screen.press("pa{pasted("# Gran's\rfurniture piano in pantry at 10 0 size 20 100")}\r")
+  expect screen.app.survey.plan.home.furniture.map(piece => piece.name) == ["piano"]
+}
+
 type Nudge = east | south | west | north | turn | next_piece
 type Deed = move_furniture(List<Nudge>) | next_errand | wait
 type Deeds = List<Deed> where it.size <= 8
