@@ -224,6 +224,37 @@ test "a pasted line isn't swallowed by the comment on the line before it" {
   expect screen.app.survey.plan.home.furniture.map(piece => piece.name) == ["piano"]
 }
 
+table Entry | line: Str {
+  comment   | "# Gran's"
+  blank     | ""
+  piece     | "furniture rug in den at 20 40 size 5 5"
+  remarked  | "margin\t3  # for knuckles"
+  mistaken  | "sofa café"
+}
+
+type Entries = List<Entry> where it.size <= 6
+
+test "what's pasted goes into the plan line for line, and one undo takes it out" (
+  entries: Entries,
+  is_new: Bool,
+  is_ended: Bool,
+) {
+  line_end = each("\n", "\r", "\r\n")
+  typed = entries.map(entry => Text(entry.line)) + ["# The end"]
+  var screen = Screen("{jammed_pantry}\n\n# Below")
+  before = screen.app.survey.plan.lines
+  _ = screen.press("p{up}{if is_new { "a" } else { "\r" }}")
+  _ = screen.press(pasted(typed.join(line_end) + if is_ended { line_end } else { "" }) + "\r")
+
+  // The selected line is the blank one.
+  kept = before[..before.size - 1 - Int(not is_new)]
+  saved = Plan.from_text(screen.app.survey.plan.text())
+  expect saved.lines == kept + typed + ["# Below"] and saved.lines == screen.app.survey.plan.lines
+
+  _ = screen.press(if is_new { "\ru" } else { "u" })
+  expect screen.app.survey.plan.lines == before
+}
+
 type Nudge = east | south | west | north | turn | next_piece
 type Deed = move_furniture(List<Nudge>) | next_errand | wait
 type Deeds = List<Deed> where it.size <= 8
