@@ -4,6 +4,14 @@ import ./plan { Plan }
 // A line that's being typed, which replaces the selected one or goes in after it.
 pub data Typing { text: Text, is_new: Bool }
 
+// A paste can make it several lines.
+pub fn Typing.lines(self) -> List<Text> {
+  claim result.size > 0
+
+  typed = @text.lines().map(line => Text(line))
+  if typed.is_empty() { [""] } else { typed }
+}
+
 pub type Editor { pub selected: Size, pub typing: Typing? = none, earlier: List<List<Text>> = [] }
 
 // Begins at the first mistake, or with a new line if the plan is empty.
@@ -20,28 +28,24 @@ pub fn Editor.change_line(edit self, lines: [Text]) {
   @typing = Typing { text, is_new: false }
 }
 
-// The lines as they would be if what's typed were accepted, and the position of the typed one.
+// The lines as they would be if what's typed were accepted, and the position of the last typed one.
 pub fn Editor.proposal(self, lines: [Text]) -> (List<Text>, Size)? {
   typing = try @typing
-  var changed = copy lines
-  if not typing.is_new {
-    changed[@selected] = typing.text
-    return (changed, @selected)
-  }
-
-  at = min(@selected + 1, lines.size)
-  changed.insert(at, typing.text)
-  (changed, at)
+  typed = typing.lines()
+  start = if typing.is_new { min(@selected + 1, lines.size) } else { @selected }
+  end = start + Int(not typing.is_new)
+  (lines[..start] + typed + lines[end..], start + typed.size - 1)
 }
 
 // After a new line it goes on to another, until one is left blank.
 pub fn Editor.accept(edit self, lines: [Text]) -> List<Text>? {
-  // The line goes in as it was typed, no other changes, and `undo` can take it back.
+  // The lines go in as they were typed, no other changes, and `undo` can take them back.
   claim if result is some(changed) {
-    old @typing is some(typing)
-      and changed
-        == lines[..@selected] + [typing.text] + lines[@selected + Int(not typing.is_new)..]
-      and @earlier == old @earlier + [lines]
+    old @typing is some(typing) and {
+      start = @selected + 1 - typing.lines().size
+      changed == lines[..start] + typing.lines() + lines[start + Int(not typing.is_new)..]
+        and @earlier == old @earlier + [lines]
+    }
   }
 
   (changed, at) = try @proposal(lines)

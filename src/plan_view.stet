@@ -5,6 +5,10 @@ const side_by_side_width = 130
 const lines_width = 80
 const lines_height = 6
 
+// This has to be above 1, or the field would join the lines of a paste, and a comment would swallow
+// those after it.
+const typing_rows = 4
+
 fn plan_screen(edit app: App) {
   edit editor = app.editor
   plan = app.survey.plan
@@ -87,8 +91,13 @@ fn browse(edit editor: Editor, plan: Plan, mistake: Text?) -> List<Text>? {
 // Returns the plan's new lines, if the line was accepted.
 fn type_line(edit editor: Editor, plan: Plan, mistake: Text?) -> List<Text>? {
   edit typing = editor.typing else return none
-  is_entered = ui.text_input("line", edit typing.text, placeholder: "Type a line of the plan")
-  form = typing.text.words().first().map(word => Form.from_name(word)) else none
+  is_entered = ui.text_input(
+    "line",
+    edit typing.text,
+    placeholder: "Type a line of the plan",
+    max_rows: typing_rows,
+  )
+  form = typing.lines().last()?.words().first().map(word => Form.from_name(word)) else none
   ui.column(height: :fixed(4), () => if form is some(known) {
     ui.label(known.pattern, style: strong)
     ui.text(known.hint())
