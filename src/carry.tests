@@ -1,4 +1,4 @@
-import ./samples { two_rooms }
+import ./samples { two_rooms, wide_door }
 
 const furnished = Plan.from_text(two_rooms("""
   furniture stool in den at 0 0 size 20 10
@@ -24,4 +24,25 @@ test "a piece can't be carried out of the home" {
   var carry = Carry.new(furnished, 0)
   for _ in 0..10 { carry.shift(0, -5) }
   expect carry.placement() == Placement { south: -15 }
+}
+
+test "a piece can't go back to where it was measured once another has been moved there" {
+  var carry = Carry.new(furnished, 0)
+  carry.shift(0, 80)
+  carry = Carry.new(carry.preview, 1)
+  carry.shift(-10, 0)
+  expect carry.obstruction() is none
+
+  carry = Carry.new(carry.preview, 0)
+  carry.return_to_measured()
+  expect carry.obstruction() == "the table"
+}
+
+test "a piece can't be put down through a shut door" {
+  plan = Plan.from_text(two_rooms("{wide_door}\nfurniture bench in den at 50 40 size 30 10"))
+  var carry = Carry.new(plan, 0)
+  carry.shift(16, 0)
+  expect carry.obstruction() is none
+  carry.shift(1, 0)
+  expect carry.obstruction() == "the shut pantry door"
 }
