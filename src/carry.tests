@@ -46,3 +46,33 @@ test "a piece can't be put down through a shut door" {
   carry.shift(1, 0)
   expect carry.obstruction() == "the shut pantry door"
 }
+
+type Steps = Int where -3 <= it <= 3
+type Handling = shift(east: Steps, south: Steps) | turn | return_to_measured
+
+test "however furniture is handled, two things only share floor as they were measured" (
+  handlings: List<(Bool, Handling)>,
+) {
+  measured = Plan.from_text(two_rooms("""
+    {wide_door}
+    furniture stool in den at 60 30 size 20 20
+    furniture table in den at 50 40 size 30 20
+    """))
+
+  var plan = measured
+  for (is_table, handling) in handlings {
+    var carry = Carry.new(plan, Int(is_table))
+    match handling {
+      :shift(east, south) => carry.shift(10 * east, 10 * south)
+      :turn => carry.turn()
+      :return_to_measured => carry.return_to_measured()
+    }
+
+    if carry.obstruction() is none { plan = carry.preview }
+    home = plan.home
+    expect plan.mistakes.is_empty()
+    expect not home.furniture.any(piece => piece.rect.overlaps(home.doors[0].shut_leaf()))
+    expect not home.furniture[0].rect.overlaps(home.furniture[1].rect)
+      or plan.lines == measured.lines
+  }
+}
