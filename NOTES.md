@@ -32,7 +32,7 @@ The spec is a short brief, so these were decided here. The owner may want them o
 - A spot is moved to the nearest grid position. To stop at one, face its way within 10 cm of it in each direction.
 - A line with a mistake is kept and marked, and nothing can be driven until it's mended.
 - Moved furniture keeps its measurements, and its line gains `turned` and `shifted`. It turns clockwise so that its north-west corner stays put, and takes its shelves along.
-- Furniture can't be put down in a wall, or on other furniture unless that's where it was measured.
+- Furniture can't be put down in a wall. Nor can it go through a shut door or on another piece, unless both are where they were measured. It can always be left where it was picked up.
 - Moving furniture restarts every errand, and keeps the tight spots that it didn't cure. Changing a line of the plan forgets them all, as quitting does.
 - Only the tightest spot is kept for each kind of move against each thing.
 - Errands that can't start or are undecided are on the list too. Saving the list replaces its file, and waits for the checks to end.

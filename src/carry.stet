@@ -3,13 +3,14 @@
 import ./plan { Plan }
 import ./statement { Placement, Shift }
 
-// `preview` is the plan with the piece where it's being held.
-pub type Carry { pub readonly piece: Size, pub readonly preview: Plan }
+// `preview` is the plan with the piece where it's being held, and `from` is where it was picked up.
+pub type Carry { pub readonly piece: Size, pub readonly preview: Plan, from: Placement }
 
 pub fn Carry.new(take plan: Plan, piece: Size) -> Carry {
   require piece < plan.pieces.size
 
-  Carry { piece, preview: plan }
+  from = plan.pieces[piece].1.placement
+  Carry { piece, preview: plan, from }
 }
 
 pub fn Carry.placement(self) -> Placement { @preview.pieces[@piece].1.placement }
@@ -38,15 +39,27 @@ pub fn Carry.turn(edit self) {
 
 pub fn Carry.return_to_measured(edit self) { @hold_at(Placement {}) }
 
-// What keeps the piece from being put down here. It may always overlap other furniture where it was
-// measured, as a stool under a table does.
+fn Carry.is_as_measured(self, piece: Size) -> Bool {
+  @preview.pieces[piece].1.placement == Placement {}
+}
+
+// What keeps the piece from being put down here. It can always be left where it was picked up. Two
+// things may also overlap if both are where they were measured, as a stool and its table do.
 pub fn Carry.obstruction(self) -> Text? {
+  if @placement() == @from { return none }
+
   home = @preview.home
   rect = home.furniture[@piece].rect
   if not home.has_floor_under(rect) { return "a wall" }
-  if @placement() == Placement {} { return none }
 
-  other =
-    try home.furniture.first_where(other => other.name != @name() and other.rect.overlaps(rect))
-  "the {other.name}"
+  other = try home.obstacles.first_where(other => {
+    other.rect.overlaps(rect) and match other.kind {
+      :furniture(index) =>
+        index != @piece and not (@is_as_measured(@piece) and @is_as_measured(index))
+      :shut_door(_) => not @is_as_measured(@piece)
+      :wall | :open_door(_) => false
+    }
+  })
+
+  home.name_of(other, rect.middle())
 }

@@ -47,6 +47,11 @@ test "a piece can't be put down through a shut door" {
   expect carry.obstruction() == "the shut pantry door"
 }
 
+test "a piece can be left where it was picked up, whatever the plan's lines put there" {
+  plan = furnished.with_placement(1, Placement { east: -10 })
+  expect Carry.new(plan, each(0, 1)).obstruction() is none
+}
+
 type Steps = Int where -3 <= it <= 3
 type Handling = shift(east: Steps, south: Steps) | turn | return_to_measured
 
