@@ -73,6 +73,15 @@ test "the list is never saved over the plan" {
   expect saved("home.plan") == jammed_pantry
 }
 
+test "a list that can't be saved is reported, though we've gone on to the plan" {
+  run_as_written()
+  Fs.free_bytes = 0
+  Stdin.after(1s, "sp")
+  Stdin.after(2s, "q")
+  expect main() == 1 and Log.lines.any(line => line.contains("the list wasn't saved"))
+  expect Stdout.out.contains("The list isn't saved")
+}
+
 // These keys shift the bin 5 cm east.
 const shift_bin = "f\x1b[C\r"
 const shifted = jammed_pantry.replace("size 5 5", "size 5 5 shifted 5 0") + "\n"
@@ -98,6 +107,15 @@ test "a plan that can't be saved is printed at the end" {
   Stdin.after(2s, "q")
   expect main() == 1 and saved("home.plan") == jammed_pantry
   expect Stdout.out.contains("The plan isn't saved") and Stdout.out.contains(shifted)
+}
+
+test "the list isn't dropped in silence when the plan can't be saved either" {
+  run_as_written()
+  Fs.free_bytes = 0
+  Stdin.after(1s, shift_bin)
+  Stdin.after(2s, "sq")
+  expect main() == 1 and Log.lines.any(line => line.contains("the plan wasn't saved"))
+  expect Log.lines.any(line => line.contains("the list wasn't saved"))
 }
 
 test "a file that isn't text is left alone" {
