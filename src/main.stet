@@ -47,6 +47,9 @@ fn autosave(edit files: Storage, edit app: App) {
 fn save_list(files: Storage, edit app: App) {
   claim before Storage.save_list(_, saved) { report.text(old app.survey) == some(saved) }
 
+  // **Never dropped.** A list that's been asked for stays wanted until it has been saved.
+  claim if old app.wants_list_saved and not app.wants_list_saved { Storage.save_list returned _ }
+
   if not app.wants_list_saved { return }
   text = report.text(app.survey) else return
   app.wants_list_saved = false
@@ -76,6 +79,11 @@ fn run_on_screen(edit files: Storage, edit app: App) -> ui.Ending {
 
 fn save_last_changes(edit files: Storage, app: App) {
   claim before Storage.save_list(_, saved) { report.text(app.survey) == some(saved) }
+
+  // A list that's still wanted is tried, whatever becomes of the plan. This fails unless it's
+  // saved.
+  claim if app.wants_list_saved and report.text(app.survey) is not none { Storage.save_list called }
+  claim if app.wants_list_saved and succeeds { Storage.save_list returned _ }
 
   files.save_plan(app.survey.plan) catch e {
     Console.print(app.survey.plan.lines.join("\n"))
