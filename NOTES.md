@@ -36,4 +36,5 @@ The spec is a short brief, so these were decided here. The owner may want them o
 - Moving furniture restarts every errand, and keeps the tight spots that it didn't cure. Changing a line of the plan forgets them all, as quitting does.
 - Only the tightest spot is kept for each kind of move against each thing.
 - Errands that can't start or are undecided are on the list too. Saving the list replaces its file, and waits for the checks to end.
+- A save of the plan or the list that fails is tried again, and every screen says so meanwhile. If it still fails on quitting, the program says so and exits with 1.
 - The plan is saved with LF line ends. If another program has changed its file, it isn't saved, and is printed on quitting.

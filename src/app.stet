@@ -29,8 +29,9 @@ pub type App {
   pub zoom: Zoom = :whole_home,
   pub remark: Remark = Remark {},
   pub wants_list_saved: Bool = false,
-  // Why the plan couldn't be saved, for as long as that lasts.
-  pub save_failure: Text? = none,
+  // Why the plan or the list couldn't be saved, for as long as that lasts.
+  pub plan_failure: Text? = none,
+  pub list_failure: Text? = none,
   // Which of the doors at hand is the one to work. It's the nearest again after each roll or pivot.
   door_choice: Size = 0,
 }

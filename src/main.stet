@@ -22,7 +22,7 @@ data Options {
 Options is cli.Cli { plan as "PLAN", list as "--list FILE" }
 
 // A list is only saved by these two, which claim that it's the one for the plan as it stands.
-claim never uses Storage.save_list except [save_list, save_last_changes]
+claim never uses Storage.save_list except [save_list, save_last_list]
 claim never uses files except [storage.open, Storage.save_plan, Storage.save_list]
 
 // How long the program has to finish after a signal such as SIGTERM.
@@ -35,11 +35,11 @@ type Failure { message: LogLine }
 // A save that fails is tried again, and the screen says so meanwhile.
 fn autosave(edit files: Storage, edit app: App) {
   is_waiting =
-    files.is_behind(app.survey.plan) or app.save_failure is not none or app.wants_list_saved
+    files.is_behind(app.survey.plan) or app.plan_failure is not none or app.wants_list_saved
   if not is_waiting or not ui.every("save", save_interval) { return }
 
-  app.save_failure = none
-  files.save_plan(app.survey.plan) catch e { app.save_failure = "{e}" }
+  app.plan_failure = none
+  files.save_plan(app.survey.plan) catch e { app.plan_failure = "{e}" }
   save_list(files, edit app)
 }
 
@@ -52,12 +52,12 @@ fn save_list(files: Storage, edit app: App) {
 
   if not app.wants_list_saved { return }
   text = report.text(app.survey) else return
-  app.wants_list_saved = false
   files.save_list(text) catch e {
-    app.remark = Remark { text: "The list wasn't saved: {e}", tone: :bad }
+    app.list_failure = "{e}"
     return
   }
 
+  (app.wants_list_saved, app.list_failure) = (false, none)
   app.remark = Remark { text: "The list is saved in {files.list_file.display()}.", tone: :good }
 }
 
@@ -77,23 +77,29 @@ fn run_on_screen(edit files: Storage, edit app: App) -> ui.Ending {
   ending
 }
 
-fn save_last_changes(edit files: Storage, app: App) {
+fn save_last_list(files: Storage, app: App) {
   claim before Storage.save_list(_, saved) { report.text(app.survey) == some(saved) }
-
-  // A list that's still wanted is tried, whatever becomes of the plan. This fails unless it's
-  // saved.
   claim if app.wants_list_saved and report.text(app.survey) is not none { Storage.save_list called }
   claim if app.wants_list_saved and succeeds { Storage.save_list returned _ }
-
-  files.save_plan(app.survey.plan) catch e {
-    Console.print(app.survey.plan.lines.join("\n"))
-    fail Failure { message: "the plan wasn't saved, so it's printed above: {e}" }
-  }
 
   if not app.wants_list_saved { return }
   text = report.text(app.survey)
     else fail Failure { message: "the list wasn't saved, as the checks hadn't ended" }
   files.save_list(text) catch e { fail Failure { message: "the list wasn't saved: {e}" } }
+}
+
+fn save_last_changes(edit files: Storage, app: App) {
+  // The list is tried whatever becomes of the plan, and this fails unless both are saved.
+  claim save_last_list called
+  claim if succeeds { Storage.save_plan returned _ and save_last_list returned _ }
+
+  files.save_plan(app.survey.plan) catch e {
+    Console.print(app.survey.plan.lines.join("\n"))
+    save_last_list(files, app) catch failure { Log.line("wheels: {failure.message}") }
+    fail Failure { message: "the plan wasn't saved, so it's printed above: {e}" }
+  }
+
+  save_last_list(files, app)
 }
 
 fn run(options: Options) -> ui.Ending {

@@ -2,6 +2,7 @@
 import sim
 import sockets { FakeSignals }
 import system { FakeDisk, FakeEnv, FakeLog, FakeStdin, FakeStdout }
+import tasks
 import unix { FakeTerminal }
 import ./samples { jammed_pantry }
 
@@ -69,7 +70,7 @@ test "the list is never saved over the plan" {
   Env.arguments = ["home.plan", "--list", "./home.plan"]
   Stdin.after(1s, "s")
   Stdin.after(2s, "q")
-  expect main() == 0 and Stdout.out.contains("the plan's own file")
+  expect main() == 1 and Stdout.out.contains("the plan's own file")
   expect saved("home.plan") == jammed_pantry
 }
 
@@ -80,6 +81,23 @@ test "a list that can't be saved is reported, though we've gone on to the plan" 
   Stdin.after(2s, "q")
   expect main() == 1 and Log.lines.any(line => line.contains("the list wasn't saved"))
   expect Stdout.out.contains("The list isn't saved")
+}
+
+test "a list that couldn't be saved is saved once it can be" {
+  run_as_written()
+  Env.arguments = ["home.plan", "--list", "lists/awkward.txt"]
+  Stdin.after(1s, "s")
+  Stdin.after(3s, "q")
+  _ = tasks.all(
+    () => expect main() == 0,
+    () => {
+      _ = tasks.sleep(2s)
+      io.make_folders("lists")
+    },
+  )
+
+  expect Stdout.out.contains("The list isn't saved") and Stdout.out.contains("The list is saved")
+  expect saved("lists/awkward.txt").contains("Fetch the cup: unreachable")
 }
 
 // These keys shift the bin 5 cm east.

@@ -46,8 +46,12 @@ pub fn show(edit app: App) {
     :help => help_screen(edit app)
   }
 
-  if app.save_failure is some(why) {
+  if app.plan_failure is some(why) {
     ui.text("The plan isn't saved: {why}", style: style_of(:bad))
+  }
+
+  if app.list_failure is some(why) {
+    ui.text("The list isn't saved: {why}", style: style_of(:bad))
   }
 
   if not app.survey.is_complete() and ui.every("check", 1ms) { app.check_errands() }
