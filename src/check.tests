@@ -56,6 +56,19 @@ test "a spot can be out of reach, or only its heading" {
   expect verdict_of(passage + "spot b in passage at 50 20 facing east") == :clear([])
 }
 
+test "an errand that takes no move is tight if the chair stands within the margin" {
+  text = small_chair + """
+    room den at 0 0 size 90 100
+    furniture bed in den at 0 66 size 90 34
+    spot bedside in den at 30 50 facing east
+    shelf lamp in den at 60 50 height 100
+    errand read from bedside to lamp
+    """
+  expect verdict_of(text) is :tight([], spots)
+    and spots.map(spot => spot.text) == ["Standing in the den: only 1 cm from the bed."]
+  expect verdict_of("{text}\nmargin 1") == :clear([])
+}
+
 test "an errand that can't start isn't called unreachable" {
   expect verdict_of(two_rooms("{wide_door}\nfurniture rug in den at 20 40 size 5 5"))
     == :no_start(`At the spot "desk", the chair would touch the rug.`)
