@@ -25,8 +25,10 @@ pub spec fn Verdict.is_true_of(self, course: Course, errand: Errand) -> Bool {
   opaque
   start = errand.first_state()
   match self {
-    // The route does the errand with every door hung, and each of its moves keeps the margin.
+    // The route does the errand with every door hung. The chair keeps the margin at the start, and
+    // in each move.
     :clear(route) => course.fits(start)
+      and course.stands_off(start, course.margin)
       and course.is_solved_by(start, route, errand.goal)
       and course.is_clear_along(start, route)
     :tight(route, _) => course.fits(start)

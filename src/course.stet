@@ -140,7 +140,10 @@ pub spec fn Course.swings_freely(self, doors: Doors, id: DoorId) -> Bool {
 }
 
 // Whether the chair touches nothing where it stands.
-pub spec fn Course.fits(self, state: State) -> Bool {
+pub spec fn Course.fits(self, state: State) -> Bool { @stands_off(state, 1) }
+
+// Whether the chair is at least `gap` from everything where it stands.
+pub spec fn Course.stands_off(self, state: State, gap: Int) -> Bool {
   opaque
   every obstacle in @home.obstacles {
     every own: Place {
@@ -148,7 +151,7 @@ pub spec fn Course.fits(self, state: State) -> Bool {
         if obstacle.is_present(state.doors)
             and @chair.outline.stands_over(state.pose.heading, own)
             and obstacle.rect.holds(theirs) {
-          is_apart(state.pose, own, theirs, 1)
+          is_apart(state.pose, own, theirs, gap)
         }
       }
     }
@@ -267,6 +270,8 @@ pub spec fn Course.has_room_to_stand(self, state: State) -> Bool {
 // Whether the chair fits where it stands.
 pub fn Course.judge_rest(self, state: State) -> Outcome {
   claim if result.is_allowed() { @fits(state) }
+  claim if result is :clear { @stands_off(state, @margin) }
+  claim if result is :tight(pinch) { @stands_off(state, pinch.gap) }
   claim result.is_allowed() or result is :touches(_)
   claim if @has_room_to_stand(state) { result.is_allowed() } by {
     room_to_stand_is_seen(self, state)
