@@ -26,7 +26,7 @@ The spec is a short brief, so these were decided here. The owner may want them o
 - Rooms that touch or overlap have no wall between them. A doorway needs a room on both sides.
 - A door is 4 cm thick, which it takes from the doorway when it's open. Its handle is 100 cm high unless the plan says otherwise.
 - Passing within the margin of a door's swing, as it opens or shuts, is tight too.
-- The margin is only asked of moves, so an errand that needs no roll or pivot can be clear though the chair starts close to a wall.
+- An errand that starts within the margin of something is tight, even if it takes no move.
 - Furniture blocks the chair whatever its height, so there's no rolling under a table.
 - A hand can't pass through a wall or a door, or over furniture that's higher than what it's reaching for. Furniture with no height is too tall to reach over.
 - A spot is moved to the nearest grid position. To stop at one, face its way within 10 cm of it in each direction.

@@ -33,7 +33,8 @@ pub spec fn Verdict.is_true_of(self, course: Course, errand: Errand) -> Bool {
       and course.is_clear_along(start, route)
     :tight(route, _) => course.fits(start)
       and course.is_solved_by(start, route, errand.goal)
-      and not course.is_clear_along(start, route)
+      and course.judge_rest(start) returns _
+      and not (course.judge_rest(start) is :clear and course.is_clear_along(start, route))
     // No sequence of moves, however long, does the errand.
     :unreachable(_) => every route: List<Move> {
       not course.is_solved_by(start, route, errand.goal)
@@ -130,8 +131,9 @@ fn Check.consider(edit self, route: [Move]) -> Verdict? {
   (course, doors) = (@search.course, @search.start.doors)
   hoped = rehearse(course, @errand, doors, route)
   if rehearse(course, @errand, door.all_shut, route) is some(cost) and some(cost) == hoped {
-    if cost.squeeze == 0 { return :clear(route) }
-    return :tight(route, tight_spots.along(course, @errand.goal, @errand.first_state(), route))
+    start = @errand.first_state()
+    if course.judge_rest(start) is :clear and cost.squeeze == 0 { return :clear(route) }
+    return :tight(route, tight_spots.along(course, @errand.goal, start, route))
   }
 
   if @spoilers.all(id => doors.is_shut(id)) {

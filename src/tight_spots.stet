@@ -3,8 +3,8 @@ import ./course { Course, Goal, Hazard, Miss, Move, Outcome, State }
 import ./length { show }
 import ./plane { Point }
 
-// `move` is none for a reach. `gap` is 0 if it didn't work. `topic` says what was tried and what
-// was in the way, and `at` is the place to mark on the map.
+// `move` is none for a reach, or for standing still. `gap` is 0 if it didn't work. `topic` says
+// what was tried and what was in the way, and `at` is the place to mark on the map.
 pub data TightSpot { state: State, move: Move?, topic: Text, text: Text, gap: Int, at: Point }
 
 // What went wrong with a move, or with reaching for the goal if there's no move.
@@ -16,7 +16,6 @@ pub fn observe(course: Course, goal: Goal, state: State, move: Move?) -> TightSp
       and spot.text.contains("only " + show(pinch.gap) + " from ")
   }
 
-  seat = course.seat(state.pose)
   (doing, outcome, target) = match (move, goal) {
     (some(:swing(id)), _) => (
       "{if state.doors.is_open(id) { "Shutting" } else { "Opening" }} the {course.home.doors[id].name}",
@@ -26,7 +25,7 @@ pub fn observe(course: Course, goal: Goal, state: State, move: Move?) -> TightSp
     (some(:go(motion)), _) => (
       if motion is :left | :right { "Pivoting" } else { "Rolling" },
       course.judge(state, :go(motion)),
-      seat,
+      course.seat(state.pose),
     )
     (none, :shelf(shelf)) => (
       "Reaching for the {shelf.name}",
@@ -36,6 +35,24 @@ pub fn observe(course: Course, goal: Goal, state: State, move: Move?) -> TightSp
     (none, :spot(_)) => return none
   }
 
+  spot_of(course, state, move, doing, outcome, target)
+}
+
+fn spot_of(
+  course: Course,
+  state: State,
+  move: Move?,
+  doing: Str,
+  outcome: Outcome,
+  target: Point,
+) -> TightSpot? {
+  claim if outcome is :tight(pinch) {
+    result is some(spot)
+      and spot.gap == pinch.gap
+      and spot.text.contains("only " + show(pinch.gap) + " from ")
+  }
+
+  seat = course.seat(state.pose)
   (trouble, gap, hazard): (Text, Int, Hazard?) = match outcome {
     :clear | :no_door => return none
     :tight(pinch) =>
@@ -82,11 +99,25 @@ pub fn record(edit spots: List<TightSpot>, take spot: TightSpot) {
   if spot.gap <= spots[index].gap { spots[index] = spot }
 }
 
+// The tight spots of a route. If its moves have none, the chair may still stand in one at its
+// start.
 pub fn along(course: Course, goal: Goal, start: State, route: [Move]) -> List<TightSpot> {
   var spots = List<TightSpot>(), state = start
   for move in route {
     if observe(course, goal, state, move) is some(spot) { record(edit spots, spot) }
     state = state.after(move)
+  }
+
+  if spots.is_empty()
+      and spot_of(
+        course,
+        start,
+        none,
+        "Standing",
+        course.judge_rest(start),
+        course.seat(start.pose),
+      ) is some(spot) {
+    spots.push(spot)
   }
 
   spots
