@@ -56,6 +56,17 @@ test "a spot can be out of reach, or only its heading" {
   expect verdict_of(passage + "spot b in passage at 50 20 facing east") == :clear([])
 }
 
+test "a spot isn't arrived at from the other side of a wall" {
+  text = small_chair.replace("axle 10", "axle 2") + """
+    room den at 0 0 size 90 100
+    room pantry at 95 0 size 110 100
+    spot larder in pantry at 50 50 facing east
+    spot desk in den at 90 50 facing east
+    errand go from larder to desk
+    """
+  expect why_not(text) == "The chair can't get into the den."
+}
+
 test "an errand that takes no move is tight if the chair stands within the margin" {
   text = small_chair + """
     room den at 0 0 size 90 100
