@@ -518,10 +518,21 @@ pub fn Course.is_at(self, state: State, goal: Goal) -> Bool {
   }
 }
 
+// Whether the chair stands over the middle of the axle of another pose.
+pub spec fn Course.is_over(self, pose: Pose, other: Pose) -> Bool {
+  @chair.outline.stands_over(pose.heading, Place {
+    x: (other.column - pose.column) * chair.grid,
+    y: (other.row - pose.row) * chair.grid,
+  })
+}
+
 // A door that the chair came through has to be shut again, and so from the other side.
 pub fn Course.is_done(self, state: State, goal: Goal) -> Bool {
   // **Reach.** A shelf is only reached if it's within the radius and the heights that were typed.
   claim if result and goal is :shelf(shelf) { @is_in_range(state.pose, shelf.at, shelf.height) }
+
+  // **Really there.** A spot is only arrived at if it's under the chair, so nothing stands between.
+  claim if result and goal is :spot(spot) { @is_over(state.pose, spot.pose) }
 
   // An errand is done just when no door is open, and the chair is at its spot or its shelf.
   claim result
