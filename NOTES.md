@@ -29,7 +29,7 @@ The spec is a short brief, so these were decided here. The owner may want them o
 - An errand that starts within the margin of something is tight, even if it takes no move.
 - Furniture blocks the chair whatever its height, so there's no rolling under a table.
 - A hand can't pass through a wall or a door, or over furniture that's higher than what it's reaching for. Furniture with no height is too tall to reach over.
-- A spot is moved to the nearest grid position. To stop at one, face its way within 10 cm of it in each direction.
+- A spot is moved to the nearest grid position. To stop at one, face its way with the axle within 10 cm of it in each direction, and the spot under the chair.
 - A line with a mistake is kept and marked, and nothing can be driven until it's mended.
 - Moved furniture keeps its measurements, and its line gains `turned` and `shifted`. It turns clockwise so that its north-west corner stays put, and takes its shelves along.
 - Furniture can't be put down in a wall. Nor can it go through a shut door or on another piece, unless both are where they were measured. It can always be left where it was picked up.

@@ -60,6 +60,11 @@ pub fn pose_near(at: Point, heading: Heading) -> Pose {
 
 pub fn Pose.axle(self) -> Point { point(Int(@column) * grid, Int(@row) * grid) }
 
+// Where another pose's axle is, measured from this one's.
+pub spec fn Pose.place_of(self, other: Pose) -> Place {
+  Place { x: (other.column - @column) * grid, y: (other.row - @row) * grid }
+}
+
 pub fn Pose.after(self, motion: Motion) -> Pose {
   // The chair ends up where the last instant of the motion's sweep has it.
   claim result.heading == match motion {
@@ -162,6 +167,23 @@ pub spec fn Outline.stands_over(self, heading: Heading, at: Place) -> Bool {
   any facing: Facing {
     facing.is_between(step_of(heading), step_of(heading)) and @has(facing, at.x, at.y)
   }
+}
+
+// The way that a heading faces. Its size is exact for the four that face a side, and short for the
+// others.
+pub spec fn facing_of(heading: Heading) -> Facing {
+  Facing { x: step_of(heading).x, y: step_of(heading).y, size: 1 }
+}
+
+// Whether a point, measured from the axle, is under the chair. This is exact if the chair faces a
+// side, as it does at a spot, and otherwise errs toward no.
+pub fn Outline.is_over(self, heading: Heading, at: Point) -> Bool {
+  claim result == @has(facing_of(heading), at.x, at.y)
+  claim if result { @stands_over(heading, Place { x: at.x, y: at.y }) }
+
+  step = step_of(heading)
+  prove facing_of(heading).is_between(step, step)
+  -@behind <= step.dot(at) <= @ahead and step.cross(at).abs() <= @aside
 }
 
 // An instant of a move: the way that the chair faces, and how far it has rolled, in parts of which

@@ -514,16 +514,9 @@ pub fn Course.is_at(self, state: State, goal: Goal) -> Bool {
       away = spot.pose.axle().minus(state.pose.axle())
       state.pose.heading == spot.pose.heading
         and max(away.x.abs(), away.y.abs()) <= arrival_tolerance
+        and @chair.outline.is_over(state.pose.heading, away)
     }
   }
-}
-
-// Whether the chair stands over the middle of the axle of another pose.
-pub spec fn Course.is_over(self, pose: Pose, other: Pose) -> Bool {
-  @chair.outline.stands_over(pose.heading, Place {
-    x: (other.column - pose.column) * chair.grid,
-    y: (other.row - pose.row) * chair.grid,
-  })
 }
 
 // A door that the chair came through has to be shut again, and so from the other side.
@@ -532,15 +525,20 @@ pub fn Course.is_done(self, state: State, goal: Goal) -> Bool {
   claim if result and goal is :shelf(shelf) { @is_in_range(state.pose, shelf.at, shelf.height) }
 
   // **Really there.** A spot is only arrived at if it's under the chair, so nothing stands between.
-  claim if result and goal is :spot(spot) { @is_over(state.pose, spot.pose) }
+  claim if result and goal is :spot(spot) {
+    @chair.outline.stands_over(state.pose.heading, state.pose.place_of(spot.pose))
+  }
 
   // An errand is done just when no door is open, and the chair is at its spot or its shelf.
   claim result
     == (state.doors.open == 0 and match goal {
       :shelf(shelf) => @can_reach(state, @seat(state.pose), shelf.at, shelf.height, none)
-      :spot(spot) => state.pose.heading == spot.pose.heading
-        and (Int(state.pose.column) - spot.pose.column).abs() * chair.grid <= arrival_tolerance
-        and (Int(state.pose.row) - spot.pose.row).abs() * chair.grid <= arrival_tolerance
+      :spot(spot) => {
+        away = state.pose.place_of(spot.pose)
+        state.pose.heading == spot.pose.heading
+          and max(away.x.abs(), away.y.abs()) <= arrival_tolerance
+          and @chair.outline.has(chair.facing_of(state.pose.heading), away.x, away.y)
+      }
     })
 
   state.doors.open == 0 and @is_at(state, goal)
