@@ -27,6 +27,14 @@ test "a doorway needs a wall, with one room behind it" {
   expect cut(0, :east, 10) fails DoorwayProblem.no_wall
 }
 
+test "a doorway leads into an L-shaped room, whichever of its two parts comes first" {
+  hall = rooms[0]
+  lounge = Area { name: "lounge", floor: rect(0, 110, 400, 200) }
+  wing = Area { name: "wing", floor: rect(0, 110, 150, 500) }
+  all: List<Area> = each([hall, lounge, wing], [hall, wing, lounge])
+  expect doorway(all, hall.floor, :south, 100 * cm, 80 * cm) == rect(100, 100, 80, 10)
+}
+
 fn with_arch() -> Home {
   Home.new(rooms, [Area { name: "arch", floor: cut(0, :south, 20) }], [], [])
 }
