@@ -38,6 +38,24 @@ pub spec fn is_gap_along(gap: Rect, room: Rect, side: Side, offset: Int, width: 
   }
 }
 
+// Whether both ends of a gap are within the length of a room's wall.
+spec fn is_gap_within(gap: Rect, room: Rect, side: Side) -> Bool {
+  match side {
+    :east | :west => room.north <= gap.north and gap.south <= room.south
+    :north | :south => room.west <= gap.west and gap.east <= room.east
+  }
+}
+
+// Whether a gap cuts through nothing but wall, with `room` before all of it and one room behind.
+spec fn is_way_through(gap: Rect, room: Rect, side: Side, rooms: [Area]) -> Bool {
+  gap.has_area()
+    and is_gap_within(gap, room, side)
+    and (every other in rooms { not gap.overlaps(other.floor) })
+    and any next in rooms {
+      is_gap_between(gap, room, side, next.floor) and is_gap_within(gap, next.floor, side)
+    }
+}
+
 // The gap in a room's wall that begins `offset` from the wall's north or west end, and goes through
 // to the next room.
 pub fn doorway(rooms: [Area], room: Rect, side: Side, offset: Int, width: Int) -> Rect {
@@ -46,6 +64,14 @@ pub fn doorway(rooms: [Area], room: Rect, side: Side, offset: Int, width: Int) -
   claim if succeeds {
     is_gap_along(result, room, side, offset, width)
       and any next in rooms { is_gap_between(result, room, side, next.floor) }
+  }
+
+  // A doorway is accepted just when it's a way through, whatever the order of the rooms.
+  claim if succeeds { is_way_through(result, room, side, rooms) }
+  claim every gap: Rect {
+    if is_gap_along(gap, room, side, offset, width) and is_way_through(gap, room, side, rooms) {
+      succeeds
+    }
   }
 
   (along, outward) = (side.along(), side.outward)
