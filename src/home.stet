@@ -83,12 +83,18 @@ pub fn doorway(rooms: [Area], room: Rect, side: Side, offset: Int, width: Int) -
     floor.extent(outward).1 > face and floor.extent(along).0 < end and floor.extent(along).1 > start
   })
 
-  next = behind.min_by(floor => floor.extent(outward).0) else fail DoorwayProblem.no_room_beyond
-  far_face = next.extent(outward).0
+  nearest = behind.min_by(floor => floor.extent(outward).0) else fail DoorwayProblem.no_room_beyond
+  far_face = nearest.extent(outward).0
   if far_face <= face { fail DoorwayProblem.no_wall }
-  if next.extent(along).0 > start or next.extent(along).1 < end {
-    fail DoorwayProblem.no_room_beyond
-  }
+
+  // Rooms may overlap, so several can be that near.
+  is_backed = behind.any(floor => {
+    floor.extent(outward).0 == far_face
+      and floor.extent(along).0 <= start
+      and end <= floor.extent(along).1
+  })
+
+  if not is_backed { fail DoorwayProblem.no_room_beyond }
 
   between(
     along.times(start).plus(outward.times(face)),
