@@ -45,6 +45,24 @@ test "each reason for an unreachable errand is told" {
     == "At the nearest that the chair gets to the cup, it's 15 cm too high."
 }
 
+test "the chair isn't said to get through the door of a cupboard that it only reaches into" {
+  cupboard = two_rooms(wide_door.replace("out", "in"), 15).replace("size 90 100", "size 90 140")
+  expect why_not(cupboard.replace("at 30 50", "at 30 110"))
+    == "The cup can only be got to with the pantry door open, and that has to be shut to finish."
+}
+
+test "a door that the chair gets through isn't said to leave no way, though it hides the shelf" {
+  expect why_not(two_rooms(wide_door, 60).replace("pantry at 60 50", "pantry at 20 15"))
+    == "The chair gets through, but the pantry door can't be shut behind it."
+}
+
+test "a shelf that's too high isn't blamed on its alcove" {
+  alcove = two_rooms("opening arch in den east at 40 width 20", 15).replace("reach 45", "reach 55")
+  expect verdict_of(alcove) is :clear(_)
+  expect why_not(alcove.replace("height 100", "height 135"))
+    == "However near the chair gets to the cup, it's 15 cm too high."
+}
+
 test "a spot can be out of reach, or only its heading" {
   passage = small_chair
     + "room passage at 0 0 size 200 40\nerrand go from a to b\n"
