@@ -1,4 +1,5 @@
 import ./chair { Motion }
+import ./length { cm }
 import ./samples { first_errand, small_chair, two_rooms, wide_door }
 
 fn verdict_of(text: Str, max_states: Size = most_states) -> Verdict {
@@ -143,11 +144,10 @@ test "doors that only fail together are blamed together" {
 }
 
 // This tries every move from every state, with all the doors hung from the start.
-fn has_a_way(driven: Course, errand: Errand, may_be_tight: Bool) -> Bool {
+fn states_reached(driven: Course, errand: Errand, may_be_tight: Bool) -> Set<State> {
   moves = Motion.all.map(motion => Move.go(motion)) + [Move.swing(0), Move.swing(1)]
   var seen = Set.of([errand.first_state()]), waiting: List<State> = [errand.first_state()]
   while waiting.pop() is some(state) {
-    if driven.is_done(state, errand.goal) { return true }
     for move in moves {
       outcome = driven.judge(state, move)
       if not (outcome is :clear or (may_be_tight and outcome is :tight(_))) { continue }
@@ -156,7 +156,11 @@ fn has_a_way(driven: Course, errand: Errand, may_be_tight: Bool) -> Bool {
     }
   }
 
-  false
+  seen
+}
+
+fn has_a_way(driven: Course, errand: Errand, may_be_tight: Bool) -> Bool {
+  states_reached(driven, errand, may_be_tight).any(state => driven.is_done(state, errand.goal))
 }
 
 type Slack = Int where 0 <= it <= 25
@@ -190,5 +194,38 @@ test "the verdict on a lobby between two doors is a plain search's" (
   expect (verdict is :unreachable(_)) == not has_a_way(driven, errand, may_be_tight: true)
   if verdict is :clear(route) | :tight(route, _) {
     expect rehearse(driven, errand, door.all_shut, route) is not none
+  }
+}
+
+test "the reason for not fetching a cup is true of where a plain search gets to" (
+  hanging: Hanging,
+  depth: Slack,
+  along: Slack,
+  is_too_high: Bool,
+) {
+  text = small_chair + """
+    room den at 0 0 size 90 110
+    room pantry at 95 -25 size {15 + 2 * depth} 100
+    door door in den east {hanging.words()}
+    spot desk in den at 20 80 facing east
+    shelf cup in pantry at 15 {4 * along} height {if is_too_high { 135 } else { 100 }}
+    errand fetch from desk to cup
+    """
+  (driven, errand) = first_errand(text)
+  why = why_not(text)
+  expect why.contains("too high") == is_too_high
+
+  reached = states_reached(driven, errand, may_be_tight: true)
+  beyond = reached.filter(state => {
+    driven.chair.outline.corners().all(corner => state.pose.locate(corner).x > 90 * cm)
+  })
+
+  if why.contains("gets through") { expect not beyond.is_empty() }
+  if why.contains("no way through") {
+    expect not beyond.any(state => driven.is_at(state.only(0), errand.goal))
+  }
+
+  if why.contains("with the door open") {
+    expect reached.any(state => driven.is_at(state, errand.goal))
   }
 }
