@@ -1,5 +1,4 @@
 import ./chair { Motion }
-import ./length { cm }
 import ./samples { first_errand, small_chair, two_rooms, wide_door }
 
 fn verdict_of(text: Str, max_states: Size = most_states) -> Verdict {
@@ -37,13 +36,15 @@ test "each reason for an unreachable errand is told" {
   expect why_not(two_rooms("opening arch in den east at 35 width 30"))
     == "The chair can't get into the pantry."
   expect why_not(two_rooms(wide_door.replace("25 width 50", "34 width 32")))
-    == "The pantry door opens, but then it leaves the chair no way through."
+    == "The pantry door opens, but then it leaves the chair no way through to the cup."
   expect why_not(two_rooms("{wide_door} handle 130"))
     == "The pantry door can't be opened from anywhere that the chair can get to."
   expect why_not(two_rooms("{wide_door}\nfurniture bin in pantry at 20 25 size 5 5"))
     == "The pantry door can't open: it hits the bin."
   expect why_not(two_rooms(wide_door).replace("height 100", "height 135"))
-    == "At the nearest that the chair gets to the cup, it's 15 cm too high."
+    == "However near the chair gets to the cup, it's 15 cm too high."
+  expect why_not(two_rooms("{wide_door}\nfurniture screen in pantry at 100 0 size 5 100"))
+    == "At the nearest that the chair gets to the cup, the screen is in the way."
 }
 
 test "the chair isn't said to get through the door of a cupboard that it only reaches into" {
@@ -124,7 +125,7 @@ test "a tight or hopeless door at the end of a row doesn't take every mix of ope
   expect verdict_of(row_of_rooms(8, 50), max_states: 30_000) is :clear(_)
   expect verdict_of(row_of_rooms(8, 37), max_states: 30_000) is :tight(_, _)
   expect verdict_of(row_of_rooms(8, 35), max_states: 30_000)
-    == :unreachable("The d7 opens, but then it leaves the chair no way through.")
+    == :unreachable("The d7 opens, but then it leaves the chair no way through to the cup.")
 }
 
 test "doors that only fail together are blamed together" {
@@ -216,8 +217,9 @@ test "the reason for not fetching a cup is true of where a plain search gets to"
   expect why.contains("too high") == is_too_high
 
   reached = states_reached(driven, errand, may_be_tight: true)
+  far_face = driven.home.doors[0].shut_leaf().east
   beyond = reached.filter(state => {
-    driven.chair.outline.corners().all(corner => state.pose.locate(corner).x > 90 * cm)
+    driven.chair.outline.corners().all(corner => state.pose.locate(corner).x > far_face)
   })
 
   if why.contains("gets through") { expect not beyond.is_empty() }

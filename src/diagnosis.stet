@@ -1,6 +1,6 @@
 // Says why an errand can't be done.
 import ./chair { Pose }
-import ./course { Course, Errand, State }
+import ./course { Course, Errand, Goal, State }
 import ./door { DoorId }
 import ./length { show }
 import ./plane { Rect }
@@ -43,17 +43,31 @@ fn blame_door(search: Search, id: DoorId) -> Text {
     return "The {name} can't open: it hits {hit}."
   }
 
-  if search.visited.any(
-    (state, _) => state.doors.is_open(id) and course.is_at(state, search.goal)
-  ) {
+  goal = search.goal
+  if search.visited.any((state, _) => would_be_done(course, state.after(:swing(id)), goal)) {
     "The chair gets through, but the {name} can't be shut behind it."
+  } else if search.visited.any((state, _) => course.is_at(state, goal)) {
+    "The {goal.name()} can only be got to with the {name} open, and that has to be shut to finish."
   } else {
-    "The {name} opens, but then it leaves the chair no way through."
+    "The {name} opens, but then it leaves the chair no way through to the {goal.name()}."
   }
+}
+
+fn would_be_done(course: Course, state: State, goal: Goal) -> Bool {
+  course.is_done(state, goal) and course.judge_rest(state).is_allowed()
 }
 
 fn blame_rooms(search: Search) -> Text {
   (course, target) = (search.course, search.goal.position())
+
+  // No change to the rooms would help with this.
+  if search.goal is :shelf(shelf)
+      and course.miss_of_shelf(search.start, shelf) is some(miss)
+      and miss is :too_high(_) | :too_low(_) {
+    trouble = describe_miss(course, miss, course.seat(search.start.pose))
+    return "However near the chair gets to the {shelf.name}, {trouble}."
+  }
+
   room = course.home.area_at(target) else return "The goal is inside a wall."
   state = nearest_within(search, room.floor) else return "The chair can't get into the {room.name}."
 
