@@ -51,6 +51,12 @@ test "a tight errand lists the spots on its best route" {
   )
 }
 
+test "each verdict has its own word in the list" {
+  blocked = two_rooms("furniture rug in den at 20 40 size 5 5")
+  expect checked(Survey.new(Plan.from_text(blocked))).contains("\nFetch the cup: can't start\n")
+  expect label(:undecided) == "undecided"
+}
+
 test "there's no list while an errand is unchecked, or the plan has a mistake" {
   expect text(Survey.new(Plan.from_text(each(jammed_pantry[..], "room")))) is none
 }
