@@ -4,10 +4,13 @@
 The spec is a short brief, so these were decided here. The owner may want them otherwise.
 
 - **What makes an errand awkward?** It's awkward if it's unreachable, or if every way to do it passes closer to something than the plan's margin, which is 5 cm unless the plan says otherwise.
-- **What does "closable from the other side" ask?** Every door is shut when an errand starts, and has to be shut again before the errand counts as done.
+- **What does "closable from the other side" ask?** Every door is shut when an errand starts, and has to be shut again before the errand counts as done. So a shelf in a cupboard that's typed as a room with a door is unreachable, though one could open the door, reach in and shut it again. The alternative is to let an errand reach first and shut afterwards.
+- **Does an errand include the way back?** No. A door is shut by its leaf but opened by its handle, so an errand can be clear and leave us shut in a room. Only an errand that starts in there shows it. The alternative is to ask that the chair can get back to its start.
 - **How is a door worked?** In one go, between shut and a right angle, while the chair stands still outside its swing. A person who nudges a door along while rolling may manage one that this program calls unreachable.
 - **How far does a door stick out?** No further from its hinge than the doorway is wide, since a real leaf is bevelled to clear its frame. So a door may be hung hard against a cupboard. A square-edged leaf would need about 1 mm more. The chair is kept clear of the square-edged one.
-- **What can a hand reach?** Anything within the reach's radius of the middle of the chair and between its heights, except the quarter of the circle behind the backrest. An open door can be taken anywhere from a quarter of its width outward, which on the side that it opens away from assumes a pull handle.
+- **What can a hand reach?** Anything within the reach's radius of the middle of the chair and between its heights, except the quarter of the circle behind the backrest. An open door can be taken anywhere from a quarter of its width outward, which on the side that it opens away from assumes a pull handle. An arm has no thickness, so it passes through a slit of 1 mm between two wardrobes. The alternative is to give it a width.
+- **How near to a spot is near enough?** 10 cm, so a spot can be arrived at though the chair doesn't quite fit on the spot itself. The alternative is to ask for its very grid position.
+- **How thick can a wall be?** There's no limit, so a doorway in an outside wall becomes a passage to the next room in that direction, even 6 m away. The map shows it. The alternative is to refuse one that's longer than a wall could be.
 - **How fine is the grid?** 5 cm, with 16 headings. A way that only exists between grid positions isn't found.
 
 ## Rules that must always hold
@@ -34,6 +37,7 @@ The spec is a short brief, so these were decided here. The owner may want them o
 - Moved furniture keeps its measurements, and its line gains `turned` and `shifted`. It turns clockwise so that its north-west corner stays put, and takes its shelves along.
 - Furniture can't be put down in a wall. Nor can it go through a shut door or on another piece, unless both are where they were measured. It can always be left where it was picked up.
 - Moving furniture restarts every errand, and keeps the tight spots that it didn't cure. Changing a line of the plan forgets them all, as quitting does.
+- An unreachable errand is given one reason, and there may be others. A shelf's height comes first, then the rooms as they'd be with no doors, and then the doors.
 - Only the tightest spot is kept for each kind of move against each thing.
 - Errands that can't start or are undecided are on the list too. Saving the list replaces its file, and waits for the checks to end.
 - A save of the plan or the list that fails is tried again, and every screen says so meanwhile. If it still fails on quitting, the program says so and exits with 1.
