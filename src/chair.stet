@@ -182,7 +182,6 @@ pub fn Outline.is_over(self, heading: Heading, at: Point) -> Bool {
   claim if result { @stands_over(heading, Place { x: at.x, y: at.y }) }
 
   step = step_of(heading)
-  prove facing_of(heading).is_between(step, step)
   -@behind <= step.dot(at) <= @ahead and step.cross(at).abs() <= @aside
 }
 
