@@ -5,6 +5,8 @@ import ./plan { Plan }
 // The chair is small, so that a search of these homes is quick.
 pub const small_chair = "chair width 30 length 40 axle 10\nreach 45 low 40 high 120\n"
 
+pub const real_chair = "chair width 64 length 105 axle 30\nreach 80 low 40 high 125\n"
+
 // Two rooms side by side. The errand is to go from the first to a cup in the second.
 pub fn two_rooms(between: Str, second_width: Int = 110) -> Text {
   small_chair + """

@@ -2,7 +2,7 @@
 import ./plan { Plan }
 import ./statement { Placement }
 import ./survey { Survey }
-import ./samples { jammed_pantry, two_rooms, wide_door }
+import ./samples { jammed_pantry, real_chair, two_rooms, wide_door }
 
 const up = "\x1b[A"
 const down = "\x1b[B"
@@ -139,6 +139,31 @@ test "a plan with a mistake opens at it, and can't be driven until it's mended" 
   expect screen.press(down).contains("Line 1: expected a length")
   expect screen.press("{up}\r{"\x7f".repeat(4)}3\r{escape}").contains("> Fetch the cup")
   expect screen.app.survey.plan.lines[0] == "margin 3"
+}
+
+fn rooms_apart(wall: Int) -> Text {
+  real_chair + """
+    room a at 0 0 size 300 300
+    room b at {300 + wall} 0 size 300 300
+    opening gap in a east at 100 width 100
+    spot x in a at 150 150 facing east
+    spot y in b at 150 150 facing east
+    errand go from x to y
+    """
+}
+
+test "a doorway through more than 100 cm of wall is a mistake on its line" {
+  wall = each(600, 101)
+  var screen = Screen(rooms_apart(wall))
+  shown = screen.press(escape)
+  expect screen.app.survey.plan.course is none and has_row(shown, ["5! opening gap"])
+  expect shown.contains("This line: the wall is {wall} cm thick, and the limit is 100 cm")
+  expect screen.app.survey.plan.mistakes[4].ends_with("(type a passage as a room)")
+}
+
+test "a doorway through 100 cm of wall can be driven" {
+  var screen = Screen(rooms_apart(100))
+  expect has_row(screen.settle(), ["> go", "clear"])
 }
 
 test "changing the plan drops its verdicts, and a change can be undone" {
