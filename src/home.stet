@@ -20,9 +20,11 @@ pub table DoorwayProblem | message: Str {
   no_wall                | "those rooms touch, so there's no wall between them"
 }
 
-// Whether a gap goes through the wall from `room` to `next`, and no further.
+// Whether a gap goes through the wall from `room` to `next`, and no further. Rooms that are more
+// than 100 cm apart don't share a wall.
 pub spec fn is_gap_between(gap: Rect, room: Rect, side: Side, next: Rect) -> Bool {
-  match side {
+  depth = if side is :east | :west { gap.east - gap.west } else { gap.south - gap.north }
+  depth <= 100 * cm and match side {
     :east => gap.west == room.east and gap.east == next.west
     :west => gap.east == room.west and gap.west == next.east
     :south => gap.north == room.south and gap.south == next.north
