@@ -10,7 +10,6 @@ The spec is a short brief, so these were decided here. The owner may want them o
 - **How far does a door stick out?** No further from its hinge than the doorway is wide, since a real leaf is bevelled to clear its frame. So a door may be hung hard against a cupboard. A square-edged leaf would need about 1 mm more. The chair is kept clear of the square-edged one.
 - **What can a hand reach?** Anything within the reach's radius of the middle of the chair and between its heights, except the quarter of the circle behind the backrest. An open door can be taken anywhere from a quarter of its width outward, which on the side that it opens away from assumes a pull handle. An arm has no thickness, so it passes through a slit of 1 mm between two wardrobes. The alternative is to give it a width.
 - **How near to a spot is near enough?** 10 cm, so a spot can be arrived at though the chair doesn't quite fit on the spot itself. The alternative is to ask for its very grid position.
-- **How thick can a wall be?** There's no limit, so a doorway in an outside wall becomes a passage to the next room in that direction, even 6 m away. The map shows it. The alternative is to refuse one that's longer than a wall could be.
 - **How fine is the grid?** 5 cm, with 16 headings. A way that only exists between grid positions isn't found.
 
 ## Rules that must always hold
@@ -27,6 +26,7 @@ The spec is a short brief, so these were decided here. The owner may want them o
 - Measurements are rounded to whole millimetres, and may be typed with up to three decimal places.
 - A length is at most 100 m, and a chair, a reach, a margin or a door at most 5 m. A plan has at most 32 doors.
 - Rooms that touch or overlap have no wall between them. A doorway needs a room on both sides.
+- A door or an opening through more than 100 cm of wall is a mistake. The message gives the thickness, rounded up, and the limit, and suggests typing a passage as a room.
 - A door is 4 cm thick, which it takes from the doorway when it's open. Its handle is 100 cm high unless the plan says otherwise.
 - Passing within the margin of a door's swing, as it opens or shuts, is tight too.
 - An errand that starts within the margin of something is tight, even if it takes no move.

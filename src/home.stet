@@ -2,10 +2,11 @@
 import ./door { Door, DoorId, Doors, max_doors }
 import ./fence { Fence }
 import ./hull { Hull }
-import ./length { cm }
+import ./length { cm, show }
 import ./plane { Place, Point, Rect, Side, between }
 
 const outer_wall = 10 * cm
+const thickest_wall = 100 * cm
 
 // A room or a doorway. Everywhere else is wall.
 pub data Area { name: Text, floor: Rect }
@@ -14,10 +15,13 @@ pub data Area { name: Text, floor: Rect }
 // A piece with no height is too tall to reach over.
 pub data Furniture { name: Text, rect: Rect, height: Int? = none }
 
-pub table DoorwayProblem | message: Str {
-  past_corner            | "it doesn't fit along that wall"
-  no_room_beyond         | "no one room lies behind all of it (for a front door, add a porch)"
-  no_wall                | "those rooms touch, so there's no wall between them"
+pub type DoorwayProblem = past_corner | no_room_beyond | no_wall | too_thick(Int)
+
+pub table DoorwayProblem.message(self) -> Text {
+  :past_corner     => "it doesn't fit along that wall"
+  :no_room_beyond  => "no one room lies behind all of it (for a front door, add a porch)"
+  :no_wall         => "those rooms touch, so there's no wall between them"
+  :too_thick(wall) => "the wall is {show(length.round_up(wall))} thick, and the limit is {show(thickest_wall)} (type a passage as a room)"
 }
 
 // Whether a gap goes through the wall from `room` to `next`, and no further. Rooms that are more
@@ -97,6 +101,7 @@ pub fn doorway(rooms: [Area], room: Rect, side: Side, offset: Int, width: Int) -
   })
 
   if not is_backed { fail DoorwayProblem.no_room_beyond }
+  if far_face - face > thickest_wall { fail DoorwayProblem.too_thick(far_face - face) }
 
   between(
     along.times(start).plus(outward.times(face)),

@@ -229,7 +229,7 @@ fn Draft.add_doorway(edit self, doorway: Doorway) {
   refuse_repeat(@doorways.any(other => other.name == doorway.name), doorway.name)
   room = @floor_of(doorway.room)
   floor = home.doorway(@rooms, room, doorway.side, doorway.offset, doorway.width) catch problem {
-    fail mistake(problem.message)
+    fail mistake(problem.message())
   }
 
   if doorway.hanging is some(hanging) {

@@ -47,6 +47,11 @@ test mistake_in {
   "errand e from window to fridge"           => "there's no shelf or spot named \"fridge\""
 }
 
+test "a wall that's barely too thick for a door isn't said to be at the limit" {
+  plan = Plan.from_text(two_rooms.replace("kitchen at 310 0", "kitchen at 400.001 0"))
+  expect plan.mistakes[4].starts_with("the wall is 100.1 cm thick, and the limit is 100 cm")
+}
+
 test "there's no course without a chair and a reach" {
   expect Plan.from_text(
     each("", two_rooms.replace("chair", "#"), two_rooms.replace("reach", "#"))

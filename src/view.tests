@@ -211,6 +211,10 @@ test "no keys break a screen of any size" (choices: List<u8>, columns: u8, rows:
 
 test "the largest and the smallest measurements can be drawn, driven and checked" {
   (part, far, size) = (each("1mm", "5m"), each("-100m", "0"), each("1mm", "100m"))
+  doorway = """
+    room porch at -100m 1m size 100m 1m
+    door d in a south at 90m width {part} hinge west swings in
+    """
   var screen = Screen("""
     chair width {part} length {part} axle 0
     reach 5m low 0 high 5m
@@ -222,7 +226,7 @@ test "the largest and the smallest measurements can be drawn, driven and checked
     spot s in a at 90m 90m facing north
     shelf t in b at {size} 100m height 100m
     errand e from s to t
-    {if far == "0" { "" } else { "door d in a south at 90m width {part} hinge west swings in" }}
+    {if far == "0" { "" } else { doorway }}
     """)
   for keys in ["", "{up}{right}{up}d\r", "++", "ft{right}", escape] {
     _ = screen.press(keys)
