@@ -1,5 +1,5 @@
 import ./plan { Plan }
-import ./samples { jammed_pantry, two_rooms }
+import ./samples { bathroom, jammed_pantry, two_rooms }
 import ./statement { Placement }
 
 fn checked(take survey: Survey) -> Text {
@@ -49,6 +49,15 @@ test "a tight errand lists the spots on its best route" {
   expect list.contains(
     "tight\n  There's a way, but none with 5 cm to spare.\n  On the best route:\n  - Rolling"
   )
+}
+
+test "a bathroom that shuts us in is on the list, with the door at fault" {
+  expect checked(Survey.new(Plan.from_text(bathroom(150)))).starts_with("""
+    Errands that remain awkward: 1 of 1
+
+    towel: unreachable
+      The errand can be done, but the chair can't get back: the bath door can't be opened again.
+    """)
 }
 
 test "each verdict has its own word in the list" {

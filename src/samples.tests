@@ -33,3 +33,15 @@ pub const jammed_pantry = two_rooms("""
   shelf note in den at 50 20 height 100
   errand "Read the note" from desk to note
   """)
+
+// The door swings in. If the bath is narrow, the chair can shut it from inside, but not open it.
+pub fn bathroom(width: Int) -> Text {
+  real_chair + """
+    room bath at 0 0 size {width} 230
+    room hall at 0 240 size 300 200
+    door "bath door" in bath south at 15 width 86 hinge west swings in
+    spot start in hall at 150 120 facing north
+    shelf towel in bath at 75 0 height 100
+    errand towel from start to towel
+    """
+}
