@@ -25,14 +25,16 @@ pub spec fn Verdict.is_true_of(self, course: Course, errand: Errand) -> Bool {
   opaque
   start = errand.first_state()
   match self {
-    // The route does the errand with every door hung. The chair keeps the margin at the start, and
-    // in each move.
+    // The route does the errand with every door hung, and ends back at the start. The chair keeps
+    // the margin at the start, and in each move.
     :clear(route) => course.fits(start)
       and course.stands_off(start, course.margin)
       and course.is_solved_by(start, route, errand.goal)
+      and course.leads_to(start, route, errand.start)
       and course.is_clear_along(start, route)
     :tight(route, _) => course.fits(start)
       and course.is_solved_by(start, route, errand.goal)
+      and course.leads_to(start, route, errand.start)
       and course.judge_rest(start) returns _
       and not (course.judge_rest(start) is :clear and course.is_clear_along(start, route))
     // No sequence of moves, however long, does the errand.

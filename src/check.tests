@@ -145,9 +145,9 @@ test "doors that only fail together are blamed together" {
 }
 
 // This tries every move from every state, with all the doors hung from the start.
-fn states_reached(driven: Course, errand: Errand, may_be_tight: Bool) -> Set<State> {
+fn states_reached(driven: Course, from: [State], may_be_tight: Bool) -> Set<State> {
   moves = Motion.all.map(motion => Move.go(motion)) + [Move.swing(0), Move.swing(1)]
-  var seen = Set.of([errand.first_state()]), waiting: List<State> = [errand.first_state()]
+  var seen = Set.of(from), waiting = copy from
   while waiting.pop() is some(state) {
     for move in moves {
       outcome = driven.judge(state, move)
@@ -160,8 +160,29 @@ fn states_reached(driven: Course, errand: Errand, may_be_tight: Bool) -> Set<Sta
   seen
 }
 
-fn has_a_way(driven: Course, errand: Errand, may_be_tight: Bool) -> Bool {
-  states_reached(driven, errand, may_be_tight).any(state => driven.is_done(state, errand.goal))
+// Every state in which the errand can be finished.
+fn finishes(driven: Course, errand: Errand, may_be_tight: Bool) -> List<State> {
+  states_reached(driven, [errand.first_state()], may_be_tight)
+    .keys()
+    .filter(state => driven.is_done(state, errand.goal))
+}
+
+fn has_a_trip(driven: Course, errand: Errand, may_be_tight: Bool) -> Bool {
+  states_reached(driven, finishes(driven, errand, may_be_tight), may_be_tight)
+    .any(state => driven.is_at(state, :spot(errand.start)))
+}
+
+fn expect_plain_verdict(text: Str) {
+  (driven, errand) = first_errand(text)
+  verdict = verdict_of(text)
+  expect (verdict is :clear(_)) == has_a_trip(driven, errand, may_be_tight: false)
+  expect (verdict is :unreachable(_)) == not has_a_trip(driven, errand, may_be_tight: true)
+  if verdict is :clear(route) | :tight(route, _) {
+    expect rehearse(driven, errand, door.all_shut, route) is not none
+  }
+
+  is_stranded = verdict is :unreachable(_) and not finishes(driven, errand, true).is_empty()
+  expect (verdict is :unreachable(why) and why.contains("can't get back")) == is_stranded
 }
 
 type Slack = Int where 0 <= it <= 25
@@ -178,24 +199,40 @@ test "the verdict on a lobby between two doors is a plain search's" (
   lobby: Slack,
   last: Slack,
 ) {
-  text = small_chair + """
-    margin 2
-    room den at 0 0 size 110 65
-    room lobby at 115 0 size {110 - 3 * lobby} 65
-    room pantry at {230 - 3 * lobby} 0 size {110 - 2 * last} 65
-    door first in den east {first.words()}
-    door second in lobby east {second.words()}
-    spot desk in den at 20 30 facing east
-    shelf cup in pantry at {110 - 2 * last} 30 height 100
-    errand fetch from desk to cup
-    """
-  (driven, errand) = first_errand(text)
-  verdict = verdict_of(text)
-  expect (verdict is :clear(_)) == has_a_way(driven, errand, may_be_tight: false)
-  expect (verdict is :unreachable(_)) == not has_a_way(driven, errand, may_be_tight: true)
-  if verdict is :clear(route) | :tight(route, _) {
-    expect rehearse(driven, errand, door.all_shut, route) is not none
-  }
+  expect_plain_verdict(
+    small_chair + """
+      margin 2
+      room den at 0 0 size 110 65
+      room lobby at 115 0 size {110 - 3 * lobby} 65
+      room pantry at {230 - 3 * lobby} 0 size {110 - 2 * last} 65
+      door first in den east {first.words()}
+      door second in lobby east {second.words()}
+      spot desk in den at 20 30 facing east
+      shelf cup in pantry at {110 - 2 * last} 30 height 100
+      errand fetch from desk to cup
+      """
+  )
+}
+
+// About half of these shut the chair in, or only let it out with a squeeze.
+test "the verdict on a small bathroom is a plain search's" (
+  width: Slack,
+  depth: Slack,
+  door_slack: Slack,
+  is_to_spot: Bool,
+) {
+  expect_plain_verdict(
+    small_chair.replace("reach 45", "reach 38") + """
+      margin 2
+      room bath at 0 0 size {60 + 2 * width} {100 + depth}
+      room hall at 0 {105 + depth} size 100 70
+      door door in bath south at 5 width {50 - door_slack / 3} hinge west swings in
+      spot start in hall at 60 45 facing north
+      shelf towel in bath at 30 0 height 100
+      spot basin in bath at 30 35 facing north
+      errand wash from start to {if is_to_spot { "basin" } else { "towel" }}
+      """
+  )
 }
 
 test "the reason for not fetching a cup is true of where a plain search gets to" (
@@ -216,7 +253,7 @@ test "the reason for not fetching a cup is true of where a plain search gets to"
   why = why_not(text)
   expect why.contains("too high") == is_too_high
 
-  reached = states_reached(driven, errand, may_be_tight: true)
+  reached = states_reached(driven, [errand.first_state()], may_be_tight: true)
   far_face = driven.home.doors[0].shut_leaf().east
   beyond = reached.filter(state => {
     driven.chair.outline.corners().all(corner => state.pose.locate(corner).x > far_face)

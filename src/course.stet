@@ -550,6 +550,13 @@ pub spec fn Course.is_solved_by(self, state: State, route: [Move], goal: Goal) -
   @step(state, move) is some(next) and @is_solved_by(next, route[1..], goal)
 }
 
+// Whether each move of the route is allowed in turn, and it ends with the chair at the spot.
+pub spec fn Course.leads_to(self, state: State, route: [Move], spot: Spot) -> Bool {
+  move = route.first()
+    else return @is_at(state, :spot(spot)) returns _ and @is_at(state, :spot(spot))
+  @step(state, move) is some(next) and @leads_to(next, route[1..], spot)
+}
+
 // Whether each move of the route is judged to be clear in turn, and so leaves the whole margin.
 pub spec fn Course.is_clear_along(self, state: State, route: [Move]) -> Bool {
   move = route.first() else return true
