@@ -5,7 +5,6 @@ The spec is a short brief, so these were decided here. The owner may want them o
 
 - **What makes an errand awkward?** It's awkward if it's unreachable, or if every way to do it passes closer to something than the plan's margin, which is 5 cm unless the plan says otherwise.
 - **What does "closable from the other side" ask?** Every door is shut when an errand starts, and has to be shut again before the errand counts as done. So a shelf in a cupboard that's typed as a room with a door is unreachable, though one could open the door, reach in and shut it again. The alternative is to let an errand reach first and shut afterwards.
-- **Does an errand include the way back?** No. A door is shut by its leaf but opened by its handle, so an errand can be clear and leave us shut in a room. Only an errand that starts in there shows it. The alternative is to ask that the chair can get back to its start.
 - **How is a door worked?** In one go, between shut and a right angle, while the chair stands still outside its swing. A person who nudges a door along while rolling may manage one that this program calls unreachable.
 - **How far does a door stick out?** No further from its hinge than the doorway is wide, since a real leaf is bevelled to clear its frame. So a door may be hung hard against a cupboard. A square-edged leaf would need about 1 mm more. The chair is kept clear of the square-edged one.
 - **What can a hand reach?** Anything within the reach's radius of the middle of the chair and between its heights, except the quarter of the circle behind the backrest. An open door can be taken anywhere from a quarter of its width outward, which on the side that it opens away from assumes a pull handle. An arm has no thickness, so it passes through a slit of 1 mm between two wardrobes. The alternative is to give it a width.
@@ -15,13 +14,17 @@ The spec is a short brief, so these were decided here. The owner may want them o
 ## Rules that must always hold
 1. No part of the chair touches anything at any moment of a move, and no door swings through the chair or the furniture.
 2. Rounding never flatters the home: obstacles and the chair only grow, and reach and reported gaps only shrink.
-3. We're told that an errand is unreachable only if no sequence of moves on the grid does it.
-4. An errand only counts as done with every door shut behind us, and any route that we're shown can really be driven.
+3. We're told that an errand is unreachable only if no sequence of moves on the grid does it and gets back.
+4. An errand only counts as done with every door shut behind us, and any route that we're shown can really be driven, there and back.
 5. The list is about the plan as it stands when we save it, and leaves out no errand that's still awkward.
 6. Nothing that the program shows or saves says that the home meets a building code.
 7. What we typed into the plan isn't lost or altered, even when we shift furniture.
+8. An errand is never clear or tight unless the chair can also get back to where it started.
 
 ## Other rules
+- Once an errand is done, the chair has to get back to its first spot, arriving as at any spot. Doors may be left open on the way back.
+- A verdict is about the best whole trip, so one bad place to finish doesn't condemn an errand that has a good one.
+- Driving by hand finishes at the goal. Watching goes there and back, and leaves the errand ticked. A move, an undo or Enter after that, or on the way back, sets out afresh from where the chair is.
 - The chair is a rectangle that pivots about the middle of its axle. Touching counts as not clearing.
 - Measurements are rounded to whole millimetres, and may be typed with up to three decimal places.
 - A length is at most 100 m, and a chair, a reach, a margin or a door at most 5 m. A plan has at most 32 doors.
@@ -37,7 +40,7 @@ The spec is a short brief, so these were decided here. The owner may want them o
 - Moved furniture keeps its measurements, and its line gains `turned` and `shifted`. It turns clockwise so that its north-west corner stays put, and takes its shelves along.
 - Furniture can't be put down in a wall. Nor can it go through a shut door or on another piece, unless both are where they were measured. It can always be left where it was picked up.
 - Moving furniture restarts every errand, and keeps the tight spots that it didn't cure. Changing a line of the plan forgets them all, as quitting does.
-- An unreachable errand is given one reason, and there may be others. A shelf's height comes first, then the rooms as they'd be with no doors, and then the doors.
+- An unreachable errand is given one reason, and there may be others. A shelf's height comes first, then the rooms as they'd be with no doors, and then the doors. The way back is only blamed if the errand can be done, and the reason names the door at fault where one alone is.
 - Only the tightest spot is kept for each kind of move against each thing.
 - Errands that can't start or are undecided are on the list too. Saving the list replaces its file, and waits for the checks to end.
 - A save of the plan or the list that fails is tried again, and every screen says so meanwhile. If it still fails on quitting, the program says so and exits with 1.

@@ -102,7 +102,7 @@ pub fn App.step_zoom(edit self, step: Int) {
   @zoom = Zoom.all[(Int(@zoom) + step).clamp(0, Zoom.all.size - 1)]
 }
 
-// Starts the errand again, and drives the best route.
+// Starts the errand again, and drives the best route, there and back.
 pub fn App.watch(edit self) {
   match @verdict() {
     some(:clear(route) | :tight(route, _)) => {
@@ -120,7 +120,9 @@ pub fn App.watch_next_move(edit self) {
     @act((edit attempt, course) => attempt.replay(course, move))
   } else {
     @mode = :driving
-    @finish()
+
+    // A route with no moves hasn't finished the errand yet.
+    if @attempt() is some(attempt) and not attempt.has_been_done() { @finish() }
   }
 }
 

@@ -1,5 +1,5 @@
 // One errand, as it's driven by hand.
-import ./course { Course, Errand, Move, State }
+import ./course { Course, Errand, Move, Stage, State }
 import ./diagnosis
 import ./door { DoorId }
 import ./tight_spots { TightSpot }
@@ -14,23 +14,36 @@ pub type Attempt {
   pub readonly state: State,
   pub readonly moves: List<Move> = [],
   pub readonly is_done: Bool = false,
+  // Only a route that's replayed goes back.
+  pub readonly stage: Stage = :setting_out,
   // These outlast an undo or a fresh start.
   pub spots: List<TightSpot> = [],
 }
   // Each door is either open or shut, and an errand only counts as done while they're all shut.
   claim (@state.doors.open ^ @state.doors.shut) == u32.max_value()
   claim if @is_done { @state.doors == door.all_shut }
+  claim every method {
+    if @stage is :going_back and old @stage is not :going_back { @state.doors == door.all_shut }
+  }
 
 pub fn Attempt.new(take errand: Errand) -> Attempt {
   state = errand.first_state()
   Attempt { errand, state }
 }
 
+pub fn Attempt.has_been_done(self) -> Bool { @is_done or @stage is :going_back }
+
 pub fn Attempt.restart(edit self) {
-  (@state, @moves, @is_done) = (@errand.first_state(), [], false)
+  (@state, @moves, @is_done, @stage) = (@errand.first_state(), [], false, :setting_out)
+}
+
+// Driving by hand finishes at the goal, so on the way back it sets out afresh.
+fn Attempt.take_over(edit self) {
+  if @stage is :going_back { @stage = :setting_out }
 }
 
 pub fn Attempt.undo(edit self) {
+  @take_over()
   last = @moves.pop() else return
   (@state, @is_done) = (@state.after(last.opposite()), false)
 }
@@ -44,21 +57,24 @@ pub fn Attempt.try_move(edit self, course: Course, move: Move) -> Remark {
       old @state
     }
 
+  @take_over()
   trouble = @note_trouble(course, move)
-  if course.judge(@state, move).is_allowed() {
-    @moves.push(move)
-    (@state, @is_done) = (@state.after(move), false)
-  }
-
+  @make_if_allowed(course, move)
   trouble else @prospect(course)
+}
+
+fn Attempt.make_if_allowed(edit self, course: Course, move: Move) {
+  next = course.step(@state, move) else return
+  @moves.push(move)
+  (@state, @is_done) = (next, false)
 }
 
 // Makes a move of a route whose tight spots are already known, and so doesn't record it.
 pub fn Attempt.replay(edit self, course: Course, move: Move) -> Remark {
-  spots = @spots
-  remark = @try_move(course, move)
-  @spots = spots
-  remark
+  trouble = tight_spots.observe(course, @errand.goal, @state, move)
+  @make_if_allowed(course, move)
+  @stage = course.stage_at(@state, @stage, @errand.goal)
+  trouble.map(spot => remark_on(spot)) else @prospect(course)
 }
 
 // Reaches for the shelf, or stops at the spot.
@@ -67,6 +83,7 @@ pub fn Attempt.try_finish(edit self, course: Course) -> Remark {
     == (diagnosis.bad_start(course, @errand) is none and course.is_done(@state, @errand.goal))
   claim if @is_done { @state.doors.open == 0 }
 
+  @take_over()
   bad_start = diagnosis.bad_start(course, @errand)
   @is_done = bad_start is none and course.is_done(@state, @errand.goal)
   if bad_start is some(why) { return Remark { text: why, tone: :bad } }
@@ -82,10 +99,24 @@ pub fn Attempt.try_finish(edit self, course: Course) -> Remark {
 fn Attempt.note_trouble(edit self, course: Course, move: Move?) -> Remark? {
   spot = try tight_spots.observe(course, @errand.goal, @state, move)
   tight_spots.record(edit @spots, spot)
+  remark_on(spot)
+}
+
+fn remark_on(spot: TightSpot) -> Remark {
   Remark { text: spot.text, tone: if spot.gap > 0 { :tight } else { :bad } }
 }
 
 fn Attempt.prospect(self, course: Course) -> Remark {
+  if @stage is :going_back {
+    way = if course.is_on(@state.pose, @errand.start.pose) {
+      "back at"
+    } else {
+      "on the way back to"
+    }
+
+    return Remark { text: "Done, and {way} the {@errand.start.name} spot.", tone: :good }
+  }
+
   if not course.is_at(@state, @errand.goal) { return Remark {} }
 
   open = course.home.door_ids().first_where(id => @state.doors.is_open(id))

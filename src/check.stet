@@ -4,10 +4,13 @@
 // with the errand. So the first search takes all the doors off their hinges. That can only help the
 // chair, so if there's no way even then, there's none at all. If the route that it finds is spoiled
 // by some doors, they're hung again: each alone, since one is usually to blame, and then together.
-import ./course { Course, Errand, Move, State }
+//
+// That's done for the errand alone, and then for the whole trip. So the way back is only blamed if
+// the errand itself can be done.
+import ./course { Course, Errand, Move, Stage, State }
 import ./diagnosis
 import ./door { DoorId, Doors }
-import ./search { Cost, Priority, Search }
+import ./search { Cost, Priority, Scope, Search }
 import ./tight_spots { TightSpot }
 
 // A search of this many states holds about 600 MB.
@@ -29,48 +32,49 @@ pub spec fn Verdict.is_true_of(self, course: Course, errand: Errand) -> Bool {
     // the margin at the start, and in each move.
     :clear(route) => course.fits(start)
       and course.stands_off(start, course.margin)
-      and course.is_solved_by(start, route, errand.goal)
-      and course.leads_to(start, route, errand.start)
+      and course.is_trip(start, route, errand.goal)
       and course.is_clear_along(start, route)
     :tight(route, _) => course.fits(start)
-      and course.is_solved_by(start, route, errand.goal)
-      and course.leads_to(start, route, errand.start)
+      and course.is_trip(start, route, errand.goal)
       and course.judge_rest(start) returns _
       and not (course.judge_rest(start) is :clear and course.is_clear_along(start, route))
-    // No sequence of moves, however long, does the errand.
-    :unreachable(_) => every route: List<Move> {
-      not course.is_solved_by(start, route, errand.goal)
-    }
+    // No sequence of moves, however long, does the errand and gets back.
+    :unreachable(_) => every route: List<Move> { not course.is_trip(start, route, errand.goal) }
     :no_start(_) => not course.has_room_to_stand(start)
     :undecided => true
   }
 }
 
-// The cost of a route, if each of its moves is allowed and it ends with the errand done.
-pub fn rehearse(course: Course, errand: Errand, doors: Doors, route: [Move]) -> Cost? {
-  claim if result is not none {
-    course.is_solved_by(State { pose: errand.start.pose, doors }, route, errand.goal)
+pub data Rehearsal { cost: Cost, is_back: Bool }
+
+// How a route goes, if each of its moves is allowed and it does the errand.
+pub fn rehearse(course: Course, errand: Errand, doors: Doors, route: [Move]) -> Rehearsal? {
+  spec start = State { pose: errand.start.pose, doors }
+  claim if result is some(rehearsal) {
+    course.is_solved_by(start, route, errand.goal)
+      and rehearsal.is_back == course.leads_to(start, route, start.pose)
+      and (rehearsal.cost.squeeze == 0) == course.is_clear_along(start, route)
   }
 
-  claim if result is some(cost) {
-    (cost.squeeze == 0) == course.is_clear_along(State { pose: errand.start.pose, doors }, route)
-  }
-
-  var state = State { pose: errand.start.pose, doors }, cost = Cost {}
+  var state = State { pose: errand.start.pose, doors }, stage: Stage = :setting_out, cost = Cost {}
   for done, move in route {
-    invariant course.is_solved_by(State { pose: errand.start.pose, doors }, route, errand.goal)
-      == course.is_solved_by(state, route[done..], errand.goal)
+    invariant course.is_solved_by(start, route, errand.goal)
+      == course.does_the_rest(state, stage, route[done..], errand.goal)
+    invariant course.leads_to(start, route, start.pose)
+      == course.leads_to(state, route[done..], start.pose)
     invariant cost.squeeze >= 0
-    invariant course.is_clear_along(State { pose: errand.start.pose, doors }, route)
+    invariant course.is_clear_along(start, route)
       == (cost.squeeze == 0 and course.is_clear_along(state, route[done..]))
 
+    stage = course.stage_at(state, stage, errand.goal)
     outcome = course.judge(state, move)
     if not outcome.is_allowed() { return none }
     cost = cost.after(course, state, move, outcome)
     state = state.after(move)
   }
 
-  if course.is_done(state, errand.goal) { cost } else { none }
+  if course.stage_at(state, stage, errand.goal) is not :going_back { return none }
+  Rehearsal { cost, is_back: course.is_on(state.pose, errand.start.pose) }
 }
 
 pub type Check {
@@ -87,14 +91,20 @@ pub type Check {
 pub fn Check.new(take course: Course, take errand: Errand) -> Check {
   claim identical(result.search.course, old course) and result.errand == old errand
 
-  search = search_with(course, errand, [], :least_squeeze)
+  search = search_with(course, errand, [], :one_way, :least_squeeze)
   Check { errand, search }
 }
 
-fn search_with(take course: Course, errand: Errand, hung: [DoorId], priority: Priority) -> Search {
+fn search_with(
+  take course: Course,
+  errand: Errand,
+  hung: [DoorId],
+  scope: Scope,
+  priority: Priority,
+) -> Search {
   var doors = Doors {}
   for id in hung { doors = doors.hung(id) }
-  Search.new(course, State { pose: errand.start.pose, doors }, errand.goal, priority)
+  Search.new(course, State { pose: errand.start.pose, doors }, errand.goal, scope, priority)
 }
 
 // Does about `count` states' worth of work, and returns the verdict if that was enough.
@@ -108,7 +118,7 @@ pub fn Check.advance(edit self, count: Size, max_states: Size = most_states) -> 
     :searching => if @search.visited.size > max_states { :undecided } else { none }
     :exhausted => {
       prove every route: List<Move> {
-        not @search.course.is_solved_by(@errand.first_state(), route, @errand.goal)
+        not @search.course.is_trip(@errand.first_state(), route, @errand.goal)
       } by {
         search.exhausted_means_no_way(
           @search,
@@ -132,22 +142,28 @@ fn Check.consider(edit self, route: [Move]) -> Verdict? {
 
   (course, doors) = (@search.course, @search.start.doors)
   hoped = rehearse(course, @errand, doors, route)
-  if rehearse(course, @errand, door.all_shut, route) is some(cost) and some(cost) == hoped {
+  var scope = @search.scope
+  if rehearse(course, @errand, door.all_shut, route) is some(real) and some(real) == hoped {
     start = @errand.first_state()
-    if course.judge_rest(start) is :clear and cost.squeeze == 0 { return :clear(route) }
-    return :tight(route, tight_spots.along(course, @errand.goal, start, route))
-  }
+    if real.is_back {
+      if course.judge_rest(start) is :clear and real.cost.squeeze == 0 { return :clear(route) }
+      return :tight(route, tight_spots.along(course, @errand.goal, start, route))
+    }
 
-  if @spoilers.all(id => doors.is_shut(id)) {
+    // Only a door that the route works can keep it from being driven backward.
+    @untried = course.home.door_ids().filter(id => route.has(:swing(id)))
+    scope = :there_and_back(@untried)
+  } else if @spoilers.all(id => doors.is_shut(id)) {
     @untried = spoilers_of(course, @errand, doors, route)
     @spoilers.extend(@untried)
   }
 
-  // Hanging a door never makes more room, so once a route has to be tight, all the later ones do.
-  is_tight = hoped is some(cost) and cost.squeeze > 0
+  // Hanging a door never makes more room, and nor does going back. So once a route has to be tight,
+  // all the later ones do.
+  is_tight = hoped is some(rehearsal) and rehearsal.cost.squeeze > 0
   priority: Priority = if is_tight { :fewest_doors_open } else { @search.priority }
   hung = if @untried.pop() is some(id) { [id] } else { @spoilers }
-  @search = search_with(course, @errand, hung, priority)
+  @search = search_with(course, @errand, hung, scope, priority)
   none
 }
 

@@ -1,5 +1,5 @@
 import ./chair { Motion }
-import ./samples { first_errand, small_chair, two_rooms, wide_door }
+import ./samples { bathroom, first_errand, roomy_pantry, small_chair, two_rooms, wide_door }
 
 fn verdict_of(text: Str, max_states: Size = most_states) -> Verdict {
   (driven, errand) = first_errand(text)
@@ -13,16 +13,23 @@ fn why_not(text: Str) -> Text {
   if verdict_of(text) is :unreachable(why) { why } else { "it isn't unreachable" }
 }
 
-test "a roomy errand is clear, by a route that works the door" {
-  expect verdict_of(two_rooms(wide_door)) is :clear(route)
-    and route.count(move => move is :swing(_)) == 2
+test "a roomy errand is clear, by a route that opens the door, shuts it and opens it again" {
+  expect verdict_of(roomy_pantry) is :clear(route) and route.count(move => move is :swing(_)) == 3
+}
+
+test "a door may be left open on the way back" {
+  (driven, errand) = first_errand(bathroom(210))
+  :clear(route) = verdict_of(bathroom(210)) else panic("it's clear")
+  var state = errand.first_state()
+  for move in route { state = state.after(move) }
+  expect state.doors.is_open(0) and driven.is_on(state.pose, errand.start.pose)
 }
 
 test "a narrow doorway is tight, unless the margin is smaller" {
   narrow = "opening arch in den east at 33 width 34"
   expect verdict_of(two_rooms(narrow)) is :tight(_, spots)
     and spots.map(spot => spot.text)
-      == ["Rolling in the pantry: only 2 cm from the frame of the arch."]
+      == ["Rolling in the den: only 2 cm from the frame of the arch."]
   expect verdict_of(two_rooms("{narrow}\nmargin {each(0, 2)}")) is :clear(_)
 }
 
@@ -45,6 +52,21 @@ test "each reason for an unreachable errand is told" {
     == "However near the chair gets to the cup, it's 15 cm too high."
   expect why_not(two_rooms("{wide_door}\nfurniture screen in pantry at 100 0 size 5 100"))
     == "At the nearest that the chair gets to the cup, the screen is in the way."
+}
+
+test "the door that shuts the chair in is named, and not the others on the way" {
+  lobby = """
+    room lobby at 0 -130 size 120 120
+    door "den door" in lobby south at 10 width 50 hinge west swings in
+    """
+  text = two_rooms("{wide_door}\n{lobby}").replace("desk in den at 30 50", "desk in lobby at 40 40")
+  expect why_not(each(two_rooms(wide_door), text))
+    == "The errand can be done, but the chair can't get back: the pantry door can't be opened again."
+
+  // The errand isn't said to be possible if another door is in its way, whichever comes first.
+  jammed = "\nfurniture bin in lobby at 20 100 size 5 5"
+  expect why_not(each(text + jammed, lobby + "\n" + text.replace(lobby, "") + jammed))
+    == "The den door can't open: it hits the bin."
 }
 
 test "the chair isn't said to get through the door of a cupboard that it only reaches into" {
@@ -110,8 +132,9 @@ test "a search that's cut short isn't called unreachable" {
 }
 
 // A row of rooms with a door from each to the next. The errand goes from the first to the last.
-fn row_of_rooms(doors: Int, last_width: Int) -> Text {
-  var text = small_chair + "spot desk in r0 at 30 35 facing east\nerrand go from desk to cup\n"
+fn row_of_rooms(doors: Int, last_width: Int, reach: Int = 75) -> Text {
+  var text = small_chair.replace("reach 45", "reach {reach}")
+    + "spot desk in r0 at 30 35 facing east\nerrand go from desk to cup\n"
   for i in 0..=doors { text.add("room r{i} at {i * 115} 0 size 110 65\n") }
   for i in 0..doors {
     width = if i == doors - 1 { last_width } else { 50 }
@@ -122,10 +145,12 @@ fn row_of_rooms(doors: Int, last_width: Int) -> Text {
 }
 
 test "a tight or hopeless door at the end of a row doesn't take every mix of open doors to find" {
-  expect verdict_of(row_of_rooms(8, 50), max_states: 30_000) is :clear(_)
-  expect verdict_of(row_of_rooms(8, 37), max_states: 30_000) is :tight(_, _)
-  expect verdict_of(row_of_rooms(8, 35), max_states: 30_000)
+  expect verdict_of(row_of_rooms(8, 50), max_states: 60_000) is :clear(_)
+  expect verdict_of(row_of_rooms(8, 37), max_states: 60_000) is :tight(_, _)
+  expect verdict_of(row_of_rooms(8, 35), max_states: 60_000)
     == :unreachable("The d7 opens, but then it leaves the chair no way through to the cup.")
+  expect verdict_of(row_of_rooms(8, 50, reach: 45), max_states: 60_000) is :unreachable(why)
+    and why.ends_with("can't get back: the d7 can't be opened again.")
 }
 
 test "doors that only fail together are blamed together" {
@@ -178,7 +203,7 @@ fn expect_plain_verdict(text: Str) {
   expect (verdict is :clear(_)) == has_a_trip(driven, errand, may_be_tight: false)
   expect (verdict is :unreachable(_)) == not has_a_trip(driven, errand, may_be_tight: true)
   if verdict is :clear(route) | :tight(route, _) {
-    expect rehearse(driven, errand, door.all_shut, route) is not none
+    expect rehearse(driven, errand, door.all_shut, route) is some(real) and real.is_back
   }
 
   is_stranded = verdict is :unreachable(_) and not finishes(driven, errand, true).is_empty()

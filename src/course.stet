@@ -510,13 +510,23 @@ pub fn Course.miss_of_shelf(self, state: State, shelf: Shelf) -> Miss? {
 pub fn Course.is_at(self, state: State, goal: Goal) -> Bool {
   match goal {
     :shelf(shelf) => @miss_of_shelf(state, shelf) is none
-    :spot(spot) => {
-      away = spot.pose.axle().minus(state.pose.axle())
-      state.pose.heading == spot.pose.heading
-        and max(away.x.abs(), away.y.abs()) <= arrival_tolerance
-        and @chair.outline.is_over(state.pose.heading, away)
-    }
+    :spot(spot) => @is_on(state.pose, spot.pose)
   }
+}
+
+// Whether the chair has arrived at a spot, which may be the one that it set out from.
+pub fn Course.is_on(self, pose: Pose, spot: Pose) -> Bool {
+  claim result == {
+    away = pose.place_of(spot)
+    pose.heading == spot.heading
+      and max(away.x.abs(), away.y.abs()) <= arrival_tolerance
+      and @chair.outline.has(chair.facing_of(pose.heading), away.x, away.y)
+  }
+
+  away = spot.axle().minus(pose.axle())
+  pose.heading == spot.heading
+    and max(away.x.abs(), away.y.abs()) <= arrival_tolerance
+    and @chair.outline.is_over(pose.heading, away)
 }
 
 // A door that the chair came through has to be shut again, and so from the other side.
@@ -533,28 +543,37 @@ pub fn Course.is_done(self, state: State, goal: Goal) -> Bool {
   claim result
     == (state.doors.open == 0 and match goal {
       :shelf(shelf) => @can_reach(state, @seat(state.pose), shelf.at, shelf.height, none)
-      :spot(spot) => {
-        away = state.pose.place_of(spot.pose)
-        state.pose.heading == spot.pose.heading
-          and max(away.x.abs(), away.y.abs()) <= arrival_tolerance
-          and @chair.outline.has(chair.facing_of(state.pose.heading), away.x, away.y)
-      }
+      :spot(spot) => @is_on(state.pose, spot.pose)
     })
 
   state.doors.open == 0 and @is_at(state, goal)
 }
 
-// Whether each move of the route is allowed in turn, and it ends with the errand done.
+// How far a trip has got. It's going back once the errand is done.
+pub type Stage = setting_out | going_back
+
+// The stage of a trip that has come to this state. It moves on at the first chance, which can't
+// hurt, as the chair may do the same at every stage.
+pub fn Course.stage_at(self, state: State, before: Stage, goal: Goal) -> Stage {
+  if before is :going_back or @is_done(state, goal) { :going_back } else { :setting_out }
+}
+
+// Whether the errand is done at some point of the route, and each move up to there is allowed.
 pub spec fn Course.is_solved_by(self, state: State, route: [Move], goal: Goal) -> Bool {
-  move = route.first() else return @is_done(state, goal) returns _ and @is_done(state, goal)
+  if @is_done(state, goal) returns _ and @is_done(state, goal) { return true }
+  move = route.first() else return false
   @step(state, move) is some(next) and @is_solved_by(next, route[1..], goal)
 }
 
 // Whether each move of the route is allowed in turn, and it ends with the chair at the spot.
-pub spec fn Course.leads_to(self, state: State, route: [Move], spot: Spot) -> Bool {
-  move = route.first()
-    else return @is_at(state, :spot(spot)) returns _ and @is_at(state, :spot(spot))
+pub spec fn Course.leads_to(self, state: State, route: [Move], spot: Pose) -> Bool {
+  move = route.first() else return @is_on(state.pose, spot) returns _ and @is_on(state.pose, spot)
   @step(state, move) is some(next) and @leads_to(next, route[1..], spot)
+}
+
+// Whether the route does the errand, and then gets back to where it began.
+pub spec fn Course.is_trip(self, start: State, route: [Move], goal: Goal) -> Bool {
+  @is_solved_by(start, route, goal) and @leads_to(start, route, start.pose)
 }
 
 // Whether each move of the route is judged to be clear in turn, and so leaves the whole margin.

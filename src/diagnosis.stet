@@ -20,23 +20,42 @@ pub fn bad_start(course: Course, errand: Errand) -> Text? {
   "At the spot \"{errand.start.name}\", the chair would touch {touched}."
 }
 
-// The search has found no way. If it had any doors hung, there was a way without them.
+// The search has found no way. If it had any doors hung, there was a way without them. If it was
+// for the whole trip, the errand itself can be done.
 pub fn explain(search: Search) -> Text {
-  home = search.course.home
-  match home.door_ids().filter(id => search.start.doors.is_shut(id)) {
-    [] => blame_rooms(search)
-    [id] => blame_door(search, id)
-    several => {
-      names = several.map(id => home.doors[id].name).join(", the ")
-      "Each door can be managed alone, but not all of these together: the {names}."
-    }
+  hung = search.course.home.door_ids().filter(id => search.start.doors.is_shut(id))
+  match (search.scope, hung[..]) {
+    (:one_way, []) => blame_rooms(search)
+    (:one_way, [id]) => blame_door(search, id)
+    (:one_way, _) => blame_doors(search, hung)
+    (:there_and_back(_), []) => "{stranded}."
+    (:there_and_back(_), [id]) => "{stranded}: {blame_door_back(search, id)}."
+    (:there_and_back(_), _) => "{stranded}. {blame_doors(search, hung)}"
+  }
+}
+
+const stranded = "The errand can be done, but the chair can't get back"
+
+fn blame_doors(search: Search, ids: [DoorId]) -> Text {
+  names = ids.map(id => search.course.home.doors[id].name).join(", the ")
+  "Each door can be managed alone, but not all of these together: the {names}."
+}
+
+fn blame_door_back(search: Search, id: DoorId) -> Text {
+  name = search.course.home.doors[id].name
+  if search.visited.any(
+    (visit, _) => visit.stage is :going_back and visit.state.doors.is_open(id)
+  ) {
+    "the {name} opens again, but then it leaves no way through"
+  } else {
+    "the {name} can't be opened again"
   }
 }
 
 fn blame_door(search: Search, id: DoorId) -> Text {
   course = search.course
   name = course.home.doors[id].name
-  if not search.visited.any((state, _) => state.doors.is_open(id)) {
+  if not search.visited.any((visit, _) => visit.state.doors.is_open(id)) {
     index = course.jam(search.start.doors, id)
       else return "The {name} can't be opened from anywhere that the chair can get to."
     hit = name_of(course, :obstacle(index), course.home.doors[id].handle())
@@ -44,9 +63,9 @@ fn blame_door(search: Search, id: DoorId) -> Text {
   }
 
   goal = search.goal
-  if search.visited.any((state, _) => would_be_done(course, state.after(:swing(id)), goal)) {
+  if search.visited.any((visit, _) => would_be_done(course, visit.state.after(:swing(id)), goal)) {
     "The chair gets through, but the {name} can't be shut behind it."
-  } else if search.visited.any((state, _) => course.is_at(state, goal)) {
+  } else if search.visited.any((visit, _) => course.is_at(visit.state, goal)) {
     "The {goal.name()} can only be got to with the {name} open, and that has to be shut to finish."
   } else {
     "The {name} opens, but then it leaves the chair no way through to the {goal.name()}."
@@ -92,7 +111,8 @@ fn blame_rooms(search: Search) -> Text {
 // The state on that floor that's nearest to the goal.
 fn nearest_within(search: Search, floor: Rect) -> State? {
   var nearest: State? = none, least = Int.max_value()
-  for state, _ in search.visited {
+  for visit, _ in search.visited {
+    state = visit.state
     at = if search.goal is :shelf(_) { search.course.seat(state.pose) } else { state.pose.axle() }
     distance = at.distance_to(search.goal.position())
     if floor.has(at) and distance < least { (nearest, least) = (state, distance) }

@@ -1,6 +1,6 @@
 import ./samples { jammed_pantry }
 
-const pantry = Plan.from_text(jammed_pantry)
+const pantry = Plan.from_text(jammed_pantry.replace("size 110 120", "size 110 100"))
 
 fn drawn(columns: Int, rows: Int, overlay: Overlay, zoom: Zoom = :whole_home) -> Text {
   var frame = Frame.new((columns, rows))

@@ -21,18 +21,21 @@ pub fn two_rooms(between: Str, second_width: Int = 110) -> Text {
 
 pub const wide_door = `door "pantry door" in den east at 25 width 50 hinge north swings out`
 
+// The pantry is deep enough for the chair to stand beside the door, and so to open it again.
+pub const roomy_pantry = two_rooms(wide_door).replace("size 110 100", "size 110 120")
+
 pub fn first_errand(text: Str) -> (Course, Errand) {
   plan = Plan.from_text(text)
   (plan.course else panic("the plan has mistakes: {plan.mistakes}"), plan.errands[0])
 }
 
 // A bin keeps the pantry door from opening, until it's moved 80 cm east. The note is always easy.
-pub const jammed_pantry = two_rooms("""
-  {wide_door}
+pub const jammed_pantry = """
+  {roomy_pantry}
   furniture bin in pantry at 20 25 size 5 5
   shelf note in den at 50 20 height 100
   errand "Read the note" from desk to note
-  """)
+  """
 
 // The door swings in. If the bath is narrow, the chair can shut it from inside, but not open it.
 pub fn bathroom(width: Int) -> Text {

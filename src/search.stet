@@ -2,13 +2,20 @@
 // runs a slice at a time, so that the screen stays alive.
 part proofs/search
 
-import ./chair { Motion, Pose }
-import ./course { Course, Goal, Move, Outcome, State, arrival_tolerance }
+import ./chair { Motion }
+import ./course { Course, Goal, Move, Outcome, Stage, State, arrival_tolerance }
+import ./door { DoorId }
 import ./length { cm, metre, mm }
 import ./plane { origin }
 
-// What a route costs. `extra_doors` counts the times that a door is opened while another is open,
-// and effort is counted as a distance.
+// Whether a route ends once the errand is done, or has to get back to the start. `passed` is the
+// doors that a route one way has worked.
+pub type Scope = one_way | there_and_back(passed: List<DoorId>)
+
+pub data Visit { state: State, stage: Stage = :setting_out }
+
+// What a route costs. `is_extra_door` says what `extra_doors` counts, and effort is counted as a
+// distance.
 pub data Cost { squeeze: Int = 0, extra_doors: Int = 0, effort: Int = 0 }
 
 // What matters most in a route. Effort matters least. There are far fewer states with one door open
@@ -35,11 +42,19 @@ pub fn Cost.after(self, course: Course, state: State, move: Move, outcome: Outco
     0
   }
 
-  is_extra_door = move is :swing(id) and state.doors.is_shut(id) and state.doors.open != 0
-  Cost {
-    squeeze: @squeeze + squeeze,
-    extra_doors: @extra_doors + Int(is_extra_door),
-    effort: @effort + effort_of(state, move),
+  Cost { ..self, squeeze: @squeeze + squeeze, effort: @effort + effort_of(state, move) }
+}
+
+// Whether a move works a door as a plain route wouldn't. That has one door open at a time on the
+// way out. On the way back it only works the doors that it passed, and may leave them open.
+fn is_extra_door(scope: Scope, from: Visit, move: Move) -> Bool {
+  :swing(id) = move else return false
+  doors = from.state.doors
+  is_another_open = (doors.open & ~door.bit_of(id)) != 0
+  if from.stage is :going_back and scope is :there_and_back(passed) {
+    not passed.has(id) or (is_another_open and doors.is_open(id))
+  } else {
+    is_another_open and doors.is_shut(id)
   }
 }
 
@@ -53,28 +68,13 @@ fn effort_of(state: State, move: Move) -> Int {
   }
 }
 
-// A guess at the effort that's left, which draws the search toward the goal. It's a little more
-// than a straight line, or on open floor the search would try every route that's nearly as good.
-fn effort_left(course: Course, pose: Pose, goal: Goal) -> Int {
-  near_enough = match goal {
-    :shelf(_) => course.reach.radius + course.chair.outline.middle().x.abs()
-    :spot(_) => 2 * arrival_tolerance
-  }
+// How a visit comes about: by a move, or by moving on from an earlier stage in the same state.
+pub type Via = start | move(Move) | stage(Stage)
 
-  max(pose.axle().distance_to(goal.position()) - near_enough, 0) * 9 / 8
-}
-
-// A state that can be reached by the move `via`. The lead with the lowest rank is followed first.
-data Lead { state: State, via: Move?, cost: Cost, rank: (Int, Int, Int) }
+// The lead with the lowest rank is followed first.
+data Lead { visit: Visit, via: Via, cost: Cost, rank: (Int, Int, Int, Int) }
 
 fn is_better(a: Lead, b: Lead) -> Bool { a.rank < b.rank }
-
-fn Cost.rank(self, priority: Priority, left: Int) -> (Int, Int, Int) {
-  match priority {
-    :least_squeeze => (@squeeze, @extra_doors, @effort + left)
-    :fewest_doors_open => (@extra_doors, @squeeze, @effort + left)
-  }
-}
 
 pub type Progress = searching | found(List<Move>) | exhausted
 
@@ -82,28 +82,31 @@ pub type Search {
   pub readonly course: Course,
   pub readonly start: State,
   pub readonly goal: Goal,
+  pub readonly scope: Scope,
   pub readonly priority: Priority,
-  // Each state that has been checked, and the last move of the best route to it.
-  pub readonly visited: Map<State, Move?>,
+  // Each visit that has been checked, and the last step of the best route to it.
+  pub readonly visited: Map<Visit, Via>,
   leads: Heap<Lead>,
 }
-  // Nothing is dropped: the start, and each state that's one move from a visited one, has been
-  // visited or is still a lead.
-  claim is_known(@visited, @leads.items(), @start)
-  claim every state, _ in @visited {
-    is_unfinished(@course, state, @goal)
-      and is_followed_below(@course, @visited, @leads.items(), state, 4 + @course.home.doors.size)
+  // Nothing is dropped: the start, and each visit that's one step from a checked one, has been
+  // checked or is still a lead.
+  claim is_known(@visited, @leads.items(), Visit { state: @start })
+  claim every visit, _ in @visited {
+    is_unfinished(@course, @start, @scope, visit)
+      and is_followed(@course, @goal, @visited, @leads.items(), visit)
   }
 
 pub fn Search.new(
   take course: Course,
   start: State,
   take goal: Goal,
+  take scope: Scope,
   priority: Priority = :least_squeeze,
 ) -> Search {
   var leads = Heap<Lead>()
-  leads.push(Lead { state: start, via: none, cost: Cost {}, rank: (0, 0, 0) }, is_better)
-  Search { course, start, goal, priority, visited: Map(), leads }
+  first = Lead { visit: Visit { state: start }, via: :start, cost: Cost {}, rank: (0, 0, 0, 0) }
+  leads.push(first, is_better)
+  Search { course, start, goal, scope, priority, visited: Map(), leads }
 }
 
 pub spec fn Search.is_exhausted(self) -> Bool { @leads.items().size == 0 }
@@ -127,52 +130,86 @@ fn Search.follow_best_lead(edit self) -> Progress {
 
   spec earlier = @leads.items()
   lead = @leads.pop(is_better) else return :exhausted
+  (visit, state) = (lead.visit, lead.visit.state)
 
   // Only this lead has left the heap.
   prove every other in earlier { other == lead or @leads.items().has(other) }
-  if @visited.has(lead.state) {
-    // Its state is still known, so no move is left unfollowed.
-    proof all_stay_followed(@course, @visited, earlier, @leads.items())
+  if @visited.has(visit) {
+    // Its visit is still known, so no move is left unfollowed.
+    proof all_stay_followed(@course, @goal, @visited, earlier, @visited, @leads.items())
     return :searching
   }
 
-  if @course.is_done(lead.state, @goal) {
+  if is_end(@course, @start, @scope, visit) {
     @leads.push(lead, is_better)
-    proof all_stay_followed(@course, @visited, earlier, @leads.items())
+    proof all_stay_followed(@course, @goal, @visited, earlier, @visited, @leads.items())
     return :found(route_to(@visited, lead))
   }
 
-  @visited[lead.state] = lead.via
+  @visited[visit] = lead.via
+  stage = @course.stage_at(state, visit.stage, @goal)
+  if stage != visit.stage {
+    later = Visit { state, stage }
+    rank = rank_of(@course, @start, @goal, @priority, later, lead.cost)
+    @leads.push(Lead { visit: later, via: :stage(visit.stage), cost: lead.cost, rank }, is_better)
+    proof all_stay_followed(@course, @goal, old @visited, earlier, @visited, @leads.items())
+    return :searching
+  }
+
   for index in 0..Motion.all.size + @course.home.doors.size {
-    invariant every other in earlier { is_known(@visited, @leads.items(), other.state) }
-    invariant is_followed_below(@course, @visited, @leads.items(), lead.state, index)
+    invariant every other in earlier { is_known(@visited, @leads.items(), other.visit) }
+    invariant is_followed_below(@course, @visited, @leads.items(), visit, index)
 
     move = move_numbered(index)
-    next = lead.state.after(move)
+    next = Visit { state: state.after(move), stage }
 
     // Looking a state up takes less time than judging a motion, and more than judging a far door.
     if move is :go(_) and @visited.has(next) { continue }
-    outcome = @course.judge(lead.state, move)
+    outcome = @course.judge(state, move)
     if not outcome.is_allowed() { continue }
 
-    cost = lead.cost.after(@course, lead.state, move, outcome)
-    rank = cost.rank(@priority, effort_left(@course, next.pose, @goal))
-    @leads.push(Lead { state: next, via: move, cost, rank }, is_better)
+    var cost = lead.cost.after(@course, state, move, outcome)
+    cost.extra_doors += Int(is_extra_door(@scope, visit, move))
+    rank = rank_of(@course, @start, @goal, @priority, next, cost)
+    @leads.push(Lead { visit: next, via: :move(move), cost, rank }, is_better)
   }
 
-  // Whatever was known is still known, so the states that were visited before are still followed.
-  prove every state: State {
-    if is_known(old @visited, earlier, state) { is_known(@visited, @leads.items(), state) }
-  }
-
-  // Without this step, the proof takes a long search.
-  prove every state, _ in old @visited {
-    is_followed_below(@course, @visited, @leads.items(), state, 4 + @course.home.doors.size)
-  } by {
-    stays_followed(@course, old @visited, earlier, @visited, @leads.items(), state)
-  }
-
+  // Whatever was known is still known, so the earlier visits are still followed.
+  proof all_stay_followed(@course, @goal, old @visited, earlier, @visited, @leads.items())
   :searching
+}
+
+fn is_end(course: Course, start: State, scope: Scope, visit: Visit) -> Bool {
+  visit.stage is :going_back and (scope is :one_way or course.is_on(visit.state.pose, start.pose))
+}
+
+// A later stage comes before effort, so other places to finish are only tried if they might be less
+// of a squeeze, or if there's no way back.
+fn rank_of(
+  course: Course,
+  start: State,
+  goal: Goal,
+  priority: Priority,
+  visit: Visit,
+  cost: Cost,
+) -> (Int, Int, Int, Int) {
+  effort = cost.effort + effort_left(course, start, goal, visit)
+  match priority {
+    :least_squeeze => (cost.squeeze, cost.extra_doors, -Int(visit.stage), effort)
+    :fewest_doors_open => (cost.extra_doors, cost.squeeze, -Int(visit.stage), effort)
+  }
+}
+
+// A guess at the effort that's left in a stage, which draws the search on. It's a little more than
+// a straight line, or on open floor the search would try every route that's nearly as good.
+fn effort_left(course: Course, start: State, goal: Goal, visit: Visit) -> Int {
+  (target, near_enough) = match (visit.stage, goal) {
+    (:going_back, _) => (start.pose.axle(), 2 * arrival_tolerance)
+    (_, :spot(spot)) => (spot.pose.axle(), 2 * arrival_tolerance)
+    (_, :shelf(shelf)) => (shelf.at, course.reach.radius + course.chair.outline.middle().x.abs())
+  }
+
+  max(visit.state.pose.axle().distance_to(target) - near_enough, 0) * 9 / 8
 }
 
 table move_numbered(index: Size) -> Move {
@@ -183,13 +220,18 @@ table move_numbered(index: Size) -> Move {
   else => :swing(u8(index - 4))
 }
 
-fn route_to(visited: Map<State, Move?>, lead: Lead) -> List<Move> {
-  var route = List<Move>(), state = lead.state, via = lead.via
-  while via is some(move) {
-    route.push(move)
-    state = state.after(move.opposite())
-    via = visited.get(state) else panic("a lead comes from a state that was visited")
-  }
+fn route_to(visited: Map<Visit, Via>, lead: Lead) -> List<Move> {
+  var route = List<Move>(), visit = lead.visit, via = lead.via
+  loop {
+    match via {
+      :start => return route.reversed()
+      :stage(earlier) => visit.stage = earlier
+      :move(move) => {
+        route.push(move)
+        visit.state = visit.state.after(move.opposite())
+      }
+    }
 
-  route.reversed()
+    via = visited.get(visit) else panic("a lead comes from a visit that was checked")
+  }
 }

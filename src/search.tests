@@ -1,8 +1,9 @@
+import ./chair { Pose }
 import ./samples { first_errand, small_chair, two_rooms, wide_door }
 
 fn finished(text: Str) -> (Search, Progress) {
   (driven, errand) = first_errand(text)
-  var search = Search.new(driven, errand.first_state(), errand.goal)
+  var search = Search.new(driven, errand.first_state(), errand.goal, :one_way)
   loop {
     progress = search.advance(100)
     if progress is not :searching { return (search, progress) }
@@ -52,7 +53,7 @@ test "a search ends only when it has visited every pose that fits" {
     for row in 7..=13 {
       for heading in 0..16 {
         pose = Pose { column: i16(column), row: i16(row), heading: u8(heading) }
-        expect search.visited.has(State { ..search.start, pose })
+        expect search.visited.has(Visit { state: State { ..search.start, pose } })
       }
     }
   }

@@ -156,7 +156,7 @@ fn errand_list(app: App) {
     attempt = app.survey.attempts[index]
     is_current = index == app.errand
     ui.row(gap: 1, () => {
-      name = "{if is_current { ">" } else { " " }} {attempt.errand.name}{if attempt.is_done { " ✓" } else { "" }}"
+      name = "{if is_current { ">" } else { " " }} {attempt.errand.name}{if attempt.has_been_done() { " ✓" } else { "" }}"
       ui.label(name, style: Style { bold: is_current }, width: :fill)
       match app.survey.verdicts[index] {
         some(verdict) => ui.label(report.label(verdict), style: style_of(tone_of(verdict)))
@@ -277,7 +277,7 @@ const all_keys = [
   ("Enter", "Reach for the shelf, or stop at the spot"),
   ("u  r  x", "Undo a move, restart the errand, or forget its tight spots"),
   ("Tab", "Go to the next errand, or back with Shift"),
-  ("w", "Watch the best route"),
+  ("w", "Watch the best route, there and back"),
   ("f", "Shift or turn the furniture"),
   ("p", "Type in the plan, or change it"),
   ("l  s", "Show the list of errands that remain awkward, or save it"),
@@ -295,7 +295,7 @@ fn help_screen(edit app: App) {
     }
 
     ui.text(
-      "\nEvery door starts shut, and has to be shut again to finish. To work a door, stop outside its arc with the handle in reach. ! marks a tight spot."
+      "\nEvery door starts shut, and has to be shut again to finish. The verdict includes the way back, on which doors may be left open. To work a door, stop outside its arc with the handle in reach. ! marks a tight spot."
     )
     ui.text("\n{report.caution}")
   }))

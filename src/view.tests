@@ -1,8 +1,9 @@
 // A Session runs the view with no terminal.
+import ./length { cm }
 import ./plan { Plan }
 import ./statement { Placement }
 import ./survey { Survey }
-import ./samples { jammed_pantry, real_chair, two_rooms, wide_door }
+import ./samples { bathroom, jammed_pantry, real_chair, roomy_pantry, two_rooms, wide_door }
 
 const up = "\x1b[A"
 const down = "\x1b[B"
@@ -87,11 +88,45 @@ test "an errand to a spot is finished by stopping on it" {
 }
 
 test "the best route can be watched to its end, or taken over" {
-  var screen = Screen(two_rooms(wide_door))
+  var screen = Screen(roomy_pantry)
   expect screen.press("w").contains("still being checked")
   _ = screen.settle()
   expect screen.press("w").contains("take over") and screen.settle().contains("Fetch the cup ✓")
   expect screen.press("w{escape}").contains("roll")
+}
+
+test "watching the best route ends back at the start" {
+  var screen = Screen(bathroom(210))
+  expect has_row(screen.settle(), ["> towel", "clear"])
+  _ = screen.press("w")
+  shown = screen.settle()
+  expect shown.contains("towel ✓") and shown.contains("Done, and back at the start spot.")
+
+  attempt = screen.app.attempt() else panic("there's an errand")
+  axle = attempt.state.pose.axle()
+  expect 140 * cm <= axle.x <= 160 * cm and 350 * cm <= axle.y <= 370 * cm
+  expect attempt.state.pose.heading == attempt.errand.start.pose.heading
+}
+
+test "taking over on the way back doesn't finish the errand with the door open" {
+  var screen = Screen(roomy_pantry)
+  _ = screen.settle()
+  var shown = screen.press("w")
+  while not (shown.contains("on the way back to the desk") and shown.contains("d shut")) {
+    screen.session.advance(watch_pace)
+    shown = screen.text()
+    expect screen.app.mode is :watching(_)
+  }
+
+  expect screen.press(escape).contains("✓")
+  expect not screen.press(each("\r", "u", down)).contains("✓")
+}
+
+test "a route with no moves is done when it's watched" {
+  var screen = Screen(jammed_pantry)
+  _ = screen.settle()
+  _ = screen.press("\tw")
+  expect screen.settle().contains("Read the note ✓")
 }
 
 test "an unreachable errand has no route to watch" {
@@ -334,6 +369,7 @@ test "no screen words a result as an approval" {
   plan = each(
     jammed_pantry[..],
     two_rooms(wide_door),
+    roomy_pantry,
     two_rooms("opening arch in den east at 33 width 34"),
     two_rooms("furniture rug in den at 20 40 size 5 5"),
   )

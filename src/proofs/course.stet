@@ -7,6 +7,17 @@ spec fn Course.keeps_away(self, state: State, sweep: Sweep, gap: Int) -> Bool {
   }
 }
 
+// Whether the route does what's left of the errand at this stage.
+pub spec fn Course.does_the_rest(
+  self,
+  state: State,
+  stage: Stage,
+  route: [Move],
+  goal: Goal,
+) -> Bool {
+  stage is :going_back or @is_solved_by(state, route, goal)
+}
+
 // Taking doors off their hinges never hinders the chair. Each of these lemmas compares two calls
 // that returned.
 
