@@ -41,7 +41,7 @@ The spec is a short brief, so these were decided here. The owner may want them o
 - Furniture can't be put down in a wall. Nor can it go through a shut door or on another piece, unless both are where they were measured. It can always be left where it was picked up.
 - Moving furniture restarts every errand, and keeps the tight spots that it didn't cure. Changing a line of the plan forgets them all, as quitting does.
 - An unreachable errand is given one reason, and there may be others. A shelf's height comes first, then the rooms as they'd be with no doors, and then the doors. The way back is only blamed if the errand can be done, and the reason names the door at fault where one alone is.
-- Only the tightest spot is kept for each kind of move against each thing.
+- Only the tightest spot is kept for each kind of move against each thing. Those on the way back are kept apart, and say that they're on the way back.
 - Errands that can't start or are undecided are on the list too. Saving the list replaces its file, and waits for the checks to end.
 - A save of the plan or the list that fails is tried again, and every screen says so meanwhile. If it still fails on quitting, the program says so and exits with 1.
 - The plan is saved with LF line ends. If another program has changed its file, it isn't saved, and is printed on quitting.

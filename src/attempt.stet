@@ -71,7 +71,7 @@ fn Attempt.make_if_allowed(edit self, course: Course, move: Move) {
 
 // Makes a move of a route whose tight spots are already known, and so doesn't record it.
 pub fn Attempt.replay(edit self, course: Course, move: Move) -> Remark {
-  trouble = tight_spots.observe(course, @errand.goal, @state, move)
+  trouble = tight_spots.observe(course, @errand.goal, @state, move, @stage)
   @make_if_allowed(course, move)
   @stage = course.stage_at(@state, @stage, @errand.goal)
   trouble.map(spot => remark_on(spot)) else @prospect(course)

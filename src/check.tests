@@ -28,8 +28,10 @@ test "a door may be left open on the way back" {
 test "a narrow doorway is tight, unless the margin is smaller" {
   narrow = "opening arch in den east at 33 width 34"
   expect verdict_of(two_rooms(narrow)) is :tight(_, spots)
-    and spots.map(spot => spot.text)
-      == ["Rolling in the den: only 2 cm from the frame of the arch."]
+    and spots.map(spot => spot.text) == [
+      "Rolling in the pantry: only 2 cm from the frame of the arch.",
+      "Rolling in the den on the way back: only 2 cm from the frame of the arch.",
+    ]
   expect verdict_of(two_rooms("{narrow}\nmargin {each(0, 2)}")) is :clear(_)
 }
 

@@ -60,6 +60,13 @@ test "a bathroom that shuts us in is on the list, with the door at fault" {
     """)
 }
 
+test "a squeeze to get out again is listed as on the way back" {
+  list = checked(Survey.new(Plan.from_text(bathroom(172))))
+  spots = list.lines().filter(line => line.starts_with("  - "))
+  expect list.contains("\ntowel: tight\n") and not spots.is_empty()
+  expect spots.all(spot => spot.contains(" in the bath on the way back: only "))
+}
+
 test "each verdict has its own word in the list" {
   blocked = two_rooms("furniture rug in den at 20 40 size 5 5")
   expect checked(Survey.new(Plan.from_text(blocked))).contains("\nFetch the cup: can't start\n")

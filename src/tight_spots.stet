@@ -1,14 +1,21 @@
 // The moves and reaches that were tight or didn't work, in words.
-import ./course { Course, Goal, Hazard, Miss, Move, Outcome, State }
+import ./course { Course, Goal, Hazard, Miss, Move, Outcome, Stage, State }
 import ./length { show }
 import ./plane { Point }
 
 // `move` is none for a reach, or for standing still. `gap` is 0 if it didn't work. `topic` says
-// what was tried and what was in the way, and `at` is the place to mark on the map.
+// what was tried, what was in the way and whether it was on the way back, and `at` is the place to
+// mark on the map.
 pub data TightSpot { state: State, move: Move?, topic: Text, text: Text, gap: Int, at: Point }
 
 // What went wrong with a move, or with reaching for the goal if there's no move.
-pub fn observe(course: Course, goal: Goal, state: State, move: Move?) -> TightSpot? {
+pub fn observe(
+  course: Course,
+  goal: Goal,
+  state: State,
+  move: Move?,
+  stage: Stage = :setting_out,
+) -> TightSpot? {
   // A tight move is told with the gap that it was judged to leave.
   claim if move is some(made) and course.judge(state, made) is :tight(pinch) {
     result is some(spot)
@@ -35,7 +42,7 @@ pub fn observe(course: Course, goal: Goal, state: State, move: Move?) -> TightSp
     (none, :spot(_)) => return none
   }
 
-  spot_of(course, state, move, doing, outcome, target)
+  spot_of(course, state, move, doing, outcome, target, stage)
 }
 
 fn spot_of(
@@ -45,6 +52,7 @@ fn spot_of(
   doing: Str,
   outcome: Outcome,
   target: Point,
+  stage: Stage = :setting_out,
 ) -> TightSpot? {
   claim if outcome is :tight(pinch) {
     result is some(spot)
@@ -73,7 +81,9 @@ fn spot_of(
   }
 
   place = course.home.area_at(seat)?.name else "wall"
-  TightSpot { state, move, topic, text: "{doing} in the {place}: {trouble}.", gap, at }
+  leg = if stage is :going_back { " on the way back" } else { "" }
+  text = "{doing} in the {place}{leg}: {trouble}."
+  TightSpot { state, move, topic: topic + leg, text, gap, at }
 }
 
 pub fn name_of(course: Course, hazard: Hazard, seen_from: Point) -> Text {
@@ -102,9 +112,10 @@ pub fn record(edit spots: List<TightSpot>, take spot: TightSpot) {
 // The tight spots of a route. If its moves have none, the chair may still stand in one at its
 // start.
 pub fn along(course: Course, goal: Goal, start: State, route: [Move]) -> List<TightSpot> {
-  var spots = List<TightSpot>(), state = start
+  var spots = List<TightSpot>(), state = start, stage: Stage = :setting_out
   for move in route {
-    if observe(course, goal, state, move) is some(spot) { record(edit spots, spot) }
+    stage = course.stage_at(state, stage, goal)
+    if observe(course, goal, state, move, stage) is some(spot) { record(edit spots, spot) }
     state = state.after(move)
   }
 
