@@ -1,5 +1,7 @@
 import ./chair { Motion }
-import ./samples { bathroom, first_errand, roomy_pantry, small_chair, two_rooms, wide_door }
+import ./samples {
+  bathroom, first_errand, hall_cupboard, roomy_pantry, small_chair, two_rooms, wide_door,
+}
 
 fn verdict_of(text: Str, max_states: Size = most_states) -> Verdict {
   (driven, errand) = first_errand(text)
@@ -69,6 +71,16 @@ test "the door that shuts the chair in is named, and not the others on the way" 
   jammed = "\nfurniture bin in lobby at 20 100 size 5 5"
   expect why_not(each(text + jammed, lobby + "\n" + text.replace(lobby, "") + jammed))
     == "The den door can't open: it hits the bin."
+}
+
+test "a coat in a cupboard is reached through the open door" {
+  expect verdict_of(hall_cupboard) is :clear(_)
+}
+
+test "a coat that's too far in or too high is still unreachable" {
+  expect verdict_of(hall_cupboard.replace("at 40 35", "at 40 0")) is :unreachable(_)
+  expect why_not(hall_cupboard.replace("height 110", "height 140"))
+    == "However near the chair gets to the coat, it's 15 cm too high."
 }
 
 test "the chair isn't said to get through the door of a cupboard that it only reaches into" {

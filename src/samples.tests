@@ -48,3 +48,13 @@ pub fn bathroom(width: Int) -> Text {
     errand towel from start to towel
     """
 }
+
+// The chair doesn't fit through the cupboard's door.
+pub const hall_cupboard = real_chair + """
+  room cupboard at 100 0 size 80 50
+  room hall at 0 60 size 300 250
+  door "cupboard door" in cupboard south at 5 width 70 hinge west swings out
+  shelf coat in cupboard at 40 35 height 110
+  spot start in hall at 150 200 facing north
+  errand coat from start to coat
+  """
