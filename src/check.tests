@@ -1,4 +1,5 @@
 import ./chair { Motion }
+import ./course { Goal }
 import ./samples {
   bathroom, first_errand, hall_cupboard, roomy_pantry, small_chair, two_rooms, wide_door,
 }
@@ -199,11 +200,19 @@ fn states_reached(driven: Course, from: [State], may_be_tight: Bool) -> Set<Stat
   seen
 }
 
+// A door may be open if shutting it would put it between the chair and a shelf.
+fn may_reach(driven: Course, state: State, goal: Goal) -> Bool {
+  driven.is_at(state, goal) and driven.home.door_ids().all(id => {
+    state.doors.is_shut(id) or not driven.is_at(state.after(:swing(id)), goal)
+  })
+}
+
 // Every state in which the errand can be finished.
 fn finishes(driven: Course, errand: Errand, may_be_tight: Bool) -> List<State> {
-  states_reached(driven, [errand.first_state()], may_be_tight)
+  reaches = states_reached(driven, [errand.first_state()], may_be_tight)
     .keys()
-    .filter(state => driven.is_done(state, errand.goal))
+    .filter(state => may_reach(driven, state, errand.goal))
+  states_reached(driven, reaches, may_be_tight).keys().filter(state => state.doors == door.all_shut)
 }
 
 fn has_a_trip(driven: Course, errand: Errand, may_be_tight: Bool) -> Bool {
@@ -270,6 +279,30 @@ test "the verdict on a small bathroom is a plain search's" (
       shelf towel in bath at 30 0 height 100
       spot basin in bath at 30 35 facing north
       errand wash from start to {if is_to_spot { "basin" } else { "towel" }}
+      """
+  )
+}
+
+// The cup is anywhere from the back of a cupboard to the middle of a lobby that's in front of it.
+test "the verdict on a cupboard beyond a lobby is a plain search's" (
+  first: Hanging,
+  second: Hanging,
+  lobby: Slack,
+  depth: Slack,
+  along: Slack,
+  is_inside: Bool,
+) {
+  expect_plain_verdict(
+    small_chair.replace("reach 45", "reach 65") + """
+      margin 2
+      room den at 0 0 size 100 70
+      room lobby at 105 0 size {110 - 3 * lobby} 90
+      room cupboard at {220 - 3 * lobby} 0 size {5 + depth} 65
+      door first in den east {first.words()}
+      door second in lobby east {second.words()}
+      spot desk in den at 20 30 facing east
+      shelf cup in {if is_inside { "cupboard" } else { "lobby" }} at {5 + depth} {2 * along} height 100
+      errand fetch from desk to cup
       """
   )
 }
