@@ -4,7 +4,6 @@
 The spec is a short brief, so these were decided here. The owner may want them otherwise.
 
 - **What makes an errand awkward?** It's awkward if it's unreachable, or if every way to do it passes closer to something than the plan's margin, which is 5 cm unless the plan says otherwise.
-- **What does "closable from the other side" ask?** Every door is shut when an errand starts, and has to be shut again before the errand counts as done. So a shelf in a cupboard that's typed as a room with a door is unreachable, though one could open the door, reach in and shut it again. The alternative is to let an errand reach first and shut afterwards.
 - **How is a door worked?** In one go, between shut and a right angle, while the chair stands still outside its swing. A person who nudges a door along while rolling may manage one that this program calls unreachable.
 - **How far does a door stick out?** No further from its hinge than the doorway is wide, since a real leaf is bevelled to clear its frame. So a door may be hung hard against a cupboard. A square-edged leaf would need about 1 mm more. The chair is kept clear of the square-edged one.
 - **What can a hand reach?** Anything within the reach's radius of the middle of the chair and between its heights, except the quarter of the circle behind the backrest. An open door can be taken anywhere from a quarter of its width outward, which on the side that it opens away from assumes a pull handle. An arm has no thickness, so it passes through a slit of 1 mm between two wardrobes. The alternative is to give it a width.
@@ -22,6 +21,9 @@ The spec is a short brief, so these were decided here. The owner may want them o
 8. An errand is never clear or tight unless the chair can also get back to where it started.
 
 ## Other rules
+- Every door is shut when an errand starts. One may be open at the moment of reaching for a shelf if its shut leaf would have been in the arm's way. Every other door has to be shut then, and on stopping at a spot. The open leaf is an obstacle to the arm.
+- After a reach through an open door, the errand is done once every door is shut. The chair may move first.
+- By hand, Enter makes such a reach, the screen names the doors that are still to be shut, and Enter then finishes. Restarting takes the reach back, and so does undoing a move that was made before it.
 - Once an errand is done, the chair has to get back to its first spot, arriving as at any spot. Doors may be left open on the way back.
 - A verdict is about the best whole trip, so one bad place to finish doesn't condemn an errand that has a good one.
 - Driving by hand finishes at the goal. Watching goes there and back, and leaves the errand ticked. A move, an undo or Enter after that, or on the way back, sets out afresh from where the chair is.

@@ -16,6 +16,8 @@ pub type Attempt {
   pub readonly is_done: Bool = false,
   // Only a route that's replayed goes back.
   pub readonly stage: Stage = :setting_out,
+  // How many moves had been made when that stage began.
+  moves_before_stage: Size = 0,
   // These outlast an undo or a fresh start.
   pub spots: List<TightSpot> = [],
 }
@@ -42,10 +44,16 @@ fn Attempt.take_over(edit self) {
   if @stage is :going_back { @stage = :setting_out }
 }
 
+fn Attempt.enter(edit self, stage: Stage) {
+  if stage != @stage { (@stage, @moves_before_stage) = (stage, @moves.size) }
+}
+
+// Undoing a move that was made before a reach takes the reach back too.
 pub fn Attempt.undo(edit self) {
   @take_over()
   last = @moves.pop() else return
   (@state, @is_done) = (@state.after(last.opposite()), false)
+  if @moves.size < @moves_before_stage { @stage = :setting_out }
 }
 
 // Makes the move if it's allowed, and records it if it's tight or it isn't allowed.
@@ -73,22 +81,30 @@ fn Attempt.make_if_allowed(edit self, course: Course, move: Move) {
 pub fn Attempt.replay(edit self, course: Course, move: Move) -> Remark {
   trouble = tight_spots.observe(course, @errand.goal, @state, move, @stage)
   @make_if_allowed(course, move)
-  @stage = course.stage_at(@state, @stage, @errand.goal)
+  @enter(course.stage_at(@state, @stage, @errand.goal))
   trouble.map(spot => remark_on(spot)) else @prospect(course)
 }
 
-// Reaches for the shelf, or stops at the spot.
+// Reaches for the shelf, or stops at the spot. After a reach through an open door, it takes this
+// again to finish, once the door is shut.
 pub fn Attempt.try_finish(edit self, course: Course) -> Remark {
   claim @is_done
-    == (diagnosis.bad_start(course, @errand) is none and course.is_done(@state, @errand.goal))
-  claim if @is_done { @state.doors.open == 0 }
+    == (diagnosis.bad_start(course, @errand) is none
+      and @state.doors.open == 0
+      and (old @stage is :shutting or course.is_ready(@state, @errand.goal)))
 
   @take_over()
   bad_start = diagnosis.bad_start(course, @errand)
-  @is_done = bad_start is none and course.is_done(@state, @errand.goal)
+  stage = course.stage_at(@state, @stage, @errand.goal)
+  @is_done = bad_start is none and stage is :going_back
   if bad_start is some(why) { return Remark { text: why, tone: :bad } }
   if @is_done {
     return Remark { text: "Done, in {@moves.size.with_noun("move", "moves")}.", tone: :good }
+  }
+
+  if stage is :shutting {
+    @enter(:shutting)
+    return @prospect(course)
   }
 
   if @note_trouble(course, none) is some(remark) { return remark }
@@ -117,11 +133,32 @@ fn Attempt.prospect(self, course: Course) -> Remark {
     return Remark { text: "Done, and {way} the {@errand.start.name} spot.", tone: :good }
   }
 
-  if not course.is_at(@state, @errand.goal) { return Remark {} }
+  goal = @errand.goal
+  if @stage is :shutting {
+    doors = @doors_to_shut(course) else return Remark {
+      text: "You've reached the {goal.name()}. Press Enter to finish.",
+      tone: :good,
+    }
 
-  open = course.home.door_ids().first_where(id => @state.doors.is_open(id))
-    else return Remark { text: "You're there. Press Enter to finish.", tone: :good }
-  Remark { text: "You're there, but the {course.home.doors[open].name} has to be shut first." }
+    return Remark { text: "You've reached the {goal.name()}. Now shut {doors}." }
+  }
+
+  if not course.is_at(@state, goal) { return Remark {} }
+  if course.door_to_shut_first(@state, goal) is some(id) {
+    return Remark {
+      text: "You're there, but the {course.home.doors[id].name} has to be shut first.",
+    }
+  }
+
+  next = if @state.doors.open == 0 { "finish" } else { "reach for the {goal.name()}" }
+  Remark { text: "You're there. Press Enter to {next}.", tone: :good }
+}
+
+// Names the doors that are still to be shut after a reach, if there are any.
+pub fn Attempt.doors_to_shut(self, course: Course) -> Text? {
+  open = course.home.door_ids().filter(id => @state.doors.is_open(id))
+  if @stage is not :shutting or open.is_empty() { return none }
+  open.map(id => "the {course.home.doors[id].name}").join(" and ")
 }
 
 // The doors, with the nearest first.

@@ -33,6 +33,33 @@ test "an errand can't be finished with a door left open" {
   expect not attempt.is_done and attempt.state.doors.is_open(0)
 }
 
+test "a reach into a cupboard waits for the other doors, and finishing waits for them all" {
+  (driven, errand) = first_errand(
+    two_rooms(
+      """
+        door hatch in den east at 20 width 20 hinge north swings out
+        door "pantry door" in den east at 45 width 30 hinge south swings out
+        """,
+      35,
+    )
+      .replace("reach 45", "reach 100")
+      .replace("pantry at 35 50", "pantry at 20 55")
+  )
+  var attempt = Attempt.new(errand)
+  _ = attempt.try_move(driven, :swing(0))
+  _ = attempt.try_move(driven, :swing(1))
+  expect attempt.try_finish(driven).text == "You're there, but the hatch has to be shut first."
+  expect attempt.try_move(driven, :swing(0)).text
+    == "You're there. Press Enter to reach for the cup."
+  expect attempt.try_finish(driven).text == "You've reached the cup. Now shut the pantry door."
+
+  expect attempt.try_move(driven, :swing(0)).text.ends_with("shut the hatch and the pantry door.")
+  _ = attempt.try_move(driven, :swing(1))
+  expect attempt.try_finish(driven).text.ends_with("Now shut the hatch.") and not attempt.is_done
+  _ = attempt.try_move(driven, :swing(0))
+  expect attempt.try_finish(driven).text == "Done, in 6 moves." and attempt.is_done
+}
+
 test "an errand that starts on top of the furniture can't be finished" {
   text =
     two_rooms("furniture rug in den at 20 40 size 5 5").replace("pantry at 110 50", "den at 60 50")

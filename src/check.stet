@@ -7,7 +7,7 @@
 //
 // That's done for the errand alone, and then for the whole trip. So the way back is only blamed if
 // the errand itself can be done.
-import ./course { Course, Errand, Move, Stage, State }
+import ./course { Course, Errand, Move, Stage, State, solving_shuts_the_doors }
 import ./diagnosis
 import ./door { DoorId, Doors }
 import ./search { Cost, Priority, Scope, Search }
@@ -66,6 +66,7 @@ pub fn rehearse(course: Course, errand: Errand, doors: Doors, route: [Move]) -> 
     invariant course.is_clear_along(start, route)
       == (cost.squeeze == 0 and course.is_clear_along(state, route[done..]))
 
+    proof solving_shuts_the_doors(course, state, route[done..], errand.goal)
     stage = course.stage_at(state, stage, errand.goal)
     outcome = course.judge(state, move)
     if not outcome.is_allowed() { return none }

@@ -84,9 +84,26 @@ test "a coat that's too far in or too high is still unreachable" {
     == "However near the chair gets to the coat, it's 15 cm too high."
 }
 
+// The pantry is too shallow to shut the chair in.
+fn shallow_pantry(swings: Str, cup: Str) -> Text {
+  small_chair.replace("reach 45", "reach 35") + """
+    room den at 0 0 size 130 85
+    room pantry at 135 0 size 40 110
+    door "pantry door" in den east at 5 width 40 hinge north swings {swings}
+    spot desk in den at 20 30 facing east
+    shelf cup in pantry at {cup} height 100
+    errand fetch from desk to cup
+    """
+}
+
 test "the chair isn't said to get through the door of a cupboard that it only reaches into" {
   cupboard = two_rooms(wide_door.replace("out", "in"), 15).replace("size 90 100", "size 90 140")
-  expect why_not(cupboard.replace("at 30 50", "at 30 110"))
+  expect verdict_of(cupboard.replace("at 30 50", "at 30 110")) is :clear(_) | :tight(_, _)
+  expect why_not(shallow_pantry("out", "25 25"))
+    == "The cup can be reached with the pantry door open, but then that can't be shut again."
+
+  // The chair has to stand so far into the doorway that its arm doesn't pass through it.
+  expect why_not(shallow_pantry("in", "20 55"))
     == "The cup can only be got to with the pantry door open, and that has to be shut to finish."
 }
 
@@ -334,6 +351,10 @@ test "the reason for not fetching a cup is true of where a plain search gets to"
   if why.contains("gets through") { expect not beyond.is_empty() }
   if why.contains("no way through") {
     expect not beyond.any(state => driven.is_at(state.only(0), errand.goal))
+  }
+
+  if why.contains("can be reached") {
+    expect reached.any(state => may_reach(driven, state, errand.goal))
   }
 
   if why.contains("with the door open") {

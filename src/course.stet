@@ -529,8 +529,29 @@ pub fn Course.is_on(self, pose: Pose, spot: Pose) -> Bool {
     and @chair.outline.is_over(pose.heading, away)
 }
 
-// A door that the chair came through has to be shut again, and so from the other side.
-pub fn Course.is_done(self, state: State, goal: Goal) -> Bool {
+// An open door that keeps the chair from stopping at its spot, or reaching for its shelf. That's
+// any but one that the arm passes through, so a door that the chair came through is shut behind it.
+pub fn Course.door_to_shut_first(self, state: State, goal: Goal) -> DoorId? {
+  claim (result is none) == @is_only_open_for(state, goal)
+
+  @home.door_ids().first_where(id => {
+    state.doors.is_open(id)
+      and not (goal is :shelf(shelf)
+        and @home.doors[id].shut_leaf().blocks(@seat(state.pose), shelf.at))
+  })
+}
+
+// Whether each door that's open would be in the way of the reach if it were shut.
+pub spec fn Course.is_only_open_for(self, state: State, goal: Goal) -> Bool {
+  every id: DoorId {
+    if id < @home.doors.size and state.doors.is_open(id) {
+      goal is :shelf(shelf) and @home.doors[id].shut_leaf().is_met(@seat(state.pose), shelf.at)
+    }
+  }
+}
+
+// Whether the chair may stop at the spot, or reach for the shelf, as things stand.
+pub fn Course.is_ready(self, state: State, goal: Goal) -> Bool {
   // **Reach.** A shelf is only reached if it's within the radius and the heights that were typed.
   claim if result and goal is :shelf(shelf) { @is_in_range(state.pose, shelf.at, shelf.height) }
 
@@ -539,30 +560,43 @@ pub fn Course.is_done(self, state: State, goal: Goal) -> Bool {
     @chair.outline.stands_over(state.pose.heading, state.pose.place_of(spot.pose))
   }
 
-  // An errand is done just when no door is open, and the chair is at its spot or its shelf.
   claim result
-    == (state.doors.open == 0 and match goal {
+    == (@is_only_open_for(state, goal) and match goal {
       :shelf(shelf) => @can_reach(state, @seat(state.pose), shelf.at, shelf.height, none)
       :spot(spot) => @is_on(state.pose, spot.pose)
     })
 
-  state.doors.open == 0 and @is_at(state, goal)
+  @is_at(state, goal) and @door_to_shut_first(state, goal) is none
 }
 
-// How far a trip has got. It's going back once the errand is done.
-pub type Stage = setting_out | going_back
+// How far a trip has got. It's shutting after a reach through an open door, and going back once the
+// errand is done.
+pub type Stage = setting_out | shutting | going_back
 
 // The stage of a trip that has come to this state. It moves on at the first chance, which can't
 // hurt, as the chair may do the same at every stage.
 pub fn Course.stage_at(self, state: State, before: Stage, goal: Goal) -> Stage {
-  if before is :going_back or @is_done(state, goal) { :going_back } else { :setting_out }
+  if before is :going_back { return :going_back }
+  if before is :setting_out and not @is_ready(state, goal) { return :setting_out }
+  if state.doors.open == 0 { :going_back } else { :shutting }
 }
 
-// Whether the errand is done at some point of the route, and each move up to there is allowed.
+// Whether the chair is ready at some point of the route, and every door is shut then or later. Each
+// move up to there has to be allowed.
 pub spec fn Course.is_solved_by(self, state: State, route: [Move], goal: Goal) -> Bool {
-  if @is_done(state, goal) returns _ and @is_done(state, goal) { return true }
+  if @is_ready(state, goal) returns _ and @is_ready(state, goal) and @is_shut_by(state, route) {
+    return true
+  }
+
   move = route.first() else return false
   @step(state, move) is some(next) and @is_solved_by(next, route[1..], goal)
+}
+
+// Whether every door is shut at some point of the route.
+pub spec fn Course.is_shut_by(self, state: State, route: [Move]) -> Bool {
+  if state.doors.open == 0 { return true }
+  move = route.first() else return false
+  @step(state, move) is some(next) and @is_shut_by(next, route[1..])
 }
 
 // Whether each move of the route is allowed in turn, and it ends with the chair at the spot.

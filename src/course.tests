@@ -91,10 +91,30 @@ test "a hand passes over furniture that's no higher than the shelf" {
 
 test "an errand isn't done until the door is shut" {
   goal: Goal = :spot(Spot { name: "hall", pose: at(300, 400, :east).pose })
-  expect den_with([]).is_done(at(290, 410, :east), goal)
-  expect not den_with([]).is_done(opened(at(300, 400, :east)), goal)
-  expect not den_with([]).is_done(at(285, 400, :east), goal)
-  expect not den_with([]).is_done(at(300, 400, :west), goal)
+  expect den_with([]).is_ready(at(290, 410, :east), goal)
+  expect not den_with([]).is_ready(opened(at(300, 400, :east)), goal)
+  expect not den_with([]).is_ready(at(285, 400, :east), goal)
+  expect not den_with([]).is_ready(at(300, 400, :west), goal)
+}
+
+test "a door may only be open for a reach that passes through its doorway" {
+  (den, state) = (den_with([]), opened(at(120, 345, :east)))
+  inside: Goal = :shelf(shelf(150, 280, 100))
+  expect den.stage_at(state, :setting_out, inside) == :shutting
+  expect den.stage_at(state.after(:swing(0)), :setting_out, inside) == :setting_out
+  expect den.stage_at(state.after(:swing(0)), :shutting, inside) == :going_back
+
+  // These are in the hall, and in the doorway short of where the leaf shuts.
+  outside: Goal = :shelf(each(shelf(180, 380, 100), shelf(140, 306, 100)))
+  expect den.is_at(state, outside) and den.door_to_shut_first(state, outside) == 0
+}
+
+test "a reach through a doorway is limited like any other, and by the open leaf" {
+  (den, state) = (den_with([]), opened(at(120, 345, :east)))
+  goal: Goal = :shelf(each(shelf(150, 280, 121), shelf(150, 260, 100), shelf(99, 285, 100)))
+  expect not den.is_ready(state, goal)
+  expect den.miss_of_shelf(state, shelf(99, 285, 100)) is some(:blocked(index))
+    and den.home.obstacles[index].kind == :open_door(0)
 }
 
 test "reach is rounded inward" {

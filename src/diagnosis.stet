@@ -65,6 +65,8 @@ fn blame_door(search: Search, id: DoorId) -> Text {
   goal = search.goal
   if search.visited.any((visit, _) => would_be_done(course, visit.state.after(:swing(id)), goal)) {
     "The chair gets through, but the {name} can't be shut behind it."
+  } else if search.visited.any((visit, _) => visit.stage is :shutting) {
+    "The {goal.name()} can be reached with the {name} open, but then that can't be shut again."
   } else if search.visited.any((visit, _) => course.is_at(visit.state, goal)) {
     "The {goal.name()} can only be got to with the {name} open, and that has to be shut to finish."
   } else {
@@ -73,7 +75,8 @@ fn blame_door(search: Search, id: DoorId) -> Text {
 }
 
 fn would_be_done(course: Course, state: State, goal: Goal) -> Bool {
-  course.is_done(state, goal) and course.judge_rest(state).is_allowed()
+  course.stage_at(state, :setting_out, goal) is :going_back
+    and course.judge_rest(state).is_allowed()
 }
 
 fn blame_rooms(search: Search) -> Text {

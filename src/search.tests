@@ -1,4 +1,5 @@
 import ./chair { Pose }
+import ./door
 import ./samples { first_errand, small_chair, two_rooms, wide_door }
 
 fn finished(text: Str) -> (Search, Progress) {
@@ -20,7 +21,7 @@ fn tight_moves(search: Search, route: [Move]) -> Int {
     state = state.after(move)
   }
 
-  expect search.course.is_done(state, search.goal)
+  expect state.doors == door.all_shut and search.course.is_ready(state, search.goal)
   count
 }
 

@@ -186,10 +186,12 @@ fn spot_list(title: Str, spots: [TightSpot]) {
 }
 
 fn task_line(app: App) {
-  attempt = app.attempt() else return
+  (some(attempt), some(course)) = (app.attempt(), app.survey.plan.course) else return
   goal = attempt.errand.goal
   ui.row(gap: 2, () => {
-    task = if goal is :shelf(_) {
+    task = if attempt.doors_to_shut(course) is some(doors) {
+      "Shut {doors}"
+    } else if goal is :shelf(_) {
       "Reach the {goal.name()} (*)"
     } else {
       "Stop at the {goal.name()} spot"
@@ -295,7 +297,7 @@ fn help_screen(edit app: App) {
     }
 
     ui.text(
-      "\nEvery door starts shut, and has to be shut again to finish. The verdict includes the way back, on which doors may be left open. To work a door, stop outside its arc with the handle in reach. ! marks a tight spot."
+      "\nEvery door starts shut, and has to be shut again to finish. To reach into a cupboard, open it, press Enter, shut it and press Enter again. The verdict includes the way back, on which doors may be left open. To work a door, stop outside its arc with the handle in reach. ! marks a tight spot."
     )
     ui.text("\n{report.caution}")
   }))

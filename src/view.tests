@@ -1,9 +1,12 @@
 // A Session runs the view with no terminal.
+import ./course { Move }
 import ./length { cm }
 import ./plan { Plan }
 import ./statement { Placement }
 import ./survey { Survey }
-import ./samples { bathroom, jammed_pantry, real_chair, roomy_pantry, two_rooms, wide_door }
+import ./samples {
+  bathroom, hall_cupboard, jammed_pantry, real_chair, roomy_pantry, two_rooms, wide_door,
+}
 
 const up = "\x1b[A"
 const down = "\x1b[B"
@@ -77,6 +80,66 @@ test "Enter finishes an errand that's in reach" {
   var screen = Screen(jammed_pantry)
   shown = screen.press("\t\r")
   expect shown.contains("Done, in 0 moves.") and shown.contains("Read the note ✓")
+}
+
+// Drives the best route by hand until the coat is in reach, and returns the keys that shut the
+// cupboard from there.
+fn Screen.open_cupboard(edit self) -> Text {
+  _ = @settle()
+  some(:clear(route)) = @app.verdict() else panic("it's clear")
+  keys = route.map(move => key_for(move))
+  var made = 0
+  while not @press(keys[made]).contains("Press Enter to reach for the coat.") { made += 1 }
+  rest = keys[made + 1..].join("")
+  rest[..=(rest.find('d') else panic("the route shuts the door"))]
+}
+
+table key_for(move: Move) -> Text {
+  :go(:forward) => up
+  :go(:back)    => down
+  :go(:left)    => "\x1b[D"
+  :go(:right)   => right
+  :swing(_)     => "d"
+}
+
+test "Enter reaches into a cupboard, and finishes once it's shut" {
+  var screen = Screen(hall_cupboard)
+  shutting = screen.open_cupboard()
+  shown = screen.press("\r")
+  expect shown.contains("You've reached the coat. Now shut the cupboard door.")
+  expect shown.contains("Shut the cupboard door") and not screen.press("\r").contains("✓")
+  expect not screen.press(shutting).contains("✓") and screen.press("\r").contains("coat ✓")
+}
+
+test "opening and shutting a cupboard doesn't reach into it" {
+  var screen = Screen(hall_cupboard)
+  shutting = screen.open_cupboard()
+  expect not screen.press("{shutting}\r").contains("✓")
+}
+
+test "a reach is taken back by a restart, or by undoing a move that was made before it" {
+  var screen = Screen(hall_cupboard)
+  shutting = screen.open_cupboard()
+  last = screen.app.attempt()?.moves.last() else panic("the door has been opened")
+  _ = screen.press("\r{shutting}\r")
+  expect screen.press("u").contains("Shut the cupboard door")
+  expect screen.press("d\r").contains("coat ✓")
+
+  _ = screen.press("r")
+  expect not screen.press("\r").contains("✓")
+
+  _ = screen.press("r")
+  _ = screen.open_cupboard()
+  expect screen.press("\r{down}u").contains("Shut the cupboard door")
+  expect not screen.press("u{key_for(last)}{shutting}\r").contains("✓")
+}
+
+test "watching a reach into a cupboard ends with the errand done" {
+  var screen = Screen(hall_cupboard)
+  _ = screen.settle()
+  _ = screen.press("w")
+  shown = screen.settle()
+  expect shown.contains("coat ✓") and shown.contains("Done, and back at the start spot.")
 }
 
 test "an errand to a spot is finished by stopping on it" {

@@ -15,7 +15,19 @@ pub spec fn Course.does_the_rest(
   route: [Move],
   goal: Goal,
 ) -> Bool {
-  stage is :going_back or @is_solved_by(state, route, goal)
+  match stage {
+    :setting_out => @is_solved_by(state, route, goal)
+    :shutting => @is_shut_by(state, route)
+    :going_back => true
+  }
+}
+
+pub proof fn solving_shuts_the_doors(course: Course, state: State, route: [Move], goal: Goal) {
+  claim if course.is_solved_by(state, route, goal) { course.is_shut_by(state, route) }
+
+  if route.first() is some(move) and course.step(state, move) is some(next) {
+    solving_shuts_the_doors(course, next, route[1..], goal)
+  }
 }
 
 // Taking doors off their hinges never hinders the chair. Each of these lemmas compares two calls
@@ -61,13 +73,13 @@ proof fn jams_no_worse(course: Course, doors: Doors, hung: u32, id: DoorId) {
 }
 
 pub proof fn finishes_no_worse(course: Course, state: State, hung: u32, goal: Goal) {
-  require course.is_done(state, goal) returns _, course.is_done(state.only(hung), goal) returns _
+  require course.is_ready(state, goal) returns _, course.is_ready(state.only(hung), goal) returns _
 
-  claim if course.is_done(state, goal) { course.is_done(state.only(hung), goal) }
+  claim if course.is_ready(state, goal) { course.is_ready(state.only(hung), goal) }
 
   if goal is :shelf(shelf)
-      and course.is_done(state, goal)
-      and not course.is_done(state.only(hung), goal) {
+      and course.is_ready(state, goal)
+      and not course.is_ready(state.only(hung), goal) {
     reaches_no_worse(course, state, hung, shelf.at, shelf.height, none)
   }
 }

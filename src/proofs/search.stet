@@ -99,9 +99,10 @@ proof fn none_escapes(search: Search, state: State, stage: Stage, hung: u32, rou
 
   later = search.course.stage_at(state.only(hung), stage, search.goal)
   if later != stage {
+    course.solving_shuts_the_doors(search.course, state, route, search.goal)
     none_escapes(search, state, later, hung, route)
   } else {
-    if search.course.is_done(state, search.goal) returns _ and stage is :setting_out {
+    if search.course.is_ready(state, search.goal) returns _ and stage is :setting_out {
       course.finishes_no_worse(search.course, state, hung, search.goal)
     }
 
