@@ -74,6 +74,50 @@ test "the door that shuts the chair in is named, and not the others on the way" 
     == "The den door can't open: it hits the bin."
 }
 
+test "a door that opens again can still bar the way back" {
+  text = small_chair.replace("reach 45", "reach 70") + """
+    room den at 0 0 size 90 140
+    room pantry at 100 0 size 90 90
+    door "pantry door" in den east at 40 width 50 hinge north swings out
+    spot desk in den at 30 70 facing east
+    spot stool in pantry at 60 70 facing east
+    errand sit from desk to stool
+    """
+  expect_plain_verdict(text)
+  expect why_not(text)
+    .ends_with("can't get back: the pantry door opens again, but then it leaves no way through.")
+}
+
+test "doors that only bar the way back together are blamed together" {
+  text = small_chair.replace("reach 45", "reach 35") + """
+    room den at 0 0 size 110 65
+    room lobby at 115 0 size 60 115
+    room pantry at 180 0 size 60 65
+    door first in den east at 5 width 45 hinge north swings in
+    door second in lobby east at 5 width 55 hinge north swings in
+    spot desk in lobby at 20 30 facing east
+    shelf cup in pantry at 15 40 height 100
+    errand fetch from desk to cup
+    """
+  expect_plain_verdict(text)
+  expect why_not(text).ends_with(
+    "can't get back. Each door can be managed alone, but not all of these together: the first, the second."
+  )
+}
+
+test "the nearest place to finish doesn't condemn an errand that has a better one" {
+  // The cup can be reached from the pantry, which is a trap, or by a long way round to a hatch.
+  text = two_rooms("""
+    {wide_door}
+    room passage at 30 100 size 60 220
+    room store at 30 260 size 250 60
+    room scullery at 215 0 size 65 260
+    opening hatch in pantry east at 40 width 20
+    """)
+  expect why_not(text.replace("opening hatch", "#")).contains("can't get back")
+  expect verdict_of(text) is :clear(route) and not route.has(:swing(0))
+}
+
 test "a coat in a cupboard is reached through the open door" {
   expect verdict_of(hall_cupboard) is :clear(_)
 }

@@ -8,7 +8,8 @@ flat = (pathlib.Path(__file__).parent.parent / "examples" / "flat.plan").read_te
 before = saved_list(flat)
 assert before.startswith("Errands that remain awkward: 3 of 6"), before
 assert "Boil the kettle: tight" in before, before
-assert "the bathroom door can't be shut behind it" in before, before
+assert "Wash hands: unreachable\n  The chair gets through, but the bathroom door can't be shut behind it" in before, before
+assert not any(errand in before for errand in ["Get dressed", "Find a book", "Go to bed"]), before
 
 # Rehang the bathroom door, and shift the dresser 150 cm east.
 rehung = flat.replace("width 81 hinge west swings in", "width 81 hinge east swings out")
