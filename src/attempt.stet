@@ -45,6 +45,8 @@ fn Attempt.take_over(edit self) {
 }
 
 fn Attempt.enter(edit self, stage: Stage) {
+  proved require stage is not :going_back or @stage is :going_back or @state.doors.open == 0
+
   if stage != @stage { (@stage, @moves_before_stage) = (stage, @moves.size) }
 }
 
