@@ -1,14 +1,7 @@
 # Notes
 
 ## Open questions
-The spec is a short brief, so these were decided here. The owner may want them otherwise.
-
-- **What makes an errand awkward?** It's awkward if it's unreachable, or if every way to do it passes closer to something than the plan's margin, which is 5 cm unless the plan says otherwise.
-- **How is a door worked?** In one go, between shut and a right angle, while the chair stands still outside its swing. A person who nudges a door along while rolling may manage one that this program calls unreachable.
-- **How far does a door stick out?** No further from its hinge than the doorway is wide, since a real leaf is bevelled to clear its frame. So a door may be hung hard against a cupboard. A square-edged leaf would need about 1 mm more. The chair is kept clear of the square-edged one.
-- **What can a hand reach?** Anything within the reach's radius of the middle of the chair and between its heights, except the quarter of the circle behind the backrest. An open door can be taken anywhere from a quarter of its width outward, which on the side that it opens away from assumes a pull handle. An arm has no thickness, so it passes through a slit of 1 mm between two wardrobes. The alternative is to give it a width.
-- **How near to a spot is near enough?** 10 cm, so a spot can be arrived at though the chair doesn't quite fit on the spot itself. The alternative is to ask for its very grid position.
-- **How fine is the grid?** 5 cm, with 16 headings. A way that only exists between grid positions isn't found.
+None. The owner has settled those that there were, and the answers are among the rules below.
 
 ## Rules that must always hold
 1. No part of the chair touches anything at any moment of a move, and no door swings through the chair or the furniture.
@@ -21,7 +14,9 @@ The spec is a short brief, so these were decided here. The owner may want them o
 8. An errand is never clear or tight unless the chair can also get back to where it started.
 
 ## Other rules
-- Every door is shut when an errand starts. One may be open at the moment of reaching for a shelf if its shut leaf would have been in the arm's way. Every other door has to be shut then, and on stopping at a spot. The open leaf is an obstacle to the arm.
+- An errand is awkward if it's unreachable, or if every trip passes closer to something than the plan's margin, which is 5 cm unless the plan says otherwise.
+- The grid is 5 cm, with 16 headings. A way that only exists between grid positions isn't found.
+- Every door is shut when an errand starts. One may be open at the moment of reaching for a shelf if its shut leaf would have been in the arm's way, which starts at the middle of the chair. Every other door has to be shut then, and on stopping at a spot. The open leaf is an obstacle to the arm.
 - After a reach through an open door, the errand is done once every door is shut. The chair may move first.
 - By hand, Enter makes such a reach, the screen names the doors that are still to be shut, and Enter then finishes. Restarting takes the reach back, and so does undoing a move that was made before it.
 - Once an errand is done, the chair has to get back to its first spot, arriving as at any spot. Doors may be left open on the way back.
@@ -33,11 +28,15 @@ The spec is a short brief, so these were decided here. The owner may want them o
 - Rooms that touch or overlap have no wall between them. A doorway needs a room on both sides.
 - A door or an opening through more than 100 cm of wall is a mistake. The message gives the thickness, rounded up, and the limit, and suggests typing a passage as a room.
 - A door is 4 cm thick, which it takes from the doorway when it's open. Its handle is 100 cm high unless the plan says otherwise.
+- A door is worked in one go, between shut and a right angle, while the chair stands still outside its swing. It can't be nudged along while rolling.
+- A door sticks out no further from its hinge than the doorway is wide, as its edge is taken to be bevelled. So it may be hung hard against a cupboard. The chair is kept clear of a square-edged leaf.
 - Passing within the margin of a door's swing, as it opens or shuts, is tight too.
 - An errand that starts within the margin of something is tight, even if it takes no move.
 - Furniture blocks the chair whatever its height, so there's no rolling under a table.
+- A hand reaches anything within the reach's radius of the middle of the chair and between its heights, except the quarter of the circle behind the backrest. An arm has no thickness.
+- A shut door is taken by its handle. An open one can be taken anywhere from a quarter of its width outward, which on the side that it opens away from assumes a pull handle.
 - A hand can't pass through a wall or a door, or over furniture that's higher than what it's reaching for. Furniture with no height is too tall to reach over.
-- A spot is moved to the nearest grid position. To stop at one, face its way with the axle within 10 cm of it in each direction, and the spot under the chair.
+- A spot is moved to the nearest grid position. To stop at one, face its way with the axle within 10 cm of it in each direction, and the spot under the chair. So it can be arrived at though the chair doesn't quite fit on the spot itself.
 - A line with a mistake is kept and marked, and nothing can be driven until it's mended.
 - Moved furniture keeps its measurements, and its line gains `turned` and `shifted`. It turns clockwise so that its north-west corner stays put, and takes its shelves along.
 - Furniture can't be put down in a wall. Nor can it go through a shut door or on another piece, unless both are where they were measured. It can always be left where it was picked up.
