@@ -94,6 +94,9 @@ pub fn Attempt.try_finish(edit self, course: Course) -> Remark {
     == (diagnosis.bad_start(course, @errand) is none
       and @state.doors.open == 0
       and (old @stage is :shutting or course.is_ready(@state, @errand.goal)))
+  claim if @stage is :shutting {
+    old @stage is :shutting or course.is_ready(@state, @errand.goal)
+  }
 
   @take_over()
   bad_start = diagnosis.bad_start(course, @errand)
