@@ -145,6 +145,10 @@ test "the chair isn't said to get through the door of a cupboard that it only re
   expect verdict_of(cupboard.replace("at 30 50", "at 30 110")) is :clear(_) | :tight(_, _)
   expect why_not(shallow_pantry("out", "25 25"))
     == "The cup can be reached with the pantry door open, but then that can't be shut again."
+  (driven, errand) = first_errand(shallow_pantry("out", "25 25"))
+  reached = states_reached(driven, [errand.first_state()], may_be_tight: true)
+  expect reached.any(state => may_reach(driven, state, errand.goal))
+  expect finishes(driven, errand, may_be_tight: true).is_empty()
 
   // The chair has to stand so far into the doorway that its arm doesn't pass through it.
   expect why_not(shallow_pantry("in", "20 55"))
@@ -395,10 +399,6 @@ test "the reason for not fetching a cup is true of where a plain search gets to"
   if why.contains("gets through") { expect not beyond.is_empty() }
   if why.contains("no way through") {
     expect not beyond.any(state => driven.is_at(state.only(0), errand.goal))
-  }
-
-  if why.contains("can be reached") {
-    expect reached.any(state => may_reach(driven, state, errand.goal))
   }
 
   if why.contains("with the door open") {
