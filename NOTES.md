@@ -5,13 +5,14 @@ None. The owner has settled those that there were, and the answers are among the
 
 ## Rules that must always hold
 1. No part of the chair touches anything at any moment of a move, and no door swings through the chair or the furniture.
-2. Rounding never flatters the home: obstacles and the chair only grow, and reach and reported gaps only shrink.
-3. We're told that an errand is unreachable only if no sequence of moves on the grid does it and gets back.
+2. Rounding never flatters the home: obstacles, the chair and the knees' height only grow, and reach, knee room, the knees' length and reported gaps only shrink.
+3. We're told that an errand is unreachable only if no sequence of moves on the grid does it and gets back, counting those that use knee room.
 4. An errand only counts as done with every door shut behind us, and any route that we're shown can really be driven, there and back.
 5. The list is about the plan as it stands when we save it, and leaves out no errand that's still awkward.
 6. Nothing that the program shows or saves says that the home meets a building code.
 7. What we typed into the plan isn't lost or altered, even when we shift furniture.
 8. An errand is never clear or tight unless the chair can also get back to where it started.
+9. Only the knees ever go under anything, and only where there's knee room higher than they are, at every moment of a move.
 
 ## Other rules
 - An errand is awkward if it's unreachable, or if every trip passes closer to something than the plan's margin, which is 5 cm unless the plan says otherwise.
@@ -32,17 +33,28 @@ None. The owner has settled those that there were, and the answers are among the
 - A door sticks out no further from its hinge than the doorway is wide, as its edge is taken to be bevelled. So it may be hung hard against a cupboard. The chair is kept clear of a square-edged leaf.
 - Passing within the margin of a door's swing, as it opens or shuts, is tight too.
 - An errand that starts within the margin of something is tight, even if it takes no move.
-- Furniture blocks the chair whatever its height, so there's no rolling under a table.
+- Furniture blocks the chair whatever its height, except that the knees may roll, pivot, start and stop in its knee room. The rest of the chair stays off the whole piece.
+- The knees are the front of the chair, over its whole width, and at most half of its length. They may take in the axle, as on a chair with its drive wheels at the front.
+- Knee rooms that touch or overlap join up. One that's no higher than the knees, once both are rounded, counts as solid, unless a higher one covers the same floor.
+- Walls, doors and other furniture inside a knee room still block the knees. For an arm, a swinging door and putting furniture down, a piece is whole.
+- The margin is measured across the floor: from the knees to whatever is solid, and from the rest of the chair to the whole piece. It doesn't apply above the knees.
+- A knee room is a mistake if it names no piece, sticks out of its piece, isn't lower than a piece that has a height, or the chair's line has no knees. Those go by the measurements as they're typed.
 - A hand reaches anything within the reach's radius of the middle of the chair and between its heights, except the quarter of the circle behind the backrest. An arm has no thickness.
 - A shut door is taken by its handle. An open one can be taken anywhere from a quarter of its width outward, which on the side that it opens away from assumes a pull handle.
 - A hand can't pass through a wall or a door, or over furniture that's higher than what it's reaching for. Furniture with no height is too tall to reach over.
 - A spot is moved to the nearest grid position. To stop at one, face its way with the axle within 10 cm of it in each direction, and the spot under the chair. So it can be arrived at though the chair doesn't quite fit on the spot itself.
 - A line with a mistake is kept and marked, and nothing can be driven until it's mended.
-- Moved furniture keeps its measurements, and its line gains `turned` and `shifted`. It turns clockwise so that its north-west corner stays put, and takes its shelves along.
+- Moved furniture keeps its measurements, and its line gains `turned` and `shifted`. It turns clockwise so that its north-west corner stays put, and takes its shelves and its knee room along, whose lines stay as typed.
 - Furniture can't be put down in a wall. Nor can it go through a shut door or on another piece, unless both are where they were measured. It can always be left where it was picked up.
 - Moving furniture restarts every errand, and keeps the tight spots that it didn't cure. Changing a line of the plan forgets them all, as quitting does.
 - An unreachable errand is given one reason, and there may be others. A shelf's height comes first, then the rooms as they'd be with no doors, and then the doors. The way back is only blamed if the errand can be done, and the reason names the door at fault where one alone is.
+- If the chair gets into a spot's room but can't arrive, and wouldn't fit on the spot, the reason names what it would touch.
+- A tight spot or a refused move speaks of the knees if they're in a piece's knee room, and come nearer to that piece than the rest of the chair does.
+- A move, or a first or last spot, is put down to low knee room if the chair would clear that piece were its knee room higher. Both heights are then given, and the knee room's is that of the lowest that the knees would be under.
+- The reason for an errand that's unreachable or can't start also gives both heights if its shelf is typed as `on` a piece with knee room that's too low. Of several, it gives the highest.
 - Only the tightest spot is kept for each kind of move against each thing. Those on the way back are kept apart, and say that they're on the way back.
+- The map shades knee room, whatever its height, and draws a line across the chair where its knees end. A name keeps clear of the marks, such as a shelf's *, and is left out if there's no room for it.
+- The saved list gives the knees' length and height.
 - Errands that can't start or are undecided are on the list too. Saving the list replaces its file, and waits for the checks to end.
 - A save of the plan or the list that fails is tried again, and every screen says so meanwhile. If it still fails on quitting, the program says so and exits with 1.
 - The plan is saved with LF line ends. If another program has changed its file, it isn't saved, and is printed on quitting.
