@@ -59,6 +59,7 @@ pub fn draw(edit frame: Frame, plan: Plan, overlay: Overlay, zoom: Zoom) {
     page.fill(if doors.is_open(id) { shown.open_leaf() } else { shown.shut_leaf() }, door_style)
   }
 
+  draw_marks(edit page, plan, overlay)
   for piece in home.furniture { page.name(piece.rect, piece.name, furniture_style) }
   for room in home.rooms { page.name(room.floor, room.name, faint_style) }
   if overlay.state is some(state) and plan.course is some(course) {
@@ -70,7 +71,6 @@ pub fn draw(edit frame: Frame, plan: Plan, overlay: Overlay, zoom: Zoom) {
     page.outline(home.furniture[index].rect.grown(-scale).corners(), held_style)
   }
 
-  draw_marks(edit page, plan, overlay)
   page.paint(edit frame)
 }
 

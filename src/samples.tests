@@ -58,3 +58,7 @@ pub const hall_cupboard = real_chair + """
   spot start in hall at 150 200 facing north
   errand coat from start to coat
   """
+
+const flat_file: [u8] = embed "../examples/flat.plan"
+
+pub fn example_flat() -> Text { flat_file.utf8() else panic("a plan is text") }

@@ -6,7 +6,7 @@ import ./plane { Point, Rect, point }
 // The bit of a braille character for each of its dots, by row and column.
 const dot_bits: [[u8; 2]; 4] = [[0x01, 0x08], [0x02, 0x10], [0x04, 0x20], [0x40, 0x80]]
 
-data Cell { dots: u8 = 0, style: Style = Style {}, is_named: Bool = false }
+data Cell { dots: u8 = 0, style: Style = Style {}, is_taken: Bool = false }
 
 // `corner` is the point of the floor that's at the top left, and `scale` is the width of a dot.
 pub type Sketch {
@@ -99,10 +99,10 @@ pub fn Sketch.name(edit self, rect: Rect, text: Str, style: Style) {
   for y in max(first.y, 0)..min(last.y + 1, @rows) {
     for x in left..=right - width {
       cells = @cells[y * @columns + x..][..width]
-      if cells.all(cell => cell.dots == 0 and not cell.is_named) { places.push(point(x, y)) }
+      if cells.all(cell => cell.dots == 0 and not cell.is_taken) { places.push(point(x, y)) }
     }
 
-    for x in left..right { @cells[y * @columns + x].is_named = true }
+    for x in left..right { @cells[y * @columns + x].is_taken = true }
   }
 
   place = places.min_by(at => (at.x + width / 2 - middle.x).abs() + 2 * (at.y - middle.y).abs())
@@ -110,10 +110,13 @@ pub fn Sketch.name(edit self, rect: Rect, text: Str, style: Style) {
   @names.push((place, text, style))
 }
 
-// Puts one character over the drawing. One that's out of view goes on the nearest edge.
+// Puts one character over the drawing, and later names keep clear of it. One that's out of view
+// goes on the nearest edge.
 pub fn Sketch.mark(edit self, at: Point, symbol: Str, style: Style) {
-  view = plane.between(plane.origin, point(@columns - 1, @rows - 1))
-  @marks.push((view.nearest_to(@cell_at(at)), symbol, style))
+  if @cells.is_empty() { return }
+  cell = plane.between(plane.origin, point(@columns - 1, @rows - 1)).nearest_to(@cell_at(at))
+  @cells[cell.y * @columns + cell.x].is_taken = true
+  @marks.push((cell, symbol, style))
 }
 
 pub fn Sketch.shows(self, at: Point) -> Bool {

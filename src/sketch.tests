@@ -40,3 +40,10 @@ test "the view follows the focus as far as the bounds, and marks what's beyond i
   page.mark(origin, "*", Style {})
   expect painted(page) == "* ⠈" and not page.shows(origin)
 }
+
+test "a name keeps clear of a mark" {
+  var page = blank(6, 1)
+  page.mark(point(40, 0), "*", Style {})
+  page.name(between(origin, point(119, 39)), "bed", Style {})
+  expect painted(page) == "  *bed"
+}

@@ -5,7 +5,8 @@ import ./plan { Plan }
 import ./statement { Placement }
 import ./survey { Survey }
 import ./samples {
-  bathroom, hall_cupboard, jammed_pantry, real_chair, roomy_pantry, two_rooms, wide_door,
+  bathroom, example_flat, hall_cupboard, jammed_pantry, real_chair, roomy_pantry, two_rooms,
+  wide_door,
 }
 
 const up = "\x1b[A"
@@ -217,6 +218,12 @@ test "Tab puts one piece down and picks up the next" {
   var screen = Screen("{jammed_pantry}\nfurniture box in pantry at 90 80 size 20 10")
   expect screen.press("f{down}\tt").contains("The box: turned 90 degrees clockwise")
   expect screen.app.survey.plan.text().contains("size 5 5 shifted 0 5")
+}
+
+test "a shelf's mark leaves the name of its furniture whole" {
+  var screen = Screen(example_flat(), (120, 40))
+  shown = screen.press("f")
+  expect shown.contains("counter") and shown.count("*") == screen.app.survey.plan.shelves.size
 }
 
 test "a plan is typed in from nothing, and then driven" {
