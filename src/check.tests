@@ -174,8 +174,22 @@ test "a spot can be out of reach, or only its heading" {
   expect why_not(passage + "spot b in passage at 100 20 facing west")
     == `The chair gets to the spot "b", but can't turn to face the right way.`
   expect why_not(passage + "spot b in passage at 195 20 facing east")
-    == `The chair gets no nearer than 30 cm to the spot "b".`
+    == `The chair gets no nearer than 30 cm to the spot "b". At the spot "b", the chair would touch the east wall of the passage.`
+  bin = "furniture bin in passage at 120 0 size 5 20\n"
+  expect why_not(passage + bin + "spot b in passage at 160 20 facing east")
+    == `The chair gets no nearer than 75 cm to the spot "b".`
   expect verdict_of(passage + "spot b in passage at 50 20 facing east") == :clear([])
+}
+
+test "a spot that the chair gets to but wouldn't fit on is blamed on what it would touch" {
+  text = small_chair + """
+    room den at 0 0 size 150 150
+    furniture table in den at 40 0 size 70 50
+    spot start in den at 75 110 facing north
+    spot dinner in den at 75 65 facing north
+    errand sit from start to dinner
+    """
+  expect why_not(text) == `At the spot "dinner", the chair would touch the table.`
 }
 
 test "a spot isn't arrived at from the other side of a wall" {

@@ -1,9 +1,9 @@
 // Says why an errand can't be done.
 import ./chair { Pose }
-import ./course { Course, Errand, Goal, State }
+import ./course { Course, Errand, Goal, Spot, State }
 import ./door { DoorId }
 import ./length { show }
-import ./plane { Rect }
+import ./plane { Point, Rect }
 import ./search { Search }
 import ./tight_spots { describe_miss, name_of }
 
@@ -15,9 +15,14 @@ pub fn bad_start(course: Course, errand: Errand) -> Text? {
     not course.has_room_to_stand(errand.first_state())
   }
 
-  :touches(hazard) = course.judge_rest(errand.first_state()) else return none
-  touched = name_of(course, hazard, course.seat(errand.start.pose))
-  "At the spot \"{errand.start.name}\", the chair would touch {touched}."
+  misfit(course, errand.start, course.seat(errand.start.pose))
+}
+
+// What the chair would touch if it stood on the spot, with every door shut.
+fn misfit(course: Course, spot: Spot, seen_from: Point) -> Text? {
+  state = State { pose: spot.pose, doors: door.all_shut }
+  :touches(hazard) = course.judge_rest(state) else return none
+  "At the spot \"{spot.name}\", the chair would touch {name_of(course, hazard, seen_from)}."
 }
 
 // The search has found no way. If it had any doors hung, there was a way without them. If it was
@@ -99,16 +104,21 @@ fn blame_rooms(search: Search) -> Text {
       trouble = describe_miss(course, miss, course.seat(state.pose))
       "At the nearest that the chair gets to the {shelf.name}, {trouble}."
     }
-    :spot(spot) => {
-      turned = State { ..state, pose: Pose { ..state.pose, heading: spot.pose.heading } }
-      if course.is_at(turned, search.goal) {
-        return "The chair gets to the spot \"{spot.name}\", but can't turn to face the right way."
-      }
-
-      distance = show(state.pose.axle().distance_to(target))
-      "The chair gets no nearer than {distance} to the spot \"{spot.name}\"."
-    }
+    :spot(spot) => blame_spot(course, spot, state.pose)
   }
+}
+
+// The chair gets into the spot's room, and as near as `nearest`, but can't arrive.
+fn blame_spot(course: Course, spot: Spot, nearest: Pose) -> Text {
+  touching = misfit(course, spot, course.seat(nearest))
+  if course.is_on(Pose { ..nearest, heading: spot.pose.heading }, spot.pose) {
+    return touching
+      else "The chair gets to the spot \"{spot.name}\", but can't turn to face the right way."
+  }
+
+  distance = show(nearest.axle().distance_to(spot.pose.axle()))
+  short = "The chair gets no nearer than {distance} to the spot \"{spot.name}\"."
+  if touching is some(why) { "{short} {why}" } else { short }
 }
 
 // The state on that floor that's nearest to the goal.
