@@ -125,8 +125,27 @@ pub const largest_part = 5 * metre
 
 pub type Extent = Int where 0 <= it <= largest_part
 
+// How far something is ahead of the axle. It's negative if that's behind the axle.
+pub type Offset = Int where -largest_part <= it <= largest_part
+
+// The front of the chair, over its whole width, which is low enough to go under things. It's
+// `length` long, and the rest of the chair ends at `start`.
+pub data Knees { start: Offset, length: Extent, height: Extent }
+
+// `front` is how far the chair runs ahead of its axle. The knees only get shorter and higher.
+pub fn Knees.measured(front: Extent, typed_length: Extent, height: Extent) -> Knees {
+  claim 0 <= result.start - (front - typed_length) < mm
+  claim 0 <= typed_length - result.length < mm and 0 <= result.height - height < mm
+
+  Knees {
+    start: length.round_up(front - typed_length),
+    length: length.round_down(typed_length),
+    height: length.round_up(height),
+  }
+}
+
 // The chair seen from above, as distances from the point that it pivots on.
-pub data Outline { ahead: Extent, behind: Extent, aside: Extent }
+pub data Outline { ahead: Extent, behind: Extent, aside: Extent, knees: Knees? = none }
 
 // `axle` is how far the drive wheels' axle is from the back. Each distance is rounded up.
 pub fn Outline.measured(width: Extent, full_length: Extent, axle: Extent) -> Outline {

@@ -98,12 +98,17 @@ fn draw_arc(edit page: Sketch, swung: Door) {
   for into in 0..swung.width by 2 * page.scale { page.dot(swung.locate(0, into), door_style) }
 }
 
-// The outline, with an arrowhead from the ends of the axle to the front.
+// The outline, with an arrowhead from the ends of the axle to the front, and a line across where
+// the knees end.
 fn draw_chair(edit page: Sketch, outline: Outline, pose: Pose) {
   page.outline(outline.corners().map(corner => pose.locate(corner)), chair_style)
   for side in [outline.aside, -outline.aside] {
     page.line(pose.locate(point(0, side)), pose.locate(point(outline.ahead, 0)), chair_style)
   }
+
+  knees = outline.knees else return
+  (left, right) = (point(knees.start, -outline.aside), point(knees.start, outline.aside))
+  page.line(pose.locate(left), pose.locate(right), chair_style)
 }
 
 const arrows = ["→", "↓", "←", "↑"]

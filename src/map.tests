@@ -29,6 +29,18 @@ test "the map has the rooms, the chair, the door's swing and the goal" {
     """
 }
 
+test "a line across the chair shows where its knees end" {
+  plan = Plan.from_text(pantry.text().replace("axle 10", "axle 10 knees 15 height 66"))
+  var frame = Frame.new((46, 12))
+  draw(edit frame, plan, at_start(), :whole_home)
+  expect frame.text().lines()[4..8].join("\n") == """
+    ⣿⣿   ⢰⠒⠒⠶⣒⢲⠒⠒⢲       ⣿         ⢸            ⣿⣿
+    ⣿⣿   ⢸    ⢹⠒⠤⣸       ⣿        ⢀⠏pantry     *⣿⣿
+    ⣿⣿   ⢸   ⢀⣸⠔⠊⢹       ⣿       ⡠⠊             ⣿⣿
+    ⣿⣿   ⠘⠒⠒⠚⠓⠚⠒⠒⠚       ⣿    ⢀⡠⠊⠁              ⣿⣿
+    """
+}
+
 test "a map of any size can be drawn" (columns: u8, rows: u8, zoom: Zoom, is_holding: Bool) {
   overlay = if is_holding { Overlay { held: 0, troubles: [point(0, 0)] } } else { at_start() }
   expect drawn(columns, rows, overlay, zoom).lines().size <= rows

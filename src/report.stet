@@ -95,6 +95,10 @@ fn footer(course: Course, pieces: [(Size, Piece)]) -> Text {
   out.add(
     "\nThe chair is {show(2 * outline.aside)} wide and {show(outline.ahead + outline.behind)} long. "
   )
+  if outline.knees is some(knees) {
+    out.add("Its knees are {show(knees.length)} long and {show(knees.height)} high. ")
+  }
+
   out.add("Positions are {show(grid)} apart, with {heading_count} headings.\n{caution}\n")
   out
 }

@@ -44,6 +44,12 @@ test "a list with nothing awkward says what was moved, and still claims nothing"
     """
 }
 
+test "the list gives the knees' measurements, rounded toward caution" {
+  plan = Plan.from_text(jammed_pantry.replace("axle 10", "axle 10 knees 15.09 height 66.01"))
+  expect checked(Survey.new(plan))
+    .contains("40 cm long. Its knees are 15 cm long and 66.1 cm high. Positions")
+}
+
 test "a tight errand lists the spots on its best route" {
   list = checked(Survey.new(Plan.from_text(two_rooms("opening arch in den east at 33 width 34"))))
   expect list.contains(

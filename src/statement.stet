@@ -1,5 +1,5 @@
 // What one line of a plan says, before its names are looked up.
-import ./chair { Extent, Outline, largest_part }
+import ./chair { Extent, Knees, Outline, largest_part }
 import ./course { Reach }
 import ./length { cm, longest }
 import ./plane { Point, Side, origin, point }
@@ -8,7 +8,7 @@ import ./words { Words, mistake }
 const usual_handle_height = 100 * cm
 
 pub table Form | pattern: Str {
-  chair        | "chair width W length L axle FROM-BACK"
+  chair        | "chair width W length L axle FROM-BACK [knees LENGTH height H]"
   reach        | "reach FROM-MIDDLE low HEIGHT high HEIGHT"
   margin       | "margin GAP"
   room         | "room NAME at X Y size W D"
@@ -21,7 +21,7 @@ pub table Form | pattern: Str {
 }
 
 pub table Form.hint(self) -> Str {
-  :chair     => "Measure over hands, feet and bags. The axle is that of the drive wheels."
+  :chair     => "Measure over hands, feet and bags. The axle is the drive wheels'. Knees: that much of the front, with the rider and any armrests, is no higher than H."
   :reach     => "How far a hand gets from the middle of the chair, and between which heights."
   :margin    => "Any gap that's narrower than this is tight. It's 5 cm if you don't say."
   :room      => "X Y is its north-west corner, and W D its inside size, east and then south. Leave a gap between rooms for the wall."
@@ -129,7 +129,13 @@ fn read_size(edit reader: Words) -> Dimensions {
 fn read_chair(edit reader: Words) -> Outline {
   width = reader.measurement("width", length.mm, largest_part)
   full_length = reader.measurement("length", length.mm, largest_part)
-  Outline.measured(width, full_length, reader.measurement("axle", 0, full_length))
+  axle = reader.measurement("axle", 0, full_length)
+  outline = Outline.measured(width, full_length, axle)
+  if not reader.accept("knees") { return outline }
+
+  knee_length = reader.length_between("knees' length", 0, full_length / 2)
+  height = reader.measurement("height", 0, largest_part)
+  Outline { ..outline, knees: Knees.measured(full_length - axle, knee_length, height) }
 }
 
 fn read_reach(edit reader: Words) -> Reach {

@@ -17,6 +17,15 @@ test "the chair is rounded up and the reach is rounded in" {
     == :reach(Reach { radius: 80 * cm, lowest: 401 * mm, highest: 120 * cm })
 }
 
+test "the knees are at most half of the chair" {
+  line = "chair width 64 length 105 axle 30 knees"
+  expect parse("{line} 52.5 height 66") is :chair(outline)
+    and outline.knees == Knees { start: 225 * mm, length: 525 * mm, height: 66 * cm }
+  expect problem_with("{line} {each("52.6", "52.501", "-1")} height 66")
+    == "the knees' length has to be from 0 cm to 52.5 cm"
+  expect problem_with("{line} 45") == `expected "height", but the line ends`
+}
+
 test "a name in quotes can hold spaces, keywords and #" {
   expect parse(`errand "Go to bed #2" from "in" to bed`) == :errand("Go to bed #2", "in", "bed")
   expect parse(`room café at -10 0 size 3m 250`)
@@ -116,6 +125,23 @@ test "the chair is never smaller than typed, nor the reach larger" (
     first - reach.radius,
     reach.lowest - less,
     more - reach.highest,
+  ] {
+    expect 0 <= caution < mm
+  }
+}
+
+test "the knees are never longer or lower than typed" (sizes: [Tenths; 4]) {
+  longer = max(max(sizes[0], sizes[1]), 20)
+  ((a, full), (b, axle)) = (typed(longer), typed(min(sizes[0], sizes[1])))
+  ((c, knee_length), (d, height)) = (typed(min(sizes[2], longer / 2)), typed(sizes[3]))
+  :chair(outline) =
+    parse("chair width 64 length {a} axle {b} knees {c} height {d}") else panic("it's a chair")
+  knees = outline.knees else panic("it has knees")
+  expect parse("chair width 64 length {a} axle {b}") == :chair(Outline { ..outline, knees: none })
+  for caution in [
+    knees.start - (full - axle - knee_length),
+    knee_length - knees.length,
+    knees.height - height,
   ] {
     expect 0 <= caution < mm
   }

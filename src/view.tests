@@ -238,6 +238,14 @@ test "a plan is typed in from nothing, and then driven" {
   expect screen.press(escape).contains("> Fetch the cup")
 }
 
+test "each form fits on the typing screen, with what to measure" {
+  form = each(Form.all)
+  var screen = Screen("")
+  shown = screen.press(form.name)
+  expect shown.contains(form.pattern)
+  expect shown.replace("\n", " ").words().list().join(" ").contains(form.hint())
+}
+
 test "a plan with a mistake opens at it, and can't be driven until it's mended" {
   var screen = Screen("margin wide\n{jammed_pantry}")
   expect screen.press(escape).contains("This line: expected a length")
