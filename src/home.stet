@@ -12,8 +12,12 @@ const thickest_wall = 100 * cm
 pub data Area { name: Text, floor: Rect }
   where floor.west < floor.east and floor.north < floor.south
 
+// A part of a piece of furniture that's open from the floor up to `height`.
+pub data KneeRoom { rect: Rect, height: Int }
+  where rect.west < rect.east and rect.north < rect.south
+
 // A piece with no height is too tall to reach over.
-pub data Furniture { name: Text, rect: Rect, height: Int? = none }
+pub data Furniture { name: Text, rect: Rect, height: Int? = none, knee_rooms: List<KneeRoom> = [] }
 
 pub type DoorwayProblem = past_corner | no_room_beyond | no_wall | too_thick(Int)
 

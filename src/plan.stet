@@ -7,8 +7,8 @@ part proofs/plan
 import ./chair { Chair, Extent, Outline }
 import ./course { Course, Errand, Goal, Reach, Shelf, Spot }
 import ./door { Door, max_doors }
-import ./home { Area, Furniture, Home }
-import ./length { cm }
+import ./home { Area, Furniture, Home, KneeRoom }
+import ./length { cm, show }
 import ./plane { Point, Rect, between, point }
 import ./statement { Doorway, Piece, Placement, Statement, Support }
 import ./words { mistake }
@@ -119,9 +119,9 @@ pub fn Plan.lack(self) -> Text? {
 // A statement names only those of earlier stages, so the lines can come in any order.
 table stage_of(said: Statement) -> Int {
   :nothing or :chair(_) or :reach(_) or :margin(_) or :room(_, _, _) => 0
-  :doorway(_) or :furniture(_)            => 1
-  :shelf(_, _, _, _) or :spot(_, _, _, _) => 2
-  :errand(_, _, _)                        => 3
+  :doorway(_) or :furniture(_) => 1
+  :knee_room(_, _, _, _) or :shelf(_, _, _, _) or :spot(_, _, _, _) => 2
+  :errand(_, _, _)             => 3
 }
 
 type Draft {
@@ -181,6 +181,7 @@ fn Draft.add(edit self, index: Size, said: Statement) {
     }
     :doorway(doorway) => @add_doorway(doorway)
     :furniture(piece) => @add_piece(index, piece)
+    :knee_room(name, at, size, height) => @add_knee_room(name, at, size, height)
     :shelf(name, support, at, height) => {
       refuse_repeat(@goal(name) is not none, name)
       @shelves.push(Shelf { name, at: @shelf_position(support, at, height), height })
@@ -211,6 +212,11 @@ fn unknown(what: Str, name: Str) -> words.Mistake { mistake("there's no {what} n
 
 fn Draft.floor_of(self, name: Str) -> Rect {
   (@rooms.first_where(room => room.name == name) else fail unknown("room", name)).floor
+}
+
+// Its position among the pieces, and so in the furniture.
+fn Draft.piece_named(self, name: Str) -> Size {
+  @pieces.find_where(((_, piece)) => piece.name == name) else fail unknown("furniture", name)
 }
 
 fn Draft.goal(self, name: Str) -> Goal? {
@@ -248,6 +254,26 @@ fn Draft.add_piece(edit self, index: Size, piece: Piece) {
   @pieces.push((index, piece))
 }
 
+fn Draft.add_knee_room(edit self, name: Str, at: Point, size: Point, height: Int) {
+  index = @piece_named(name)
+  (_, piece) = @pieces[index]
+  (outline, far_corner) = (between(plane.origin, piece.size), at.plus(size))
+  if not (outline.has(at) and outline.has(far_corner)) {
+    fail mistake("it sticks out of the {name}")
+  }
+
+  if piece.height is some(top) and top <= height {
+    fail mistake("it has to be lower than the {name}, which is {show(top)} high")
+  }
+
+  if @outline is some(Outline { knees: none, .. }) {
+    fail mistake("the chair has no knees, so add \"knees LENGTH height H\" to its line")
+  }
+
+  rect = between(@place(piece, at), @place(piece, far_corner))
+  @furniture[index].knee_rooms.push(KneeRoom { rect, height: length.round_down(height) })
+}
+
 // Where a point of a piece is, now that the piece has been turned and shifted.
 fn Draft.place(self, piece: Piece, at: Point) -> Point {
   var size = piece.size, turned = at
@@ -263,8 +289,7 @@ fn Draft.shelf_position(self, support: Support, at: Point, height: Int) -> Point
   match support {
     :room(name) => @position_in(name, at)
     :furniture(name) => {
-      (_, piece) =
-        @pieces.first_where(((_, other)) => other.name == name) else fail unknown("furniture", name)
+      (_, piece) = @pieces[@piece_named(name)]
       outline = between(plane.origin, piece.size)
       if not outline.has(at) { fail mistake("it's outside the {name}") }
 

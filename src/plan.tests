@@ -1,4 +1,5 @@
 import ./length { mm }
+import ./samples { basin, desk }
 
 const two_rooms = """
   errand tea from window to kettle
@@ -85,6 +86,58 @@ test "a shelf goes with its furniture, and the other lines are untouched" {
   expect moved.text()
     == two_rooms.replace("60 height 90", "60 height 90 turned 90 shifted 15 -5") + "\n"
   expect moved.with_placement(0, Placement {}).lines == plan.lines
+}
+
+// The mistakes in the basin's plan, with some of its words changed.
+fn basin_mistakes(from: Str, to: Str) -> Text {
+  plan = Plan.from_text(basin.replace(from, to))
+  expect (plan.course is none) == not plan.mistakes.is_empty()
+  plan.mistakes.map((index, why) => "{plan.lines[index].cut(' ').0}: {why}").join("\n")
+}
+
+test "a knee room is inside its piece and lower than it, and needs a chair with knees" {
+  expect basin_mistakes("under basin", "under sink")
+    == `kneeroom: there's no furniture named "sink"`
+  outside =
+    each("0 15 size 80 40.1", "0 15 size 80.001 40", "-0.001 15 size 80 40", "0 -1 size 1 1")
+  expect basin_mistakes("0 15 size 80 40", outside) == "kneeroom: it sticks out of the basin"
+  expect basin_mistakes("height 70", "height 85")
+    == "kneeroom: it has to be lower than the basin, which is 85 cm high"
+  expect basin_mistakes(" knees 45 height 66", "")
+    == `kneeroom: the chair has no knees, so add "knees LENGTH height H" to its line`
+  expect basin_mistakes("knees 45", "knees 52.6")
+    == "chair: the knees' length has to be from 0 cm to 52.5 cm"
+}
+
+test "a knee room may fill its piece, and be any height under one that has none" {
+  expect basin_mistakes("0 15 size 80 40 height 70", "0 0 size 80 55 height 84.999") == ""
+  expect basin_mistakes("basin at 0 15 size 80 40 height 70", "shower at 0 0 size 9 9 height 3m")
+    == ""
+  expect basin_mistakes("knees 45", "knees 52.5") == ""
+}
+
+test "a knee room that's level with its piece isn't let off by rounding" {
+  plan =
+    Plan.from_text(basin.replace("height 85", "height 85.05").replace("height 70", "height 85.05"))
+  expect plan.mistakes.keys() == [6]
+}
+
+test "a knee room's line can come first, and its height is rounded down" {
+  lines = Plan.from_text(desk.replace("height 70", "height 70.09")).lines
+  expect Plan.new(each(lines, lines.reversed())).home.furniture[0].knee_rooms
+    == [KneeRoom { rect: between(at(110, 10), at(190, 60)), height: 70 * cm }]
+}
+
+test "knee room shifts and turns with its piece, and only the piece's line changes" {
+  (turns, words, corner, far_corner) = each(
+    (0, "", at(210, 15), at(290, 65)),
+    (1, " turned 90", at(200, 15), at(250, 95)),
+    (2, " turned 180", at(250, 5), at(330, 55)),
+    (3, " turned 270", at(210, 55), at(260, 135)),
+  )
+  moved = Plan.from_text(desk).with_placement(0, Placement { turns, east: 100, south: 5 })
+  expect moved.home.furniture[0].knee_rooms[0].rect == between(corner, far_corner)
+  expect moved.text() == desk.replace("height 75", "height 75{words} shifted 100 5") + "\n"
 }
 
 test "a file from Windows is read" {

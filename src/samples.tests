@@ -62,3 +62,27 @@ pub const hall_cupboard = real_chair + """
 const flat_file: [u8] = embed "../examples/flat.plan"
 
 pub fn example_flat() -> Text { flat_file.utf8() else panic("a plan is text") }
+
+const chair_with_knees = real_chair.replace("axle 30", "axle 30 knees 45 height 66")
+
+// The tap is at the back of the basin, which is hemmed in on both sides.
+pub const basin = chair_with_knees + """
+  room bath at 0 0 size 300 300
+  furniture basin in bath at 110 0 size 80 55 height 85
+  furniture shower in bath at 0 0 size 110 90
+  furniture cabinet in bath at 190 0 size 110 90
+  kneeroom under basin at 0 15 size 80 40 height 70
+  shelf tap on basin at 40 8 height 95
+  spot start in bath at 150 220 facing north
+  errand wash from start to tap
+  """
+
+// The knee room is off centre, and has a panel at its back.
+pub const desk = chair_with_knees + """
+  room study at 0 0 size 400 400
+  furniture desk in study at 100 0 size 140 60 height 75
+  kneeroom under desk at 10 10 size 80 50 height 70
+  spot work in study at 150 100 facing north
+  spot away in study at 150 300 facing north
+  errand leave from work to away
+  """

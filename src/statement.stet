@@ -15,6 +15,7 @@ pub table Form | pattern: Str {
   door         | "door NAME in ROOM SIDE at N width W hinge SIDE swings in|out [handle HEIGHT]"
   opening      | "opening NAME in ROOM SIDE at N width W"
   furniture    | "furniture NAME in ROOM at X Y size W D [height H]"
+  kneeroom     | "kneeroom under FURNITURE at X Y size W D height H"
   shelf        | "shelf NAME in ROOM|on FURNITURE at X Y height H"
   spot         | "spot NAME in ROOM at X Y facing SIDE"
   errand       | "errand NAME from SPOT to SHELF|SPOT"
@@ -28,6 +29,7 @@ pub table Form.hint(self) -> Str {
   :door      => "N is from the north or west end of that wall. The width is inside the frame, and \"in\" means into ROOM."
   :opening   => "A doorway with no door. N is from the north or west end of that wall."
   :furniture => "X Y is from the room's north-west corner. Give a height to reach over it."
+  :kneeroom  => "The part that's open from the floor. X Y is from the piece's north-west corner. Measure inside legs and pipes, and H up to the lowest rail or drawer."
   :shelf     => "Anything to reach for. X Y is from the north-west corner of what it's in or on."
   :spot      => "A place to start or stop. X Y is the middle of the axle, from the room's north-west corner."
   :errand    => "Something to do each day, from a spot to a shelf or to another spot."
@@ -71,6 +73,7 @@ pub type Statement =
   | room(name: Text, at: Point, size: Dimensions)
   | doorway(Doorway)
   | furniture(Piece)
+  | knee_room(piece: Text, at: Point, size: Dimensions, height: Int)
   | shelf(name: Text, support: Support, at: Point, height: Int)
   | spot(name: Text, room: Text, at: Point, facing: Side)
   | errand(name: Text, from: Text, to: Text)
@@ -88,6 +91,12 @@ pub fn parse(line: Str) -> Statement {
     :door => :doorway(read_doorway(edit reader, has_door: true))
     :opening => :doorway(read_doorway(edit reader, has_door: false))
     :furniture => :furniture(read_piece(edit reader, line.size))
+    :kneeroom => :knee_room(
+      name_after(edit reader, "under"),
+      read_position(edit reader),
+      read_size(edit reader),
+      reader.measurement("height", 0, longest),
+    )
     :shelf => :shelf(
       reader.name(),
       if reader.accept("on") {

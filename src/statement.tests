@@ -96,6 +96,8 @@ test "each measurement of a line goes to its own place" (sizes: [Tenths; 5], sid
   expect parse("furniture f in r at {a} -{b} size {c} {d} height {e}") is :furniture(piece)
     and (piece.name, piece.room, piece.at, piece.size, piece.height)
       == ("f", "r", at, size, some(fifth))
+  expect parse("kneeroom under f at {a} -{b} size {c} {d} height {e}")
+    == :knee_room("f", at, size, fifth)
   expect parse("shelf s in r at {a} -{b} height {c}") == :shelf("s", :room("r"), at, third)
   expect parse("spot s in r at {a} -{b} facing {side.name}") == :spot("s", "r", at, side)
 

@@ -5,7 +5,7 @@ import ./plan { Plan }
 import ./statement { Placement }
 import ./survey { Survey }
 import ./samples {
-  bathroom, example_flat, hall_cupboard, jammed_pantry, real_chair, roomy_pantry, two_rooms,
+  basin, bathroom, example_flat, hall_cupboard, jammed_pantry, real_chair, roomy_pantry, two_rooms,
   wide_door,
 }
 
@@ -252,6 +252,18 @@ test "a plan with a mistake opens at it, and can't be driven until it's mended" 
   expect screen.press(down).contains("Line 1: expected a length")
   expect screen.press("{up}\r{"\x7f".repeat(4)}3\r{escape}").contains("> Fetch the cup")
   expect screen.app.survey.plan.lines[0] == "margin 3"
+}
+
+test "a knee room's mistake is marked on its line, and nothing can be driven" {
+  (from, to, told) = each(
+    ("under basin", "under sink", `no furniture named "sink"`),
+    ("size 80 40", "size 80 40.1", "it sticks out of the basin"),
+    ("height 70", "height 85", "it has to be lower than the basin"),
+    (" knees 45 height 66", "", `add "knees LENGTH height H" to its line`),
+  )
+  var screen = Screen(basin.replace(from, to))
+  shown = screen.press(escape)
+  expect screen.app.mode == :editing and has_row(shown, ["7! kneeroom"]) and shown.contains(told)
 }
 
 fn rooms_apart(wall: Int) -> Text {

@@ -84,6 +84,11 @@ spec fn Contents.has(self, said: Statement) -> Bool {
         and (doorway.hanging is none or any door in @doors { is_door(said, gap, door) })
     }
     :furniture(_) => any piece in @furniture { is_furniture(said, @rooms, piece) }
+    :knee_room(_, _, _, _) => any piece in @furniture {
+      any knee_room in piece.knee_rooms {
+        is_knee_room(said, @rooms, @pieces, piece.name, knee_room)
+      }
+    }
     :shelf(_, _, _, _) => any shelf in @shelves { is_shelf(said, @rooms, @pieces, shelf) }
     :spot(_, _, _, _) => any spot in @spots { is_spot(said, @rooms, spot) }
     :errand(name, from, to) => any errand in @errands {
@@ -99,7 +104,8 @@ spec fn Contents.has(self, said: Statement) -> Bool {
   }
 }
 
-// Whether each room, doorway, door, piece, shelf and spot comes from one of the statements.
+// Whether each room, doorway, door, piece, knee room, shelf and spot comes from one of the
+// statements.
 spec fn Contents.is_within(self, statements: [(Size, Statement)]) -> Bool {
   opaque
   (every room in @rooms {
@@ -115,6 +121,13 @@ spec fn Contents.is_within(self, statements: [(Size, Statement)]) -> Bool {
     })
     and (every piece in @furniture {
       any entry in statements { is_furniture(entry.1, @rooms, piece) }
+    })
+    and (every piece in @furniture {
+      every knee_room in piece.knee_rooms {
+        any entry in statements {
+          is_knee_room(entry.1, @rooms, @pieces, piece.name, knee_room)
+        }
+      }
     })
     and (every listed in @pieces {
       any entry in statements { entry.1 == :furniture(listed.1) }
@@ -181,6 +194,35 @@ spec fn is_furniture(said: Statement, rooms: [Area], furniture: Furniture) -> Bo
         if is_sideways { piece.size.y } else { piece.size.x },
         if is_sideways { piece.size.x } else { piece.size.y },
       )
+  }
+}
+
+// A knee room goes with its piece, and its height is rounded down to a millimetre.
+spec fn is_knee_room(
+  said: Statement,
+  rooms: [Area],
+  pieces: [(Size, Piece)],
+  under: Str,
+  knee_room: KneeRoom,
+) -> Bool {
+  :knee_room(name, at, size, height) = said else return false
+  name == under and 0 <= height - knee_room.height < length.mm and any listed in pieces {
+    listed.1.name == name and any room in rooms {
+      room.name == listed.1.room and is_placed_whole(listed.1, room.floor, at, size, knee_room.rect)
+    }
+  }
+}
+
+// Whether the part of a piece that begins at `at` has been turned and shifted to `placed`.
+spec fn is_placed_whole(piece: Piece, room: Rect, at: Point, size: Point, placed: Rect) -> Bool {
+  west = room.west + piece.at.x + piece.placement.east * cm
+  north = room.north + piece.at.y + piece.placement.south * cm
+  (to_east, to_south) = (piece.size.x - at.x - size.x, piece.size.y - at.y - size.y)
+  match piece.placement.turns {
+    0 => is_laid_out(placed, west + at.x, north + at.y, size.x, size.y)
+    1 => is_laid_out(placed, west + to_south, north + at.x, size.y, size.x)
+    2 => is_laid_out(placed, west + to_east, north + to_south, size.x, size.y)
+    else => is_laid_out(placed, west + at.y, north + to_east, size.y, size.x)
   }
 }
 
