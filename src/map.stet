@@ -13,6 +13,7 @@ import ./sketch { Sketch }
 const wall_style = Style {}
 const faint_style = Style { dim: true }
 const furniture_style = Style { color: :yellow }
+const knee_room_style = Style { color: :yellow, dim: true }
 const held_style = Style { color: :green, bold: true }
 const door_style = Style { color: :magenta }
 const chair_style = Style { color: :cyan, bold: true }
@@ -51,6 +52,10 @@ pub fn draw(edit frame: Frame, plan: Plan, overlay: Overlay, zoom: Zoom) {
   for each_door in home.doors { draw_arc(edit page, each_door) }
   for piece in home.furniture {
     page.outline(piece.rect.grown(-1).corners(), furniture_style)
+  }
+
+  for room in home.furniture.flat_map(piece => piece.knee_rooms) {
+    page.shade(room.rect, knee_room_style)
   }
 
   draw_walls(edit page, home)

@@ -1,4 +1,4 @@
-import ./samples { jammed_pantry }
+import ./samples { desk, jammed_pantry }
 
 const pantry = Plan.from_text(jammed_pantry.replace("size 110 120", "size 110 100"))
 
@@ -38,6 +38,29 @@ test "a line across the chair shows where its knees end" {
     ⣿⣿   ⢸    ⢹⠒⠤⣸       ⣿        ⢀⠏pantry     *⣿⣿
     ⣿⣿   ⢸   ⢀⣸⠔⠊⢹       ⣿       ⡠⠊             ⣿⣿
     ⣿⣿   ⠘⠒⠒⠚⠓⠚⠒⠒⠚       ⣿    ⢀⡠⠊⠁              ⣿⣿
+    """
+}
+
+test "knee room is shaded, and the rest of its piece isn't" {
+  plan = Plan.from_text(desk.replace("size 400 400", "size 260 160").replace("150 300", "50 100"))
+  var frame = Frame.new((46, 15))
+  draw(edit frame, plan, Overlay { state: plan.errands[0].first_state() }, :whole_home)
+  expect frame.text().trim_end() == """
+    ⣿⡿⠿⠿⠿⠿⠿⠿⠿⠿⠿⠿⠿⠿⠿⠿⠿⠿⣿⣿⣿⣿⣿⣿⣿⣿⣿⣿⣿⣿⣿⣿⣿⣿⣿⣿⣿⣿⣿⣿⣿⡿⠿⠿⢿⣿
+    ⣿⡇                ⡇                      ⡇  ⢸⣿
+    ⣿⡇                ⡇⠠⠡⣀⣀⣀⣀⣀⣀⣀⣀⣀⣀⣀⠡        ⡇  ⢸⣿
+    ⣿⡇                ⡇⠠⠡⡇⠡⠡⠡⡰⠱⡀⠡⠡⠡⢸⠡        ⡇  ⢸⣿
+    ⣿⡇                ⡇⠠⠡⡇⠡⠡⢠⠃⠡⠱⡀⠡⠡⢸⠡        ⡇  ⢸⣿
+    ⣿⡇                ⠧⠤⠥⡧⠥⢤⠧⠥⠥⠥⢧⠥⠥⢼⠥⠤⠤⠤⠤⠤⠤⠤⠤⠇  ⢸⣿
+    ⣿⡇                   ⡧⠤⡮⠤⠤⠤⠤⠤⢧⠤⢼            ⢸⣿
+    ⣿⡇                   ⡇⡜      ⠈⢆⢸            ⢸⣿
+    ⣿⡇                   ⡷⠁       ⠈⢾            ⢸⣿
+    ⣿⡇       ↑           ⡇    ↑    ⢸            ⢸⣿
+    ⣿⡇                   ⡇         ⢸            ⢸⣿
+    ⣿⡇                   ⠓⠒⠒⠒⠒⠒⠒⠒⠒⠒⠚            ⢸⣿
+    ⣿⡇                                          ⢸⣿
+    ⣿⡇                                          ⢸⣿
+    ⠿⠿⠿⠿⠿⠿⠿⠿⠿⠿⠿⠿⠿⠿⠿⠿⠿⠿⠿⠿⠿⠿⠿⠿⠿⠿⠿⠿⠿⠿⠿⠿⠿⠿⠿⠿⠿⠿⠿⠿⠿⠿⠿⠿⠿⠿
     """
 }
 

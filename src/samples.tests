@@ -86,3 +86,25 @@ pub const desk = chair_with_knees + """
   spot away in study at 150 300 facing north
   errand leave from work to away
   """
+
+// Two knee rooms cross, which leaves four legs.
+pub const dining_table = chair_with_knees + """
+  room lounge at 0 0 size 400 400
+  furniture table in lounge at 100 0 size 160 90 height 75
+  kneeroom under table at 6 0 size 148 90 height 70
+  kneeroom under table at 0 6 size 160 78 height 70
+  spot start in lounge at 200 300 facing north
+  spot dinner in lounge at 180 130 facing north
+  errand sit from start to dinner
+  errand leave from dinner to start
+  """
+
+// The bar runs from wall to wall, and is open all the way through.
+pub const breakfast_bar = chair_with_knees + """
+  room kitchen at 0 0 size 300 500
+  furniture bar in kitchen at 0 240 size 300 20 height 90
+  kneeroom under bar at 0 0 size 300 20 height 85
+  spot here in kitchen at 150 100 facing south
+  spot there in kitchen at 150 380 facing south
+  errand cross from here to there
+  """

@@ -6,7 +6,7 @@ import ./plane { Point, Rect, point }
 // The bit of a braille character for each of its dots, by row and column.
 const dot_bits: [[u8; 2]; 4] = [[0x01, 0x08], [0x02, 0x10], [0x04, 0x20], [0x40, 0x80]]
 
-data Cell { dots: u8 = 0, style: Style = Style {}, is_taken: Bool = false }
+data Cell { dots: u8 = 0, shading: u8 = 0, style: Style = Style {}, is_taken: Bool = false }
 
 // `corner` is the point of the floor that's at the top left, and `scale` is the width of a dot.
 pub type Sketch {
@@ -61,7 +61,7 @@ fn Sketch.set(edit self, dot: Point, style: Style) {
   if not (0 <= dot.x < 2 * @columns and 0 <= dot.y < 4 * @rows) { return }
   edit cell = @cells[dot.y / 4 * @columns + dot.x / 2]
   cell.dots |= dot_bits[dot.y % 4][dot.x % 2]
-  cell.style = style
+  (cell.shading, cell.style) = (0, style)
 }
 
 pub fn Sketch.dot(edit self, at: Point, style: Style) { @set(@dot_at(at), style) }
@@ -79,13 +79,37 @@ pub fn Sketch.outline(edit self, corners: [Point], style: Style) {
   for index, corner in corners { @line(corner, corners[(index + 1) % corners.size], style) }
 }
 
-// Fills the dots whose middles are inside, and at least one each way however thin the rectangle is.
-pub fn Sketch.fill(edit self, rect: Rect, style: Style) {
+// The dots in view whose middles are inside, and at least one each way however thin the rectangle
+// is.
+fn Sketch.dots_in(self, rect: Rect) -> Rect {
   inset = point(min(@scale, rect.size().x) / 2, min(@scale, rect.size().y) / 2)
   first = @dot_at(rect.corner().plus(inset))
   last = @dot_at(point(rect.east, rect.south).minus(inset))
-  for y in max(first.y, 0)..=min(last.y, 4 * @rows) {
-    for x in max(first.x, 0)..=min(last.x, 2 * @columns) { @set(point(x, y), style) }
+  Rect {
+    west: max(first.x, 0),
+    north: max(first.y, 0),
+    east: min(last.x, 2 * @columns - 1),
+    south: min(last.y, 4 * @rows - 1),
+  }
+}
+
+pub fn Sketch.fill(edit self, rect: Rect, style: Style) {
+  dots = @dots_in(rect)
+  for y in dots.north..=dots.south {
+    for x in dots.west..=dots.east { @set(point(x, y), style) }
+  }
+}
+
+// Scatters dots inside the rectangle. They give way to a name, and to dots that are drawn later.
+pub fn Sketch.shade(edit self, rect: Rect, style: Style) {
+  dots = @dots_in(rect)
+  for y in dots.north..=dots.south {
+    for x in dots.west..=dots.east {
+      if (y + 2 * x) % 4 != 0 { continue }
+      edit cell = @cells[y / 4 * @columns + x / 2]
+      cell.shading |= dot_bits[y % 4][x % 2]
+      if cell.dots == 0 { cell.style = style }
+    }
   }
 }
 
@@ -125,15 +149,16 @@ pub fn Sketch.shows(self, at: Point) -> Bool {
 }
 
 pub fn Sketch.paint(self, edit frame: Frame) {
+  for index, cell in @cells {
+    dots = cell.dots | cell.shading
+    if dots == 0 { continue }
+    glyph = Char.of(u32(0x2800) + dots) else panic("every braille pattern is a character")
+    frame.put(index % @columns, index / @columns, "{glyph}", cell.style)
+  }
+
   for (at, text, style) in @names {
     under = @cells[at.y * @columns + at.x..][..tui.display_width(text)]
     if under.all(cell => cell.dots == 0) { frame.put(at.x, at.y, text, style) }
-  }
-
-  for index, cell in @cells {
-    if cell.dots == 0 { continue }
-    glyph = Char.of(u32(0x2800) + cell.dots) else panic("every braille pattern is a character")
-    frame.put(index % @columns, index / @columns, "{glyph}", cell.style)
   }
 
   for (at, text, style) in @marks { frame.put(at.x, at.y, text, style) }

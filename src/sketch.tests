@@ -41,6 +41,15 @@ test "the view follows the focus as far as the bounds, and marks what's beyond i
   expect painted(page) == "* ⠈" and not page.shows(origin)
 }
 
+test "shading looks the same where it overlaps, and gives way to a name and to later dots" {
+  var page = blank(7, 1)
+  page.shade(between(origin, point(120, 40)), Style {})
+  page.shade(between(point(10, 10), point(60, 40)), Style {})
+  page.name(between(origin, point(139, 39)), "bar", Style {})
+  page.dot(point(0, 30), Style {})
+  expect painted(page) == "⡀⠡bar⠡"
+}
+
 test "a name keeps clear of a mark" {
   var page = blank(6, 1)
   page.mark(point(40, 0), "*", Style {})

@@ -297,7 +297,7 @@ fn help_screen(edit app: App) {
     }
 
     ui.text(
-      "\nEvery door starts shut, and has to be shut again to finish. To reach into a cupboard, open it, press Enter, shut it and press Enter again. The verdict includes the way back, on which doors may be left open. To work a door, stop outside its arc with the handle in reach. ! marks a tight spot."
+      "\nEvery door starts shut, and has to be shut again to finish. To reach into a cupboard, open it, press Enter, shut it and press Enter again. The verdict includes the way back, on which doors may be left open. To work a door, stop outside its arc with the handle in reach. ! marks a tight spot. Knee room is shaded, and only the chair's knees, ahead of the line across it, go in there."
     )
     ui.text("\n{report.caution}")
   }))
