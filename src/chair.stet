@@ -144,8 +144,9 @@ pub fn Knees.measured(front: Extent, typed_length: Extent, height: Extent) -> Kn
   }
 }
 
-// The chair seen from above, as distances from the point that it pivots on.
-pub data Outline { ahead: Extent, behind: Extent, aside: Extent, knees: Knees? = none }
+// The chair seen from above, as distances from the point that it pivots on. A whole chair
+// always takes in that point, but what's behind its knees may not.
+pub data Outline { ahead: Offset, behind: Extent, aside: Extent, knees: Knees? = none }
 
 // `axle` is how far the drive wheels' axle is from the back. Each distance is rounded up.
 pub fn Outline.measured(width: Extent, full_length: Extent, axle: Extent) -> Outline {
@@ -164,6 +165,14 @@ pub fn Outline.measured(width: Extent, full_length: Extent, axle: Extent) -> Out
   }
 }
 
+// All of the chair but its knees.
+pub fn Outline.body(self) -> Outline {
+  Outline { ahead: @knees?.start else @ahead, behind: @behind, aside: @aside }
+}
+
+// How far short of the axle the outline stops.
+fn Outline.setback(self) -> Size { max(-@ahead, 0) }
+
 // The middle of the outline, from the axle. Reach is measured from there.
 pub fn Outline.middle(self) -> Point { point((@ahead - @behind) / 2, 0) }
 
@@ -180,6 +189,7 @@ pub fn Outline.corners(self) -> [Point; 4] {
 pub spec fn Outline.has(self, facing: Facing, x: Int, y: Int) -> Bool {
   -@behind * facing.size <= x * facing.x + y * facing.y <= @ahead * facing.size
     and -@aside * facing.size <= y * facing.x - x * facing.y <= @aside * facing.size
+    and facing.sets_back(@setback(), x, y)
 }
 
 pub spec fn Outline.stands_over(self, heading: Heading, at: Place) -> Bool {
@@ -197,6 +207,8 @@ pub spec fn facing_of(heading: Heading) -> Facing {
 // Whether a point, measured from the axle, is under the chair. This is exact if the chair faces a
 // side, as it does at a spot, and otherwise errs toward no.
 pub fn Outline.is_over(self, heading: Heading, at: Point) -> Bool {
+  require @ahead >= 0
+
   claim result == @has(facing_of(heading), at.x, at.y)
   claim if result { @stands_over(heading, Place { x: at.x, y: at.y }) }
 
@@ -231,7 +243,8 @@ pub spec fn Outline.is_ever_over(self, heading: Heading, motion: Motion, at: Pla
 // Whether the quarter of the chair that has this corner stays behind a fence, which is measured
 // from the axle, as it pivots right.
 spec fn Outline.pivots_behind(self, corner: Int, from: Heading, to: Heading, fence: Fence) -> Bool {
-  0 <= corner < 4 and hull.turns_behind(@corners()[corner], step_of(from), step_of(to), fence)
+  0 <= corner < 4
+    and hull.turns_behind(@corners()[corner], step_of(from), step_of(to), fence, @setback())
 }
 
 pub spec fn Outline.stands_behind(self, heading: Heading, fence: Fence) -> Bool {
@@ -361,7 +374,7 @@ fn Outline.pivoting(self, from: Heading, to: Heading) -> List<Hull> {
     }
   }
 
-  @corners().map(corner => hull.of_turn(corner, step_of(from), step_of(to)))
+  @corners().map(corner => hull.of_turn(corner, step_of(from), step_of(to), @setback()))
 }
 
 fn Outline.standing(self, heading: Heading) -> Hull {

@@ -73,3 +73,31 @@ test "a gap is never overstated, and is understated by little" (
     }
   }
 }
+
+test "the body is all that's behind the knees, even if it stops short of the axle" {
+  front_drive = Outline.measured(64 * cm, 105 * cm, 80 * cm)
+  body = Outline { ..front_drive, knees: Knees.measured(25 * cm, 45 * cm, 66 * cm) }.body()
+  expect body == Outline { ahead: -20 * cm, behind: 80 * cm, aside: 32 * cm }
+  expect Chair.new(body).footprint(0).gap(origin, dot_at(origin), metre) == 20 * cm
+  expect ordinary.body() == ordinary
+}
+
+// In a pivot, the front edge of each half leaves a shallow hollow, which its hull takes in.
+test "a gap from a body that's behind the axle is never overstated, and is understated by little" (
+  sizes: (Centimetres, Centimetres, Centimetres),
+  heading: Heading,
+  motion: Motion,
+) {
+  setback = sizes.0 * cm / 2
+  outline = Outline { ahead: -setback, behind: setback + sizes.1 * cm, aside: sizes.2 * cm }
+  sweep = outline.sweep(heading, motion)
+  hollow = if motion is :left | :right { setback / 9 } else { 0 }
+  for x in -130..=130 by 26 {
+    for y in -130..=130 by 26 {
+      at = point(x * cm, y * cm)
+      truth = sampled_gap(outline, heading, motion, at)
+      gap = F64(sweep.gap(origin, dot_at(at), 10 * metre))
+      expect truth * 0.99 - F64(11 * mm + hollow) <= gap <= truth + 0.01
+    }
+  }
+}

@@ -72,7 +72,7 @@ pub spec fn Door.swings_into(self, rect: Rect) -> Bool {
 // Whether the leaf stays behind a fence at every angle.
 pub spec fn Door.swings_behind(self, fence: Fence) -> Bool {
   opaque
-  hull.turns_behind(point(@width, -thickness), point(1, 0), point(0, 1), @measure_fence(fence))
+  hull.turns_behind(point(@width, -thickness), point(1, 0), point(0, 1), @measure_fence(fence), 0)
 }
 
 spec fn Door.measure_fence(self, fence: Fence) -> Fence {

@@ -71,6 +71,12 @@ pub spec fn Facing.spans(self, ahead: Int, aside: Int, x: Int, y: Int) -> Bool {
     and min(aside, 0) * @size <= y * @x - x * @y <= max(aside, 0) * @size
 }
 
+// Whether a point is at least `setback` behind the origin, or that's 0. This goes by the true
+// length of the direction, since `size` could only move the point forward.
+pub spec fn Facing.sets_back(self, setback: Int, x: Int, y: Int) -> Bool {
+  setback == 0 or casts_at_most(x, y, @x, @y, -setback)
+}
+
 // Whether the hull is behind a fence. This says nothing if the fence isn't square to an axis.
 pub spec fn Hull.is_behind(self, fence: Fence) -> Bool {
   every index in 0..axis_count {
@@ -90,13 +96,24 @@ pub spec fn Hull.hugs(self, rect: Rect) -> Bool {
 }
 
 // Whether all four corners of the rectangle that `of_turn` describes stay behind a fence.
-pub spec fn turns_behind(corner: Point, from: Point, to: Point, fence: Fence) -> Bool {
+pub spec fn turns_behind(
+  corner: Point,
+  from: Point,
+  to: Point,
+  fence: Fence,
+  setback: Int,
+) -> Bool {
   opaque
+  (near_x, near_y) = (-fence.x * setback, -fence.y * setback)
   (ahead_x, ahead_y) = (fence.x * corner.x, fence.y * corner.x)
   (aside_x, aside_y) = (fence.y * corner.y, -fence.x * corner.y)
-  fence.limit >= 0
+  (if setback == 0 {
+    fence.limit >= 0
+  } else {
+    always_casts_at_most(near_x, near_y, from, to, fence.limit)
+  })
     and always_casts_at_most(ahead_x, ahead_y, from, to, fence.limit)
-    and always_casts_at_most(aside_x, aside_y, from, to, fence.limit)
+    and always_casts_at_most(near_x + aside_x, near_y + aside_y, from, to, fence.limit)
     and always_casts_at_most(ahead_x + aside_x, ahead_y + aside_y, from, to, fence.limit)
 }
 
@@ -140,31 +157,38 @@ pub fn of_rect(rect: Rect) -> Hull {
 // The floor that a rectangle passes over as it turns right about one of its corners, which is at
 // the origin, from facing `from` to facing `to`. The opposite corner is `corner.x` ahead and
 // `corner.y` to the right. The turn is at most a right angle.
-pub fn of_turn(corner: Point, from: Point, to: Point) -> Hull {
+//
+// A rectangle that's behind the origin may stop short of it, by `setback`.
+pub fn of_turn(corner: Point, from: Point, to: Point, setback: Size = 0) -> Hull {
   claim every facing: Facing {
     every at: Place {
-      if facing.is_between(from, to) and facing.spans(corner.x, corner.y, at.x, at.y) {
+      if facing.is_between(from, to)
+          and facing.spans(corner.x, corner.y, at.x, at.y)
+          and facing.sets_back(setback, at.x, at.y) {
         result.holds(at.x, at.y)
       }
     }
   }
 
   claim every fence: Fence {
-    if is_turn(from, to) and turns_behind(corner, from, to, fence) { result.is_behind(fence) }
+    if is_turn(from, to) and turns_behind(corner, from, to, fence, setback) {
+      result.is_behind(fence)
+    }
   }
 
   with_spans((_, direction) => Span {
-    low: -furthest(corner, point(-direction.x, -direction.y), from, to),
-    high: furthest(corner, direction, from, to),
+    low: -furthest(corner, point(-direction.x, -direction.y), from, to, setback),
+    high: furthest(corner, direction, from, to, setback),
   })
 }
 
 // How far the turning rectangle gets along a direction, which is as far as one of its corners does.
-fn furthest(corner: Point, direction: Point, from: Point, to: Point) -> Int {
-  claim result >= 0
+fn furthest(corner: Point, direction: Point, from: Point, to: Point, setback: Size) -> Int {
   claim every facing: Facing {
     every at: Place {
-      if facing.is_between(from, to) and facing.spans(corner.x, corner.y, at.x, at.y) {
+      if facing.is_between(from, to)
+          and facing.spans(corner.x, corner.y, at.x, at.y)
+          and facing.sets_back(setback, at.x, at.y) {
         direction.x * at.x + direction.y * at.y <= result
       }
     }
@@ -174,24 +198,27 @@ fn furthest(corner: Point, direction: Point, from: Point, to: Point) -> Int {
     if fence.x == direction.x
         and fence.y == direction.y
         and is_turn(from, to)
-        and turns_behind(corner, from, to, fence) {
+        and turns_behind(corner, from, to, fence, setback) {
       result <= fence.limit
     }
   }
 
-  // With the rectangle facing along a unit vector u, its corners are at ahead·u, aside·u and both.
-  ahead = direction.times(corner.x)
+  // With the rectangle facing along a unit vector u, each of its corners is at arm·u.
+  (near, ahead) = (direction.times(-setback), direction.times(corner.x))
   aside = point(direction.y, -direction.x).times(corner.y)
-  arms = [ahead, aside, ahead.plus(aside)]
+  arms = [near, ahead, near.plus(aside), ahead.plus(aside)]
   shadows = [
     longest_shadow(arms[0], from, to),
     longest_shadow(arms[1], from, to),
     longest_shadow(arms[2], from, to),
+    longest_shadow(arms[3], from, to),
   ]
-  longest = max(max(shadows[0], shadows[1]), shadows[2])
+  longest = max(max(shadows[0], shadows[1]), max(shadows[2], shadows[3]))
   prove every facing: Facing {
     every at: Place {
-      if facing.is_between(from, to) and facing.spans(corner.x, corner.y, at.x, at.y) {
+      if facing.is_between(from, to)
+          and facing.spans(corner.x, corner.y, at.x, at.y)
+          and facing.sets_back(setback, at.x, at.y) {
         direction.x * at.x + direction.y * at.y <= longest
       }
     }
@@ -199,15 +226,16 @@ fn furthest(corner: Point, direction: Point, from: Point, to: Point) -> Int {
     casts_within_more(arms[0], facing, shadows[0], longest)
     casts_within_more(arms[1], facing, shadows[1], longest)
     casts_within_more(arms[2], facing, shadows[2], longest)
-    reaches_no_further(corner, direction, facing, at, longest)
+    casts_within_more(arms[3], facing, shadows[3], longest)
+    reaches_no_further(corner, setback, direction, facing, at, longest)
   }
 
   longest
 }
 
-// The longest shadow that `arm` casts on any direction between `from` and `to`, rounded up.
+// The longest shadow that `arm` casts on any direction between `from` and `to`, rounded up. It's
+// negative if the arm points away from them all.
 fn longest_shadow(arm: Point, from: Point, to: Point) -> Int {
-  claim result >= 0
   claim every facing: Facing {
     if facing.is_between(from, to) { casts_at_most(arm.x, arm.y, facing.x, facing.y, result) }
   } by {
@@ -221,13 +249,15 @@ fn longest_shadow(arm: Point, from: Point, to: Point) -> Int {
   }
 
   claim every fence: Fence {
-    if is_turn(from, to)
-        and fence.limit >= 0
-        and always_casts_at_most(arm.x, arm.y, from, to, fence.limit) {
+    if is_turn(from, to) and always_casts_at_most(arm.x, arm.y, from, to, fence.limit) {
       result <= fence.limit
     }
   } by {
     longest_shadow_is_cast(arm, from, to, fence.limit)
+  }
+
+  if arm.dot(from) < 0 and arm.dot(to) < 0 {
+    return max(backward_shadow(arm, from), backward_shadow(arm, to))
   }
 
   if arm.cross(from) >= 0 { return shadow(arm, from) }
@@ -246,6 +276,12 @@ fn shadow(arm: Point, direction: Point) -> Int {
 
   along = max(arm.dot(direction), 0)
   root_rounded_up((along * along).ceil_div(direction.dot(direction)))
+}
+
+// The shadow of an arm that points away from the direction, rounded toward 0.
+fn backward_shadow(arm: Point, direction: Point) -> Int {
+  along = arm.dot(direction)
+  -(along * along / direction.dot(direction)).isqrt()
 }
 
 fn root_rounded_up(square: Int) -> Int {

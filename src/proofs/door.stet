@@ -86,10 +86,10 @@ proof fn turns_behind_on_the_floor(door: Door, fence: Fence) {
   spec moved = fence.seen_from(door.hinge.x, door.hinge.y)
   claim if door.along.x * door.into.y - door.along.y * door.into.x > 0 {
     hull.is_turn(door.along, door.into)
-      and hull.turns_behind(point(door.width, -thickness), door.along, door.into, moved)
+      and hull.turns_behind(point(door.width, -thickness), door.along, door.into, moved, 0)
   } else {
     hull.is_turn(door.into, door.along)
-      and hull.turns_behind(point(door.width, thickness), door.into, door.along, moved)
+      and hull.turns_behind(point(door.width, thickness), door.into, door.along, moved, 0)
   }
 
   hull.turns_behind_in_any_frame(

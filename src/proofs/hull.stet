@@ -1,10 +1,12 @@
 // The algebra of shadows. Lengths are compared by their squares, so that no root is needed.
 part of hull
 
-// Whether the shadow of (x, y) on the direction (along_x, along_y) is no longer than `limit`.
+// Whether the shadow of (x, y) on the direction (along_x, along_y) is no longer than `limit`. A
+// negative limit is one on how short it may be, backward.
 spec fn casts_at_most(x: Int, y: Int, along_x: Int, along_y: Int, limit: Int) -> Bool {
   dot = x * along_x + y * along_y
-  dot <= 0 or dot * dot <= limit * limit * (along_x * along_x + along_y * along_y)
+  at_limit = limit * limit * (along_x * along_x + along_y * along_y)
+  if limit >= 0 { dot <= 0 or dot * dot <= at_limit } else { dot <= 0 and dot * dot >= at_limit }
 }
 
 proof fn squares_keep_order(a: Int, b: Int) {
@@ -79,6 +81,7 @@ proof fn greatest_at_an_end(value: Int, end: Int, size: Int, factor: Int) {
 // No point of a rectangle is further along a direction than all of its corners are.
 proof fn reaches_no_further(
   corner: Point,
+  setback: Int,
   direction: Point,
   facing: Facing,
   at: Place,
@@ -247,7 +250,7 @@ pub proof fn turns_within_its_circle(corner: Point, from: Point, to: Point, beyo
   require (corner.x * corner.x + corner.y * corner.y) * (beyond.x * beyond.x + beyond.y * beyond.y)
     <= beyond.limit * beyond.limit
 
-  claim turns_behind(corner, from, to, beyond)
+  claim turns_behind(corner, from, to, beyond, 0)
 
   // No corner is further from the origin than the opposite one.
   always_within_arm(beyond.x * corner.x, beyond.y * corner.x, from, to, beyond.limit)
@@ -269,7 +272,7 @@ pub proof fn stands_beside(corner: Point, way: Point, beside: Fence) {
   require beside.limit >= 0,
     corner.y * corner.y * (way.x * way.x + way.y * way.y) <= beside.limit * beside.limit
 
-  claim turns_behind(corner, way, way, beside)
+  claim turns_behind(corner, way, way, beside, 0)
 
   always_within_arm(beside.y * corner.y, -beside.x * corner.y, way, way, beside.limit)
   prove every facing: Facing {
@@ -326,12 +329,12 @@ pub proof fn turns_behind_in_any_frame(
   require is_square_frame(along, into), measured.limit == fence.limit
   require measured.x == fence.x * along.x + fence.y * along.y,
     measured.y == fence.x * into.x + fence.y * into.y
-  require turns_behind(point(width, -Int(depth)), point(1, 0), point(0, 1), measured)
+  require turns_behind(point(width, -Int(depth)), point(1, 0), point(0, 1), measured, 0)
 
   claim if along.x * into.y - along.y * into.x > 0 {
-    turns_behind(point(width, -Int(depth)), along, into, fence)
+    turns_behind(point(width, -Int(depth)), along, into, fence, 0)
   } else {
-    turns_behind(point(width, depth), into, along, fence)
+    turns_behind(point(width, depth), into, along, fence, 0)
   }
 
   (aside, back) =
