@@ -1,4 +1,4 @@
-import ./samples { two_rooms, wide_door }
+import ./samples { dining_table, two_rooms, wide_door }
 
 const furnished = Plan.from_text(two_rooms("""
   furniture stool in den at 0 0 size 20 10
@@ -18,6 +18,13 @@ test "a piece is put down only on free floor, or where it was measured" {
   expect carry.obstruction() is none and carry.placement() == Placement { turns: 1, east: 71 }
   carry.return_to_measured()
   expect carry.preview.lines == furnished.lines
+}
+
+test "a piece can't be put down in another's knee room" {
+  stool = "\nfurniture stool in lounge at 165 100 size 30 30 height 45"
+  var carry = Carry.new(Plan.from_text(dining_table + stool), 1)
+  carry.shift(0, -50)
+  expect carry.obstruction() == "the table"
 }
 
 test "a piece can't be carried out of the home" {

@@ -170,6 +170,9 @@ pub fn Outline.body(self) -> Outline {
   Outline { ahead: @knees?.start else @ahead, behind: @behind, aside: @aside }
 }
 
+// A chair that has no knees fits under nothing.
+pub fn Outline.knee_height(self) -> Int { @knees?.height else Int.max_value() }
+
 // How far short of the axle the outline stops.
 fn Outline.setback(self) -> Size { max(-@ahead, 0) }
 

@@ -1,7 +1,8 @@
 import ./chair { Motion }
 import ./course { Goal }
 import ./samples {
-  bathroom, first_errand, hall_cupboard, roomy_pantry, small_chair, two_rooms, wide_door,
+  basin, bathroom, breakfast_bar, desk, dining_table, first_errand, hall_cupboard, roomy_pantry,
+  small_chair, two_rooms, wide_door,
 }
 
 fn verdict_of(text: Str, max_states: Size = most_states) -> Verdict {
@@ -223,6 +224,78 @@ test "an errand that can't start isn't called unreachable" {
 
 test "a search that's cut short isn't called unreachable" {
   expect verdict_of(two_rooms(""), max_states: 50) == :undecided
+}
+
+test "a tap is reached with the knees under the basin, and is too far without knee room" {
+  expect verdict_of(basin) is :clear(_)
+  expect why_not(basin.replace("kneeroom", "#"))
+    == "At the nearest that the chair gets to the tap, it's 24.6 cm too far away."
+}
+
+test "knee room has to be higher than the knees, once both are rounded toward caution" {
+  expect verdict_of(basin.replace("height 70", "height 66.1")) is :clear(_)
+  (knees, room) = each(("66", "66"), ("66", "66.09"), ("66.01", "66.1"))
+  text = basin.replace("height 66", "height {knees}").replace("height 70", "height {room}")
+  expect why_not(text).contains("it's 24.6 cm too far away")
+}
+
+// The first tight spot on the best route.
+fn squeeze(text: Str) -> Text {
+  if verdict_of(text) is :tight(_, spots) { spots[0].text } else { "it isn't tight" }
+}
+
+test "the margin is kept from the knees to the back of the knee room" {
+  expect verdict_of(basin.replace("0 15 size 80 40", "0 30 size 80 25")) is :clear(_)
+  expect squeeze(basin.replace("0 15 size 80 40", "0 32 size 80 23"))
+    == "Rolling in the bath: only 3 cm from the basin."
+  expect verdict_of(basin.replace("0 15 size 80 40", "0 35 size 80 20")) is :unreachable(_)
+}
+
+test "the margin is kept from the rest of the chair to the whole piece" {
+  expect verdict_of(basin.replace("knees 45", "knees 25")) is :clear(_)
+  expect squeeze(basin.replace("knees 45", "knees 22"))
+    == "Rolling in the bath: only 2 cm from the basin."
+  expect verdict_of(basin.replace("knees 45", "knees 20")) is :unreachable(_)
+}
+
+// The table's plan with only its second errand.
+fn leaving(text: Str) -> Text { text.replace("errand sit", "#") }
+
+test "the chair can stop and start with its knees under a table" {
+  expect verdict_of(each(dining_table, leaving(dining_table))) is :clear(_)
+}
+
+test "a seat that's too far in, at a leg or at a stool is blamed on what's in the way" {
+  stool = "furniture stool in lounge at 165 50 size 30 30 height 45"
+  (dinner, touched) = each(
+    ("180 100 facing north", "the table"),
+    ("180 100 facing south", "the table"),
+    ("100 130 facing north", "the table"),
+    ("180 130 facing north\n{stool}", "the stool"),
+  )
+  text = dining_table.replace("180 130 facing north", dinner)
+  expect why_not(text).contains("would touch {touched}.")
+  expect verdict_of(leaving(text)) is :no_start(why) and why.contains("would touch {touched}.")
+}
+
+fn desk_moved(placement: Str) -> Text { desk.replace("height 75", "height 75 {placement}") }
+
+test "a desk takes its knee room along" {
+  expect verdict_of(desk_moved(each("", "shifted 3 0"))) is :clear(_)
+  expect squeeze(desk_moved("shifted 5 0")) == "Rolling in the study: only 3 cm from the desk."
+  expect verdict_of(desk_moved(each("shifted 10 0", "turned 180"))) is :no_start(_)
+  turned = desk_moved("turned 90 shifted 100 0")
+  expect verdict_of(turned.replace("150 100 facing north", "160 50 facing east")) is :clear(_)
+}
+
+test "the chair can't pass under a bar that its knees go right through" {
+  expect verdict_of(breakfast_bar) is :unreachable(_)
+}
+
+test "a chair with its drive wheels at the front takes them under the table" {
+  text = dining_table.replace("axle 30", "axle 80").replace("180 130", "180 75")
+  expect verdict_of(each(text, leaving(text))) is :clear(_)
+  expect verdict_of(leaving(text).replace("180 75", "180 70")) is :no_start(_)
 }
 
 // A row of rooms with a door from each to the next. The errand goes from the first to the last.

@@ -8,7 +8,7 @@ import ./fence { Lane }
 import ./home { Home, Obstacle }
 import ./hull { Hull }
 import ./length { cm, mm }
-import ./plane { Place, Point }
+import ./plane { Place, Point, Rect }
 
 // How near to a spot the chair has to stop, both north to south and east to west.
 pub const arrival_tolerance = 10 * cm
@@ -31,10 +31,19 @@ pub fn Reach.measured(radius: Extent, lowest: Extent, highest: Extent) -> Reach 
 pub type Course {
   pub readonly home: Home,
   pub readonly chair: Chair,
+  // The chair without its knees.
+  pub readonly body: Chair,
   pub readonly reach: Reach,
   pub readonly margin: Extent,
   swings: List<Hull>,
+  // The parts of each piece of furniture that are in the way of the knees.
+  solids: List<List<Obstacle>>,
 }
+  claim @body.outline == @chair.outline.body()
+  claim @solids.size == @home.furniture.size
+  claim every index, parts in @solids {
+    @home.furniture[index].is_solid_as(parts, @chair.outline.knee_height())
+  }
   claim @swings.size == @home.doors.size
   claim every id, swing in @swings {
     @home.doors[id].stays_within(swing) and @home.doors[id].fills(swing)
@@ -42,7 +51,10 @@ pub type Course {
 
 pub fn Course.new(take home: Home, take chair: Chair, reach: Reach, margin: Extent) -> Course {
   swings = home.doors.map(each_door => each_door.swing())
-  Course { home, chair, reach, margin, swings }
+  body = Chair.new(chair.outline.body())
+  height = chair.outline.knee_height()
+  solids = List.filled_by(home.furniture.size, index => home.solid_parts(index, height))
+  Course { home, chair, body, reach, margin, swings, solids }
 }
 
 pub data State { pose: Pose, doors: Doors }
@@ -94,15 +106,25 @@ pub proof fn moves_one_thing(state: State, move: Move, id: DoorId) {
   claim next.doors.is_shut(id) == (state.doors.is_shut(id) != is_swung)
 }
 
+// Whether an obstacle has knee room at this point that's higher than the chair's knees.
+pub spec fn Course.has_knee_room(self, obstacle: Obstacle, at: Place) -> Bool {
+  obstacle.kind is :furniture(index)
+    and @home.furniture.get(index) is some(piece)
+    and @chair.outline.knees is some(knees)
+    and piece.is_open_at(at, knees.height)
+}
+
 // Whether every point that the chair is ever over during a motion is at least `gap` from every
-// point of every obstacle that's there.
+// point of every obstacle that's there. Only the knees are let off, and only from knee room.
 pub spec fn Course.leaves_room(self, state: State, motion: Motion, gap: Int) -> Bool {
   every obstacle in @home.obstacles {
     every own: Place {
       every theirs: Place {
         if obstacle.is_present(state.doors)
             and @chair.outline.is_ever_over(state.pose.heading, motion, own)
-            and obstacle.rect.holds(theirs) {
+            and obstacle.rect.holds(theirs)
+            and (@body.outline.is_ever_over(state.pose.heading, motion, own)
+              or not @has_knee_room(obstacle, theirs)) {
           is_apart(state.pose, own, theirs, gap)
         }
       }
@@ -142,7 +164,8 @@ pub spec fn Course.swings_freely(self, doors: Doors, id: DoorId) -> Bool {
 // Whether the chair touches nothing where it stands.
 pub spec fn Course.fits(self, state: State) -> Bool { @stands_off(state, 1) }
 
-// Whether the chair is at least `gap` from everything where it stands.
+// Whether the chair is at least `gap` from everything where it stands, apart from knee room that's
+// over its knees.
 pub spec fn Course.stands_off(self, state: State, gap: Int) -> Bool {
   opaque
   every obstacle in @home.obstacles {
@@ -150,7 +173,9 @@ pub spec fn Course.stands_off(self, state: State, gap: Int) -> Bool {
       every theirs: Place {
         if obstacle.is_present(state.doors)
             and @chair.outline.stands_over(state.pose.heading, own)
-            and obstacle.rect.holds(theirs) {
+            and obstacle.rect.holds(theirs)
+            and (@body.outline.stands_over(state.pose.heading, own)
+              or not @has_knee_room(obstacle, theirs)) {
           is_apart(state.pose, own, theirs, gap)
         }
       }
@@ -159,11 +184,26 @@ pub spec fn Course.stands_off(self, state: State, gap: Int) -> Bool {
 }
 
 // Whether there's room for a motion: a lane that leaves `gap` parts the chair from each obstacle.
+// Or one parts the body from it, and others part the chair from whatever of it is solid.
 pub spec fn Course.has_room(self, state: State, motion: Motion, gap: Int) -> Bool {
   every obstacle in @home.obstacles {
     if obstacle.is_present(state.doors) {
       @chair.outline.moves_past(state.pose, motion, obstacle.rect, gap)
+        or (@body.outline.moves_past(state.pose, motion, obstacle.rect, gap) and every part: Rect {
+          if @is_solid_over(obstacle, part) {
+            @chair.outline.moves_past(state.pose, motion, part, gap)
+          }
+        })
     }
+  }
+}
+
+// Whether a rectangle is part of an obstacle, and has no knee room that's higher than the knees.
+spec fn Course.is_solid_over(self, obstacle: Obstacle, part: Rect) -> Bool {
+  if obstacle.kind is :furniture(index) and @home.furniture.get(index) is some(piece) {
+    piece.is_solid_over(part, @chair.outline.knee_height())
+  } else {
+    part == obstacle.rect
   }
 }
 
@@ -237,8 +277,9 @@ pub fn Course.judge(self, state: State, move: Move) -> Outcome {
 
   claim if result is :tight(pinch) { 0 < pinch.gap < @margin }
 
+  heading = state.pose.heading
   match move {
-    :go(motion) => @judge_sweep(state, @chair.sweep(state.pose.heading, motion))
+    :go(motion) => @judge_sweep(state, @chair.sweep(heading, motion), @body.sweep(heading, motion))
     :swing(id) => @judge_swing(state, id)
   }
 }
@@ -263,6 +304,9 @@ pub spec fn Course.has_room_to_stand(self, state: State) -> Bool {
   every obstacle in @home.obstacles {
     if obstacle.is_present(state.doors) {
       @chair.outline.stands_apart(state.pose, obstacle.rect, 1)
+        or (@body.outline.stands_apart(state.pose, obstacle.rect, 1) and every part: Rect {
+          if @is_solid_over(obstacle, part) { @chair.outline.stands_apart(state.pose, part, 1) }
+        })
     }
   }
 }
@@ -277,7 +321,8 @@ pub fn Course.judge_rest(self, state: State) -> Outcome {
     room_to_stand_is_seen(self, state)
   }
 
-  @judge_sweep(state, @chair.footprint(state.pose.heading))
+  heading = state.pose.heading
+  @judge_sweep(state, @chair.footprint(heading), @body.footprint(heading))
 }
 
 // Any gap this wide is clear, even if the margin is 0.
@@ -293,33 +338,65 @@ fn Course.outcome_of(self, pinch: Pinch) -> Outcome {
   }
 }
 
-fn Course.judge_sweep(self, state: State, sweep: Sweep) -> Outcome {
-  claim if result is :clear { @keeps_away(state, sweep, max(@margin, 1)) }
-  claim if result is :tight(pinch) { pinch.gap >= 1 and @keeps_away(state, sweep, pinch.gap) }
-  claim result.is_allowed() == every obstacle in @home.obstacles {
-    if obstacle.is_present(state.doors) {
-      sweep.gap(state.pose.axle(), obstacle.hull, @ample()) > 0
-    }
+// `whole` is the floor that the chair passes over, and `body` is that without its knees.
+fn Course.judge_sweep(self, state: State, whole: Sweep, body: Sweep) -> Outcome {
+  claim if result is :clear { @keeps_away(state, whole, body, max(@margin, 1)) }
+  claim if result is :tight(pinch) {
+    pinch.gap >= 1 and @keeps_away(state, whole, body, pinch.gap)
   }
 
-  claim if @shows_gap(state, sweep, 1) { result.is_allowed() }
-  claim if @shows_gap(state, sweep, max(@margin, 1)) { result is :clear }
+  claim result.is_allowed() == every obstacle in @home.obstacles {
+    if obstacle.is_present(state.doors) { @gap_to(obstacle, state.pose.axle(), whole, body) > 0 }
+  }
+
+  claim if @shows_gap(state, whole, body, 1) { result.is_allowed() }
+  claim if @shows_gap(state, whole, body, max(@margin, 1)) { result is :clear }
 
   var nearest = Pinch { hazard: :obstacle(0), gap: @ample() }
   for index, obstacle in @home.obstacles {
     invariant 0 <= nearest.gap <= @ample()
     invariant every earlier in @home.obstacles[..index] {
       if earlier.is_present(state.doors) {
-        sweep.keeps_away(state.pose.axle(), earlier.hull, nearest.gap)
+        @keeps_from(earlier, state.pose.axle(), whole, body, nearest.gap)
       }
     }
 
     if not obstacle.is_present(state.doors) { continue }
-    gap = sweep.gap(state.pose.axle(), obstacle.hull, @ample())
+    gap = @gap_to(obstacle, state.pose.axle(), whole, body)
     if gap < nearest.gap { nearest = Pinch { hazard: :obstacle(index), gap } }
   }
 
   @outcome_of(nearest)
+}
+
+// How near the chair comes to an obstacle. Knee room is only looked at if that isn't ample.
+inline fn Course.gap_to(self, obstacle: Obstacle, axle: Point, whole: Sweep, body: Sweep) -> Size {
+  claim result <= @ample() and @keeps_from(obstacle, axle, whole, body, result)
+  claim every gap in 1..=@ample() {
+    if @shows_gap_to(obstacle, axle, whole, body, gap) { result >= gap }
+  }
+
+  gap = whole.gap(axle, obstacle.hull, @ample())
+  if gap < @ample()
+      and obstacle.kind is :furniture(index)
+      and not @home.furniture[index].knee_rooms.is_empty() {
+    max(gap, least_gap(whole, axle, @solids[index], body.gap(axle, obstacle.hull, @ample())))
+  } else {
+    gap
+  }
+}
+
+// How near a sweep comes to any of the parts, up to `enough`.
+pub fn least_gap(sweep: Sweep, axle: Point, parts: [Obstacle], enough: Size) -> Size {
+  claim result <= enough and every part in parts { sweep.keeps_away(axle, part.hull, result) }
+  claim every gap in 1..=enough {
+    if every part in parts { sweep.shows_gap(axle, part.hull, gap) } { result >= gap }
+  }
+
+  var least = enough
+  for part in parts { least = sweep.gap(axle, part.hull, least) }
+
+  least
 }
 
 fn Course.judge_swing(self, state: State, id: DoorId) -> Outcome {

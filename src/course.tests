@@ -1,6 +1,6 @@
-import ./chair { Outline }
+import ./chair { Knees, Outline }
 import ./door { Door }
-import ./home { Area, Furniture }
+import ./home { Area, Furniture, KneeRoom }
 import ./plane { Rect, Side, point }
 
 fn rect(x: Int, y: Int, width: Int, depth: Int) -> Rect {
@@ -9,7 +9,7 @@ fn rect(x: Int, y: Int, width: Int, depth: Int) -> Rect {
 
 // A door from x = 100 to 180 opens north into the den, with its hinge at the west. The chair is
 // 60 cm wide, and runs from 30 cm behind its axle to 70 cm ahead.
-fn den_with(furniture: [Furniture]) -> Course {
+fn den_with(furniture: [Furniture], knees: Knees? = none) -> Course {
   gap = rect(100, 300, 80, 10)
   rooms = [
     Area { name: "den", floor: rect(0, 0, 400, 300) },
@@ -19,7 +19,7 @@ fn den_with(furniture: [Furniture]) -> Course {
   hung = Door.hung("door", gap, Side.west.outward, Side.north.outward, 100 * cm)
   Course.new(
     Home.new(rooms, [Area { name: "door", floor: gap }], [hung], furniture),
-    Chair.new(Outline.measured(60 * cm, 100 * cm, 30 * cm)),
+    Chair.new(Outline { ..Outline.measured(60 * cm, 100 * cm, 30 * cm), knees }),
     Reach.measured(80 * cm, 40 * cm, 120 * cm),
     5 * cm,
   )
@@ -120,4 +120,51 @@ test "a reach through a doorway is limited like any other, and by the open leaf"
 test "reach is rounded inward" {
   expect Reach.measured(cm + 1, cm + 1, 2 * cm - 1)
     == Reach { radius: cm, lowest: cm + mm, highest: 2 * cm - mm }
+}
+
+const low_knees = Knees.measured(70 * cm, 40 * cm, 66 * cm)
+
+fn open_to(height: Int, floor: Rect) -> KneeRoom { KneeRoom { rect: floor, height: height * cm } }
+
+// A bench that runs south from 80 cm, and may have knee room.
+fn bench(knee_rooms: [KneeRoom]) -> Furniture {
+  Furniture { name: "bench", rect: rect(200, 0, 200, 80), height: 90 * cm, knee_rooms }
+}
+
+test "the knees roll and pivot in knee room, and the rest of the chair stays out" {
+  den = den_with([bench([open_to(70, rect(200, 0, 200, 80))])], low_knees)
+  expect den.judge(at(300, 130, :north), :go(each(Motion.all))) == :clear
+  expect den.judge(at(300, 120, :north), :go(:forward)) == :clear
+  expect den.judge(at(300, 115, :north), :go(each(Motion.forward, Motion.left))) is :touches(_)
+  expect den.judge(at(300, 115, :south), :go(:back)) is :touches(_)
+}
+
+test "knee rooms join up, even at a fraction of a millimetre, but not across a hair's gap" {
+  (seam, gap) = (300 * cm + 1234, each(-cm, 0, 1))
+  west = open_to(70, Rect { ..rect(200, 0, 200, 80), east: seam })
+  east = open_to(75, Rect { ..rect(200, 0, 200, 80), west: seam + gap })
+  den = den_with([bench([west, east])], low_knees)
+  expect (den.judge_rest(at(300, 120, :north)) == :clear) == (gap <= 0)
+}
+
+test "low knee room is solid, unless a higher one covers the same floor" {
+  (low, high) = (open_to(66, rect(200, 0, 200, 80)), open_to(67, rect(260, 40, 80, 40)))
+  expect den_with([bench([low])], low_knees).judge_rest(at(300, 120, :north)) is :touches(_)
+
+  den = den_with([bench(each([low, high], [high, low]))], low_knees)
+  expect den.judge_rest(at(300, 120, :north)) == :clear
+  expect den.judge_rest(at(310, 120, :north)) is :touches(_)
+}
+
+test "knee room is rounded inward" {
+  narrow = open_to(70, Rect { ..rect(200, 0, 200, 80), west: 270 * cm - mm - 1 })
+  den = den_with([bench([narrow])], low_knees)
+  expect den.judge_rest(at(300, 120, :north)) is :tight(pinch) and pinch.gap == mm
+}
+
+test "for an arm and a door, a piece with knee room is still whole" {
+  floor = rect(110, 200, 60, 60)
+  den = den_with([Furniture { ..bench([open_to(70, floor)]), rect: floor }], low_knees)
+  expect den.judge(at(220, 220, :south), :swing(0)) is :jams(_)
+  expect den.miss_of_shelf(at(140, 160, :south), shelf(140, 230, 50)) is some(:blocked(_))
 }

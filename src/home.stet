@@ -19,6 +19,27 @@ pub data KneeRoom { rect: Rect, height: Int }
 // A piece with no height is too tall to reach over.
 pub data Furniture { name: Text, rect: Rect, height: Int? = none, knee_rooms: List<KneeRoom> = [] }
 
+// Whether there's knee room at a point that's higher than `height`.
+pub spec fn Furniture.is_open_at(self, at: Place, height: Int) -> Bool {
+  any room in @knee_rooms { room.height > height and room.rect.holds(at) }
+}
+
+// Whether a rectangle is part of the piece, and takes in none of that knee room.
+pub spec fn Furniture.is_solid_over(self, part: Rect, height: Int) -> Bool {
+  part.has_area() and part.is_within(@rect) and every room in @knee_rooms {
+    if room.height > height { not part.overlaps(room.rect) }
+  }
+}
+
+// Whether the parts make up all of the piece that's solid for knees this high, and no more.
+pub spec fn Furniture.is_solid_as(self, parts: [Obstacle], height: Int) -> Bool {
+  (every at: Place {
+    if @rect.holds(at) and not @is_open_at(at, height) {
+      any part in parts { part.rect.holds(at) }
+    }
+  }) and every part in parts { @is_solid_over(part.rect, height) }
+}
+
 pub type DoorwayProblem = past_corner | no_room_beyond | no_wall | too_thick(Int)
 
 pub table DoorwayProblem.message(self) -> Text {
@@ -280,6 +301,22 @@ fn walls_around(areas: [Area], bounds: Rect) -> List<Rect> {
   for area in areas { walls = walls.flat_map(wall => wall.without(area.floor)) }
 
   walls
+}
+
+// What's in the way of knees this high: the piece without the knee room that's higher. That's cut
+// out before anything is rounded, so no sliver is left between knee rooms that touch.
+pub fn Home.solid_parts(self, index: Size, height: Int) -> List<Obstacle> {
+  require index < @furniture.size
+
+  claim @furniture[index].is_solid_as(result, height)
+
+  piece = @furniture[index]
+  var parts: List<Rect> = [piece.rect]
+  for room in piece.knee_rooms {
+    if room.height > height { parts = parts.flat_map(part => part.without(room.rect)) }
+  }
+
+  parts.map(part => Obstacle.new(:furniture(index), part))
 }
 
 pub fn Home.door_ids(self) -> List<DoorId> { List.filled_by(@doors.size, id => DoorId(id)) }

@@ -5,8 +5,8 @@ import ./plan { Plan }
 import ./statement { Placement }
 import ./survey { Survey }
 import ./samples {
-  basin, bathroom, example_flat, hall_cupboard, jammed_pantry, real_chair, roomy_pantry, two_rooms,
-  wide_door,
+  basin, bathroom, breakfast_bar, example_flat, hall_cupboard, jammed_pantry, real_chair,
+  roomy_pantry, two_rooms, wide_door,
 }
 
 const up = "\x1b[A"
@@ -149,6 +149,19 @@ test "an errand to a spot is finished by stopping on it" {
   shown = screen.press("\t\r")
   expect shown.contains("Stop at the rug spot") and shown.contains("Stop on the spot first")
   expect screen.press("{up}{up}\r").contains("Done, in 2 moves.")
+}
+
+test "the tap is in reach after 22 rolls, which put the knees under the basin" {
+  var screen = Screen(basin)
+  expect screen.press("{up.repeat(21)}\r").contains("too far away")
+  expect screen.press("{up}\r").contains("Done, in 22 moves.")
+}
+
+test "the feet go right through a bar, and the next roll is refused" {
+  var screen = Screen(breakfast_bar)
+  expect not screen.press(up.repeat(21)).contains("Met while driving")
+  expect screen.press(up).contains("Rolling in the kitchen: the chair would touch the bar.")
+  expect screen.app.attempt()?.moves.size == 21
 }
 
 test "the best route can be watched to its end, or taken over" {

@@ -1,10 +1,27 @@
 // What the proofs about the rules of driving need.
 part of course
 
-spec fn Course.keeps_away(self, state: State, sweep: Sweep, gap: Int) -> Bool {
+spec fn Course.keeps_away(self, state: State, whole: Sweep, body: Sweep, gap: Int) -> Bool {
   every obstacle in @home.obstacles {
-    if obstacle.is_present(state.doors) { sweep.keeps_away(state.pose.axle(), obstacle.hull, gap) }
+    if obstacle.is_present(state.doors) {
+      @keeps_from(obstacle, state.pose.axle(), whole, body, gap)
+    }
   }
+}
+
+spec fn Course.keeps_from(
+  self,
+  obstacle: Obstacle,
+  axle: Point,
+  whole: Sweep,
+  body: Sweep,
+  gap: Int,
+) -> Bool {
+  whole.keeps_away(axle, obstacle.hull, gap)
+    or (obstacle.kind is :furniture(index)
+      and index < @solids.size
+      and body.keeps_away(axle, obstacle.hull, gap)
+      and every part in @solids[index] { whole.keeps_away(axle, part.hull, gap) })
 }
 
 // Whether the route does what's left of the errand at this stage.
@@ -39,12 +56,12 @@ proof fn fewer_obstacles(course: Course, doors: Doors, hung: u32) {
   }
 }
 
-proof fn sweeps_no_worse(course: Course, state: State, hung: u32, sweep: Sweep) {
-  require course.judge_sweep(state, sweep) returns _
-  require course.judge_sweep(state.only(hung), sweep) returns _
+proof fn sweeps_no_worse(course: Course, state: State, hung: u32, whole: Sweep, body: Sweep) {
+  require course.judge_sweep(state, whole, body) returns _
+  require course.judge_sweep(state.only(hung), whole, body) returns _
 
-  claim if course.judge_sweep(state, sweep).is_allowed() {
-    course.judge_sweep(state.only(hung), sweep).is_allowed()
+  claim if course.judge_sweep(state, whole, body).is_allowed() {
+    course.judge_sweep(state.only(hung), whole, body).is_allowed()
   }
 }
 
@@ -155,8 +172,13 @@ pub proof fn moves_no_worse(course: Course, state: State, hung: u32, move: Move)
   }
 
   match move {
-    :go(motion) =>
-      sweeps_no_worse(course, state, hung, course.chair.sweep(state.pose.heading, motion))
+    :go(motion) => sweeps_no_worse(
+      course,
+      state,
+      hung,
+      course.chair.sweep(state.pose.heading, motion),
+      course.body.sweep(state.pose.heading, motion),
+    )
     :swing(id) => swings_no_worse(course, state, hung, id)
   }
 }
@@ -246,17 +268,40 @@ proof fn allowance_is_enough(course: Course, pose: Pose, seat: Point, target: Po
   }
 }
 
-spec fn Course.shows_gap(self, state: State, sweep: Sweep, gap: Int) -> Bool {
+spec fn Course.shows_gap(self, state: State, whole: Sweep, body: Sweep, gap: Int) -> Bool {
   every obstacle in @home.obstacles {
-    if obstacle.is_present(state.doors) { sweep.shows_gap(state.pose.axle(), obstacle.hull, gap) }
+    if obstacle.is_present(state.doors) {
+      @shows_gap_to(obstacle, state.pose.axle(), whole, body, gap)
+    }
   }
+}
+
+spec fn Course.shows_gap_to(
+  self,
+  obstacle: Obstacle,
+  axle: Point,
+  whole: Sweep,
+  body: Sweep,
+  gap: Int,
+) -> Bool {
+  whole.shows_gap(axle, obstacle.hull, gap)
+    or (obstacle.kind is :furniture(index)
+      and index < @solids.size
+      and @home.furniture[index].knee_rooms.size > 0
+      and body.shows_gap(axle, obstacle.hull, gap)
+      and every part in @solids[index] { whole.shows_gap(axle, part.hull, gap) })
 }
 
 proof fn room_is_seen(course: Course, state: State, motion: Motion, gap: Int) {
   require gap >= 1
 
   claim if course.has_room(state, motion, gap) {
-    course.shows_gap(state, course.chair.sweep(state.pose.heading, motion), gap)
+    course.shows_gap(
+      state,
+      course.chair.sweep(state.pose.heading, motion),
+      course.body.sweep(state.pose.heading, motion),
+      gap,
+    )
   }
 
   spec sweep = course.chair.sweep(state.pose.heading, motion)
@@ -273,7 +318,12 @@ proof fn room_is_seen(course: Course, state: State, motion: Motion, gap: Int) {
 
 proof fn room_to_stand_is_seen(course: Course, state: State) {
   claim if course.has_room_to_stand(state) {
-    course.shows_gap(state, course.chair.footprint(state.pose.heading), 1)
+    course.shows_gap(
+      state,
+      course.chair.footprint(state.pose.heading),
+      course.body.footprint(state.pose.heading),
+      1,
+    )
   }
 
   spec sweep = course.chair.footprint(state.pose.heading)
