@@ -49,7 +49,7 @@ None. The owner has settled those that there were, and the answers are among the
 - Moving furniture restarts every errand, and keeps the tight spots that it didn't cure. Changing a line of the plan forgets them all, as quitting does.
 - An unreachable errand is given one reason, and there may be others. A shelf's height comes first, then the rooms as they'd be with no doors, and then the doors. The way back is only blamed if the errand can be done, and the reason names the door at fault where one alone is.
 - If the chair gets into a spot's room but can't arrive, and wouldn't fit on the spot, the reason names what it would touch.
-- A tight spot or a refused move speaks of the knees if they're in a piece's knee room, and come nearer to that piece than the rest of the chair does.
+- A tight spot or a refused move speaks of the knees if they're in a piece's knee room, and come at least as near to that piece as the rest of the chair does.
 - A move, or a first or last spot, is put down to low knee room if the chair would clear that piece were its knee room higher. Both heights are then given, and the knee room's is that of the lowest that the knees would be under.
 - The reason for an errand that's unreachable or can't start also gives both heights if its shelf is typed as `on` a piece with knee room that's too low. Of several, it gives the highest.
 - Only the tightest spot is kept for each kind of move against each thing. Those on the way back are kept apart, and say that they're on the way back.

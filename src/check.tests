@@ -247,7 +247,7 @@ fn squeeze(text: Str) -> Text {
 test "the margin is kept from the knees to the back of the knee room" {
   expect verdict_of(basin.replace("0 15 size 80 40", "0 30 size 80 25")) is :clear(_)
   expect squeeze(basin.replace("0 15 size 80 40", "0 32 size 80 23"))
-    == "Rolling in the bath: only 3 cm from the basin."
+    == "Rolling in the bath: the knees are only 3 cm from the basin."
   expect verdict_of(basin.replace("0 15 size 80 40", "0 35 size 80 20")) is :unreachable(_)
 }
 
@@ -282,8 +282,10 @@ fn desk_moved(placement: Str) -> Text { desk.replace("height 75", "height 75 {pl
 
 test "a desk takes its knee room along" {
   expect verdict_of(desk_moved(each("", "shifted 3 0"))) is :clear(_)
-  expect squeeze(desk_moved("shifted 5 0")) == "Rolling in the study: only 3 cm from the desk."
-  expect verdict_of(desk_moved(each("shifted 10 0", "turned 180"))) is :no_start(_)
+  expect squeeze(desk_moved("shifted 5 0"))
+    == "Rolling in the study: the knees are only 3 cm from the desk."
+  expect verdict_of(desk_moved(each("shifted 10 0", "turned 180")))
+    == :no_start(`At the spot "work", the knees would touch the desk.`)
   turned = desk_moved("turned 90 shifted 100 0")
   expect verdict_of(turned.replace("150 100 facing north", "160 50 facing east")) is :clear(_)
 }

@@ -2,10 +2,11 @@
 import ./chair { Pose }
 import ./course { Course, Errand, Goal, Spot, State }
 import ./door { DoorId }
+import ./knees { Passage }
 import ./length { show }
 import ./plane { Point, Rect }
 import ./search { Search }
-import ./tight_spots { describe_miss, name_of }
+import ./tight_spots { describe_miss, describe_touch, name_of }
 
 // Why the chair can't stand where the errand begins, or none if it can.
 pub fn bad_start(course: Course, errand: Errand) -> Text? {
@@ -22,7 +23,8 @@ pub fn bad_start(course: Course, errand: Errand) -> Text? {
 fn misfit(course: Course, spot: Spot, seen_from: Point) -> Text? {
   state = State { pose: spot.pose, doors: door.all_shut }
   :touches(hazard) = course.judge_rest(state) else return none
-  "At the spot \"{spot.name}\", the chair would touch {name_of(course, hazard, seen_from)}."
+  touch = describe_touch(course, Passage { pose: spot.pose }, hazard, seen_from)
+  "At the spot \"{spot.name}\", {touch}."
 }
 
 // The search has found no way. If it had any doors hung, there was a way without them. If it was

@@ -1,5 +1,6 @@
 // The moves and reaches that were tight or didn't work, in words.
-import ./course { Course, Goal, Hazard, Miss, Move, Outcome, Stage, State }
+import ./course { Course, Goal, Hazard, Miss, Move, Outcome, Pinch, Stage, State }
+import ./knees { Passage }
 import ./length { show }
 import ./plane { Point }
 
@@ -61,12 +62,24 @@ fn spot_of(
   }
 
   seat = course.seat(state.pose)
+  passage = Passage {
+    pose: state.pose,
+    motion: if move is some(:go(motion)) { motion } else { none },
+  }
+
   (trouble, gap, hazard): (Text, Int, Hazard?) = match outcome {
     :clear | :no_door => return none
-    :tight(pinch) =>
-      ("only {show(pinch.gap)} from {name_of(course, pinch.hazard, seat)}", pinch.gap, pinch.hazard)
+    :tight(pinch) => {
+      who = if is_at_the_knees(course, passage, pinch) { "the knees are " } else { "" }
+      near = "only {show(pinch.gap)} from {name_of(course, pinch.hazard, seat)}"
+      (who + near, pinch.gap, pinch.hazard)
+    }
     :touches(:swing(_)) => ("the chair is in its swing", 0, none)
-    :touches(touched) => ("the chair would touch {name_of(course, touched, seat)}", 0, touched)
+    :touches(touched) => (
+      describe_touch(course, passage, touched, seat) + low_room_clause(course, passage, touched),
+      0,
+      touched,
+    )
     :jams(index) => ("it hits {name_of(course, :obstacle(index), target)}", 0, :obstacle(index))
     :misses(miss) => (describe_miss(course, miss, seat), 0, none)
   }
@@ -91,6 +104,22 @@ pub fn name_of(course: Course, hazard: Hazard, seen_from: Point) -> Text {
     :obstacle(index) => course.home.name_of(course.home.obstacles[index], seen_from)
     :swing(_) => "its swing"
   }
+}
+
+fn is_at_the_knees(course: Course, passage: Passage, pinch: Pinch) -> Bool {
+  :obstacle(index) = pinch.hazard else return false
+  knees.are_nearest(course, passage, course.home.obstacles[index], pinch.gap)
+}
+
+pub fn describe_touch(course: Course, passage: Passage, hazard: Hazard, seen_from: Point) -> Text {
+  who = if is_at_the_knees(course, passage, Pinch { hazard, gap: 0 }) { "knees" } else { "chair" }
+  "the {who} would touch {name_of(course, hazard, seen_from)}"
+}
+
+fn low_room_clause(course: Course, passage: Passage, touched: Hazard) -> Text {
+  :obstacle(index) = touched else return ""
+  height = knees.low_room_over(course, passage, course.home.obstacles[index]) else return ""
+  ", whose knee room is {knees.too_low(course, height)}"
 }
 
 pub fn describe_miss(course: Course, miss: Miss, seat: Point) -> Text {

@@ -1,6 +1,6 @@
 import ./length { cm }
 import ./plane { Side, point }
-import ./samples { first_errand, two_rooms, wide_door }
+import ./samples { basin, desk, first_errand, two_rooms, wide_door }
 import ./chair
 import ./door
 
@@ -35,6 +35,60 @@ test "a reach can be behind the chair, or blocked" {
     == "Reaching for the cup in the pantry: it's behind the backrest."
   expect said(at(160, 50, :east), none, "\nfurniture screen in pantry at 100 0 size 5 100")
     == "Reaching for the cup in the pantry: the screen is in the way."
+}
+
+fn rolling_in(plan: Str, state: State, motion: chair.Motion = :forward) -> Text {
+  (driven, errand) = first_errand(plan)
+  text = observe(driven, errand.goal, state, :go(motion))?.text else return "fine"
+  text.cut_text(": ").1 else panic("it says what was being done")
+}
+
+test "the knees are spoken of when they're in knee room, and nearer than the rest of the chair" {
+  shallow = basin.replace("0 15 size 80 40", "0 32 size 80 23")
+  expect rolling_in(shallow, at(150, 115, :north)) == "the knees are only 3 cm from the basin."
+  expect rolling_in(shallow, at(150, 110, :north)) == "the knees would touch the basin."
+  expect rolling_in(desk, at(150, 110, :north), :right) == "the knees would touch the desk."
+
+  short = basin.replace("knees 45", "knees 22")
+  expect rolling_in(short, at(150, 115, :north)) == "only 2 cm from the basin."
+  expect rolling_in(short, at(150, 110, :north)) == "the chair would touch the basin."
+}
+
+test "the knees are spoken of if the rest of the chair would touch too, but not if it alone would" {
+  expect rolling_in(desk, at(150, 100, :north), each(chair.Motion.left, chair.Motion.right))
+    == "the knees would touch the desk."
+  expect rolling_in(desk.replace("10 10 size 80 50", "10 15 size 80 45"), at(150, 95, :north))
+    == "the knees would touch the desk."
+  expect rolling_in(desk, at(150, 95, :north)) == "the chair would touch the desk."
+  expect rolling_in(desk, at(170, 95, :south), :back) == "the chair would touch the desk."
+}
+
+test "the knees aren't spoken of outside knee room, or for another thing that's inside it" {
+  expect rolling_in(desk, at(230, 140, :north)) == "the chair would touch the desk."
+  bin = "\nfurniture bin in study at 140 10 size 20 22"
+  expect rolling_in(desk + bin, at(150, 115, :north)) == "only 3 cm from the bin."
+}
+
+test "a move that's refused because knee room is too low gives both heights" {
+  low = desk.replace("height 70", "height 60.09")
+  expect rolling_in(low, at(150, 140, :north))
+    == "the chair would touch the desk, whose knee room is too low (60 cm, for knees 66 cm high)."
+
+  // Higher knee room wouldn't help with these.
+  expect rolling_in(low, at(170, 140, :north)) == "the chair would touch the desk."
+  expect rolling_in(low, at(150, 95, :south), :back) == "the chair would touch the desk."
+}
+
+test "of several knee rooms, the height is that of the lowest that the knees would be under" {
+  stepped = desk.replace("10 10 size 80 50", "10 40 size 80 20") + """
+
+    kneeroom under desk at 100 0 size 40 60 height 65
+    kneeroom under desk at 10 0 size 80 60 height 20
+    kneeroom under desk at 10 20 size 80 20 height 50
+    """
+  expect rolling_in(stepped, at(150, 125, :north)) == "fine"
+  expect rolling_in(stepped, at(150, 120, :north))
+    == "the knees would touch the desk, whose knee room is too low (50 cm, for knees 66 cm high)."
 }
 
 test "only the tightest spot against each thing is kept" {

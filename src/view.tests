@@ -157,6 +157,12 @@ test "the tap is in reach after 22 rolls, which put the knees under the basin" {
   expect screen.press("{up}\r").contains("Done, in 22 moves.")
 }
 
+test "the screen gives both heights when knee room is too low to roll into" {
+  var screen = Screen(basin.replace("height 70", "height 65"))
+  shown = screen.press(up.repeat(18)).lines().last_items(3).join(" ").words().list().join(" ")
+  expect shown.contains("the basin, whose knee room is too low (65 cm, for knees 66 cm high).")
+}
+
 test "the feet go right through a bar, and the next roll is refused" {
   var screen = Screen(breakfast_bar)
   expect not screen.press(up.repeat(21)).contains("Met while driving")
