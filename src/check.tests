@@ -234,9 +234,25 @@ test "a tap is reached with the knees under the basin, and is too far without kn
 
 test "knee room has to be higher than the knees, once both are rounded toward caution" {
   expect verdict_of(basin.replace("height 70", "height 66.1")) is :clear(_)
-  (knees, room) = each(("66", "66"), ("66", "66.09"), ("66.01", "66.1"))
+  (knees, room, told) = each(("66", "66", "66"), ("66", "66.09", "66"), ("66.01", "66.1", "66.1"))
   text = basin.replace("height 66", "height {knees}").replace("height 70", "height {room}")
-  expect why_not(text).contains("it's 24.6 cm too far away")
+  expect why_not(text)
+    == "At the nearest that the chair gets to the tap, it's 24.6 cm too far away."
+      + " The knee room under the basin is too low ({told} cm, for knees {told} cm high)."
+}
+
+test "a shelf's reason gives the highest knee room that's too low, unless a higher one covers it" {
+  plinth = "\nkneeroom under basin at 0 40 size 80 15 height 10"
+  expect why_not(basin.replace("height 70", "height 60") + plinth).contains("(60 cm, for knees")
+  expect not why_not(basin.replace("0 15 size 80 40", "0 35 size 80 20") + plinth).contains("knee")
+}
+
+test "a shelf's reason says nothing of knee room under another piece" {
+  text = basin.replace(
+    "under basin at 0 15 size 80 40 height 70",
+    "under cabinet at 0 0 size 9 9 height 9",
+  )
+  expect not why_not(text).contains("knee")
 }
 
 // The first tight spot on the best route.
@@ -276,6 +292,34 @@ test "a seat that's too far in, at a leg or at a stool is blamed on what's in th
   text = dining_table.replace("180 130 facing north", dinner)
   expect why_not(text).contains("would touch {touched}.")
   expect verdict_of(leaving(text)) is :no_start(why) and why.contains("would touch {touched}.")
+}
+
+const low_table = dining_table.replace("height 70", "height 62")
+
+const table_is_low = " The knee room under the table is too low (62 cm, for knees 66 cm high)."
+
+test "low knee room that keeps the chair off its first or last spot is told with both heights" {
+  why = `At the spot "dinner", the chair would touch the table.` + table_is_low
+  expect verdict_of(leaving(low_table)) == :no_start(why)
+  expect why_not(low_table).ends_with(why)
+
+  // The whole chair wouldn't fit on this spot, but with higher knee room it would get near enough.
+  expect verdict_of(dining_table.replace("180 130", "180 120")) is :clear(_)
+  expect why_not(low_table.replace("180 130", "180 120")).ends_with(table_is_low)
+
+  // Both are in the way, whichever is named.
+  stool = "furniture stool in lounge at 165 50 size 30 30 height 45\n"
+  expect why_not(stool + low_table).ends_with("would touch the stool.{table_is_low}")
+}
+
+test "low knee room isn't blamed for a spot if higher knee room wouldn't help" {
+  text =
+    low_table.replace("180 130 facing north", each("100 130 facing north", "180 100 facing south"))
+  expect why_not(text).ends_with("the chair would touch the table.")
+
+  screen = "\nfurniture screen in lounge at 0 210 size 400 5"
+  expect why_not(low_table.replace("180 130", "180 170") + screen)
+    == `The chair gets no nearer than 80 cm to the spot "dinner".`
 }
 
 fn desk_moved(placement: Str) -> Text { desk.replace("height 75", "height 75 {placement}") }

@@ -549,7 +549,8 @@ fn Course.stands_above(self, obstacle: Obstacle, height: Int) -> Bool {
   top > height
 }
 
-pub data Shelf { name: Text, at: Point, height: Int }
+// `piece` is the furniture that it's on.
+pub data Shelf { name: Text, at: Point, height: Int, piece: Size? = none }
 
 pub data Spot { name: Text, pose: Pose }
 

@@ -1,6 +1,6 @@
 // Says why an errand can't be done.
 import ./chair { Pose }
-import ./course { Course, Errand, Goal, Spot, State }
+import ./course { Course, Errand, Goal, Spot, State, arrival_tolerance }
 import ./door { DoorId }
 import ./knees { Passage }
 import ./length { show }
@@ -16,7 +16,9 @@ pub fn bad_start(course: Course, errand: Errand) -> Text? {
     not course.has_room_to_stand(errand.first_state())
   }
 
-  misfit(course, errand.start, course.seat(errand.start.pose))
+  spot = errand.start.pose
+  why = try misfit(course, errand.start, course.seat(spot))
+  why + tell_low_rooms(course, errand.goal, low_rooms_at(course, spot, [spot]))
 }
 
 // What the chair would touch if it stood on the spot, with every door shut.
@@ -30,8 +32,65 @@ fn misfit(course: Course, spot: Spot, seen_from: Point) -> Text? {
 // The search has found no way. If it had any doors hung, there was a way without them. If it was
 // for the whole trip, the errand itself can be done.
 pub fn explain(search: Search) -> Text {
-  hung = search.course.home.door_ids().filter(id => search.start.doors.is_shut(id))
-  match (search.scope, hung[..]) {
+  course = search.course
+  hung = course.home.door_ids().filter(id => search.start.doors.is_shut(id))
+
+  // Otherwise an earlier search has arrived, so no knee room keeps the chair off the spot.
+  at_spot = if search.goal is :spot(spot) and search.scope is :one_way and hung.is_empty() {
+    low_rooms_at(course, spot.pose, arrivals(course, spot.pose))
+  } else {
+    []
+  }
+
+  blame(search, hung) + tell_low_rooms(course, search.goal, at_spot)
+}
+
+// A knee room that's too low, and the piece that it's under.
+data LowRoom { piece: Size, height: Int }
+
+// The pieces that the chair would touch on the spot, but would clear in one of these poses if their
+// knee room were higher.
+fn low_rooms_at(course: Course, spot: Pose, poses: [Pose]) -> List<LowRoom> {
+  course.home.obstacles.filter_map(obstacle => {
+    :furniture(piece) = obstacle.kind else return none
+    if not knees.is_touching(course, Passage { pose: spot }, obstacle) { return none }
+    heights = poses.filter_map(pose => knees.low_room_over(course, Passage { pose }, obstacle))
+    some(LowRoom { piece, height: try heights.first() })
+  })
+}
+
+// The poses in which the chair has arrived at a spot, with the nearest first.
+fn arrivals(course: Course, spot: Pose) -> List<Pose> {
+  steps = arrival_tolerance / chair.grid
+  var poses = List<Pose>()
+  for east in -steps..=steps {
+    for south in -steps..=steps {
+      pose = Pose { ..spot, column: i16(east + spot.column), row: i16(south + spot.row) }
+      if course.is_on(pose, spot) { poses.push(pose) }
+    }
+  }
+
+  poses.sorted_by(pose => pose.axle().distance_to(spot.axle()))
+}
+
+// A sentence for each of those at a spot, and for any under the goal's shelf.
+fn tell_low_rooms(course: Course, goal: Goal, at_spot: [LowRoom]) -> Text {
+  var told = copy at_spot
+  if goal is :shelf(shelf)
+      and shelf.piece is some(piece)
+      and knees.low_room_under(course, piece) is some(height) {
+    told.push_unique(LowRoom { piece, height })
+  }
+
+  told
+    .map(low => {
+      " The knee room under the {course.home.furniture[low.piece].name} is {knees.too_low(course, low.height)}."
+    })
+    .join("")
+}
+
+fn blame(search: Search, hung: [DoorId]) -> Text {
+  match (search.scope, hung) {
     (:one_way, []) => blame_rooms(search)
     (:one_way, [id]) => blame_door(search, id)
     (:one_way, _) => blame_doors(search, hung)

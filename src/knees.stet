@@ -60,17 +60,35 @@ fn low_heights(course: Course, index: Size) -> List<Int> {
     .sorted_by(height => -height)
 }
 
+// Whether the chair touches a piece of furniture.
+pub fn is_touching(course: Course, passage: Passage, obstacle: Obstacle) -> Bool {
+  :furniture(index) = obstacle.kind else return false
+  solid = course.home.solid_parts(index, course.chair.outline.knee_height())
+  passage.touches(course.body, [obstacle]) or passage.touches(course.chair, solid)
+}
+
 // If the chair only touches the obstacle because its knee room is too low, this is the height of
 // the lowest that the knees would be under.
 pub fn low_room_over(course: Course, passage: Passage, obstacle: Obstacle) -> Int? {
   :furniture(index) = obstacle.kind else return none
-  if passage.touches(course.body, [obstacle]) { return none }
+  if passage.touches(course.body, [obstacle]) or not is_touching(course, passage, obstacle) {
+    return none
+  }
 
-  knee_height = course.chair.outline.knee_height()
-  if not passage.touches(course.chair, course.home.solid_parts(index, knee_height)) { return none }
   low_heights(course, index).first_where(height => {
     not passage.touches(course.chair, course.home.solid_parts(index, height - 1))
   })
+}
+
+// The height of a piece's highest knee room that's too low. One that's covered by knee room that's
+// high enough doesn't count.
+pub fn low_room_under(course: Course, index: Size) -> Int? {
+  solid = course.home.solid_parts(index, course.chair.outline.knee_height())
+  rooms = course.home.furniture[index].knee_rooms
+  rooms
+    .filter(room => solid.any(part => part.rect.overlaps(room.rect)))
+    .map(room => room.height)
+    .max()
 }
 
 // Gives both heights.

@@ -184,7 +184,8 @@ fn Draft.add(edit self, index: Size, said: Statement) {
     :knee_room(name, at, size, height) => @add_knee_room(name, at, size, height)
     :shelf(name, support, at, height) => {
       refuse_repeat(@goal(name) is not none, name)
-      @shelves.push(Shelf { name, at: @shelf_position(support, at, height), height })
+      piece = if support is :furniture(on) { some(@piece_named(on)) } else { none }
+      @shelves.push(Shelf { name, at: @shelf_position(support, at, height), height, piece })
     }
     :spot(name, room, at, facing) => {
       refuse_repeat(@goal(name) is not none, name)

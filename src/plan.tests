@@ -21,7 +21,8 @@ test "lines can come in any order, and are measured from their room" {
   expect plan.home.furniture[0].rect == between(at(310, 100), at(410, 160))
   expect plan.home.doors[0].open_leaf() == between(at(310, 10), at(390, 14))
   expect plan.errands[0].start.pose.axle() == at(100, 100)
-  expect plan.errands[0].goal == :shelf(Shelf { name: "kettle", at: at(330, 110), height: 90 * cm })
+  expect plan.errands[0].goal
+    == :shelf(Shelf { name: "kettle", at: at(330, 110), height: 90 * cm, piece: 0 })
 }
 
 fn mistake_in(line: Str) -> Text {
