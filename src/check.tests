@@ -505,6 +505,27 @@ test "the verdict on a cupboard beyond a lobby is a plain search's" (
   )
 }
 
+// The tap is anywhere on a basin, whose knee room may be narrow, shallow or too low.
+test "the verdict on a basin with knee room is a plain search's" (
+  sides: (Slack, Slack),
+  back: Slack,
+  tap: (Slack, Slack),
+  axle: Slack,
+  height: Slack,
+) {
+  expect_plain_verdict("""
+    chair width 30 length 40 axle {10 + axle} knees 20 height 66
+    reach 30 low 40 high 120
+    margin 2
+    room bath at 0 0 size 100 110
+    furniture basin in bath at 0 0 size 100 30 height 90
+    kneeroom under basin at {2 * sides.0} {back} size {50 - sides.1} {30 - back} height {64 + height}
+    shelf tap on basin at {4 * tap.0} {tap.1 / 2} height 95
+    spot start in bath at 50 70 facing north
+    errand wash from start to tap
+    """)
+}
+
 test "the reason for not fetching a cup is true of where a plain search gets to" (
   hanging: Hanging,
   depth: Slack,

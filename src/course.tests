@@ -1,4 +1,5 @@
-import ./chair { Knees, Outline }
+import math { tau }
+import ./chair { Heading, Knees, Outline }
 import ./door { Door }
 import ./home { Area, Furniture, KneeRoom }
 import ./plane { Rect, Side, point }
@@ -167,4 +168,87 @@ test "for an arm and a door, a piece with knee room is still whole" {
   den = den_with([Furniture { ..bench([open_to(70, floor)]), rect: floor }], low_knees)
   expect den.judge(at(220, 220, :south), :swing(0)) is :jams(_)
   expect den.miss_of_shelf(at(140, 160, :south), shelf(140, 230, 50)) is some(:blocked(_))
+}
+
+type Step = Int where 0 <= it <= 10
+
+// The bench is 100 by 40 cm. This leaves that many steps of it solid on each side, and is open from
+// 64 to 68 cm high.
+data Cut { west: Step, north: Step, east: Step, south: Bool, height: Step }
+
+fn Cut.knee_room(self) -> KneeRoom {
+  (west, north) = (2 * @west, 2 * @north)
+  floor = rect(200 + west, 100 + north, 100 - west - 4 * @east, 40 - north - 2 * Int(@south))
+  open_to(64 + @height / 2, floor)
+}
+
+// This model uses angles and floats, and takes the bench in squares of 2 cm. It returns the least
+// distance that it finds from the chair's body to the bench, or from its knees to a solid square.
+fn sampled_gap(outline: Outline, bench: Furniture, pose: Pose, motion: Motion) -> F64 {
+  knees = outline.knees else panic("the chair has knees")
+  (first, last) = (angle_of(pose.heading), angle_of(pose.after(motion).heading))
+  turn = (last - first).sin().asin()
+  (from, way) = (pose.axle(), pose.after(motion).axle().minus(pose.axle()))
+
+  var least = F64.infinity()
+  for instant in 0..=40 {
+    part = F64(instant) / 40.0
+    (cos, sin) = ((first + turn * part).cos(), (first + turn * part).sin())
+    for x in 200..300 by 2 {
+      for y in 100..140 by 2 {
+        square = rect(x, y, 2, 2)
+        is_open = bench.knee_rooms.any(
+          room => room.height > knees.height and room.rect.has(square.middle())
+        )
+        front = if is_open { knees.start } else { outline.ahead }
+        for corner in square.corners() {
+          east = F64(corner.x - from.x) - F64(way.x) * part
+          south = F64(corner.y - from.y) - F64(way.y) * part
+          (along, across) = (east * cos + south * sin, south * cos - east * sin)
+          beyond_ends = max(max(along - F64(front), -along - F64(outline.behind)), 0.0)
+          beside = max(across.abs() - F64(outline.aside), 0.0)
+          least = min(least, beyond_ends * beyond_ends + beside * beside)
+        }
+      }
+    }
+  }
+
+  least.sqrt()
+}
+
+fn angle_of(heading: Heading) -> F64 {
+  F64(heading / 4) * tau / 4.0 + [0.0, 0.5.atan(), tau / 8.0, 2.0.atan()][heading % 4]
+}
+
+test "a move near knee room is judged as a plain model does" (
+  cuts: [Cut; 2],
+  axle: Step,
+  knee_length: Step,
+  at: (Step, Step, Step),
+  motion: Motion,
+) {
+  // The chair faces more or less north, with its front anywhere from short of the bench to well in.
+  (behind, ahead) = (8 * axle * cm, (80 - 8 * axle) * cm)
+  knees = Knees.measured(ahead, (20 + 2 * knee_length) * cm, 66 * cm)
+  outline = Outline { ahead, behind, aside: 20 * cm, knees }
+  pose =
+    chair.pose_near(point((225 + 5 * at.0) * cm, (110 + 5 * at.1) * cm + ahead), u8(10 + at.2 / 2))
+  piece = Furniture {
+    name: "bench",
+    rect: rect(200, 100, 100, 40),
+    knee_rooms: cuts.map(cut => cut.knee_room()),
+  }
+
+  home = Home.new([Area { name: "den", floor: rect(0, 0, 500, 500) }], [], [], [piece])
+  den = Course.new(home, Chair.new(outline), Reach.measured(0, 0, 0), 5 * cm)
+
+  gap = match den.judge(State { pose, doors: door.all_shut }, :go(motion)) {
+    :clear => 5 * cm
+    :tight(pinch) => pinch.gap
+    else => 0
+  }
+
+  // The model's squares and instants can miss by 15 mm. A hull takes in a hollow behind the axle.
+  truth = min(sampled_gap(outline, piece, pose, motion), F64(5 * cm))
+  expect truth - F64(15 * mm + max(-knees.start, 0) / 9) <= F64(gap) <= truth + 0.01
 }

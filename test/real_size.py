@@ -1,5 +1,5 @@
 #!/usr/bin/env python3
-"""The example in README.md, and the widest home with the most doors."""
+"""The example in README.md, the widest home with the most doors, and a piece with many knee rooms."""
 import pathlib
 
 from driver import CHAIR, saved_list
@@ -10,6 +10,10 @@ assert before.startswith("Errands that remain awkward: 3 of 6"), before
 assert "Boil the kettle: tight" in before, before
 assert "Wash hands: unreachable\n  The chair gets through, but the bathroom door can't be shut behind it" in before, before
 assert not any(errand in before for errand in ["Get dressed", "Find a book", "Go to bed"]), before
+
+# With no knee room, knees change nothing but the chair's measurements.
+kneed = saved_list(flat.replace("axle 30", "axle 30 knees 45 height 66"))
+assert kneed == before.replace("long. ", "long. Its knees are 45 cm long and 66 cm high. "), kneed
 
 # Rehang the bathroom door, and shift the dresser 150 cm east.
 rehung = flat.replace("width 81 hinge west swings in", "width 81 hinge east swings out")
@@ -26,3 +30,19 @@ widest += "spot near in hall at 9700 150 facing north\nshelf u in r31 at 150 0 h
 widest += "errand last from near to u\n"
 result = saved_list(widest)
 assert result.startswith("Errands that remain awkward: 0 of 2"), result
+
+# Knee rooms that cross leave a counter on 2,500 posts, with a bay for the knees in its front.
+posts = CHAIR.replace("axle 30", "axle 30 knees 45 height 66") + """room hall at 0 0 size 600 800
+furniture counter in hall at 50 0 size 500 500 height 85
+kneeroom under counter at 200 450 size 100 50 height 70
+shelf tap on counter at 250 455 height 95
+spot s in hall at 100 700 facing north
+errand wash from s to tap
+"""
+for i in range(50):
+    posts += f"kneeroom under counter at {i * 10} 0 size 8 500 height 70\n"
+    posts += f"kneeroom under counter at 0 {i * 10} size 500 8 height 70\n"
+result = saved_list(posts)
+assert result.startswith("Errands that remain awkward: 0 of 1"), result
+result = saved_list(posts.replace("size 100 50 height 70", "size 100 50 height 60"))
+assert "wash: unreachable" in result and "too low (60 cm, for knees 66 cm high)" in result, result
