@@ -2,7 +2,7 @@
 // search both go through these.
 part proofs/course
 
-import ./chair { Chair, Extent, Motion, Pose, Sweep }
+import ./chair { Chair, Extent, Motion, Outline, Pose, Sweep }
 import ./door { DoorId, Doors }
 import ./fence { Lane }
 import ./home { Home, Obstacle }
@@ -183,28 +183,33 @@ pub spec fn Course.stands_off(self, state: State, gap: Int) -> Bool {
   }
 }
 
-// Whether there's room for a motion: a lane that leaves `gap` parts the chair from each obstacle.
-// Or one parts the body from it, and others part the chair from whatever of it is solid.
+// Whether there's room for a motion, past each obstacle that's there.
 pub spec fn Course.has_room(self, state: State, motion: Motion, gap: Int) -> Bool {
   every obstacle in @home.obstacles {
-    if obstacle.is_present(state.doors) {
-      @chair.outline.moves_past(state.pose, motion, obstacle.rect, gap)
-        or (@body.outline.moves_past(state.pose, motion, obstacle.rect, gap) and every part: Rect {
-          if @is_solid_over(obstacle, part) {
-            @chair.outline.moves_past(state.pose, motion, part, gap)
-          }
-        })
-    }
+    if obstacle.is_present(state.doors) { @has_room_past(state.pose, motion, obstacle, gap) }
   }
 }
 
-// Whether a rectangle is part of an obstacle, and has no knee room that's higher than the knees.
-spec fn Course.is_solid_over(self, obstacle: Obstacle, part: Rect) -> Bool {
-  if obstacle.kind is :furniture(index) and @home.furniture.get(index) is some(piece) {
-    piece.is_solid_over(part, @chair.outline.knee_height())
-  } else {
-    part == obstacle.rect
-  }
+// Whether a lane that leaves `gap` parts the chair from the obstacle. If that has knee room, it's
+// enough for one to part the body from it, and for others to part the chair from all that's solid.
+spec fn Course.has_room_past(
+  self,
+  pose: Pose,
+  motion: Motion,
+  obstacle: Obstacle,
+  gap: Int,
+) -> Bool {
+  opaque
+  if @chair.outline.moves_past(pose, motion, obstacle.rect, gap) { return true }
+  :furniture(index) = obstacle.kind else return false
+  piece = @home.furniture.get(index) else return false
+  piece.knee_rooms.size > 0
+    and @body.outline.moves_past(pose, motion, obstacle.rect, gap)
+    and every part: Rect {
+      if piece.is_solid_over(part, @chair.outline.knee_height()) {
+        @chair.outline.moves_past(pose, motion, part, gap)
+      }
+    }
 }
 
 // Whether the door is hung, nothing else is in its way, and the chair stands plainly outside its
@@ -257,11 +262,6 @@ pub fn Course.judge(self, state: State, move: Move) -> Outcome {
   claim if move is :go(motion) {
     (if @has_room(state, motion, 1) { result.is_allowed() })
       and (if @has_room(state, motion, max(@margin, 1)) { result is :clear })
-  } by {
-    if move is :go(motion) {
-      room_is_seen(self, state, motion, 1)
-      room_is_seen(self, state, motion, max(@margin, 1))
-    }
   }
 
   // The same goes for a door that's in reach.
@@ -277,10 +277,62 @@ pub fn Course.judge(self, state: State, move: Move) -> Outcome {
 
   claim if result is :tight(pinch) { 0 < pinch.gap < @margin }
 
-  heading = state.pose.heading
   match move {
-    :go(motion) => @judge_sweep(state, @chair.sweep(heading, motion), @body.sweep(heading, motion))
+    :go(motion) => @judge_motion(state, motion)
     :swing(id) => @judge_swing(state, id)
+  }
+}
+
+fn Course.judge_motion(self, state: State, motion: Motion) -> Outcome {
+  claim if result.is_allowed() { @leaves_room(state, motion, 1) }
+  claim if result is :clear { @leaves_room(state, motion, @margin) }
+  claim if result is :tight(pinch) { @leaves_room(state, motion, pinch.gap) }
+  claim if @has_room(state, motion, 1) { result.is_allowed() } by {
+    room_is_seen(self, state, motion, 1)
+  }
+
+  claim if @has_room(state, motion, max(@margin, 1)) { result is :clear } by {
+    room_is_seen(self, state, motion, max(@margin, 1))
+  }
+
+  claim if result is :tight(pinch) { 0 < pinch.gap < @margin }
+
+  whole = @chair.sweep(state.pose.heading, motion)
+  body = @body.sweep(state.pose.heading, motion)
+  outcome = @judge_sweep(state, whole, body)
+  if outcome.is_allowed() {
+    proof sweeps_leave_room(self, state, motion, whole, body, @gap_left(outcome))
+  }
+
+  outcome
+}
+
+// Whether the chair shares no floor with anything during a motion, except that what's ahead of the
+// start of its knees may be in knee room that's higher than they are.
+pub spec fn Course.only_puts_knees_under(self, state: State, motion: Motion) -> Bool {
+  opaque
+  (outline, heading) = (@chair.outline, state.pose.heading)
+  every obstacle in @home.obstacles {
+    every own: Place {
+      at = Place {
+        x: own.x + state.pose.column * chair.grid,
+        y: own.y + state.pose.row * chair.grid,
+      }
+
+      if obstacle.is_present(state.doors)
+          and outline.is_ever_over(heading, motion, own)
+          and obstacle.rect.holds(at) {
+        outline.knees is some(knees)
+          and not Outline {
+            ahead: knees.start,
+            behind: outline.behind,
+            aside: outline.aside,
+          }.is_ever_over(heading, motion, own)
+          and obstacle.kind is :furniture(index)
+          and @home.furniture.get(index) is some(piece)
+          and any room in piece.knee_rooms { room.rect.holds(at) and knees.height < room.height }
+      }
+    }
   }
 }
 
@@ -296,19 +348,34 @@ pub fn Course.step(self, state: State, move: Move) -> State? {
     }
   }
 
+  // **Only the knees.** Nothing else of the chair ever goes under anything.
+  claim if result is not none and move is :go(motion) { @only_puts_knees_under(state, motion) } by {
+    if move is :go(motion) { room_keeps_the_body_out(self, state, motion) }
+  }
+
   if @judge(state, move).is_allowed() { state.after(move) } else { none }
 }
 
 pub spec fn Course.has_room_to_stand(self, state: State) -> Bool {
   opaque
   every obstacle in @home.obstacles {
-    if obstacle.is_present(state.doors) {
-      @chair.outline.stands_apart(state.pose, obstacle.rect, 1)
-        or (@body.outline.stands_apart(state.pose, obstacle.rect, 1) and every part: Rect {
-          if @is_solid_over(obstacle, part) { @chair.outline.stands_apart(state.pose, part, 1) }
-        })
-    }
+    if obstacle.is_present(state.doors) { @has_room_beside(state.pose, obstacle) }
   }
+}
+
+// The same as `has_room_past`, for a chair that stands still.
+spec fn Course.has_room_beside(self, pose: Pose, obstacle: Obstacle) -> Bool {
+  opaque
+  if @chair.outline.stands_apart(pose, obstacle.rect, 1) { return true }
+  :furniture(index) = obstacle.kind else return false
+  piece = @home.furniture.get(index) else return false
+  piece.knee_rooms.size > 0
+    and @body.outline.stands_apart(pose, obstacle.rect, 1)
+    and every part: Rect {
+      if piece.is_solid_over(part, @chair.outline.knee_height()) {
+        @chair.outline.stands_apart(pose, part, 1)
+      }
+    }
 }
 
 // Whether the chair fits where it stands.
@@ -321,8 +388,14 @@ pub fn Course.judge_rest(self, state: State) -> Outcome {
     room_to_stand_is_seen(self, state)
   }
 
-  heading = state.pose.heading
-  @judge_sweep(state, @chair.footprint(heading), @body.footprint(heading))
+  whole = @chair.footprint(state.pose.heading)
+  body = @body.footprint(state.pose.heading)
+  outcome = @judge_sweep(state, whole, body)
+  if outcome.is_allowed() {
+    proof footprints_stand_off(self, state, whole, body, @gap_left(outcome))
+  }
+
+  outcome
 }
 
 // Any gap this wide is clear, even if the margin is 0.
@@ -340,6 +413,8 @@ fn Course.outcome_of(self, pinch: Pinch) -> Outcome {
 
 // `whole` is the floor that the chair passes over, and `body` is that without its knees.
 fn Course.judge_sweep(self, state: State, whole: Sweep, body: Sweep) -> Outcome {
+  claim result.is_allowed() or result is :touches(_)
+  claim if result is :tight(pinch) { pinch.gap < @margin }
   claim if result is :clear { @keeps_away(state, whole, body, max(@margin, 1)) }
   claim if result is :tight(pinch) {
     pinch.gap >= 1 and @keeps_away(state, whole, body, pinch.gap)
@@ -406,6 +481,7 @@ fn Course.judge_swing(self, state: State, id: DoorId) -> Outcome {
 
   claim if result is :clear { @swings_past(state.pose, id, @margin) }
   claim if result is :tight(pinch) { @swings_past(state.pose, id, pinch.gap) }
+  claim if result is :tight(pinch) { 0 < pinch.gap < @margin }
 
   if id >= @home.doors.size or state.doors.is_open(id) == state.doors.is_shut(id) {
     return :no_door

@@ -145,6 +145,8 @@ pub type Obstacle { pub readonly kind: Kind, pub readonly rect: Rect, pub readon
   claim @hull.hugs(@rect)
 
 fn Obstacle.new(kind: Kind, rect: Rect) -> Obstacle {
+  claim result.kind == kind and result.rect == rect
+
   rounded = rect.rounded_out()
   prove every fence: Fence {
     if fence.has_behind(rect) { fence.loosened().has_behind(rounded) }
@@ -312,7 +314,21 @@ pub fn Home.solid_parts(self, index: Size, height: Int) -> List<Obstacle> {
 
   piece = @furniture[index]
   var parts: List<Rect> = [piece.rect]
-  for room in piece.knee_rooms {
+  for done, room in piece.knee_rooms {
+    invariant every at: Place {
+      if piece.rect.holds(at) and not piece.is_open_at(at, height) {
+        any part in parts { part.holds(at) }
+      }
+    }
+
+    invariant every part in parts {
+      part.is_within(piece.rect)
+        and (if piece.rect.has_area() { part.has_area() })
+        and every cut in piece.knee_rooms[..done] {
+          if cut.height > height { not part.overlaps(cut.rect) }
+        }
+    }
+
     if room.height > height { parts = parts.flat_map(part => part.without(room.rect)) }
   }
 

@@ -239,7 +239,16 @@ fn longest_shadow(arm: Point, from: Point, to: Point) -> Int {
   claim every facing: Facing {
     if facing.is_between(from, to) { casts_at_most(arm.x, arm.y, facing.x, facing.y, result) }
   } by {
-    if arm.x * from.y - arm.y * from.x >= 0 {
+    if arm.x * from.x + arm.y * from.y < 0 and arm.x * to.x + arm.y * to.y < 0 {
+      edge = if arm.x * facing.y - arm.y * facing.x >= 0 { from } else { to }
+      casts_within_more(
+        arm,
+        Facing { x: edge.x, y: edge.y, size: 1 },
+        backward_shadow(arm, edge),
+        result,
+      )
+      backward_shadow_grows(arm.x, arm.y, edge.x, edge.y, facing.x, facing.y, result)
+    } else if arm.x * from.y - arm.y * from.x >= 0 {
       shadow_shrinks(arm.x, arm.y, from.x, from.y, facing.x, facing.y, result)
     } else if to.x * arm.y - to.y * arm.x >= 0 {
       shadow_shrinks(arm.x, arm.y, to.x, to.y, facing.x, facing.y, result)
@@ -280,6 +289,13 @@ fn shadow(arm: Point, direction: Point) -> Int {
 
 // The shadow of an arm that points away from the direction, rounded toward 0.
 fn backward_shadow(arm: Point, direction: Point) -> Int {
+  proved require arm.x * direction.x + arm.y * direction.y < 0
+
+  claim result <= 0 and casts_at_most(arm.x, arm.y, direction.x, direction.y, result)
+  claim every fence: Fence {
+    if casts_at_most(arm.x, arm.y, direction.x, direction.y, fence.limit) { result <= fence.limit }
+  }
+
   along = arm.dot(direction)
   -(along * along / direction.dot(direction)).isqrt()
 }

@@ -137,6 +137,8 @@ type Draft {
   spots: List<Spot> = [],
   errands: List<Errand> = [],
 }
+  claim @pieces.size == @furniture.size
+  claim every index, listed in @pieces { listed.1.name == @furniture[index].name }
 
 fn Draft.of(statements: [(Size, Statement)], edit mistakes: Map<Size, Text>) -> Draft {
   claim if mistakes.is_empty() {

@@ -185,7 +185,7 @@ pub proof fn rolls_beside_a_fence(outline: Outline, heading: Heading, side: Int,
     and outline.moves_behind(heading, :back, 0, beside)
 
   prove every corner in 0..4 { outline.pivots_behind(corner, heading, heading, beside) } by {
-    hull.stands_beside(outline.corners()[corner], step_of(heading), beside)
+    hull.stands_beside(outline.corners()[corner], step_of(heading), beside, outline.setback())
   }
 }
 
@@ -198,7 +198,7 @@ pub proof fn pivots_within_its_circle(
 ) {
   spec longest = max(outline.ahead, outline.behind)
 
-  require 0 <= part < 4, beyond.limit >= 0
+  require 0 <= part < 4, beyond.limit >= 0, outline.ahead >= -outline.behind
   require (longest * longest + outline.aside * outline.aside)
       * (beyond.x * beyond.x + beyond.y * beyond.y)
     <= beyond.limit * beyond.limit
@@ -207,5 +207,18 @@ pub proof fn pivots_within_its_circle(
     and outline.moves_behind(heading, :right, part, beyond)
 
   corner = outline.corners()[part]
-  hull.turns_within_its_circle(corner, step_of(left_of(heading)), step_of(heading), beyond)
+  hull.turns_within_its_circle(
+    corner,
+    step_of(left_of(heading)),
+    step_of(heading),
+    beyond,
+    outline.setback(),
+  )
+  hull.turns_within_its_circle(
+    corner,
+    step_of(heading),
+    step_of(right_of(heading)),
+    beyond,
+    outline.setback(),
+  )
 }

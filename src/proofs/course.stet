@@ -24,6 +24,94 @@ spec fn Course.keeps_from(
       and every part in @solids[index] { whole.keeps_away(axle, part.hull, gap) })
 }
 
+// The gap that an allowed move is known to leave.
+spec fn Course.gap_left(self, outcome: Outcome) -> Int {
+  if outcome is :tight(pinch) { pinch.gap } else { max(@margin, 1) }
+}
+
+// What's solid, or is under the body, is in one of the hulls that were kept away from.
+proof fn keeps_from_each_point(
+  course: Course,
+  obstacle: Obstacle,
+  axle: Point,
+  whole: Sweep,
+  body: Sweep,
+  gap: Int,
+  own: Place,
+  theirs: Place,
+) {
+  require course.keeps_from(obstacle, axle, whole, body, gap),
+    whole.holds(own),
+    obstacle.rect.holds(theirs)
+  require course.home.obstacles.has(obstacle),
+    body.holds(own) or not course.has_knee_room(obstacle, theirs)
+
+  claim hull.is_as_long(theirs.x - own.x - axle.x, theirs.y - own.y - axle.y, gap)
+
+  if obstacle.kind is :furniture(index) and not course.has_knee_room(obstacle, theirs) {
+    prove index < course.home.furniture.size and obstacle.rect == course.home.furniture[index].rect
+    prove not course.home.furniture[index].is_open_at(theirs, course.chair.outline.knee_height())
+    prove any part in course.solids[index] { part.hull.holds(theirs.x, theirs.y) }
+  }
+}
+
+proof fn sweeps_leave_room(
+  course: Course,
+  state: State,
+  motion: Motion,
+  whole: Sweep,
+  body: Sweep,
+  gap: Int,
+) {
+  require whole.covers(course.chair.outline, state.pose.heading, motion),
+    body.covers(course.body.outline, state.pose.heading, motion)
+  require gap >= 1, course.keeps_away(state, whole, body, gap)
+
+  claim course.leaves_room(state, motion, gap)
+  claim course.leaves_room(state, motion, 1)
+  claim if gap >= course.margin { course.leaves_room(state, motion, course.margin) }
+
+  prove every obstacle in course.home.obstacles {
+    every own: Place {
+      every theirs: Place {
+        if obstacle.is_present(state.doors)
+            and whole.holds(own)
+            and obstacle.rect.holds(theirs)
+            and (body.holds(own) or not course.has_knee_room(obstacle, theirs)) {
+          is_apart(state.pose, own, theirs, gap)
+        }
+      }
+    }
+  } by {
+    keeps_from_each_point(course, obstacle, state.pose.axle(), whole, body, gap, own, theirs)
+  }
+}
+
+proof fn footprints_stand_off(course: Course, state: State, whole: Sweep, body: Sweep, gap: Int) {
+  require whole.covers_rest(course.chair.outline, state.pose.heading),
+    body.covers_rest(course.body.outline, state.pose.heading)
+  require gap >= 1, course.keeps_away(state, whole, body, gap)
+
+  claim course.stands_off(state, gap)
+  claim course.fits(state)
+  claim if gap >= course.margin { course.stands_off(state, course.margin) }
+
+  prove every obstacle in course.home.obstacles {
+    every own: Place {
+      every theirs: Place {
+        if obstacle.is_present(state.doors)
+            and whole.holds(own)
+            and obstacle.rect.holds(theirs)
+            and (body.holds(own) or not course.has_knee_room(obstacle, theirs)) {
+          is_apart(state.pose, own, theirs, gap)
+        }
+      }
+    }
+  } by {
+    keeps_from_each_point(course, obstacle, state.pose.axle(), whole, body, gap, own, theirs)
+  }
+}
+
 // Whether the route does what's left of the errand at this stage.
 pub spec fn Course.does_the_rest(
   self,
@@ -192,6 +280,10 @@ proof fn swing_keeps_away(course: Course, pose: Pose, id: DoorId, gap: Int) {
   claim if gap >= course.margin { course.swings_past(pose, id, course.margin) }
 }
 
+proof fn room_keeps_the_body_out(course: Course, state: State, motion: Motion) {
+  claim if course.leaves_room(state, motion, 1) { course.only_puts_knees_under(state, motion) }
+}
+
 proof fn fits_after_motion(course: Course, state: State, motion: Motion, next: State) {
   require course.leaves_room(state, motion, 1), next.doors == state.doors
   require state.pose.after(motion) returns _ and next.pose == state.pose.after(motion)
@@ -207,6 +299,17 @@ proof fn fits_after_motion(course: Course, state: State, motion: Motion, next: S
     }
   } by {
     chair.ends_within_its_sweep(course.chair.outline, state.pose, motion, next.pose, own)
+  }
+
+  prove every own: Place {
+    if course.body.outline.stands_over(next.pose.heading, own) {
+      course.body.outline.is_ever_over(state.pose.heading, motion, Place {
+        x: own.x + (next.pose.column - state.pose.column) * chair.grid,
+        y: own.y + (next.pose.row - state.pose.row) * chair.grid,
+      })
+    }
+  } by {
+    chair.ends_within_its_sweep(course.body.outline, state.pose, motion, next.pose, own)
   }
 }
 
@@ -304,15 +407,55 @@ proof fn room_is_seen(course: Course, state: State, motion: Motion, gap: Int) {
     )
   }
 
-  spec sweep = course.chair.sweep(state.pose.heading, motion)
   prove every obstacle in course.home.obstacles {
-    if course.chair.outline.moves_past(state.pose, motion, obstacle.rect, gap) {
-      sweep.shows_gap(state.pose.axle(), obstacle.hull, gap)
+    if course.has_room_past(state.pose, motion, obstacle, gap) {
+      course.shows_gap_to(
+        obstacle,
+        state.pose.axle(),
+        course.chair.sweep(state.pose.heading, motion),
+        course.body.sweep(state.pose.heading, motion),
+        gap,
+      )
     }
   } by {
-    chair.passing_shows_gap(
-      sweep, course.chair.outline, state.pose, motion, obstacle.rect, obstacle.hull, gap,
+    room_past_is_seen(
+      course,
+      state.pose,
+      motion,
+      obstacle,
+      course.chair.sweep(state.pose.heading, motion),
+      course.body.sweep(state.pose.heading, motion),
+      gap,
     )
+  }
+}
+
+proof fn room_past_is_seen(
+  course: Course,
+  pose: Pose,
+  motion: Motion,
+  obstacle: Obstacle,
+  whole: Sweep,
+  body: Sweep,
+  gap: Int,
+) {
+  require whole.hugs(course.chair.outline, pose.heading, motion),
+    body.hugs(course.body.outline, pose.heading, motion)
+  require gap >= 1, course.has_room_past(pose, motion, obstacle, gap)
+
+  claim course.shows_gap_to(obstacle, pose.axle(), whole, body, gap)
+
+  outline = course.chair.outline
+  if outline.moves_past(pose, motion, obstacle.rect, gap) {
+    chair.passing_shows_gap(whole, outline, pose, motion, obstacle.rect, obstacle.hull, gap)
+  } else if obstacle.kind is :furniture(index) {
+    chair.passing_shows_gap(
+      body, course.body.outline, pose, motion, obstacle.rect, obstacle.hull, gap,
+    )
+    prove every part in course.solids[index] { whole.shows_gap(pose.axle(), part.hull, gap) } by {
+      prove course.home.furniture[index].is_solid_over(part.rect, outline.knee_height())
+      chair.passing_shows_gap(whole, outline, pose, motion, part.rect, part.hull, gap)
+    }
   }
 }
 
@@ -326,17 +469,65 @@ proof fn room_to_stand_is_seen(course: Course, state: State) {
     )
   }
 
-  spec sweep = course.chair.footprint(state.pose.heading)
   prove every obstacle in course.home.obstacles {
-    every lane: Lane {
-      if lane.leaves(1)
-          and course.chair.outline.stands_behind(state.pose.heading, state.pose.fence_of(lane))
-          and lane.far_fence().has_behind(obstacle.rect) {
-        sweep.shows_gap(state.pose.axle(), obstacle.hull, 1)
-      }
+    if course.has_room_beside(state.pose, obstacle) {
+      course.shows_gap_to(
+        obstacle,
+        state.pose.axle(),
+        course.chair.footprint(state.pose.heading),
+        course.body.footprint(state.pose.heading),
+        1,
+      )
     }
   } by {
-    chair.standing_shows_gap(sweep, course.chair.outline, state.pose, obstacle.hull, lane, 1)
+    room_beside_is_seen(
+      course,
+      state.pose,
+      obstacle,
+      course.chair.footprint(state.pose.heading),
+      course.body.footprint(state.pose.heading),
+    )
+  }
+}
+
+proof fn room_beside_is_seen(
+  course: Course,
+  pose: Pose,
+  obstacle: Obstacle,
+  whole: Sweep,
+  body: Sweep,
+) {
+  require whole.hugs_rest(course.chair.outline, pose.heading),
+    body.hugs_rest(course.body.outline, pose.heading)
+  require course.has_room_beside(pose, obstacle)
+
+  claim course.shows_gap_to(obstacle, pose.axle(), whole, body, 1)
+
+  outline = course.chair.outline
+  if outline.stands_apart(pose, obstacle.rect, 1) {
+    standing_apart_is_seen(whole, outline, pose, obstacle)
+  } else if obstacle.kind is :furniture(index) {
+    standing_apart_is_seen(body, course.body.outline, pose, obstacle)
+    prove every part in course.solids[index] { whole.shows_gap(pose.axle(), part.hull, 1) } by {
+      prove course.home.furniture[index].is_solid_over(part.rect, outline.knee_height())
+      standing_apart_is_seen(whole, outline, pose, part)
+    }
+  }
+}
+
+proof fn standing_apart_is_seen(sweep: Sweep, outline: Outline, pose: Pose, obstacle: Obstacle) {
+  require sweep.hugs_rest(outline, pose.heading), outline.stands_apart(pose, obstacle.rect, 1)
+
+  claim sweep.shows_gap(pose.axle(), obstacle.hull, 1)
+
+  prove every lane: Lane {
+    if lane.leaves(1)
+        and outline.stands_behind(pose.heading, pose.fence_of(lane))
+        and lane.far_fence().has_behind(obstacle.rect) {
+      sweep.shows_gap(pose.axle(), obstacle.hull, 1)
+    }
+  } by {
+    chair.standing_shows_gap(sweep, outline, pose, obstacle.hull, lane, 1)
   }
 }
 

@@ -114,5 +114,5 @@ pub proof fn swings_within_its_circle(door: Door, beyond: Fence) {
   claim door.swings_behind(beyond)
 
   measured = door.measure_fence(beyond)
-  hull.turns_within_its_circle(point(door.width, -thickness), point(1, 0), point(0, 1), measured)
+  hull.turns_within_its_circle(point(door.width, -thickness), point(1, 0), point(0, 1), measured, 0)
 }

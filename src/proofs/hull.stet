@@ -4,8 +4,12 @@ part of hull
 // Whether the shadow of (x, y) on the direction (along_x, along_y) is no longer than `limit`. A
 // negative limit is one on how short it may be, backward.
 spec fn casts_at_most(x: Int, y: Int, along_x: Int, along_y: Int, limit: Int) -> Bool {
-  dot = x * along_x + y * along_y
-  at_limit = limit * limit * (along_x * along_x + along_y * along_y)
+  is_at_most(x * along_x + y * along_y, limit, along_x * along_x + along_y * along_y)
+}
+
+// Whether `dot` is at most `limit` times the root of `square`.
+spec fn is_at_most(dot: Int, limit: Int, square: Int) -> Bool {
+  at_limit = limit * limit * square
   if limit >= 0 { dot <= 0 or dot * dot <= at_limit } else { dot <= 0 and dot * dot >= at_limit }
 }
 
@@ -16,7 +20,7 @@ proof fn squares_keep_order(a: Int, b: Int) {
 }
 
 proof fn casts_within_more(arm: Point, facing: Facing, limit: Int, more: Int) {
-  require 0 <= limit <= more, casts_at_most(arm.x, arm.y, facing.x, facing.y, limit)
+  require limit <= more, casts_at_most(arm.x, arm.y, facing.x, facing.y, limit)
 
   claim casts_at_most(arm.x, arm.y, facing.x, facing.y, more)
 }
@@ -28,7 +32,7 @@ proof fn dot_is_bounded(x: Int, y: Int, u: Int, v: Int) {
 
 // A shadow is never longer than the arm that casts it.
 proof fn shadow_within_arm(x: Int, y: Int, u: Int, v: Int, limit: Int) {
-  require x * x + y * y <= limit * limit
+  require limit >= 0, x * x + y * y <= limit * limit
 
   claim casts_at_most(x, y, u, v, limit)
 
@@ -51,7 +55,7 @@ proof fn shadow_shrinks(x: Int, y: Int, edge_x: Int, edge_y: Int, u: Int, v: Int
   require edge_x * edge_x + edge_y * edge_y > 0, edge_x * u + edge_y * v >= 0
   require (x * edge_y - y * edge_x >= 0 and edge_x * v - edge_y * u >= 0)
     or (x * edge_y - y * edge_x <= 0 and edge_x * v - edge_y * u <= 0)
-  require casts_at_most(x, y, edge_x, edge_y, limit)
+  require limit >= 0, casts_at_most(x, y, edge_x, edge_y, limit)
 
   claim casts_at_most(x, y, u, v, limit)
 
@@ -65,9 +69,73 @@ proof fn shadow_shrinks(x: Int, y: Int, edge_x: Int, edge_y: Int, u: Int, v: Int
   if far > 0 { shadows_compose(near, turn, far, edge, u * u + v * v, limit) }
 }
 
+// A backward shadow grows as the direction turns away from the arm, from (edge_x, edge_y) to (u,
+// v).
+proof fn backward_shadow_grows(
+  x: Int,
+  y: Int,
+  edge_x: Int,
+  edge_y: Int,
+  u: Int,
+  v: Int,
+  limit: Int,
+) {
+  require u * u + v * v > 0, edge_x * u + edge_y * v >= 0, x * edge_x + y * edge_y < 0, limit <= 0
+  require (x * v - y * u >= 0 and edge_x * v - edge_y * u >= 0)
+    or (x * v - y * u <= 0 and edge_x * v - edge_y * u <= 0)
+  require casts_at_most(x, y, edge_x, edge_y, limit)
+
+  claim casts_at_most(x, y, u, v, limit)
+
+  spec near = -(x * edge_x + y * edge_y)
+  spec turn = edge_x * u + edge_y * v
+  spec far = -(x * u + y * v)
+  spec edge = edge_x * edge_x + edge_y * edge_y
+  spec facing = u * u + v * v
+
+  prove near * facing == far * turn - (x * v - y * u) * (edge_x * v - edge_y * u)
+  dot_is_bounded(edge_x, edge_y, u, v)
+  backward_shadows_compose(near, turn, far, edge, facing, limit)
+}
+
+proof fn backward_shadows_compose(
+  near: Int,
+  turn: Int,
+  far: Int,
+  edge: Int,
+  facing: Int,
+  limit: Int,
+) {
+  require near > 0, facing > 0, turn >= 0, near * facing <= far * turn, turn * turn <= edge * facing
+  require near * near >= limit * limit * edge
+
+  claim far > 0 and far * far >= limit * limit * facing
+
+  prove far > 0 and turn > 0
+  prove edge > 0
+
+  squares_keep_order(near * facing, far * turn)
+  mul_monotonic(turn * turn, edge * facing, far * far)
+  mul_monotonic(limit * limit * edge, near * near, facing * facing)
+  prove (limit * limit * facing) * (edge * facing) <= (far * far) * (edge * facing)
+}
+
+// `dot` is an arm's shadow times the root of `square`, and `over / under` is at least that root.
+proof fn backward_shadow_times(dot: Int, over: Int, under: Int, square: Int, limit: Int) {
+  require dot < 0, over >= 0, under > 0, square > 0, under * under * square <= over * over
+  require limit >= 0 or dot * dot >= limit * limit * square
+
+  claim dot * over <= limit * square * under
+
+  if limit < 0 {
+    mul_monotonic(limit * limit * square, dot * dot, under * under * square)
+    mul_monotonic(under * under * square, over * over, dot * dot)
+    plane.roots_keep_order(-limit * square * under, -dot * over)
+  }
+}
+
 proof fn shadow_times_size(dot: Int, size: Int, square: Int, limit: Int) {
-  require size > 0, size * size <= square, limit >= 0
-  require dot <= 0 or dot * dot <= limit * limit * square
+  require size > 0, size * size <= square, dot >= 0, is_at_most(dot, limit, square)
 
   claim dot * size <= limit * square
 }
@@ -88,9 +156,18 @@ proof fn reaches_no_further(
   limit: Int,
 ) {
   require facing.size > 0, facing.size * facing.size <= facing.x * facing.x + facing.y * facing.y
-  require facing.spans(corner.x, corner.y, at.x, at.y), limit >= 0
+  require facing.spans(corner.x, corner.y, at.x, at.y),
+    setback >= 0,
+    facing.sets_back(setback, at.x, at.y)
+  require casts_at_most(-direction.x * setback, -direction.y * setback, facing.x, facing.y, limit)
   require casts_at_most(direction.x * corner.x, direction.y * corner.x, facing.x, facing.y, limit)
-  require casts_at_most(direction.y * corner.y, -direction.x * corner.y, facing.x, facing.y, limit)
+  require casts_at_most(
+    -direction.x * setback + direction.y * corner.y,
+    -direction.y * setback - direction.x * corner.y,
+    facing.x,
+    facing.y,
+    limit,
+  )
   require casts_at_most(
     direction.x * corner.x + direction.y * corner.y,
     direction.y * corner.x - direction.x * corner.y,
@@ -106,15 +183,55 @@ proof fn reaches_no_further(
   spec aside = direction.y * facing.x - direction.x * facing.y
   spec along = at.x * facing.x + at.y * facing.y
   spec across = at.y * facing.x - at.x * facing.y
+  spec sideways = max(corner.y * aside, 0)
 
   // In the rectangle's own frame the distance is linear in `along` and `across`, so it peaks at a
   // corner.
   prove (direction.x * at.x + direction.y * at.y) * square == along * ahead + across * aside
-  greatest_at_an_end(along, corner.x, facing.size, ahead)
+  prove is_at_most(-setback * ahead, limit, square)
+  prove is_at_most(corner.x * ahead, limit, square)
+  prove is_at_most(-setback * ahead + corner.y * aside, limit, square)
+  prove is_at_most(corner.x * ahead + corner.y * aside, limit, square)
   greatest_at_an_end(across, corner.y, facing.size, aside)
-  shadow_times_size(corner.x * ahead, facing.size, square, limit)
-  shadow_times_size(corner.y * aside, facing.size, square, limit)
-  shadow_times_size(corner.x * ahead + corner.y * aside, facing.size, square, limit)
+  if setback > 0 and ahead > 0 {
+    peaks_at_the_near_end(-along, setback, ahead, sideways, facing.size, square, limit)
+  } else {
+    greatest_at_an_end(along, corner.x, facing.size, ahead)
+    prove if setback > 0 { along < 0 and corner.x < 0 }
+    prove corner.x * ahead >= 0 or setback * ahead == 0
+    shadow_times_size(max(corner.x * ahead, 0) + sideways, facing.size, square, limit)
+  }
+
+  prove along * ahead + across * aside <= limit * square
+}
+
+// The point is `back` behind the origin, times the root of `square`.
+proof fn peaks_at_the_near_end(
+  back: Int,
+  setback: Int,
+  ahead: Int,
+  sideways: Int,
+  size: Int,
+  square: Int,
+  limit: Int,
+) {
+  require setback > 0, ahead > 0, sideways >= 0, size > 0, size * size <= square
+  require back >= 0, setback * setback * square <= back * back
+  require is_at_most(sideways - setback * ahead, limit, square)
+
+  claim sideways * size - back * ahead <= limit * square
+
+  spec dot = sideways - setback * ahead
+  mul_monotonic(size * size, square, setback * setback)
+  plane.roots_keep_order(setback * size, back)
+  if dot >= 0 {
+    mul_monotonic(setback * size, back, ahead)
+    shadow_times_size(dot, size, square, limit)
+  } else {
+    mul_monotonic(setback * size, back, sideways)
+    backward_shadow_times(dot, back, setback, square, limit)
+    prove (sideways * size - back * ahead) * setback <= limit * square * setback
+  }
 }
 
 proof fn step_is_as_long(along: Axis, x: Int, y: Int, gap: Int) {
@@ -174,8 +291,12 @@ proof fn longest_shadow_is_cast(arm: Point, from: Point, to: Point, limit: Int) 
 
   claim casts_at_most(arm.x, arm.y, from.x, from.y, limit)
   claim casts_at_most(arm.x, arm.y, to.x, to.y, limit)
+  claim if limit < 0 {
+    arm.x * from.x + arm.y * from.y < 0 and arm.x * to.x + arm.y * to.y < 0
+  }
+
   claim if arm.x * from.y - arm.y * from.x < 0 and to.x * arm.y - to.y * arm.x < 0 {
-    arm.x * arm.x + arm.y * arm.y <= limit * limit
+    limit >= 0 and arm.x * arm.x + arm.y * arm.y <= limit * limit
   }
 
   prove Facing { x: from.x, y: from.y, size: 1 }.is_between(from, to)
@@ -245,19 +366,33 @@ pub proof fn lane_shows_gap(hull: Hull, offset: Point, other: Hull, lane: Lane, 
   }
 }
 
-pub proof fn turns_within_its_circle(corner: Point, from: Point, to: Point, beyond: Fence) {
-  require beyond.limit >= 0
+pub proof fn turns_within_its_circle(
+  corner: Point,
+  from: Point,
+  to: Point,
+  beyond: Fence,
+  setback: Int,
+) {
+  require beyond.limit >= 0, 0 <= setback <= corner.x.abs()
   require (corner.x * corner.x + corner.y * corner.y) * (beyond.x * beyond.x + beyond.y * beyond.y)
     <= beyond.limit * beyond.limit
 
-  claim turns_behind(corner, from, to, beyond, 0)
+  claim turns_behind(corner, from, to, beyond, setback)
 
   // No corner is further from the origin than the opposite one.
-  always_within_arm(beyond.x * corner.x, beyond.y * corner.x, from, to, beyond.limit)
+  squares_keep_order(setback, corner.x.abs())
+  mul_monotonic(setback * setback, corner.x * corner.x, beyond.x * beyond.x + beyond.y * beyond.y)
+  (near_x, near_y) = (-beyond.x * setback, -beyond.y * setback)
+  (ahead_x, ahead_y) = (beyond.x * corner.x, beyond.y * corner.x)
+  (aside_x, aside_y) = (beyond.y * corner.y, -beyond.x * corner.y)
+  always_within_arm(near_x, near_y, from, to, beyond.limit)
+  always_within_arm(ahead_x, ahead_y, from, to, beyond.limit)
+  always_within_arm(near_x + aside_x, near_y + aside_y, from, to, beyond.limit)
+  always_within_arm(ahead_x + aside_x, ahead_y + aside_y, from, to, beyond.limit)
 }
 
 proof fn always_within_arm(x: Int, y: Int, from: Point, to: Point, limit: Int) {
-  require x * x + y * y <= limit * limit
+  require limit >= 0, x * x + y * y <= limit * limit
 
   claim always_casts_at_most(x, y, from, to, limit)
 
@@ -267,17 +402,18 @@ proof fn always_within_arm(x: Int, y: Int, from: Point, to: Point, limit: Int) {
 }
 
 // A rectangle that doesn't turn is behind a fence that runs along its side.
-pub proof fn stands_beside(corner: Point, way: Point, beside: Fence) {
+pub proof fn stands_beside(corner: Point, way: Point, beside: Fence, setback: Int) {
   require (beside.x == -way.y and beside.y == way.x) or (beside.x == way.y and beside.y == -way.x)
   require beside.limit >= 0,
     corner.y * corner.y * (way.x * way.x + way.y * way.y) <= beside.limit * beside.limit
 
-  claim turns_behind(corner, way, way, beside, 0)
+  claim turns_behind(corner, way, way, beside, setback)
 
   always_within_arm(beside.y * corner.y, -beside.x * corner.y, way, way, beside.limit)
   prove every facing: Facing {
     if facing.is_between(way, way) {
       beside.x * corner.x * facing.x + beside.y * corner.x * facing.y == 0
+        and beside.x * setback * facing.x + beside.y * setback * facing.y == 0
     }
   }
 }
