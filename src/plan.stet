@@ -71,6 +71,7 @@ pub fn Plan.new(take lines: List<Text>) -> Plan {
     }
 
     prove driven.is_within(statements)
+    proof all_are_heeded(lines, statements, driven)
   }
 
   Plan {

@@ -47,6 +47,16 @@ spec fn is_heeded(line: Str, contents: Contents) -> Bool {
   any said: Statement { says(line, said) and contents.has(said) }
 }
 
+proof fn all_are_heeded(lines: [Text], statements: [(Size, Statement)], contents: Contents) {
+  require every line in lines {
+    any entry in statements { says(line, entry.1) }
+  }
+
+  require every entry in statements { contents.has(entry.1) }
+
+  claim every line in lines { is_heeded(line, contents) }
+}
+
 spec fn is_only_from(lines: [Text], contents: Contents) -> Bool {
   any statements: List<(Size, Statement)> {
     contents.is_within(statements) and every entry in statements {
