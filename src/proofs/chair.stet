@@ -214,11 +214,4 @@ pub proof fn pivots_within_its_circle(
     beyond,
     outline.setback(),
   )
-  hull.turns_within_its_circle(
-    corner,
-    step_of(heading),
-    step_of(right_of(heading)),
-    beyond,
-    outline.setback(),
-  )
 }

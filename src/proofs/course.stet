@@ -445,6 +445,8 @@ proof fn room_past_is_seen(
 
   claim course.shows_gap_to(obstacle, pose.axle(), whole, body, gap)
 
+  // Either the whole chair clears the obstacle, or the body does and the chair clears each solid
+  // part.
   outline = course.chair.outline
   if outline.moves_past(pose, motion, obstacle.rect, gap) {
     chair.passing_shows_gap(whole, outline, pose, motion, obstacle.rect, obstacle.hull, gap)
@@ -453,7 +455,6 @@ proof fn room_past_is_seen(
       body, course.body.outline, pose, motion, obstacle.rect, obstacle.hull, gap,
     )
     prove every part in course.solids[index] { whole.shows_gap(pose.axle(), part.hull, gap) } by {
-      prove course.home.furniture[index].is_solid_over(part.rect, outline.knee_height())
       chair.passing_shows_gap(whole, outline, pose, motion, part.rect, part.hull, gap)
     }
   }
@@ -503,13 +504,14 @@ proof fn room_beside_is_seen(
 
   claim course.shows_gap_to(obstacle, pose.axle(), whole, body, 1)
 
+  // Either the whole chair clears the obstacle, or the body does and the chair clears each solid
+  // part.
   outline = course.chair.outline
   if outline.stands_apart(pose, obstacle.rect, 1) {
     standing_apart_is_seen(whole, outline, pose, obstacle)
   } else if obstacle.kind is :furniture(index) {
     standing_apart_is_seen(body, course.body.outline, pose, obstacle)
     prove every part in course.solids[index] { whole.shows_gap(pose.axle(), part.hull, 1) } by {
-      prove course.home.furniture[index].is_solid_over(part.rect, outline.knee_height())
       standing_apart_is_seen(whole, outline, pose, part)
     }
   }

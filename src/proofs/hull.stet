@@ -93,8 +93,8 @@ proof fn backward_shadow_grows(
   spec edge = edge_x * edge_x + edge_y * edge_y
   spec facing = u * u + v * v
 
+  // This is the formula for the cosine of a sum of two angles again.
   prove near * facing == far * turn - (x * v - y * u) * (edge_x * v - edge_y * u)
-  dot_is_bounded(edge_x, edge_y, u, v)
   backward_shadows_compose(near, turn, far, edge, facing, limit)
 }
 
@@ -111,13 +111,8 @@ proof fn backward_shadows_compose(
 
   claim far > 0 and far * far >= limit * limit * facing
 
-  prove far > 0 and turn > 0
-  prove edge > 0
-
-  squares_keep_order(near * facing, far * turn)
   mul_monotonic(turn * turn, edge * facing, far * far)
   mul_monotonic(limit * limit * edge, near * near, facing * facing)
-  prove (limit * limit * facing) * (edge * facing) <= (far * far) * (edge * facing)
 }
 
 // `dot` is an arm's shadow times the root of `square`, and `over / under` is at least that root.
@@ -129,7 +124,6 @@ proof fn backward_shadow_times(dot: Int, over: Int, under: Int, square: Int, lim
 
   if limit < 0 {
     mul_monotonic(limit * limit * square, dot * dot, under * under * square)
-    mul_monotonic(under * under * square, over * over, dot * dot)
     plane.roots_keep_order(-limit * square * under, -dot * over)
   }
 }
@@ -188,21 +182,14 @@ proof fn reaches_no_further(
   // In the rectangle's own frame the distance is linear in `along` and `across`, so it peaks at a
   // corner.
   prove (direction.x * at.x + direction.y * at.y) * square == along * ahead + across * aside
-  prove is_at_most(-setback * ahead, limit, square)
-  prove is_at_most(corner.x * ahead, limit, square)
-  prove is_at_most(-setback * ahead + corner.y * aside, limit, square)
-  prove is_at_most(corner.x * ahead + corner.y * aside, limit, square)
   greatest_at_an_end(across, corner.y, facing.size, aside)
   if setback > 0 and ahead > 0 {
     peaks_at_the_near_end(-along, setback, ahead, sideways, facing.size, square, limit)
   } else {
     greatest_at_an_end(along, corner.x, facing.size, ahead)
     prove if setback > 0 { along < 0 and corner.x < 0 }
-    prove corner.x * ahead >= 0 or setback * ahead == 0
     shadow_times_size(max(corner.x * ahead, 0) + sideways, facing.size, square, limit)
   }
-
-  prove along * ahead + across * aside <= limit * square
 }
 
 // The point is `back` behind the origin, times the root of `square`.
@@ -222,15 +209,11 @@ proof fn peaks_at_the_near_end(
   claim sideways * size - back * ahead <= limit * square
 
   spec dot = sideways - setback * ahead
-  mul_monotonic(size * size, square, setback * setback)
   plane.roots_keep_order(setback * size, back)
   if dot >= 0 {
-    mul_monotonic(setback * size, back, ahead)
     shadow_times_size(dot, size, square, limit)
   } else {
-    mul_monotonic(setback * size, back, sideways)
     backward_shadow_times(dot, back, setback, square, limit)
-    prove (sideways * size - back * ahead) * setback <= limit * square * setback
   }
 }
 
@@ -383,12 +366,7 @@ pub proof fn turns_within_its_circle(
   squares_keep_order(setback, corner.x.abs())
   mul_monotonic(setback * setback, corner.x * corner.x, beyond.x * beyond.x + beyond.y * beyond.y)
   (near_x, near_y) = (-beyond.x * setback, -beyond.y * setback)
-  (ahead_x, ahead_y) = (beyond.x * corner.x, beyond.y * corner.x)
-  (aside_x, aside_y) = (beyond.y * corner.y, -beyond.x * corner.y)
   always_within_arm(near_x, near_y, from, to, beyond.limit)
-  always_within_arm(ahead_x, ahead_y, from, to, beyond.limit)
-  always_within_arm(near_x + aside_x, near_y + aside_y, from, to, beyond.limit)
-  always_within_arm(ahead_x + aside_x, ahead_y + aside_y, from, to, beyond.limit)
 }
 
 proof fn always_within_arm(x: Int, y: Int, from: Point, to: Point, limit: Int) {
