@@ -5,6 +5,7 @@ import ./course { Course, least_gap }
 import ./home { Obstacle }
 import ./hull
 import ./length { show }
+import ./plane { Rect }
 
 // With no motion, the chair stands still.
 pub data Passage { pose: Pose, motion: Motion? = none }
@@ -50,6 +51,19 @@ pub fn are_nearest(course: Course, passage: Passage, obstacle: Obstacle, gap: Si
   // The rest of the chair is that near too.
   passage.gap_of_knees(outline, course.home.solid_parts(index, outline.knee_height()), gap + 1)
     <= gap
+}
+
+// What the chair comes near, within `gap`: the obstacle, or the solid part of it that's by the
+// knees.
+pub fn part_at_fault(course: Course, passage: Passage, obstacle: Obstacle, gap: Size) -> Rect {
+  :furniture(index) = obstacle.kind else return obstacle.rect
+  if not are_nearest(course, passage, obstacle, gap) { return obstacle.rect }
+
+  (whole, axle) = (passage.floor_of(course.chair), passage.pose.axle())
+  solid = course.home.solid_parts(index, course.chair.outline.knee_height())
+  nearest = solid.min_by(part => whole.gap(axle, part.hull, gap + 1))
+    else panic("the knees are near something solid")
+  nearest.rect
 }
 
 // The heights of a piece's knee rooms that are too low, with the highest first.

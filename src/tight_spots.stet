@@ -85,10 +85,14 @@ fn spot_of(
   }
 
   (topic, at) = if hazard is some(:obstacle(index)) {
-    (
-      "{doing}, {name_of(course, :obstacle(index), seat)}",
-      course.home.obstacles[index].rect.nearest_to(target),
-    )
+    obstacle = course.home.obstacles[index]
+    part = if outcome is :jams(_) {
+      obstacle.rect
+    } else {
+      knees.part_at_fault(course, passage, obstacle, gap)
+    }
+
+    ("{doing}, {name_of(course, :obstacle(index), seat)}", part.nearest_to(target))
   } else {
     (doing, target)
   }

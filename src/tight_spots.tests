@@ -63,6 +63,12 @@ test "the knees are spoken of if the rest of the chair would touch too, but not 
   expect rolling_in(desk, at(170, 95, :south), :back) == "the chair would touch the desk."
 }
 
+test "the map's mark is on what the knees come near, and not on the open edge" {
+  (driven, errand) = first_errand(basin.replace("0 15 size 80 40", "0 32 size 80 23"))
+  spot = observe(driven, errand.goal, at(150, each(115, 110), :north), :go(:forward))
+  expect spot?.at == point(150 * cm, 32 * cm)
+}
+
 test "the knees aren't spoken of outside knee room, or for another thing that's inside it" {
   expect rolling_in(desk, at(230, 140, :north)) == "the chair would touch the desk."
   bin = "\nfurniture bin in study at 140 10 size 20 22"
@@ -89,6 +95,29 @@ test "of several knee rooms, the height is that of the lowest that the knees wou
   expect rolling_in(stepped, at(150, 125, :north)) == "fine"
   expect rolling_in(stepped, at(150, 120, :north))
     == "the knees would touch the desk, whose knee room is too low (50 cm, for knees 66 cm high)."
+}
+
+type Steps = Int where 0 <= it <= 30
+
+test "whatever is tried near a piece with knee room is put in words" (
+  east: Steps,
+  south: Steps,
+  heading: chair.Heading,
+  is_front_drive: Bool,
+) {
+  room =
+    each("10 10 size 80 50 height 70", "0 0 size 140 60 height 70", "0 0 size 140 60 height 60")
+  text = desk.replace("10 10 size 80 50 height 70", room)
+  (driven, errand) =
+    first_errand(if is_front_drive { text.replace("axle 30", "axle 80") } else { text })
+  pose = chair.pose_near(point((90 + 5 * east) * cm, (40 + 5 * south) * cm), heading)
+  (state, move) = (State { pose, doors: door.all_shut }, Move.go(each(chair.Motion.all)))
+  told = observe(driven, errand.goal, state, move)?.text else ""
+  expect told.is_empty() == (driven.judge(state, move) is :clear)
+
+  // Nothing of this desk is solid, so the knees have nothing to come near.
+  if room.starts_with("0 0") { expect not told.contains("the knees") }
+  if room.ends_with("70") { expect not told.contains("too low") }
 }
 
 test "only the tightest spot against each thing is kept" {

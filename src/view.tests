@@ -380,6 +380,26 @@ test "the largest and the smallest measurements can be drawn, driven and checked
   expect screen.text().contains("Reach the t")
 }
 
+test "the largest and the smallest knees can be drawn and driven into knee room" {
+  (axle, knees, height) = (each("0", "2.5m", "5m"), each("0", "1mm", "2.5m"), each("0", "5m"))
+  var screen = Screen("""
+    chair width 5m length 5m axle {axle} knees {knees} height {height}
+    reach 5m low 0 high 5m
+    room a at 100m 100m size 100m 100m
+    furniture f in a at 0 0 size 100m 50m
+    kneeroom under f at 1mm 1mm size 99.998m 49.999m height {each("0", "100m")}
+    kneeroom under f at 0 0 size 1mm 1mm height 5m
+    spot s in a at 50m {if axle == "5m" { 5005 } else if axle == "0" { 5505 } else { 5255 }} facing north
+    shelf t on f at 50m 50m height 100
+    errand e from s to t
+    """)
+  for keys in ["", "{up.repeat(60)}{right}{up}\r", "++", "ft{right}", escape] {
+    _ = screen.press(keys)
+  }
+
+  expect screen.text().contains("would touch the f")
+}
+
 test "a paste of several lines reads back from the file as the same plan" {
   var screen = Screen(jammed_pantry)
   _ = screen.press(
