@@ -2,6 +2,7 @@
 // search both go through these.
 part proofs/course
 
+import hint
 import ./chair { Chair, Extent, Motion, Outline, Pose, Sweep }
 import ./door { DoorId, Doors }
 import ./fence { Lane }
@@ -452,13 +453,22 @@ inline fn Course.gap_to(self, obstacle: Obstacle, axle: Point, whole: Sweep, bod
   }
 
   gap = whole.gap(axle, obstacle.hull, @ample())
-  if gap < @ample()
-      and obstacle.kind is :furniture(index)
-      and not @home.furniture[index].knee_rooms.is_empty() {
-    max(gap, least_gap(whole, axle, @solids[index], body.gap(axle, obstacle.hull, @ample())))
-  } else {
-    gap
-  }
+  if gap == @ample() { return gap }
+  max(gap, @gap_with_knees_under(obstacle, axle, whole, body))
+}
+
+// This is 0 for an obstacle that has no knee room.
+fn Course.gap_with_knees_under(
+  self,
+  obstacle: Obstacle,
+  axle: Point,
+  whole: Sweep,
+  body: Sweep,
+) -> Size {
+  hint.no_inline()  // This keeps the loop over all the obstacles small.
+  :furniture(index) = obstacle.kind else return 0
+  if @home.furniture[index].knee_rooms.is_empty() { return 0 }
+  least_gap(whole, axle, @solids[index], body.gap(axle, obstacle.hull, @ample()))
 }
 
 // How near a sweep comes to any of the parts, up to `enough`.
