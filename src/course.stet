@@ -2,7 +2,6 @@
 // search both go through these.
 part proofs/course
 
-import hint
 import ./chair { Chair, Extent, Motion, Outline, Pose, Sweep }
 import ./door { DoorId, Doors }
 import ./fence { Lane }
@@ -439,6 +438,15 @@ fn Course.judge_sweep(self, state: State, whole: Sweep, body: Sweep) -> Outcome 
 
     if not obstacle.is_present(state.doors) { continue }
     gap = @gap_to(obstacle, state.pose.axle(), whole, body)
+    proof less_is_kept(
+      self,
+      @home.obstacles[..index],
+      state,
+      whole,
+      body,
+      nearest.gap,
+      min(gap, nearest.gap),
+    )
     if gap < nearest.gap { nearest = Pinch { hazard: :obstacle(index), gap } }
   }
 
@@ -457,15 +465,15 @@ inline fn Course.gap_to(self, obstacle: Obstacle, axle: Point, whole: Sweep, bod
   max(gap, @gap_with_knees_under(obstacle, axle, whole, body))
 }
 
-// This is 0 for an obstacle that has no knee room.
-fn Course.gap_with_knees_under(
+// How near the body comes to a piece, or the chair to what's solid of it. This is 0 for an obstacle
+// that has no knee room.
+pub fn Course.gap_with_knees_under(
   self,
   obstacle: Obstacle,
   axle: Point,
   whole: Sweep,
   body: Sweep,
 ) -> Size {
-  hint.no_inline()  // This keeps the loop over all the obstacles small.
   :furniture(index) = obstacle.kind else return 0
   if @home.furniture[index].knee_rooms.is_empty() { return 0 }
   least_gap(whole, axle, @solids[index], body.gap(axle, obstacle.hull, @ample()))

@@ -74,11 +74,12 @@ fn low_heights(course: Course, index: Size) -> List<Int> {
     .sorted_by(height => -height)
 }
 
-// Whether the chair touches a piece of furniture.
+// Whether the chair touches a piece that has knee room.
 pub fn is_touching(course: Course, passage: Passage, obstacle: Obstacle) -> Bool {
   :furniture(index) = obstacle.kind else return false
-  solid = course.home.solid_parts(index, course.chair.outline.knee_height())
-  passage.touches(course.body, [obstacle]) or passage.touches(course.chair, solid)
+  (whole, body) = (passage.floor_of(course.chair), passage.floor_of(course.body))
+  not course.home.furniture[index].knee_rooms.is_empty()
+    and course.gap_with_knees_under(obstacle, passage.pose.axle(), whole, body) == 0
 }
 
 // If the chair only touches the obstacle because its knee room is too low, this is the height of

@@ -24,6 +24,24 @@ spec fn Course.keeps_from(
       and every part in @solids[index] { whole.keeps_away(axle, part.hull, gap) })
 }
 
+proof fn less_is_kept(
+  course: Course,
+  obstacles: [Obstacle],
+  state: State,
+  whole: Sweep,
+  body: Sweep,
+  gap: Int,
+  less: Int,
+) {
+  require 0 <= less <= gap
+
+  claim every obstacle in obstacles {
+    if course.keeps_from(obstacle, state.pose.axle(), whole, body, gap) {
+      course.keeps_from(obstacle, state.pose.axle(), whole, body, less)
+    }
+  }
+}
+
 // The gap that an allowed move is known to leave.
 spec fn Course.gap_left(self, outcome: Outcome) -> Int {
   if outcome is :tight(pinch) { pinch.gap } else { max(@margin, 1) }
