@@ -1,7 +1,7 @@
 # Notes
 
 ## Open questions
-None. The owner has settled those that there were, and the answers are among the rules below.
+- What should happen when a piece is put down on an errand's chair, or on a door that it has open? They can't stay there, by rules 1 and 9. For now that errand alone restarts. Refusing to put the piece down would also do, but then where we've driven would limit which plans we can try.
 
 ## Rules that must always hold
 1. No part of the chair touches anything at any moment of a move, and no door swings through the chair or the furniture.
@@ -13,13 +13,15 @@ None. The owner has settled those that there were, and the answers are among the
 7. What we typed into the plan isn't lost or altered, even when we shift furniture.
 8. An errand is never clear or tight unless the chair can also get back to where it started.
 9. Only the knees ever go under anything, and only where there's knee room higher than they are, at every moment of a move.
+10. Where we've driven the chair makes no difference to any verdict.
+11. Undoing a move never changes the plan.
 
 ## Other rules
 - An errand is awkward if it's unreachable, or if every trip passes closer to something than the plan's margin, which is 5 cm unless the plan says otherwise.
 - The grid is 5 cm, with 16 headings. A way that only exists between grid positions isn't found.
 - Every door is shut when an errand starts. One may be open at the moment of reaching for a shelf if its shut leaf would have been in the arm's way, which starts at the middle of the chair. Every other door has to be shut then, and on stopping at a spot. The open leaf is an obstacle to the arm.
 - After a reach through an open door, the errand is done once every door is shut. The chair may move first.
-- By hand, Enter makes such a reach, the screen names the doors that are still to be shut, and Enter then finishes. Restarting takes the reach back, and so does undoing a move that was made before it.
+- By hand, Enter makes such a reach, the screen names the doors that are still to be shut, and Enter then finishes. Restarting or shifting furniture takes the reach back, and so does undoing a move that was made before it.
 - Once an errand is done, the chair has to get back to its first spot, arriving as at any spot. Doors may be left open on the way back.
 - A verdict is about the best whole trip, so one bad place to finish doesn't condemn an errand that has a good one.
 - Driving by hand finishes at the goal. Watching goes there and back, and leaves the errand ticked. A move, an undo or Enter after that, or on the way back, sets out afresh from where the chair is.
@@ -46,7 +48,12 @@ None. The owner has settled those that there were, and the answers are among the
 - A line with a mistake is kept and marked, and nothing can be driven until it's mended.
 - Moved furniture keeps its measurements, and its line gains `turned` and `shifted`. It turns clockwise so that its north-west corner stays put, and takes its shelves and its knee room along, whose lines stay as typed.
 - Furniture can't be put down in a wall. Nor can it go through a shut door or on another piece, unless both are where they were measured. It can always be left where it was picked up.
-- Moving furniture restarts every errand, and keeps the tight spots that it didn't cure. Changing a line of the plan forgets them all, as quitting does.
+- When a piece is put down in a new place, by Enter or by Tab, the screen says that it's moved. Every errand keeps its chair, its doors, its moves and the tight spots that weren't cured. It loses its tick, and is checked again from its first spot.
+- An errand restarts if a shift leaves its chair touching furniture, or an open door inside furniture, and the screen names it. A piece that's only in an open door's swing leaves the door open, and keeps it from being shut.
+- Undo takes back moves from before a shift too, but never the shift. It's refused, with a reason, if the chair would touch a piece or the door would hit one. It needs no hand on the door, and records no tight spot.
+- If a piece is put on an errand's first spot while the chair is elsewhere, the chair can drive on, but the errand can't start, and Enter says so in place of finishing.
+- While a piece is being shifted, the map shows the current errand's chair and doors. If it's zoomed in, it follows the piece, which can take the chair out of view.
+- Changing a line of the plan restarts every errand and forgets all the tight spots, as quitting does.
 - An unreachable errand is given one reason, and there may be others. A shelf's height comes first, then the rooms as they'd be with no doors, and then the doors. The way back is only blamed if the errand can be done, and the reason names the door at fault where one alone is.
 - If the chair gets into a spot's room but can't arrive, and wouldn't fit on the spot, the reason names what it would touch.
 - A tight spot or a refused move speaks of the knees if they're in a piece's knee room, and come at least as near to that piece as the rest of the chair does.
