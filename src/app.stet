@@ -85,7 +85,10 @@ fn App.tidy(edit self, change: fn(edit Attempt)) {
   })
 }
 
-pub fn App.undo(edit self) { @tidy((edit attempt) => attempt.undo()) }
+pub fn App.undo(edit self) {
+  @door_choice = 0
+  @act((edit attempt, course) => attempt.undo(course))
+}
 
 pub fn App.restart(edit self) { @tidy((edit attempt) => attempt.restart()) }
 

@@ -50,12 +50,20 @@ fn Attempt.enter(edit self, stage: Stage) {
   if stage != @stage { (@stage, @moves_before_stage) = (stage, @moves.size) }
 }
 
-// Undoing a move that was made before a reach takes the reach back too.
-pub fn Attempt.undo(edit self) {
+// Takes back the last move, unless furniture has been put in its way. Undoing a move that was made
+// before a reach takes the reach back too.
+pub fn Attempt.undo(edit self, course: Course) -> Remark {
   @take_over()
-  last = @moves.pop() else return
+  last = @moves.last() else return Remark {}
+  if not course.judge_undo(@state, last).is_allowed() {
+    trouble = tight_spots.observe_undo(course, @state, last) else panic("every door is hung")
+    return remark_on(trouble)
+  }
+
+  _ = @moves.pop()
   (@state, @is_done) = (@state.after(last.opposite()), false)
   if @moves.size < @moves_before_stage { @stage = :setting_out }
+  Remark {}
 }
 
 // Makes the move if it's allowed, and records it if it's tight or it isn't allowed.

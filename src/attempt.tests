@@ -1,5 +1,5 @@
 import ./chair { Motion }
-import ./samples { first_errand, two_rooms, wide_door }
+import ./samples { basin, first_errand, two_rooms, wide_door }
 
 fn Attempt.roll(edit self, course: Course, times: Int) -> Remark {
   var last = Remark {}
@@ -29,7 +29,7 @@ test "an errand can't be finished with a door left open" {
 
   expect attempt.try_move(driven, :swing(0)).text == "You're there. Press Enter to finish."
   expect attempt.try_finish(driven).text == "Done, in 7 moves." and attempt.is_done
-  attempt.undo()
+  _ = attempt.undo(driven)
   expect not attempt.is_done and attempt.state.doors.is_open(0)
 }
 
@@ -74,6 +74,54 @@ test "the nearest door is the one at hand" {
   expect Attempt.new(errand).doors_at_hand(driven) == [1, 0]
 }
 
+test "a roll isn't undone into a piece that has been put behind the chair" {
+  (driven, errand) = first_errand(two_rooms(""))
+  var attempt = Attempt.new(errand)
+  _ = attempt.roll(driven, 4)
+
+  (shifted, _) = first_errand(two_rooms("furniture bin in den at 26 45 size 5 5"))
+  expect attempt.undo(shifted) == Remark {}
+  before = attempt
+  expect attempt.undo(shifted)
+    == Remark { text: "Undoing a move in the den: the chair would touch the bin.", tone: :bad }
+  expect attempt == before and attempt.moves.size == 3
+}
+
+test "a pivot isn't undone through a piece, though the chair fits at both ends" {
+  (driven, errand) = first_errand(two_rooms(""))
+  var attempt = Attempt.new(errand)
+  _ = attempt.try_move(driven, :go(:right))
+
+  (shifted, _) = first_errand(two_rooms("furniture pole in den at 60.5 44 size 1 1"))
+  expect [attempt.state, errand.first_state()].all(state => shifted.judge_rest(state).is_allowed())
+  expect attempt.undo(shifted).text.ends_with("would touch the pole.") and attempt.moves.size == 1
+}
+
+test "an undo only takes the knees back into knee room that's high enough" {
+  (driven, errand) = first_errand(basin)
+  var attempt = Attempt.new(errand)
+  _ = attempt.roll(driven, 18)
+  _ = attempt.try_move(driven, :go(:back))
+
+  (lowered, _) = first_errand(basin.replace("height 70", "height 65"))
+  expect attempt.undo(lowered).text.contains("the basin, whose knee room is too low")
+  expect attempt.undo(driven) == Remark {} and attempt.moves.size == 18
+}
+
+test "a swing is undone even if the door is out of reach, but not through a piece" {
+  text = two_rooms(wide_door).replace("den at 30 50", "den at 50 75")
+  (driven, errand) = first_errand(text)
+  var attempt = Attempt.new(errand)
+  _ = attempt.try_move(driven, :swing(0))
+  expect attempt.state.doors.is_open(0) and driven.judge(attempt.state, :swing(0)) is :misses(_)
+
+  (shifted, _) = first_errand("{text}\nfurniture bin in pantry at 20 45 size 5 5")
+  expect attempt.undo(shifted).text
+    == "Undoing a swing of the pantry door in the den: it hits the bin."
+  expect attempt.state.doors.is_open(0)
+  expect attempt.undo(driven) == Remark {} and attempt.state == errand.first_state()
+}
+
 type Step = drive(Motion, times: u8) | work_door | undo
 
 test "whatever is tried, the chair fits where it stands, and undo leads home" (steps: List<Step>) {
@@ -83,12 +131,12 @@ test "whatever is tried, the chair fits where it stands, and undo leads home" (s
     match step {
       :drive(motion, times) => for _ in 0..times % 12 { _ = attempt.try_move(driven, :go(motion)) }
       :work_door => _ = attempt.try_move(driven, :swing(0))
-      :undo => attempt.undo()
+      :undo => expect attempt.undo(driven) == Remark {}
     }
 
     expect driven.judge_rest(attempt.state).is_allowed()
   }
 
-  while not attempt.moves.is_empty() { attempt.undo() }
+  while not attempt.moves.is_empty() { expect attempt.undo(driven) == Remark {} }
   expect attempt.state == errand.first_state()
 }

@@ -283,6 +283,15 @@ pub fn Course.judge(self, state: State, move: Move) -> Outcome {
   }
 }
 
+// Judges taking back `last`, the move that led to this state, as furniture may have been put in its
+// way since. It needs no hand on a door, which may have swung out of reach.
+pub fn Course.judge_undo(self, state: State, last: Move) -> Outcome {
+  match last.opposite() {
+    :go(motion) => @judge_motion(state, motion)
+    :swing(id) => @judge_swing(state, id, needs_hand: false)
+  }
+}
+
 fn Course.judge_motion(self, state: State, motion: Motion) -> Outcome {
   claim if result.is_allowed() { @leaves_room(state, motion, 1) }
   claim if result is :clear { @leaves_room(state, motion, @margin) }
@@ -492,7 +501,7 @@ pub fn least_gap(sweep: Sweep, axle: Point, parts: [Obstacle], enough: Size) -> 
   least
 }
 
-fn Course.judge_swing(self, state: State, id: DoorId) -> Outcome {
+fn Course.judge_swing(self, state: State, id: DoorId, needs_hand: Bool = true) -> Outcome {
   claim if result.is_allowed() {
     @swings_past(state.pose, id, 1) and @swings_freely(state.doors, id)
   }
@@ -508,7 +517,7 @@ fn Course.judge_swing(self, state: State, id: DoorId) -> Outcome {
   gap = @chair.footprint(state.pose.heading).gap(state.pose.axle(), @swings[id], @ample())
   proof swing_keeps_away(self, state.pose, id, gap)
   if gap > 0 {
-    if @miss_of_door(state, id) is some(miss) { return :misses(miss) }
+    if needs_hand and @miss_of_door(state, id) is some(miss) { return :misses(miss) }
     if @jam(state.doors, id) is some(obstacle) { return :jams(obstacle) }
   }
 

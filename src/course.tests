@@ -242,7 +242,10 @@ test "a move near knee room is judged as a plain model does" (
   home = Home.new([Area { name: "den", floor: rect(0, 0, 500, 500) }], [], [], [piece])
   den = Course.new(home, Chair.new(outline), Reach.measured(0, 0, 0), 5 * cm)
 
-  gap = match den.judge(State { pose, doors: door.all_shut }, :go(motion)) {
+  (state, move) = (State { pose, doors: door.all_shut }, Move.go(motion))
+  expect den.judge_undo(state.after(move), move) == den.judge(state, move)
+
+  gap = match den.judge(state, move) {
     :clear => 5 * cm
     :tight(pinch) => pinch.gap
     else => 0

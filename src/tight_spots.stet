@@ -46,6 +46,13 @@ pub fn observe(
   spot_of(course, state, move, doing, outcome, target, stage)
 }
 
+// What goes wrong with taking back `last`, the move that led to this state.
+pub fn observe_undo(course: Course, state: State, last: Move) -> TightSpot? {
+  undone = if last is :swing(id) { "swing of the {course.home.doors[id].name}" } else { "move" }
+  outcome = course.judge_undo(state, last)
+  spot_of(course, state, last.opposite(), "Undoing a {undone}", outcome, course.seat(state.pose))
+}
+
 fn spot_of(
   course: Course,
   state: State,
