@@ -151,11 +151,20 @@ pub fn App.put_down(edit self) {
   :carrying(carry) = @mode else return
   if carry.obstruction() is not none { return }
   if carry.preview.lines != @survey.plan.lines {
-    @survey.move_furniture(carry.piece, carry.placement())
-    @remark = Remark { text: "The {carry.name()} is moved, so every errand starts again." }
+    restarted = @survey.move_furniture(carry.piece, carry.placement())
+    @remark = remark_on_shift(carry.name(), restarted)
   }
 
   @mode = :driving
+}
+
+fn remark_on_shift(piece: Str, restarted: [Text]) -> Remark {
+  moved = "The {piece} is moved."
+  if restarted.is_empty() { return Remark { text: moved } }
+
+  errands = "{restarted.size.with_noun("errand", "errands")}: {restarted.join(", ")}"
+  text = "{moved} The chair or an open door no longer fits, which restarts {errands}."
+  Remark { text, tone: :tight }
 }
 
 // Puts this piece down, and picks up another.

@@ -33,6 +33,14 @@ pub fn Attempt.new(take errand: Errand) -> Attempt {
   Attempt { errand, state }
 }
 
+// Carries on after furniture has been moved, with no tick and no reach. `errand` is as it now
+// stands, since a shelf moves with its piece. If the chair or a door can't stay, it starts again.
+pub fn Attempt.resumed(self, course: Course, take errand: Errand) -> Attempt {
+  spots = tight_spots.retried(course, errand.goal, @spots)
+  fresh = Attempt { ..Attempt.new(errand), spots }
+  if course.can_stay(@state) { Attempt { ..fresh, state: @state, moves: @moves } } else { fresh }
+}
+
 pub fn Attempt.has_been_done(self) -> Bool { @is_done or @stage is :going_back }
 
 pub fn Attempt.restart(edit self) {

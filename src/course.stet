@@ -407,6 +407,13 @@ pub fn Course.judge_rest(self, state: State) -> Outcome {
   outcome
 }
 
+// Whether the chair and the open doors can be left as they are, after furniture has been moved.
+pub fn Course.can_stay(self, state: State) -> Bool {
+  @judge_rest(state).is_allowed() and not @home.door_ids().any(id => {
+    state.doors.is_open(id) and @home.furniture.any(piece => @home.doors[id].is_open_in(piece.rect))
+  })
+}
+
 // Any gap this wide is clear, even if the margin is 0.
 fn Course.ample(self) -> Int { max(@margin, 1) }
 

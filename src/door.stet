@@ -239,6 +239,9 @@ pub fn Door.hits(self, rect: Rect) -> Bool {
     and nearest.dot(nearest) < @width * @width
 }
 
+// Whether the open leaf goes into something that's fixed. Its edge is bevelled, as in a swing.
+pub fn Door.is_open_in(self, rect: Rect) -> Bool { rect.overlaps(@open_leaf()) and @hits(rect) }
+
 // Which doors are open and which are shut, a bit for each. A door that's neither is left out of
 // account, as if it had been taken off its hinges.
 pub data Doors { open: u32 = 0, shut: u32 = 0 }

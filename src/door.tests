@@ -30,6 +30,12 @@ test "a door hits what's in its arc or its doorway, and not what's beside them" 
   expect not southward.hits(square_at(point(80 * cm, -10 * cm)))
 }
 
+test "an open door goes into what's under its leaf, and not what it touches or its bevel clears" {
+  expect southward.is_open_in(square_at(point(4 * cm - 1, 30 * cm)))
+  expect not southward.is_open_in(square_at(point(each(4, -10) * cm, 30 * cm)))
+  expect not southward.is_open_in(square_at(point(3 * cm, 80 * cm - 1)))
+}
+
 test "the swing covers the leaf's corners at every angle, however the door is hung" {
   into = each(Side.all)
   door = Door { ..southward, into: into.outward, along: into.along().times(each(1, -1)) }

@@ -33,7 +33,7 @@ test "the list has the awkward errands, and what was met while driving them" {
 
 test "a list with nothing awkward says what was moved, and still claims nothing" {
   var survey = Survey.new(Plan.from_text(jammed_pantry))
-  survey.move_furniture(0, Placement { turns: 1, east: 80, south: -5 })
+  _ = survey.move_furniture(0, Placement { turns: 1, east: 80, south: -5 })
   expect checked(survey) == """
     Errands that remain awkward: 0 of 2
 

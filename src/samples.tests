@@ -59,6 +59,20 @@ pub const hall_cupboard = real_chair + """
   errand coat from start to coat
   """
 
+// The chest is in the way of fetching the keys, until it's moved 100 cm east.
+pub const hall_chest = real_chair + """
+  room hall at 0 0 size 300 600
+  room porch at -210 350 size 200 250
+  door "side door" in hall west at 420 width 80 hinge south swings out
+  furniture chest in hall at 120 250 size 60 40 height 80
+  shelf keys in hall at 150 0 height 100
+  spot start in hall at 150 500 facing north
+  spot mat in hall at 40 500 facing north
+  spot window in hall at 40 200 facing north
+  errand fetch from start to keys
+  errand look from mat to window
+  """
+
 const flat_file: [u8] = embed "../examples/flat.plan"
 
 pub fn example_flat() -> Text { flat_file.utf8() else panic("a plan is text") }

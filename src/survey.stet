@@ -4,7 +4,6 @@ import ./attempt { Attempt }
 import ./check { Check, Verdict }
 import ./plan { Plan }
 import ./statement { Placement }
-import ./tight_spots
 
 pub type Survey {
   pub readonly plan: Plan,
@@ -35,17 +34,20 @@ pub fn Survey.new(take plan: Plan) -> Survey {
   Survey { plan, attempts, verdicts }
 }
 
-// Every errand starts again, and keeps the tight spots that the move hasn't cured.
-pub fn Survey.move_furniture(edit self, piece: Size, placement: Placement) {
-  var moved = Survey.new(@plan.with_placement(piece, placement))
+// Every errand is checked again, and carries on from where its chair is. Returns the names of those
+// that had to start again instead.
+pub fn Survey.move_furniture(edit self, piece: Size, placement: Placement) -> List<Text> {
+  var moved = Survey.new(@plan.with_placement(piece, placement)), restarted = List<Text>()
   if moved.plan.course is some(course) {
     for index, before in @attempts {
       edit attempt = moved.attempts[index]
-      attempt.spots = tight_spots.retried(course, attempt.errand.goal, before.spots)
+      attempt = before.resumed(course, attempt.errand)
+      if attempt.moves.size < before.moves.size { restarted.push(attempt.errand.name) }
     }
   }
 
   self = moved
+  restarted
 }
 
 pub fn Survey.is_complete(self) -> Bool { @verdicts.all(verdict => verdict is not none) }

@@ -5,12 +5,13 @@ import ./plan { Plan }
 import ./statement { Placement }
 import ./survey { Survey }
 import ./samples {
-  basin, bathroom, breakfast_bar, example_flat, hall_cupboard, jammed_pantry, real_chair,
-  roomy_pantry, two_rooms, wide_door,
+  basin, bathroom, breakfast_bar, dining_table, example_flat, hall_chest, hall_cupboard,
+  jammed_pantry, real_chair, roomy_pantry, two_rooms, wide_door,
 }
 
 const up = "\x1b[A"
 const down = "\x1b[B"
+const left = "\x1b[D"
 const right = "\x1b[C"
 const shift_right = "\x1b[1;2C"
 const escape = "\x1b"
@@ -98,7 +99,7 @@ fn Screen.open_cupboard(edit self) -> Text {
 table key_for(move: Move) -> Text {
   :go(:forward) => up
   :go(:back)    => down
-  :go(:left)    => "\x1b[D"
+  :go(:left)    => left
   :go(:right)   => right
   :swing(_)     => "d"
 }
@@ -237,6 +238,143 @@ test "Tab puts one piece down and picks up the next" {
   var screen = Screen("{jammed_pantry}\nfurniture box in pantry at 90 80 size 20 10")
   expect screen.press("f{down}\tt").contains("The box: turned 90 degrees clockwise")
   expect screen.app.survey.plan.text().contains("size 5 5 shifted 0 5")
+}
+
+const carry_east = "f" + right.repeat(20)
+const shift_chest = carry_east + "\r"
+
+test "the chair carries on from where it got stuck, once the chest is shifted" {
+  var screen = Screen(hall_chest)
+  expect not screen.press(up.repeat(26)).contains("would touch")
+  expect screen.press(up).contains("the chair would touch the chest.")
+  expect screen.press(shift_chest).lines().any(line => line.trim() == "The chest is moved.")
+  expect screen.press("{up.repeat(53)}\r").contains("too far away")
+  expect screen.press("{up}\r").contains("Done, in 80 moves.")
+}
+
+test "u takes back moves from before a shift, and not the shift" {
+  var screen = Screen(hall_chest)
+  _ = screen.press("{up.repeat(26)}{shift_chest}uuuuuu")
+  expect screen.press("{up.repeat(60)}\r").contains("Done, in 80 moves.")
+  expect screen.app.survey.plan.lines[5].ends_with("shifted 100 0")
+}
+
+test "the chair faces the same way after Tab puts a piece down" {
+  var screen = Screen(hall_chest)
+  _ = screen.press("{up.repeat(10)}{left}{left}{carry_east}\t{escape}")
+  expect screen.press("{right}{right}{up.repeat(70)}\r").contains("Done, in 84 moves.")
+}
+
+test "an errand that isn't on the screen carries on too" {
+  var screen = Screen(hall_chest)
+  _ = screen.press("\t{up.repeat(10)}\t{shift_chest}\t")
+  expect screen.press("{up.repeat(48)}\r").contains("Done, in 58 moves.")
+}
+
+test "a door stays open through a shift" {
+  var screen = Screen(hall_chest)
+  _ = screen.press("\td{up.repeat(10)}{shift_chest}")
+  expect screen.press("{up.repeat(48)}\r").contains("the side door has to be shut first")
+  expect screen.press("{down.repeat(58)}d{up.repeat(58)}\r").contains("Done, in 176 moves.")
+}
+
+test "a shift takes away the tick, and Enter brings it back" {
+  var screen = Screen(hall_chest)
+  expect screen.press("{up.repeat(27)}{shift_chest}{up.repeat(54)}\r").contains("fetch ✓")
+  expect not screen.press("f{right}\r").contains("✓")
+  shown = screen.press("\r")
+  expect shown.contains("fetch ✓") and shown.contains("Done, in 80 moves.")
+}
+
+test "after a shift, r or a change to the plan goes back to the first spot" {
+  var screen = Screen(hall_chest)
+  _ = screen.press("{up.repeat(26)}{shift_chest}{each("r", "pamargin 4\r\rp")}")
+  expect screen.press("{up.repeat(79)}\r").contains("too far away")
+  expect screen.press("{up}\r").contains("Done, in 80 moves.")
+}
+
+test "the list after driving and shifting is that of the shifted plan" {
+  var screen = Screen(hall_chest)
+  _ = screen.press("{up.repeat(27)}{shift_chest}")
+  _ = screen.settle()
+  list = report.text(screen.app.survey) else panic("the checks have ended")
+  expect list.starts_with("Errands that remain awkward: 0 of 2")
+  expect report.text(checked(Plan.from_text(screen.app.survey.plan.text()))) == list
+}
+
+test "a route is watched from the first spot after a shift, and the next shift takes its tick" {
+  var screen = Screen(hall_chest)
+  _ = screen.press("{up.repeat(26)}{shift_chest}")
+  _ = screen.settle()
+  some(:clear(route)) = screen.app.verdict() else panic("it's clear")
+  _ = screen.press("w")
+  expect screen.settle().contains("fetch ✓") and screen.app.attempt()?.moves == route
+  expect not screen.press("f{right}\r").contains("✓") and not screen.press("\r").contains("✓")
+}
+
+test "a shift takes back a reach through an open door, which Enter makes again" {
+  var screen = Screen("{hall_cupboard}\nfurniture box in hall at 280 230 size 10 10")
+  shutting = screen.open_cupboard()
+  expect screen.press("\rf{right}\r").contains("Reach the coat")
+  again = each("", "\r")
+  expect screen.press("{again}{shutting}\r").contains("coat ✓") == (again == "\r")
+}
+
+test "a shelf is reached where its piece has been shifted to" {
+  var screen = Screen(hall_chest.replace("keys in hall at 150 0", "keys on chest at 30 40"))
+  expect screen.press("{up.repeat(26)}\r").contains("Done, in 26 moves.")
+  expect screen.press("{shift_chest}\r").contains("too far away")
+}
+
+test "u stops at a piece that has been put behind the chair" {
+  var screen = Screen(hall_chest)
+  _ = screen.press("{shift_chest}{up.repeat(80)}f{left.repeat(20)}\r")
+  shown = screen.press("u".repeat(80))
+  expect shown.contains("Undoing a move in the hall: the chair would touch the chest.")
+  expect screen.app.attempt()?.moves.size == 57
+}
+
+// The last few lines of a screen, as one.
+fn foot_of(screen: Str) -> Text {
+  screen.lines().last_items(5).join(" ").words().list().join(" ")
+}
+
+fn Screen.move_counts(self) -> List<Int> { @app.survey.attempts.map(attempt => attempt.moves.size) }
+
+test "a piece that's put against a chair restarts that errand alone, and the screen says so" {
+  var screen = Screen(hall_chest)
+  _ = screen.press("{up.repeat(26)}\t{up.repeat(10)}{each("", "\t")}")
+  expect foot_of(screen.press("f{down}\r")).contains(
+    "The chest is moved. The chair or an open door no longer fits, which restarts 1 errand: fetch."
+  )
+  fetch = screen.app.survey.attempts[0]
+  expect screen.move_counts() == [0, 10] and fetch.state == fetch.errand.first_state()
+}
+
+test "a piece that's put on an open door restarts the errand, and one beside it only jams it" {
+  var screen = Screen(hall_chest)
+  _ = screen.press("\tdf{left.repeat(40)}{down.repeat(41)}\r")
+  expect screen.press("d").contains("Shutting the side door in the hall: it hits the chest.")
+  expect screen.press("u").contains("Undoing a swing") and screen.move_counts() == [0, 1]
+
+  shown = foot_of(screen.press("f{down}\r"))
+  expect shown.contains("restarts 1 errand: look.") and shown.contains("d open the side door")
+}
+
+test "a piece can be shifted over the knees, as far as its knee room goes" {
+  var screen = Screen(dining_table)
+  _ = screen.press("{up.repeat(34)}f{down}\r")
+  expect screen.move_counts() == [34, 0]
+  expect foot_of(screen.press("f{down}\r")).contains("restarts 1 errand: sit.")
+}
+
+test "with a piece on its first spot, an errand can be driven on, but not finished" {
+  var screen = Screen(hall_chest)
+  _ = screen.press("{up.repeat(26)}f{down.repeat(45)}\r")
+  expect has_row(screen.settle(), ["> fetch", "can't start"])
+  shown = screen.press("{up.repeat(54)}\r")
+  expect shown.contains(`At the spot "start", the chair would touch the chest.`)
+  expect screen.move_counts() == [80, 0] and not shown.contains("✓")
 }
 
 test "a shelf's mark leaves the name of its furniture whole" {
