@@ -150,7 +150,7 @@ pub fn App.pick_up(edit self) {
 pub fn App.put_down(edit self) {
   :carrying(carry) = @mode else return
   if carry.obstruction() is not none { return }
-  if carry.preview.lines != @survey.plan.lines {
+  if carry.has_moved() {
     restarted = @survey.move_furniture(carry.piece, carry.placement())
     @remark = remark_on_shift(carry.name(), restarted)
   }

@@ -15,6 +15,8 @@ pub fn Carry.new(take plan: Plan, piece: Size) -> Carry {
 
 pub fn Carry.placement(self) -> Placement { @preview.pieces[@piece].1.placement }
 
+pub fn Carry.has_moved(self) -> Bool { @placement() != @from }
+
 pub fn Carry.name(self) -> Str { @preview.home.furniture[@piece].name }
 
 // The piece can't be carried right out of the home.
@@ -46,7 +48,7 @@ fn Carry.is_as_measured(self, piece: Size) -> Bool {
 // What keeps the piece from being put down here. It can always be left where it was picked up. Two
 // things may also overlap if both are where they were measured, as a stool and its table do.
 pub fn Carry.obstruction(self) -> Text? {
-  if @placement() == @from { return none }
+  if not @has_moved() { return none }
 
   home = @preview.home
   rect = home.furniture[@piece].rect

@@ -377,6 +377,19 @@ test "with a piece on its first spot, an errand can be driven on, but not finish
   expect screen.move_counts() == [80, 0] and not shown.contains("✓")
 }
 
+test "a shift that's cancelled, or ends where it began, changes nothing" {
+  typed = each("", " shifted 0 0", "  shifted 5  0")
+  var screen = Screen(hall_chest.replace("40 height 80", "40 height 80{typed}"))
+  before = screen.press("\t{up.repeat(58)}\r")
+  (lines, attempts) = (screen.app.survey.plan.lines, screen.app.survey.attempts)
+  keys = each("{right}{escape}", "\r", "{right}{left}\r", "tttt\t{escape}")
+  expect before.contains("look ✓")
+
+  // Picking a piece up clears the remark.
+  expect screen.press("f{keys}") == before.replace("Done, in 58 moves.", "")
+  expect screen.app.survey.plan.lines == lines and screen.app.survey.attempts == attempts
+}
+
 test "a shelf's mark leaves the name of its furniture whole" {
   var screen = Screen(example_flat(), (120, 40))
   shown = screen.press("f")
