@@ -233,20 +233,21 @@ fn carrying_screen(edit app: App) {
 }
 
 fn carrying_layout(app: App, carry: Carry) {
-  map_and_errands(app, carry.preview, Overlay {
-    held: carry.piece,
-    troubles: errand_overlay(app).troubles,
-  })
+  overlay = Overlay { ..errand_overlay(app), goal: none, held: carry.piece }
+  map_and_errands(app, carry.preview, overlay)
 
   moved = carry.placement().describe()
   ui.label(
     "The {carry.name()}: {if moved.is_empty() { "where it was measured" } else { moved }}",
     style: strong,
   )
-  ui.label(
-    carry.obstruction().map(other => "It can't be put down on {other}.") else "",
-    style: style_of(:bad),
-  )
+  if carry.obstruction() is some(other) {
+    ui.label("It can't be put down on {other}.", style: style_of(:bad))
+  } else {
+    // This tells of the piece that Tab has put down.
+    ui.text(app.remark.text, style: style_of(app.remark.tone))
+  }
+
   key_line([
     ("Arrows", "move 5 cm"),
     ("Shift-arrows", "1 cm"),

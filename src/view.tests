@@ -390,6 +390,25 @@ test "a shift that's cancelled, or ends where it began, changes nothing" {
   expect screen.app.survey.plan.lines == lines and screen.app.survey.attempts == attempts
 }
 
+test "Tab says at once that a piece is moved, and which errands that restarts" {
+  var screen = Screen(hall_chest)
+  expect screen.press("f{up}\t").contains("The chest is moved.")
+  _ = screen.press("{escape}{up.repeat(26)}\t{up.repeat(26)}")
+  shown = screen.press("f{left.repeat(10)}{down.repeat(4)}\t")
+  expect foot_of(shown).contains("which restarts 2 errands: fetch, look.")
+}
+
+test "the map goes on showing the chair and its open door while a piece is shifted" {
+  var screen = Screen(hall_chest)
+  at_first = south_end(screen.press("\t"))
+  driven = south_end(screen.press("d{down.repeat(6)}"))
+  expect driven != at_first and south_end(screen.press("f")) == driven
+  for _ in 0..20 { expect south_end(screen.press(right)) == driven }
+}
+
+// The map below the chest, without the spots, which are only marked during a shift.
+fn south_end(screen: Str) -> Text { screen.lines()[11..20].join("\n").replace("↑", " ") }
+
 test "a shelf's mark leaves the name of its furniture whole" {
   var screen = Screen(example_flat(), (120, 40))
   shown = screen.press("f")
