@@ -1,3 +1,6 @@
+import ./carry { Carry }
+import ./chair { Motion }
+import ./course { Course, State }
 import ./samples { jammed_pantry }
 
 fn Survey.finish(edit self) {
@@ -41,4 +44,85 @@ test "a plan with a mistake has nothing to drive or check" {
   var survey = Survey.new(Plan.from_text("{jammed_pantry}\nfurniture piano"))
   survey.advance(100, 0)
   expect survey.attempts.is_empty() and survey.verdicts.is_empty()
+}
+
+// The bin may go in the door's swing, on its open leaf, on or around the chair, or out of the way.
+const bin_shifts = [(0, 0), (0, 15), (80, 0), (-45, 25), (-65, 25), (-100, 25), (-70, 45), (-60, 0)]
+
+type Small = Int where 0 <= it < 8
+type Deed = drive(Motion, times: Small) | work_door | undo(times: Small) | shift(Small) | check
+type Deeds = List<(Bool, Deed)> where it.size <= 24
+
+fn Survey.course(self) -> read Course { @plan.course else panic("the plan is right") }
+
+fn Survey.has_chair_clear(self, state: State) -> Bool { @course().judge_rest(state).is_allowed() }
+
+// The bin is never at the door's bevelled edge.
+fn Survey.has_door_clear(self, state: State) -> Bool {
+  (bin, leaf) = (@plan.home.furniture[0].rect, @plan.home.doors[0].open_leaf())
+  not (state.doors.is_open(0) and bin.overlaps(leaf))
+}
+
+// A move can be undone just when there would be room to make it again.
+fn Survey.undo(edit self, index: Size) {
+  (course, was) = (copy @course(), @attempts[index])
+  _ = @attempts[index].undo(course)
+  last = was.moves.last() else return
+  earlier = was.state.after(last.opposite())
+  has_room = match last {
+    :go(_) => course.judge(earlier, last).is_allowed()
+    :swing(id) => not course.home.doors[id].hits(course.home.furniture[0].rect)
+  }
+
+  expect @attempts[index].state == if has_room { earlier } else { was.state }
+  if not has_room { expect @attempts[index] == was }
+}
+
+fn Survey.shift_bin(edit self, east: Int, south: Int) {
+  var carry = Carry.new(@plan, 0)
+  carry.return_to_measured()
+  carry.shift(east, south)
+  expect carry.obstruction() is none
+
+  before = @attempts
+  restarted = @move_furniture(0, carry.placement())
+  for index, now in @attempts {
+    was = before[index]
+    stays = @has_chair_clear(was.state) and @has_door_clear(was.state)
+    expect now.state == if stays { was.state } else { now.errand.first_state() }
+    expect now.moves == if stays { was.moves } else { [] }
+    expect restarted.has(now.errand.name) == (not stays and not was.moves.is_empty())
+  }
+}
+
+test "amid any driving, undoing and shifting, nothing touches and the verdicts are the plan's" (
+  deeds: Deeds,
+  starts_open: Bool,
+) {
+  // The door is in reach from the first spot.
+  var survey = Survey.new(Plan.from_text(jammed_pantry.replace("reach 45", "reach 70")))
+  opening: List<(Bool, Deed)> = [(false, :shift(2)), (false, :work_door)]
+  for (is_second, deed) in (if starts_open { opening } else { [] }) + deeds {
+    (course, index) = (copy survey.course(), Int(is_second))
+    match deed {
+      :drive(motion, times) => for _ in 0..=times {
+        _ = survey.attempts[index].try_move(course, :go(motion))
+      }
+      :work_door => _ = survey.attempts[index].try_move(course, :swing(0))
+      :undo(times) => for _ in 0..=times { survey.undo(index) }
+      :shift(to) => survey.shift_bin(bin_shifts[to].0, bin_shifts[to].1)
+      :check => survey.advance(200, index)
+    }
+
+    // A chair that can't start stays on its first spot, though it may work the door from there.
+    for attempt in survey.attempts {
+      expect survey.has_door_clear(attempt.state)
+      expect survey.has_chair_clear(attempt.state) or attempt.moves.all(move => move is :swing(_))
+    }
+  }
+
+  var afresh = Survey.new(Plan.from_text(survey.plan.text()))
+  survey.finish()
+  afresh.finish()
+  expect survey.verdicts == afresh.verdicts
 }
