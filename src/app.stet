@@ -86,6 +86,9 @@ fn App.tidy(edit self, change: fn(edit Attempt)) {
 }
 
 pub fn App.undo(edit self) {
+  // **Only the move.** Undoing never changes the plan, or a verdict.
+  claim identical(@survey.plan, old @survey.plan) and @survey.verdicts == old @survey.verdicts
+
   @door_choice = 0
   @act((edit attempt, course) => attempt.undo(course))
 }

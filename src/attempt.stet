@@ -33,9 +33,23 @@ pub fn Attempt.new(take errand: Errand) -> Attempt {
   Attempt { errand, state }
 }
 
-// Carries on after furniture has been moved, with no tick and no reach. `errand` is as it now
-// stands, since a shelf moves with its piece. If the chair or a door can't stay, it starts again.
+// What a shift leaves of an attempt. It has no tick and no reach. It keeps its place and its moves
+// if there's room, but starts again sooner than leave the chair or an open door in the furniture.
+pub spec fn Attempt.carries_on_from(self, before: Attempt, course: Course) -> Bool {
+  is_kept = @state == before.state
+    and @moves == before.moves
+    and course.fits(@state)
+    and course.has_open_doors_clear(@state.doors)
+  is_restarted = @state == @errand.first_state()
+    and @moves.is_empty()
+    and not course.has_room_to_stay(before.state)
+  not @is_done and @stage is :setting_out and (is_kept or is_restarted)
+}
+
+// Carries on after a shift. `errand` is as it now stands, since a shelf moves with its piece.
 pub fn Attempt.resumed(self, course: Course, take errand: Errand) -> Attempt {
+  claim result.errand == old errand and result.carries_on_from(self, course)
+
   spots = tight_spots.retried(course, errand.goal, @spots)
   fresh = Attempt { ..Attempt.new(errand), spots }
   if course.can_stay(@state) { Attempt { ..fresh, state: @state, moves: @moves } } else { fresh }
@@ -61,6 +75,17 @@ fn Attempt.enter(edit self, stage: Stage) {
 // Takes back the last move, unless furniture has been put in its way. Undoing a move that was made
 // before a reach takes the reach back too.
 pub fn Attempt.undo(edit self, course: Course) -> Remark {
+  // **Undo.** It touches nothing on the way, and is only refused for want of room.
+  claim if (old @moves).last() is some(last) {
+    if @moves == old @moves {
+      @state == old @state and not course.has_room_for(old @state, last.opposite())
+    } else {
+      @moves + [last] == old @moves
+        and @state == (old @state).after(last.opposite())
+        and course.is_harmless(old @state, last.opposite())
+    }
+  }
+
   @take_over()
   last = @moves.last() else return Remark {}
   if not course.judge_undo(@state, last).is_allowed() {

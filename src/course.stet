@@ -283,9 +283,29 @@ pub fn Course.judge(self, state: State, move: Move) -> Outcome {
   }
 }
 
+// Whether a move takes neither the chair nor a door into anything.
+pub spec fn Course.is_harmless(self, state: State, move: Move) -> Bool {
+  match move {
+    :go(motion) => @leaves_room(state, motion, 1)
+    :swing(id) => @swings_past(state.pose, id, 1) and @swings_freely(state.doors, id)
+  }
+}
+
+pub spec fn Course.has_room_for(self, state: State, move: Move) -> Bool {
+  match move {
+    :go(motion) => @has_room(state, motion, 1)
+    :swing(id) => @has_room_to_swing(state, id, 1)
+  }
+}
+
 // Judges taking back `last`, the move that led to this state, as furniture may have been put in its
 // way since. It needs no hand on a door, which may have swung out of reach.
 pub fn Course.judge_undo(self, state: State, last: Move) -> Outcome {
+  claim if result.is_allowed() { @is_harmless(state, last.opposite()) }
+  claim if @has_room_for(state, last.opposite()) { result.is_allowed() } by {
+    if last is :swing(id) { room_to_swing_is_seen(self, state, id, 1) }
+  }
+
   match last.opposite() {
     :go(motion) => @judge_motion(state, motion)
     :swing(id) => @judge_swing(state, id, needs_hand: false)
@@ -407,8 +427,29 @@ pub fn Course.judge_rest(self, state: State) -> Outcome {
   outcome
 }
 
+// Whether no open door goes into any furniture.
+pub spec fn Course.has_open_doors_clear(self, doors: Doors) -> Bool {
+  every id: DoorId {
+    if id < @home.doors.size and doors.is_open(id) {
+      every piece in @home.furniture { not @home.doors[id].stands_open_in(piece.rect) }
+    }
+  }
+}
+
+// Whether there's room for the chair, and no furniture shares any floor with an open door.
+pub spec fn Course.has_room_to_stay(self, state: State) -> Bool {
+  @has_room_to_stand(state) and every id: DoorId {
+    if id < @home.doors.size and state.doors.is_open(id) {
+      every piece in @home.furniture { @home.doors[id].stands_open_apart(piece.rect) }
+    }
+  }
+}
+
 // Whether the chair and the open doors can be left as they are, after furniture has been moved.
 pub fn Course.can_stay(self, state: State) -> Bool {
+  claim if result { @fits(state) and @has_open_doors_clear(state.doors) }
+  claim if @has_room_to_stay(state) { result }
+
   @judge_rest(state).is_allowed() and not @home.door_ids().any(id => {
     state.doors.is_open(id) and @home.furniture.any(piece => @home.doors[id].is_open_in(piece.rect))
   })

@@ -69,6 +69,18 @@ pub spec fn Door.swings_into(self, rect: Rect) -> Bool {
   }
 }
 
+// The same, for a door that stands open.
+pub spec fn Door.stands_open_in(self, rect: Rect) -> Bool {
+  any at: Place {
+    rect.surrounds(at) and @is_open_over(at) and @measure(at).is_within(@width)
+  }
+}
+
+// Whether the open leaf doesn't even touch a rectangle.
+pub spec fn Door.stands_open_apart(self, rect: Rect) -> Bool {
+  every at: Place { not (rect.holds(at) and @is_open_over(at)) }
+}
+
 // Whether the leaf stays behind a fence at every angle.
 pub spec fn Door.swings_behind(self, fence: Fence) -> Bool {
   opaque
@@ -240,7 +252,22 @@ pub fn Door.hits(self, rect: Rect) -> Bool {
 }
 
 // Whether the open leaf goes into something that's fixed. Its edge is bevelled, as in a swing.
-pub fn Door.is_open_in(self, rect: Rect) -> Bool { rect.overlaps(@open_leaf()) and @hits(rect) }
+pub fn Door.is_open_in(self, rect: Rect) -> Bool {
+  claim if @stands_open_in(rect) { result }
+  claim if result and rect.has_area() { not @stands_open_apart(rect) }
+
+  leaf = @open_leaf()
+  prove every at: Place {
+    if @is_open_over(at) { @is_ever_over(at) }
+  } by {
+    swings_over_both_ends(self, at)
+  }
+
+  spec corner = Place { x: max(rect.west, leaf.west), y: max(rect.north, leaf.north) }
+  prove if rect.overlaps(leaf) and rect.has_area() { rect.holds(corner) and leaf.holds(corner) }
+
+  rect.overlaps(leaf) and @hits(rect)
+}
 
 // Which doors are open and which are shut, a bit for each. A door that's neither is left out of
 // account, as if it had been taken off its hinges.

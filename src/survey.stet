@@ -37,6 +37,18 @@ pub fn Survey.new(take plan: Plan) -> Survey {
 // Every errand is checked again, and carries on from where its chair is. Returns the names of those
 // that had to start again instead.
 pub fn Survey.move_furniture(edit self, piece: Size, placement: Placement) -> List<Text> {
+  // **Wherever we've driven,** the plan gets just this shift, and no verdict or check is left over.
+  claim identical(@plan, (old @plan).with_placement(piece, placement))
+  claim @running is none and every verdict in @verdicts { verdict is none }
+
+  // **Carrying on.** Every errand carries on, toward its goal in the new plan.
+  claim if @plan.course is some(course) {
+    every index, before in old @attempts {
+      @attempts[index].errand == @plan.errands[index]
+        and @attempts[index].carries_on_from(before, course)
+    }
+  }
+
   var moved = Survey.new(@plan.with_placement(piece, placement)), restarted = List<Text>()
   if moved.plan.course is some(course) {
     for index, before in @attempts {
