@@ -148,6 +148,8 @@ fn Obstacle.new(kind: Kind, rect: Rect) -> Obstacle {
   claim result.kind == kind and result.rect == rect
 
   rounded = rect.rounded_out()
+
+  // Rounding moves each side out by less than a millimetre.
   prove every fence: Fence {
     if fence.has_behind(rect) { fence.loosened().has_behind(rounded) }
   }

@@ -463,15 +463,17 @@ proof fn room_past_is_seen(
 
   claim course.shows_gap_to(obstacle, pose.axle(), whole, body, gap)
 
-  // Either the whole chair clears the obstacle, or the body does and the chair clears each solid
-  // part.
   outline = course.chair.outline
   if outline.moves_past(pose, motion, obstacle.rect, gap) {
+    // The whole chair clears the obstacle.
     chair.passing_shows_gap(whole, outline, pose, motion, obstacle.rect, obstacle.hull, gap)
   } else if obstacle.kind is :furniture(index) {
+    // The body clears it,
     chair.passing_shows_gap(
       body, course.body.outline, pose, motion, obstacle.rect, obstacle.hull, gap,
     )
+
+    // and the chair clears each solid part.
     prove every part in course.solids[index] { whole.shows_gap(pose.axle(), part.hull, gap) } by {
       chair.passing_shows_gap(whole, outline, pose, motion, part.rect, part.hull, gap)
     }
@@ -522,13 +524,14 @@ proof fn room_beside_is_seen(
 
   claim course.shows_gap_to(obstacle, pose.axle(), whole, body, 1)
 
-  // Either the whole chair clears the obstacle, or the body does and the chair clears each solid
-  // part.
   outline = course.chair.outline
   if outline.stands_apart(pose, obstacle.rect, 1) {
     standing_apart_is_seen(whole, outline, pose, obstacle)
   } else if obstacle.kind is :furniture(index) {
+    // The body clears the obstacle,
     standing_apart_is_seen(body, course.body.outline, pose, obstacle)
+
+    // and the chair clears each solid part.
     prove every part in course.solids[index] { whole.shows_gap(pose.axle(), part.hull, 1) } by {
       standing_apart_is_seen(whole, outline, pose, part)
     }
