@@ -24,20 +24,23 @@ def saved_list(plan, keys="", seconds=240):
     child = subprocess.Popen(command, stdin=theirs, stdout=theirs, start_new_session=True)
     deadline = time.monotonic() + seconds
     shown = bytearray()
+    os.set_blocking(ours, False)
 
-    def wait_until(is_ready):
+    # It reads as it types, or many keys would fill the terminal's buffers both ways.
+    def wait_until(is_ready, typing=b""):
         while not is_ready():
             assert time.monotonic() < deadline, "it took too long"
-            if select.select([ours], [], [], 0.05)[0]:
+            can_read, can_write, _ = select.select([ours], [ours] if typing else [], [], 0.05)
+            if can_read:
                 shown.extend(os.read(ours, 1 << 16))
+            if can_write:
+                typing = typing[os.write(ours, typing):]
             assert child.poll() in (None, 0), "it failed"
 
     try:
         wait_until(lambda: b"pivot" in shown)
-        os.write(ours, (keys + "s").encode())
-        wait_until(lambda: os.path.exists("list.txt"))
-        os.write(ours, b"q")
-        wait_until(lambda: child.poll() == 0)
+        wait_until(lambda: os.path.exists("list.txt"), (keys + "s").encode())
+        wait_until(lambda: child.poll() == 0, b"q")
     finally:
         child.kill()
 

@@ -1,5 +1,5 @@
 #!/usr/bin/env python3
-"""The example in README.md, the widest home with the most doors, and a piece with many knee rooms."""
+"""The example in README.md, the widest home with the most doors, many knee rooms and a long drive."""
 import pathlib
 
 from driver import CHAIR, saved_list
@@ -46,3 +46,14 @@ result = saved_list(posts)
 assert result.startswith("Errands that remain awkward: 0 of 1"), result
 result = saved_list(posts.replace("size 100 50 height 70", "size 100 50 height 60"))
 assert "wash: unreachable" in result and "too low (60 cm, for knees 66 cm high)" in result, result
+
+# The chair goes 90 m and gets stuck. After a shift, it only takes 200 rolls to meet the far wall.
+roll = "\x1b[A"
+long_drive = CHAIR + """room hall at 0 0 size 200 100m
+furniture chest in hall at 20 800 size 60 40
+shelf t in hall at 50 0 height 200
+spot s in hall at 50 9900 facing north
+errand far from s to t
+"""
+result = saved_list(long_drive, roll * 1800 + "f" + "\x1b[C" * 20 + "\r" + roll * 200)
+assert "would touch the north wall" in result and "the chest" not in result, result
