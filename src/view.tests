@@ -377,6 +377,44 @@ test "with a piece on its first spot, an errand can be driven on, but not finish
   expect screen.move_counts() == [80, 0] and not shown.contains("✓")
 }
 
+// The keys are too high, so the errand is always on the list.
+const hall_bench = real_chair + """
+  room hall at 0 0 size 300 600
+  furniture bench in hall at 0 250 size 45 40 height 45
+  furniture stool in hall at 130 400 size 30 30 height 45
+  shelf keys in hall at 80 0 height 140
+  spot s in hall at 80 500 facing north
+  errand fetch from s to keys
+  """
+
+const pass_bench = up.repeat(29) + "r"
+
+fn Screen.list_after(edit self, keys: Str) -> Text {
+  _ = @press(keys)
+  _ = @settle()
+  report.text(@app.survey) else panic("the checks have ended")
+}
+
+test "a tight spot at the bench outlasts a stool that's put where the chair was" {
+  var screen = Screen(hall_bench)
+  line = "  - Rolling in the hall: only 3 cm from the bench. (chair at 80 337)\n"
+  expect screen.list_after(pass_bench).contains(line)
+  expect screen.list_after("f{left.repeat(6)}{up.repeat(12)}\r").contains(line)
+  expect screen.list_after("fr\r").contains(line)
+}
+
+test "a bench that's shifted into the chair's path would be touched, until it's shifted away" {
+  var screen = Screen(hall_bench)
+  _ = screen.press(pass_bench)
+  if each(true, false) {
+    list = screen.list_after("f\t{right}\r")
+    expect list.contains("Rolling in the hall: the chair would touch the bench.")
+    expect not list.contains("only 3 cm")
+  }
+
+  expect not screen.list_after("f\t{up.repeat(20)}\r").contains("Met while driving")
+}
+
 test "a shift that's cancelled, or ends where it began, changes nothing" {
   typed = each("", " shifted 0 0", "  shifted 5  0")
   var screen = Screen(hall_chest.replace("40 height 80", "40 height 80{typed}"))
