@@ -1,7 +1,8 @@
 import ./carry { Carry }
 import ./chair { Motion }
 import ./course { Course, State }
-import ./samples { jammed_pantry }
+import ./samples { first_errand, jammed_pantry, small_chair }
+import ./tight_spots { TightSpot }
 
 fn Survey.finish(edit self) {
   while not @is_complete() { @advance(100, 0) }
@@ -125,4 +126,70 @@ test "amid any driving, undoing and shifting, nothing touches and the verdicts a
   survey.finish()
   afresh.finish()
   expect survey.verdicts == afresh.verdicts
+}
+
+// Three pieces stand close around the chair, which has the door and the cup in range.
+const cluttered_den = small_chair.replace("reach 45", "reach 100") + """
+  room den at 0 0 size 200 200
+  room porch at 0 -105 size 200 100
+  door door in den north at 80 width 50 hinge west swings in
+  furniture trolley in den at 100 55 size 10 10 height 70
+  furniture bench in den at 72 75 size 10 30
+  furniture stool in den at 119 75 size 10 10
+  shelf cup on trolley at 5 5 height 80
+  spot s in den at 100 100 facing north
+  errand fetch from s to cup
+  """
+
+fn with_only(plan: Plan, piece: Str) -> Text {
+  plan.lines.filter(line => not line.starts_with("furniture") or line.contains(piece)).join("\n")
+}
+
+// What a move would meet if the home had no other furniture, if that's to do with the piece. For
+// the chair itself, the walls and the door are taken away too.
+fn trouble_from(plan: Plan, piece: Str, spot: TightSpot) -> Text? {
+  alone = with_only(plan, piece).replace("cup on trolley", "cup in den")
+  (yard, _) = first_errand(alone.replace("door door", "room yard at -5m -5m size 12m 12m #"))
+  driven = if spot.move is some(:go(_)) { copy yard } else { first_errand(alone).0 }
+  if not yard.judge_rest(spot.state).is_allowed() { return "the chair would touch the {piece}." }
+
+  text = (try tight_spots.observe(driven, plan.errands[0].goal, spot.state, spot.move)).text
+  if text.contains(piece) { text } else { none }
+}
+
+type Trial = drive(Motion, times: Small) | work_door | reach | restart
+type Trials = List<Trial> where it.size <= 6
+type Rounds = List<(Trials, Small, Small, Small)> where it.size <= 8
+
+test "a shift takes a tight spot away only by curing it" (rounds: Rounds) {
+  var survey = Survey.new(Plan.from_text(cluttered_den))
+  for (trials, choice, east, south) in rounds {
+    course = copy survey.course()
+    for trial in trials + [:work_door, :reach] {
+      edit attempt = survey.attempts[0]
+      match trial {
+        :drive(motion, times) => for _ in 0..=times { _ = attempt.try_move(course, :go(motion)) }
+        :work_door => _ = attempt.try_move(course, :swing(0))
+        :reach => _ = attempt.try_finish(course)
+        :restart => attempt.restart()
+      }
+    }
+
+    (before, piece) = (survey.attempts[0].spots, course.home.furniture[choice % 3].name)
+    _ = survey.move_furniture(choice % 3, Placement { east: 7 * east - 22, south: 7 * south - 27 })
+    (after, goal) = (survey.attempts[0].spots, survey.plan.errands[0].goal)
+    for spot in before {
+      same_move = after.filter(other => other.state == spot.state and other.move == spot.move)
+      if spot.move is none and piece == "trolley" {
+        // The cup has moved with it.
+        if not survey.course().is_at(spot.state, goal) { expect not same_move.is_empty() }
+      } else if not spot.text.contains(piece) {
+        expect after.has(spot)
+      } else if trouble_from(survey.plan, piece, spot) is some(text) {
+        expect same_move.any(other => other.text.ends_with(text))
+      } else if spot.move is some(:go(_)) {
+        expect not same_move.any(other => other.text.contains(piece))
+      }
+    }
+  }
 }
