@@ -1,8 +1,5 @@
 # Notes
 
-## Open questions
-- What should happen when a piece is put down on an errand's chair, or on a door that it has open? They can't stay there, by rules 1 and 9. For now that errand alone restarts. Refusing to put the piece down would also do, but then where we've driven would limit which plans we can try.
-
 ## Rules that must always hold
 1. No part of the chair touches anything at any moment of a move, and no door swings through the chair or the furniture.
 2. Rounding never flatters the home: obstacles, the chair and the knees' height only grow, and reach, knee room, the knees' length and reported gaps only shrink.
@@ -15,6 +12,7 @@
 9. Only the knees ever go under anything, and only where there's knee room higher than they are, at every moment of a move.
 10. Where we've driven the chair makes no difference to any verdict.
 11. Undoing a move never changes the plan.
+12. A shift takes a tight spot away only by curing it.
 
 ## Other rules
 - An errand is awkward if it's unreachable, or if every trip passes closer to something than the plan's margin, which is 5 cm unless the plan says otherwise.
@@ -49,7 +47,10 @@
 - Moved furniture keeps its measurements, and its line gains `turned` and `shifted`. It turns clockwise so that its north-west corner stays put, and takes its shelves and its knee room along, whose lines stay as typed.
 - Furniture can't be put down in a wall. Nor can it go through a shut door or on another piece, unless both are where they were measured. It can always be left where it was picked up.
 - When a piece is put down in a new place, by Enter or by Tab, the screen says that it's moved. Every errand keeps its chair, its doors, its moves and the tight spots that weren't cured. It loses its tick, and is checked again from its first spot.
-- An errand restarts if a shift leaves its chair touching furniture, or an open door inside furniture, and the screen names it. A piece that's only in an open door's swing leaves the door open, and keeps it from being shut.
+- A shift keeps each tight spot against something that didn't move, word for word. One against the piece that moved is tried again against that piece alone, and says that the chair would touch it if it now stands where the chair was.
+- A reach for a shelf on the piece that moved is tried again too, whatever was in its way, and only goes if the shelf is now in reach.
+- If a shift cures a tight spot but something else troubles the same move, that's listed in its place, unless it's listed already or the chair no longer fits there.
+- An errand restarts, alone, if a shift leaves its chair touching furniture, or an open door inside furniture, and the screen names it. A piece that's only in an open door's swing leaves the door open, and keeps it from being shut.
 - Undo takes back moves from before a shift too, but never the shift. It's refused, with a reason, if the chair would touch a piece or the door would hit one. It needs no hand on the door, and records no tight spot.
 - If a piece is put on an errand's first spot while the chair is elsewhere, the chair can drive on, but the errand can't start, and Enter says so in place of finishing.
 - While a piece is being shifted, the map shows the current errand's chair and doors. If it's zoomed in, it follows the piece, which can take the chair out of view.

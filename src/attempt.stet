@@ -46,11 +46,12 @@ pub spec fn Attempt.carries_on_from(self, before: Attempt, course: Course) -> Bo
   not @is_done and @stage is :setting_out and (is_kept or is_restarted)
 }
 
-// Carries on after a shift. `errand` is as it now stands, since a shelf moves with its piece.
-pub fn Attempt.resumed(self, course: Course, take errand: Errand) -> Attempt {
+// Carries on after a piece is shifted. `errand` is as it now stands, since its shelf may have
+// moved.
+pub fn Attempt.resumed(self, course: Course, take errand: Errand, piece: Size) -> Attempt {
   claim result.errand == old errand and result.carries_on_from(self, course)
 
-  spots = tight_spots.retried(course, errand.goal, @spots)
+  spots = tight_spots.retried(course, errand.goal, piece, @spots)
   fresh = Attempt { ..Attempt.new(errand), spots }
   if course.can_stay(@state) { Attempt { ..fresh, state: @state, moves: @moves } } else { fresh }
 }

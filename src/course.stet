@@ -87,6 +87,15 @@ pub type Outcome =
 
 pub fn Outcome.is_allowed(self) -> Bool { self is :clear | :tight(_) }
 
+// The obstacle that's at fault.
+pub fn Outcome.obstacle(self) -> Size? {
+  match self {
+    :tight(Pinch { hazard: :obstacle(index), .. }) | :touches(:obstacle(index)) => index
+    :misses(:blocked(index)) | :jams(index) => index
+    else => none
+  }
+}
+
 pub fn State.after(self, move: Move) -> State {
   match move {
     :go(motion) => State { ..self, pose: @pose.after(motion) }
@@ -694,6 +703,20 @@ fn Course.miss(self, state: State, target: Point, height: Int, held: DoorId?) ->
   }))
 }
 
+// Whether the obstacle is in the way of a hand that's in range of its target.
+fn Course.stops_hand(
+  self,
+  obstacle: Obstacle,
+  state: State,
+  target: Point,
+  height: Int,
+  held: DoorId?,
+) -> Bool {
+  @miss(state, target, height, held) is some(:blocked(_))
+    and @stands_above(obstacle, height)
+    and obstacle.rect.blocks(@seat(state.pose), target)
+}
+
 fn Course.stands_above(self, obstacle: Obstacle, height: Int) -> Bool {
   :furniture(index) = obstacle.kind else return true
   top = @home.furniture[index].height else return true
@@ -734,6 +757,32 @@ pub fn Course.miss_of_shelf(self, state: State, shelf: Shelf) -> Miss? {
   claim (result is none) == @can_reach(state, @seat(state.pose), shelf.at, shelf.height, none)
 
   @miss(state, shelf.at, shelf.height, none)
+}
+
+// The trouble that one obstacle gives a move, or a reach for the goal if there's no move, even if
+// something else gives more. It's clear if that one gives none.
+pub fn Course.judge_against(self, index: Size, state: State, move: Move?, goal: Goal) -> Outcome {
+  (obstacle, axle, heading) = (@home.obstacles[index], state.pose.axle(), state.pose.heading)
+  if move is some(:go(motion)) {
+    gap = @gap_to(obstacle, axle, @chair.sweep(heading, motion), @body.sweep(heading, motion))
+    return @outcome_of(Pinch { hazard: :obstacle(index), gap })
+  }
+
+  if @gap_to(obstacle, axle, @chair.footprint(heading), @body.footprint(heading)) == 0 {
+    return :touches(:obstacle(index))
+  }
+
+  is_in_the_way = if move is some(:swing(id)) {
+    worked = @home.doors[id]
+    if worked.hits(obstacle.rect) { return :jams(index) }
+    holds = if state.doors.is_open(id) { worked.grips() } else { [worked.handle()] }
+    @miss_of_door(state, id) is not none
+      and holds.any(hold => @stops_hand(obstacle, state, hold, worked.handle_height, id))
+  } else {
+    goal is :shelf(shelf) and @stops_hand(obstacle, state, shelf.at, shelf.height, none)
+  }
+
+  if is_in_the_way { :misses(:blocked(index)) } else { :clear }
 }
 
 pub fn Course.is_at(self, state: State, goal: Goal) -> Bool {

@@ -53,7 +53,7 @@ pub fn Survey.move_furniture(edit self, piece: Size, placement: Placement) -> Li
   if moved.plan.course is some(course) {
     for index, before in @attempts {
       edit attempt = moved.attempts[index]
-      attempt = before.resumed(course, attempt.errand)
+      attempt = before.resumed(course, attempt.errand, piece)
       if attempt.moves.size < before.moves.size { restarted.push(attempt.errand.name) }
     }
   }

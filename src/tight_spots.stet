@@ -6,8 +6,17 @@ import ./plane { Point }
 
 // `move` is none for a reach, or for standing still. `gap` is 0 if it didn't work. `topic` says
 // what was tried, what was in the way and whether it was on the way back, and `at` is the place to
-// mark on the map.
-pub data TightSpot { state: State, move: Move?, topic: Text, text: Text, gap: Int, at: Point }
+// mark on the map. `obstacle` is none if the trouble is a door's swing, or something's out of
+// range.
+pub data TightSpot {
+  state: State,
+  move: Move?,
+  obstacle: Size?,
+  topic: Text,
+  text: Text,
+  gap: Int,
+  at: Point,
+}
 
 // What went wrong with a move, or with reaching for the goal if there's no move.
 pub fn observe(
@@ -24,26 +33,27 @@ pub fn observe(
       and spot.text.contains("only " + show(pinch.gap) + " from ")
   }
 
-  (doing, outcome, target) = match (move, goal) {
-    (some(:swing(id)), _) => (
-      "{if state.doors.is_open(id) { "Shutting" } else { "Opening" }} the {course.home.doors[id].name}",
-      course.judge(state, :swing(id)),
-      course.home.doors[id].handle(),
-    )
-    (some(:go(motion)), _) => (
-      if motion is :left | :right { "Pivoting" } else { "Rolling" },
-      course.judge(state, :go(motion)),
-      course.seat(state.pose),
-    )
-    (none, :shelf(shelf)) => (
-      "Reaching for the {shelf.name}",
-      Outcome.misses(try course.miss_of_shelf(state, shelf)),
-      shelf.at,
-    )
+  outcome = match (move, goal) {
+    (some(made), _) => course.judge(state, made)
+    (none, :shelf(shelf)) => Outcome.misses(try course.miss_of_shelf(state, shelf))
     (none, :spot(_)) => return none
   }
 
+  (doing, target) = deed_of(course, goal, state, move)
   spot_of(course, state, move, doing, outcome, target, stage)
+}
+
+// What's being tried, in words, and the point that it's aimed at.
+fn deed_of(course: Course, goal: Goal, state: State, move: Move?) -> (Text, Point) {
+  match move {
+    some(:swing(id)) => (
+      "{if state.doors.is_open(id) { "Shutting" } else { "Opening" }} the {course.home.doors[id].name}",
+      course.home.doors[id].handle(),
+    )
+    some(:go(:left | :right)) => ("Pivoting", course.seat(state.pose))
+    some(:go(:forward | :back)) => ("Rolling", course.seat(state.pose))
+    none => ("Reaching for the {goal.name()}", goal.position())
+  }
 }
 
 // What goes wrong with taking back `last`, the move that led to this state.
@@ -107,7 +117,7 @@ fn spot_of(
   place = course.home.area_at(seat)?.name else "wall"
   leg = if stage is :going_back { " on the way back" } else { "" }
   text = "{doing} in the {place}{leg}: {trouble}."
-  TightSpot { state, move, topic: topic + leg, text, gap, at }
+  TightSpot { state, move, obstacle: outcome.obstacle(), topic: topic + leg, text, gap, at }
 }
 
 pub fn name_of(course: Course, hazard: Hazard, seen_from: Point) -> Text {
@@ -174,14 +184,48 @@ pub fn along(course: Course, goal: Goal, start: State, route: [Move]) -> List<Ti
   spots
 }
 
-// Tries each again after the furniture has moved, and keeps those that are still a trouble. A spot
-// goes too if the chair no longer fits there.
-pub fn retried(course: Course, goal: Goal, spots: [TightSpot]) -> List<TightSpot> {
-  var kept = List<TightSpot>()
-  for before in spots {
-    if not course.judge_rest(before.state).is_allowed() { continue }
-    if observe(course, goal, before.state, before.move) is some(spot) { record(edit kept, spot) }
+// Whether it's against the piece, or is a reach for a shelf that's on the piece.
+fn TightSpot.concerns(self, course: Course, goal: Goal, piece: Size) -> Bool {
+  (@obstacle is some(index) and course.home.obstacles[index].kind == :furniture(piece))
+    or (@move is none and goal is :shelf(shelf) and shelf.piece == some(piece))
+}
+
+// The tight spots once a piece has been moved.
+pub fn retried(course: Course, goal: Goal, piece: Size, spots: [TightSpot]) -> List<TightSpot> {
+  claim every spot in spots {
+    if not spot.concerns(course, goal, piece) { result.has(spot) }
+  }
+
+  var kept = List<TightSpot>(), cured = List<TightSpot>()
+  for spot in spots {
+    if not spot.concerns(course, goal, piece) {
+      kept.push(spot)
+    } else if spot.remainder(course, goal, piece) is some(remainder) {
+      kept.push_unique(remainder)
+    } else if course.judge_rest(spot.state).is_allowed() {
+      cured.push(spot)
+    }
+  }
+
+  // The piece may have hidden a lesser trouble, which mustn't replace a spot that was kept.
+  for spot in cured {
+    hidden = observe(course, goal, spot.state, spot.move) else continue
+    if not kept.any(known => known.topic == hidden.topic) { kept.push(hidden) }
   }
 
   kept
+}
+
+// What's left of a spot that concerns a piece that has moved, or none if that has cured it.
+fn TightSpot.remainder(self, course: Course, goal: Goal, piece: Size) -> TightSpot? {
+  moved = course.home.obstacles.find_where(obstacle => obstacle.kind == :furniture(piece))
+    else panic("every piece is an obstacle")
+  trouble = @against(course, goal, @obstacle else moved) else @against(course, goal, moved)
+  if @move is none { trouble else observe(course, goal, @state, none) } else { trouble }
+}
+
+// Tries the same move or reach again, for the trouble that it has with one obstacle.
+fn TightSpot.against(self, course: Course, goal: Goal, obstacle: Size) -> TightSpot? {
+  (doing, target) = deed_of(course, goal, @state, @move)
+  spot_of(course, @state, @move, doing, course.judge_against(obstacle, @state, @move, goal), target)
 }
