@@ -1,8 +1,8 @@
 import ./chair { Motion }
 import ./course { Goal }
 import ./samples {
-  basin, bathroom, breakfast_bar, desk, dining_table, first_errand, hall_cupboard, roomy_pantry,
-  small_chair, two_rooms, wide_door,
+  basin, bathroom, bedside, breakfast_bar, desk, dining_table, first_errand, hall_cupboard,
+  roomy_pantry, small_chair, two_rooms, wide_door,
 }
 
 fn verdict_of(text: Str, max_states: Size = most_states) -> Verdict {
@@ -220,6 +220,20 @@ test "an errand that takes no move is tight if the chair stands within the margi
 test "an errand that can't start isn't called unreachable" {
   expect verdict_of(two_rooms("{wide_door}\nfurniture rug in den at 20 40 size 5 5"))
     == :no_start(`At the spot "desk", the chair would touch the rug.`)
+}
+
+test "a first spot isn't given room by its move to the grid" {
+  expect verdict_of(bedside(93, 128)) is :tight(_, spots)
+    and spots.map(spot => spot.text) == ["Standing in the bedroom: only 3 cm from the bed."]
+  expect verdict_of(bedside(93, 130)) is :clear(_)
+  expect verdict_of(bedside(97, each(127, 128)))
+    == :no_start(`At the spot "s", the chair would touch the bed.`)
+}
+
+test "the reason says so if only the nearest grid position touches" {
+  expect verdict_of(bedside(93, 127)) == :no_start(
+    `There's room at the spot "s", but at the nearest grid position the chair would touch the bed.`
+  )
 }
 
 test "a search that's cut short isn't called unreachable" {
