@@ -1,5 +1,7 @@
 import ./chair { Motion }
 import ./course { Goal }
+import ./length { mm }
+import ./plane { Side, point }
 import ./samples {
   basin, bathroom, bedside, breakfast_bar, desk, dining_table, first_errand, hall_cupboard,
   roomy_pantry, small_chair, two_rooms, wide_door,
@@ -234,6 +236,42 @@ test "the reason says so if only the nearest grid position touches" {
   expect verdict_of(bedside(93, 127)) == :no_start(
     `There's room at the spot "s", but at the nearest grid position the chair would touch the bed.`
   )
+}
+
+type Millimetres = Int where 0 <= it < 100
+
+// The chair faces any way, with a chest along any one side of the room. Lengths are in millimetres.
+test "a first spot is judged by the worse of where it's typed and its grid position" (
+  facing: Side,
+  side: Side,
+  east: Millimetres,
+  south: Millimetres,
+  room: Millimetres,
+) {
+  (typed, outward) = (point(950 + east, 950 + south), side.outward)
+  on_grid = point((typed.x + 25) / 50 * 50, (typed.y + 25) / 50 * 50)
+  typed_gap = room - 20
+  grid_gap = typed_gap + typed.minus(on_grid).dot(outward)
+
+  sticks_out = [100, 150, 300][facing.outward.dot(outward) + 1]
+  face = typed.plus(outward.times(sticks_out + typed_gap))
+  ends = side.along().times(500)
+  chest = plane.between(face.minus(ends), face.plus(ends).plus(outward.times(100)))
+  text = small_chair + """
+    room den at 0 0 size 200 200
+    furniture chest in den at {chest.west}mm {chest.north}mm size {chest.size().x}mm {chest.size().y}mm
+    spot s in den at {typed.x}mm {typed.y}mm facing {facing.name}
+    spot t in den at 100 100 facing {facing.name}
+    errand stay from s to t
+    """
+  (verdict, gap) = (verdict_of(text), min(typed_gap, grid_gap))
+  if gap <= 0 {
+    expect verdict is :no_start(why) and why.contains("nearest grid position") == (typed_gap > 0)
+  } else if gap < 50 {
+    expect verdict is :tight(_, spots) and spots.map(spot => spot.gap) == [gap * mm]
+  } else {
+    expect verdict is :clear(_)
+  }
 }
 
 test "a search that's cut short isn't called unreachable" {
