@@ -13,6 +13,7 @@
 10. Where we've driven the chair makes no difference to any verdict.
 11. Undoing a move never changes the plan.
 12. A shift takes a tight spot away only by curing it.
+13. Moving a first spot to the grid never hides that the chair, where we typed it, touches something or is within the margin.
 
 ## Other rules
 - An errand is awkward if it's unreachable, or if every trip passes closer to something than the plan's margin, which is 5 cm unless the plan says otherwise.
@@ -32,7 +33,8 @@
 - A door is worked in one go, between shut and a right angle, while the chair stands still outside its swing. It can't be nudged along while rolling.
 - A door sticks out no further from its hinge than the doorway is wide, as its edge is taken to be bevelled. So it may be hung hard against a cupboard. The chair is kept clear of a square-edged leaf.
 - Passing within the margin of a door's swing, as it opens or shuts, is tight too.
-- An errand that starts within the margin of something is tight, even if it takes no move.
+- A first spot is judged both where it was typed and at the nearest grid position, and the worse counts. If the chair touches something at either, the errand can't start, and the reason says so if it's only on the grid.
+- An errand that starts within the margin of something at either is tight, even if it takes no move. Its tight spots begin with that gap, as "Standing", unless a move of the route gives the same gap from the same thing.
 - Furniture blocks the chair whatever its height, except that the knees may roll, pivot, start and stop in its knee room. The rest of the chair stays off the whole piece.
 - The knees are the front of the chair, over its whole width, and at most half of its length. They may take in the axle, as on a chair with its drive wheels at the front.
 - Knee rooms that touch or overlap join up. One that's no higher than the knees, once both are rounded, counts as solid, unless a higher one covers the same floor.
@@ -42,7 +44,7 @@
 - A hand reaches anything within the reach's radius of the middle of the chair and between its heights, except the quarter of the circle behind the backrest. An arm has no thickness.
 - A shut door is taken by its handle. An open one can be taken anywhere from a quarter of its width outward, which on the side that it opens away from assumes a pull handle.
 - A hand can't pass through a wall or a door, or over furniture that's higher than what it's reaching for. Furniture with no height is too tall to reach over.
-- A spot is moved to the nearest grid position. To stop at one, face its way with the axle within 10 cm of it in each direction, and the spot under the chair. So it can be arrived at though the chair doesn't quite fit on the spot itself.
+- For driving and arriving, a spot is moved to the nearest grid position. To stop at one, face its way with the axle within 10 cm of it in each direction, and the spot under the chair. So it can be arrived at though the chair doesn't quite fit on the spot itself.
 - A line with a mistake is kept and marked, and nothing can be driven until it's mended.
 - Moved furniture keeps its measurements, and its line gains `turned` and `shifted`. It turns clockwise so that its north-west corner stays put, and takes its shelves and its knee room along, whose lines stay as typed.
 - Furniture can't be put down in a wall. Nor can it go through a shut door or on another piece, unless both are where they were measured. It can always be left where it was picked up.

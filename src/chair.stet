@@ -298,10 +298,16 @@ pub spec fn Outline.moves_past(self, pose: Pose, motion: Motion, rect: Rect, gap
   }
 }
 
-pub spec fn Outline.stands_apart(self, pose: Pose, rect: Rect, gap: Int) -> Bool {
+pub spec fn Outline.stands_apart(
+  self,
+  heading: Heading,
+  axle: Point,
+  rect: Rect,
+  gap: Int,
+) -> Bool {
   any lane: Lane {
     lane.leaves(gap)
-      and @stands_behind(pose.heading, pose.fence_of(lane))
+      and @stands_behind(heading, lane.near_fence().seen_from(axle.x, axle.y))
       and lane.far_fence().has_behind(rect)
   }
 }

@@ -30,17 +30,17 @@ pub spec fn Verdict.is_true_of(self, course: Course, errand: Errand) -> Bool {
   match self {
     // The route does the errand with every door hung, and ends back at the start. The chair keeps
     // the margin at the start, and in each move.
-    :clear(route) => course.fits(start)
-      and course.stands_off(start, course.margin)
+    :clear(route) => course.starts_off(errand, 1)
+      and course.starts_off(errand, course.margin)
       and course.is_trip(start, route, errand.goal)
       and course.is_clear_along(start, route)
-    :tight(route, _) => course.fits(start)
+    :tight(route, _) => course.starts_off(errand, 1)
       and course.is_trip(start, route, errand.goal)
-      and course.judge_rest(start) returns _
-      and not (course.judge_rest(start) is :clear and course.is_clear_along(start, route))
+      and course.judge_start(errand) returns _
+      and not (course.judge_start(errand).outcome is :clear and course.is_clear_along(start, route))
     // No sequence of moves, however long, does the errand and gets back.
     :unreachable(_) => every route: List<Move> { not course.is_trip(start, route, errand.goal) }
-    :no_start(_) => not course.has_room_to_stand(start)
+    :no_start(_) => not course.has_room_to_start(errand)
     :undecided => true
   }
 }
@@ -137,7 +137,7 @@ pub fn Check.advance(edit self, count: Size, max_states: Size = most_states) -> 
 
 fn Check.consider(edit self, route: [Move]) -> Verdict? {
   claim identical(@search.course, old @search.course) and @errand == old @errand
-  claim if result is some(verdict) and @search.course.fits(@errand.first_state()) {
+  claim if result is some(verdict) and @search.course.starts_off(@errand, 1) {
     verdict.is_true_of(@search.course, @errand)
   }
 
@@ -145,10 +145,12 @@ fn Check.consider(edit self, route: [Move]) -> Verdict? {
   hoped = rehearse(course, @errand, doors, route)
   var scope = @search.scope
   if rehearse(course, @errand, door.all_shut, route) is some(real) and some(real) == hoped {
-    start = @errand.first_state()
     if real.is_back {
-      if course.judge_rest(start) is :clear and real.cost.squeeze == 0 { return :clear(route) }
-      return :tight(route, tight_spots.along(course, @errand.goal, start, route))
+      if course.judge_start(@errand).outcome is :clear and real.cost.squeeze == 0 {
+        return :clear(route)
+      }
+
+      return :tight(route, tight_spots.of_trip(course, @errand, route))
     }
 
     // Only a door that the route works can keep it from being driven backward.

@@ -238,6 +238,14 @@ test "the reason says so if only the nearest grid position touches" {
   )
 }
 
+test "the knees are judged where the first spot was typed, too" {
+  expect squeeze(desk.replace("150 100", "148 100").replace("10 10 size 80", "13 10 size 77"))
+    == "Standing in the study: the knees are only 3 cm from the desk."
+  expect verdict_of(
+    leaving(low_table).replace("180 130", "180 168").replace("100 0 size", "100 4 size")
+  ) == :no_start(`At the spot "dinner", the chair would touch the table.` + table_is_low)
+}
+
 type Millimetres = Int where 0 <= it < 100
 
 // The chair faces any way, with a chest along any one side of the room. Lengths are in millimetres.

@@ -2,7 +2,7 @@
 // search both go through these.
 part proofs/course
 
-import ./chair { Chair, Extent, Motion, Outline, Pose, Sweep }
+import ./chair { Chair, Extent, Heading, Motion, Outline, Pose, Sweep }
 import ./door { DoorId, Doors }
 import ./fence { Lane }
 import ./home { Home, Obstacle }
@@ -176,6 +176,11 @@ pub spec fn Course.fits(self, state: State) -> Bool { @stands_off(state, 1) }
 // Whether the chair is at least `gap` from everything where it stands, apart from knee room that's
 // over its knees.
 pub spec fn Course.stands_off(self, state: State, gap: Int) -> Bool {
+  @stands_off_at(state, state.pose.axle(), gap)
+}
+
+// The same, with its axle moved to a point that needn't be on the grid.
+pub spec fn Course.stands_off_at(self, state: State, axle: Point, gap: Int) -> Bool {
   opaque
   every obstacle in @home.obstacles {
     every own: Place {
@@ -185,7 +190,7 @@ pub spec fn Course.stands_off(self, state: State, gap: Int) -> Bool {
             and obstacle.rect.holds(theirs)
             and (@body.outline.stands_over(state.pose.heading, own)
               or not @has_knee_room(obstacle, theirs)) {
-          is_apart(state.pose, own, theirs, gap)
+          hull.is_as_long(theirs.x - own.x - axle.x, theirs.y - own.y - axle.y, gap)
         }
       }
     }
@@ -337,7 +342,7 @@ fn Course.judge_motion(self, state: State, motion: Motion) -> Outcome {
 
   whole = @chair.sweep(state.pose.heading, motion)
   body = @body.sweep(state.pose.heading, motion)
-  outcome = @judge_sweep(state, whole, body)
+  outcome = @judge_sweep(state.doors, state.pose.axle(), whole, body)
   if outcome.is_allowed() {
     proof sweeps_leave_room(self, state, motion, whole, body, @gap_left(outcome))
   }
@@ -394,43 +399,53 @@ pub fn Course.step(self, state: State, move: Move) -> State? {
   if @judge(state, move).is_allowed() { state.after(move) } else { none }
 }
 
-pub spec fn Course.has_room_to_stand(self, state: State) -> Bool {
+pub spec fn Course.has_room_to_stand(self, state: State, axle: Point) -> Bool {
   opaque
   every obstacle in @home.obstacles {
-    if obstacle.is_present(state.doors) { @has_room_beside(state.pose, obstacle) }
+    if obstacle.is_present(state.doors) { @has_room_beside(state.pose.heading, axle, obstacle) }
   }
 }
 
 // The same as `has_room_past`, for a chair that stands still.
-spec fn Course.has_room_beside(self, pose: Pose, obstacle: Obstacle) -> Bool {
+spec fn Course.has_room_beside(self, heading: Heading, axle: Point, obstacle: Obstacle) -> Bool {
   opaque
-  if @chair.outline.stands_apart(pose, obstacle.rect, 1) { return true }
+  if @chair.outline.stands_apart(heading, axle, obstacle.rect, 1) { return true }
   :furniture(index) = obstacle.kind else return false
   piece = @home.furniture.get(index) else return false
   piece.knee_rooms.size > 0
-    and @body.outline.stands_apart(pose, obstacle.rect, 1)
+    and @body.outline.stands_apart(heading, axle, obstacle.rect, 1)
     and every part: Rect {
       if piece.is_solid_over(part, @chair.outline.knee_height()) {
-        @chair.outline.stands_apart(pose, part, 1)
+        @chair.outline.stands_apart(heading, axle, part, 1)
       }
     }
 }
 
 // Whether the chair fits where it stands.
-pub fn Course.judge_rest(self, state: State) -> Outcome {
-  claim if result.is_allowed() { @fits(state) }
-  claim if result is :clear { @stands_off(state, @margin) }
-  claim if result is :tight(pinch) { @stands_off(state, pinch.gap) }
+pub fn Course.judge_rest(self, state: State) -> Outcome { @judge_rest_at(state, state.pose.axle()) }
+
+// The same, with its axle moved to a point that needn't be on the grid.
+pub fn Course.judge_rest_at(self, state: State, axle: Point) -> Outcome {
+  claim if result.is_allowed() { @stands_off_at(state, axle, 1) }
+  claim if result.is_allowed() {
+    every gap in 0..=@gap_left(result) { @stands_off_at(state, axle, gap) }
+  }
+
+  claim if result is :clear { @stands_off_at(state, axle, @margin) }
+  claim if result is :tight(pinch) {
+    0 < pinch.gap < @margin and @stands_off_at(state, axle, pinch.gap)
+  }
+
   claim result.is_allowed() or result is :touches(_)
-  claim if @has_room_to_stand(state) { result.is_allowed() } by {
-    room_to_stand_is_seen(self, state)
+  claim if @has_room_to_stand(state, axle) { result.is_allowed() } by {
+    room_to_stand_is_seen(self, state, axle)
   }
 
   whole = @chair.footprint(state.pose.heading)
   body = @body.footprint(state.pose.heading)
-  outcome = @judge_sweep(state, whole, body)
+  outcome = @judge_sweep(state.doors, axle, whole, body)
   if outcome.is_allowed() {
-    proof footprints_stand_off(self, state, whole, body, @gap_left(outcome))
+    proof footprints_stand_off(self, state, axle, whole, body, @gap_left(outcome))
   }
 
   outcome
@@ -447,7 +462,7 @@ pub spec fn Course.has_open_doors_clear(self, doors: Doors) -> Bool {
 
 // Whether there's room for the chair, and no furniture shares any floor with an open door.
 pub spec fn Course.has_room_to_stay(self, state: State) -> Bool {
-  @has_room_to_stand(state) and every id: DoorId {
+  @has_room_to_stand(state, state.pose.axle()) and every id: DoorId {
     if id < @home.doors.size and state.doors.is_open(id) {
       every piece in @home.furniture { @home.doors[id].stands_open_apart(piece.rect) }
     }
@@ -478,36 +493,34 @@ fn Course.outcome_of(self, pinch: Pinch) -> Outcome {
 }
 
 // `whole` is the floor that the chair passes over, and `body` is that without its knees.
-fn Course.judge_sweep(self, state: State, whole: Sweep, body: Sweep) -> Outcome {
+fn Course.judge_sweep(self, doors: Doors, axle: Point, whole: Sweep, body: Sweep) -> Outcome {
   claim result.is_allowed() or result is :touches(_)
   claim if result is :tight(pinch) { pinch.gap < @margin }
-  claim if result is :clear { @keeps_away(state, whole, body, max(@margin, 1)) }
+  claim if result is :clear { @keeps_away(doors, axle, whole, body, max(@margin, 1)) }
   claim if result is :tight(pinch) {
-    pinch.gap >= 1 and @keeps_away(state, whole, body, pinch.gap)
+    pinch.gap >= 1 and @keeps_away(doors, axle, whole, body, pinch.gap)
   }
 
   claim result.is_allowed() == every obstacle in @home.obstacles {
-    if obstacle.is_present(state.doors) { @gap_to(obstacle, state.pose.axle(), whole, body) > 0 }
+    if obstacle.is_present(doors) { @gap_to(obstacle, axle, whole, body) > 0 }
   }
 
-  claim if @shows_gap(state, whole, body, 1) { result.is_allowed() }
-  claim if @shows_gap(state, whole, body, max(@margin, 1)) { result is :clear }
+  claim if @shows_gap(doors, axle, whole, body, 1) { result.is_allowed() }
+  claim if @shows_gap(doors, axle, whole, body, max(@margin, 1)) { result is :clear }
 
   var nearest = Pinch { hazard: :obstacle(0), gap: @ample() }
   for index, obstacle in @home.obstacles {
     invariant 0 <= nearest.gap <= @ample()
     invariant every earlier in @home.obstacles[..index] {
-      if earlier.is_present(state.doors) {
-        @keeps_from(earlier, state.pose.axle(), whole, body, nearest.gap)
-      }
+      if earlier.is_present(doors) { @keeps_from(earlier, axle, whole, body, nearest.gap) }
     }
 
-    if not obstacle.is_present(state.doors) { continue }
-    gap = @gap_to(obstacle, state.pose.axle(), whole, body)
+    if not obstacle.is_present(doors) { continue }
+    gap = @gap_to(obstacle, axle, whole, body)
     proof less_is_kept(
       self,
       @home.obstacles[..index],
-      state,
+      axle,
       whole,
       body,
       nearest.gap,
@@ -726,7 +739,8 @@ fn Course.stands_above(self, obstacle: Obstacle, height: Int) -> Bool {
 // `piece` is the furniture that it's on.
 pub data Shelf { name: Text, at: Point, height: Int, piece: Size? = none }
 
-pub data Spot { name: Text, pose: Pose }
+// `typed` is where the plan puts the axle, and `pose` is at the nearest grid position.
+pub data Spot { name: Text, typed: Point, pose: Pose }
 
 pub type Goal = shelf(Shelf) | spot(Spot)
 
@@ -751,6 +765,39 @@ pub fn Errand.first_state(self) -> State {
   claim every id: DoorId { result.doors.is_shut(id) and not result.doors.is_open(id) }
 
   State { pose: @start.pose, doors: door.all_shut }
+}
+
+// Whether the chair is at least `gap` from everything at the errand's first spot, both where that
+// was typed and on the grid.
+pub spec fn Course.starts_off(self, errand: Errand, gap: Int) -> Bool {
+  start = errand.first_state()
+  @stands_off(start, gap) and @stands_off_at(start, errand.start.typed, gap)
+}
+
+// How the chair fits with its axle at one place.
+pub data Standing { axle: Point, outcome: Outcome }
+
+// The worse of the errand's first spot as it was typed, and its grid position. It's the typed one
+// if they're as bad.
+pub fn Course.judge_start(self, errand: Errand) -> Standing {
+  claim if result.outcome is not :touches(_) { @starts_off(errand, 1) }
+  claim if result.outcome is :clear { @starts_off(errand, @margin) }
+  claim if result.outcome is :tight(pinch) { @starts_off(errand, pinch.gap) }
+  claim if @has_room_to_start(errand) { result.outcome.is_allowed() }
+
+  (start, spot) = (errand.first_state(), errand.start)
+  typed = Standing { axle: spot.typed, outcome: @judge_rest_at(start, spot.typed) }
+  on_grid = Standing { axle: spot.pose.axle(), outcome: @judge_rest(start) }
+  match (typed.outcome, on_grid.outcome) {
+    (:touches(_), _) | (_, :clear) => typed
+    (:tight(first), :tight(second)) if first.gap <= second.gap => typed
+    else => on_grid
+  }
+}
+
+pub spec fn Course.has_room_to_start(self, errand: Errand) -> Bool {
+  start = errand.first_state()
+  @has_room_to_stand(start, start.pose.axle()) and @has_room_to_stand(start, errand.start.typed)
 }
 
 pub fn Course.miss_of_shelf(self, state: State, shelf: Shelf) -> Miss? {

@@ -91,7 +91,8 @@ test "a hand passes over furniture that's no higher than the shelf" {
 }
 
 test "an errand isn't done until the door is shut" {
-  goal: Goal = :spot(Spot { name: "hall", pose: at(300, 400, :east).pose })
+  spot = at(300, 400, :east).pose
+  goal: Goal = :spot(Spot { name: "hall", typed: spot.axle(), pose: spot })
   expect den_with([]).is_ready(at(290, 410, :east), goal)
   expect not den_with([]).is_ready(opened(at(300, 400, :east)), goal)
   expect not den_with([]).is_ready(at(285, 400, :east), goal)

@@ -11,17 +11,25 @@ import ./tight_spots { describe_miss, describe_touch, name_of }
 // Why the chair can't stand where the errand begins, or none if it can.
 pub fn bad_start(course: Course, errand: Errand) -> Text? {
   claim if result is none {
-    course.fits(errand.first_state())
+    course.starts_off(errand, 1)
   } else {
-    not course.has_room_to_stand(errand.first_state())
+    not course.has_room_to_start(errand)
   }
 
-  spot = errand.start.pose
-  why = try misfit(course, errand.start, course.seat(spot))
-  why + tell_low_rooms(course, errand.goal, low_rooms_at(course, spot, [spot]))
+  (spot, standing) = (errand.start, course.judge_start(errand))
+  :touches(hazard) = standing.outcome else return none
+  passage = Passage { pose: spot.pose, placed: standing.axle }
+  touch = describe_touch(course, passage, hazard, passage.seat(course))
+  why = if standing.axle == spot.typed {
+    "At the spot \"{spot.name}\", {touch}."
+  } else {
+    "There's room at the spot \"{spot.name}\", but at the nearest grid position {touch}."
+  }
+
+  why + tell_low_rooms(course, errand.goal, low_rooms_at(course, passage, [passage]))
 }
 
-// What the chair would touch if it stood on the spot, with every door shut.
+// What the chair would touch at the spot's grid position, with every door shut.
 fn misfit(course: Course, spot: Spot, seen_from: Point) -> Text? {
   state = State { pose: spot.pose, doors: door.all_shut }
   :touches(hazard) = course.judge_rest(state) else return none
@@ -37,7 +45,7 @@ pub fn explain(search: Search) -> Text {
 
   // Otherwise an earlier search has arrived, so no knee room keeps the chair off the spot.
   at_spot = if search.goal is :spot(spot) and search.scope is :one_way and hung.is_empty() {
-    low_rooms_at(course, spot.pose, arrivals(course, spot.pose))
+    low_rooms_at(course, Passage { pose: spot.pose }, arrivals(course, spot.pose))
   } else {
     []
   }
@@ -48,19 +56,19 @@ pub fn explain(search: Search) -> Text {
 // A knee room that's too low, and the piece that it's under.
 data LowRoom { piece: Size, height: Int }
 
-// The pieces that the chair would touch on the spot, but would clear in one of these poses if their
-// knee room were higher.
-fn low_rooms_at(course: Course, spot: Pose, poses: [Pose]) -> List<LowRoom> {
+// The pieces that the chair would touch on the spot, but would clear at one of these places if
+// their knee room were higher.
+fn low_rooms_at(course: Course, spot: Passage, places: [Passage]) -> List<LowRoom> {
   course.home.obstacles.filter_map(obstacle => {
     :furniture(piece) = obstacle.kind else return none
-    if not knees.is_touching(course, Passage { pose: spot }, obstacle) { return none }
-    heights = poses.filter_map(pose => knees.low_room_over(course, Passage { pose }, obstacle))
+    if not knees.is_touching(course, spot, obstacle) { return none }
+    heights = places.filter_map(place => knees.low_room_over(course, place, obstacle))
     some(LowRoom { piece, height: try heights.first() })
   })
 }
 
 // The poses in which the chair has arrived at a spot, with the nearest first.
-fn arrivals(course: Course, spot: Pose) -> List<Pose> {
+fn arrivals(course: Course, spot: Pose) -> List<Passage> {
   steps = arrival_tolerance / chair.grid
   var poses = List<Pose>()
   for east in -steps..=steps {
@@ -70,7 +78,7 @@ fn arrivals(course: Course, spot: Pose) -> List<Pose> {
     }
   }
 
-  poses.sorted_by(pose => pose.axle().distance_to(spot.axle()))
+  poses.sorted_by(pose => pose.axle().distance_to(spot.axle())).map(pose => Passage { pose })
 }
 
 // A sentence for each of those at a spot, and for any under the goal's shelf.

@@ -192,8 +192,8 @@ fn Draft.add(edit self, index: Size, said: Statement) {
     }
     :spot(name, room, at, facing) => {
       refuse_repeat(@goal(name) is not none, name)
-      pose = chair.pose_near(@position_in(room, at), chair.heading_toward(facing))
-      @spots.push(Spot { name, pose })
+      typed = @position_in(room, at)
+      @spots.push(Spot { name, typed, pose: chair.pose_near(typed, chair.heading_toward(facing)) })
     }
     :errand(name, from, to) => {
       refuse_repeat(@errands.any(errand => errand.name == name), name)

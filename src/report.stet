@@ -110,9 +110,8 @@ fn spot_list(course: Course, title: Str, spots: [TightSpot]) -> Text {
 
 // Where the middle of the chair was, measured as the plan is, from its room's corner.
 fn position(course: Course, spot: TightSpot) -> Text {
-  seat = course.seat(spot.state.pose)
-  area = course.home.area_at(seat) else return ""
-  at = seat.minus(area.floor.corner())
+  area = course.home.area_at(spot.seat) else return ""
+  at = spot.seat.minus(area.floor.corner())
   " (chair at {at.x / cm} {at.y / cm})"
 }
 

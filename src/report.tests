@@ -57,6 +57,15 @@ test "a tight errand lists the spots on its best route" {
   )
 }
 
+test "a first spot's gap is listed where it was typed, though the route is tighter" {
+  plan = two_rooms("opening arch in den east at 33 width 34").replace("at 30 50", "at 13 50")
+  list = checked(Survey.new(Plan.from_text(plan)))
+  expect list.contains(
+    "Standing in the den: only 3 cm from the west wall of the den. (chair at 23 50)"
+  )
+  expect list.contains("only 2 cm from the frame of the arch.")
+}
+
 test "a bathroom that shuts us in is on the list, with the door at fault" {
   expect checked(Survey.new(Plan.from_text(bathroom(150)))).starts_with("""
     Errands that remain awkward: 1 of 1

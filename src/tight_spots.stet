@@ -1,5 +1,5 @@
 // The moves and reaches that were tight or didn't work, in words.
-import ./course { Course, Goal, Hazard, Miss, Move, Outcome, Pinch, Stage, State }
+import ./course { Course, Errand, Goal, Hazard, Miss, Move, Outcome, Pinch, Stage, State }
 import ./knees { Passage }
 import ./length { show }
 import ./plane { Point }
@@ -10,6 +10,7 @@ import ./plane { Point }
 // range.
 pub data TightSpot {
   state: State,
+  seat: Point,  // Where the middle of the chair was.
   move: Move?,
   obstacle: Size?,
   topic: Text,
@@ -71,6 +72,7 @@ fn spot_of(
   outcome: Outcome,
   target: Point,
   stage: Stage = :setting_out,
+  placed: Point? = none,
 ) -> TightSpot? {
   claim if outcome is :tight(pinch) {
     result is some(spot)
@@ -78,12 +80,13 @@ fn spot_of(
       and spot.text.contains("only " + show(pinch.gap) + " from ")
   }
 
-  seat = course.seat(state.pose)
   passage = Passage {
     pose: state.pose,
     motion: if move is some(:go(motion)) { motion } else { none },
+    placed,
   }
 
+  seat = passage.seat(course)
   (trouble, gap, hazard): (Text, Int, Hazard?) = match outcome {
     :clear | :no_door => return none
     :tight(pinch) => {
@@ -117,7 +120,7 @@ fn spot_of(
   place = course.home.area_at(seat)?.name else "wall"
   leg = if stage is :going_back { " on the way back" } else { "" }
   text = "{doing} in the {place}{leg}: {trouble}."
-  TightSpot { state, move, obstacle: outcome.obstacle(), topic: topic + leg, text, gap, at }
+  TightSpot { state, seat, move, obstacle: outcome.obstacle(), topic: topic + leg, text, gap, at }
 }
 
 pub fn name_of(course: Course, hazard: Hazard, seen_from: Point) -> Text {
@@ -159,8 +162,7 @@ pub fn record(edit spots: List<TightSpot>, take spot: TightSpot) {
   if spot.gap <= spots[index].gap { spots[index] = spot }
 }
 
-// The tight spots of a route. If its moves have none, the chair may still stand in one at its
-// start.
+// The tight spots of a route's moves.
 pub fn along(course: Course, goal: Goal, start: State, route: [Move]) -> List<TightSpot> {
   var spots = List<TightSpot>(), state = start, stage: Stage = :setting_out
   for move in route {
@@ -169,16 +171,19 @@ pub fn along(course: Course, goal: Goal, start: State, route: [Move]) -> List<Ti
     state = state.after(move)
   }
 
-  if spots.is_empty()
-      and spot_of(
-        course,
-        start,
-        none,
-        "Standing",
-        course.judge_rest(start),
-        course.seat(start.pose),
-      ) is some(spot) {
-    spots.push(spot)
+  spots
+}
+
+// The tight spots of an errand's trip. They begin with its first spot's, unless a move already
+// gives that gap from the same thing.
+pub fn of_trip(course: Course, errand: Errand, route: [Move]) -> List<TightSpot> {
+  (start, standing) = (errand.first_state(), course.judge_start(errand))
+  var spots = along(course, errand.goal, start, route)
+  seat = course.seat(start.pose)
+  first = spot_of(course, start, none, "Standing", standing.outcome, seat, placed: standing.axle)
+    else return spots
+  if not spots.any(spot => spot.obstacle == first.obstacle and spot.gap == first.gap) {
+    spots.insert(0, first)
   }
 
   spots

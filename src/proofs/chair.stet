@@ -153,19 +153,20 @@ pub proof fn passing_shows_gap(
 pub proof fn standing_shows_gap(
   sweep: Sweep,
   outline: Outline,
-  pose: Pose,
+  heading: Heading,
+  axle: Point,
   obstacle: Hull,
   lane: Lane,
   gap: Int,
 ) {
-  require gap >= 1, sweep.hugs_rest(outline, pose.heading), lane.leaves(gap)
-  require outline.stands_behind(pose.heading, pose.fence_of(lane))
+  require gap >= 1, sweep.hugs_rest(outline, heading), lane.leaves(gap)
+  require outline.stands_behind(heading, lane.near_fence().seen_from(axle.x, axle.y))
   require obstacle.is_behind(lane.far_fence().loosened())
 
-  claim sweep.shows_gap(pose.axle(), obstacle, gap)
+  claim sweep.shows_gap(axle, obstacle, gap)
 
-  prove every piece in sweep.pieces { piece.shows_gap(pose.axle(), obstacle, gap) } by {
-    hull.lane_shows_gap(piece, pose.axle(), obstacle, lane, gap)
+  prove every piece in sweep.pieces { piece.shows_gap(axle, obstacle, gap) } by {
+    hull.lane_shows_gap(piece, axle, obstacle, lane, gap)
   }
 }
 

@@ -1,11 +1,16 @@
 // What the proofs about the rules of driving need.
 part of course
 
-spec fn Course.keeps_away(self, state: State, whole: Sweep, body: Sweep, gap: Int) -> Bool {
+spec fn Course.keeps_away(
+  self,
+  doors: Doors,
+  axle: Point,
+  whole: Sweep,
+  body: Sweep,
+  gap: Int,
+) -> Bool {
   every obstacle in @home.obstacles {
-    if obstacle.is_present(state.doors) {
-      @keeps_from(obstacle, state.pose.axle(), whole, body, gap)
-    }
+    if obstacle.is_present(doors) { @keeps_from(obstacle, axle, whole, body, gap) }
   }
 }
 
@@ -27,7 +32,7 @@ spec fn Course.keeps_from(
 proof fn less_is_kept(
   course: Course,
   obstacles: [Obstacle],
-  state: State,
+  axle: Point,
   whole: Sweep,
   body: Sweep,
   gap: Int,
@@ -36,8 +41,8 @@ proof fn less_is_kept(
   require 0 <= less <= gap
 
   claim every obstacle in obstacles {
-    if course.keeps_from(obstacle, state.pose.axle(), whole, body, gap) {
-      course.keeps_from(obstacle, state.pose.axle(), whole, body, less)
+    if course.keeps_from(obstacle, axle, whole, body, gap) {
+      course.keeps_from(obstacle, axle, whole, body, less)
     }
   }
 }
@@ -83,7 +88,7 @@ proof fn sweeps_leave_room(
 ) {
   require whole.covers(course.chair.outline, state.pose.heading, motion),
     body.covers(course.body.outline, state.pose.heading, motion)
-  require gap >= 1, course.keeps_away(state, whole, body, gap)
+  require gap >= 1, course.keeps_away(state.doors, state.pose.axle(), whole, body, gap)
 
   claim course.leaves_room(state, motion, gap)
   claim course.leaves_room(state, motion, 1)
@@ -105,14 +110,21 @@ proof fn sweeps_leave_room(
   }
 }
 
-proof fn footprints_stand_off(course: Course, state: State, whole: Sweep, body: Sweep, gap: Int) {
+proof fn footprints_stand_off(
+  course: Course,
+  state: State,
+  axle: Point,
+  whole: Sweep,
+  body: Sweep,
+  gap: Int,
+) {
   require whole.covers_rest(course.chair.outline, state.pose.heading),
     body.covers_rest(course.body.outline, state.pose.heading)
-  require gap >= 1, course.keeps_away(state, whole, body, gap)
+  require gap >= 1, course.keeps_away(state.doors, axle, whole, body, gap)
 
-  claim course.stands_off(state, gap)
-  claim course.fits(state)
-  claim if gap >= course.margin { course.stands_off(state, course.margin) }
+  claim course.stands_off_at(state, axle, gap)
+  claim course.stands_off_at(state, axle, 1)
+  claim if gap >= course.margin { course.stands_off_at(state, axle, course.margin) }
 
   prove every obstacle in course.home.obstacles {
     every own: Place {
@@ -121,12 +133,12 @@ proof fn footprints_stand_off(course: Course, state: State, whole: Sweep, body: 
             and whole.holds(own)
             and obstacle.rect.holds(theirs)
             and (body.holds(own) or not course.has_knee_room(obstacle, theirs)) {
-          is_apart(state.pose, own, theirs, gap)
+          hull.is_as_long(theirs.x - own.x - axle.x, theirs.y - own.y - axle.y, gap)
         }
       }
     }
   } by {
-    keeps_from_each_point(course, obstacle, state.pose.axle(), whole, body, gap, own, theirs)
+    keeps_from_each_point(course, obstacle, axle, whole, body, gap, own, theirs)
   }
 }
 
@@ -163,11 +175,11 @@ proof fn fewer_obstacles(course: Course, doors: Doors, hung: u32) {
 }
 
 proof fn sweeps_no_worse(course: Course, state: State, hung: u32, whole: Sweep, body: Sweep) {
-  require course.judge_sweep(state, whole, body) returns _
-  require course.judge_sweep(state.only(hung), whole, body) returns _
+  require course.judge_sweep(state.doors, state.pose.axle(), whole, body) returns _
+  require course.judge_sweep(state.doors.only(hung), state.pose.axle(), whole, body) returns _
 
-  claim if course.judge_sweep(state, whole, body).is_allowed() {
-    course.judge_sweep(state.only(hung), whole, body).is_allowed()
+  claim if course.judge_sweep(state.doors, state.pose.axle(), whole, body).is_allowed() {
+    course.judge_sweep(state.doors.only(hung), state.pose.axle(), whole, body).is_allowed()
   }
 }
 
@@ -389,11 +401,16 @@ proof fn allowance_is_enough(course: Course, pose: Pose, seat: Point, target: Po
   }
 }
 
-spec fn Course.shows_gap(self, state: State, whole: Sweep, body: Sweep, gap: Int) -> Bool {
+spec fn Course.shows_gap(
+  self,
+  doors: Doors,
+  axle: Point,
+  whole: Sweep,
+  body: Sweep,
+  gap: Int,
+) -> Bool {
   every obstacle in @home.obstacles {
-    if obstacle.is_present(state.doors) {
-      @shows_gap_to(obstacle, state.pose.axle(), whole, body, gap)
-    }
+    if obstacle.is_present(doors) { @shows_gap_to(obstacle, axle, whole, body, gap) }
   }
 }
 
@@ -418,7 +435,8 @@ proof fn room_is_seen(course: Course, state: State, motion: Motion, gap: Int) {
 
   claim if course.has_room(state, motion, gap) {
     course.shows_gap(
-      state,
+      state.doors,
+      state.pose.axle(),
       course.chair.sweep(state.pose.heading, motion),
       course.body.sweep(state.pose.heading, motion),
       gap,
@@ -480,10 +498,11 @@ proof fn room_past_is_seen(
   }
 }
 
-proof fn room_to_stand_is_seen(course: Course, state: State) {
-  claim if course.has_room_to_stand(state) {
+proof fn room_to_stand_is_seen(course: Course, state: State, axle: Point) {
+  claim if course.has_room_to_stand(state, axle) {
     course.shows_gap(
-      state,
+      state.doors,
+      axle,
       course.chair.footprint(state.pose.heading),
       course.body.footprint(state.pose.heading),
       1,
@@ -491,10 +510,10 @@ proof fn room_to_stand_is_seen(course: Course, state: State) {
   }
 
   prove every obstacle in course.home.obstacles {
-    if course.has_room_beside(state.pose, obstacle) {
+    if course.has_room_beside(state.pose.heading, axle, obstacle) {
       course.shows_gap_to(
         obstacle,
-        state.pose.axle(),
+        axle,
         course.chair.footprint(state.pose.heading),
         course.body.footprint(state.pose.heading),
         1,
@@ -503,7 +522,8 @@ proof fn room_to_stand_is_seen(course: Course, state: State) {
   } by {
     room_beside_is_seen(
       course,
-      state.pose,
+      state.pose.heading,
+      axle,
       obstacle,
       course.chair.footprint(state.pose.heading),
       course.body.footprint(state.pose.heading),
@@ -513,44 +533,51 @@ proof fn room_to_stand_is_seen(course: Course, state: State) {
 
 proof fn room_beside_is_seen(
   course: Course,
-  pose: Pose,
+  heading: Heading,
+  axle: Point,
   obstacle: Obstacle,
   whole: Sweep,
   body: Sweep,
 ) {
-  require whole.hugs_rest(course.chair.outline, pose.heading),
-    body.hugs_rest(course.body.outline, pose.heading)
-  require course.has_room_beside(pose, obstacle)
+  require whole.hugs_rest(course.chair.outline, heading),
+    body.hugs_rest(course.body.outline, heading)
+  require course.has_room_beside(heading, axle, obstacle)
 
-  claim course.shows_gap_to(obstacle, pose.axle(), whole, body, 1)
+  claim course.shows_gap_to(obstacle, axle, whole, body, 1)
 
   outline = course.chair.outline
-  if outline.stands_apart(pose, obstacle.rect, 1) {
-    standing_apart_is_seen(whole, outline, pose, obstacle)
+  if outline.stands_apart(heading, axle, obstacle.rect, 1) {
+    standing_apart_is_seen(whole, outline, heading, axle, obstacle)
   } else if obstacle.kind is :furniture(index) {
     // The body clears the obstacle,
-    standing_apart_is_seen(body, course.body.outline, pose, obstacle)
+    standing_apart_is_seen(body, course.body.outline, heading, axle, obstacle)
 
     // and the chair clears each solid part.
-    prove every part in course.solids[index] { whole.shows_gap(pose.axle(), part.hull, 1) } by {
-      standing_apart_is_seen(whole, outline, pose, part)
+    prove every part in course.solids[index] { whole.shows_gap(axle, part.hull, 1) } by {
+      standing_apart_is_seen(whole, outline, heading, axle, part)
     }
   }
 }
 
-proof fn standing_apart_is_seen(sweep: Sweep, outline: Outline, pose: Pose, obstacle: Obstacle) {
-  require sweep.hugs_rest(outline, pose.heading), outline.stands_apart(pose, obstacle.rect, 1)
+proof fn standing_apart_is_seen(
+  sweep: Sweep,
+  outline: Outline,
+  heading: Heading,
+  axle: Point,
+  obstacle: Obstacle,
+) {
+  require sweep.hugs_rest(outline, heading), outline.stands_apart(heading, axle, obstacle.rect, 1)
 
-  claim sweep.shows_gap(pose.axle(), obstacle.hull, 1)
+  claim sweep.shows_gap(axle, obstacle.hull, 1)
 
   prove every lane: Lane {
     if lane.leaves(1)
-        and outline.stands_behind(pose.heading, pose.fence_of(lane))
+        and outline.stands_behind(heading, lane.near_fence().seen_from(axle.x, axle.y))
         and lane.far_fence().has_behind(obstacle.rect) {
-      sweep.shows_gap(pose.axle(), obstacle.hull, 1)
+      sweep.shows_gap(axle, obstacle.hull, 1)
     }
   } by {
-    chair.standing_shows_gap(sweep, outline, pose, obstacle.hull, lane, 1)
+    chair.standing_shows_gap(sweep, outline, heading, axle, obstacle.hull, lane, 1)
   }
 }
 
@@ -570,6 +597,14 @@ proof fn room_to_swing_is_seen(course: Course, state: State, id: DoorId, gap: In
       sweep.shows_gap(state.pose.axle(), course.swings[id], gap)
     }
   } by {
-    chair.standing_shows_gap(sweep, course.chair.outline, state.pose, course.swings[id], lane, gap)
+    chair.standing_shows_gap(
+      sweep,
+      course.chair.outline,
+      state.pose.heading,
+      state.pose.axle(),
+      course.swings[id],
+      lane,
+      gap,
+    )
   }
 }

@@ -264,11 +264,13 @@ spec fn is_placed(piece: Piece, room: Rect, at: Point, placed: Point) -> Bool {
   }
 }
 
-// A spot is at the nearest grid position.
+// A spot is where it was typed, and its pose is at the nearest grid position.
 spec fn is_spot(said: Statement, rooms: [Area], spot: Spot) -> Bool {
   :spot(name, room_name, at, facing) = said else return false
   spot.name == name and chair.step_of(spot.pose.heading) == facing.outward and any room in rooms {
     room.name == room_name
+      and spot.typed.x == room.floor.west + at.x
+      and spot.typed.y == room.floor.north + at.y
       and 2 * (room.floor.west + at.x - spot.pose.column * chair.grid).abs() <= chair.grid
       and 2 * (room.floor.north + at.y - spot.pose.row * chair.grid).abs() <= chair.grid
   }
