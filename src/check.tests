@@ -4,7 +4,7 @@ import ./length { mm }
 import ./plane { Side, point }
 import ./samples {
   basin, bathroom, bedside, breakfast_bar, desk, dining_table, first_errand, hall_cupboard,
-  roomy_pantry, small_chair, two_rooms, wide_door,
+  real_chair, roomy_pantry, small_chair, two_rooms, wide_door,
 }
 
 fn verdict_of(text: Str, max_states: Size = most_states) -> Verdict {
@@ -168,6 +168,49 @@ test "a shelf that's too high isn't blamed on its alcove" {
   expect verdict_of(alcove) is :clear(_)
   expect why_not(alcove.replace("height 100", "height 135"))
     == "However near the chair gets to the cup, it's 15 cm too high."
+}
+
+test "a kettle on an island is measured from the room that the chair gets nearest in" {
+  text = real_chair + """
+    room kitchen at 0 0 size 300 400
+    room diner at 300 0 size 300 400
+    furniture island in kitchen at 180 0 size 160 250 height 90
+    shelf kettle on island at 110 50 height 100
+    spot s in diner at 150 300 facing north
+    errand tea from s to kettle
+    """
+  expect why_not(text)
+    == "At the nearest that the chair gets to the kettle, it's 5.5 cm too far away."
+  expect verdict_of(text.replace("reach 80", "reach 86")) is :tight(_, _)
+}
+
+test "a kettle isn't measured from the other side of a wall" {
+  text = real_chair + """
+    room kitchen at 0 0 size 300 300
+    room diner at 310 0 size 300 300
+    opening arch in kitchen east at 190 width 100
+    furniture counter in kitchen at 0 0 size 300 100 height 90
+    shelf kettle on counter at 290 10 height 100
+    spot s in diner at 150 150 facing north
+    errand tea from s to kettle
+    """
+  expect why_not(text)
+    == "At the nearest that the chair gets to the kettle, it's 63.3 cm too far away."
+}
+
+test "a shelf that no length of arm would get to is put down to what's in the way" {
+  expect why_not(two_rooms("{wide_door}\nfurniture screen in pantry at 60 0 size 5 100"))
+    == "At the nearest that the chair gets to the cup, the screen is in the way."
+
+  passage = small_chair + """
+    room passage at 0 0 size 200 40
+    furniture trunk in passage at 0 0 size 60 40 height 50
+    shelf hat in passage at 0 20 height 100
+    spot s in passage at 100 20 facing east
+    errand fetch from s to hat
+    """
+  expect why_not(passage)
+    == "At the nearest that the chair gets to the hat, it's behind the backrest."
 }
 
 test "a spot can be out of reach, or only its heading" {
