@@ -662,3 +662,28 @@ test "the reason for not fetching a cup is true of where a plain search gets to"
     expect reached.any(state => driven.is_at(state, errand.goal))
   }
 }
+
+// The rooms touch, or have a wall with an arch. The cup is anywhere on a counter that's beside the
+// second room, and a tall screen stands along some of its front.
+test "a shelf that's too far away is got by just that much more reach, and by no less" (
+  has_wall: Bool,
+  cup: (Slack, Slack),
+  screen: Slack,
+) {
+  text = small_chair.replace("reach 45", "reach 150mm") + """
+    room den at 0 0 size 80 110
+    room pantry at {if has_wall { 85 } else { 80 }} 0 size 70 110
+    {if has_wall { "opening arch in den east at 60 width 50" } else { "" }}
+    furniture counter in den at 0 0 size 80 55 height 90
+    furniture screen in den at {2 * screen} 55 size 30 2
+    shelf cup on counter at {78 - 3 * cup.0} {2 * cup.1} height 100
+    spot s in pantry at 35 75 facing north
+    errand fetch from s to cup
+    """
+  figure = why_not(text)
+    .trim_prefix("At the nearest that the chair gets to the cup, it's ")
+    .trim_suffix(" cm too far away.")
+  enough = 150 + (length.parse(figure) else panic("it isn't too far: {figure}")) / mm
+  expect verdict_of(text.replace("150mm", "{enough}mm")) is :clear(_) | :tight(_, _)
+  expect verdict_of(text.replace("150mm", "{enough - 1}mm")) is :unreachable(_)
+}
