@@ -704,16 +704,30 @@ fn Course.miss(self, state: State, target: Point, height: Int, held: DoorId?) ->
 
   proof allowance_is_enough(self, state.pose, seat, target, height)
 
-  // The backrest cuts off the quarter of the circle that's straight behind.
-  facing = chair.step_of(state.pose.heading)
-  if -facing.dot(arm) > facing.cross(arm).abs() { return :behind }
+  if is_behind(state.pose, arm) { return :behind }
+  :blocked(try @obstacle_between(state.doors, seat, target, height, held))
+}
 
-  :blocked(try @home.obstacles.find_where(obstacle => {
-    obstacle.is_present(state.doors)
+// The backrest cuts off the quarter of the circle that's straight behind.
+fn is_behind(pose: Pose, arm: Point) -> Bool {
+  facing = chair.step_of(pose.heading)
+  -facing.dot(arm) > facing.cross(arm).abs()
+}
+
+fn Course.obstacle_between(
+  self,
+  doors: Doors,
+  seat: Point,
+  target: Point,
+  height: Int,
+  held: DoorId?,
+) -> Size? {
+  @home.obstacles.find_where(obstacle => {
+    obstacle.is_present(doors)
       and (held is none or obstacle.door() != held)
       and @stands_above(obstacle, height)
       and obstacle.rect.blocks(seat, target)
-  }))
+  })
 }
 
 // Whether the obstacle is in the way of a hand that's in range of its target.
@@ -804,6 +818,16 @@ pub fn Course.miss_of_shelf(self, state: State, shelf: Shelf) -> Miss? {
   claim (result is none) == @can_reach(state, @seat(state.pose), shelf.at, shelf.height, none)
 
   @miss(state, shelf.at, shelf.height, none)
+}
+
+// What would keep an arm of any length from the shelf.
+pub fn Course.hindrance(self, state: State, shelf: Shelf) -> Miss? {
+  seat = @seat(state.pose)
+  if @obstacle_between(state.doors, seat, shelf.at, shelf.height, none) is some(index) {
+    return :blocked(index)
+  }
+
+  if is_behind(state.pose, shelf.at.minus(seat)) { :behind } else { none }
 }
 
 // The trouble that one obstacle gives a move, or a reach for the goal if there's no move, even if

@@ -1,10 +1,10 @@
 // Says why an errand can't be done.
 import ./chair { Pose }
-import ./course { Course, Errand, Goal, Spot, State, arrival_tolerance }
+import ./course { Course, Errand, Goal, Shelf, Spot, State, arrival_tolerance }
 import ./door { DoorId }
 import ./knees { Passage }
 import ./length { show }
-import ./plane { Point, Rect }
+import ./plane { Point }
 import ./search { Search }
 import ./tight_spots { describe_miss, describe_touch, name_of }
 
@@ -165,16 +165,33 @@ fn blame_rooms(search: Search) -> Text {
   }
 
   room = course.home.area_at(target) else return "The goal is inside a wall."
-  state = nearest_within(search, room.floor) else return "The chair can't get into the {room.name}."
+  state = nearest_where(search, (_, at) => room.floor.has(at))
+    else return "The chair can't get into the {room.name}."
 
   match search.goal {
-    :shelf(shelf) => {
-      miss = course.miss_of_shelf(state, shelf) else panic("no state that was visited is done")
-      trouble = describe_miss(course, miss, course.seat(state.pose))
-      "At the nearest that the chair gets to the {shelf.name}, {trouble}."
-    }
+    :shelf(shelf) => blame_shelf(search, shelf, state)
     :spot(spot) => blame_spot(course, spot, state.pose)
   }
+}
+
+// The chair gets into the shelf's room, where `in_room` is its nearest. But a distance is only
+// worth giving from a place where a longer arm would do, and that may be in any room.
+fn blame_shelf(search: Search, shelf: Shelf, in_room: State) -> Text {
+  course = search.course
+  var miss = course.miss_of_shelf(in_room, shelf)
+  if miss is some(:too_far(_)) {
+    miss = match nearest_where(search, (state, _) => course.hindrance(state, shelf) is none) {
+      some(state) => course.miss_of_shelf(state, shelf)
+      none => course.hindrance(in_room, shelf)
+    }
+  }
+
+  trouble = describe_miss(
+    course,
+    miss else panic("no state that was visited is done"),
+    course.seat(in_room.pose),
+  )
+  "At the nearest that the chair gets to the {shelf.name}, {trouble}."
 }
 
 // The chair gets into the spot's room, and as near as `nearest`, but can't arrive.
@@ -190,14 +207,15 @@ fn blame_spot(course: Course, spot: Spot, nearest: Pose) -> Text {
   if touching is some(why) { "{short} {why}" } else { short }
 }
 
-// The state on that floor that's nearest to the goal.
-fn nearest_within(search: Search, floor: Rect) -> State? {
+// The state that's nearest to the goal, of those that count. `counts` is also given the point of
+// the chair that's measured from.
+fn nearest_where(search: Search, counts: fn(State, Point) -> Bool) -> State? {
   var nearest: State? = none, least = Int.max_value()
   for visit, _ in search.visited {
     state = visit.state
     at = if search.goal is :shelf(_) { search.course.seat(state.pose) } else { state.pose.axle() }
     distance = at.distance_to(search.goal.position())
-    if floor.has(at) and distance < least { (nearest, least) = (state, distance) }
+    if distance < least and counts(state, at) { (nearest, least) = (state, distance) }
   }
 
   nearest
