@@ -104,7 +104,7 @@ test "doors that only bar the way back together are blamed together" {
     """
   expect_plain_verdict(text)
   expect why_not(text).ends_with(
-    "can't get back. Each door can be managed alone, but not all of these together: the first, the second."
+    "can't get back. These doors between them leave the chair no way: the first, the second."
   )
 }
 
@@ -481,8 +481,27 @@ test "doors that only fail together are blamed together" {
     shelf cup in pantry at 110 35 height 100
     errand fetch from desk to cup
     """
-  expect why_not(text)
-    == "Each door can be managed alone, but not all of these together: the first, the second."
+  expect why_not(text) == "These doors between them leave the chair no way: the first, the second."
+}
+
+test "two doors that are each too narrow are named, and not a wide one on the way" {
+  set_time_limit(120s)
+  text = real_chair + """
+    room hall at 0 0 size 500 250
+    room lounge at 0 260 size 500 300
+    door left in hall south at 50 width 70 hinge west swings out
+    door right in hall south at 350 width 70 hinge west swings out
+    shelf book in lounge at 250 300 height 100
+    errand read from s to book
+    """
+  porch = """
+    room porch at 0 -260 size 500 250
+    door front in porch south at 200 width 100 hinge west swings in
+    spot s in porch at 100 100 facing east
+    """
+  start = if each(false, true) { porch } else { "spot s in hall at 250 100 facing east" }
+  expect why_not("{text}\n{start}")
+    == "These doors between them leave the chair no way: the left, the right."
 }
 
 // This tries every move from every state, with all the doors hung from the start.
