@@ -506,7 +506,8 @@ test "two doors that are each too narrow are named, and not a wide one on the wa
 
 // This tries every move from every state, with all the doors hung from the start.
 fn states_reached(driven: Course, from: [State], may_be_tight: Bool) -> Set<State> {
-  moves = Motion.all.map(motion => Move.go(motion)) + [Move.swing(0), Move.swing(1)]
+  moves =
+    Motion.all.map(motion => Move.go(motion)) + driven.home.door_ids().map(id => Move.swing(id))
   var seen = Set.of(from), waiting = copy from
   while waiting.pop() is some(state) {
     for move in moves {
@@ -705,4 +706,61 @@ test "a shelf that's too far away is got by just that much more reach, and by no
   enough = 150 + (length.parse(figure) else panic("it isn't too far: {figure}")) / mm
   expect verdict_of(text.replace("150mm", "{enough}mm")) is :clear(_) | :tight(_, _)
   expect verdict_of(text.replace("150mm", "{enough - 1}mm")) is :unreachable(_)
+}
+
+// A front door leads to a hall, which has two doors into the lounge.
+fn three_doors(front: Hanging, left: Hanging, right: Hanging, reach: Slack) -> Text {
+  small_chair.replace("reach 45", "reach {35 + reach}") + """
+    margin 2
+    room porch at 0 0 size 95 65
+    room hall at 100 0 size 70 130
+    room lounge at 175 0 size 75 130
+    door right in hall east {right.words().replace("at 5", "at 70")}
+    door front in porch east {front.words()}
+    door left in hall east {left.words()}
+    spot mat in porch at 15 30 facing east
+    shelf book in lounge at 75 65 height 100
+    errand read from mat to book
+    """
+}
+
+// Whether a plain search finds a way if all the other doors are off their hinges.
+fn has_a_way_with(text: Str, hung: [Text], has_to_get_back: Bool) -> Bool {
+  lines = text.lines().map(line => {
+    is_off = line.starts_with("door") and not hung.any(name => line.starts_with("door {name}"))
+    if is_off { line.replace("door", "opening").replace("hinge", "#") } else { Text(line) }
+  })
+
+  (driven, errand) = first_errand(lines.join("\n"))
+  if has_to_get_back { return has_a_trip(driven, errand, may_be_tight: true) }
+  not finishes(driven, errand, may_be_tight: true).is_empty()
+}
+
+fn expect_named_doors_to_matter(text: Str, why: Str) {
+  named = first_errand(text).0.home.doors
+    .map(each_door => each_door.name)
+    .filter(name => why.contains("he {name}"))
+  if named.is_empty() { return }
+
+  is_back = why.contains("can't get back")
+  expect not has_a_way_with(text, named, is_back)
+  for off in named {
+    expect has_a_way_with(text, named.filter(name => name != off), is_back)
+  }
+
+  if named.size > 1 {
+    expect why.ends_with(
+      "These doors between them leave the chair no way: the {named.join(", the ")}."
+    )
+  }
+}
+
+test "the doors that are named leave no way, and there's one without any of them" (
+  front: Hanging,
+  left: Hanging,
+  right: Hanging,
+  reach: Slack,
+) {
+  text = three_doors(front, left, right, reach)
+  expect_named_doors_to_matter(text, why_not(text))
 }
