@@ -58,6 +58,7 @@
 - While a piece is being shifted, the map shows the current errand's chair and doors. If it's zoomed in, it follows the piece, which can take the chair out of view.
 - Changing a line of the plan restarts every errand and forgets all the tight spots, as quitting does.
 - An unreachable errand is given one reason, and there may be others. A shelf's height comes first, then the rooms as they'd be with no doors, and then the doors. The way back is only blamed if the errand can be done, and the reason names the door at fault where one alone is.
+- Where several doors are to blame, the reason names them in the plan's order, and only those that matter: with the others off their hinges there's no way, and taking off any one of them too makes one. That's a way to do the errand, or if the way back is blamed, to do it and get back. A door stays named if there are too many positions to tell.
 - If a reason says that a shelf is too far away, that's from the nearest place that the chair gets to, in any room, with no doors. A place doesn't count if something's in the arm's way there, or the shelf is behind the backrest. If none counts, the reason says which of those it is, and gives no distance.
 - If the chair gets into a spot's room but can't arrive, and wouldn't fit on the spot, the reason names what it would touch.
 - A tight spot or a refused move speaks of the knees if they're in a piece's knee room, and come at least as near to that piece as the rest of the chair does.

@@ -7,6 +7,9 @@
 //
 // That's done for the errand alone, and then for the whole trip. So the way back is only blamed if
 // the errand itself can be done.
+//
+// If several doors leave no way, each is taken off again in turn, and stays off if there's still
+// none. Those that are left are the ones to blame.
 import ./course { Course, Errand, Move, Stage, State, solving_shuts_the_doors }
 import ./diagnosis
 import ./door { DoorId, Doors }
@@ -84,10 +87,14 @@ pub type Check {
   // The doors that have spoiled a route, and those of them that haven't been tried alone yet.
   spoilers: List<DoorId> = [],
   untried: List<DoorId> = [],
+  // Once a search has found no way, this is its verdict, and the spoilers are its doors.
+  no_way: Verdict? = none,
+  tried_without: List<DoorId> = [],
 }
   // The search is for this errand, with each door either shut at the start or taken off.
   claim @search.goal == @errand.goal
   claim @search.start.pose == @errand.start.pose and @search.start.doors.open == 0
+  claim if @no_way is some(verdict) { verdict.is_true_of(@search.course, @errand) }
 
 pub fn Check.new(take course: Course, take errand: Errand) -> Check {
   claim identical(result.search.course, old course) and result.errand == old errand
@@ -100,7 +107,7 @@ fn search_with(
   take course: Course,
   errand: Errand,
   hung: [DoorId],
-  scope: Scope,
+  take scope: Scope,
   priority: Priority,
 ) -> Search {
   var doors = Doors {}
@@ -116,7 +123,9 @@ pub fn Check.advance(edit self, count: Size, max_states: Size = most_states) -> 
   if diagnosis.bad_start(@search.course, @errand) is some(why) { return :no_start(why) }
 
   match @search.advance(count) {
-    :searching => if @search.visited.size > max_states { :undecided } else { none }
+    :searching if @search.visited.size <= max_states => none
+    :searching | :found(_) if @no_way is not none => @take_off_next()
+    :searching => :undecided
     :exhausted => {
       prove every route: List<Move> {
         not @search.course.is_trip(@errand.first_state(), route, @errand.goal)
@@ -129,10 +138,23 @@ pub fn Check.advance(edit self, count: Size, max_states: Size = most_states) -> 
         )
       }
 
-      :unreachable(diagnosis.explain(@search))
+      @no_way = :unreachable(diagnosis.explain(@search))
+      @spoilers = @search.hung()
+      @take_off_next()
     }
     :found(route) => @consider(route)
   }
+}
+
+// Starts a search without the next of the doors that leave no way, or gives the verdict if they all
+// matter. A last door does, as there was a way with none.
+fn Check.take_off_next(edit self) -> Verdict? {
+  if @spoilers.size <= 1 { return @no_way }
+  next = @spoilers.first_where(id => not @tried_without.has(id)) else return @no_way
+  @tried_without.push(next)
+  hung = @spoilers.filter(id => id != next)
+  @search = search_with(@search.course, @errand, hung, @search.scope, :fewest_doors_open)
+  none
 }
 
 fn Check.consider(edit self, route: [Move]) -> Verdict? {

@@ -40,8 +40,7 @@ fn misfit(course: Course, spot: Spot, seen_from: Point) -> Text? {
 // The search has found no way. If it had any doors hung, there was a way without them. If it was
 // for the whole trip, the errand itself can be done.
 pub fn explain(search: Search) -> Text {
-  course = search.course
-  hung = course.home.door_ids().filter(id => search.start.doors.is_shut(id))
+  (course, hung) = (search.course, search.hung())
 
   // Otherwise an earlier search has arrived, so no knee room keeps the chair off the spot.
   at_spot = if search.goal is :spot(spot) and search.scope is :one_way and hung.is_empty() {
@@ -112,7 +111,7 @@ const stranded = "The errand can be done, but the chair can't get back"
 
 fn blame_doors(search: Search, ids: [DoorId]) -> Text {
   names = ids.map(id => search.course.home.doors[id].name).join(", the ")
-  "Each door can be managed alone, but not all of these together: the {names}."
+  "These doors between them leave the chair no way: the {names}."
 }
 
 fn blame_door_back(search: Search, id: DoorId) -> Text {

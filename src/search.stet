@@ -109,6 +109,11 @@ pub fn Search.new(
   Search { course, start, goal, scope, priority, visited: Map(), leads }
 }
 
+// The doors that are taken into account, in the plan's order.
+pub fn Search.hung(self) -> List<DoorId> {
+  @course.home.door_ids().filter(id => @start.doors.is_shut(id))
+}
+
 pub spec fn Search.is_exhausted(self) -> Bool { @leads.items().size == 0 }
 
 // Follows up to `count` leads. Once the search has ended, this gives the same answer again.
