@@ -764,3 +764,32 @@ test "the doors that are named leave no way, and there's one without any of them
   text = three_doors(front, left, right, reach)
   expect_named_doors_to_matter(text, why_not(text))
 }
+
+// Six rooms are off a hall that's too narrow to turn round in, and two of them are joined.
+fn rooms_off_a_hall(doors: [Hanging; 7], reach: Slack) -> Text {
+  var text = small_chair.replace("reach 45", "reach {40 + reach}") + """
+    margin 2
+    room hall at 105 0 size 50 280
+    door joining in w0 south {doors[6].words().replace("north", "west").replace("south", "east")}
+    spot mat in hall at 25 220 facing south
+    shelf cup in w0 at 0 45 height 100
+    errand fetch from mat to cup
+
+    """
+  for i in 0..6 {
+    (name, x, wall) = if i < 3 { ("w{i}", 0, "east") } else { ("e{i}", 160, "west") }
+    text.add("room {name} at {x} {i % 3 * 95} size 100 90\n")
+    text.add("door d{i} in {name} {wall} {doors[i].words()}\n")
+  }
+
+  text
+}
+
+// The floor is a twelfth of a real flat's, and the limit is a thirtieth of the real one.
+test "a home is decided however its doors are hung, if its floor is small enough" (
+  doors: [Hanging; 7],
+  reach: Slack,
+) {
+  set_time_limit(120s)
+  expect verdict_of(rooms_off_a_hall(doors, reach), max_states: 400_000) is not :undecided
+}
