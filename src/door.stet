@@ -290,3 +290,13 @@ pub fn Doors.hung(self, id: DoorId) -> Doors { Doors { ..self, shut: @shut | bit
 
 // Leaves out of account all but the doors whose bits are set in `hung`.
 pub fn Doors.only(self, hung: u32) -> Doors { Doors { open: @open & hung, shut: @shut & hung } }
+
+// All the leaves of both, so a door may be both open and shut.
+pub fn Doors.joined(self, other: Doors) -> Doors {
+  Doors { open: @open | other.open, shut: @shut | other.shut }
+}
+
+// Whether some door is open in both, or shut in both.
+pub fn Doors.has_any(self, leaves: Doors) -> Bool {
+  ((@open & leaves.open) | (@shut & leaves.shut)) != 0
+}
