@@ -10,14 +10,24 @@
 //
 // If several doors leave no way, each is taken off again in turn, and stays off if there's still
 // none. Those that are left are the ones to blame.
+//
+// With several doors hung, a search may cover the floor again for each mix of open ones. So once a
+// check has gone on for a while, a scout goes ahead of each search. It says whether the route has
+// to be tight and which mixes it needs, or else which doors leave no way.
 import ./course { Course, Errand, Move, Stage, State, solving_shuts_the_doors }
 import ./diagnosis
 import ./door { DoorId, Doors }
+import ./scout { Effort, Scout }
 import ./search { Cost, Priority, Scope, Search }
 import ./tight_spots { TightSpot }
 
 // A search of this many states holds about 600 MB.
 const most_states = 12_000_000
+
+// As shares of that limit: how many states go by before the scout is sent, and how many it may
+// hold.
+const unscouted_share = 12
+const scout_share = 4
 
 pub type Verdict =
   | clear(route: List<Move>)
@@ -90,6 +100,10 @@ pub type Check {
   // Once a search has found no way, this is its verdict, and the spoilers are its doors.
   no_way: Verdict? = none,
   tried_without: List<DoorId> = [],
+  // This is none if the home has turned out to be too large for it.
+  scout: Scout?,
+  is_scouted: Bool = false,
+  states_searched: Int = 0,
 }
   // The search is for this errand, with each door either shut at the start or taken off.
   claim @search.goal == @errand.goal
@@ -100,7 +114,7 @@ pub fn Check.new(take course: Course, take errand: Errand) -> Check {
   claim identical(result.search.course, old course) and result.errand == old errand
 
   search = search_with(course, errand, [], :one_way, :least_squeeze)
-  Check { errand, search }
+  Check { scout: Scout.new(errand), errand, search }
 }
 
 fn search_with(
@@ -109,10 +123,10 @@ fn search_with(
   hung: [DoorId],
   take scope: Scope,
   priority: Priority,
+  take mixes: List<Doors> = [],
 ) -> Search {
-  var doors = Doors {}
-  for id in hung { doors = doors.hung(id) }
-  Search.new(course, State { pose: errand.start.pose, doors }, errand.goal, scope, priority)
+  start = State { pose: errand.start.pose, doors: door.only_shut(hung) }
+  Search.new(course, start, errand.goal, scope, priority, mixes)
 }
 
 // Does about `count` states' worth of work, and returns the verdict if that was enough.
@@ -122,7 +136,16 @@ pub fn Check.advance(edit self, count: Size, max_states: Size = most_states) -> 
 
   if diagnosis.bad_start(@search.course, @errand) is some(why) { return :no_start(why) }
 
-  match @search.advance(count) {
+  if @states_searched > max_states / unscouted_share and @needs_scouting() {
+    @send_scout(Effort { count, most: max_states / scout_share })
+    return none
+  }
+
+  visited = @search.visited.size
+  progress = @search.advance(count)
+  @states_searched += @search.visited.size - visited
+  if progress is not :searching { @is_scouted = false }
+  match progress {
     :searching if @search.visited.size <= max_states => none
     :searching | :found(_) if @no_way is not none => @take_off_next()
     :searching => :undecided
@@ -144,6 +167,37 @@ pub fn Check.advance(edit self, count: Size, max_states: Size = most_states) -> 
     }
     :found(route) => @consider(route)
   }
+}
+
+fn Check.needs_scouting(self) -> Bool {
+  @scout is not none and not @is_scouted and @spoilers.size > 1
+}
+
+// Does some scouting with all the spoilers hung. The forecast then chooses the search.
+fn Check.send_scout(edit self, effort: Effort) {
+  edit scout = @scout else return
+  forecast = scout.forecast(
+    @search.course,
+    @errand,
+    @spoilers,
+    @search.scope is not :one_way,
+    effort,
+  ) else return
+  var priority = @search.priority, mixes = List<Doors>()
+  match forecast {
+    :too_large => {
+      @scout = none
+      return
+    }
+    :way(needed, is_clear) => {
+      mixes = needed
+      if not is_clear { priority = :fewest_doors_open }
+    }
+    :no_way(doors) => (@spoilers, @tried_without) = (doors, doors)
+  }
+
+  (@untried, @is_scouted) = ([], true)
+  @search = search_with(@search.course, @errand, @spoilers, @search.scope, priority, mixes)
 }
 
 // Starts a search without the next of the doors that leave no way, or gives the verdict if they all

@@ -1,3 +1,4 @@
+import arrays
 import ./chair { Motion }
 import ./course { Goal }
 import ./length { mm }
@@ -7,9 +8,10 @@ import ./samples {
   real_chair, roomy_pantry, small_chair, two_rooms, wide_door,
 }
 
-fn verdict_of(text: Str, max_states: Size = most_states) -> Verdict {
+fn verdict_of(text: Str, max_states: Size = most_states, scouts_at_once: Bool = false) -> Verdict {
   (driven, errand) = first_errand(text)
   var check = Check.new(driven, errand)
+  if scouts_at_once { check.states_searched = max_states }
   loop {
     if check.advance(100, max_states) is some(verdict) { return verdict }
   }
@@ -543,15 +545,18 @@ fn has_a_trip(driven: Course, errand: Errand, may_be_tight: Bool) -> Bool {
 
 fn expect_plain_verdict(text: Str) {
   (driven, errand) = first_errand(text)
-  verdict = verdict_of(text)
-  expect (verdict is :clear(_)) == has_a_trip(driven, errand, may_be_tight: false)
-  expect (verdict is :unreachable(_)) == not has_a_trip(driven, errand, may_be_tight: true)
-  if verdict is :clear(route) | :tight(route, _) {
-    expect rehearse(driven, errand, door.all_shut, route) is some(real) and real.is_back
-  }
+  is_clear = has_a_trip(driven, errand, may_be_tight: false)
+  is_possible = has_a_trip(driven, errand, may_be_tight: true)
+  is_stranded = not is_possible and not finishes(driven, errand, true).is_empty()
+  for verdict in [verdict_of(text), verdict_of(text, scouts_at_once: true)] {
+    expect (verdict is :clear(_)) == is_clear
+    expect (verdict is :unreachable(_)) == not is_possible
+    if verdict is :clear(route) | :tight(route, _) {
+      expect rehearse(driven, errand, door.all_shut, route) is some(real) and real.is_back
+    }
 
-  is_stranded = verdict is :unreachable(_) and not finishes(driven, errand, true).is_empty()
-  expect (verdict is :unreachable(why) and why.contains("can't get back")) == is_stranded
+    expect (verdict is :unreachable(why) and why.contains("can't get back")) == is_stranded
+  }
 }
 
 type Slack = Int where 0 <= it <= 25
@@ -760,9 +765,23 @@ test "the doors that are named leave no way, and there's one without any of them
   left: Hanging,
   right: Hanging,
   reach: Slack,
+  is_scouted: Bool,
 ) {
   text = three_doors(front, left, right, reach)
-  expect_named_doors_to_matter(text, why_not(text))
+  if verdict_of(text, scouts_at_once: is_scouted) is :unreachable(why) {
+    expect_named_doors_to_matter(text, why)
+  }
+}
+
+test "the verdict on a lounge with two doors is a plain search's" (
+  front: Hanging,
+  left: Hanging,
+  right: Hanging,
+  reach: Slack,
+  is_to_spot: Bool,
+) {
+  text = three_doors(front, left, right, reach) + "\nspot sofa in lounge at 35 65 facing south"
+  expect_plain_verdict(if is_to_spot { text.replace("to book", "to sofa") } else { text })
 }
 
 // Six rooms are off a hall that's too narrow to turn round in, and two of them are joined.
@@ -792,4 +811,17 @@ test "a home is decided however its doors are hung, if its floor is small enough
 ) {
   set_time_limit(120s)
   expect verdict_of(rooms_off_a_hall(doors, reach), max_states: 400_000) is not :undecided
+}
+
+test "a home is tight if no mix of open doors gives a clear trip" {
+  doors = arrays.map([0, 1, 2, 3, 4, 5, 6], i => {
+    Hanging { slack: Int(i == 1), is_hinge_north: i is 0 | 1 | 6, swings_in: i is not 0 | 4 }
+  })
+
+  expect verdict_of(rooms_off_a_hall(doors, 0), max_states: 200_000) is :tight(_, _)
+}
+
+test "a home that's too large to chart is still decided" {
+  text = row_of_rooms(3, 50) + "\nroom yard at -500 0 size 500 500"
+  expect verdict_of(text, max_states: 60_000, scouts_at_once: true) is :clear(_)
 }

@@ -288,6 +288,15 @@ pub fn Doors.swung(self, id: DoorId) -> Doors {
 // Takes a door into account, shut.
 pub fn Doors.hung(self, id: DoorId) -> Doors { Doors { ..self, shut: @shut | bit_of(id) } }
 
+// These doors are shut, and the others are off their hinges.
+pub fn only_shut(ids: [DoorId]) -> Doors {
+  claim result.open == 0
+
+  var doors = Doors {}
+  for id in ids { doors = doors.hung(id) }
+  doors
+}
+
 // Leaves out of account all but the doors whose bits are set in `hung`.
 pub fn Doors.only(self, hung: u32) -> Doors { Doors { open: @open & hung, shut: @shut & hung } }
 

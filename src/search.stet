@@ -4,7 +4,7 @@ part proofs/search
 
 import ./chair { Motion }
 import ./course { Course, Goal, Move, Outcome, Stage, State, arrival_tolerance }
-import ./door { DoorId }
+import ./door { DoorId, Doors }
 import ./length { cm, metre, mm }
 import ./plane { origin }
 
@@ -84,6 +84,8 @@ pub type Search {
   pub readonly goal: Goal,
   pub readonly scope: Scope,
   pub readonly priority: Priority,
+  // The mixes of open doors that a route is expected to need, which never count as extra.
+  mixes: List<Doors>,
   // Each visit that has been checked, and the last step of the best route to it.
   pub readonly visited: Map<Visit, Via>,
   leads: Heap<Lead>,
@@ -102,11 +104,12 @@ pub fn Search.new(
   take goal: Goal,
   take scope: Scope,
   priority: Priority = :least_squeeze,
+  take mixes: List<Doors> = [],
 ) -> Search {
   var leads = Heap<Lead>()
   first = Lead { visit: Visit { state: start }, via: :start, cost: Cost {}, rank: (0, 0, 0, 0) }
   leads.push(first, is_better)
-  Search { course, start, goal, scope, priority, visited: Map(), leads }
+  Search { course, start, goal, scope, priority, mixes, visited: Map(), leads }
 }
 
 // The doors that are taken into account, in the plan's order.
@@ -174,7 +177,7 @@ fn Search.follow_best_lead(edit self) -> Progress {
     if not outcome.is_allowed() { continue }
 
     var cost = lead.cost.after(@course, state, move, outcome)
-    cost.extra_doors += Int(is_extra_door(@scope, visit, move))
+    cost.extra_doors += Int(is_extra_door(@scope, visit, move) and not @mixes.has(next.state.doors))
     rank = rank_of(@course, @start, @goal, @priority, next, cost)
     @leads.push(Lead { visit: next, via: :move(move), cost, rank }, is_better)
   }
