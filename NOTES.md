@@ -1,5 +1,8 @@
 # Notes
 
+## Open questions
+- Should a shelf's distance count places that are behind a door which the chair can't get through? For now it does, as the rooms are blamed before the doors. So once the shelf is brought that much nearer, the reason may turn to the door.
+
 ## Rules that must always hold
 1. No part of the chair touches anything at any moment of a move, and no door swings through the chair or the furniture.
 2. Rounding never flatters the home: obstacles, the chair and the knees' height only grow, and reach, knee room, the knees' length and reported gaps only shrink.
@@ -14,6 +17,7 @@
 11. Undoing a move never changes the plan.
 12. A shift takes a tight spot away only by curing it.
 13. Moving a first spot to the grid never hides that the chair, where we typed it, touches something or is within the margin.
+14. An errand is only tight if no trip keeps the margin, from its first spot on.
 
 ## Other rules
 - An errand is awkward if it's unreachable, or if every trip passes closer to something than the plan's margin, which is 5 cm unless the plan says otherwise.

@@ -1,4 +1,5 @@
 # Reviews
+Bugs 1 to 4 and 7 have since been fixed, and a first spot is now judged where it was typed too. The rest is still open.
 
 ## 2027-01-07
 I ran the built program on a terminal. These went as they should:
