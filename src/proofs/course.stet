@@ -553,9 +553,7 @@ proof fn room_beside_is_seen(
     standing_apart_is_seen(body, course.body.outline, heading, axle, obstacle)
 
     // and the chair clears each solid part.
-    prove every part in course.solids[index] { whole.shows_gap(axle, part.hull, 1) } by {
-      standing_apart_is_seen(whole, outline, heading, axle, part)
-    }
+    prove every part in course.solids[index] { whole.shows_gap(axle, part.hull, 1) }
   }
 }
 
