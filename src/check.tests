@@ -1,4 +1,3 @@
-import arrays
 import ./chair { Motion }
 import ./course { Goal }
 import ./length { mm }
@@ -785,7 +784,7 @@ test "the verdict on a lounge with two doors is a plain search's" (
 }
 
 // Six rooms are off a hall that's too narrow to turn round in, and two of them are joined.
-fn rooms_off_a_hall(doors: [Hanging; 7], reach: Slack) -> Text {
+fn rooms_off_a_hall(doors: [Hanging], reach: Slack) -> Text {
   var text = small_chair.replace("reach 45", "reach {40 + reach}") + """
     margin 2
     room hall at 105 0 size 50 280
@@ -814,7 +813,7 @@ test "a home is decided however its doors are hung, if its floor is small enough
 }
 
 test "a home is tight if no mix of open doors gives a clear trip" {
-  doors = arrays.map([0, 1, 2, 3, 4, 5, 6], i => {
+  doors = List.filled_by(7, i => {
     Hanging { slack: Int(i == 1), is_hinge_north: i is 0 | 1 | 6, swings_in: i is not 0 | 4 }
   })
 

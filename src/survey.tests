@@ -161,8 +161,9 @@ type Trial = drive(Motion, times: Small) | work_door | reach | restart
 type Trials = List<Trial> where it.size <= 6
 type Rounds = List<(Trials, Small, Small, Small)> where it.size <= 8
 
-test "a shift takes a tight spot away only by curing it" (rounds: Rounds) {
-  var survey = Survey.new(Plan.from_text(cluttered_den))
+test "a shift takes a tight spot away only by curing it" (rounds: Rounds, is_cup_high: Bool) {
+  height = if is_cup_high { 130 } else { 80 }
+  var survey = Survey.new(Plan.from_text(cluttered_den.replace("height 80", "height {height}")))
   for (trials, choice, east, south) in rounds {
     course = copy survey.course()
     for trial in trials + [:work_door, :reach] {
