@@ -3,8 +3,8 @@ import ./course { Goal }
 import ./length { mm }
 import ./plane { Side, point }
 import ./samples {
-  basin, bathroom, bedside, breakfast_bar, desk, dining_table, first_errand, hall_cupboard,
-  real_chair, roomy_pantry, small_chair, two_rooms, wide_door,
+  bare_hall, basin, bathroom, bedside, breakfast_bar, desk, dining_table, first_errand,
+  hall_cupboard, real_chair, roomy_pantry, small_chair, two_rooms, wide_door,
 }
 
 fn verdict_of(text: Str, max_states: Size = most_states, scouts_at_once: Bool = false) -> Verdict {
@@ -171,6 +171,28 @@ test "a shelf that's too high isn't blamed on its alcove" {
     == "However near the chair gets to the cup, it's 15 cm too high."
 }
 
+test "a shelf is too low until it's at the lowest height of the reach" {
+  expect why_not(bare_hall.replace("height 100", "height 30"))
+    == "However near the chair gets to the keys, it's 10 cm too low."
+  expect verdict_of(bare_hall.replace("height 100", "height 40")) is :clear(_)
+}
+
+test "a shelf's distance is measured with the doors off, and a door is only blamed after that" {
+  text = real_chair + """
+    room hall at 0 0 size 300 250
+    room kitchen at 0 260 size 300 300
+    door gate in hall south at 100 width 70 hinge west swings out
+    furniture counter in kitchen at 0 200 size 300 100 height 90
+    shelf kettle on counter at 150 90 height 100
+    spot s in hall at 150 100 facing south
+    errand tea from s to kettle
+    """
+  expect why_not(text)
+    == "At the nearest that the chair gets to the kettle, it's 55.2 cm too far away."
+  expect why_not(text.replace("150 90", "150 10"))
+    == "The gate opens, but then it leaves the chair no way through to the kettle."
+}
+
 test "a kettle on an island is measured from the room that the chair gets nearest in" {
   text = real_chair + """
     room kitchen at 0 0 size 300 400
@@ -266,6 +288,20 @@ test "an errand that takes no move is tight if the chair stands within the margi
 test "an errand that can't start isn't called unreachable" {
   expect verdict_of(two_rooms("{wide_door}\nfurniture rug in den at 20 40 size 5 5"))
     == :no_start(`At the spot "desk", the chair would touch the rug.`)
+}
+
+test "the chair can arrive at a spot that it doesn't quite fit on, but can't start from it" {
+  text = real_chair + """
+    room bath at 0 0 size 300 300
+    furniture toilet in bath at 0 0 size 122 70
+    spot transfer in bath at 150 100 facing north
+    spot s in bath at 200 200 facing north
+    errand go from s to transfer
+    errand leave from transfer to s
+    """
+  expect verdict_of(text) is :clear(_)
+  expect verdict_of(text.replace("errand go", "#"))
+    == :no_start(`At the spot "transfer", the chair would touch the toilet.`)
 }
 
 test "a first spot isn't given room by its move to the grid" {

@@ -59,6 +59,14 @@ pub const hall_cupboard = real_chair + """
   errand coat from start to coat
   """
 
+// The keys come into reach after two rolls.
+pub const bare_hall = real_chair + """
+  room hall at 0 0 size 300 600
+  shelf keys in hall at 150 0 height 100
+  spot s in hall at 150 110 facing north
+  errand e1 from s to keys
+  """
+
 // The chest is in the way of fetching the keys, until it's moved 100 cm east.
 pub const hall_chest = real_chair + """
   room hall at 0 0 size 300 600

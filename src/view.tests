@@ -5,7 +5,7 @@ import ./plan { Plan }
 import ./statement { Placement }
 import ./survey { Survey }
 import ./samples {
-  basin, bathroom, breakfast_bar, dining_table, example_flat, hall_chest, hall_cupboard,
+  bare_hall, basin, bathroom, breakfast_bar, dining_table, example_flat, hall_chest, hall_cupboard,
   jammed_pantry, real_chair, roomy_pantry, two_rooms, wide_door,
 }
 
@@ -14,6 +14,9 @@ const down = "\x1b[B"
 const left = "\x1b[D"
 const right = "\x1b[C"
 const shift_right = "\x1b[1;2C"
+const shift_tab = "\x1b[Z"
+const backspace = "\x7f"
+const delete = "\x1b[3~"
 const escape = "\x1b"
 
 type Screen { app: App, session: ui.Session }
@@ -54,7 +57,7 @@ test "the errands are checked in the background" {
   shown = screen.settle()
   expect has_row(shown, ["> Fetch the cup", "unreachable"]) and shown.contains("hits the bin")
   expect has_row(screen.press("\t"), ["> Read the note", "clear"])
-  expect screen.press("\x1b[Z").contains("> Fetch the cup")
+  expect screen.press(shift_tab).contains("> Fetch the cup")
 }
 
 test "driving into a door records a tight spot, which x forgets" {
@@ -69,6 +72,36 @@ test "d opens the door, and u undoes that" {
   var screen = Screen(two_rooms(wide_door))
   expect screen.press("{up.repeat(6)}{down}d").contains("d shut the pantry door")
   expect screen.press("u").contains("d open the pantry door")
+}
+
+test "Backspace undoes a move, as u does" {
+  var screen = Screen(bare_hall)
+  expect screen.press("{up.repeat(3)}{backspace}\r").contains("Done, in 2 moves.")
+  expect screen.press("{backspace}\r")
+    .contains("Reaching for the keys in the hall: it's 2.6 cm too far away.")
+}
+
+test "+ or = zooms in, and - zooms out again" {
+  var screen = Screen(bare_hall)
+  whole = screen.settle()
+  zoomed = screen.press("+")
+  expect zoomed != whole and screen.press("-") == whole and screen.press("=") == zoomed
+}
+
+test "seven errands are listed at a time, around the current one" {
+  var plan = bare_hall
+  for number in 2..=9 { plan.add("\nerrand e{number} from s to keys") }
+
+  var screen = Screen(plan)
+  first = screen.settle()
+  last = screen.press(shift_tab)
+  expect first.contains("Errand 1 of 9")
+    and last.contains("Errand 9 of 9")
+    and last.contains("> e9")
+  for number in 1..=9 {
+    expect first.contains(" e{number} ") == (number <= 7)
+    expect last.contains(" e{number} ") == (number >= 3)
+  }
 }
 
 test "D chooses another door until the chair moves" {
@@ -225,6 +258,11 @@ test "shifting the furniture out of the way cures the errand" {
   expect screen.press("f{right.repeat(16)}{shift_right}").contains("The bin: 81 cm east")
   expect screen.press("\r").contains("The bin is moved")
   expect has_row(screen.settle(), ["> Fetch the cup", "clear"])
+}
+
+test "f says so if there's no furniture to shift" {
+  var screen = Screen(bare_hall)
+  expect screen.press("f").contains("The plan has no furniture.") and screen.app.mode == :driving
 }
 
 test "furniture isn't put down in a wall, and Esc leaves it where it was" {
@@ -477,7 +515,7 @@ test "a plan with a mistake opens at it, and can't be driven until it's mended" 
   var screen = Screen("margin wide\n{jammed_pantry}")
   expect screen.press(escape).contains("This line: expected a length")
   expect screen.press(down).contains("Line 1: expected a length")
-  expect screen.press("{up}\r{"\x7f".repeat(4)}3\r{escape}").contains("> Fetch the cup")
+  expect screen.press("{up}\r{backspace.repeat(4)}3\r{escape}").contains("> Fetch the cup")
   expect screen.app.survey.plan.lines[0] == "margin 3"
 }
 
@@ -526,6 +564,17 @@ test "changing the plan drops its verdicts, and a change can be undone" {
   _ = screen.press("pxxuu")
   expect screen.app.survey.plan.text()
     == jammed_pantry.replace("furniture bin in pantry at 20 25 size 5 5\n", "") + "\n"
+}
+
+test "Delete takes a line out, and a plan with no errand can't be driven until u brings it back" {
+  var screen = Screen(bare_hall)
+  lack = "The plan needs a room, a spot to start from, and an errand."
+  deleted = screen.press("p{delete}")
+  expect deleted.contains(lack) and not deleted.contains("errand e1")
+  expect screen.press(escape).contains(lack) and screen.app.mode == :editing
+
+  undone = screen.press("u")
+  expect undone.contains("The plan is ready to drive.") and undone.contains("errand e1")
 }
 
 test "typing stays with its line, and Esc drops it" {
