@@ -1,5 +1,6 @@
 // Finds out what a search with several doors hung would come to. It goes from patch to patch of a
 // chart, so it can try every mix of open doors in a moment, but it finds no route.
+import ./blame { Blame }
 import ./chart { Chart }
 import ./course { Course, Errand, Stage }
 import ./door { DoorId, Doors }
@@ -13,8 +14,8 @@ data Question { doors: Doors, has_to_get_back: Bool, keeps_margin: Bool }
 
 type Answer = way(mixes: List<Doors>) | no_way
 
-// Why there's no answer.
-type Pause = not_yet | too_large
+// A chart or a walk holds more than it may.
+type TooLarge {}
 
 pub type Scout {
   clear_chart: Chart,
@@ -40,54 +41,55 @@ pub fn Scout.forecast(
   has_to_get_back: Bool,
   effort: Effort,
 ) -> Forecast? {
-  some(conclude(hung, (ids, keeps_margin) => {
-    question = Question { doors: door.only_shut(ids), has_to_get_back, keeps_margin }
-    @answer(course, errand, question, effort)
-  })) catch pause {
-    if pause is :too_large { :too_large } else { none }
+  if @conclude(hung, has_to_get_back) is :needs(question) {
+    @work_on(course, errand, question, effort) catch _ { return :too_large }
   }
+
+  if @conclude(hung, has_to_get_back) is :known(forecast) { forecast } else { none }
+}
+
+type Conclusion = known(Forecast) | needs(Question)
+
+// What follows from the answers so far, or else the next question that needs one.
+fn Scout.conclude(self, hung: [DoorId], has_to_get_back: Bool) -> Conclusion {
+  forecast = forecast_from(hung, (ids, keeps_margin) => {
+    question = Question { doors: door.only_shut(ids), has_to_get_back, keeps_margin }
+    @answers.get(question) else fail question
+  }) catch unanswered {
+    return :needs(unanswered)
+  }
+
+  :known(forecast)
 }
 
 // `ask` is given the doors to hang, and whether to keep the margin.
-fn conclude(hung: [DoorId], ask: fn([DoorId], Bool) -> Answer fails Pause) -> Forecast {
+fn forecast_from(hung: [DoorId], ask: fn([DoorId], Bool) -> Answer fails Question) -> Forecast {
   for is_clear in [true, false] {
     if ask(hung, is_clear) is :way(mixes) { return :way(mixes, is_clear) }
   }
 
+  // Several doors may each leave no way alone, and only one is named. A check tries a route's
+  // spoilers from the plan's last door back, so the same order here tends to name the same one.
   for id in hung.sorted().reversed() {
     if ask([id], false) is :no_way { return :no_way([id]) }
   }
 
-  var blamed = copy hung
-  for id in hung {
-    others = blamed.filter(other => other != id)
-    if ask(others, false) is :no_way { blamed = others }
-  }
+  var blame = Blame.new(hung)
+  while blame.next_trial() is some(ids) { blame = blame.after_trial(ask(ids, false) is :no_way) }
 
-  :no_way(blamed)
+  :no_way(blame.doors)
 }
 
-fn Scout.answer(
-  edit self,
-  course: Course,
-  errand: Errand,
-  question: Question,
-  effort: Effort,
-) -> Answer {
-  if @answers.get(question) is some(known) { return known }
-
+// Does a slice of the work on a question: on its chart, and once that's complete, on its walk.
+fn Scout.work_on(edit self, course: Course, errand: Errand, question: Question, effort: Effort) {
   edit floor = if question.keeps_margin { @clear_chart } else { @whole_chart }
-  if floor.patch_of.size > effort.most { fail Pause.too_large }
-  if not floor.is_complete() {
-    floor.advance(course, errand, effort.count)
-    fail Pause.not_yet
-  }
+  if floor.patch_of.size > effort.most { fail TooLarge {} }
+  if not floor.is_complete() { return floor.advance(course, errand, effort.count) }
 
   if @walk?.question != question { @walk = Walk.new(question) }
   edit walk = @walk else panic("a walk has just been started")
-  if walk.came_from.size > effort.most { fail Pause.too_large }
+  if walk.came_from.size > effort.most { fail TooLarge {} }
   if walk.advance(floor, effort.count) is some(found) { @answers[question] = found }
-  fail Pause.not_yet
 }
 
 data Stop { patch: Size, doors: Doors, stage: Stage }
