@@ -8,12 +8,12 @@
 // That's done for the errand alone, and then for the whole trip. So the way back is only blamed if
 // the errand itself can be done.
 //
-// If several doors leave no way, each is taken off again in turn, and stays off if there's still
-// none. Those that are left are the ones to blame.
+// If several doors leave no way, they're narrowed down to those that matter.
 //
 // With several doors hung, a search may cover the floor again for each mix of open ones. So once a
 // check has gone on for a while, a scout goes ahead of each search. It says whether the route has
 // to be tight and which mixes it needs, or else which doors leave no way.
+import ./blame { Blame }
 import ./course { Course, Errand, Move, Stage, State, solving_shuts_the_doors }
 import ./diagnosis
 import ./door { DoorId, Doors }
@@ -91,30 +91,37 @@ pub fn rehearse(course: Course, errand: Errand, doors: Doors, route: [Move]) -> 
   Rehearsal { cost, is_back: course.is_on(state.pose, errand.start.pose) }
 }
 
+// The doors that have spoiled a route, and those that are still to be hung alone.
+data Spoilers { doors: List<DoorId> = [], untried: List<DoorId> = [] }
+
+// What the search that's under way is for. `so_far` is the verdict that stands unless that search
+// finds no way.
+type Step =
+  | seeking(Spoilers)                  // To find a route that no door spoils.
+  | following_scout(Spoilers)          // To find the route that the scout has forecast.
+  | narrowing(Blame, so_far: Verdict)  // To see whether there's still no way with a door off.
+  | confirming_scout(so_far: Verdict)  // To prove that the scout's doors leave no way.
+
 pub type Check {
   pub readonly errand: Errand,
   pub readonly search: Search,
-  // The doors that have spoiled a route, and those of them that haven't been tried alone yet.
-  spoilers: List<DoorId> = [],
-  untried: List<DoorId> = [],
-  // Once a search has found no way, this is its verdict, and the spoilers are its doors.
-  no_way: Verdict? = none,
-  tried_without: List<DoorId> = [],
-  // This is none if the home has turned out to be too large for it.
+  step: Step,
+  // This is none once it has turned out to be no help.
   scout: Scout?,
-  is_scouted: Bool = false,
   states_searched: Int = 0,
 }
   // The search is for this errand, with each door either shut at the start or taken off.
   claim @search.goal == @errand.goal
   claim @search.start.pose == @errand.start.pose and @search.start.doors.open == 0
-  claim if @no_way is some(verdict) { verdict.is_true_of(@search.course, @errand) }
+  claim if @step is :narrowing(_, so_far) | :confirming_scout(so_far) {
+    so_far.is_true_of(@search.course, @errand)
+  }
 
 pub fn Check.new(take course: Course, take errand: Errand) -> Check {
   claim identical(result.search.course, old course) and result.errand == old errand
 
   search = search_with(course, errand, [], :one_way, :least_squeeze)
-  Check { scout: Scout.new(errand), errand, search }
+  Check { scout: Scout.new(errand), errand, search, step: :seeking(Spoilers {}) }
 }
 
 fn search_with(
@@ -136,19 +143,18 @@ pub fn Check.advance(edit self, count: Size, max_states: Size = most_states) -> 
 
   if diagnosis.bad_start(@search.course, @errand) is some(why) { return :no_start(why) }
 
-  if @states_searched > max_states / unscouted_share and @needs_scouting() {
-    @send_scout(Effort { count, most: max_states / scout_share })
+  if @states_searched > max_states / unscouted_share and @doors_to_scout() is some(doors) {
+    @send_scout(doors, Effort { count, most: max_states / scout_share })
     return none
   }
 
   visited = @search.visited.size
   progress = @search.advance(count)
   @states_searched += @search.visited.size - visited
-  if progress is not :searching { @is_scouted = false }
   match progress {
     :searching if @search.visited.size <= max_states => none
-    :searching | :found(_) if @no_way is not none => @take_off_next()
-    :searching => :undecided
+    :searching => @after_too_many_states()
+    :found(route) => @after_route(route)
     :exhausted => {
       prove every route: List<Move> {
         not @search.course.is_trip(@errand.first_state(), route, @errand.goal)
@@ -161,57 +167,83 @@ pub fn Check.advance(edit self, count: Size, max_states: Size = most_states) -> 
         )
       }
 
-      @no_way = :unreachable(diagnosis.explain(@search))
-      @spoilers = @search.hung()
-      @take_off_next()
+      @after_no_way(:unreachable(diagnosis.explain(@search)))
     }
-    :found(route) => @consider(route)
   }
 }
 
-fn Check.needs_scouting(self) -> Bool {
-  @scout is not none and not @is_scouted and @spoilers.size > 1
-}
+// Each of these three ends a step. It starts the next one, or gives the verdict.
 
-// Does some scouting with all the spoilers hung. The forecast then chooses the search.
-fn Check.send_scout(edit self, effort: Effort) {
-  edit scout = @scout else return
-  forecast = scout.forecast(
-    @search.course,
-    @errand,
-    @spoilers,
-    @search.scope is not :one_way,
-    effort,
-  ) else return
-  var priority = @search.priority, mixes = List<Doors>()
-  match forecast {
-    :too_large => {
-      @scout = none
-      return
-    }
-    :way(needed, is_clear) => {
-      mixes = needed
-      if not is_clear { priority = :fewest_doors_open }
-    }
-    :no_way(doors) => (@spoilers, @tried_without) = (doors, doors)
+fn Check.after_route(edit self, route: [Move]) -> Verdict? {
+  match @step {
+    :seeking(spoilers) | :following_scout(spoilers) => @consider(route, spoilers)
+    :narrowing(blame, so_far) => @narrow(blame.after_trial(has_no_way: false), so_far)
+    // The scout was wrong, and the search has the last word.
+    :confirming_scout(:undecided) => @consider(route, Spoilers { doors: @search.hung() })
+    :confirming_scout(so_far) => so_far
   }
-
-  (@untried, @is_scouted) = ([], true)
-  @search = search_with(@search.course, @errand, @spoilers, @search.scope, priority, mixes)
 }
 
-// Starts a search without the next of the doors that leave no way, or gives the verdict if they all
-// matter. A last door does, as there was a way with none.
-fn Check.take_off_next(edit self) -> Verdict? {
-  if @spoilers.size <= 1 { return @no_way }
-  next = @spoilers.first_where(id => not @tried_without.has(id)) else return @no_way
-  @tried_without.push(next)
-  hung = @spoilers.filter(id => id != next)
+fn Check.after_no_way(edit self, take verdict: Verdict) -> Verdict? {
+  match @step {
+    :seeking(_) | :following_scout(_) => @narrow(Blame.new(@search.hung()), verdict)
+    :narrowing(blame, _) => @narrow(blame.after_trial(has_no_way: true), verdict)
+    :confirming_scout(_) => verdict
+  }
+}
+
+fn Check.after_too_many_states(edit self) -> Verdict? {
+  match @step {
+    :seeking(_) | :following_scout(_) => :undecided
+    :narrowing(blame, so_far) => @narrow(blame.after_trial(has_no_way: false), so_far)
+    :confirming_scout(so_far) => so_far
+  }
+}
+
+// Starts the blame's next trial, or gives the verdict if all its doors matter.
+fn Check.narrow(edit self, take blame: Blame, take so_far: Verdict) -> Verdict? {
+  proved require so_far.is_true_of(@search.course, @errand)
+
+  hung = blame.next_trial() else return so_far
   @search = search_with(@search.course, @errand, hung, @search.scope, :fewest_doors_open)
+  @step = :narrowing(blame, so_far)
   none
 }
 
-fn Check.consider(edit self, route: [Move]) -> Verdict? {
+// The doors that are in question, if there are several and the scout hasn't been ahead yet.
+fn Check.doors_to_scout(self) -> List<DoorId>? {
+  if @scout is none { return none }
+  doors = match @step {
+    :seeking(spoilers) => spoilers.doors
+    :narrowing(blame, _) => blame.doors
+    :following_scout(_) | :confirming_scout(_) => return none
+  }
+
+  if doors.size > 1 { doors } else { none }
+}
+
+// Does some scouting with these doors hung. A forecast replaces the step and its search.
+fn Check.send_scout(edit self, doors: [DoorId], effort: Effort) {
+  edit scout = @scout else return
+  (course, scope) = (@search.course, @search.scope)
+  forecast = scout.forecast(course, @errand, doors, scope is not :one_way, effort) else return
+  match forecast {
+    :way(mixes, is_clear) if @step is :seeking(_) => {
+      priority: Priority = if is_clear { @search.priority } else { :fewest_doors_open }
+      @search = search_with(course, @errand, doors, scope, priority, mixes)
+      @step = :following_scout(Spoilers { doors })
+    }
+    :no_way(blamed) => {
+      @search = search_with(course, @errand, blamed, scope, @search.priority)
+      @step = :confirming_scout(if @step is :narrowing(_, so_far) { so_far } else { :undecided })
+    }
+    // A way is no help once a search has shown that these doors leave none.
+    :too_large | :way(_, _) => @scout = none
+  }
+}
+
+// Gives the verdict if the route is a whole trip that no door spoils, and otherwise seeks another.
+fn Check.consider(edit self, route: [Move], take known: Spoilers) -> Verdict? {
   claim identical(@search.course, old @search.course) and @errand == old @errand
   claim if result is some(verdict) and @search.course.starts_off(@errand, 1) {
     verdict.is_true_of(@search.course, @errand)
@@ -219,7 +251,7 @@ fn Check.consider(edit self, route: [Move]) -> Verdict? {
 
   (course, doors) = (@search.course, @search.start.doors)
   hoped = rehearse(course, @errand, doors, route)
-  var scope = @search.scope
+  var scope = @search.scope, spoilers = known
   if rehearse(course, @errand, door.all_shut, route) is some(real) and some(real) == hoped {
     if real.is_back {
       if course.judge_start(@errand).outcome is :clear and real.cost.squeeze == 0 {
@@ -230,19 +262,20 @@ fn Check.consider(edit self, route: [Move]) -> Verdict? {
     }
 
     // Only a door that the route works can keep it from being driven backward.
-    @untried = course.home.door_ids().filter(id => route.has(:swing(id)))
-    scope = :there_and_back(@untried)
-  } else if @spoilers.all(id => doors.is_shut(id)) {
-    @untried = spoilers_of(course, @errand, doors, route)
-    @spoilers.extend(@untried)
+    spoilers.untried = course.home.door_ids().filter(id => route.has(:swing(id)))
+    scope = :there_and_back(spoilers.untried)
+  } else if spoilers.doors.all(id => doors.is_shut(id)) {
+    spoilers.untried = spoilers_of(course, @errand, doors, route)
+    spoilers.doors.extend(spoilers.untried)
   }
 
   // Hanging a door never makes more room, and nor does going back. So once a route has to be tight,
   // all the later ones do.
   is_tight = hoped is some(rehearsal) and rehearsal.cost.squeeze > 0
   priority: Priority = if is_tight { :fewest_doors_open } else { @search.priority }
-  hung = if @untried.pop() is some(id) { [id] } else { @spoilers }
+  hung = if spoilers.untried.pop() is some(id) { [id] } else { spoilers.doors }
   @search = search_with(course, @errand, hung, scope, priority)
+  @step = :seeking(spoilers)
   none
 }
 
