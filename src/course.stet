@@ -1,5 +1,6 @@
 // The rules of driving: which moves and reaches work, and when an errand is done. The keys and the
 // search both go through these.
+part specs/clearance, specs/reach, specs/errand, specs/trip
 part proofs/course
 
 import ./chair { Chair, Extent, Heading, Motion, Outline, Pose, Sweep }
@@ -115,138 +116,6 @@ pub proof fn moves_one_thing(state: State, move: Move, id: DoorId) {
   claim next.doors.is_shut(id) == (state.doors.is_shut(id) != is_swung)
 }
 
-// Whether an obstacle has knee room at this point that's higher than the chair's knees.
-pub spec fn Course.has_knee_room(self, obstacle: Obstacle, at: Place) -> Bool {
-  obstacle.kind is :furniture(index)
-    and @home.furniture.get(index) is some(piece)
-    and @chair.outline.knees is some(knees)
-    and piece.is_open_at(at, knees.height)
-}
-
-// Whether every point that the chair is ever over during a motion is at least `gap` from every
-// point of every obstacle that's there. Only the knees are let off, and only from knee room.
-pub spec fn Course.leaves_room(self, state: State, motion: Motion, gap: Int) -> Bool {
-  every obstacle in @home.obstacles {
-    every own: Place {
-      every theirs: Place {
-        if obstacle.is_present(state.doors)
-            and @chair.outline.is_ever_over(state.pose.heading, motion, own)
-            and obstacle.rect.holds(theirs)
-            and (@body.outline.is_ever_over(state.pose.heading, motion, own)
-              or not @has_knee_room(obstacle, theirs)) {
-          is_apart(state.pose, own, theirs, gap)
-        }
-      }
-    }
-  }
-}
-
-// Whether a point of the chair, measured from its axle, is at least `gap` from a point of the home.
-spec fn is_apart(pose: Pose, own: Place, theirs: Place, gap: Int) -> Bool {
-  hull.is_as_long(
-    theirs.x - own.x - pose.column * chair.grid,
-    theirs.y - own.y - pose.row * chair.grid,
-    gap,
-  )
-}
-
-// Whether the door's leaf, at every angle, is at least `gap` from every point of the chair.
-pub spec fn Course.swings_past(self, pose: Pose, id: DoorId, gap: Int) -> Bool {
-  id < @home.doors.size and every own: Place {
-    every theirs: Place {
-      if @chair.outline.stands_over(pose.heading, own) and @home.doors[id].is_ever_over(theirs) {
-        is_apart(pose, own, theirs, gap)
-      }
-    }
-  }
-}
-
-// Whether the door swings into no wall, no furniture and no other door.
-pub spec fn Course.swings_freely(self, doors: Doors, id: DoorId) -> Bool {
-  id < @home.doors.size and every obstacle in @home.obstacles {
-    if obstacle.is_present(doors) and obstacle.door() != some(id) {
-      not @home.doors[id].swings_into(obstacle.rect)
-    }
-  }
-}
-
-// Whether the chair touches nothing where it stands.
-pub spec fn Course.fits(self, state: State) -> Bool { @stands_off(state, 1) }
-
-// Whether the chair is at least `gap` from everything where it stands, apart from knee room that's
-// over its knees.
-pub spec fn Course.stands_off(self, state: State, gap: Int) -> Bool {
-  @stands_off_at(state, state.pose.axle(), gap)
-}
-
-// The same, with its axle moved to a point that needn't be on the grid.
-pub spec fn Course.stands_off_at(self, state: State, axle: Point, gap: Int) -> Bool {
-  opaque
-  every obstacle in @home.obstacles {
-    every own: Place {
-      every theirs: Place {
-        if obstacle.is_present(state.doors)
-            and @chair.outline.stands_over(state.pose.heading, own)
-            and obstacle.rect.holds(theirs)
-            and (@body.outline.stands_over(state.pose.heading, own)
-              or not @has_knee_room(obstacle, theirs)) {
-          hull.is_as_long(theirs.x - own.x - axle.x, theirs.y - own.y - axle.y, gap)
-        }
-      }
-    }
-  }
-}
-
-// Whether there's room for a motion, past each obstacle that's there.
-pub spec fn Course.has_room(self, state: State, motion: Motion, gap: Int) -> Bool {
-  every obstacle in @home.obstacles {
-    if obstacle.is_present(state.doors) { @has_room_past(state.pose, motion, obstacle, gap) }
-  }
-}
-
-// Whether a lane that leaves `gap` parts the chair from the obstacle. If that has knee room, it's
-// enough for one to part the body from it, and for others to part the chair from all that's solid.
-spec fn Course.has_room_past(
-  self,
-  pose: Pose,
-  motion: Motion,
-  obstacle: Obstacle,
-  gap: Int,
-) -> Bool {
-  opaque
-  if @chair.outline.moves_past(pose, motion, obstacle.rect, gap) { return true }
-  :furniture(index) = obstacle.kind else return false
-  piece = @home.furniture.get(index) else return false
-  piece.knee_rooms.size > 0
-    and @body.outline.moves_past(pose, motion, obstacle.rect, gap)
-    and every part: Rect {
-      if piece.is_solid_over(part, @chair.outline.knee_height()) {
-        @chair.outline.moves_past(pose, motion, part, gap)
-      }
-    }
-}
-
-// Whether the door is hung, nothing else is in its way, and the chair stands plainly outside its
-// swing, with `gap` to spare.
-pub spec fn Course.has_room_to_swing(self, state: State, id: DoorId, gap: Int) -> Bool {
-  id < @home.doors.size
-    and state.doors.is_open(id) != state.doors.is_shut(id)
-    and not @is_crowded(state.doors, id)
-    and any lane: Lane {
-      lane.leaves(gap)
-        and @chair.outline.stands_behind(state.pose.heading, state.pose.fence_of(lane))
-        and @home.doors[id].swings_behind(lane.far_fence())
-    }
-}
-
-spec fn Course.is_crowded(self, doors: Doors, id: DoorId) -> Bool {
-  id < @home.doors.size and any obstacle in @home.obstacles {
-    obstacle.is_present(doors)
-      and obstacle.door() != some(id)
-      and @home.doors[id].is_crowded_by(obstacle.rect)
-  }
-}
-
 pub fn Course.judge(self, state: State, move: Move) -> Outcome {
   // **Clearance.** A roll or a pivot that's allowed touches nothing at any instant. One that's
   // clear leaves the whole margin, and one that's tight leaves at least the gap that's reported.
@@ -297,21 +166,6 @@ pub fn Course.judge(self, state: State, move: Move) -> Outcome {
   }
 }
 
-// Whether a move takes neither the chair nor a door into anything.
-pub spec fn Course.is_harmless(self, state: State, move: Move) -> Bool {
-  match move {
-    :go(motion) => @leaves_room(state, motion, 1)
-    :swing(id) => @swings_past(state.pose, id, 1) and @swings_freely(state.doors, id)
-  }
-}
-
-pub spec fn Course.has_room_for(self, state: State, move: Move) -> Bool {
-  match move {
-    :go(motion) => @has_room(state, motion, 1)
-    :swing(id) => @has_room_to_swing(state, id, 1)
-  }
-}
-
 // Judges taking back `last`, the move that led to this state, as furniture may have been put in its
 // way since. It needs no hand on a door, which may have swung out of reach.
 pub fn Course.judge_undo(self, state: State, last: Move) -> Outcome {
@@ -350,35 +204,6 @@ fn Course.judge_motion(self, state: State, motion: Motion) -> Outcome {
   outcome
 }
 
-// Whether the chair shares no floor with anything during a motion, except that what's ahead of the
-// start of its knees may be in knee room that's higher than they are.
-pub spec fn Course.only_puts_knees_under(self, state: State, motion: Motion) -> Bool {
-  opaque
-  (outline, heading) = (@chair.outline, state.pose.heading)
-  every obstacle in @home.obstacles {
-    every own: Place {
-      at = Place {
-        x: own.x + state.pose.column * chair.grid,
-        y: own.y + state.pose.row * chair.grid,
-      }
-
-      if obstacle.is_present(state.doors)
-          and outline.is_ever_over(heading, motion, own)
-          and obstacle.rect.holds(at) {
-        outline.knees is some(knees)
-          and not Outline {
-            ahead: knees.start,
-            behind: outline.behind,
-            aside: outline.aside,
-          }.is_ever_over(heading, motion, own)
-          and obstacle.kind is :furniture(index)
-          and @home.furniture.get(index) is some(piece)
-          and any room in piece.knee_rooms { room.rect.holds(at) and knees.height < room.height }
-      }
-    }
-  }
-}
-
 // The state that a move leads to, if it's allowed.
 pub fn Course.step(self, state: State, move: Move) -> State? {
   // **Still fits.** No move, of the chair or of a door, leaves the chair touching anything.
@@ -397,28 +222,6 @@ pub fn Course.step(self, state: State, move: Move) -> State? {
   }
 
   if @judge(state, move).is_allowed() { state.after(move) } else { none }
-}
-
-pub spec fn Course.has_room_to_stand(self, state: State, axle: Point) -> Bool {
-  opaque
-  every obstacle in @home.obstacles {
-    if obstacle.is_present(state.doors) { @has_room_beside(state.pose.heading, axle, obstacle) }
-  }
-}
-
-// The same as `has_room_past`, for a chair that stands still.
-spec fn Course.has_room_beside(self, heading: Heading, axle: Point, obstacle: Obstacle) -> Bool {
-  opaque
-  if @chair.outline.stands_apart(heading, axle, obstacle.rect, 1) { return true }
-  :furniture(index) = obstacle.kind else return false
-  piece = @home.furniture.get(index) else return false
-  piece.knee_rooms.size > 0
-    and @body.outline.stands_apart(heading, axle, obstacle.rect, 1)
-    and every part: Rect {
-      if piece.is_solid_over(part, @chair.outline.knee_height()) {
-        @chair.outline.stands_apart(heading, axle, part, 1)
-      }
-    }
 }
 
 // Whether the chair fits where it stands.
@@ -449,24 +252,6 @@ pub fn Course.judge_rest_at(self, state: State, axle: Point) -> Outcome {
   }
 
   outcome
-}
-
-// Whether no open door goes into any furniture.
-pub spec fn Course.has_open_doors_clear(self, doors: Doors) -> Bool {
-  every id: DoorId {
-    if id < @home.doors.size and doors.is_open(id) {
-      every piece in @home.furniture { not @home.doors[id].stands_open_in(piece.rect) }
-    }
-  }
-}
-
-// Whether there's room for the chair, and no furniture shares any floor with an open door.
-pub spec fn Course.has_room_to_stay(self, state: State) -> Bool {
-  @has_room_to_stand(state, state.pose.axle()) and every id: DoorId {
-    if id < @home.doors.size and state.doors.is_open(id) {
-      every piece in @home.furniture { @home.doors[id].stands_open_apart(piece.rect) }
-    }
-  }
 }
 
 // Whether the chair and the open doors can be left as they are, after furniture has been moved.
@@ -607,15 +392,6 @@ pub fn Course.jam(self, doors: Doors, id: DoorId) -> Size? {
   })
 }
 
-// Whether a hand gets to the shut door's handle, or to somewhere that it can take the open door.
-pub spec fn Course.can_work(self, state: State, seat: Point, id: DoorId) -> Bool {
-  id < @home.doors.size and any hold: Point {
-    @home.doors[id].is_held_at(state.doors.is_shut(id), hold)
-      and @can_reach(state, seat, hold, @home.doors[id].handle_height, id)
-      and @is_in_range(state.pose, hold, @home.doors[id].handle_height)
-  }
-}
-
 // An open door can be taken by any of its grips. If none will do, this says why the nearest won't.
 fn Course.miss_of_door(self, state: State, id: DoorId) -> Miss? {
   require id < @home.doors.size
@@ -642,49 +418,6 @@ pub fn Course.seat(self, pose: Pose) -> Point {
   })
 
   pose.locate(@chair.outline.middle())
-}
-
-// Whether a point is within the reach's heights and its radius, wherever the chair's middle was
-// before its measurements were rounded.
-pub spec fn Course.is_in_range(self, pose: Pose, target: Point, height: Int) -> Bool {
-  opaque
-  @reach.lowest <= height <= @reach.highest and every distance: Int {
-    every middle: Place {
-      if @chair.outline.may_have_middle(distance) and pose.has_ahead(distance, middle) {
-        Place { x: target.x - middle.x, y: target.y - middle.y }.is_within(@reach.radius)
-      }
-    }
-  }
-}
-
-// Whether a hand gets from the seat to a point: it's in range by a millimetre, it isn't behind the
-// backrest, and nothing that's higher is in the way, apart from the door that the point is on.
-pub spec fn Course.can_reach(
-  self,
-  state: State,
-  seat: Point,
-  target: Point,
-  height: Int,
-  held: DoorId?,
-) -> Bool {
-  arm = Place { x: target.x - seat.x, y: target.y - seat.y }
-  facing = chair.step_of(state.pose.heading)
-  (ahead, aside) = (facing.x * arm.x + facing.y * arm.y, facing.x * arm.y - facing.y * arm.x)
-  @reach.lowest <= height <= @reach.highest
-    and @reach.radius >= mm
-    and arm.is_within(@reach.radius - mm)
-    and (ahead + aside >= 0 or ahead - aside >= 0)
-    and every obstacle in @home.obstacles {
-      if obstacle.is_present(state.doors) and obstacle.rect.is_met(seat, target) {
-        match obstacle.kind {
-          :wall => false
-          :furniture(index) => @home.furniture.get(index) is some(piece)
-            and piece.height is some(top)
-            and top <= height
-          :shut_door(id) | :open_door(id) => held == some(id)
-        }
-      }
-    }
 }
 
 // Why a hand can't get to a point, or none if it can. `held` is the door that the point is on.
@@ -781,13 +514,6 @@ pub fn Errand.first_state(self) -> State {
   State { pose: @start.pose, doors: door.all_shut }
 }
 
-// Whether the chair is at least `gap` from everything at the errand's first spot, both where that
-// was typed and on the grid.
-pub spec fn Course.starts_off(self, errand: Errand, gap: Int) -> Bool {
-  start = errand.first_state()
-  @stands_off(start, gap) and @stands_off_at(start, errand.start.typed, gap)
-}
-
 // How the chair fits with its axle at one place.
 pub data Standing { axle: Point, outcome: Outcome }
 
@@ -807,11 +533,6 @@ pub fn Course.judge_start(self, errand: Errand) -> Standing {
     (:tight(first), :tight(second)) if first.gap <= second.gap => typed
     else => on_grid
   }
-}
-
-pub spec fn Course.has_room_to_start(self, errand: Errand) -> Bool {
-  start = errand.first_state()
-  @has_room_to_stand(start, start.pose.axle()) and @has_room_to_stand(start, errand.start.typed)
 }
 
 pub fn Course.miss_of_shelf(self, state: State, shelf: Shelf) -> Miss? {
@@ -890,15 +611,6 @@ pub fn Course.door_to_shut_first(self, state: State, goal: Goal) -> DoorId? {
   })
 }
 
-// Whether each door that's open would be in the way of the reach if it were shut.
-pub spec fn Course.is_only_open_for(self, state: State, goal: Goal) -> Bool {
-  every id: DoorId {
-    if id < @home.doors.size and state.doors.is_open(id) {
-      goal is :shelf(shelf) and @home.doors[id].shut_leaf().is_met(@seat(state.pose), shelf.at)
-    }
-  }
-}
-
 // Whether the chair may stop at the spot, or reach for the shelf, as things stand.
 pub fn Course.is_ready(self, state: State, goal: Goal) -> Bool {
   // **Reach.** A shelf is only reached if it's within the radius and the heights that were typed.
@@ -928,44 +640,6 @@ pub fn Course.stage_at(self, state: State, before: Stage, goal: Goal) -> Stage {
   if before is :going_back { return :going_back }
   if before is :setting_out and not @is_ready(state, goal) { return :setting_out }
   if state.doors.open == 0 { :going_back } else { :shutting }
-}
-
-// Whether the chair is ready at some point of the route, and every door is shut then or later. Each
-// move up to there has to be allowed.
-pub spec fn Course.is_solved_by(self, state: State, route: [Move], goal: Goal) -> Bool {
-  if @is_ready(state, goal) returns _ and @is_ready(state, goal) and @is_shut_by(state, route) {
-    return true
-  }
-
-  move = route.first() else return false
-  @step(state, move) is some(next) and @is_solved_by(next, route[1..], goal)
-}
-
-// Whether every door is shut at some point of the route.
-pub spec fn Course.is_shut_by(self, state: State, route: [Move]) -> Bool {
-  if state.doors.open == 0 { return true }
-  move = route.first() else return false
-  @step(state, move) is some(next) and @is_shut_by(next, route[1..])
-}
-
-// Whether each move of the route is allowed in turn, and it ends with the chair at the spot.
-pub spec fn Course.leads_to(self, state: State, route: [Move], spot: Pose) -> Bool {
-  move = route.first() else return @is_on(state.pose, spot) returns _ and @is_on(state.pose, spot)
-  @step(state, move) is some(next) and @leads_to(next, route[1..], spot)
-}
-
-// Whether the route does the errand, and then gets back to where it began.
-pub spec fn Course.is_trip(self, start: State, route: [Move], goal: Goal) -> Bool {
-  @is_solved_by(start, route, goal) and @leads_to(start, route, start.pose)
-}
-
-// Whether each move of the route is judged to be clear in turn, and so leaves the whole margin.
-pub spec fn Course.is_clear_along(self, state: State, route: [Move]) -> Bool {
-  move = route.first() else return true
-  @step(state, move) is some(next)
-    and @judge(state, move) returns _
-    and @judge(state, move) is :clear
-    and @is_clear_along(next, route[1..])
 }
 
 // The state with all doors taken off their hinges, apart from those in `hung`.
