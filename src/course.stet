@@ -75,27 +75,8 @@ pub proof fn moves_one_thing(state: State, move: Move, id: DoorId) {
 }
 
 // Whether the obstacle is in the way of a hand that's in range of its target.
-fn Course.stops_hand(
-  self,
-  obstacle: Obstacle,
-  state: State,
-  target: Point,
-  height: Int,
-  held: DoorId?,
-) -> Bool {
-  @miss(state, target, height, held) is some(:blocked(_))
-    and @stands_above(obstacle, height)
-    and obstacle.rect.blocks(@seat(state.pose), target)
-}
-
-// What would keep an arm of any length from the shelf.
-pub fn Course.hindrance(self, state: State, shelf: Shelf) -> Miss? {
-  seat = @seat(state.pose)
-  if @obstacle_between(state.doors, seat, shelf.at, shelf.height, none) is some(index) {
-    return :blocked(index)
-  }
-
-  if is_behind(state.pose, shelf.at.minus(seat)) { :behind } else { none }
+fn Course.stops_hand(self, obstacle: Obstacle, state: State, arm: Arm) -> Bool {
+  @miss(state, arm) is some(:blocked(_)) and @is_in_the_way(obstacle, state.doors, arm)
 }
 
 // The trouble that one obstacle gives a move, or a reach for the goal if there's no move, even if
@@ -114,11 +95,11 @@ pub fn Course.judge_against(self, index: Size, state: State, move: Move?, goal: 
   is_in_the_way = if move is some(:swing(id)) {
     worked = @home.doors[id]
     if worked.hits(obstacle.rect) { return :jams(index) }
-    holds = if state.doors.is_open(id) { worked.grips() } else { [worked.handle()] }
+    holds = worked.holds(state.doors.is_shut(id))
     @miss_of_door(state, id) is not none
-      and holds.any(hold => @stops_hand(obstacle, state, hold, worked.handle_height, id))
+      and holds.any(hold => @stops_hand(obstacle, state, @arm_to_door(@seat(state.pose), id, hold)))
   } else {
-    goal is :shelf(shelf) and @stops_hand(obstacle, state, shelf.at, shelf.height, none)
+    goal is :shelf(shelf) and @stops_hand(obstacle, state, @arm_to_shelf(state.pose, shelf))
   }
 
   if is_in_the_way { :misses(:blocked(index)) } else { :clear }

@@ -1,6 +1,6 @@
 // Says why an errand can't be done.
 import ./chair { Pose }
-import ./course { Course, Errand, Goal, Shelf, Spot, State, arrival_tolerance }
+import ./course { Course, Errand, Goal, Miss, Shelf, Spot, State, arrival_tolerance }
 import ./door { DoorId }
 import ./knees { Passage }
 import ./length { show }
@@ -179,9 +179,9 @@ fn blame_shelf(search: Search, shelf: Shelf, in_room: State) -> Text {
   course = search.course
   var miss = course.miss_of_shelf(in_room, shelf)
   if miss is some(:too_far(_)) {
-    miss = match nearest_where(search, (state, _) => course.hindrance(state, shelf) is none) {
+    miss = match nearest_where(search, (state, _) => hindrance(course, state, shelf) is none) {
       some(state) => course.miss_of_shelf(state, shelf)
-      none => course.hindrance(in_room, shelf)
+      none => hindrance(course, in_room, shelf)
     }
   }
 
@@ -191,6 +191,14 @@ fn blame_shelf(search: Search, shelf: Shelf, in_room: State) -> Text {
     course.seat(in_room.pose),
   )
   "At the nearest that the chair gets to the {shelf.name}, {trouble}."
+}
+
+// What would keep an arm of any length from the shelf. The rule of reach tries the backrest first,
+// which is quicker, but a reason puts an obstacle first, as turning round wouldn't cure that.
+fn hindrance(course: Course, state: State, shelf: Shelf) -> Miss? {
+  arm = course.arm_to_shelf(state.pose, shelf)
+  if course.obstacle_to(state.doors, arm) is some(index) { return :blocked(index) }
+  if arm.is_behind(state.pose.heading) { :behind } else { none }
 }
 
 // The chair gets into the spot's room, and as near as `nearest`, but can't arrive.

@@ -178,10 +178,17 @@ pub fn Door.handle(self) -> Point {
 }
 
 // The places where a hand can take hold of the open door. Nearer the hinge there's no leverage.
-pub fn Door.grips(self) -> List<Point> {
+fn Door.grips(self) -> List<Point> {
   claim every at: Point { @is_held_at(false, at) == result.has(at) }
 
   [1, 2, 3, 4].map(quarters => @locate(thickness / 2, @width * quarters / 4))
+}
+
+// The places where a hand can take the door as it stands.
+pub fn Door.holds(self, is_shut: Bool) -> List<Point> {
+  claim every at: Point { @is_held_at(is_shut, at) == result.has(at) }
+
+  if is_shut { [@handle()] } else { @grips() }
 }
 
 // All the floor that the leaf passes over. It's a millimetre larger all round, as the leaf's

@@ -18,80 +18,79 @@ pub fn Reach.measured(radius: Extent, lowest: Extent, highest: Extent) -> Reach 
 pub type Miss = too_high(Int) | too_low(Int) | too_far(Int) | behind | blocked(Size)
 
 pub fn Course.seat(self, pose: Pose) -> Point {
-  claim pose.has_ahead((@chair.outline.ahead - @chair.outline.behind) / 2, Place {
-    x: result.x,
-    y: result.y,
-  })
+  claim @is_seat(pose, result)
 
   pose.locate(@chair.outline.middle())
+}
+
+// An arm that's stretched from the seat to a point. `held` is the door that the point is on.
+pub data Arm { seat: Point, target: Point, height: Int, held: DoorId? = none }
+
+pub fn Course.arm_to_shelf(self, pose: Pose, shelf: Shelf) -> Arm {
+  Arm { seat: @seat(pose), target: shelf.at, height: shelf.height }
+}
+
+pub fn Course.arm_to_door(self, seat: Point, id: DoorId, hold: Point) -> Arm {
+  Arm { seat, target: hold, height: @home.doors[id].handle_height, held: id }
 }
 
 pub fn Course.miss_of_shelf(self, state: State, shelf: Shelf) -> Miss? {
   claim (result is none) == @can_reach(state, @seat(state.pose), shelf.at, shelf.height, none)
 
-  @miss(state, shelf.at, shelf.height, none)
+  @miss(state, @arm_to_shelf(state.pose, shelf))
 }
 
-// An open door can be taken by any of its grips. If none will do, this says why the nearest won't.
+// A door can be taken by any of its holds. If none will do, this says why the nearest won't.
 fn Course.miss_of_door(self, state: State, id: DoorId) -> Miss? {
   require id < @home.doors.size
 
   claim (result is none) == @can_work(state, @seat(state.pose), id)
 
-  worked = @home.doors[id]
-  if state.doors.is_shut(id) {
-    return @miss(state, worked.handle(), worked.handle_height, id)
-  }
-
-  grips = worked.grips()
-  if grips.any(grip => @miss(state, grip, worked.handle_height, id) is none) { return none }
-
-  seat = @seat(state.pose)
-  nearest = grips.min_by(grip => seat.distance_to(grip)) else panic("a door has grips")
-  @miss(state, nearest, worked.handle_height, id)
+  (holds, seat) = (@home.doors[id].holds(state.doors.is_shut(id)), @seat(state.pose))
+  nearest = holds.min_by(hold => seat.distance_to(hold)) else panic("a door has a hold")
+  miss = try @miss(state, @arm_to_door(seat, id, nearest))
+  has_another =
+    holds.any(hold => hold != nearest and @miss(state, @arm_to_door(seat, id, hold)) is none)
+  if has_another { none } else { miss }
 }
 
-// Why a hand can't get to a point, or none if it can. `held` is the door that the point is on.
-fn Course.miss(self, state: State, target: Point, height: Int, held: DoorId?) -> Miss? {
-  claim (result is none) == @can_reach(state, @seat(state.pose), target, height, held)
-  claim if result is none { @is_in_range(state.pose, target, height) }
-
-  if height > @reach.highest { return :too_high(height - @reach.highest) }
-  if height < @reach.lowest { return :too_low(@reach.lowest - height) }
-
-  // The seat's position comes from rounded measurements, so allow a millimetre for that.
-  seat = @seat(state.pose)
-  arm = target.minus(seat)
-  if not arm.is_within(@reach.radius - mm) {
-    return :too_far(max(length.round_up(seat.distance_to(target) + mm) - @reach.radius, mm))
+// Why the hand can't get to its target, or none if it can.
+pub fn Course.miss(self, state: State, arm: Arm) -> Miss? {
+  claim (result is none) == @can_reach(state, arm.seat, arm.target, arm.height, arm.held)
+  claim if result is none and @is_seat(state.pose, arm.seat) {
+    @is_in_range(state.pose, arm.target, arm.height)
+  } by {
+    allowance_is_enough(self, state.pose, arm.seat, arm.target, arm.height)
   }
 
-  proof allowance_is_enough(self, state.pose, seat, target, height)
+  if arm.height > @reach.highest { return :too_high(arm.height - @reach.highest) }
+  if arm.height < @reach.lowest { return :too_low(@reach.lowest - arm.height) }
 
-  if is_behind(state.pose, arm) { return :behind }
-  :blocked(try @obstacle_between(state.doors, seat, target, height, held))
+  // The seat's position comes from rounded measurements, so allow a millimetre for that.
+  if not arm.target.minus(arm.seat).is_within(@reach.radius - mm) {
+    return :too_far(max(length.round_up(arm.seat.distance_to(arm.target) + mm) - @reach.radius, mm))
+  }
+
+  if arm.is_behind(state.pose.heading) { return :behind }
+  :blocked(try @obstacle_to(state.doors, arm))
 }
 
 // The backrest cuts off the quarter of the circle that's straight behind.
-fn is_behind(pose: Pose, arm: Point) -> Bool {
-  facing = chair.step_of(pose.heading)
-  -facing.dot(arm) > facing.cross(arm).abs()
+pub fn Arm.is_behind(self, heading: Heading) -> Bool {
+  (facing, outward) = (chair.step_of(heading), @target.minus(@seat))
+  -facing.dot(outward) > facing.cross(outward).abs()
 }
 
-fn Course.obstacle_between(
-  self,
-  doors: Doors,
-  seat: Point,
-  target: Point,
-  height: Int,
-  held: DoorId?,
-) -> Size? {
-  @home.obstacles.find_where(obstacle => {
-    obstacle.is_present(doors)
-      and (held is none or obstacle.door() != held)
-      and @stands_above(obstacle, height)
-      and obstacle.rect.blocks(seat, target)
-  })
+// The first obstacle that's in the arm's way.
+pub fn Course.obstacle_to(self, doors: Doors, arm: Arm) -> Size? {
+  @home.obstacles.find_where(obstacle => @is_in_the_way(obstacle, doors, arm))
+}
+
+pub fn Course.is_in_the_way(self, obstacle: Obstacle, doors: Doors, arm: Arm) -> Bool {
+  obstacle.is_present(doors)
+    and (arm.held is none or obstacle.door() != arm.held)
+    and @stands_above(obstacle, arm.height)
+    and obstacle.rect.blocks(arm.seat, arm.target)
 }
 
 fn Course.stands_above(self, obstacle: Obstacle, height: Int) -> Bool {

@@ -183,20 +183,11 @@ proof fn sweeps_no_worse(course: Course, state: State, hung: u32, whole: Sweep, 
   }
 }
 
-proof fn reaches_no_worse(
-  course: Course,
-  state: State,
-  hung: u32,
-  target: Point,
-  height: Int,
-  held: DoorId?,
-) {
-  require course.miss(state, target, height, held) returns _
-  require course.miss(state.only(hung), target, height, held) returns _
+proof fn reaches_no_worse(course: Course, state: State, hung: u32, arm: Arm) {
+  require course.miss(state, arm) returns _
+  require course.miss(state.only(hung), arm) returns _
 
-  claim if course.miss(state, target, height, held) is none {
-    course.miss(state.only(hung), target, height, held) is none
-  }
+  claim if course.miss(state, arm) is none { course.miss(state.only(hung), arm) is none }
 
   fewer_obstacles(course, state.doors, hung)
 }
@@ -215,7 +206,7 @@ pub proof fn finishes_no_worse(course: Course, state: State, hung: u32, goal: Go
   if goal is :shelf(shelf)
       and course.is_ready(state, goal)
       and not course.is_ready(state.only(hung), goal) {
-    reaches_no_worse(course, state, hung, shelf.at, shelf.height, none)
+    reaches_no_worse(course, state, hung, course.arm_to_shelf(state.pose, shelf))
   }
 }
 
@@ -228,15 +219,14 @@ proof fn grips_no_worse(course: Course, state: State, hung: u32, id: DoorId) {
     course.miss_of_door(state.only(hung), id) is none
   }
 
-  height = course.home.doors[id].handle_height
-  prove every target: Point {
-    if course.miss(state, target, height, id) returns _
-        and course.miss(state.only(hung), target, height, id) returns _
-        and course.miss(state, target, height, id) is none {
-      course.miss(state.only(hung), target, height, id) is none
+  prove every arm: Arm {
+    if course.miss(state, arm) returns _
+        and course.miss(state.only(hung), arm) returns _
+        and course.miss(state, arm) is none {
+      course.miss(state.only(hung), arm) is none
     }
   } by {
-    reaches_no_worse(course, state, hung, target, height, id)
+    reaches_no_worse(course, state, hung, arm)
   }
 }
 
@@ -369,11 +359,7 @@ proof fn fits_after_swing(course: Course, state: State, id: DoorId, next: State)
 
 proof fn allowance_is_enough(course: Course, pose: Pose, seat: Point, target: Point, height: Int) {
   require course.reach.lowest <= height <= course.reach.highest, course.reach.radius >= mm
-  require pose.has_ahead((course.chair.outline.ahead - course.chair.outline.behind) / 2, Place {
-    x: seat.x,
-    y: seat.y,
-  })
-
+  require course.is_seat(pose, seat)
   require Place { x: target.x - seat.x, y: target.y - seat.y }.is_within(course.reach.radius - mm)
 
   claim course.is_in_range(pose, target, height)

@@ -2,6 +2,11 @@
 // judge, in course/reach.stet.
 part of course
 
+// Whether a point is the middle of the rounded chair.
+pub spec fn Course.is_seat(self, pose: Pose, at: Point) -> Bool {
+  pose.has_ahead((@chair.outline.ahead - @chair.outline.behind) / 2, Place { x: at.x, y: at.y })
+}
+
 // Whether a point is within the reach's heights and its radius, wherever the chair's middle was
 // before its measurements were rounded.
 pub spec fn Course.is_in_range(self, pose: Pose, target: Point, height: Int) -> Bool {
