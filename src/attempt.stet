@@ -2,6 +2,7 @@
 import ./course { Course, Errand, Move, Stage, State }
 import ./diagnosis
 import ./door { DoorId }
+import ./retry
 import ./tight_spots { TightSpot }
 
 pub type Tone = plain | good | tight | bad
@@ -51,7 +52,7 @@ pub spec fn Attempt.carries_on_from(self, before: Attempt, course: Course) -> Bo
 pub fn Attempt.resumed(self, course: Course, take errand: Errand, piece: Size) -> Attempt {
   claim result.errand == old errand and result.carries_on_from(self, course)
 
-  spots = tight_spots.retried(course, errand.goal, piece, @spots)
+  spots = retry.retried(course, errand.goal, piece, @spots)
   fresh = Attempt { ..Attempt.new(errand), spots }
   if course.can_stay(@state) { Attempt { ..fresh, state: @state, moves: @moves } } else { fresh }
 }

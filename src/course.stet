@@ -74,36 +74,5 @@ pub proof fn moves_one_thing(state: State, move: Move, id: DoorId) {
   claim next.doors.is_shut(id) == (state.doors.is_shut(id) != is_swung)
 }
 
-// Whether the obstacle is in the way of a hand that's in range of its target.
-fn Course.stops_hand(self, obstacle: Obstacle, state: State, arm: Arm) -> Bool {
-  @miss(state, arm) is some(:blocked(_)) and @is_in_the_way(obstacle, state.doors, arm)
-}
-
-// The trouble that one obstacle gives a move, or a reach for the goal if there's no move, even if
-// something else gives more. It's clear if that one gives none.
-pub fn Course.judge_against(self, index: Size, state: State, move: Move?, goal: Goal) -> Outcome {
-  (obstacle, axle, heading) = (@home.obstacles[index], state.pose.axle(), state.pose.heading)
-  if move is some(:go(motion)) {
-    gap = @gap_to(obstacle, axle, @chair.sweep(heading, motion), @body.sweep(heading, motion))
-    return @outcome_of(Pinch { hazard: :obstacle(index), gap })
-  }
-
-  if @gap_to(obstacle, axle, @chair.footprint(heading), @body.footprint(heading)) == 0 {
-    return :touches(:obstacle(index))
-  }
-
-  is_in_the_way = if move is some(:swing(id)) {
-    worked = @home.doors[id]
-    if worked.hits(obstacle.rect) { return :jams(index) }
-    holds = worked.holds(state.doors.is_shut(id))
-    @miss_of_door(state, id) is not none
-      and holds.any(hold => @stops_hand(obstacle, state, @arm_to_door(@seat(state.pose), id, hold)))
-  } else {
-    goal is :shelf(shelf) and @stops_hand(obstacle, state, @arm_to_shelf(state.pose, shelf))
-  }
-
-  if is_in_the_way { :misses(:blocked(index)) } else { :clear }
-}
-
 // The state with all doors taken off their hinges, apart from those in `hung`.
 pub fn State.only(self, hung: u32) -> State { State { ..self, doors: @doors.only(hung) } }

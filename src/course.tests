@@ -3,10 +3,7 @@ import ./chair { Heading, Knees, Outline }
 import ./door { Door }
 import ./home { Area, Furniture, KneeRoom }
 import ./plane { Rect, Side, point }
-
-fn rect(x: Int, y: Int, width: Int, depth: Int) -> Rect {
-  plane.between(point(x * cm, y * cm), point((x + width) * cm, (y + depth) * cm))
-}
+import ./shapes { at, rect }
 
 // A door from x = 100 to 180 opens north into the den, with its hinge at the west. The chair is
 // 60 cm wide, and runs from 30 cm behind its axle to 70 cm ahead.
@@ -24,11 +21,6 @@ fn den_with(furniture: [Furniture], knees: Knees? = none) -> Course {
     Reach.measured(80 * cm, 40 * cm, 120 * cm),
     5 * cm,
   )
-}
-
-fn at(x: Int, y: Int, facing: Side) -> State {
-  pose = chair.pose_near(point(x * cm, y * cm), chair.heading_toward(facing))
-  State { pose, doors: door.all_shut }
 }
 
 fn opened(state: State) -> State { state.after(:swing(0)) }

@@ -1,8 +1,5 @@
 import ./plane { point }
-
-fn rect(x: Int, y: Int, width: Int, depth: Int) -> Rect {
-  between(point(x * cm, y * cm), point((x + width) * cm, (y + depth) * cm))
-}
+import ./shapes { rect }
 
 const rooms: List<Area> = [
   Area { name: "hall", floor: rect(0, 0, 400, 100) },

@@ -22,6 +22,10 @@ fn Passage.floor_of(self, moved: Chair) -> read Sweep {
   moved.sweep(@pose.heading, motion)
 }
 
+pub fn Passage.gap_to(self, course: Course, obstacle: Obstacle) -> Size {
+  course.gap_to(obstacle, @axle(), @floor_of(course.chair), @floor_of(course.body))
+}
+
 fn Passage.touches(self, moved: Chair, parts: [Obstacle]) -> Bool {
   least_gap(@floor_of(moved), @axle(), parts, 1) == 0
 }

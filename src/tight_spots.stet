@@ -45,7 +45,7 @@ pub fn observe(
 }
 
 // What's being tried, in words, and the point that it's aimed at.
-fn deed_of(course: Course, goal: Goal, state: State, move: Move?) -> (Text, Point) {
+pub fn deed_of(course: Course, goal: Goal, state: State, move: Move?) -> (Text, Point) {
   match move {
     some(:swing(id)) => (
       "{if state.doors.is_open(id) { "Shutting" } else { "Opening" }} the {course.home.doors[id].name}",
@@ -64,7 +64,7 @@ pub fn observe_undo(course: Course, state: State, last: Move) -> TightSpot? {
   spot_of(course, state, last.opposite(), "Undoing a {undone}", outcome, course.seat(state.pose))
 }
 
-fn spot_of(
+pub fn spot_of(
   course: Course,
   state: State,
   move: Move?,
@@ -187,50 +187,4 @@ pub fn of_trip(course: Course, errand: Errand, route: [Move]) -> List<TightSpot>
   }
 
   spots
-}
-
-// Whether it's against the piece, or is a reach for a shelf that's on the piece.
-fn TightSpot.concerns(self, course: Course, goal: Goal, piece: Size) -> Bool {
-  (@obstacle is some(index) and course.home.obstacles[index].kind == :furniture(piece))
-    or (@move is none and goal is :shelf(shelf) and shelf.piece == some(piece))
-}
-
-// The tight spots once a piece has been moved.
-pub fn retried(course: Course, goal: Goal, piece: Size, spots: [TightSpot]) -> List<TightSpot> {
-  claim every spot in spots {
-    if not spot.concerns(course, goal, piece) { result.has(spot) }
-  }
-
-  var kept = List<TightSpot>(), cured = List<TightSpot>()
-  for spot in spots {
-    if not spot.concerns(course, goal, piece) {
-      kept.push(spot)
-    } else if spot.remainder(course, goal, piece) is some(remainder) {
-      kept.push_unique(remainder)
-    } else if course.judge_rest(spot.state).is_allowed() {
-      cured.push(spot)
-    }
-  }
-
-  // The piece may have hidden a lesser trouble, which mustn't replace a spot that was kept.
-  for spot in cured {
-    hidden = observe(course, goal, spot.state, spot.move) else continue
-    if not kept.any(known => known.topic == hidden.topic) { kept.push(hidden) }
-  }
-
-  kept
-}
-
-// What's left of a spot that concerns a piece that has moved, or none if that has cured it.
-fn TightSpot.remainder(self, course: Course, goal: Goal, piece: Size) -> TightSpot? {
-  moved = course.home.obstacles.find_where(obstacle => obstacle.kind == :furniture(piece))
-    else panic("every piece is an obstacle")
-  trouble = @against(course, goal, @obstacle else moved) else @against(course, goal, moved)
-  if @move is none { trouble else observe(course, goal, @state, none) } else { trouble }
-}
-
-// Tries the same move or reach again, for the trouble that it has with one obstacle.
-fn TightSpot.against(self, course: Course, goal: Goal, obstacle: Size) -> TightSpot? {
-  (doing, target) = deed_of(course, goal, @state, @move)
-  spot_of(course, @state, @move, doing, course.judge_against(obstacle, @state, @move, goal), target)
 }

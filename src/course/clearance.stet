@@ -213,7 +213,7 @@ pub fn Course.can_stay(self, state: State) -> Bool {
 // Any gap this wide is clear, even if the margin is 0.
 fn Course.ample(self) -> Int { max(@margin, 1) }
 
-fn Course.outcome_of(self, pinch: Pinch) -> Outcome {
+pub fn Course.outcome_of(self, pinch: Pinch) -> Outcome {
   if pinch.gap <= 0 {
     :touches(pinch.hazard)
   } else if pinch.gap < @margin {
@@ -264,7 +264,13 @@ fn Course.judge_sweep(self, doors: Doors, axle: Point, whole: Sweep, body: Sweep
 }
 
 // How near the chair comes to an obstacle. Knee room is only looked at if that isn't ample.
-inline fn Course.gap_to(self, obstacle: Obstacle, axle: Point, whole: Sweep, body: Sweep) -> Size {
+pub inline fn Course.gap_to(
+  self,
+  obstacle: Obstacle,
+  axle: Point,
+  whole: Sweep,
+  body: Sweep,
+) -> Size {
   claim result <= @ample() and @keeps_from(obstacle, axle, whole, body, result)
   claim every gap in 1..=@ample() {
     if @shows_gap_to(obstacle, axle, whole, body, gap) { result >= gap }

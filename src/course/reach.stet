@@ -41,7 +41,7 @@ pub fn Course.miss_of_shelf(self, state: State, shelf: Shelf) -> Miss? {
 }
 
 // A door can be taken by any of its holds. If none will do, this says why the nearest won't.
-fn Course.miss_of_door(self, state: State, id: DoorId) -> Miss? {
+pub fn Course.miss_of_door(self, state: State, id: DoorId) -> Miss? {
   require id < @home.doors.size
 
   claim (result is none) == @can_work(state, @seat(state.pose), id)

@@ -1,0 +1,93 @@
+// Tries an errand's tight spots again, once a piece of furniture has been shifted.
+import ./course { Arm, Course, Goal, Move, Outcome, Pinch, State }
+import ./door { DoorId }
+import ./home { Obstacle }
+import ./knees
+import ./tight_spots { TightSpot, deed_of, observe, spot_of }
+
+// The tight spots once a piece has been moved.
+pub fn retried(course: Course, goal: Goal, piece: Size, spots: [TightSpot]) -> List<TightSpot> {
+  claim every spot in spots {
+    if not concerns(spot, course, goal, piece) { result.has(spot) }
+  }
+
+  var kept = List<TightSpot>(), cured = List<TightSpot>()
+  for spot in spots {
+    if not concerns(spot, course, goal, piece) {
+      kept.push(spot)
+    } else if remainder(spot, course, goal, piece) is some(remainder) {
+      kept.push_unique(remainder)
+    } else if course.judge_rest(spot.state).is_allowed() {
+      cured.push(spot)
+    }
+  }
+
+  // The piece may have hidden a lesser trouble, which mustn't replace a spot that was kept.
+  for spot in cured {
+    hidden = observe(course, goal, spot.state, spot.move) else continue
+    if not kept.any(known => known.topic == hidden.topic) { kept.push(hidden) }
+  }
+
+  kept
+}
+
+// Whether it's against the piece, or is a reach for a shelf that's on the piece.
+fn concerns(spot: TightSpot, course: Course, goal: Goal, piece: Size) -> Bool {
+  (spot.obstacle is some(index) and course.home.obstacles[index].kind == :furniture(piece))
+    or (spot.move is none and goal is :shelf(shelf) and shelf.piece == some(piece))
+}
+
+// What's left of a spot that concerns a piece that has moved, or none if that has cured it.
+fn remainder(spot: TightSpot, course: Course, goal: Goal, piece: Size) -> TightSpot? {
+  moved = course.home.obstacles.find_where(obstacle => obstacle.kind == :furniture(piece))
+    else panic("every piece is an obstacle")
+  trouble =
+    against(spot, course, goal, spot.obstacle else moved) else against(spot, course, goal, moved)
+  if spot.move is none { trouble else observe(course, goal, spot.state, none) } else { trouble }
+}
+
+// Tries the same move or reach again, for the trouble that it has with one obstacle.
+fn against(spot: TightSpot, course: Course, goal: Goal, obstacle: Size) -> TightSpot? {
+  (doing, target) = deed_of(course, goal, spot.state, spot.move)
+  spot_of(
+    course,
+    spot.state,
+    spot.move,
+    doing,
+    judge_against(course, obstacle, spot.state, spot.move, goal),
+    target,
+  )
+}
+
+// The trouble that one obstacle gives a move, or a reach for the goal if there's no move, even if
+// something else gives more. It's clear if that one gives none.
+fn judge_against(course: Course, index: Size, state: State, move: Move?, goal: Goal) -> Outcome {
+  obstacle = course.home.obstacles[index]
+  motion = if move is some(:go(made)) { some(made) } else { none }
+  gap = knees.Passage { pose: state.pose, motion }.gap_to(course, obstacle)
+  if gap == 0 or motion is not none {
+    return course.outcome_of(Pinch { hazard: :obstacle(index), gap })
+  }
+
+  is_in_the_way = if move is some(:swing(id)) {
+    if course.home.doors[id].hits(obstacle.rect) { return :jams(index) }
+    keeps_from_door(course, obstacle, state, id)
+  } else {
+    goal is :shelf(shelf)
+      and stops_hand(course, obstacle, state, course.arm_to_shelf(state.pose, shelf))
+  }
+
+  if is_in_the_way { :misses(:blocked(index)) } else { :clear }
+}
+
+// Whether the door is out of reach, and the obstacle is in the way of one of its holds.
+fn keeps_from_door(course: Course, obstacle: Obstacle, state: State, id: DoorId) -> Bool {
+  (holds, seat) = (course.home.doors[id].holds(state.doors.is_shut(id)), course.seat(state.pose))
+  course.miss_of_door(state, id) is not none
+    and holds.any(hold => stops_hand(course, obstacle, state, course.arm_to_door(seat, id, hold)))
+}
+
+// Whether the obstacle is in the way of a hand that's in range of its target.
+fn stops_hand(course: Course, obstacle: Obstacle, state: State, arm: Arm) -> Bool {
+  course.miss(state, arm) is some(:blocked(_)) and course.is_in_the_way(obstacle, state.doors, arm)
+}
