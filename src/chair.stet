@@ -60,6 +60,11 @@ pub fn pose_near(at: Point, heading: Heading) -> Pose {
 
 pub fn Pose.axle(self) -> Point { point(Int(@column) * grid, Int(@row) * grid) }
 
+// Where the chair stands, which unlike a pose needn't be on the grid.
+pub data Stance { axle: Point, heading: Heading }
+
+pub fn Pose.stance(self) -> Stance { Stance { axle: @axle(), heading: @heading } }
+
 // Where another pose's axle is, measured from this one's.
 pub spec fn Pose.place_of(self, other: Pose) -> Place {
   Place { x: (other.column - @column) * grid, y: (other.row - @row) * grid }
@@ -115,9 +120,13 @@ fn over_root(dividend: Int, square: Int) -> Int {
 pub fn Pose.locate(self, offset: Point) -> Point {
   claim if offset.y == 0 { @has_ahead(offset.x, Place { x: result.x, y: result.y }) }
 
+  @stance().locate(offset)
+}
+
+pub fn Stance.locate(self, offset: Point) -> Point {
   step = step_of(@heading)
   turned = step.times(offset.x).plus(point(-step.y, step.x).times(offset.y))
-  @axle().plus(point(over_root(turned.x, step.dot(step)), over_root(turned.y, step.dot(step))))
+  @axle.plus(point(over_root(turned.x, step.dot(step)), over_root(turned.y, step.dot(step))))
 }
 
 // The largest chair, reach or door, which keeps the squares of their lengths within an Int.

@@ -50,7 +50,7 @@ pub spec fn Verdict.is_true_of(self, course: Course, errand: Errand) -> Bool {
     :tight(route, _) => course.starts_off(errand, 1)
       and course.is_trip(start, route, errand.goal)
       and course.judge_start(errand) returns _
-      and not (course.judge_start(errand).outcome is :clear and course.is_clear_along(start, route))
+      and not (course.judge_start(errand) is :clear and course.is_clear_along(start, route))
     // No sequence of moves, however long, does the errand and gets back.
     :unreachable(_) => every route: List<Move> { not course.is_trip(start, route, errand.goal) }
     :no_start(_) => not course.has_room_to_start(errand)
@@ -254,9 +254,7 @@ fn Check.consider(edit self, route: [Move], take known: Spoilers) -> Verdict? {
   var scope = @search.scope, spoilers = known
   if rehearse(course, @errand, door.all_shut, route) is some(real) and some(real) == hoped {
     if real.is_back {
-      if course.judge_start(@errand).outcome is :clear and real.cost.squeeze == 0 {
-        return :clear(route)
-      }
+      if course.judge_start(@errand) is :clear and real.cost.squeeze == 0 { return :clear(route) }
 
       return :tight(route, tight_spots.of_trip(course, @errand, route))
     }

@@ -5,7 +5,7 @@ part course/clearance, course/reach, course/errand, course/trip
 part specs/clearance, specs/reach, specs/errand, specs/trip
 part proofs/course
 
-import ./chair { Chair, Extent, Heading, Motion, Outline, Pose, Sweep }
+import ./chair { Chair, Extent, Heading, Motion, Outline, Pose, Stance, Sweep }
 import ./door { DoorId, Doors }
 import ./fence { Lane }
 import ./home { Home, Obstacle }

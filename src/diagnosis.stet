@@ -16,11 +16,10 @@ pub fn bad_start(course: Course, errand: Errand) -> Text? {
     not course.has_room_to_start(errand)
   }
 
-  (spot, standing) = (errand.start, course.judge_start(errand))
-  :touches(hazard) = standing.outcome else return none
-  passage = Passage { pose: spot.pose, placed: standing.axle }
-  touch = describe_touch(course, passage, hazard, passage.seat(course))
-  why = if standing.axle == spot.typed {
+  :touches(hazard) = course.judge_start(errand) else return none
+  (spot, passage) = (errand.start, Passage { stance: course.worse_start(errand) })
+  touch = describe_touch(course, passage, hazard, course.seat_at(passage.stance))
+  why = if passage.stance == spot.as_typed() {
     "At the spot \"{spot.name}\", {touch}."
   } else {
     "There's room at the spot \"{spot.name}\", but at the nearest grid position {touch}."
@@ -33,7 +32,7 @@ pub fn bad_start(course: Course, errand: Errand) -> Text? {
 fn misfit(course: Course, spot: Spot, seen_from: Point) -> Text? {
   state = State { pose: spot.pose, doors: door.all_shut }
   :touches(hazard) = course.judge_rest(state) else return none
-  touch = describe_touch(course, Passage { pose: spot.pose }, hazard, seen_from)
+  touch = describe_touch(course, Passage { stance: spot.pose.stance() }, hazard, seen_from)
   "At the spot \"{spot.name}\", {touch}."
 }
 
@@ -44,7 +43,7 @@ pub fn explain(search: Search) -> Text {
 
   // Otherwise an earlier search has arrived, so no knee room keeps the chair off the spot.
   at_spot = if search.goal is :spot(spot) and search.scope is :one_way and hung.is_empty() {
-    low_rooms_at(course, Passage { pose: spot.pose }, arrivals(course, spot.pose))
+    low_rooms_at(course, Passage { stance: spot.pose.stance() }, arrivals(course, spot.pose))
   } else {
     []
   }
@@ -77,7 +76,9 @@ fn arrivals(course: Course, spot: Pose) -> List<Passage> {
     }
   }
 
-  poses.sorted_by(pose => pose.axle().distance_to(spot.axle())).map(pose => Passage { pose })
+  poses
+    .sorted_by(pose => pose.axle().distance_to(spot.axle()))
+    .map(pose => Passage { stance: pose.stance() })
 }
 
 // A sentence for each of those at a spot, and for any under the goal's shelf.

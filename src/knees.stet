@@ -1,33 +1,26 @@
 // Works out what the knees have to do with a tight spot or a refusal. This only chooses the words,
 // as the course has already judged the move.
-import ./chair { Chair, Motion, Outline, Pose, Sweep, heading_count }
+import ./chair { Chair, Motion, Outline, Stance, Sweep, heading_count }
 import ./course { Course, least_gap }
 import ./home { Obstacle }
 import ./hull
 import ./length { show }
-import ./plane { Point, Rect }
+import ./plane { Rect }
 
-// With no motion, the chair stands still. At a first spot, its axle may be at `placed` instead of
-// on the grid.
-pub data Passage { pose: Pose, motion: Motion? = none, placed: Point? = none }
-
-fn Passage.axle(self) -> Point { @placed else @pose.axle() }
-
-pub fn Passage.seat(self, course: Course) -> Point {
-  course.seat(@pose).minus(@pose.axle()).plus(@axle())
-}
+// With no motion, the chair stands still.
+pub data Passage { stance: Stance, motion: Motion? = none }
 
 fn Passage.floor_of(self, moved: Chair) -> read Sweep {
-  motion = @motion else return moved.footprint(@pose.heading)
-  moved.sweep(@pose.heading, motion)
+  motion = @motion else return moved.footprint(@stance.heading)
+  moved.sweep(@stance.heading, motion)
 }
 
 pub fn Passage.gap_to(self, course: Course, obstacle: Obstacle) -> Size {
-  course.gap_to(obstacle, @axle(), @floor_of(course.chair), @floor_of(course.body))
+  course.gap_to(obstacle, @stance.axle, @floor_of(course.chair), @floor_of(course.body))
 }
 
 fn Passage.touches(self, moved: Chair, parts: [Obstacle]) -> Bool {
-  least_gap(@floor_of(moved), @axle(), parts, 1) == 0
+  least_gap(@floor_of(moved), @stance.axle, parts, 1) == 0
 }
 
 // How near the knees alone come to any of the parts, up to `enough`. They're shaped like the body
@@ -35,8 +28,7 @@ fn Passage.touches(self, moved: Chair, parts: [Obstacle]) -> Bool {
 fn Passage.gap_of_knees(self, whole: Outline, parts: [Obstacle], enough: Size) -> Size {
   turned = Outline { ahead: -whole.body().ahead, behind: whole.ahead, aside: whole.aside }
   reversed = Passage {
-    ..self,
-    pose: Pose { ..@pose, heading: (@pose.heading + heading_count / 2) % heading_count },
+    stance: Stance { ..@stance, heading: (@stance.heading + heading_count / 2) % heading_count },
     motion: match @motion {
       some(:forward) => :back
       some(:back) => :forward
@@ -44,14 +36,14 @@ fn Passage.gap_of_knees(self, whole: Outline, parts: [Obstacle], enough: Size) -
     },
   }
 
-  least_gap(reversed.floor_of(Chair.new(turned)), @axle(), parts, enough)
+  least_gap(reversed.floor_of(Chair.new(turned)), @stance.axle, parts, enough)
 }
 
 // Whether the knees are inside the obstacle's knee room, and come within `gap` of it, which is as
 // near as the chair comes.
 pub fn are_nearest(course: Course, passage: Passage, obstacle: Obstacle, gap: Size) -> Bool {
   :furniture(index) = obstacle.kind else return false
-  (outline, axle) = (course.chair.outline, passage.axle())
+  (outline, axle) = (course.chair.outline, passage.stance.axle)
   is_inside = course.home.furniture[index].knee_rooms.any(room => {
     room.height > outline.knee_height()
       and passage.floor_of(course.chair).gap(axle, hull.of_rect(room.rect), 1) == 0
@@ -71,7 +63,7 @@ pub fn part_at_fault(course: Course, passage: Passage, obstacle: Obstacle, gap: 
   :furniture(index) = obstacle.kind else return obstacle.rect
   if not are_nearest(course, passage, obstacle, gap) { return obstacle.rect }
 
-  (whole, axle) = (passage.floor_of(course.chair), passage.axle())
+  (whole, axle) = (passage.floor_of(course.chair), passage.stance.axle)
   solid = course.home.solid_parts(index, course.chair.outline.knee_height())
   nearest = solid.min_by(part => whole.gap(axle, part.hull, gap + 1))
     else panic("the knees are near something solid")
@@ -91,7 +83,7 @@ pub fn is_touching(course: Course, passage: Passage, obstacle: Obstacle) -> Bool
   :furniture(index) = obstacle.kind else return false
   (whole, body) = (passage.floor_of(course.chair), passage.floor_of(course.body))
   not course.home.furniture[index].knee_rooms.is_empty()
-    and course.gap_with_knees_under(obstacle, passage.axle(), whole, body) == 0
+    and course.gap_with_knees_under(obstacle, passage.stance.axle, whole, body) == 0
 }
 
 // If the chair only touches the obstacle because its knee room is too low, this is the height of

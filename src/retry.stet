@@ -64,7 +64,7 @@ fn against(spot: TightSpot, course: Course, goal: Goal, obstacle: Size) -> Tight
 fn judge_against(course: Course, index: Size, state: State, move: Move?, goal: Goal) -> Outcome {
   obstacle = course.home.obstacles[index]
   motion = if move is some(:go(made)) { some(made) } else { none }
-  gap = knees.Passage { pose: state.pose, motion }.gap_to(course, obstacle)
+  gap = knees.Passage { stance: state.pose.stance(), motion }.gap_to(course, obstacle)
   if gap == 0 or motion is not none {
     return course.outcome_of(Pinch { hazard: :obstacle(index), gap })
   }

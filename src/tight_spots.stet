@@ -1,4 +1,5 @@
 // The moves and reaches that were tight or didn't work, in words.
+import ./chair
 import ./course { Course, Errand, Goal, Hazard, Miss, Move, Outcome, Pinch, Stage, State }
 import ./knees { Passage }
 import ./length { show }
@@ -72,7 +73,7 @@ pub fn spot_of(
   outcome: Outcome,
   target: Point,
   stage: Stage = :setting_out,
-  placed: Point? = none,
+  placed: chair.Stance? = none,
 ) -> TightSpot? {
   claim if outcome is :tight(pinch) {
     result is some(spot)
@@ -81,12 +82,11 @@ pub fn spot_of(
   }
 
   passage = Passage {
-    pose: state.pose,
+    stance: placed else state.pose.stance(),
     motion: if move is some(:go(motion)) { motion } else { none },
-    placed,
   }
 
-  seat = passage.seat(course)
+  seat = course.seat_at(passage.stance)
   (trouble, gap, hazard): (Text, Int, Hazard?) = match outcome {
     :clear | :no_door => return none
     :tight(pinch) => {
@@ -177,10 +177,10 @@ pub fn along(course: Course, goal: Goal, start: State, route: [Move]) -> List<Ti
 // The tight spots of an errand's trip. They begin with its first spot's, unless a move already
 // gives that gap from the same thing.
 pub fn of_trip(course: Course, errand: Errand, route: [Move]) -> List<TightSpot> {
-  (start, standing) = (errand.first_state(), course.judge_start(errand))
+  (start, stance) = (errand.first_state(), course.worse_start(errand))
   var spots = along(course, errand.goal, start, route)
   seat = course.seat(start.pose)
-  first = spot_of(course, start, none, "Standing", standing.outcome, seat, placed: standing.axle)
+  first = spot_of(course, start, none, "Standing", course.judge_start(errand), seat, placed: stance)
     else return spots
   if not spots.any(spot => spot.obstacle == first.obstacle and spot.gap == first.gap) {
     spots.insert(0, first)

@@ -171,30 +171,32 @@ pub fn Course.jam(self, doors: Doors, id: DoorId) -> Size? {
 }
 
 // Whether the chair fits where it stands.
-pub fn Course.judge_rest(self, state: State) -> Outcome { @judge_rest_at(state, state.pose.axle()) }
+pub fn Course.judge_rest(self, state: State) -> Outcome {
+  @judge_stance(state.pose.stance(), state.doors)
+}
 
-// The same, with its axle moved to a point that needn't be on the grid.
-pub fn Course.judge_rest_at(self, state: State, axle: Point) -> Outcome {
-  claim if result.is_allowed() { @stands_off_at(state, axle, 1) }
+// The same, for a chair that needn't be on the grid.
+pub fn Course.judge_stance(self, stance: Stance, doors: Doors) -> Outcome {
+  claim if result.is_allowed() { @stands_off(stance, doors, 1) }
   claim if result.is_allowed() {
-    every gap in 0..=@gap_left(result) { @stands_off_at(state, axle, gap) }
+    every gap in 0..=@gap_left(result) { @stands_off(stance, doors, gap) }
   }
 
-  claim if result is :clear { @stands_off_at(state, axle, @margin) }
+  claim if result is :clear { @stands_off(stance, doors, @margin) }
   claim if result is :tight(pinch) {
-    0 < pinch.gap < @margin and @stands_off_at(state, axle, pinch.gap)
+    0 < pinch.gap < @margin and @stands_off(stance, doors, pinch.gap)
   }
 
   claim result.is_allowed() or result is :touches(_)
-  claim if @has_room_to_stand(state, axle) { result.is_allowed() } by {
-    room_to_stand_is_seen(self, state, axle)
+  claim if @has_room_to_stand(stance, doors) { result.is_allowed() } by {
+    room_to_stand_is_seen(self, stance, doors)
   }
 
-  whole = @chair.footprint(state.pose.heading)
-  body = @body.footprint(state.pose.heading)
-  outcome = @judge_sweep(state.doors, axle, whole, body)
+  whole = @chair.footprint(stance.heading)
+  body = @body.footprint(stance.heading)
+  outcome = @judge_sweep(doors, stance.axle, whole, body)
   if outcome.is_allowed() {
-    proof footprints_stand_off(self, state, axle, whole, body, @gap_left(outcome))
+    proof footprints_stand_off(self, stance, doors, whole, body, @gap_left(outcome))
   }
 
   outcome

@@ -10,6 +10,12 @@ pub data Shelf { name: Text, at: Point, height: Int, piece: Size? = none }
 // `typed` is where the plan puts the axle, and `pose` is at the nearest grid position.
 pub data Spot { name: Text, typed: Point, pose: Pose }
 
+pub fn Spot.as_typed(self) -> Stance {
+  claim result.axle == @typed and result.heading == @pose.heading
+
+  Stance { axle: @typed, heading: @pose.heading }
+}
+
 pub type Goal = shelf(Shelf) | spot(Spot)
 
 pub fn Goal.position(self) -> Point {
@@ -35,25 +41,24 @@ pub fn Errand.first_state(self) -> State {
   State { pose: @start.pose, doors: door.all_shut }
 }
 
-// How the chair fits with its axle at one place.
-pub data Standing { axle: Point, outcome: Outcome }
-
 // The worse of the errand's first spot as it was typed, and its grid position. It's the typed one
 // if they're as bad.
-pub fn Course.judge_start(self, errand: Errand) -> Standing {
-  claim if result.outcome is not :touches(_) { @starts_off(errand, 1) }
-  claim if result.outcome is :clear { @starts_off(errand, @margin) }
-  claim if result.outcome is :tight(pinch) { @starts_off(errand, pinch.gap) }
-  claim if @has_room_to_start(errand) { result.outcome.is_allowed() }
-
-  (start, spot) = (errand.first_state(), errand.start)
-  typed = Standing { axle: spot.typed, outcome: @judge_rest_at(start, spot.typed) }
-  on_grid = Standing { axle: spot.pose.axle(), outcome: @judge_rest(start) }
-  match (typed.outcome, on_grid.outcome) {
+pub fn Course.worse_start(self, errand: Errand) -> Stance {
+  (typed, on_grid) = (errand.start.as_typed(), errand.start.pose.stance())
+  match (@judge_stance(typed, door.all_shut), @judge_stance(on_grid, door.all_shut)) {
     (:touches(_), _) | (_, :clear) => typed
     (:tight(first), :tight(second)) if first.gap <= second.gap => typed
     else => on_grid
   }
+}
+
+pub fn Course.judge_start(self, errand: Errand) -> Outcome {
+  claim if result is not :touches(_) { @starts_off(errand, 1) }
+  claim if result is :clear { @starts_off(errand, @margin) }
+  claim if result is :tight(pinch) { @starts_off(errand, pinch.gap) }
+  claim if @has_room_to_start(errand) { result.is_allowed() }
+
+  @judge_stance(@worse_start(errand), door.all_shut)
 }
 
 pub fn Course.is_at(self, state: State, goal: Goal) -> Bool {

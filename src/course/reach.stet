@@ -23,6 +23,8 @@ pub fn Course.seat(self, pose: Pose) -> Point {
   pose.locate(@chair.outline.middle())
 }
 
+pub fn Course.seat_at(self, stance: Stance) -> Point { stance.locate(@chair.outline.middle()) }
+
 // An arm that's stretched from the seat to a point. `held` is the door that the point is on.
 pub data Arm { seat: Point, target: Point, height: Int, held: DoorId? = none }
 

@@ -112,33 +112,33 @@ proof fn sweeps_leave_room(
 
 proof fn footprints_stand_off(
   course: Course,
-  state: State,
-  axle: Point,
+  stance: Stance,
+  doors: Doors,
   whole: Sweep,
   body: Sweep,
   gap: Int,
 ) {
-  require whole.covers_rest(course.chair.outline, state.pose.heading),
-    body.covers_rest(course.body.outline, state.pose.heading)
-  require gap >= 1, course.keeps_away(state.doors, axle, whole, body, gap)
+  require whole.covers_rest(course.chair.outline, stance.heading),
+    body.covers_rest(course.body.outline, stance.heading)
+  require gap >= 1, course.keeps_away(doors, stance.axle, whole, body, gap)
 
-  claim course.stands_off_at(state, axle, gap)
-  claim course.stands_off_at(state, axle, 1)
-  claim if gap >= course.margin { course.stands_off_at(state, axle, course.margin) }
+  claim course.stands_off(stance, doors, gap)
+  claim course.stands_off(stance, doors, 1)
+  claim if gap >= course.margin { course.stands_off(stance, doors, course.margin) }
 
   prove every obstacle in course.home.obstacles {
     every own: Place {
       every theirs: Place {
-        if obstacle.is_present(state.doors)
+        if obstacle.is_present(doors)
             and whole.holds(own)
             and obstacle.rect.holds(theirs)
             and (body.holds(own) or not course.has_knee_room(obstacle, theirs)) {
-          hull.is_as_long(theirs.x - own.x - axle.x, theirs.y - own.y - axle.y, gap)
+          hull.is_as_long(theirs.x - own.x - stance.axle.x, theirs.y - own.y - stance.axle.y, gap)
         }
       }
     }
   } by {
-    keeps_from_each_point(course, obstacle, axle, whole, body, gap, own, theirs)
+    keeps_from_each_point(course, obstacle, stance.axle, whole, body, gap, own, theirs)
   }
 }
 
@@ -484,35 +484,35 @@ proof fn room_past_is_seen(
   }
 }
 
-proof fn room_to_stand_is_seen(course: Course, state: State, axle: Point) {
-  claim if course.has_room_to_stand(state, axle) {
+proof fn room_to_stand_is_seen(course: Course, stance: Stance, doors: Doors) {
+  claim if course.has_room_to_stand(stance, doors) {
     course.shows_gap(
-      state.doors,
-      axle,
-      course.chair.footprint(state.pose.heading),
-      course.body.footprint(state.pose.heading),
+      doors,
+      stance.axle,
+      course.chair.footprint(stance.heading),
+      course.body.footprint(stance.heading),
       1,
     )
   }
 
   prove every obstacle in course.home.obstacles {
-    if course.has_room_beside(state.pose.heading, axle, obstacle) {
+    if course.has_room_beside(stance.heading, stance.axle, obstacle) {
       course.shows_gap_to(
         obstacle,
-        axle,
-        course.chair.footprint(state.pose.heading),
-        course.body.footprint(state.pose.heading),
+        stance.axle,
+        course.chair.footprint(stance.heading),
+        course.body.footprint(stance.heading),
         1,
       )
     }
   } by {
     room_beside_is_seen(
       course,
-      state.pose.heading,
-      axle,
+      stance.heading,
+      stance.axle,
       obstacle,
-      course.chair.footprint(state.pose.heading),
-      course.body.footprint(state.pose.heading),
+      course.chair.footprint(stance.heading),
+      course.body.footprint(stance.heading),
     )
   }
 }

@@ -95,26 +95,23 @@ pub spec fn Course.is_harmless(self, state: State, move: Move) -> Bool {
 }
 
 // Whether the chair touches nothing where it stands.
-pub spec fn Course.fits(self, state: State) -> Bool { @stands_off(state, 1) }
+pub spec fn Course.fits(self, state: State) -> Bool {
+  @stands_off(state.pose.stance(), state.doors, 1)
+}
 
 // Whether the chair is at least `gap` from everything where it stands, apart from knee room that's
 // over its knees.
-pub spec fn Course.stands_off(self, state: State, gap: Int) -> Bool {
-  @stands_off_at(state, state.pose.axle(), gap)
-}
-
-// The same, with its axle moved to a point that needn't be on the grid.
-pub spec fn Course.stands_off_at(self, state: State, axle: Point, gap: Int) -> Bool {
+pub spec fn Course.stands_off(self, stance: Stance, doors: Doors, gap: Int) -> Bool {
   opaque
   every obstacle in @home.obstacles {
     every own: Place {
       every theirs: Place {
-        if obstacle.is_present(state.doors)
-            and @chair.outline.stands_over(state.pose.heading, own)
+        if obstacle.is_present(doors)
+            and @chair.outline.stands_over(stance.heading, own)
             and obstacle.rect.holds(theirs)
-            and (@body.outline.stands_over(state.pose.heading, own)
+            and (@body.outline.stands_over(stance.heading, own)
               or not @has_knee_room(obstacle, theirs)) {
-          hull.is_as_long(theirs.x - own.x - axle.x, theirs.y - own.y - axle.y, gap)
+          hull.is_as_long(theirs.x - own.x - stance.axle.x, theirs.y - own.y - stance.axle.y, gap)
         }
       }
     }
@@ -187,10 +184,10 @@ spec fn Course.is_crowded(self, doors: Doors, id: DoorId) -> Bool {
   }
 }
 
-pub spec fn Course.has_room_to_stand(self, state: State, axle: Point) -> Bool {
+pub spec fn Course.has_room_to_stand(self, stance: Stance, doors: Doors) -> Bool {
   opaque
   every obstacle in @home.obstacles {
-    if obstacle.is_present(state.doors) { @has_room_beside(state.pose.heading, axle, obstacle) }
+    if obstacle.is_present(doors) { @has_room_beside(stance.heading, stance.axle, obstacle) }
   }
 }
 
@@ -211,7 +208,7 @@ spec fn Course.has_room_beside(self, heading: Heading, axle: Point, obstacle: Ob
 
 // Whether there's room for the chair, and no furniture shares any floor with an open door.
 pub spec fn Course.has_room_to_stay(self, state: State) -> Bool {
-  @has_room_to_stand(state, state.pose.axle()) and every id: DoorId {
+  @has_room_to_stand(state.pose.stance(), state.doors) and every id: DoorId {
     if id < @home.doors.size and state.doors.is_open(id) {
       every piece in @home.furniture { @home.doors[id].stands_open_apart(piece.rect) }
     }

@@ -4,13 +4,13 @@ part of course
 // Whether the chair is at least `gap` from everything at the errand's first spot, both where that
 // was typed and on the grid.
 pub spec fn Course.starts_off(self, errand: Errand, gap: Int) -> Bool {
-  start = errand.first_state()
-  @stands_off(start, gap) and @stands_off_at(start, errand.start.typed, gap)
+  (spot, doors) = (errand.start, errand.first_state().doors)
+  @stands_off(spot.pose.stance(), doors, gap) and @stands_off(spot.as_typed(), doors, gap)
 }
 
 pub spec fn Course.has_room_to_start(self, errand: Errand) -> Bool {
-  start = errand.first_state()
-  @has_room_to_stand(start, start.pose.axle()) and @has_room_to_stand(start, errand.start.typed)
+  (spot, doors) = (errand.start, errand.first_state().doors)
+  @has_room_to_stand(spot.pose.stance(), doors) and @has_room_to_stand(spot.as_typed(), doors)
 }
 
 // Whether each door that's open would be in the way of the reach if it were shut.
