@@ -1,5 +1,6 @@
 // One errand, as it's driven by hand.
 import ./course { Course, Errand, Move, Stage, State }
+import ./deed { Deed }
 import ./diagnosis
 import ./door { DoorId }
 import ./retry
@@ -91,7 +92,8 @@ pub fn Attempt.undo(edit self, course: Course) -> Remark {
   @take_over()
   last = @moves.last() else return Remark {}
   if not course.judge_undo(@state, last).is_allowed() {
-    trouble = tight_spots.observe_undo(course, @state, last) else panic("every door is hung")
+    trouble = tight_spots.observe(course, @errand.goal, :undo(@state, last))
+      else panic("every door is hung")
     return remark_on(trouble)
   }
 
@@ -111,7 +113,7 @@ pub fn Attempt.try_move(edit self, course: Course, move: Move) -> Remark {
     }
 
   @take_over()
-  trouble = @note_trouble(course, move)
+  trouble = @note_trouble(course, :move(@state, move))
   @make_if_allowed(course, move)
   trouble else @prospect(course)
 }
@@ -124,7 +126,7 @@ fn Attempt.make_if_allowed(edit self, course: Course, move: Move) {
 
 // Makes a move of a route whose tight spots are already known, and so doesn't record it.
 pub fn Attempt.replay(edit self, course: Course, move: Move) -> Remark {
-  trouble = tight_spots.observe(course, @errand.goal, @state, move, @stage)
+  trouble = tight_spots.observe(course, @errand.goal, :move(@state, move), @stage)
   @make_if_allowed(course, move)
   @enter(course.stage_at(@state, @stage, @errand.goal))
   trouble.map(spot => remark_on(spot)) else @prospect(course)
@@ -155,13 +157,13 @@ pub fn Attempt.try_finish(edit self, course: Course) -> Remark {
     return @prospect(course)
   }
 
-  if @note_trouble(course, none) is some(remark) { return remark }
+  if @note_trouble(course, :reach(@state)) is some(remark) { return remark }
   if course.is_at(@state, @errand.goal) { return Remark { ..@prospect(course), tone: :bad } }
   Remark { text: "Stop on the spot first, facing the way that its arrow points.", tone: :bad }
 }
 
-fn Attempt.note_trouble(edit self, course: Course, move: Move?) -> Remark? {
-  spot = try tight_spots.observe(course, @errand.goal, @state, move)
+fn Attempt.note_trouble(edit self, course: Course, deed: Deed) -> Remark? {
+  spot = try tight_spots.observe(course, @errand.goal, deed)
   tight_spots.record(edit @spots, spot)
   remark_on(spot)
 }

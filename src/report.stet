@@ -110,8 +110,9 @@ fn spot_list(course: Course, title: Str, spots: [TightSpot]) -> Text {
 
 // Where the middle of the chair was, measured as the plan is, from its room's corner.
 fn position(course: Course, spot: TightSpot) -> Text {
-  area = course.home.area_at(spot.seat) else return ""
-  at = spot.seat.minus(area.floor.corner())
+  seat = course.seat_at(spot.deed.stance())
+  area = course.home.area_at(seat) else return ""
+  at = seat.minus(area.floor.corner())
   " (chair at {at.x / cm} {at.y / cm})"
 }
 

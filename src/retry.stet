@@ -1,9 +1,9 @@
 // Tries an errand's tight spots again, once a piece of furniture has been shifted.
-import ./course { Arm, Course, Goal, Move, Outcome, Pinch, State }
+import ./course { Arm, Course, Goal, Outcome, Pinch, State }
+import ./deed { Deed }
 import ./door { DoorId }
 import ./home { Obstacle }
-import ./knees
-import ./tight_spots { TightSpot, deed_of, observe, spot_of }
+import ./tight_spots { TightSpot, observe, spot_of }
 
 // The tight spots once a piece has been moved.
 pub fn retried(course: Course, goal: Goal, piece: Size, spots: [TightSpot]) -> List<TightSpot> {
@@ -17,14 +17,14 @@ pub fn retried(course: Course, goal: Goal, piece: Size, spots: [TightSpot]) -> L
       kept.push(spot)
     } else if remainder(spot, course, goal, piece) is some(remainder) {
       kept.push_unique(remainder)
-    } else if course.judge_rest(spot.state).is_allowed() {
+    } else if course.judge_stance(spot.deed.stance(), spot.deed.doors()).is_allowed() {
       cured.push(spot)
     }
   }
 
   // The piece may have hidden a lesser trouble, which mustn't replace a spot that was kept.
   for spot in cured {
-    hidden = observe(course, goal, spot.state, spot.move) else continue
+    hidden = observe(course, goal, spot.deed) else continue
     if not kept.any(known => known.topic == hidden.topic) { kept.push(hidden) }
   }
 
@@ -34,7 +34,7 @@ pub fn retried(course: Course, goal: Goal, piece: Size, spots: [TightSpot]) -> L
 // Whether it's against the piece, or is a reach for a shelf that's on the piece.
 fn concerns(spot: TightSpot, course: Course, goal: Goal, piece: Size) -> Bool {
   (spot.obstacle is some(index) and course.home.obstacles[index].kind == :furniture(piece))
-    or (spot.move is none and goal is :shelf(shelf) and shelf.piece == some(piece))
+    or (spot.deed is :reach(_) and goal is :shelf(shelf) and shelf.piece == some(piece))
 }
 
 // What's left of a spot that concerns a piece that has moved, or none if that has cured it.
@@ -43,41 +43,37 @@ fn remainder(spot: TightSpot, course: Course, goal: Goal, piece: Size) -> TightS
     else panic("every piece is an obstacle")
   trouble =
     against(spot, course, goal, spot.obstacle else moved) else against(spot, course, goal, moved)
-  if spot.move is none { trouble else observe(course, goal, spot.state, none) } else { trouble }
+  if spot.deed is :reach(_) { trouble else observe(course, goal, spot.deed) } else { trouble }
 }
 
 // Tries the same move or reach again, for the trouble that it has with one obstacle.
 fn against(spot: TightSpot, course: Course, goal: Goal, obstacle: Size) -> TightSpot? {
-  (doing, target) = deed_of(course, goal, spot.state, spot.move)
-  spot_of(
-    course,
-    spot.state,
-    spot.move,
-    doing,
-    judge_against(course, obstacle, spot.state, spot.move, goal),
-    target,
-  )
+  spot_of(course, goal, spot.deed, judge_against(course, goal, spot.deed, obstacle))
 }
 
-// The trouble that one obstacle gives a move, or a reach for the goal if there's no move, even if
-// something else gives more. It's clear if that one gives none.
-fn judge_against(course: Course, index: Size, state: State, move: Move?, goal: Goal) -> Outcome {
-  obstacle = course.home.obstacles[index]
-  motion = if move is some(:go(made)) { some(made) } else { none }
-  gap = knees.Passage { stance: state.pose.stance(), motion }.gap_to(course, obstacle)
-  if gap == 0 or motion is not none {
+// The trouble that one obstacle gives a deed, even if something else gives more. It's clear if that
+// one gives none.
+fn judge_against(course: Course, goal: Goal, deed: Deed, index: Size) -> Outcome {
+  (obstacle, passage) = (course.home.obstacles[index], deed.passage())
+
+  // A chair that stands still only has to fit, with no margin.
+  gap = passage.gap_to(course, obstacle)
+  if gap == 0 or passage.motion is not none {
     return course.outcome_of(Pinch { hazard: :obstacle(index), gap })
   }
 
-  is_in_the_way = if move is some(:swing(id)) {
-    if course.home.doors[id].hits(obstacle.rect) { return :jams(index) }
-    keeps_from_door(course, obstacle, state, id)
-  } else {
-    goal is :shelf(shelf)
-      and stops_hand(course, obstacle, state, course.arm_to_shelf(state.pose, shelf))
+  blocked: Outcome = :misses(:blocked(index))
+  match deed {
+    :move(_, :swing(id)) if course.home.doors[id].hits(obstacle.rect) => :jams(index)
+    :move(state, :swing(id)) if keeps_from_door(course, obstacle, state, id) => blocked
+    :reach(state) if keeps_from_goal(course, obstacle, state, goal) => blocked
+    else => :clear
   }
+}
 
-  if is_in_the_way { :misses(:blocked(index)) } else { :clear }
+fn keeps_from_goal(course: Course, obstacle: Obstacle, state: State, goal: Goal) -> Bool {
+  :shelf(shelf) = goal else return false
+  stops_hand(course, obstacle, state, course.arm_to_shelf(state.pose, shelf))
 }
 
 // Whether the door is out of reach, and the obstacle is in the way of one of its holds.

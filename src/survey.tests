@@ -150,10 +150,12 @@ fn with_only(plan: Plan, piece: Str) -> Text {
 fn trouble_from(plan: Plan, piece: Str, spot: TightSpot) -> Text? {
   alone = with_only(plan, piece).replace("cup on trolley", "cup in den")
   (yard, _) = first_errand(alone.replace("door door", "room yard at -5m -5m size 12m 12m #"))
-  driven = if spot.move is some(:go(_)) { copy yard } else { first_errand(alone).0 }
-  if not yard.judge_rest(spot.state).is_allowed() { return "the chair would touch the {piece}." }
+  driven = if spot.deed is :move(_, :go(_)) { copy yard } else { first_errand(alone).0 }
+  if not yard.judge_stance(spot.deed.stance(), spot.deed.doors()).is_allowed() {
+    return "the chair would touch the {piece}."
+  }
 
-  text = (try tight_spots.observe(driven, plan.errands[0].goal, spot.state, spot.move)).text
+  text = (try tight_spots.observe(driven, plan.errands[0].goal, spot.deed)).text
   if text.contains(piece) { text } else { none }
 }
 
@@ -180,15 +182,15 @@ test "a shift takes a tight spot away only by curing it" (rounds: Rounds, is_cup
     _ = survey.move_furniture(choice % 3, Placement { east: 7 * east - 22, south: 7 * south - 27 })
     (after, goal) = (survey.attempts[0].spots, survey.plan.errands[0].goal)
     for spot in before {
-      same_move = after.filter(other => other.state == spot.state and other.move == spot.move)
-      if spot.move is none and piece == "trolley" {
+      same_move = after.filter(other => other.deed == spot.deed)
+      if spot.deed is :reach(state) and piece == "trolley" {
         // The cup has moved with it.
-        if not survey.course().is_at(spot.state, goal) { expect not same_move.is_empty() }
+        if not survey.course().is_at(state, goal) { expect not same_move.is_empty() }
       } else if not spot.text.contains(piece) {
         expect after.has(spot)
       } else if trouble_from(survey.plan, piece, spot) is some(text) {
         expect same_move.any(other => other.text.ends_with(text))
-      } else if spot.move is some(:go(_)) {
+      } else if spot.deed is :move(_, :go(_)) {
         expect not same_move.any(other => other.text.contains(piece))
       }
     }

@@ -1,79 +1,46 @@
 // The moves and reaches that were tight or didn't work, in words.
-import ./chair
 import ./course { Course, Errand, Goal, Hazard, Miss, Move, Outcome, Pinch, Stage, State }
+import ./deed { Action, Deed }
 import ./knees { Passage }
 import ./length { show }
 import ./plane { Point }
 
-// `move` is none for a reach, or for standing still. `gap` is 0 if it didn't work. `topic` says
-// what was tried, what was in the way and whether it was on the way back, and `at` is the place to
-// mark on the map. `obstacle` is none if the trouble is a door's swing, or something's out of
-// range.
-pub data TightSpot {
-  state: State,
-  seat: Point,  // Where the middle of the chair was.
-  move: Move?,
-  obstacle: Size?,
-  topic: Text,
-  text: Text,
-  gap: Int,
-  at: Point,
-}
+// `gap` is 0 if it didn't work. `topic` says what was tried, what was in the way and whether it was
+// on the way back, and `at` is the place to mark on the map. `obstacle` is none if the trouble is a
+// door's swing, or something's out of range.
+pub data TightSpot { deed: Deed, obstacle: Size?, topic: Text, text: Text, gap: Int, at: Point }
 
-// What went wrong with a move, or with reaching for the goal if there's no move.
-pub fn observe(
-  course: Course,
-  goal: Goal,
-  state: State,
-  move: Move?,
-  stage: Stage = :setting_out,
-) -> TightSpot? {
+// What goes wrong with a deed, if anything does.
+pub fn observe(course: Course, goal: Goal, deed: Deed, stage: Stage = :setting_out) -> TightSpot? {
   // A tight move is told with the gap that it was judged to leave.
-  claim if move is some(made) and course.judge(state, made) is :tight(pinch) {
+  claim if deed is :move(state, move) and course.judge(state, move) is :tight(pinch) {
     result is some(spot)
       and spot.gap == pinch.gap
       and spot.text.contains("only " + show(pinch.gap) + " from ")
   }
 
-  outcome = match (move, goal) {
-    (some(made), _) => course.judge(state, made)
-    (none, :shelf(shelf)) => Outcome.misses(try course.miss_of_shelf(state, shelf))
-    (none, :spot(_)) => return none
-  }
-
-  (doing, target) = deed_of(course, goal, state, move)
-  spot_of(course, state, move, doing, outcome, target, stage)
+  spot_of(course, goal, deed, deed.judge(course, goal), stage)
 }
 
-// What's being tried, in words, and the point that it's aimed at.
-pub fn deed_of(course: Course, goal: Goal, state: State, move: Move?) -> (Text, Point) {
-  match move {
-    some(:swing(id)) => (
-      "{if state.doors.is_open(id) { "Shutting" } else { "Opening" }} the {course.home.doors[id].name}",
-      course.home.doors[id].handle(),
-    )
-    some(:go(:left | :right)) => ("Pivoting", course.seat(state.pose))
-    some(:go(:forward | :back)) => ("Rolling", course.seat(state.pose))
-    none => ("Reaching for the {goal.name()}", goal.position())
+fn describe_action(course: Course, goal: Goal, action: Action) -> Text {
+  match action {
+    :rolling => "Rolling"
+    :pivoting => "Pivoting"
+    :opening(id) => "Opening the {course.home.doors[id].name}"
+    :shutting(id) => "Shutting the {course.home.doors[id].name}"
+    :undoing_move => "Undoing a move"
+    :undoing_swing(id) => "Undoing a swing of the {course.home.doors[id].name}"
+    :reaching => "Reaching for the {goal.name()}"
+    :standing => "Standing"
   }
-}
-
-// What goes wrong with taking back `last`, the move that led to this state.
-pub fn observe_undo(course: Course, state: State, last: Move) -> TightSpot? {
-  undone = if last is :swing(id) { "swing of the {course.home.doors[id].name}" } else { "move" }
-  outcome = course.judge_undo(state, last)
-  spot_of(course, state, last.opposite(), "Undoing a {undone}", outcome, course.seat(state.pose))
 }
 
 pub fn spot_of(
   course: Course,
-  state: State,
-  move: Move?,
-  doing: Str,
+  goal: Goal,
+  deed: Deed,
   outcome: Outcome,
-  target: Point,
   stage: Stage = :setting_out,
-  placed: chair.Stance? = none,
 ) -> TightSpot? {
   claim if outcome is :tight(pinch) {
     result is some(spot)
@@ -81,11 +48,8 @@ pub fn spot_of(
       and spot.text.contains("only " + show(pinch.gap) + " from ")
   }
 
-  passage = Passage {
-    stance: placed else state.pose.stance(),
-    motion: if move is some(:go(motion)) { motion } else { none },
-  }
-
+  (passage, target) = (deed.passage(), deed.target(course, goal))
+  doing = describe_action(course, goal, deed.action())
   seat = course.seat_at(passage.stance)
   (trouble, gap, hazard): (Text, Int, Hazard?) = match outcome {
     :clear | :no_door => return none
@@ -120,7 +84,7 @@ pub fn spot_of(
   place = course.home.area_at(seat)?.name else "wall"
   leg = if stage is :going_back { " on the way back" } else { "" }
   text = "{doing} in the {place}{leg}: {trouble}."
-  TightSpot { state, seat, move, obstacle: outcome.obstacle(), topic: topic + leg, text, gap, at }
+  TightSpot { deed, obstacle: outcome.obstacle(), topic: topic + leg, text, gap, at }
 }
 
 pub fn name_of(course: Course, hazard: Hazard, seen_from: Point) -> Text {
@@ -167,7 +131,7 @@ pub fn along(course: Course, goal: Goal, start: State, route: [Move]) -> List<Ti
   var spots = List<TightSpot>(), state = start, stage: Stage = :setting_out
   for move in route {
     stage = course.stage_at(state, stage, goal)
-    if observe(course, goal, state, move, stage) is some(spot) { record(edit spots, spot) }
+    if observe(course, goal, :move(state, move), stage) is some(spot) { record(edit spots, spot) }
     state = state.after(move)
   }
 
@@ -177,11 +141,8 @@ pub fn along(course: Course, goal: Goal, start: State, route: [Move]) -> List<Ti
 // The tight spots of an errand's trip. They begin with its first spot's, unless a move already
 // gives that gap from the same thing.
 pub fn of_trip(course: Course, errand: Errand, route: [Move]) -> List<TightSpot> {
-  (start, stance) = (errand.first_state(), course.worse_start(errand))
-  var spots = along(course, errand.goal, start, route)
-  seat = course.seat(start.pose)
-  first = spot_of(course, start, none, "Standing", course.judge_start(errand), seat, placed: stance)
-    else return spots
+  var spots = along(course, errand.goal, errand.first_state(), route)
+  first = observe(course, errand.goal, :start(course.worse_start(errand))) else return spots
   if not spots.any(spot => spot.obstacle == first.obstacle and spot.gap == first.gap) {
     spots.insert(0, first)
   }

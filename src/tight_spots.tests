@@ -7,35 +7,35 @@ import ./door
 
 const stool = "\nfurniture stool in pantry at 10 40 size 10 10"
 
-fn said(state: State, move: Move?, extra: Str = "") -> Text {
+fn said(deed: Deed, extra: Str = "") -> Text {
   (driven, errand) = first_errand(two_rooms(wide_door + extra))
-  observe(driven, errand.goal, state, move)?.text else "fine"
+  observe(driven, errand.goal, deed)?.text else "fine"
 }
 
 test "each kind of trouble is put in words" {
-  expect said(at(30, 50, :east), :go(:forward)) == "fine"
-  expect said(at(60, 50, :east), :go(:forward))
+  expect said(:move(at(30, 50, :east), :go(:forward))) == "fine"
+  expect said(:move(at(60, 50, :east), :go(:forward)))
     == "Rolling in the den: only 1 cm from the shut pantry door."
-  expect said(at(30, 20, :east), :go(:left))
+  expect said(:move(at(30, 20, :east), :go(:left)))
     == "Pivoting in the den: the chair would touch the north wall of the den."
-  expect said(at(130, 50, :west), :swing(0))
+  expect said(:move(at(130, 50, :west), :swing(0)))
     == "Opening the pantry door in the pantry: the chair is in its swing."
-  expect said(at(50, 50, :east), :swing(0), stool)
+  expect said(:move(at(50, 50, :east), :swing(0)), stool)
     == "Opening the pantry door in the den: it hits the stool."
-  expect said(at(150, 50, :east), none)
+  expect said(:reach(at(150, 50, :east)))
     == "Reaching for the cup in the pantry: it's 5.1 cm too far away."
 }
 
 test "a reach can be behind the chair, or blocked" {
-  expect said(at(180, 50, :west), none)
+  expect said(:reach(at(180, 50, :west)))
     == "Reaching for the cup in the pantry: it's behind the backrest."
-  expect said(at(160, 50, :east), none, "\nfurniture screen in pantry at 100 0 size 5 100")
+  expect said(:reach(at(160, 50, :east)), "\nfurniture screen in pantry at 100 0 size 5 100")
     == "Reaching for the cup in the pantry: the screen is in the way."
 }
 
 fn rolling_in(plan: Str, state: State, motion: chair.Motion = :forward) -> Text {
   (driven, errand) = first_errand(plan)
-  text = observe(driven, errand.goal, state, :go(motion))?.text else return "fine"
+  text = observe(driven, errand.goal, :move(state, :go(motion)))?.text else return "fine"
   text.cut_text(": ").1 else panic("it says what was being done")
 }
 
@@ -61,7 +61,7 @@ test "the knees are spoken of if the rest of the chair would touch too, but not 
 
 test "the map's mark is on what the knees come near, and not on the open edge" {
   (driven, errand) = first_errand(basin.replace("0 15 size 80 40", "0 32 size 80 23"))
-  spot = observe(driven, errand.goal, at(150, each(115, 110), :north), :go(:forward))
+  spot = observe(driven, errand.goal, :move(at(150, each(115, 110), :north), :go(:forward)))
   expect spot?.at == point(150 * cm, 32 * cm)
 }
 
@@ -108,7 +108,7 @@ test "whatever is tried near a piece with knee room is put in words" (
     first_errand(if is_front_drive { text.replace("axle 30", "axle 80") } else { text })
   pose = chair.pose_near(point((90 + 5 * east) * cm, (40 + 5 * south) * cm), heading)
   (state, move) = (State { pose, doors: door.all_shut }, Move.go(each(chair.Motion.all)))
-  told = observe(driven, errand.goal, state, move)?.text else ""
+  told = observe(driven, errand.goal, :move(state, move))?.text else ""
   expect told.is_empty() == (driven.judge(state, move) is :clear)
 
   // Nothing of this desk is solid, so the knees have nothing to come near.
