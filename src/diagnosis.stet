@@ -6,7 +6,7 @@ import ./knees { Passage }
 import ./length { show }
 import ./plane { Point }
 import ./search { Search }
-import ./tight_spots { describe_miss, describe_touch, name_of }
+import ./wording { describe_miss, describe_touch, name_of }
 
 // Why the chair can't stand where the errand begins, or none if it can.
 pub fn bad_start(course: Course, errand: Errand) -> Text? {

@@ -349,25 +349,50 @@ pub fn Home.has_floor_under(self, rect: Rect) -> Bool {
     and not @obstacles.any(wall => wall.kind is :wall and wall.rect.overlaps(rect))
 }
 
-// A wall is named for the part of it that's nearest to `seen_from`.
-pub fn Home.name_of(self, obstacle: Obstacle, seen_from: Point) -> Text {
+// An obstacle as a person tells it from the others. One wall may be made of several obstacles, and
+// one obstacle may be a wall of several rooms. The numbers are positions in the home's lists.
+pub type Landmark =
+  | wall(room: Size, Side)
+  | frame(doorway: Size)
+  | other_wall
+  | furniture(Size)
+  | shut_door(DoorId)
+  | open_door(DoorId)
+
+// A wall is known by the part of it that's nearest to `seen_from`.
+pub fn Home.landmark_of(self, obstacle: Obstacle, seen_from: Point) -> Landmark {
   match obstacle.kind {
-    :wall => @name_of_wall(obstacle.rect.nearest_to(seen_from), seen_from)
+    :wall => @wall_at(obstacle.rect.nearest_to(seen_from), seen_from)
+    :furniture(index) => :furniture(index)
+    :shut_door(id) => :shut_door(id)
+    :open_door(id) => :open_door(id)
+  }
+}
+
+fn Home.wall_at(self, at: Point, seen_from: Point) -> Landmark {
+  if @doorways.find_where(gap => gap.floor.grown(5 * cm).has(at)) is some(index) {
+    return :frame(index)
+  }
+
+  beside = List.filled_by(@rooms.size, index => index).filter(index => @rooms[index].floor.has(at))
+  room = beside.min_by(index => @rooms[index].floor.nearest_to(seen_from).distance_to(seen_from))
+    else return :other_wall
+  side = Side.all.min_by(side => @rooms[room].floor.extent(side.outward, at).1)
+    else panic("a room has sides")
+  :wall(room, side)
+}
+
+pub fn Home.name_of(self, obstacle: Obstacle, seen_from: Point) -> Text {
+  @name_of_landmark(@landmark_of(obstacle, seen_from))
+}
+
+fn Home.name_of_landmark(self, landmark: Landmark) -> Text {
+  match landmark {
+    :wall(room, side) => "the {side.name} wall of the {@rooms[room].name}"
+    :frame(index) => "the frame of the {@doorways[index].name}"
+    :other_wall => "a wall"
     :furniture(index) => "the {@furniture[index].name}"
     :shut_door(id) => "the shut {@doors[id].name}"
     :open_door(id) => "the open {@doors[id].name}"
   }
-}
-
-fn Home.name_of_wall(self, at: Point, seen_from: Point) -> Text {
-  if @doorways.first_where(gap => gap.floor.grown(5 * cm).has(at)) is some(gap) {
-    return "the frame of the {gap.name}"
-  }
-
-  beside = @rooms.filter(room => room.floor.has(at))
-  room = beside.min_by(room => room.floor.nearest_to(seen_from).distance_to(seen_from))
-    else return "a wall"
-  side =
-    Side.all.min_by(side => room.floor.extent(side.outward, at).1) else panic("a room has sides")
-  "the {side.name} wall of the {room.name}"
 }

@@ -47,10 +47,13 @@ test "everything that isn't a room or a doorway is wall" {
   }
 }
 
-test "a wall is named for its room or its doorway" {
+fn wall_name(x: Int, y: Int) -> Text {
   home = with_arch()
-  from = point(150 * cm, 50 * cm)
-  expect home.name_of_wall(point(150 * cm, 100 * cm), from) == "the south wall of the hall"
-  expect home.name_of_wall(point(0, 200 * cm), from) == "the west wall of the bath"
-  expect home.name_of_wall(point(100 * cm, 100 * cm), from) == "the frame of the arch"
+  home.name_of_landmark(home.wall_at(point(x * cm, y * cm), point(150 * cm, 50 * cm)))
+}
+
+test "a wall is named for its room or its doorway" {
+  expect wall_name(150, 100) == "the south wall of the hall"
+  expect wall_name(0, 200) == "the west wall of the bath"
+  expect wall_name(100, 100) == "the frame of the arch"
 }

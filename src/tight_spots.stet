@@ -1,14 +1,23 @@
-// The moves and reaches that were tight or didn't work, in words.
-import ./course { Course, Errand, Goal, Hazard, Miss, Move, Outcome, Pinch, Stage, State }
+// The deeds that were tight or didn't work, and which of them are kept.
+import ./course { Course, Errand, Goal, Move, Outcome, Stage, State }
 import ./deed { Action, Deed }
-import ./knees { Passage }
+import ./home { Landmark }
+import ./knees
 import ./length { show }
 import ./plane { Point }
+import ./wording { describe_deed, describe_trouble }
 
-// `gap` is 0 if it didn't work. `topic` says what was tried, what was in the way and whether it was
-// on the way back, and `at` is the place to mark on the map. `obstacle` is none if the trouble is a
-// door's swing, or something's out of range.
-pub data TightSpot { deed: Deed, obstacle: Size?, topic: Text, text: Text, gap: Int, at: Point }
+pub data TightSpot {
+  deed: Deed,
+  obstacle: Size?,  // This is none if the trouble is a door's swing, or something's out of range.
+  gap: Int,         // This is 0 if the deed didn't work.
+  topic: Topic,
+  text: Text,
+  at: Point,  // The place to mark on the map.
+}
+
+// What makes two spots the same trouble, of which only one is kept.
+pub data Topic { action: Action, against: Landmark?, is_on_way_back: Bool }
 
 // What goes wrong with a deed, if anything does.
 pub fn observe(course: Course, goal: Goal, deed: Deed, stage: Stage = :setting_out) -> TightSpot? {
@@ -20,19 +29,6 @@ pub fn observe(course: Course, goal: Goal, deed: Deed, stage: Stage = :setting_o
   }
 
   spot_of(course, goal, deed, deed.judge(course, goal), stage)
-}
-
-fn describe_action(course: Course, goal: Goal, action: Action) -> Text {
-  match action {
-    :rolling => "Rolling"
-    :pivoting => "Pivoting"
-    :opening(id) => "Opening the {course.home.doors[id].name}"
-    :shutting(id) => "Shutting the {course.home.doors[id].name}"
-    :undoing_move => "Undoing a move"
-    :undoing_swing(id) => "Undoing a swing of the {course.home.doors[id].name}"
-    :reaching => "Reaching for the {goal.name()}"
-    :standing => "Standing"
-  }
 }
 
 pub fn spot_of(
@@ -48,76 +44,42 @@ pub fn spot_of(
       and spot.text.contains("only " + show(pinch.gap) + " from ")
   }
 
-  (passage, target) = (deed.passage(), deed.target(course, goal))
-  doing = describe_action(course, goal, deed.action())
-  seat = course.seat_at(passage.stance)
-  (trouble, gap, hazard): (Text, Int, Hazard?) = match outcome {
-    :clear | :no_door => return none
-    :tight(pinch) => {
-      who = if is_at_the_knees(course, passage, pinch) { "the knees are " } else { "" }
-      near = "only {show(pinch.gap)} from {name_of(course, pinch.hazard, seat)}"
-      (who + near, pinch.gap, pinch.hazard)
-    }
-    :touches(:swing(_)) => ("the chair is in its swing", 0, none)
-    :touches(touched) => (
-      describe_touch(course, passage, touched, seat) + low_room_clause(course, passage, touched),
-      0,
-      touched,
-    )
-    :jams(index) => ("it hits {name_of(course, :obstacle(index), target)}", 0, :obstacle(index))
-    :misses(miss) => (describe_miss(course, miss, seat), 0, none)
-  }
-
-  (topic, at) = if hazard is some(:obstacle(index)) {
-    obstacle = course.home.obstacles[index]
-    part = if outcome is :jams(_) {
-      obstacle.rect
-    } else {
-      knees.part_at_fault(course, passage, obstacle, gap)
-    }
-
-    ("{doing}, {name_of(course, :obstacle(index), seat)}", part.nearest_to(target))
-  } else {
-    (doing, target)
-  }
-
-  place = course.home.area_at(seat)?.name else "wall"
-  leg = if stage is :going_back { " on the way back" } else { "" }
-  text = "{doing} in the {place}{leg}: {trouble}."
-  TightSpot { deed, obstacle: outcome.obstacle(), topic: topic + leg, text, gap, at }
-}
-
-pub fn name_of(course: Course, hazard: Hazard, seen_from: Point) -> Text {
-  match hazard {
-    :obstacle(index) => course.home.name_of(course.home.obstacles[index], seen_from)
-    :swing(_) => "its swing"
+  trouble = try describe_trouble(course, goal, deed, outcome)
+  TightSpot {
+    deed,
+    obstacle: outcome.obstacle(),
+    gap: gap_of(outcome),
+    topic: topic_of(course, deed, outcome, stage),
+    text: "{describe_deed(course, goal, deed, stage)}: {trouble}.",
+    at: mark_of(course, goal, deed, outcome),
   }
 }
 
-fn is_at_the_knees(course: Course, passage: Passage, pinch: Pinch) -> Bool {
-  :obstacle(index) = pinch.hazard else return false
-  knees.are_nearest(course, passage, course.home.obstacles[index], pinch.gap)
+fn gap_of(outcome: Outcome) -> Int {
+  if outcome is :tight(pinch) { pinch.gap } else { 0 }
 }
 
-pub fn describe_touch(course: Course, passage: Passage, hazard: Hazard, seen_from: Point) -> Text {
-  who = if is_at_the_knees(course, passage, Pinch { hazard, gap: 0 }) { "knees" } else { "chair" }
-  "the {who} would touch {name_of(course, hazard, seen_from)}"
+// The obstacle that the chair or a door comes up against. A hand's trouble is with its target,
+// whatever is in its way.
+fn obstacle_met(outcome: Outcome) -> Size? {
+  if outcome is :misses(_) { none } else { outcome.obstacle() }
 }
 
-fn low_room_clause(course: Course, passage: Passage, touched: Hazard) -> Text {
-  :obstacle(index) = touched else return ""
-  height = knees.low_room_over(course, passage, course.home.obstacles[index]) else return ""
-  ", whose knee room is {knees.too_low(course, height)}"
+fn topic_of(course: Course, deed: Deed, outcome: Outcome, stage: Stage) -> Topic {
+  against = obstacle_met(outcome).map(index => {
+    course.home.landmark_of(course.home.obstacles[index], course.seat_at(deed.stance()))
+  })
+
+  Topic { action: deed.action(), against, is_on_way_back: stage is :going_back }
 }
 
-pub fn describe_miss(course: Course, miss: Miss, seat: Point) -> Text {
-  match miss {
-    :too_high(excess) => "it's {show(length.round_up(excess))} too high"
-    :too_low(excess) => "it's {show(length.round_up(excess))} too low"
-    :too_far(excess) => "it's {show(length.round_up(excess))} too far away"
-    :behind => "it's behind the backrest"
-    :blocked(index) => "{name_of(course, :obstacle(index), seat)} is in the way"
-  }
+// The deed's target, or if an obstacle is met, the point of that which is nearest to the target.
+fn mark_of(course: Course, goal: Goal, deed: Deed, outcome: Outcome) -> Point {
+  target = deed.target(course, goal)
+  index = obstacle_met(outcome) else return target
+  obstacle = course.home.obstacles[index]
+  if outcome is :jams(_) { return obstacle.rect.nearest_to(target) }
+  knees.part_at_fault(course, deed.passage(), obstacle, gap_of(outcome)).nearest_to(target)
 }
 
 // Keeps one spot for each topic: the tightest, or the latest of those that are as tight.

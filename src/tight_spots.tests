@@ -116,6 +116,15 @@ test "whatever is tried near a piece with knee room is put in words" (
   if room.ends_with("70") { expect not told.contains("too low") }
 }
 
+test "spots against different things are both kept, even if they're worded alike" {
+  (driven, errand) =
+    first_errand(two_rooms(`furniture "west wall of the den" in den at 85 0 size 5 100`))
+  var spots = along(driven, errand.goal, at(50, 50, :east), [:go(:forward)])
+  behind = along(driven, errand.goal, at(15, 50, :east), [:go(:back)])
+  record(edit spots, behind[0])
+  expect spots.size == 2 and spots[0].text == spots[1].text
+}
+
 test "only the tightest spot against each thing is kept" {
   (driven, errand) = first_errand(two_rooms(wide_door))
   spots = along(driven, errand.goal, errand.first_state(), List.filled(8, Move.go(:forward)))
