@@ -20,7 +20,7 @@ pub fn bad_start(course: Course, errand: Errand) -> Text? {
   (spot, passage) = (errand.start, Passage { stance: course.worse_start(errand) })
   touch = describe_touch(course, passage, hazard, course.seat_at(passage.stance))
   why = if passage.stance == spot.as_typed() {
-    "At the spot \"{spot.name}\", {touch}."
+    at_the_spot(spot, touch)
   } else {
     "There's room at the spot \"{spot.name}\", but at the nearest grid position {touch}."
   }
@@ -33,8 +33,10 @@ fn misfit(course: Course, spot: Spot, seen_from: Point) -> Text? {
   state = State { pose: spot.pose, doors: door.all_shut }
   :touches(hazard) = course.judge_rest(state) else return none
   touch = describe_touch(course, Passage { stance: spot.pose.stance() }, hazard, seen_from)
-  "At the spot \"{spot.name}\", {touch}."
+  at_the_spot(spot, touch)
 }
+
+fn at_the_spot(spot: Spot, touch: Str) -> Text { "At the spot \"{spot.name}\", {touch}." }
 
 // The search has found no way. If it had any doors hung, there was a way without them. If it was
 // for the whole trip, the errand itself can be done.

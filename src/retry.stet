@@ -41,14 +41,23 @@ fn concerns(spot: TightSpot, course: Course, goal: Goal, piece: Size) -> Bool {
 fn remainder(spot: TightSpot, course: Course, goal: Goal, piece: Size) -> TightSpot? {
   moved = course.home.obstacles.find_where(obstacle => obstacle.kind == :furniture(piece))
     else panic("every piece is an obstacle")
-  trouble =
-    against(spot, course, goal, spot.obstacle else moved) else against(spot, course, goal, moved)
-  if spot.deed is :reach(_) { trouble else observe(course, goal, spot.deed) } else { trouble }
+
+  // A move only concerns the piece by being against it, so it's cured once it clears the piece.
+  if spot.deed is not :reach(_) { return against(course, goal, spot.deed, moved) }
+
+  // A reach is only cured once it works. What was in its way keeps the blame if it's still there.
+  // Otherwise the piece gets it, ahead of anything else.
+  suspects: List<Size> = if spot.obstacle is some(blamed) { [blamed, moved] } else { [moved] }
+  for suspect in suspects {
+    if against(course, goal, spot.deed, suspect) is some(trouble) { return trouble }
+  }
+
+  observe(course, goal, spot.deed)
 }
 
-// Tries the same move or reach again, for the trouble that it has with one obstacle.
-fn against(spot: TightSpot, course: Course, goal: Goal, obstacle: Size) -> TightSpot? {
-  spot_of(course, goal, spot.deed, judge_against(course, goal, spot.deed, obstacle))
+// Tries a deed again, for the trouble that it has with one obstacle.
+fn against(course: Course, goal: Goal, deed: Deed, obstacle: Size) -> TightSpot? {
+  spot_of(course, goal, deed, judge_against(course, goal, deed, obstacle))
 }
 
 // The trouble that one obstacle gives a deed, even if something else gives more. It's clear if that
