@@ -185,6 +185,8 @@ fn Check.after_route(edit self, route: [Move]) -> Verdict? {
 }
 
 fn Check.after_no_way(edit self, take verdict: Verdict) -> Verdict? {
+  proved require verdict.is_true_of(@search.course, @errand)
+
   match @step {
     :seeking(_) | :following_scout(_) => @narrow(Blame.new(@search.hung()), verdict)
     :narrowing(blame, _) => @narrow(blame.after_trial(has_no_way: true), verdict)
