@@ -1,10 +1,12 @@
 import ./plan { Plan }
 import ./samples { bathroom, jammed_pantry, two_rooms }
 import ./statement { Placement }
+import ./survey { finish_checks }
 
-fn checked(take survey: Survey) -> Text {
+// The list, once every errand has been checked.
+pub fn list_of(take survey: Survey) -> Text {
   var checking = survey
-  while not checking.is_complete() { checking.advance(100, 0) }
+  finish_checks(edit checking)
   text(checking) else "there's no list"
 }
 
@@ -19,7 +21,7 @@ test "the list has the awkward errands, and what was met while driving them" {
   course = survey.plan.course else panic("the plan is right")
   for _ in 0..5 { _ = survey.attempts[0].try_move(course, :go(:forward)) }
   _ = survey.attempts[0].try_move(course, :swing(0))
-  expect checked(survey) == """
+  expect list_of(survey) == """
     Errands that remain awkward: 1 of 2
 
     Fetch the cup: unreachable
@@ -34,7 +36,7 @@ test "the list has the awkward errands, and what was met while driving them" {
 test "a list with nothing awkward says what was moved, and still claims nothing" {
   var survey = Survey.new(Plan.from_text(jammed_pantry))
   _ = survey.move_furniture(0, Placement { turns: 1, east: 80, south: -5 })
-  expect checked(survey) == """
+  expect list_of(survey) == """
     Errands that remain awkward: 0 of 2
 
     This is with the furniture moved:
@@ -46,12 +48,12 @@ test "a list with nothing awkward says what was moved, and still claims nothing"
 
 test "the list gives the knees' measurements, rounded toward caution" {
   plan = Plan.from_text(jammed_pantry.replace("axle 10", "axle 10 knees 15.09 height 66.01"))
-  expect checked(Survey.new(plan))
+  expect list_of(Survey.new(plan))
     .contains("40 cm long. Its knees are 15 cm long and 66.1 cm high. Positions")
 }
 
 test "a tight errand lists the spots on its best route" {
-  list = checked(Survey.new(Plan.from_text(two_rooms("opening arch in den east at 33 width 34"))))
+  list = list_of(Survey.new(Plan.from_text(two_rooms("opening arch in den east at 33 width 34"))))
   expect list.contains(
     "tight\n  There's a way, but none with 5 cm to spare.\n  On the best route:\n  - Rolling"
   )
@@ -59,7 +61,7 @@ test "a tight errand lists the spots on its best route" {
 
 test "a first spot's gap is listed where it was typed, though the route is tighter" {
   plan = two_rooms("opening arch in den east at 33 width 34").replace("at 30 50", "at 13 50")
-  list = checked(Survey.new(Plan.from_text(plan)))
+  list = list_of(Survey.new(Plan.from_text(plan)))
   expect list.contains(
     "Standing in the den: only 3 cm from the west wall of the den. (chair at 23 50)"
   )
@@ -67,7 +69,7 @@ test "a first spot's gap is listed where it was typed, though the route is tight
 }
 
 test "a bathroom that shuts us in is on the list, with the door at fault" {
-  expect checked(Survey.new(Plan.from_text(bathroom(150)))).starts_with("""
+  expect list_of(Survey.new(Plan.from_text(bathroom(150)))).starts_with("""
     Errands that remain awkward: 1 of 1
 
     towel: unreachable
@@ -76,7 +78,7 @@ test "a bathroom that shuts us in is on the list, with the door at fault" {
 }
 
 test "a squeeze to get out again is listed as on the way back" {
-  list = checked(Survey.new(Plan.from_text(bathroom(172))))
+  list = list_of(Survey.new(Plan.from_text(bathroom(172))))
   spots = list.lines().filter(line => line.starts_with("  - "))
   expect list.contains("\ntowel: tight\n") and not spots.is_empty()
   expect spots.all(spot => spot.contains(" in the bath on the way back: only "))
@@ -84,7 +86,7 @@ test "a squeeze to get out again is listed as on the way back" {
 
 test "each verdict has its own word in the list" {
   blocked = two_rooms("furniture rug in den at 20 40 size 5 5")
-  expect checked(Survey.new(Plan.from_text(blocked))).contains("\nFetch the cup: can't start\n")
+  expect list_of(Survey.new(Plan.from_text(blocked))).contains("\nFetch the cup: can't start\n")
   expect label(:undecided) == "undecided"
 }
 

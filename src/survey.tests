@@ -4,8 +4,8 @@ import ./course { Course, State }
 import ./samples { first_errand, jammed_pantry, small_chair }
 import ./tight_spots { TightSpot }
 
-fn Survey.finish(edit self) {
-  while not @is_complete() { @advance(100, 0) }
+pub fn finish_checks(edit survey: Survey) {
+  while not survey.is_complete() { survey.advance(100, 0) }
 }
 
 test "the errand that's asked for is checked first" {
@@ -21,7 +21,7 @@ test "moving furniture drops the verdicts, and a check that was under way" {
 
   _ = survey.move_furniture(0, Placement { east: 80 })
   expect survey.verdicts == [none, none] and survey.progress(0) == 0
-  survey.finish()
+  finish_checks(edit survey)
   expect survey.verdicts[0] is some(:clear(_))
 }
 
@@ -123,8 +123,8 @@ test "amid any driving, undoing and shifting, nothing touches and the verdicts a
   }
 
   var afresh = Survey.new(Plan.from_text(survey.plan.text()))
-  survey.finish()
-  afresh.finish()
+  finish_checks(edit survey)
+  finish_checks(edit afresh)
   expect survey.verdicts == afresh.verdicts
 }
 

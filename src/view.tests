@@ -193,7 +193,7 @@ test "the tap is in reach after 22 rolls, which put the knees under the basin" {
 
 test "the screen gives both heights when knee room is too low to roll into" {
   var screen = Screen(basin.replace("height 70", "height 65"))
-  shown = screen.press(up.repeat(18)).lines().last_items(3).join(" ").words().list().join(" ")
+  shown = foot_of(screen.press(up.repeat(18)), rows: 3)
   expect shown.contains("the basin, whose knee room is too low (65 cm, for knees 66 cm high).")
 }
 
@@ -337,7 +337,7 @@ test "the list after driving and shifting is that of the shifted plan" {
   _ = screen.settle()
   list = report.text(screen.app.survey) else panic("the checks have ended")
   expect list.starts_with("Errands that remain awkward: 0 of 2")
-  expect report.text(checked(Plan.from_text(screen.app.survey.plan.text()))) == list
+  expect report.list_of(Survey.new(Plan.from_text(screen.app.survey.plan.text()))) == list
 }
 
 test "a route is watched from the first spot after a shift, and the next shift takes its tick" {
@@ -372,9 +372,12 @@ test "u stops at a piece that has been put behind the chair" {
   expect screen.app.attempt()?.moves.size == 57
 }
 
+// The words of a screen, as one line.
+fn unwrapped(screen: Str) -> Text { screen.words().list().join(" ") }
+
 // The last few lines of a screen, as one.
-fn foot_of(screen: Str) -> Text {
-  screen.lines().last_items(5).join(" ").words().list().join(" ")
+fn foot_of(screen: Str, rows: Size = 5) -> Text {
+  unwrapped(screen.lines().last_items(rows).join(" "))
 }
 
 fn Screen.move_counts(self) -> List<Int> { @app.survey.attempts.map(attempt => attempt.moves.size) }
@@ -508,7 +511,7 @@ test "each form fits on the typing screen, with what to measure" {
   var screen = Screen("")
   shown = screen.press(form.name)
   expect shown.contains(form.pattern)
-  expect shown.replace("\n", " ").words().list().join(" ").contains(form.hint())
+  expect unwrapped(shown).contains(form.hint())
 }
 
 test "a plan with a mistake opens at it, and can't be driven until it's mended" {
@@ -659,9 +662,8 @@ test "the largest and the smallest knees can be drawn and driven into knee room"
 
 test "a paste of several lines reads back from the file as the same plan" {
   var screen = Screen(jammed_pantry)
-  _ = screen.press(
-    "pa\x1b[200~# A note{each("\n", "\r", "\r\n")}furniture rug in den at 20 40 size 5 5\x1b[201~\r"
-  )
+  text = "# A note{each("\n", "\r", "\r\n")}furniture rug in den at 20 40 size 5 5"
+  _ = screen.press("pa{pasted(text)}\r")
   plan = screen.app.survey.plan
   expect plan.text().contains("furniture rug") and Plan.from_text(plan.text()).lines == plan.lines
 }
@@ -709,19 +711,13 @@ type Nudge = east | south | west | north | turn | next_piece
 type Deed = move_furniture(List<Nudge>) | next_errand | wait
 type Deeds = List<Deed> where it.size <= 8
 
-table keys_for(nudge: Nudge) -> Str {
-  :east       => "\x1b[C\x1b[C\x1b[C\x1b[C"
-  :south      => "\x1b[B\x1b[B\x1b[B\x1b[B"
-  :west       => "\x1b[D"
-  :north      => "\x1b[A"
+table keys_for(nudge: Nudge) -> Text {
+  :east       => right.repeat(4)
+  :south      => down.repeat(4)
+  :west       => left
+  :north      => up
   :turn       => "t"
   :next_piece => "\t"
-}
-
-fn checked(take plan: Plan) -> Survey {
-  var survey = Survey.new(plan)
-  while not survey.is_complete() { survey.advance(1000, 0) }
-  survey
 }
 
 test "after any shifts, the list is that of the saved plan, which keeps all that was typed" (
@@ -745,7 +741,7 @@ test "after any shifts, the list is that of the saved plan, which keeps all that
 
   _ = screen.settle()
   var saved = Plan.from_text(screen.app.survey.plan.text())
-  expect report.text(screen.app.survey) is some(list) and report.text(checked(saved)) == list
+  expect report.text(screen.app.survey) is some(list) and report.list_of(Survey.new(saved)) == list
 
   for piece in 0..2 { saved = saved.with_placement(piece, Placement {}) }
   expect saved.text() == typed
