@@ -1,5 +1,5 @@
-import ./chair { Motion }
 import ./samples { basin, first_errand, two_rooms, wide_door }
+import ./steps { Step, take_step }
 
 fn Attempt.roll(edit self, course: Course, times: Int) -> Remark {
   var last = Remark {}
@@ -122,18 +122,11 @@ test "a swing is undone even if the door is out of reach, but not through a piec
   expect attempt.undo(driven) == Remark {} and attempt.state == errand.first_state()
 }
 
-type Step = drive(Motion, times: u8) | work_door | undo
-
 test "whatever is tried, the chair fits where it stands, and undo leads home" (steps: List<Step>) {
   (driven, errand) = first_errand(two_rooms(wide_door))
   var attempt = Attempt.new(errand)
   for step in steps {
-    match step {
-      :drive(motion, times) => for _ in 0..times % 12 { _ = attempt.try_move(driven, :go(motion)) }
-      :work_door => _ = attempt.try_move(driven, :swing(0))
-      :undo => expect attempt.undo(driven) == Remark {}
-    }
-
+    take_step(edit attempt, driven, step)
     expect driven.judge_rest(attempt.state).is_allowed()
   }
 

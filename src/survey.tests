@@ -1,7 +1,7 @@
 import ./carry { Carry }
-import ./chair { Motion }
 import ./course { Course, State }
 import ./samples { first_errand, jammed_pantry, small_chair }
+import ./steps { Step, take_step }
 import ./tight_spots { TightSpot }
 
 pub fn finish_checks(edit survey: Survey) {
@@ -51,8 +51,9 @@ test "a plan with a mistake has nothing to drive or check" {
 const bin_shifts = [(0, 0), (0, 15), (80, 0), (-45, 25), (-65, 25), (-100, 25), (-70, 45), (-60, 0)]
 
 type Small = Int where 0 <= it < 8
-type Deed = drive(Motion, times: Small) | work_door | undo(times: Small) | shift(Small) | check
-type Deeds = List<(Bool, Deed)> where it.size <= 24
+type Steps = List<Step> where it.size <= 6
+type Event = drive(Steps) | undo(times: Small) | shift(Small) | check
+type Events = List<(Bool, Event)> where it.size <= 24
 
 fn Survey.course(self) -> read Course { @plan.course else panic("the plan is right") }
 
@@ -64,19 +65,20 @@ fn Survey.has_door_clear(self, state: State) -> Bool {
   not (state.doors.is_open(0) and bin.overlaps(leaf))
 }
 
-// A move can be undone just when there would be room to make it again.
-fn Survey.undo(edit self, index: Size) {
-  (course, was) = (copy @course(), @attempts[index])
-  _ = @attempts[index].undo(course)
-  last = was.moves.last() else return
-  earlier = was.state.after(last.opposite())
-  has_room = match last {
-    :go(_) => course.judge(earlier, last).is_allowed()
-    :swing(id) => not course.home.doors[id].hits(course.home.furniture[0].rect)
+// A chair that can't start stays on its first spot, though it may work the door from there.
+fn Survey.expect_nothing_touching(self) {
+  for attempt in @attempts {
+    expect @has_door_clear(attempt.state)
+    expect @has_chair_clear(attempt.state) or attempt.moves.all(move => move is :swing(_))
   }
+}
 
-  expect @attempts[index].state == if has_room { earlier } else { was.state }
-  if not has_room { expect @attempts[index] == was }
+fn Survey.drive(edit self, index: Size, steps: [Step]) {
+  course = copy @course()
+  for step in steps {
+    take_step(edit @attempts[index], course, step)
+    @expect_nothing_touching()
+  }
 }
 
 fn Survey.shift_bin(edit self, east: Int, south: Int) {
@@ -97,29 +99,22 @@ fn Survey.shift_bin(edit self, east: Int, south: Int) {
 }
 
 test "amid any driving, undoing and shifting, nothing touches and the verdicts are the plan's" (
-  deeds: Deeds,
+  events: Events,
   starts_open: Bool,
 ) {
   // The door is in reach from the first spot.
   var survey = Survey.new(Plan.from_text(jammed_pantry.replace("reach 45", "reach 70")))
-  opening: List<(Bool, Deed)> = [(false, :shift(2)), (false, :work_door)]
-  for (is_second, deed) in (if starts_open { opening } else { [] }) + deeds {
-    (course, index) = (copy survey.course(), Int(is_second))
-    match deed {
-      :drive(motion, times) => for _ in 0..=times {
-        _ = survey.attempts[index].try_move(course, :go(motion))
-      }
-      :work_door => _ = survey.attempts[index].try_move(course, :swing(0))
-      :undo(times) => for _ in 0..=times { survey.undo(index) }
+  opening: List<(Bool, Event)> = [(false, :shift(2)), (false, :drive([:work_door]))]
+  for (is_second, event) in (if starts_open { opening } else { [] }) + events {
+    index = Int(is_second)
+    match event {
+      :drive(steps) => survey.drive(index, steps)
+      :undo(times) => survey.drive(index, List.filled(times + 1, Step.undo))
       :shift(to) => survey.shift_bin(bin_shifts[to].0, bin_shifts[to].1)
       :check => survey.advance(200, index)
     }
 
-    // A chair that can't start stays on its first spot, though it may work the door from there.
-    for attempt in survey.attempts {
-      expect survey.has_door_clear(attempt.state)
-      expect survey.has_chair_clear(attempt.state) or attempt.moves.all(move => move is :swing(_))
-    }
+    survey.expect_nothing_touching()
   }
 
   var afresh = Survey.new(Plan.from_text(survey.plan.text()))
@@ -159,24 +154,23 @@ fn trouble_from(plan: Plan, piece: Str, spot: TightSpot) -> Text? {
   if text.contains(piece) { text } else { none }
 }
 
-type Trial = drive(Motion, times: Small) | work_door | reach | restart
-type Trials = List<Trial> where it.size <= 6
-type Rounds = List<(Trials, Small, Small, Small)> where it.size <= 8
+// The errand is restarted between one try and the next.
+type Tries = List<Steps> where it.size <= 4
+type Rounds = List<(Tries, Small, Small, Small)> where it.size <= 8
 
 test "a shift takes a tight spot away only by curing it" (rounds: Rounds, is_cup_high: Bool) {
   height = if is_cup_high { 130 } else { 80 }
   var survey = Survey.new(Plan.from_text(cluttered_den.replace("height 80", "height {height}")))
-  for (trials, choice, east, south) in rounds {
+  for (tries, choice, east, south) in rounds {
     course = copy survey.course()
-    for trial in trials + [:work_door, :reach] {
-      edit attempt = survey.attempts[0]
-      match trial {
-        :drive(motion, times) => for _ in 0..=times { _ = attempt.try_move(course, :go(motion)) }
-        :work_door => _ = attempt.try_move(course, :swing(0))
-        :reach => _ = attempt.try_finish(course)
-        :restart => attempt.restart()
-      }
+    edit attempt = survey.attempts[0]
+    for number, steps in tries {
+      if number > 0 { attempt.restart() }
+      for step in steps { take_step(edit attempt, course, step) }
     }
+
+    take_step(edit attempt, course, :work_door)
+    take_step(edit attempt, course, :reach)
 
     (before, piece) = (survey.attempts[0].spots, course.home.furniture[choice % 3].name)
     _ = survey.move_furniture(choice % 3, Placement { east: 7 * east - 22, south: 7 * south - 27 })
