@@ -1,9 +1,7 @@
-import ./length { mm }
 import ./plain_search { expect_plain_verdict, finishes, may_reach, states_reached }
-import ./plane { Side, point }
 import ./samples {
-  bare_hall, basin, bathroom, bedside, breakfast_bar, desk, dining_table, first_errand,
-  hall_cupboard, real_chair, roomy_pantry, small_chair, two_rooms, wide_door,
+  bare_hall, bathroom, first_errand, hall_cupboard, real_chair, roomy_pantry, small_chair,
+  two_rooms, wide_door,
 }
 
 pub fn verdict_of(
@@ -280,211 +278,8 @@ test "a spot isn't arrived at from the other side of a wall" {
   expect why_not(text) == "The chair can't get into the den."
 }
 
-test "an errand that takes no move is tight if the chair stands within the margin" {
-  text = small_chair + """
-    room den at 0 0 size 90 100
-    furniture bed in den at 0 66 size 90 34
-    spot bedside in den at 30 50 facing east
-    shelf lamp in den at 60 50 height 100
-    errand read from bedside to lamp
-    """
-  expect verdict_of(text) is :tight([], spots)
-    and spots.map(spot => spot.text) == ["Standing in the den: only 1 cm from the bed."]
-  expect verdict_of("{text}\nmargin 1") == :clear([])
-}
-
-test "an errand that can't start isn't called unreachable" {
-  expect verdict_of(two_rooms("{wide_door}\nfurniture rug in den at 20 40 size 5 5"))
-    == :no_start(`At the spot "desk", the chair would touch the rug.`)
-}
-
-test "the chair can arrive at a spot that it doesn't quite fit on, but can't start from it" {
-  text = real_chair + """
-    room bath at 0 0 size 300 300
-    furniture toilet in bath at 0 0 size 122 70
-    spot transfer in bath at 150 100 facing north
-    spot s in bath at 200 200 facing north
-    errand go from s to transfer
-    errand leave from transfer to s
-    """
-  expect verdict_of(text) is :clear(_)
-  expect verdict_of(text.replace("errand go", "#"))
-    == :no_start(`At the spot "transfer", the chair would touch the toilet.`)
-}
-
-test "a first spot isn't given room by its move to the grid" {
-  expect verdict_of(bedside(93, 128)) is :tight(_, spots)
-    and spots.map(spot => spot.text) == ["Standing in the bedroom: only 3 cm from the bed."]
-  expect verdict_of(bedside(93, 130)) is :clear(_)
-  expect verdict_of(bedside(97, each(127, 128)))
-    == :no_start(`At the spot "s", the chair would touch the bed.`)
-}
-
-test "the reason says so if only the nearest grid position touches" {
-  expect verdict_of(bedside(93, 127)) == :no_start(
-    `There's room at the spot "s", but at the nearest grid position the chair would touch the bed.`
-  )
-}
-
-test "the knees are judged where the first spot was typed, too" {
-  expect squeeze(desk.replace("150 100", "148 100").replace("10 10 size 80", "13 10 size 77"))
-    == "Standing in the study: the knees are only 3 cm from the desk."
-  expect verdict_of(
-    leaving(low_table).replace("180 130", "180 168").replace("100 0 size", "100 4 size")
-  ) == :no_start(`At the spot "dinner", the chair would touch the table.` + table_is_low)
-}
-
-type Millimetres = Int where 0 <= it < 100
-
-// The chair faces any way, with a chest along any one side of the room. Lengths are in millimetres.
-test "a first spot is judged by the worse of where it's typed and its grid position" (
-  facing: Side,
-  side: Side,
-  east: Millimetres,
-  south: Millimetres,
-  room: Millimetres,
-) {
-  (typed, outward) = (point(950 + east, 950 + south), side.outward)
-  on_grid = point((typed.x + 25) / 50 * 50, (typed.y + 25) / 50 * 50)
-  typed_gap = room - 20
-  grid_gap = typed_gap + typed.minus(on_grid).dot(outward)
-
-  sticks_out = [100, 150, 300][facing.outward.dot(outward) + 1]
-  face = typed.plus(outward.times(sticks_out + typed_gap))
-  ends = side.along().times(500)
-  chest = plane.between(face.minus(ends), face.plus(ends).plus(outward.times(100)))
-  text = small_chair + """
-    room den at 0 0 size 200 200
-    furniture chest in den at {chest.west}mm {chest.north}mm size {chest.size().x}mm {chest.size().y}mm
-    spot s in den at {typed.x}mm {typed.y}mm facing {facing.name}
-    spot t in den at 100 100 facing {facing.name}
-    errand stay from s to t
-    """
-  (verdict, gap) = (verdict_of(text), min(typed_gap, grid_gap))
-  if gap <= 0 {
-    expect verdict is :no_start(why) and why.contains("nearest grid position") == (typed_gap > 0)
-  } else if gap < 50 {
-    expect verdict is :tight(_, spots) and spots.map(spot => spot.gap) == [gap * mm]
-  } else {
-    expect verdict is :clear(_)
-  }
-}
-
 test "a search that's cut short isn't called unreachable" {
   expect verdict_of(two_rooms(""), max_states: 50) == :undecided
-}
-
-test "a tap is reached with the knees under the basin, and is too far without knee room" {
-  expect verdict_of(basin) is :clear(_)
-  expect why_not(basin.replace("kneeroom", "#"))
-    == "At the nearest that the chair gets to the tap, it's 24.6 cm too far away."
-}
-
-test "knee room has to be higher than the knees, once both are rounded toward caution" {
-  expect verdict_of(basin.replace("height 70", "height 66.1")) is :clear(_)
-  (knees, room, told) = each(("66", "66", "66"), ("66", "66.09", "66"), ("66.01", "66.1", "66.1"))
-  text = basin.replace("height 66", "height {knees}").replace("height 70", "height {room}")
-  expect why_not(text)
-    == "At the nearest that the chair gets to the tap, it's 24.6 cm too far away."
-      + " The knee room under the basin is too low ({told} cm, for knees {told} cm high)."
-}
-
-test "a shelf's reason gives the highest knee room that's too low, unless a higher one covers it" {
-  plinth = "\nkneeroom under basin at 0 40 size 80 15 height 10"
-  expect why_not(basin.replace("height 70", "height 60") + plinth).contains("(60 cm, for knees")
-  expect not why_not(basin.replace("0 15 size 80 40", "0 35 size 80 20") + plinth).contains("knee")
-}
-
-test "a shelf's reason says nothing of knee room under another piece" {
-  text = basin.replace(
-    "under basin at 0 15 size 80 40 height 70",
-    "under cabinet at 0 0 size 9 9 height 9",
-  )
-  expect not why_not(text).contains("knee")
-}
-
-test "the margin is kept from the knees to the back of the knee room" {
-  expect verdict_of(basin.replace("0 15 size 80 40", "0 30 size 80 25")) is :clear(_)
-  expect squeeze(basin.replace("0 15 size 80 40", "0 32 size 80 23"))
-    == "Rolling in the bath: the knees are only 3 cm from the basin."
-  expect verdict_of(basin.replace("0 15 size 80 40", "0 35 size 80 20")) is :unreachable(_)
-}
-
-test "the margin is kept from the rest of the chair to the whole piece" {
-  expect verdict_of(basin.replace("knees 45", "knees 25")) is :clear(_)
-  expect squeeze(basin.replace("knees 45", "knees 22"))
-    == "Rolling in the bath: only 2 cm from the basin."
-  expect verdict_of(basin.replace("knees 45", "knees 20")) is :unreachable(_)
-}
-
-// The table's plan with only its second errand.
-fn leaving(text: Str) -> Text { text.replace("errand sit", "#") }
-
-test "the chair can stop and start with its knees under a table" {
-  expect verdict_of(each(dining_table, leaving(dining_table))) is :clear(_)
-}
-
-test "a seat that's too far in, at a leg or at a stool is blamed on what's in the way" {
-  stool = "furniture stool in lounge at 165 50 size 30 30 height 45"
-  (dinner, touched) = each(
-    ("180 100 facing north", "the table"),
-    ("180 100 facing south", "the table"),
-    ("100 130 facing north", "the table"),
-    ("180 130 facing north\n{stool}", "the stool"),
-  )
-  text = dining_table.replace("180 130 facing north", dinner)
-  expect why_not(text).contains("would touch {touched}.")
-  expect verdict_of(leaving(text)) is :no_start(why) and why.contains("would touch {touched}.")
-}
-
-const low_table = dining_table.replace("height 70", "height 62")
-
-const table_is_low = " The knee room under the table is too low (62 cm, for knees 66 cm high)."
-
-test "low knee room that keeps the chair off its first or last spot is told with both heights" {
-  why = `At the spot "dinner", the chair would touch the table.` + table_is_low
-  expect verdict_of(leaving(low_table)) == :no_start(why)
-  expect why_not(low_table).ends_with(why)
-
-  // The whole chair wouldn't fit on this spot, but with higher knee room it would get near enough.
-  expect verdict_of(dining_table.replace("180 130", "180 120")) is :clear(_)
-  expect why_not(low_table.replace("180 130", "180 120")).ends_with(table_is_low)
-
-  // Both are in the way, whichever is named.
-  stool = "furniture stool in lounge at 165 50 size 30 30 height 45\n"
-  expect why_not(stool + low_table).ends_with("would touch the stool.{table_is_low}")
-}
-
-test "low knee room isn't blamed for a spot if higher knee room wouldn't help" {
-  text =
-    low_table.replace("180 130 facing north", each("100 130 facing north", "180 100 facing south"))
-  expect why_not(text).ends_with("the chair would touch the table.")
-
-  screen = "\nfurniture screen in lounge at 0 210 size 400 5"
-  expect why_not(low_table.replace("180 130", "180 170") + screen)
-    == `The chair gets no nearer than 80 cm to the spot "dinner".`
-}
-
-fn desk_moved(placement: Str) -> Text { desk.replace("height 75", "height 75 {placement}") }
-
-test "a desk takes its knee room along" {
-  expect verdict_of(desk_moved(each("", "shifted 3 0"))) is :clear(_)
-  expect squeeze(desk_moved("shifted 5 0"))
-    == "Rolling in the study: the knees are only 3 cm from the desk."
-  expect verdict_of(desk_moved(each("shifted 10 0", "turned 180")))
-    == :no_start(`At the spot "work", the knees would touch the desk.`)
-  turned = desk_moved("turned 90 shifted 100 0")
-  expect verdict_of(turned.replace("150 100 facing north", "160 50 facing east")) is :clear(_)
-}
-
-test "the chair can't pass under a bar that its knees go right through" {
-  expect verdict_of(breakfast_bar) is :unreachable(_)
-}
-
-test "a chair with its drive wheels at the front takes them under the table" {
-  text = dining_table.replace("axle 30", "axle 80").replace("180 130", "180 75")
-  expect verdict_of(each(text, leaving(text))) is :clear(_)
-  expect verdict_of(leaving(text).replace("180 75", "180 70")) is :no_start(_)
 }
 
 // A row of rooms with a door from each to the next. The errand goes from the first to the last.

@@ -130,14 +130,3 @@ pub const breakfast_bar = chair_with_knees + """
   spot there in kitchen at 150 380 facing south
   errand cross from here to there
   """
-
-// The chair's side is 32 west of the spot, which needn't be on the grid.
-pub fn bedside(bed: Int, spot: Int) -> Text {
-  real_chair + """
-    room bedroom at 0 0 size 300 400
-    furniture bed in bedroom at 0 0 size {bed} 200 height 50
-    shelf book in bedroom at 200 400 height 100
-    spot s in bedroom at {spot} 100 facing south
-    errand read from s to book
-    """
-}
