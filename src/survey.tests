@@ -55,6 +55,15 @@ type Steps = List<Step> where it.size <= 6
 type Event = drive(Steps) | undo(times: Small) | shift(Small) | check
 type Events = List<(Bool, Event)> where it.size <= 24
 
+// Drawn events seldom get to these by themselves.
+type Opening = plain | door_open | bin_behind
+
+table Opening.events(self) -> List<Event> {
+  :plain      => []
+  :door_open  => [:shift(2), :drive([:work_door])]
+  :bin_behind => [:drive([:drive(:forward, 3)]), :shift(5)]
+}
+
 fn Survey.course(self) -> read Course { @plan.course else panic("the plan is right") }
 
 fn Survey.has_chair_clear(self, state: State) -> Bool { @course().judge_rest(state).is_allowed() }
@@ -100,12 +109,11 @@ fn Survey.shift_bin(edit self, east: Int, south: Int) {
 
 test "amid any driving, undoing and shifting, nothing touches and the verdicts are the plan's" (
   events: Events,
-  starts_open: Bool,
+  opening: Opening,
 ) {
   // The door is in reach from the first spot.
   var survey = Survey.new(Plan.from_text(jammed_pantry.replace("reach 45", "reach 70")))
-  opening: List<(Bool, Event)> = [(false, :shift(2)), (false, :drive([:work_door]))]
-  for (is_second, event) in (if starts_open { opening } else { [] }) + events {
+  for (is_second, event) in opening.events().map(event => (false, event)) + events {
     index = Int(is_second)
     match event {
       :drive(steps) => survey.drive(index, steps)
