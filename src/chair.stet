@@ -63,7 +63,11 @@ pub fn Pose.axle(self) -> Point { point(Int(@column) * grid, Int(@row) * grid) }
 // Where the chair stands, which unlike a pose needn't be on the grid.
 pub data Stance { axle: Point, heading: Heading }
 
-pub fn Pose.stance(self) -> Stance { Stance { axle: @axle(), heading: @heading } }
+pub fn Pose.stance(self) -> Stance {
+  claim result.axle == @axle() and result.heading == @heading
+
+  Stance { axle: @axle(), heading: @heading }
+}
 
 // Where another pose's axle is, measured from this one's.
 pub spec fn Pose.place_of(self, other: Pose) -> Place {
