@@ -1,10 +1,12 @@
 #!/usr/bin/env python3
 """The example in README.md, the widest home with the most doors, many knee rooms and a long drive."""
 import pathlib
+import textwrap
 
 from driver import CHAIR, saved_list
 
-flat = (pathlib.Path(__file__).parent.parent / "examples" / "flat.plan").read_text()
+project = pathlib.Path(__file__).parent.parent
+flat = (project / "examples" / "flat.plan").read_text()
 before = saved_list(flat)
 assert before.startswith("Errands that remain awkward: 3 of 6"), before
 assert "Boil the kettle: tight" in before, before
@@ -15,9 +17,15 @@ assert not any(errand in before for errand in ["Get dressed", "Find a book", "Go
 kneed = saved_list(flat.replace("axle 30", "axle 30 knees 45 height 66"))
 assert kneed == before.replace("long. ", "long. Its knees are 45 cm long and 66 cm high. "), kneed
 
-# Rehang the bathroom door, and shift the dresser 150 cm east.
+# README.md's keys shift the dresser 150 cm east, and it shows the list that's then saved.
+shift_dresser = "f" + "\t" * 6 + "\x1b[C" * 30 + "\r"
+cured = saved_list(flat, shift_dresser)
+assert cured.startswith("Errands that remain awkward: 2 of 6"), cured
+assert textwrap.indent(cured, "    ") in (project / "README.md").read_text("utf-8"), cured
+
+# Rehang the bathroom door too.
 rehung = flat.replace("width 81 hinge west swings in", "width 81 hinge east swings out")
-after = saved_list(rehung, "f" + "\t" * 6 + "\x1b[C" * 30 + "\r")
+after = saved_list(rehung, shift_dresser)
 assert after.startswith("Errands that remain awkward: 1 of 6\n\nFetch a mug: unreachable"), after
 assert "dresser: 150 cm east" in after, after
 
