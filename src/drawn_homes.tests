@@ -67,6 +67,35 @@ fn expect_named_doors_to_matter(text: Str, why: Str) {
   }
 }
 
+fn expect_true_reason_for_cup(hanging: Hanging, depth: Slack, along: Slack, is_too_high: Bool) {
+  text = small_chair + """
+    room den at 0 0 size 90 110
+    room pantry at 95 -25 size {15 + 2 * depth} 100
+    door door in den east {hanging.words()}
+    spot desk in den at 20 80 facing east
+    shelf cup in pantry at 15 {4 * along} height {if is_too_high { 135 } else { 100 }}
+    errand fetch from desk to cup
+    """
+  (driven, errand) = first_errand(text)
+  why = why_not(text)
+  expect why.contains("too high") == is_too_high
+
+  reached = states_reached(driven, [errand.first_state()], may_be_tight: true)
+  far_face = driven.home.doors[0].shut_leaf().east
+  beyond = reached.filter(state => {
+    driven.chair.outline.corners().all(corner => state.pose.locate(corner).x > far_face)
+  })
+
+  if why.contains("gets through") { expect not beyond.is_empty() }
+  if why.contains("no way through") {
+    expect not beyond.any(state => driven.is_at(state.only(0), errand.goal))
+  }
+
+  if why.contains("with the door open") {
+    expect reached.any(state => driven.is_at(state, errand.goal))
+  }
+}
+
 test "the verdict on a lobby between two doors is a plain search's" (
   first: Hanging,
   second: Hanging,
@@ -160,32 +189,13 @@ test "the reason for not fetching a cup is true of where a plain search gets to"
   along: Slack,
   is_too_high: Bool,
 ) {
-  text = small_chair + """
-    room den at 0 0 size 90 110
-    room pantry at 95 -25 size {15 + 2 * depth} 100
-    door door in den east {hanging.words()}
-    spot desk in den at 20 80 facing east
-    shelf cup in pantry at 15 {4 * along} height {if is_too_high { 135 } else { 100 }}
-    errand fetch from desk to cup
-    """
-  (driven, errand) = first_errand(text)
-  why = why_not(text)
-  expect why.contains("too high") == is_too_high
+  expect_true_reason_for_cup(hanging, depth, along, is_too_high)
+}
 
-  reached = states_reached(driven, [errand.first_state()], may_be_tight: true)
-  far_face = driven.home.doors[0].shut_leaf().east
-  beyond = reached.filter(state => {
-    driven.chair.outline.corners().all(corner => state.pose.locate(corner).x > far_face)
-  })
-
-  if why.contains("gets through") { expect not beyond.is_empty() }
-  if why.contains("no way through") {
-    expect not beyond.any(state => driven.is_at(state.only(0), errand.goal))
-  }
-
-  if why.contains("with the door open") {
-    expect reached.any(state => driven.is_at(state, errand.goal))
-  }
+// Few drawn homes are like this one.
+test "the reason is true of a cup that's only got to with the door open" {
+  hanging = Hanging { slack: 12, is_hinge_north: true, swings_in: true }
+  expect_true_reason_for_cup(hanging, depth: 12, along: 0, is_too_high: false)
 }
 
 // The rooms touch, or have a wall with an arch. The cup is anywhere on a counter that's beside the
