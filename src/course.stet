@@ -6,7 +6,7 @@ part specs/clearance, specs/reach, specs/errand, specs/trip
 part proofs/course
 
 import ./chair { Chair, Extent, Heading, Motion, Outline, Pose, Stance, Sweep }
-import ./door { DoorId, Doors }
+import ./door { DoorId, Doors, Holds }
 import ./fence { Lane }
 import ./home { Home, Obstacle }
 import ./hull { Hull }
@@ -22,6 +22,7 @@ pub type Course {
   pub readonly reach: Reach,
   pub readonly margin: Extent,
   swings: List<Hull>,
+  holds: List<Holds>,
   // The parts of each piece of furniture that are in the way of the knees.
   solids: List<List<Obstacle>>,
 }
@@ -34,13 +35,16 @@ pub type Course {
   claim every id, swing in @swings {
     @home.doors[id].stays_within(swing) and @home.doors[id].fills(swing)
   }
+  claim @holds.size == @home.doors.size
+  claim every id, holds in @holds { @home.doors[id].is_held_by(holds) }
 
 pub fn Course.new(take home: Home, take chair: Chair, reach: Reach, margin: Extent) -> Course {
   swings = home.doors.map(each_door => each_door.swing())
+  holds = home.doors.map(each_door => each_door.holds())
   body = Chair.new(chair.outline.body())
   height = chair.outline.knee_height()
   solids = List.filled_by(home.furniture.size, index => home.solid_parts(index, height))
-  Course { home, chair, body, reach, margin, swings, solids }
+  Course { home, chair, body, reach, margin, swings, holds, solids }
 }
 
 pub data State { pose: Pose, doors: Doors }

@@ -184,11 +184,20 @@ fn Door.grips(self) -> List<Point> {
   [1, 2, 3, 4].map(quarters => @locate(thickness / 2, @width * quarters / 4))
 }
 
-// The places where a hand can take the door as it stands.
-pub fn Door.holds(self, is_shut: Bool) -> List<Point> {
-  claim every at: Point { @is_held_at(is_shut, at) == result.has(at) }
+// The places where a hand can take a door.
+pub data Holds { shut: List<Point>, open: List<Point> }
 
-  if is_shut { [@handle()] } else { @grips() }
+pub spec fn Door.is_held_by(self, holds: Holds) -> Bool {
+  opaque
+  every at: Point {
+    @is_held_at(true, at) == holds.shut.has(at) and @is_held_at(false, at) == holds.open.has(at)
+  }
+}
+
+pub fn Door.holds(self) -> Holds {
+  claim @is_held_by(result)
+
+  Holds { shut: [@handle()], open: @grips() }
 }
 
 // All the floor that the leaf passes over. It's a millimetre larger all round, as the leaf's

@@ -87,7 +87,7 @@ fn keeps_from_goal(course: Course, obstacle: Obstacle, state: State, goal: Goal)
 
 // Whether the door is out of reach, and the obstacle is in the way of one of its holds.
 fn keeps_from_door(course: Course, obstacle: Obstacle, state: State, id: DoorId) -> Bool {
-  (holds, seat) = (course.home.doors[id].holds(state.doors.is_shut(id)), course.seat(state.pose))
+  (holds, seat) = (course.holds_of(state.doors, id), course.seat(state.pose))
   course.miss_of_door(state, id) is not none
     and holds.any(hold => stops_hand(course, obstacle, state, course.arm_to_door(seat, id, hold)))
 }

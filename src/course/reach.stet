@@ -42,13 +42,24 @@ pub fn Course.miss_of_shelf(self, state: State, shelf: Shelf) -> Miss? {
   @miss(state, @arm_to_shelf(state.pose, shelf))
 }
 
+// The places where a hand can take a door as it stands.
+pub fn Course.holds_of(self, doors: Doors, id: DoorId) -> [Point] {
+  require id < @home.doors.size
+
+  claim every at: Point {
+    @home.doors[id].is_held_at(doors.is_shut(id), at) == result.has(at)
+  }
+
+  if doors.is_shut(id) { @holds[id].shut } else { @holds[id].open }
+}
+
 // A door can be taken by any of its holds. If none will do, this says why the nearest won't.
 pub fn Course.miss_of_door(self, state: State, id: DoorId) -> Miss? {
   require id < @home.doors.size
 
   claim (result is none) == @can_work(state, @seat(state.pose), id)
 
-  (holds, seat) = (@home.doors[id].holds(state.doors.is_shut(id)), @seat(state.pose))
+  (holds, seat) = (@holds_of(state.doors, id), @seat(state.pose))
   nearest = holds.min_by(hold => seat.distance_to(hold)) else panic("a door has a hold")
   miss = try @miss(state, @arm_to_door(seat, id, nearest))
   has_another =
