@@ -225,8 +225,6 @@ proof fn grips_no_worse(course: Course, state: State, hung: u32, id: DoorId) {
         and course.miss(state, arm) is none {
       course.miss(state.only(hung), arm) is none
     }
-  } by {
-    reaches_no_worse(course, state, hung, arm)
   }
 }
 
